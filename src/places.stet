@@ -1,0 +1,133 @@
+// The supplied hierarchy of places, and how it's read from CSV.
+import csv
+import unicode
+
+// `column` is the heading in the CSV file, `noun` is for questions and `label` is for slips. The
+// levels of the hierarchy are in order, from narrow to broad.
+pub table Level | column: Str    | noun: Str      | label: Str {
+  street        | "street"       | "street"       | "Jl."
+  neighborhood  | "neighborhood" | "neighborhood" | "Kel."
+  district      | "district"     | "district"     | "Kec."
+  city          | "city"         | "city"         | ""
+  province      | "province"     | "province"     | ""
+  postal_code   | "postal_code"  | "postal code"  | ""
+}
+
+pub type PlaceId = index of PlaceList.places
+
+// Two streets or neighborhoods with the same name are different places if their parents differ.
+pub data Place { level: Level, name: Text, aliases: List<Text>, parent: PlaceId? }
+
+// One row of the list. A row with no street says that the neighborhood's streets aren't all listed.
+pub data Entry {
+  street: PlaceId?,
+  neighborhood: PlaceId,
+  district: PlaceId,
+  city: PlaceId,
+  province: PlaceId,
+  postal_code: PlaceId,
+}
+
+pub fn Entry.at(self, level: Level) -> PlaceId? {
+  match level {
+    :street => @street
+    :neighborhood => @neighborhood
+    :district => @district
+    :city => @city
+    :province => @province
+    :postal_code => @postal_code
+  }
+}
+
+pub type PlaceList { pub readonly places: List<Place> = [], pub readonly entries: List<Entry> = [] }
+
+pub type ListError =
+  | missing_column(Level)
+  | empty_cell(line: Int, Level)
+  | bad_postal_code(line: Int)
+  | no_places
+
+pub ListError is Shown {
+  fn text(self) -> LogLine {
+    match self {
+      :missing_column(level) => "there's no column called {level.column}"
+      :empty_cell(line, level) => "line {line} has no {level.column}"
+      :bad_postal_code(line) => "the postal code on line {line} isn't five digits"
+      :no_places => "it has no places"
+    }
+  }
+}
+
+pub fn is_postal_code(text: Str) -> Bool { text.size == 5 and text.bytes.all(b => b.is_digit()) }
+
+// The places that have been read so far, by level, parent and name.
+type Seen = Map<(Level, PlaceId?, Text), PlaceId>
+
+pub fn PlaceList.from_csv(text: Str) -> PlaceList {
+  var reader = csv.named_reader(text, csv.guess_separator(text))
+  reader.rename_columns(name => name.trim().lower_ascii().replace(" ", "_"))
+  for level in Level.all {
+    if level is not :street and not reader.names.any(name => name == level.column) {
+      fail ListError.missing_column(level)
+    }
+  }
+
+  var list = PlaceList {}, seen: Seen = Map()
+  while reader.next() {
+    // A spreadsheet saves an empty row as a line of separators.
+    if not reader.row.all(cell => cell.is_blank()) { list.add_row(edit seen, reader) }
+  }
+
+  if list.entries.is_empty() { fail ListError.no_places }
+  list
+}
+
+fn PlaceList.add_row(edit self, edit seen: Seen, row: csv.Reader) {
+  province = @required_place(edit seen, row, :province, none)
+  city = @required_place(edit seen, row, :city, province)
+  district = @required_place(edit seen, row, :district, city)
+  neighborhood = @required_place(edit seen, row, :neighborhood, district)
+  street = @place_in_cell(edit seen, row, :street, neighborhood)
+  postal_code = @required_place(edit seen, row, :postal_code, none)
+  if not is_postal_code(@places[postal_code].name) { fail ListError.bad_postal_code(row.line) }
+  @entries.push(Entry { street, neighborhood, district, city, province, postal_code })
+}
+
+fn PlaceList.required_place(
+  edit self,
+  edit seen: Seen,
+  row: csv.Reader,
+  level: Level,
+  parent: PlaceId?,
+) -> PlaceId {
+  @place_in_cell(edit seen, row, level, parent) else fail ListError.empty_cell(row.line, level)
+}
+
+// Finds or adds the place that a cell names. A cell such as "DKI Jakarta|DKI" has aliases too.
+fn PlaceList.place_in_cell(
+  edit self,
+  edit seen: Seen,
+  row: csv.Reader,
+  level: Level,
+  parent: PlaceId?,
+) -> PlaceId? {
+  cell = try row.get(level.column)
+  names = cell.split('|').map(name => without_label(name)).filter(name => not name.is_empty())
+  name = try names.first()
+  id = seen.get_or_insert_by((level, parent, unicode.lower(name)), () => {
+    @places.push(Place { level, name, aliases: [], parent })
+    PlaceId.at(@places, @places.size - 1)
+  })
+
+  for alias in names[1..] { @places[id].aliases.push_unique(alias) }
+  id
+}
+
+const labels: List<Text> = ["jl.", "jl", "jln.", "jalan", "kel.", "kelurahan", "kec.", "kecamatan"]
+
+// Slips add their own labels, so "Jl.  Melati" is stored as "Melati".
+fn without_label(name: Str) -> Text {
+  words = unicode.words(name)
+  has_label = words.size > 1 and labels.has(words[0].lower_ascii())
+  words[if has_label { 1 } else { 0 }..].join(" ")
+}
