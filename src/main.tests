@@ -2,8 +2,7 @@
 import sockets { FakeSignals }
 import system { FakeDisk, FakeEnv, FakeLog, FakeStdin, FakeStdout }
 import unix { FakeTerminal }
-
-const sample_places: [u8] = embed "../sample/places.csv"
+import ./helpers { sample_places }
 
 fn disk_with_places() -> FakeDisk {
   var disk = FakeDisk.new()

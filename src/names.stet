@@ -1,0 +1,189 @@
+// Finds the places that some written words could stand for. It never chooses among them.
+import ./places { Level, PlaceId, PlaceList }
+import ./words { Word }
+
+// A place's name or one of its aliases, as standard words.
+data Spelling { place: PlaceId, words: List<Text> }
+
+// The Maps hold positions in `spellings`.
+pub type Names {
+  spellings: List<Spelling> = [],
+  by_whole_name: Map<(Level, Text), List<Size>> = Map(),
+  by_word: Map<(Level, Text), List<Size>> = Map(),
+  by_initial: Map<(Level, u8), List<Size>> = Map(),
+}
+
+// Short forms that the general rule in `looks_short` would miss, or that a list may use itself.
+table usual_form(key: Str) -> Str? {
+  "h" or "hj" or "hajjah"      => "haji"
+  "jend" or "jendral" or "jen" => "jenderal"
+  "dokter" or "doktor"         => "dr"
+  "profesor"                   => "prof"
+  "insinyur"                   => "ir"
+  "kab"                        => "kabupaten"
+  "adm"                        => "administrasi"
+  "kp" or "kamp"               => "kampung"
+  "sel"                        => "selatan"
+  "bar"                        => "barat"
+  "tim"                        => "timur"
+  "ut"                         => "utara"
+  "pus"                        => "pusat"
+  "teng"                       => "tengah"
+  else                         => none
+}
+
+fn standard_word(key: Str) -> Text {
+  if words.roman_value(key) is some(number) { return "{number}" }
+  usual_form(key) else key
+}
+
+// People leave these out at the start of a name, so "Sudirman" is also "Jenderal Sudirman".
+fn is_title(level: Level, word: Str) -> Bool {
+  match level {
+    :street =>
+      word is "haji" | "kh" | "jenderal" | "letjen" | "mayjen" | "brigjen" | "dr" | "prof" | "ir"
+    :city => word is "kota" | "kabupaten" | "administrasi"
+    :neighborhood | :district | :province | :postal_code => false
+  }
+}
+
+pub fn is_city_title(key: Str) -> Bool { is_title(:city, standard_word(key)) }
+
+table compass_syllable(word: Str) -> Str? {
+  "selatan" => "sel"
+  "barat"   => "bar"
+  "timur"   => "tim"
+  "utara"   => "ut"
+  "pusat"   => "pus"
+  "tengah"  => "teng"
+  else      => none
+}
+
+// The customary blends, such as Jaksel and Tangsel for cities, and Jabar and Sumut for provinces.
+fn blends(level: Level, name: [Text]) -> List<Text> {
+  [first, second] = name else return []
+  ending = compass_syllable(second) else return []
+  sizes: List<Int> = if level is :city { [3, 4] } else if level is :province { [2, 3] } else { [] }
+  sizes.map(size => "{first.first_bytes(size)}{ending}")
+}
+
+// All the ways to write a name that count as writing it in full. They have no spaces, since people
+// write both "Setiabudi" and "Setia Budi".
+fn whole_forms(level: Level, name: [Text]) -> List<Text> {
+  title_count = name.find_where(word => not is_title(level, word)) else 0
+  var forms = List<Text>()
+  for core in [name[title_count..].join("")] + blends(level, name[title_count..]) {
+    for skipped in 0..=title_count { forms.push(name[skipped..title_count].join("") + core) }
+    if title_count > 1 { forms.push(name[0] + core) }
+  }
+
+  forms
+}
+
+pub fn Names.new(list: PlaceList) -> Names {
+  var names = Names {}
+  for id: PlaceId, place in list.places {
+    names.add(id, place.level, place.name)
+    for alias in place.aliases { names.add(id, place.level, alias) }
+  }
+
+  names
+}
+
+fn Names.add(edit self, place: PlaceId, level: Level, name: Str) {
+  standard = words.split(name).map(word => standard_word(word.key))
+  at = @spellings.size
+  for form in whole_forms(level, standard) {
+    @by_whole_name.get_or_insert((level, form), []).push(at)
+  }
+
+  for word in standard {
+    @by_word.get_or_insert((level, word), []).push(at)
+    if word.get(0) is some(initial) { @by_initial.get_or_insert((level, initial), []).push(at) }
+  }
+
+  @spellings.push(Spelling { place, words: standard })
+}
+
+// A written word in its standard form.
+data Query { word: Text, is_short: Bool }
+
+const vowels = ascii_set("aeiou")
+
+// "Kby", "Tj" and "Keb." look like abbreviations. "Mangga" doesn't, so it's never "Manggarai".
+pub fn looks_short(word: Word) -> Bool {
+  key = word.key.bytes
+  if word.kind is not :letters or key.is_empty() { return false }
+  key[1..].find_in(vowels) is none or (word.has_dot and key.size <= 4)
+}
+
+fn query_for(word: Word) -> Query {
+  standard = standard_word(word.key)
+  Query { word: standard, is_short: standard == word.key and looks_short(word) }
+}
+
+fn Query.stands_for(self, full: Str) -> Bool {
+  if not @is_short { return @word == full }
+  var matched = 0
+  for byte in full.bytes {
+    if @word.get(matched) == byte { matched += 1 }
+  }
+
+  matched == @word.size and @word.get(0) == full.get(0)
+}
+
+// Whether the written words stand for the name's words, in order. A number can't be left out,
+// since "Swadaya" doesn't say which of "Swadaya 1" and "Swadaya 2" is meant.
+fn abbreviates(queries: [Query], name: [Text]) -> Bool {
+  var matched = 0
+  for word in name {
+    if queries.get(matched) is some(query) and query.stands_for(word) {
+      matched += 1
+    } else if word.get(0) is some('0'..='9') {
+      return false
+    }
+  }
+
+  matched == queries.size
+}
+
+// Returns the places at this level that the words name in full, or else those that they abbreviate.
+// After a label such as "Jl." or "Kel." the words are known to be a name, so they may be just a
+// part of it. With no label they may be chatter, so the match has to be closer.
+pub fn Names.find(self, level: Level, written: [Word], has_label: Bool) -> List<PlaceId> {
+  queries = written.map(query_for)
+  whole = @by_whole_name.get((level, queries.map(query => query.word).join("")))
+  if whole is some(found) { return found.map(at => @spellings[at].place) }
+  if not has_label and not is_distinctive(level, queries) { return [] }
+
+  nearby = @nearby(level, queries) else return []
+  nearby.filter_map(at => {
+    spelling = @spellings[at]
+    given = queries.count(query => not is_title(level, query.word))
+    is_complete = given == spelling.words.count(word => not is_title(level, word))
+    may_be_partial = has_label and queries.any(query => not query.is_short)
+    if given == 0 or not (is_complete or may_be_partial) { return none }
+    if abbreviates(queries, spelling.words) { spelling.place } else { none }
+  })
+}
+
+// Chat is full of words with no vowels, so alone one can only be a city, as "Bdg" is.
+fn is_distinctive(level: Level, queries: [Query]) -> Bool {
+  if queries is [only] { return level is :city | :province and only.word.size >= 3 }
+  queries.all(query => query.word.size >= 2) and queries.any(query => not query.is_short)
+}
+
+// The spellings that have one of the written words in full, or else a word with the first initial.
+fn Names.nearby(self, level: Level, queries: [Query]) -> read List<Size>? {
+  if queries.last_where(query => not query.is_short) is some(full) {
+    return @by_word.get((level, full.word))
+  }
+
+  first = try queries.first()
+  @by_initial.get((level, try first.word.get(0)))
+}
+
+// Whether the city's name says that it's a Kota or a Kabupaten.
+pub fn has_city_title(name: Str) -> Bool {
+  words.split(name).first() is some(first) and is_city_title(first.key)
+}

@@ -1,0 +1,44 @@
+import ./helpers { sample_list }
+
+fn found(level: Level, written: Str, has_label: Bool = true) -> List<Text> {
+  list = sample_list()
+  Names.new(list).find(level, words.split(written), has_label).map(id => list.places[id].name)
+}
+
+test "a full name is found whatever its case, spacing and numerals" {
+  expect found(:district, "TEBET") == ["Tebet"]
+    and found(:neighborhood, "Maja Setra") == ["Majasetra"]
+  expect found(:street, "swadaya 2") == ["Swadaya II"]
+  expect found(:street, "Melati") == ["Melati", "Melati"]
+}
+
+test "aliases and customary blends are full names" {
+  expect found(:street, "supomo") == ["Prof. Dr. Soepomo"]
+  expect found(:city, "jaksel", false) == ["Jakarta Selatan"]
+  expect found(:province, "jabar", false) == ["Jawa Barat"]
+}
+
+test "a title may be left out, but not made up" {
+  expect found(:street, "sudirman") == ["Jenderal Sudirman"]
+  expect found(:street, "h. nawi") == ["Haji Nawi"] and found(:street, "h. melati").is_empty()
+  expect found(:city, "bandung", false) == ["Kota Bandung", "Kabupaten Bandung"]
+  expect found(:city, "kab bdg", false) == ["Kabupaten Bandung"]
+  expect found(:city, "kab depok").is_empty() and found(:city, "kota").is_empty()
+}
+
+test "abbreviations are settled by the list" {
+  expect found(:district, "kby baru", false) == ["Kebayoran Baru"]
+  expect found(:district, "Keb. Lama", false) == ["Kebayoran Lama"]
+  expect found(:street, "jend a yani") == ["Jenderal Ahmad Yani"]
+  expect found(:district, "tbt") == ["Tebet"] and found(:district, "tbt", false).is_empty()
+}
+
+test "a part of a name needs a label, and can't leave out a number" {
+  expect found(:district, "kebayoran") == ["Kebayoran Baru", "Kebayoran Lama"]
+  expect found(:district, "kebayoran", false).is_empty()
+  expect found(:street, "kebon pala").is_empty()
+}
+
+test "a whole word isn't the start of a longer one" {
+  expect found(:neighborhood, "mangga").is_empty()
+}
