@@ -1,0 +1,88 @@
+// House numbers, RT and RW, phone numbers and recipients.
+part of parts
+
+// Five digits are a postal code, wherever they stand.
+const max_house_digits = 4
+const max_rt_digits = 3
+
+fn is_number(word: Word, max_digits: Size) -> Bool {
+  word.kind is :digits and word.key.size <= max_digits
+}
+
+fn is_code_piece(word: Word) -> Bool {
+  is_number(word, max_house_digits)
+    or (word.kind is :letters and word.key.size <= 2 and not is_everyday(word.key))
+}
+
+// The end of a code such as "12", "12 A", "C2/15" or, for a block or a tower, "Cendana 3".
+fn Message.code_end(self, from: Size, role: Role) -> Size? {
+  first = @words[from]
+  is_named = role is :unit and first.kind is :letters and not is_everyday(first.key)
+  if not is_named and not is_code_piece(first) { return none }
+
+  var to = from + 1
+  while @word_in_phrase(to) is some(word) and is_code_piece(word) and @label_at(to) is none {
+    is_suffix = word.kind is :letters and word.key.size == 1 and @is_name_boundary(to + 1)
+    is_numbering = to == from + 1 and first.kind is :letters and word.kind is :digits
+    is_spaced_piece = word.gap is :space and (is_suffix or is_numbering)
+    if word.gap is not :joined | :slash and not is_spaced_piece { break }
+    to += 1
+  }
+
+  to
+}
+
+// A number with no label is the house after a street or an alley, and the RW after an RT.
+fn Message.bare_number_at(self, at: Size, previous: Role?) -> Reading? {
+  word = try @word_in_phrase(at)
+  if previous is some(:rt) and is_number(word, max_rt_digits) {
+    return Reading { label: Label { role: :rw, text: "RW" }, from: at, to: at + 1 }
+  }
+
+  if previous is not some(:place(:street) | :alley | :complex) { return none }
+  if not is_number(word, max_house_digits) or @is_distance(at) { return none }
+  Reading { label: Label { role: :number, text: "No." }, from: at, to: try @code_end(at, :number) }
+}
+
+// As in "50 m dari masjid" and "3 rumah dari ujung".
+fn Message.is_distance(self, at: Size) -> Bool {
+  unit = @word_in_phrase(at + 1) else return false
+  is_counted_from = @word_in_phrase(at + 2) is some(next) and next.key is "dari" | "setelah"
+  unit.key is "meter" | "mtr" or (unit.key is "m" | "rumah" | "rmh" and is_counted_from)
+}
+
+const min_phone_digits = 9
+const max_phone_digits = 14
+
+// The end of a number such as "081234567890", "0812 3456 7890" or "+62 812-3456-7890".
+fn Message.phone_end(self, from: Size) -> Size? {
+  first = @words[from].key
+  if not first.starts_with("62") and not (first.starts_with("0") and first.size >= 3) {
+    return none
+  }
+
+  var to = from + 1, digits = first.size
+  while @word_in_phrase(to) is some(group) and group.kind is :digits {
+    may_be_postal_code =
+      group.key.size == 5 and (group.gap is not :joined or digits >= min_phone_digits)
+    if may_be_postal_code or digits + group.key.size > max_phone_digits { break }
+    digits += group.key.size
+    to += 1
+  }
+
+  if min_phone_digits <= digits <= max_phone_digits { to } else { none }
+}
+
+fn Message.phone_at(self, at: Size) -> Reading? {
+  Reading { label: Label { role: :phone, text: "" }, from: at, to: try @phone_end(at) }
+}
+
+// "Bu Siti" is the recipient, unless she's mentioned in passing, as in "titip bu Siti".
+fn Message.honorific_at(self, at: Size, previous: Role?) -> Reading? {
+  if sense_of(@words[at].key) is not some(:honorific) { return none }
+  is_in_passing = previous is some(:landmark | :note)
+    and @words[at].gap is not :stop | :colon
+    and @words[at - 1].key is not "ke" | "untuk" | "utk" | "buat" | "kepada"
+  if is_in_passing or @word_in_phrase(at + 1) is none { return none }
+  Reading { label: Label { role: :recipient, text: "" }, from: at, to: try @name_end(at + 1) }
+}

@@ -1,0 +1,35 @@
+// Whatever isn't an address part is a direction, so no word is dropped.
+part of parts
+
+// Takes the words up to the next address part or the end of the line.
+fn Message.directions_at(self, from: Size) -> Reading {
+  var to = from + 1
+  while to < @words.size and not @text[@words[to - 1].end..@words[to].start].has('\n') {
+    found = @part_at(to, :note) else {
+      to += 1
+      continue
+    }
+
+    if not @is_in_landmark(to, found) { break }
+    to = found.to
+  }
+
+  has_landmark = @words[from..to].any(word => sense_of(word.key) is some(:relation | :site))
+  Reading {
+    label: Label { role: if has_landmark { :landmark } else { :note }, text: "" },
+    from,
+    to,
+  }
+}
+
+// Whether what looks like an address part only describes a landmark, as in "dekat Jl. Mawar",
+// "sebelah no 5" and "depan kantor kecamatan Menteng".
+fn Message.is_in_landmark(self, at: Size, found: Reading) -> Bool {
+  if @words[at].gap is :stop { return false }
+  before = @words[at - 1].key
+  match found.label.role {
+    :place(:postal_code) | :phone | :recipient | :rt | :rw | :landmark | :note => false
+    :place(:street) | :alley | :complex | :number | :unit => sense_of(before) is some(:relation)
+    :place(_) => before == "kantor"
+  }
+}

@@ -1,0 +1,168 @@
+// Separates a message into address parts and directions.
+import unicode
+import ./vocabulary { Label, Role, is_everyday, label_for, sense_of }
+import ./words { Word }
+
+part details, directions
+
+// `words` includes the label as it was written, and `label` is its tidy form. `value` is the rest,
+// which lies between the byte offsets `start` and `end` of the message.
+pub data Part { role: Role, words: List<Word>, label: Text, value: Text, start: Size, end: Size }
+
+// A part that has been recognized. Its value is the words at the positions `from..to`.
+data Reading { label: Label, from: Size, to: Size }
+
+type Message { text: Str, words: [Word] }
+
+pub fn parse(text: Str) -> List<Part> {
+  // Every word is in exactly one part, and they stay in order.
+  claim result.flat_map(part => part.words) == words.split(text)
+
+  all_words = words.split(text)
+  message = Message { text, words: all_words }
+  var parts = List<Part>(), at = 0
+  while at < all_words.size {
+    invariant 0 <= at <= all_words.size and parts.flat_map(part => part.words) == all_words[..at]
+
+    reading = message.part_at(at, parts.last()?.role) else message.directions_at(at)
+    parts.push(message.part_for(at, reading))
+    at = reading.to
+  }
+
+  parts
+}
+
+const openers = ascii_set("([\"'+#@")
+const closers = ascii_set(")]\"'!?%")
+
+fn Message.part_for(self, at: Size, reading: Reading) -> Part {
+  claim result.words == @words[at..reading.to]
+
+  role = reading.label.role
+  start = @words[reading.from].start
+  end = @words[reading.to - 1].end
+  value = match role {
+    :landmark | :note => on_one_line(@with_punctuation(start, end))
+    :phone => (if @text.get(start - 1) == '+' { "+" } else { "" }) + on_one_line(@text[start..end])
+    :number | :unit => on_one_line(@text[start..end]).upper_ascii()
+    :rt | :rw => @text[start..end].pad_start(3, '0')
+    :place(_) | :recipient | :complex | :alley => capitalized(on_one_line(@text[start..end]))
+  }
+
+  Part { role, words: @words[at..reading.to], label: reading.label.text, value, start, end }
+}
+
+// The text between two offsets, with any brackets and quotes that touch it.
+fn Message.with_punctuation(self, start: Size, end: Size) -> Str {
+  from = @text[..start].trim_end_chars(openers).size
+  @text[from..@text.bytes.skip(end, closers)]
+}
+
+fn on_one_line(text: Str) -> Text {
+  pieces = unicode.split_where(text, char => char.is_space() or char.is_unsafe_to_print())
+  pieces.filter(piece => not piece.is_empty()).join(" ")
+}
+
+fn capitalized(name: Str) -> Text {
+  name.split(' ')
+    .map(word => {
+      if words.roman_value(word.lower_ascii()) is not none { return word.upper_ascii() }
+      initial = word.first_chars(1)
+      initial.upper_ascii() + word[initial.size..]
+    })
+    .join(" ")
+}
+
+// Recognizes the address part that starts at this word, if one does. `previous` is the role of the
+// part before it.
+fn Message.part_at(self, at: Size, previous: Role?) -> Reading? {
+  @labeled_at(at)
+    else @phone_at(at)
+    else @bare_number_at(at, previous)
+    else @honorific_at(at, previous)
+}
+
+// Returns the label that starts at this word, and the position after it.
+fn Message.label_at(self, at: Size) -> (Label, Size)? {
+  word = try @words.get(at)
+  if @word_in_phrase(at + 1) is some(next) and label_for("{word.key} {next.key}") is some(label) {
+    return (label, at + 2)
+  }
+
+  (try label_for(word.key), at + 1)
+}
+
+// The word at this position, unless a comma or the like comes before it.
+fn Message.word_in_phrase(self, at: Size) -> read Word? {
+  word = try @words.get(at)
+  if word.gap is :stop { none } else { word }
+}
+
+fn Message.labeled_at(self, at: Size) -> Reading? {
+  // An order form has "Alamat:" before the first label.
+  has_heading = @words[at].key is "alamat" | "almt"
+  (label, from) = try @label_at(if has_heading { at + 1 } else { at })
+  _ = try @word_in_phrase(from)
+  to = try match label.role {
+    :place(:street) | :alley | :complex => @numbered_name_end(from)
+    :place(:postal_code) => if @words[from].kind is :digits { from + 1 } else { none }
+    :place(_) | :recipient => @name_end(from)
+    :phone => @phone_end(from)
+    :number | :unit => @code_end(from, label.role)
+    :rt | :rw => if is_number(@words[from], max_rt_digits) { from + 1 } else { none }
+    :landmark | :note => none
+  }
+
+  Reading { label, from, to }
+}
+
+// Whether a name that has begun can't go on to this word.
+fn Message.is_name_boundary(self, at: Size) -> Bool {
+  word = @word_in_phrase(at) else return true
+  before = @words[at - 1]
+  if word.kind is not :letters or word.gap is :slash | :colon { return true }
+  if word.gap is :period and before.key.size > 4 and not before.key.ends_with("jen") { return true }
+  is_everyday(word.key) or @label_at(at) is not none
+}
+
+// The first position at which a name that starts here may end, or none if it can't start here.
+// "Jl. Masjid" is a street, but "jalan terus" is a direction.
+fn Message.shortest_name_end(self, from: Size) -> Size? {
+  first = @words[from]
+  if first.kind is :symbols or sense_of(first.key) is some(:relation | :chatter) { return none }
+  if label_for(first.key) is some(label) and label.role is not :complex | :place(:city) {
+    return none
+  }
+
+  // These are never a whole name, so in "Jl. Raya Bogor" and "Jl. H. Saleh" the next word is taken.
+  is_lead_in = first.key is "raya" | "h" | "haji" | "kh" | "dr" | "jend" | "jenderal"
+  has_more = @word_in_phrase(from + 1) is some(next)
+    and next.kind is :letters
+    and label_for(next.key) is none
+  if is_lead_in and has_more { from + 2 } else { from + 1 }
+}
+
+fn Message.name_end(self, from: Size) -> Size? {
+  var to = try @shortest_name_end(from)
+  while not @is_name_boundary(to) { to += 1 }
+  to
+}
+
+// In "Jl. Melati 2 No. 5" the 2 is part of the name, and in "Jl. Melati 2" it's the house.
+fn Message.numbered_name_end(self, from: Size) -> Size? {
+  to = try @name_end(from)
+  if @is_number_of_name(to) { @code_end(to, :number) } else { to }
+}
+
+fn Message.is_number_of_name(self, at: Size) -> Bool {
+  word = @word_in_phrase(at) else return false
+  if not is_number(word, max_house_digits) { return false }
+  for later in at + 1..@words.size {
+    if @label_at(later) is some((label, after)) and @word_in_phrase(after) is not none {
+      if label.role is :number { return @code_end(after, :number) is not none }
+      if label.role is :place(:street) { return false }
+    }
+  }
+
+  false
+}

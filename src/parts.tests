@@ -1,0 +1,60 @@
+// Each part as "role: tidy text".
+fn read(text: Str) -> List<Text> {
+  parse(text).map(part => {
+    role = if part.role is :place(level) { level.name } else { "{part.role}".trim_prefix(":") }
+    "{role}: {"{part.label} {part.value}".trim()}"
+  })
+}
+
+test "a run-on message is separated" {
+  expect read("bu siti jln anyelir gg.3 no12a rt3/5 blkg pagar biru 0812-3456-7890") == [
+    "recipient: Bu Siti",
+    "street: Jl. Anyelir",
+    "alley: Gg. 3",
+    "number: No. 12A",
+    "rt: RT 003",
+    "rw: RW 005",
+    "landmark: blkg pagar biru",
+    "phone: 0812-3456-7890",
+  ]
+}
+
+test "an order form is separated" {
+  expect read(
+    "Nama: Budi\nAlamat: Perum griya asri Blok C2/15\nRT/RW: 01/02\nNo HP: +62 812 3456 789"
+  )
+    == [
+      "recipient: Budi",
+      "complex: Perum. Griya Asri",
+      "unit: Blok C2/15",
+      "rt: RT 001",
+      "rw: RW 002",
+      "phone: +62 812 3456 789",
+    ]
+}
+
+test "a number after a name is the house, unless another one is" {
+  expect read("jl anyelir 2") == ["street: Jl. Anyelir", "number: No. 2"]
+  expect read("jl anyelir 2 no 5 b") == ["street: Jl. Anyelir 2", "number: No. 5 B"]
+  expect read("gg mawar ii 7") == ["alley: Gg. Mawar II", "number: No. 7"]
+  expect read("jl anyelir 50 m dari masjid")
+    == ["street: Jl. Anyelir", "landmark: 50 m dari masjid"]
+}
+
+test "a label that's used as an ordinary word stays in the directions" {
+  expect read("jalan terus, gang buntu (no problem!)")
+    == ["note: jalan terus, gang buntu (no problem!)"]
+  expect read("Gg. Masjid") == ["alley: Gg. Masjid"]
+}
+
+test "what a landmark mentions isn't the address" {
+  expect read("no 7 sebelah no 5 dekat jl anyelir")
+    == ["number: No. 7", "landmark: sebelah no 5 dekat jl anyelir"]
+  expect read("titip bu Ani") == ["note: titip bu Ani"]
+  expect read("kirim ke bu Ani") == ["note: kirim ke", "recipient: Bu Ani"]
+  expect read("behind the blue gate") == ["landmark: behind the blue gate"]
+}
+
+test "any text can be separated" (text: Text) {
+  expect parse(text).all(part => not part.words.is_empty())
+}

@@ -1,0 +1,102 @@
+// The everyday words of a delivery message, with their chat spellings.
+import ./places { Level }
+
+// What a stretch of a message is. Landmarks and notes together are the directions.
+pub type Role =
+  | place(Level)
+  | recipient
+  | phone
+  | complex  // a housing estate, a kampung or a building
+  | alley
+  | number
+  | unit  // a block, a plot, a floor or the like
+  | rt
+  | rw
+  | landmark
+  | note
+
+// A word that introduces an address part. `text` is how a slip writes it.
+pub data Label { role: Role, text: Text }
+
+fn label(role: Role, text: Str) -> Label { Label { role, text } }
+
+// `key` is one word, or two with a space between them.
+pub table label_for(key: Str) -> Label? {
+  "jl" or "jln" or "jalan" or "jlan"           => label(:place(:street), "Jl.")
+  "kel" or "kelurahan" or "klrhn" or "desa kel" or "kel desa" => label(:place(:neighborhood), "Kel.")
+  "desa" or "ds"                               => label(:place(:neighborhood), "Desa")
+  "kec" or "kecamatan" or "kcmtn"              => label(:place(:district), "Kec.")
+  "kota" or "kodya" or "kotamadya"             => label(:place(:city), "Kota")
+  "kab" or "kabupaten"                         => label(:place(:city), "Kab.")
+  "kota kab" or "kab kota"                     => label(:place(:city), "")
+  "prov" or "provinsi" or "propinsi"           => label(:place(:province), "")
+  "kodepos" or "kode pos" or "kd pos"          => label(:place(:postal_code), "")
+  "nama" or "penerima" or "nama penerima" or "a n" or "atas nama" => label(:recipient, "")
+  "hp" or "telp" or "tlp" or "telepon" or "wa" => label(:phone, "")
+  "no hp" or "no telp" or "no tlp" or "no wa" or "nomor hp" => label(:phone, "")
+  "perum" or "perumahan"                       => label(:complex, "Perum.")
+  "komp" or "komplek" or "kompleks"            => label(:complex, "Komp.")
+  "apt" or "apartemen"                         => label(:complex, "Apt.")
+  "gedung" or "gd"                             => label(:complex, "Gedung")
+  "kp" or "kampung"                            => label(:complex, "Kp.")
+  "dusun" or "dsn"                             => label(:complex, "Dusun")
+  "gg" or "gang" or "gng"                      => label(:alley, "Gg.")
+  "lorong" or "lr"                             => label(:alley, "Lorong")
+  "no" or "nomor" or "nomer" or "nmr" or "no rumah" => label(:number, "No.")
+  "blok" or "block"                            => label(:unit, "Blok")
+  "kav" or "kavling"                           => label(:unit, "Kav.")
+  "km"                                         => label(:unit, "Km")
+  "lt" or "lantai"                             => label(:unit, "Lt.")
+  "tower"                                      => label(:unit, "Tower")
+  "unit"                                       => label(:unit, "Unit")
+  "rt" or "rt rw"                              => label(:rt, "RT")
+  "rw"                                         => label(:rw, "RW")
+  else                                         => none
+}
+
+pub type Sense =
+  | relation   // "behind": what follows is a landmark, and not the address itself
+  | site       // "station": a landmark, which may be named after a place or a person
+  | honorific  // "Mrs."
+  | amount     // "Rp": the number that follows isn't a postal code
+  | chatter    // any other common word, which ends a name
+
+const words_by_sense: List<(Sense, Text)> = [
+  (:relation, "belakang blkg blkng blk dibelakang depan dpn didepan samping smpg smping disamping"),
+  (
+    :relation,
+    "sebelah sblh disebelah seberang sebrang sbrg dekat deket dkt patokan ptkn arah dari",
+  ),
+  (:relation, "sebelum setelah sesudah lewat behind near opposite beside past"),
+  (:site, "masjid mesjid musholla mushola musala gereja pura vihara sekolah sd sdn smp smpn sma"),
+  (
+    :site,
+    "sman smk kampus stasiun terminal halte pasar mall mal plaza tol kantor polsek puskesmas",
+  ),
+  (:site, "rs rsud klinik apotek bank hotel toko warung warteg bengkel salon kos kost kontrakan"),
+  (:site, "indomaret alfamart spbu lapangan taman jembatan pos gapura pagar pager gerbang pohon"),
+  (:site, "pertigaan perempatan gate mosque church school station market shop"),
+  (:honorific, "bu ibu pak bapak bpk mas mbak mba kak bang sdr sdri"),
+  (:amount, "rp cod ongkir harga total bayar resi order"),
+  (:chatter, "rumah rmh rumahnya cat warna pintu biru merah hijau kuning putih hitam coklat abu"),
+  (:chatter, "tolong tlg mohon kirim antar titip taruh paket paketnya hubungi jangan jgn kalau"),
+  (:chatter, "kalo klo nanti sudah sdh belum blm tidak tdk bisa ada yang yg di ke dan dgn dengan"),
+  (:chatter, "untuk utk buat kepada ya aja saja makasih thx trims terima alamat almt jam sampai"),
+  (:chatter, "masuk msk belok kiri kanan lurus terus trs mentok buntu ujung pojok paling kaki"),
+  (:chatter, "pertama kedua ketiga the next to in front of house please call checked"),
+]
+
+fn index_senses() -> Map<Text, Sense> {
+  var found = Map<Text, Sense>()
+  for (sense, line) in words_by_sense {
+    for word in line.words() { found[word] = sense }
+  }
+
+  found
+}
+
+const senses: Map<Text, Sense> = index_senses()
+
+pub fn sense_of(key: Str) -> Sense? { senses.get(key) }
+
+pub fn is_everyday(key: Str) -> Bool { senses.has(key) or label_for(key) is not none }
