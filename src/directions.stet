@@ -23,12 +23,14 @@ fn Message.directions_at(self, from: Size) -> Reading {
 }
 
 // Whether what looks like an address part only describes a landmark, as in "dekat Jl. Mawar",
-// "sebelah no 5" and "depan kantor kecamatan Menteng".
+// "sebelah no 5", "stasiun Tebet" and "depan kantor kecamatan Menteng".
 fn Message.is_in_landmark(self, at: Size, found: Reading) -> Bool {
   if @words[at].gap is :stop { return false }
   before = @words[at - 1].key
+  is_bare = found.from == at
   match found.label.role {
     :place(:postal_code) | :phone | :recipient | :rt | :rw | :landmark | :note => false
+    :place(_) if is_bare => sense_of(before) is some(:relation | :site | :honorific)
     :place(:street) | :alley | :complex | :number | :unit => sense_of(before) is some(:relation)
     :place(_) => before == "kantor"
   }

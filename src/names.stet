@@ -11,6 +11,7 @@ pub type Names {
   by_whole_name: Map<(Level, Text), List<Size>> = Map(),
   by_word: Map<(Level, Text), List<Size>> = Map(),
   by_initial: Map<(Level, u8), List<Size>> = Map(),
+  pub readonly max_words: Size = 0,
 }
 
 // Short forms that the general rule in `looks_short` would miss, or that a list may use itself.
@@ -59,6 +60,11 @@ table compass_syllable(word: Str) -> Str? {
   else      => none
 }
 
+// Whether this word would make the name before it into another place's, as Barat and Baru do.
+pub fn is_qualifier(key: Str) -> Bool {
+  compass_syllable(standard_word(key)) is not none or key is "baru" | "lama"
+}
+
 // The customary blends, such as Jaksel and Tangsel for cities, and Jabar and Sumut for provinces.
 fn blends(level: Level, name: [Text]) -> List<Text> {
   [first, second] = name else return []
@@ -102,6 +108,7 @@ fn Names.add(edit self, place: PlaceId, level: Level, name: Str) {
     if word.get(0) is some(initial) { @by_initial.get_or_insert((level, initial), []).push(at) }
   }
 
+  @max_words = max(@max_words, standard.size)
   @spellings.push(Spelling { place, words: standard })
 }
 

@@ -1,25 +1,36 @@
 // Separates a message into address parts and directions.
 import unicode
+import ./names { Names, has_city_title, is_city_title, is_qualifier, looks_short }
+import ./places { Level, PlaceId, PlaceList, is_postal_code }
 import ./vocabulary { Label, Role, is_everyday, label_for, sense_of }
 import ./words { Word }
 
-part details, directions
+part details, directions, place_parts
 
 // `words` includes the label as it was written, and `label` is its tidy form. `value` is the rest,
-// which lies between the byte offsets `start` and `end` of the message.
-pub data Part { role: Role, words: List<Word>, label: Text, value: Text, start: Size, end: Size }
+// which lies between the byte offsets `start` and `end` of the message. `places` has each
+// listed place that the value could stand for.
+pub data Part {
+  role: Role,
+  words: List<Word>,
+  label: Text,
+  value: Text,
+  start: Size,
+  end: Size,
+  places: List<PlaceId>,
+}
 
 // A part that has been recognized. Its value is the words at the positions `from..to`.
-data Reading { label: Label, from: Size, to: Size }
+data Reading { label: Label, from: Size, to: Size, places: List<PlaceId> = [] }
 
-type Message { text: Str, words: [Word] }
+type Message { text: Str, words: [Word], list: read PlaceList, names: read Names }
 
-pub fn parse(text: Str) -> List<Part> {
+pub fn parse(text: Str, list: PlaceList, names: Names) -> List<Part> {
   // Every word is in exactly one part, and they stay in order.
   claim result.flat_map(part => part.words) == words.split(text)
 
   all_words = words.split(text)
-  message = Message { text, words: all_words }
+  message = Message { text, words: all_words, list, names }
   var parts = List<Part>(), at = 0
   while at < all_words.size {
     invariant 0 <= at <= all_words.size and parts.flat_map(part => part.words) == all_words[..at]
@@ -49,7 +60,15 @@ fn Message.part_for(self, at: Size, reading: Reading) -> Part {
     :place(_) | :recipient | :complex | :alley => capitalized(on_one_line(@text[start..end]))
   }
 
-  Part { role, words: @words[at..reading.to], label: reading.label.text, value, start, end }
+  Part {
+    role,
+    words: @words[at..reading.to],
+    label: reading.label.text,
+    value,
+    start,
+    end,
+    places: reading.places,
+  }
 }
 
 // The text between two offsets, with any brackets and quotes that touch it.
@@ -76,10 +95,17 @@ fn capitalized(name: Str) -> Text {
 // Recognizes the address part that starts at this word, if one does. `previous` is the role of the
 // part before it.
 fn Message.part_at(self, at: Size, previous: Role?) -> Reading? {
+  // "Kampung Melayu" and "Kota Bandung" are names, though each begins with a label.
+  if label_for(@words[at].key)?.role is some(:complex | :place(:city)) {
+    return @bare_area_at(at) else @labeled_at(at)
+  }
+
   @labeled_at(at)
     else @phone_at(at)
+    else @postal_code_at(at, previous)
     else @bare_number_at(at, previous)
     else @honorific_at(at, previous)
+    else @bare_place_at(at)
 }
 
 // Returns the label that starts at this word, and the position after it.
@@ -104,9 +130,13 @@ fn Message.labeled_at(self, at: Size) -> Reading? {
   (label, from) = try @label_at(if has_heading { at + 1 } else { at })
   _ = try @word_in_phrase(from)
   to = try match label.role {
-    :place(:street) | :alley | :complex => @numbered_name_end(from)
-    :place(:postal_code) => if @words[from].kind is :digits { from + 1 } else { none }
-    :place(_) | :recipient => @name_end(from)
+    :place(:postal_code) => {
+      if @words[from].kind is not :digits { return none }
+      return @postal_code_at(from, none) else Reading { label, from, to: from + 1 }
+    }
+    :place(level) => return @labeled_place_at(label, level, from)
+    :alley | :complex => @numbered_name_end(from)
+    :recipient => @name_end(from)
     :phone => @phone_end(from)
     :number | :unit => @code_end(from, label.role)
     :rt | :rw => if is_number(@words[from], max_rt_digits) { from + 1 } else { none }
@@ -122,7 +152,7 @@ fn Message.is_name_boundary(self, at: Size) -> Bool {
   before = @words[at - 1]
   if word.kind is not :letters or word.gap is :slash | :colon { return true }
   if word.gap is :period and before.key.size > 4 and not before.key.ends_with("jen") { return true }
-  is_everyday(word.key) or @label_at(at) is not none
+  is_everyday(word.key) or @label_at(at) is not none or @bare_area_at(at) is not none
 }
 
 // The first position at which a name that starts here may end, or none if it can't start here.

@@ -1,6 +1,13 @@
+import ./helpers { sample_list }
+
+fn parse_sample(text: Str) -> List<Part> {
+  list = sample_list()
+  parse(text, list, Names.new(list))
+}
+
 // Each part as "role: tidy text".
 fn read(text: Str) -> List<Text> {
-  parse(text).map(part => {
+  parse_sample(text).map(part => {
     role = if part.role is :place(level) { level.name } else { "{part.role}".trim_prefix(":") }
     "{role}: {"{part.label} {part.value}".trim()}"
   })
@@ -56,5 +63,45 @@ test "what a landmark mentions isn't the address" {
 }
 
 test "any text can be separated" (text: Text) {
-  expect parse(text).all(part => not part.words.is_empty())
+  expect parse_sample(text).all(part => not part.words.is_empty())
+}
+
+test "listed names are told apart with no labels or commas" {
+  expect read("jl tebet barat dalam 4 tebet barat tebet jaksel 12810") == [
+    "street: Jl. Tebet Barat Dalam",
+    "number: No. 4",
+    "neighborhood: Tebet Barat",
+    "district: Tebet",
+    "city: Jaksel",
+    "postal_code: 12810",
+  ]
+  expect read("jl anyelir kp melayu") == ["street: Jl. Anyelir", "neighborhood: Kp Melayu"]
+  expect read("melati 5 menteng, menteng")
+    == ["street: Jl. Melati", "number: No. 5", "neighborhood: Menteng", "district: Menteng"]
+}
+
+test "a listed name isn't cut out of a longer one" {
+  for text in [
+    "Jl. Melati Indah", "Jl. Melati 2 No. 5", "Jakarta Barat", "Kab. Depok", "Jl. Raya Bandung",
+  ] {
+    first = parse_sample(text)[0]
+    expect first.role is :place(_) and first.places.is_empty() and first.words.size >= 2
+  }
+}
+
+test "a landmark may be named after a place" {
+  expect read("dekat stasiun cikini tebet") == ["landmark: dekat stasiun cikini", "district: Tebet"]
+  expect read("depan pasar minggu") == ["landmark: depan pasar minggu"]
+  expect read("pagar biru pasar minggu") == ["landmark: pagar biru", "district: Pasar Minggu"]
+  expect read("samping masjid kec tebet") == ["landmark: samping masjid", "district: Kec. Tebet"]
+}
+
+test "five digits are a postal code wherever they stand, unless they're a price" {
+  for before in [
+    "no ", "rt 3 ", "081234567890 ", "081234567890-", "dekat ", "cod ", "jaksel", "kode pos ",
+  ] {
+    expect read("{before}12810").last() == "postal_code: 12810"
+  }
+
+  expect read("99999") == ["postal_code: 99999"] and read("COD 50000") == ["note: COD 50000"]
 }

@@ -41,6 +41,10 @@ pub fn Entry.at(self, level: Level) -> PlaceId? {
 
 pub type PlaceList { pub readonly places: List<Place> = [], pub readonly entries: List<Entry> = [] }
 
+pub fn PlaceList.broadest_level(self, ids: [PlaceId]) -> Level? {
+  Level.all.last_where(level => ids.any(id => @places[id].level == level))
+}
+
 pub type ListError =
   | missing_column(Level)
   | empty_cell(line: Int, Level)

@@ -1,0 +1,110 @@
+// The parts that name a place, which the place list helps to tell from the words around them.
+part of parts
+
+const area_levels: List<Level> = [:neighborhood, :district, :city, :province]
+
+// The furthest that a listed name which starts here could reach.
+fn Message.longest_name_end(self, from: Size) -> Size {
+  // One more than the list's longest, for a name that's written with an extra space.
+  limit = from + @names.max_words + 1
+  var to = from + 1
+  while to < limit and @word_in_phrase(to) is not none { to += 1 }
+  to
+}
+
+// Reads the name after a label such as "Jl." or "Kec.". A listed name has to account for all of
+// it, so "Jl. Melati Indah" is an unlisted street, and not Jl. Melati with a note.
+fn Message.labeled_place_at(self, label: Label, level: Level, from: Size) -> Reading? {
+  shortest = @shortest_name_end(from)
+  if shortest is none and looks_short(@words[from]) { return none }
+  for to in reverse (shortest else from + 1)..=@longest_name_end(from) {
+    places = @names.find(level, @words[from..to], true)
+    if places.is_empty() or not @is_name_boundary(to) { continue }
+    if level is :street and @is_number_of_name(to) { continue }
+
+    // "Kab. Depok" isn't Kota Depok. Had the titles agreed, it would have been found with its
+    // title.
+    has_title = level is :city and is_city_title(@words[from - 1].key) and label.text != ""
+    agreeing = places.filter(id => not (has_title and has_city_title(@list.places[id].name)))
+    return Reading { label, from, to, places: agreeing }
+  }
+
+  to = try if level is :street { @numbered_name_end(from) } else { @name_end(from) }
+  Reading { label, from, to }
+}
+
+// Reads the longest listed name of an area that starts here. It may be at several levels, as
+// Menteng is both a district and a neighborhood.
+fn Message.bare_area_at(self, at: Size) -> Reading? {
+  first = @words[at]
+  is_common = is_everyday(first.key)
+  if first.kind is not :letters { return none }
+  if sense_of(first.key) is not none and looks_short(first) { return none }
+  for to in reverse (if is_common { at + 2 } else { at + 1 })..=@longest_name_end(at) {
+    var places = area_levels.flat_map(level => @names.find(level, @words[at..to], false))
+    broadest = @list.broadest_level(places) else continue
+
+    // If Jakarta Barat isn't listed, it mustn't be read as Jakarta.
+    if @word_in_phrase(to) is some(next) and is_qualifier(next.key) {
+      return Reading { label: Label { role: :place(broadest), text: "" }, from: at, to: to + 1 }
+    }
+
+    // In "Menteng, Menteng" the first is the neighborhood.
+    narrower = places.filter(id => @list.places[id].level != broadest)
+    if not narrower.is_empty() and @is_repeated(at, to, broadest) { places = narrower }
+    role = Role.place(@list.broadest_level(places) else broadest)
+    return Reading { label: Label { role, text: "" }, from: at, to, places }
+  }
+
+  none
+}
+
+// Whether the words at `from..to` come again right after, alone or with this level's label.
+fn Message.is_repeated(self, from: Size, to: Size, level: Level) -> Bool {
+  next = if @label_at(to) is some((label, after)) and label.role == :place(level) {
+    after
+  } else {
+    to
+  }
+
+  @words[next..].first_items(to - from).map(word => word.key)
+    == @words[from..to].map(word => word.key)
+}
+
+// A listed street can do without "Jl." if a house number or an alley follows it.
+fn Message.bare_street_at(self, at: Size) -> Reading? {
+  if @words[at].kind is not :letters or is_everyday(@words[at].key) { return none }
+  for to in reverse at + 1..=@longest_name_end(at) {
+    next = @word_in_phrase(to) else continue
+    has_house = is_number(next, max_house_digits) and not @is_number_of_name(to)
+    if not has_house and label_for(next.key)?.role is not some(:number | :alley) { continue }
+    places = @names.find(:street, @words[at..to], false)
+    if not places.is_empty() {
+      return Reading { label: Label { role: :place(:street), text: "Jl." }, from: at, to, places }
+    }
+  }
+
+  none
+}
+
+fn Message.bare_place_at(self, at: Size) -> Reading? {
+  area = @bare_area_at(at)
+  street = @bare_street_at(at) else return area
+  if area is some(found) and found.to >= street.to and not found.places.is_empty() {
+    area
+  } else {
+    street
+  }
+}
+
+// Any five digits are a postal code, unless they're unlisted and look like a price or a reference.
+fn Message.postal_code_at(self, at: Size, previous: Role?) -> Reading? {
+  word = @words[at]
+  if not is_postal_code(word.key) { return none }
+  places = @names.find(:postal_code, @words[at..at + 1], false)
+  is_amount = previous is some(:landmark | :note)
+    and word.gap is not :stop
+    and (word.gap is :joined or sense_of(@words[at - 1].key) is some(:amount))
+  if places.is_empty() and is_amount { return none }
+  Reading { label: Label { role: :place(:postal_code), text: "" }, from: at, to: at + 1, places }
+}
