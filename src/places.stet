@@ -39,7 +39,59 @@ pub fn Entry.at(self, level: Level) -> PlaceId? {
   }
 }
 
-pub type PlaceList { pub readonly places: List<Place> = [], pub readonly entries: List<Entry> = [] }
+pub spec fn mentions(entry: Entry, id: PlaceId) -> Bool {
+  entry.street == id
+    or entry.neighborhood == id
+    or entry.district == id
+    or entry.city == id
+    or entry.province == id
+    or entry.postal_code == id
+}
+
+// For each place, the positions of the entries that have it.
+type RowIndex = Map<PlaceId, List<Size>>
+
+spec fn is_indexed(index: RowIndex, id: PlaceId, row: Int) -> Bool {
+  index.get(id) is some(rows) and rows.has(row)
+}
+
+pub type PlaceList {
+  pub readonly places: List<Place> = [],
+  pub readonly entries: List<Entry> = [],
+  index: RowIndex = Map(),
+}
+  // The index leaves out no entry, and invents none.
+  claim every id: PlaceId, row: Size {
+    is_indexed(@index, id, row) == (row < @entries.size and mentions(@entries[row], id))
+  }
+
+// The positions of the entries that have this place.
+pub fn PlaceList.rows_with(self, id: PlaceId) -> [Size] {
+  claim every row: Size {
+    result.has(row) == (row < @entries.size and mentions(@entries[row], id))
+  }
+
+  @index.get(id) else []
+}
+
+fn PlaceList.add_entry(edit self, entry: Entry) {
+  row = @entries.size
+  if entry.street is some(street) { add_to_index(edit @index, street, row) }
+  add_to_index(edit @index, entry.neighborhood, row)
+  add_to_index(edit @index, entry.district, row)
+  add_to_index(edit @index, entry.city, row)
+  add_to_index(edit @index, entry.province, row)
+  add_to_index(edit @index, entry.postal_code, row)
+  @entries.push(entry)
+}
+
+fn add_to_index(edit index: RowIndex, place: PlaceId, added: Size) {
+  claim every id: PlaceId, row: Size {
+    is_indexed(index, id, row) == (is_indexed(old index, id, row) or (id == place and row == added))
+  }
+
+  index.get_or_insert(place, []).push(added)
+}
 
 pub fn PlaceList.broadest_level(self, ids: [PlaceId]) -> Level? {
   Level.all.last_where(level => ids.any(id => @places[id].level == level))
@@ -94,7 +146,7 @@ fn PlaceList.add_row(edit self, edit seen: Seen, row: csv.Reader) {
   street = @place_in_cell(edit seen, row, :street, neighborhood)
   postal_code = @required_place(edit seen, row, :postal_code, none)
   if not is_postal_code(@places[postal_code].name) { fail ListError.bad_postal_code(row.line) }
-  @entries.push(Entry { street, neighborhood, district, city, province, postal_code })
+  @add_entry(Entry { street, neighborhood, district, city, province, postal_code })
 }
 
 fn PlaceList.required_place(
