@@ -36,6 +36,8 @@ pub fn entries_fitting(list: PlaceList, clues: [Clue]) -> List<Entry> {
     if clues.size > 0 and every clue in clues { satisfies(entry, clue) } { result.has(entry) }
   }
 
+  claim if clues.is_empty() { result.is_empty() }
+
   narrowest = clues.min_by(clue => breadth(list, clue)) else return []
   entries_with(list, narrowest).filter(entry => clues.all(clue => fits(entry, clue)))
 }

@@ -17,7 +17,7 @@ pub data Part {
   value: Text,
   start: Size,
   end: Size,
-  places: List<PlaceId>,
+  places: Set<PlaceId>,
 }
 
 // A part that has been recognized. Its value is the words at the positions `from..to`.
@@ -53,7 +53,7 @@ fn Message.part_for(self, at: Size, reading: Reading) -> Part {
   start = @words[reading.from].start
   end = @words[reading.to - 1].end
   value = match role {
-    :landmark | :note => on_one_line(@with_punctuation(start, end))
+    :checked | :landmark | :note => on_one_line(@with_punctuation(start, end))
     :phone => (if @text.get(start - 1) == '+' { "+" } else { "" }) + on_one_line(@text[start..end])
     :number | :unit => on_one_line(@text[start..end]).upper_ascii()
     :rt | :rw => @text[start..end].pad_start(3, '0')
@@ -67,7 +67,7 @@ fn Message.part_for(self, at: Size, reading: Reading) -> Part {
     value,
     start,
     end,
-    places: reading.places,
+    places: Set.of(reading.places),
   }
 }
 
@@ -101,6 +101,7 @@ fn Message.part_at(self, at: Size, previous: Role?) -> Reading? {
   }
 
   @labeled_at(at)
+    else @checked_mark_at(at)
     else @phone_at(at)
     else @postal_code_at(at, previous)
     else @bare_number_at(at, previous)
@@ -140,7 +141,7 @@ fn Message.labeled_at(self, at: Size) -> Reading? {
     :phone => @phone_end(from)
     :number | :unit => @code_end(from, label.role)
     :rt | :rw => if is_number(@words[from], max_rt_digits) { from + 1 } else { none }
-    :landmark | :note => none
+    :checked | :landmark | :note => none
   }
 
   Reading { label, from, to }

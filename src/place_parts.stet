@@ -108,3 +108,11 @@ fn Message.postal_code_at(self, at: Size, previous: Role?) -> Reading? {
   if places.is_empty() and is_amount { return none }
   Reading { label: Label { role: :place(:postal_code), text: "" }, from: at, to: at + 1, places }
 }
+
+pub const checked_mark = "[street checked]"
+
+fn Message.checked_mark_at(self, at: Size) -> Reading? {
+  start = @words[at].start
+  if start == 0 or not @text.bytes[start - 1..].starts_with(checked_mark) { return none }
+  Reading { label: Label { role: :checked, text: "" }, from: at, to: at + 2 }
+}

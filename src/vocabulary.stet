@@ -12,6 +12,7 @@ pub type Role =
   | unit  // a block, a plot, a floor or the like
   | rt
   | rw
+  | checked  // the dispatcher's mark on a street that the list doesn't have there
   | landmark
   | note
 
@@ -83,7 +84,7 @@ const words_by_sense: List<(Sense, Text)> = [
   (:chatter, "kalo klo nanti sudah sdh belum blm tidak tdk bisa ada yang yg di ke dan dgn dengan"),
   (:chatter, "untuk utk buat kepada ya aja saja makasih thx trims terima alamat almt jam sampai"),
   (:chatter, "masuk msk belok kiri kanan lurus terus trs mentok buntu ujung pojok paling kaki"),
-  (:chatter, "pertama kedua ketiga the next to in front of house please call checked"),
+  (:chatter, "pertama kedua ketiga the next to in front of house please call"),
 ]
 
 fn index_senses() -> Map<Text, Sense> {
