@@ -1,0 +1,77 @@
+import ./helpers { sample_atlas }
+import ./words
+
+fn slip(message: Str) -> Slip { Slip.new(message, sample_atlas()) }
+
+test "a run-on message becomes a tidy slip" {
+  message = "bu siti 081234567890 jl melati gg 3 no12a rt3/5 blkg pagar biru tebet jaksel"
+  expect slip(message).text() == """
+    To          Bu Siti, 081234567890
+    Address     Jl. Melati Gg. 3 No. 12A
+                RT 003 / RW 005
+                Kel. Tebet Barat*, Kec. Tebet
+                Jakarta Selatan, DKI Jakarta*, 12810*
+    Directions  blkg pagar biru
+
+    """
+}
+
+test "abbreviations are spelled out once the list settles them" {
+  expect slip("Jl. Jend A Yani 9, bdg").text() == """
+    Address     Jl. Jenderal Ahmad Yani No. 9
+                Kel. Sukamaju*, Kec. Cibeunying Kidul*
+                Kota Bandung, Jawa Barat*, 40121*
+
+    """
+}
+
+test "both sides of a conflict stay as they were written" {
+  expect slip("kec tebet jaksel 10330").text()
+    == "Address     Kec. Tebet\n            Jaksel, 10330\n"
+}
+
+test "a name with no label is taken for the broadest place that fits" {
+  expect slip("menteng").text().contains("Address     Kec. Menteng\n")
+  expect slip("menteng 10310").text().contains("Kel. Menteng*, Kec. Menteng\n")
+  expect slip("tebet, kec. tebet").text().count("Tebet") == 1
+}
+
+// Pieces of real messages, and for each, what the slip has to show whatever is around it.
+table Scrap         | written: Str    | kept: Str {
+  street            | "jl melati"     | "melati"
+  short_street      | "jl. h. nawi"   | "nawi"
+  other_street      | "jalan anyelir" | "anyelir"
+  alley             | "gg kancil"     | "kancil"
+  house             | "no 12a"        | "12a"
+  number            | "77"            | "77"
+  rt                | "rt 13/15"      | "15"
+  district          | "kec tebet"     | "tebet"
+  bare_district     | "menteng"       | "menteng"
+  neighborhood      | "kel cikini"    | "cikini"
+  city              | "bandung"       | "bandung"
+  postal_code       | "12810"         | "12810"
+  other_postal_code | "10330"         | "10330"
+  phone             | "081234567890"  | "081234567890"
+  person            | "bu siti"       | "siti"
+  relation          | "belakang"      | "belakang"
+  site              | "masjid"        | "masjid"
+  unknown           | "wkwk"          | "wkwk"
+  emoji             | "🏠"            | "🏠"
+  comma             | ","             | ""
+  line_break        | "\n"            | ""
+}
+
+test "what was written is on the slip, in any order and company" (scraps: List<Scrap>) {
+  text = slip(scraps.map(scrap => scrap.written).join(" ")).text().lower_ascii()
+  for scrap in scraps { expect text.contains(scrap.kept) }
+}
+
+test "every word of any text is on the slip, unless it's a label or a listed name" (message: Text) {
+  atlas = sample_atlas()
+  shown = words.split(slip(message).text()).map(word => word.key).join(" ")
+  for part in parts.parse(message, atlas.list, atlas.names) {
+    for word in part.words {
+      expect word.end <= part.start or not part.places.is_empty() or shown.contains(word.key)
+    }
+  }
+}
