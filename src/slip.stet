@@ -3,7 +3,8 @@ import ./fields { Field, Row, fields_for, in_row }
 import ./names { Names }
 import ./parts
 import ./places { PlaceList }
-import ./verdict { judge }
+import ./questions { Address, Question, questions_for }
+import ./verdict { judge, never_meet }
 import ./vocabulary { Role }
 
 // The place list, and the index of its names.
@@ -17,16 +18,43 @@ pub fn Atlas.new(take list: PlaceList) -> Atlas {
 // Where a part is in the message, as byte offsets.
 pub data Span { start: Size, end: Size, role: Role }
 
-pub data Slip { fields: List<Field>, spans: List<Span> }
+pub type Status = ready | in_doubt | conflict
+
+pub data Slip { fields: List<Field>, spans: List<Span>, questions: List<Question> }
+
+pub fn Atlas.read(self, message: Str) -> Address {
+  found = parts.parse(message, @list, @names)
+  verdict = judge(@list, found)
+  fields = fields_for(@list, found, verdict)
+  Address { parts: found, verdict, fields }
+}
 
 pub fn Slip.new(message: Str, atlas: Atlas) -> Slip {
-  found = parts.parse(message, atlas.list, atlas.names)
-  fields = fields_for(atlas.list, found, judge(atlas.list, found))
-  spans = List.filled_by(found.size, at => {
-    Span { start: found[at].words[0].start, end: found[at].end, role: fields[at].role }
+  // The harm: a parcel goes out although its district and its postal code are in different places.
+  claim every district in atlas.read(message).parts, code in atlas.read(message).parts {
+    if district.role is :place(:district)
+        and code.role is :place(:postal_code)
+        and never_meet(atlas.list, district, code) {
+      result.status() is not :ready
+        and (result.status() is :conflict or district.places.is_empty() or code.places.is_empty())
+    }
+  }
+
+  address = atlas.read(message)
+  spans = List.filled_by(address.parts.size, at => {
+    part = address.parts[at]
+    Span { start: part.words[0].start, end: part.end, role: address.fields[at].role }
   })
 
-  Slip { fields, spans }
+  Slip { fields: address.fields, spans, questions: questions_for(atlas.list, address) }
+}
+
+pub fn Slip.status(self) -> Status {
+  claim (result is :ready) == @questions.is_empty()
+  claim (result is :conflict) == any question in @questions { question.topic is :conflict(_) }
+
+  if @questions.any(question => question.topic is :conflict(_)) { return :conflict }
+  if @questions.is_empty() { :ready } else { :in_doubt }
 }
 
 // A stretch of a slip's text. It has no role if it's a separator.

@@ -1,0 +1,190 @@
+// A specific question for each thing that's still in doubt about an address.
+import ./fields { Field }
+import ./fitting { places_at }
+import ./parts { Part }
+import ./places { Entry, Level, PlaceId, PlaceList }
+import ./verdict { Verdict, entries_for, is_clue }
+import ./vocabulary { Role }
+
+part wording
+
+// What a question is about. The numbers are positions of parts.
+pub type Topic =
+  | several_streets
+  | conflict(List<Size>)
+  | unlisted(Size)
+  | which(Level)  // several listed places fit
+  | detail        // something that the place list can't help with
+
+pub data Question { topic: Topic, text: Text }
+
+// A message that has been read and judged. `fields` begins with one for each of `parts`.
+pub data Address { parts: List<Part>, verdict: Verdict, fields: List<Field> }
+
+// The most serious questions come first.
+pub fn questions_for(list: PlaceList, address: Address) -> List<Question> {
+  claim if not address.verdict.conflicts.is_empty() {
+    any question in result { question.topic is :conflict(_) }
+  }
+
+  // An address that raises no question has exactly one neighborhood and one postal code.
+  claim if result.is_empty() {
+    is_certain(address.verdict, :neighborhood) and is_certain(address.verdict, :postal_code)
+  }
+
+  var place_questions = conflict_questions(list, address) + unlisted_questions(list, address)
+  if place_questions.is_empty() { place_questions = open_place_questions(list, address) }
+  several_streets(address) + place_questions + detail_questions(address)
+}
+
+pub fn is_certain(verdict: Verdict, level: Level) -> Bool {
+  verdict.certain.any(((settled, _)) => settled == level)
+}
+
+// The different things that the message gives for this role.
+fn Address.texts_for(self, role: Role) -> List<Text> {
+  Set.of(@fields.filter(field => field.role == role).map(field => field.text())).keys()
+}
+
+fn several_streets(address: Address) -> List<Question> {
+  streets = address.texts_for(:place(:street))
+  if streets.size < 2 { return [] }
+  text = "Is the street {listing(streets, "or")}? Or are these separate messages?"
+  [Question { topic: :several_streets, text }]
+}
+
+// A wrong postal code conflicts with the street, the neighborhood and the district at once. So each
+// conflict is put to whichever of its two parts has more, and that part gets one question.
+fn conflict_questions(list: PlaceList, address: Address) -> List<Question> {
+  claim every question in result { question.topic is :conflict(_) }
+  claim result.is_empty() == address.verdict.conflicts.is_empty()
+
+  pairs = address.verdict.conflicts
+  var counts = List.filled(address.parts.size, 0)
+  for (first, _) in pairs { counts[first] += 1 }
+
+  var others_of = Map<Size, List<Size>>()
+  for at, (a, b) in pairs {
+    invariant others_of.is_empty() == (at == 0)
+
+    (subject, other) = if (counts[a], a) > (counts[b], b) { (a, b) } else { (b, a) }
+    others_of.get_or_insert(subject, []).push_unique(other)
+  }
+
+  others_of.entry_list().map(group => conflict_question(list, address, group.key, group.value))
+}
+
+fn conflict_question(list: PlaceList, address: Address, subject: Size, others: [Size]) -> Question {
+  claim result.topic is :conflict(_)
+
+  name = address.mention(subject)
+  rest = others.sorted().map(at => address.mention(at))
+  home = whereabouts(list, address.parts[subject].places.keys())
+  hint = if home.is_empty() { "" } else { " The list has it in {listing(home, "and")}." }
+  Question {
+    topic: :conflict([subject] + others.sorted()),
+    text: "{sentence(name)} conflicts with {listing(rest, "and", all: true)}.{hint} Which is right?",
+  }
+}
+
+fn unlisted_questions(list: PlaceList, address: Address) -> List<Question> {
+  if not address.verdict.fitting.is_empty() { return [] }
+  listed = address.parts.filter(part => not part.places.is_empty())
+  rest = entries_for(list, listed, address.verdict.trusts_street)
+
+  // Until the areas agree, there's no telling whether the list ought to have the street.
+  is_area_in_doubt = address.parts.any(part => is_clue(part, true))
+    and entries_for(list, address.parts, true).is_empty()
+
+  var found = List<Question>()
+  for at, part in address.parts {
+    :place(level) = part.role else continue
+    if not part.places.is_empty() or not is_clue(part, address.verdict.trusts_street) { continue }
+    if level is :street and is_area_in_doubt { continue }
+    request = if level is :street {
+      if fitting.sole_place(rest, :neighborhood) is none {
+        "Is it spelled right, and which neighborhood is it in?"
+      } else {
+        "Is it spelled right?"
+      }
+    } else if not part.label.is_empty() or level is :postal_code {
+      which_of(list, level, places_at(rest, level))
+    } else {
+      "Which place is meant?"
+    }
+
+    text = "{sentence(address.mention(at))} isn't in the place list. {request}"
+    found.push(Question { topic: :unlisted(at), text })
+  }
+
+  found
+}
+
+// For a message whose places are all listed, and agree two by two.
+fn open_place_questions(list: PlaceList, address: Address) -> List<Question> {
+  claim if result.is_empty() {
+    is_certain(address.verdict, :neighborhood) and is_certain(address.verdict, :postal_code)
+  }
+
+  verdict = address.verdict
+  if not is_certain(verdict, :neighborhood) {
+    if verdict.fitting.is_empty() { return [nothing_fits(address)] }
+    return [which_question(list, verdict.fitting, :neighborhood)]
+  }
+
+  if not is_certain(verdict, :postal_code) {
+    return [which_question(list, verdict.fitting, :postal_code)]
+  }
+
+  if is_street_open(list, address) { [which_question(list, verdict.fitting, :street)] } else { [] }
+}
+
+fn nothing_fits(address: Address) -> Question {
+  var clues = List<Size>()
+  for at, part in address.parts {
+    if is_clue(part, address.verdict.trusts_street) { clues.push(at) }
+  }
+
+  if clues.is_empty() {
+    return Question { topic: :detail, text: "Which neighborhood and district is this in?" }
+  }
+
+  names = listing(clues.map(at => address.mention(at)), "and", all: true)
+  Question {
+    topic: :conflict(clues),
+    text: "No listed place has {names} together. Which is wrong?",
+  }
+}
+
+// Whether the street that was written could be several in its neighborhood, and is the full name
+// of none of them.
+fn is_street_open(list: PlaceList, address: Address) -> Bool {
+  verdict = address.verdict
+  if verdict.trusts_street or is_certain(verdict, :street) { return false }
+  street = address.parts.first_where(part => part.role is :place(:street)) else return false
+  not places_at(verdict.fitting, :street)
+    .any(id => list.places[id].name.equals_no_case_ascii(street.value))
+}
+
+fn which_question(list: PlaceList, entries: [Entry], level: Level) -> Question {
+  Question { topic: :which(level), text: which_of(list, level, places_at(entries, level)) }
+}
+
+fn detail_questions(address: Address) -> List<Question> {
+  roles = address.parts.map(part => part.role)
+  var texts = List<Text>()
+  if not roles.any(role => role is :place(:street) | :complex | :alley) {
+    texts.push("Which street or kampung is it on?")
+  }
+
+  if not roles.any(role => role is :number | :unit | :landmark) {
+    texts.push("What's the house number, or a landmark beside it?")
+  }
+
+  for role in [Role.number, Role.rt, Role.rw] {
+    given = address.texts_for(role)
+    if given.size > 1 { texts.push("Is it {listing(given, "or")}?") }
+  }
+
+  texts.map(text => Question { topic: :detail, text })
+}

@@ -1,0 +1,97 @@
+import ./helpers { sample_atlas }
+import ./slip { Atlas, Slip }
+
+fn asked(message: Str) -> List<Text> {
+  Slip.new(message, sample_atlas()).questions.map(question => question.text)
+}
+
+test "a complete address raises no question" {
+  expect asked("jl melati 5 tebet").is_empty()
+  expect asked("kp sawah belakang masjid, ragunan").is_empty()
+}
+
+test "a street that several neighborhoods have" {
+  expect asked("jl melati 5")
+    == ["Which neighborhood is it: Kel. Tebet Barat (Kec. Tebet) or Kel. Cikini (Kec. Menteng)?"]
+  expect asked("jl mawar 5") == ["Which neighborhood is it: Kel. Tebet Timur or Kel. Kebon Baru?"]
+}
+
+test "a short name that fits several streets" {
+  expect asked("jl tebet barat no 5")
+    == ["Which street is it: Jl. Tebet Barat Dalam or Jl. Tebet Barat Raya?"]
+}
+
+test "a conflict is one question, which names every side" {
+  expect asked("jl mawar 5 kec tebet 10330") == [
+    "Postal code 10330 conflicts with Jl. Mawar and Kec. Tebet. The list has it in Kel. Cikini (Kec. Menteng). Which is right?",
+  ]
+  expect asked("jl mawar 5 kec menteng 12820") == [
+    "Kec. Menteng conflicts with Jl. Mawar and postal code 12820. The list has it in Jakarta Pusat. Which is right?",
+  ]
+}
+
+test "a conflict is still shown beside an unlisted name" {
+  expect asked("jl anyelir 5 kel antah kec tebet 10330").map(text => text.first_bytes(27))
+    == ["Postal code 10330 conflicts", "Kel. Antah isn't in the pla"]
+}
+
+test "names that agree two by two, but not all together" {
+  atlas = Atlas.new(PlaceList.from_csv("""
+    province,city,district,neighborhood,postal_code,street
+    P,C,Satu,Alfa,11111,Mawar
+    P,C,Satu,Beta,22222,Melati
+    P,C,Dua,Gama,22222,Mawar
+    P,C,Dua,Gama,33333,Mawar
+    """))
+  slip = Slip.new("jl mawar 5 kec satu 22222", atlas)
+  expect slip.status() == :conflict
+  expect slip.questions[0].text
+    == "No listed place has Jl. Mawar, Kec. Satu and postal code 22222 together. Which is wrong?"
+  expect Slip.new("jl mawar 5 gama", atlas).questions[0].text
+    == "Which postal code is it: 22222 or 33333?"
+}
+
+test "a name that isn't listed" {
+  expect asked("jl kenanga 5 tebet 99999")
+    == ["Postal code 99999 isn't in the place list. Is it 12820?"]
+  expect asked("jl anyelir 5 cikini")
+    == ["Jl. Anyelir isn't in the place list. Is it spelled right?"]
+}
+
+test "details that are missing or given twice" {
+  expect asked("halo") == [
+    "Which neighborhood and district is this in?",
+    "Which street or kampung is it on?",
+    "What's the house number, or a landmark beside it?",
+  ]
+  expect asked("jl kemuning no 5 no 7") == ["Is it No. 5 or No. 7?"]
+  expect asked("jl satu 5 jl dua ragunan")
+    == ["Is the street Jl. Satu or Jl. Dua? Or are these separate messages?"]
+}
+
+// This goes by the rows of the file alone, and not by how the program finds or compares places.
+test "every district with every postal code, however they're written" {
+  atlas = sample_atlas()
+  rows = helpers.sample_places.utf8_lossy()
+    .lines()[1..]
+    .map(line => line.split(',').map(cell => "{cell}"))
+  for district in Set.of(rows.map(row => row[2])) {
+    for code in Set.of(rows.map(row => row[4])) {
+      agree = rows.any(row => row[2] == district and row[4] == code)
+      for message in [
+        "kec {district} {code}",
+        "{code} gg 3 dekat masjid, {district.upper_ascii()}",
+      ] {
+        slip = Slip.new(message, atlas)
+        is_shown = slip.questions.any(question => {
+          question.topic is :conflict(_)
+            and question.text.contains(code)
+            and question.text.lower_ascii().contains(district.lower_ascii())
+        })
+
+        expect is_shown == not agree
+        expect agree or not slip.text().contains("*")
+      }
+    }
+  }
+}
