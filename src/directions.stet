@@ -3,7 +3,7 @@ part of parts
 
 // Takes the words up to the next address part or the end of the line.
 fn Message.directions_at(self, from: Size) -> Reading {
-  var to = from + 1
+  var to = from + 1, districts = List<PlaceId>()
   while to < @words.size and not @text[@words[to - 1].end..@words[to].start].has('\n') {
     found = @part_at(to, :note) else {
       to += 1
@@ -11,6 +11,7 @@ fn Message.directions_at(self, from: Size) -> Reading {
     }
 
     if not @is_in_landmark(to, found) { break }
+    districts += found.places.filter(id => @list.places[id].level is :district)
     to = found.to
   }
 
@@ -19,6 +20,7 @@ fn Message.directions_at(self, from: Size) -> Reading {
     label: Label { role: if has_landmark { :landmark } else { :note }, text: "" },
     from,
     to,
+    places: districts,
   }
 }
 

@@ -9,7 +9,7 @@ part details, directions, place_parts
 
 // `words` includes the label as it was written, and `label` is its tidy form. `value` is the rest,
 // which lies between the byte offsets `start` and `end` of the message. `places` has each
-// listed place that the value could stand for.
+// listed place that the value could stand for, or for directions, each district that they mention.
 pub data Part {
   role: Role,
   words: List<Word>,

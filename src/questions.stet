@@ -34,7 +34,10 @@ pub fn questions_for(list: PlaceList, address: Address) -> List<Question> {
 
   var place_questions = conflict_questions(list, address) + unlisted_questions(list, address)
   if place_questions.is_empty() { place_questions = open_place_questions(list, address) }
-  several_streets(address) + place_questions + detail_questions(address)
+  several_streets(address)
+    + place_questions
+    + landmark_questions(list, address)
+    + detail_questions(address)
 }
 
 pub fn is_certain(verdict: Verdict, level: Level) -> Bool {
@@ -168,6 +171,26 @@ fn is_street_open(list: PlaceList, address: Address) -> Bool {
 
 fn which_question(list: PlaceList, entries: [Entry], level: Level) -> Question {
   Question { topic: :which(level), text: which_of(list, level, places_at(entries, level)) }
+}
+
+// In "paling belakang tebet 10330", Tebet reads as a landmark, but it may well be the district. So
+// if it doesn't fit, and the message names no other, that's shown too.
+fn landmark_questions(list: PlaceList, address: Address) -> List<Question> {
+  entries = address.verdict.fitting
+  has_area = address.fields.any(field => {
+    field.role is :place(:district | :neighborhood) and not field.is_filled
+  })
+
+  if has_area or entries.is_empty() { return [] }
+
+  address.parts.filter_map(part => {
+    if part.role is not :landmark | :note { return none }
+    district = try part.places.keys().first()
+    if entries.any(entry => fitting.fits(entry, part.places)) { return none }
+    request = which_of(list, :district, places_at(entries, :district))
+    mention = "The directions mention {labeled_name(list, district)}, but the rest is elsewhere."
+    Question { topic: :which(:district), text: "{mention} {request}" }
+  })
 }
 
 fn detail_questions(address: Address) -> List<Question> {

@@ -95,3 +95,10 @@ test "every district with every postal code, however they're written" {
     }
   }
 }
+
+test "a district that reads as a landmark is still checked against the postal code" {
+  expect asked("gg 3 paling belakang tebet 10330")
+    == ["The directions mention Kec. Tebet, but the rest is elsewhere. Is it Kec. Menteng?"]
+  expect asked("gg 3 dekat stasiun tebet 12810").is_empty()
+  expect asked("gg 3 arah tebet, kec menteng 10330").is_empty()
+}
