@@ -18,7 +18,11 @@ pub fn Atlas.new(take list: PlaceList) -> Atlas {
 // Where a part is in the message, as byte offsets.
 pub data Span { start: Size, end: Size, role: Role }
 
-pub type Status = ready | in_doubt | conflict
+pub table Status | title: Str | mark: Str {
+  ready          | "READY"    | "✓"
+  in_doubt       | "IN DOUBT" | "?"
+  conflict       | "CONFLICT" | "!"
+}
 
 pub data Slip { fields: List<Field>, spans: List<Span>, questions: List<Question> }
 

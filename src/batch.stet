@@ -1,0 +1,110 @@
+// A batch of messages, each with its slip.
+import unicode
+import ./slip { Atlas, Slip, Status, filled_mark, heading_width }
+
+// `start` and `end` are byte offsets in the batch's text.
+pub data Message { start: Size, end: Size, reading: Frozen<Reading> }
+pub data Reading { text: Text, slip: Slip }
+
+pub type Batch { pub readonly text: Text = "", pub readonly messages: List<Message> = [] }
+
+// Reading a message is the slow part, so those that haven't changed keep their slips.
+pub fn Batch.with_text(self, take text: Text, atlas: Atlas) -> Batch {
+  ranges = message_ranges(text)
+  var messages = List<Message>()
+  for at, (start, end) in ranges {
+    written = text[start..end]
+
+    // One edit leaves each other message as far from the start, or from the end, as it was.
+    candidates = [at, at + @messages.size - ranges.size]
+    kept = candidates.first_where(
+      old_at => @messages.get(old_at) is some(old_message) and old_message.reading.text == written
+    )
+    reading = if kept is some(old_at) {
+      @messages[old_at].reading
+    } else {
+      Frozen.of(Reading { text: written, slip: Slip.new(written, atlas) })
+    }
+
+    messages.push(Message { start, end, reading })
+  }
+
+  Batch { text, messages }
+}
+
+// A message ends at a blank line, or where the next one's list number or chat timestamp begins.
+fn message_ranges(text: Str) -> List<(Size, Size)> {
+  var ranges = List<(Size, Size)>(), start = 0, is_open = false
+  for line in text.split('\n') {
+    end = start + line.size
+    if unicode.trim(line).is_empty() {
+      is_open = false
+    } else if is_open and not begins_message(line) {
+      ranges[ranges.size - 1].1 = end
+    } else {
+      ranges.push((start, end))
+      is_open = true
+    }
+
+    start = end + 1
+  }
+
+  ranges
+}
+
+const digits = ascii_set("0123456789")
+
+// As "12. Jl. Melati" and "12) Jl. Melati" do, and WhatsApp's "[09/01 08.15] Siti:" and
+// "09/01/27 08.15 - Siti:".
+fn begins_message(line: Str) -> Bool {
+  unbracketed = line.trim_start().trim_prefix("[")
+  size = unbracketed.bytes.skip(0, digits)
+  if not 1 <= size <= 4 { return false }
+  rest = unbracketed[size..]
+  if rest.starts_with(". ") or rest.starts_with(") ") { return true }
+
+  (stamp, after) = if unbracketed.size < line.trim_start().size {
+    rest.cut(']')
+  } else {
+    rest.cut_text(" - ")
+  }
+
+  is_time = stamp.has('/') and (stamp.has('.') or stamp.has(':'))
+  is_time
+    and stamp.bytes.count(byte => byte.is_letter()) <= "PM".size
+    and after is some(sender)
+    and sender.has(':')
+}
+
+// The position of the message that's at this offset, or else of the one before it.
+pub fn Batch.message_near(self, offset: Size) -> Size? {
+  if @messages.is_empty() { return none }
+  max(@messages.partition_point(message => message.start <= offset) - 1, 0)
+}
+
+pub fn Message.status(self) -> Status { @reading.slip.status() }
+
+pub fn Batch.count(self, status: Status) -> Size {
+  @messages.count(message => message.status() == status)
+}
+
+pub fn Batch.summary(self) -> Text {
+  "{@count(:ready)} ready, {@count(:in_doubt)} in doubt, {@count(:conflict)} in conflict"
+}
+
+pub const slips_title = "DELIVERY SLIPS"
+
+// All the slips as they're printed, each with its questions.
+pub fn Batch.slips_text(self) -> Text {
+  var text =
+    "{slips_title}\n{@summary()}\n{filled_mark} marks what was filled in from the place list.\n"
+  for at, message in @messages {
+    text.add("\n{"--- {at + 1}: {message.status().title} ".pad_end(60, '-')}\n")
+    text.add(message.reading.slip.text())
+    for question in message.reading.slip.questions {
+      text.add("{"Question".pad_end(heading_width)}{question.text}\n")
+    }
+  }
+
+  text
+}

@@ -1,0 +1,57 @@
+import ./helpers { sample_atlas }
+
+fn batch_of(text: Str) -> Batch { Batch {}.with_text(text, sample_atlas()) }
+
+fn texts(text: Str) -> List<Text> { batch_of(text).messages.map(message => message.reading.text) }
+
+test "a blank line separates messages" {
+  expect texts("\nsatu\ndua\n \u{a0}\n\ntiga\n") == ["satu\ndua", "tiga"]
+  expect texts("").is_empty()
+}
+
+test "so does a list number or a chat timestamp" {
+  expect texts("1. satu\n2) dua\n03/05\n12810. ok") == ["1. satu", "2) dua\n03/05\n12810. ok"]
+  expect texts(
+    "a\n[09/01 08.15] Siti: b\n[8:15 AM, 1/9/2027] Budi: c\n09/01/27 08.16 - Ani: d"
+  ).size == 4
+  expect texts("a\n03/05 kel. cikini - patokan: masjid\n[street checked]").size == 1
+}
+
+test "the slips are numbered, and carry their questions" {
+  expect batch_of("jl kemuning 5\n\ngg 3 no 1 kec tebet 10330").slips_text() == """
+    DELIVERY SLIPS
+    1 ready, 0 in doubt, 1 in conflict
+    * marks what was filled in from the place list.
+
+    --- 1: READY -----------------------------------------------
+    Address     Jl. Kemuning No. 5
+                Kel. Pejaten Timur*, Kec. Pasar Minggu*
+                Jakarta Selatan*, DKI Jakarta*, 12510*
+
+    --- 2: CONFLICT --------------------------------------------
+    Address     Gg. 3 No. 1
+                Kec. Tebet
+                10330
+    Question    Postal code 10330 conflicts with Kec. Tebet. The list has it in Kel. Cikini (Kec. Menteng). Which is right?
+
+    """
+}
+
+table Line | text: Str {
+  blank    | ""
+  street   | "jl melati 5"
+  district | "tebet"
+  numbered | "2. 10330"
+}
+
+fn joined(lines: [Line]) -> Text { lines.map(line => line.text).join("\n") }
+
+test "an edited batch reads as a fresh one would" (before: List<Line>, after: List<Line>) {
+  expect batch_of(joined(before)).with_text(joined(after), sample_atlas())
+    == batch_of(joined(after))
+}
+
+test "every word of a batch is in one message" (lines: List<Text>) {
+  text = lines.join("\n")
+  expect unicode.words(texts(text).join("\n")) == unicode.words(text)
+}
