@@ -1,5 +1,6 @@
 // A batch of messages, each with its slip.
 import unicode
+import ./header { header_size }
 import ./slip { Atlas, Slip, Status, filled_mark, heading_width }
 
 // `start` and `end` are byte offsets in the batch's text.
@@ -39,7 +40,7 @@ fn message_ranges(text: Str) -> List<(Size, Size)> {
     end = start + line.size
     if unicode.trim(line).is_empty() {
       is_open = false
-    } else if is_open and not begins_message(line) {
+    } else if is_open and header_size(line) is none {
       ranges[ranges.size - 1].1 = end
     } else {
       ranges.push((start, end))
@@ -50,30 +51,6 @@ fn message_ranges(text: Str) -> List<(Size, Size)> {
   }
 
   ranges
-}
-
-const digits = ascii_set("0123456789")
-
-// As "12. Jl. Melati" and "12) Jl. Melati" do, and WhatsApp's "[09/01 08.15] Siti:" and
-// "09/01/27 08.15 - Siti:".
-fn begins_message(line: Str) -> Bool {
-  unbracketed = line.trim_start().trim_prefix("[")
-  size = unbracketed.bytes.skip(0, digits)
-  if not 1 <= size <= 4 { return false }
-  rest = unbracketed[size..]
-  if rest.starts_with(". ") or rest.starts_with(") ") { return true }
-
-  (stamp, after) = if unbracketed.size < line.trim_start().size {
-    rest.cut(']')
-  } else {
-    rest.cut_text(" - ")
-  }
-
-  is_time = stamp.has('/') and (stamp.has('.') or stamp.has(':'))
-  is_time
-    and stamp.bytes.count(byte => byte.is_letter()) <= "PM".size
-    and after is some(sender)
-    and sender.has(':')
 }
 
 // The position of the message that's at this offset, or else of the one before it.

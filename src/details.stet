@@ -86,3 +86,12 @@ fn Message.honorific_at(self, at: Size, previous: Role?) -> Reading? {
   if is_in_passing or @word_in_phrase(at + 1) is none { return none }
   Reading { label: Label { role: :recipient, text: "" }, from: at, to: try @name_end(at + 1) }
 }
+
+fn Message.header(self) -> Reading? {
+  size = try header_size(@text.cut('\n').0)
+  Reading {
+    label: Label { role: :source, text: "" },
+    from: 0,
+    to: @words.count(word => word.start < size),
+  }
+}

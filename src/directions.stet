@@ -31,7 +31,15 @@ fn Message.is_in_landmark(self, at: Size, found: Reading) -> Bool {
   before = @words[at - 1].key
   is_bare = found.from == at
   match found.label.role {
-    :place(:postal_code) | :phone | :recipient | :rt | :rw | :checked | :landmark | :note => false
+    :place(:postal_code)
+      | :phone
+      | :recipient
+      | :rt
+      | :rw
+      | :source
+      | :checked
+      | :landmark
+      | :note => false
     :place(_) if is_bare => sense_of(before) is some(:relation | :site | :honorific)
     :place(:street) | :alley | :complex | :number | :unit => sense_of(before) is some(:relation)
     :place(_) => before == "kantor"

@@ -77,6 +77,7 @@ pub table Row | heading: Str | separator: Str {
   area        | "Address"    | ", "
   region      | "Address"    | ", "
   directions  | "Directions" | "; "
+  source      | "From"       | ""
 }
 
 // The row that a field goes in, and its order there.
@@ -97,6 +98,7 @@ table position(role: Role) -> (Row, Int) {
   :place(:province)     => (:region, 1)
   :place(:postal_code)  => (:region, 2)
   :landmark or :note    => (:directions, 0)
+  :source               => (:source, 0)
 }
 
 // The fields that go in one row of a slip, in order. One that was written twice is there once.

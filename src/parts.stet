@@ -1,5 +1,6 @@
 // Separates a message into address parts and directions.
 import unicode
+import ./header { header_size }
 import ./names { Names, has_city_title, is_city_title, is_qualifier, looks_short }
 import ./places { Level, PlaceId, PlaceList, is_postal_code }
 import ./vocabulary { Label, Role, is_everyday, label_for, sense_of }
@@ -53,7 +54,7 @@ fn Message.part_for(self, at: Size, reading: Reading) -> Part {
   start = @words[reading.from].start
   end = @words[reading.to - 1].end
   value = match role {
-    :checked | :landmark | :note => on_one_line(@with_punctuation(start, end))
+    :source | :checked | :landmark | :note => on_one_line(@with_punctuation(start, end))
     :phone => (if @text.get(start - 1) == '+' { "+" } else { "" }) + on_one_line(@text[start..end])
     :number | :unit => on_one_line(@text[start..end]).upper_ascii()
     :rt | :rw => @text[start..end].pad_start(3, '0')
@@ -95,6 +96,8 @@ fn capitalized(name: Str) -> Text {
 // Recognizes the address part that starts at this word, if one does. `previous` is the role of the
 // part before it.
 fn Message.part_at(self, at: Size, previous: Role?) -> Reading? {
+  if at == 0 and @header() is some(header) { return header }
+
   // "Kampung Melayu" and "Kota Bandung" are names, though each begins with a label.
   if label_for(@words[at].key)?.role is some(:complex | :place(:city)) {
     return @bare_area_at(at) else @labeled_at(at)
@@ -141,7 +144,7 @@ fn Message.labeled_at(self, at: Size) -> Reading? {
     :phone => @phone_end(from)
     :number | :unit => @code_end(from, label.role)
     :rt | :rw => if is_number(@words[from], max_rt_digits) { from + 1 } else { none }
-    :checked | :landmark | :note => none
+    :source | :checked | :landmark | :note => none
   }
 
   Reading { label, from, to }

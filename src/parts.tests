@@ -105,3 +105,9 @@ test "five digits are a postal code wherever they stand, unless they're a price"
 
   expect read("99999") == ["postal_code: 99999"] and read("COD 50000") == ["note: COD 50000"]
 }
+
+test "a chat's header isn't taken for the address" {
+  expect read("[09/01 08.15] Toko Menteng: gg 3")
+    == ["source: [09/01 08.15] Toko Menteng", "alley: Gg. 3"]
+  expect read("12. gg 3") == ["source: 12", "alley: Gg. 3"]
+}

@@ -4,6 +4,7 @@ import ./places { Level }
 // What a stretch of a message is. Landmarks and notes together are the directions.
 pub type Role =
   | place(Level)
+  | source  // a list number, or who sent the message and when
   | recipient
   | phone
   | complex  // a housing estate, a kampung or a building
