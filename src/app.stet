@@ -1,6 +1,93 @@
-// The editor's state. This module knows nothing about the screen.
-import ./places { PlaceList }
+// The editor's state, and what its commands do.
+import extra/tui
+import ./batch { Batch }
+import ./slip { Atlas }
+import ./viewport { Viewport, column_in }
 
-pub type App { pub readonly list: Frozen<PlaceList> }
+// The event loop copies this for each key, so the large fields are shared.
+pub type App {
+  atlas: Frozen<Atlas>,
+  editor: tui.Editor,
+  pub readonly batch: Frozen<Batch>,
+  pub readonly viewport: Viewport = Viewport.new(),
+  // The column that Up and Down aim for, so that a short row on the way doesn't lose it.
+  goal_column: Size? = none,
+  // What the last key had to say, if anything.
+  pub readonly notice: Text = "",
+}
 
-pub fn App.new(take list: PlaceList) -> App { App { list: Frozen.of(list) } }
+pub fn App.new(take atlas: Atlas, text: Str) -> App {
+  var editor = tui.Editor.with_text(text, [])
+  editor.set_cursor(0)
+  batch = Batch.new().with_text(text, atlas)
+  App { atlas: Frozen.of(atlas), editor, batch: Frozen.of(batch) }
+}
+
+pub fn App.cursor(self) -> Size { @editor.before_cursor.size }
+
+// The position in the batch of the message that the cursor is in or after.
+pub fn App.current(self) -> Size? { @batch.message_near(@cursor()) }
+
+pub fn App.resize(edit self, columns: Size, height: Size) {
+  @viewport.resize(columns, height)
+  @viewport.show(@batch.text, @cursor())
+}
+
+// Returns false if the editor has no use for this event.
+pub fn App.handle(edit self, event: tui.Event) -> Bool {
+  if event is not :key(..) | :paste(_) { return false }
+  @notice = ""
+  goal = @goal_column.take()
+  page = max(@viewport.height - 1, 1)
+  match event {
+    :key(:up, :plain) => @move_by_rows(-1, goal)
+    :key(:down, :plain) => @move_by_rows(1, goal)
+    :key(:page_up, :plain) => @move_by_rows(-page, goal)
+    :key(:page_down, :plain) => @move_by_rows(page, goal)
+    :key(:home, :ctrl) => @editor.set_cursor(0)
+    :key(:end, :ctrl) => @editor.set_cursor(@batch.text.size)
+    :key(:char('n'), :ctrl) => @go_to_doubt(1)
+    :key(:char('p'), :ctrl) => @go_to_doubt(-1)
+    :key(:char('z'), :ctrl) => if not @editor.undo() { @notice = "There's nothing to undo." }
+    :key(:char('r'), :ctrl) => if not @editor.redo() { @notice = "There's nothing to redo." }
+    :key(:enter, :plain) => @replace(@cursor(), @cursor(), "\n")
+    else => if not @editor.handle_event(event) { return false }
+  }
+
+  @read_changes()
+  true
+}
+
+fn App.read_changes(edit self) {
+  text = @editor.text()
+  if text != @batch.text { @batch = Frozen.of(@batch.with_text(text, @atlas.value)) }
+}
+
+// Makes a change that's undone in one step.
+fn App.replace(edit self, start: Size, end: Size, text: Str) {
+  @editor.end_undo_step()
+  _ = @editor.replace(start, end, text)
+  @editor.end_undo_step()
+}
+
+fn App.move_by_rows(edit self, count: Int, goal: Size?) {
+  text = @batch.text[..]
+  column = goal else column_in(text, @viewport.row_at(text, @cursor()), @cursor())
+  @editor.set_cursor(@viewport.offset_moved(text, @cursor(), count, column))
+  @goal_column = column
+}
+
+// Goes to the end of the next message that has a question, forward or back, and round again.
+fn App.go_to_doubt(edit self, direction: Int) {
+  count = @batch.messages.size
+  for step in 1..=count {
+    from = @current() else panic("there are messages")
+    message = @batch.messages[(from + step * direction).floor_mod(count)]
+    if message.status() is not :ready {
+      @viewport.show(@batch.text, message.start)
+      return @editor.set_cursor(message.end)
+    }
+  }
+
+  @notice = "No address is in doubt."
+}

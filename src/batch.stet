@@ -9,6 +9,8 @@ pub data Reading { text: Text, slip: Slip }
 
 pub type Batch { pub readonly text: Text = "", pub readonly messages: List<Message> = [] }
 
+pub fn Batch.new() -> Batch { Batch {} }
+
 // Reading a message is the slow part, so those that haven't changed keep their slips.
 pub fn Batch.with_text(self, take text: Text, atlas: Atlas) -> Batch {
   ranges = message_ranges(text)

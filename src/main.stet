@@ -8,6 +8,7 @@ import terminal
 import extra/term_ui as ui
 import ./app { App }
 import ./places { PlaceList }
+import ./slip { Atlas }
 import ./view
 
 // Turns pasted delivery messages into address slips.
@@ -23,9 +24,12 @@ const time_to_stop = 5s
 // Takes over the terminal, runs the view until it ends, and then puts the terminal back.
 fn run_on_screen(edit app: App) -> ui.Ending {
   (ending, received) = terminal.full_screen(time_to_stop, screen => with ScreenIo = screen.io() {
-    ui.run(edit app, (edit draft, edit provider) => with ui.View = edit provider {
-      view.show(draft)
-    })
+    // With the mouse off, the terminal's own selecting and pasting work as usual.
+    ui.run(
+      edit app,
+      ui.Options { uses_mouse: false },
+      (edit draft, edit provider) => with ui.View = edit provider { view.show(edit draft) },
+    )
   })
 
   // If a signal stopped the program, it exits by that signal once main has returned.
@@ -39,7 +43,7 @@ fn main() -> u8 {
     return io.report(1, "alamat: can't read the place list: {e}")
   }
 
-  var app = App.new(list)
+  var app = App.new(Atlas.new(list), "")
   ending = run_on_screen(edit app) catch e {
     return io.report(1, "alamat: can't use the terminal: {e}")
   }

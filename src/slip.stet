@@ -15,8 +15,8 @@ pub fn Atlas.new(take list: PlaceList) -> Atlas {
   Atlas { list, names }
 }
 
-// Where a part is in the message, as byte offsets.
-pub data Span { start: Size, end: Size, role: Role }
+// Where a part is in the message, as byte offsets. It's disputed if it's in conflict or unlisted.
+pub data Span { start: Size, end: Size, role: Role, is_disputed: Bool = false }
 
 pub table Status | title: Str | mark: Str {
   ready          | "READY"    | "✓"
@@ -45,12 +45,25 @@ pub fn Slip.new(message: Str, atlas: Atlas) -> Slip {
   }
 
   address = atlas.read(message)
-  spans = List.filled_by(address.parts.size, at => {
+  questions = questions_for(atlas.list, address)
+  Slip { fields: address.fields, spans: spans_for(address, questions), questions }
+}
+
+fn spans_for(address: Address, questions: [Question]) -> List<Span> {
+  var spans = List.filled_by(address.parts.size, at => {
     part = address.parts[at]
     Span { start: part.words[0].start, end: part.end, role: address.fields[at].role }
   })
 
-  Slip { fields: address.fields, spans, questions: questions_for(atlas.list, address) }
+  for question in questions {
+    match question.topic {
+      :conflict(sides) => for at in sides { spans[at].is_disputed = true }
+      :unlisted(at) => spans[at].is_disputed = true
+      :several_streets | :which(_) | :detail => {}
+    }
+  }
+
+  spans
 }
 
 pub fn Slip.status(self) -> Status {

@@ -1,9 +1,146 @@
-// What the screen shows, and what each key does.
+// What the screen shows: the batch, and beside or below it the slip for the message at the cursor.
 import extra/term_ui as ui
+import extra/tui { Frame, Run, Style, StyledRange }
 import ./app { App }
+import ./batch { Message }
+import ./palette { muted, status_style, style_of }
+import ./slip { Slip, Status, heading_width }
+import ./viewport { Row, as_drawn, column_in }
+import ./vocabulary { Role }
 
-pub fn show(app: App) {
-  ui.label("Courier Address Cleaner: {app.list.entries.size} entries in the place list")
-  if ui.is_pressed(:char('q'), mods: :ctrl, help: "quit") { ui.quit() }
-  ui.key_help()
+const side_by_side_columns = 110
+
+pub fn show(edit app: App) {
+  ui.intercept_keys(event => app.handle(event))
+  if ui.is_pressed(:char('q'), mods: :ctrl) { ui.quit() }
+
+  title_bar(app)
+  ui.with_size((columns, _) => {
+    if columns >= side_by_side_columns {
+      ui.row(height: :fill, () => panels(edit app))
+    } else {
+      panels(edit app)
+    }
+  })
+
+  legend()
+  if app.notice.is_empty() {
+    ui.label("^N next doubt  ^Z undo  ^Q quit", style: muted)
+  } else {
+    ui.label(app.notice, style: Style { bold: true })
+  }
+}
+
+fn title_bar(app: App) {
+  ui.row(gap: 2, () => {
+    // The counts come first, so that a narrow screen doesn't cut off the conflicts.
+    for status in Status.all.reversed() {
+      count = app.batch.count(status)
+      style = if count == 0 { muted } else { status_style(status) }
+      ui.label("{status.mark} {count} {status.title.lower_ascii()}", style: style)
+    }
+
+    ui.label("Courier Address Cleaner", style: Style { bold: true }, align: :right, width: :fill)
+  })
+}
+
+const legend_entries: List<(Text, Role)> = [
+  ("street", :place(:street)),
+  ("house", :number),
+  ("neighborhood", :place(:neighborhood)),
+  ("district", :place(:district)),
+  ("city", :place(:city)),
+  ("postal code", :place(:postal_code)),
+  ("landmark", :landmark),
+]
+
+fn legend() {
+  runs = legend_entries.map(((name, role)) => Run { text: "{name}  ", style: style_of(role) })
+  ui.styled_text(runs + [Run { text: "* filled", style: muted }], wraps: false)
+}
+
+fn panels(edit app: App) {
+  ui.panel("Messages", width: :fill, height: :fill, () => {
+    gutter = "{app.batch.messages.size} ! ".size
+    ui.with_size((columns, rows) => {
+      app.resize(max(columns - gutter, 0), rows)
+      ui.canvas((edit frame) => draw_batch(edit frame, app, gutter))
+    })
+  })
+
+  if app.current() is some(at) {
+    slip_panel(at, app.batch.messages[at].reading.slip)
+  } else {
+    ui.panel("Slip", width: :fill, height: :fill, padding: (1, 0), () => {
+      ui.text("Paste or type delivery messages, with a blank line between them.", style: muted)
+    })
+  }
+}
+
+fn draw_batch(edit frame: Frame, app: App, gutter: Size) {
+  text = app.batch.text[..]
+  for y, row in app.viewport.visible_rows(text) {
+    if row.holds(app.cursor()) {
+      frame.cursor = (gutter + column_in(text, row, app.cursor()), y)
+    }
+
+    at = app.batch.message_near(row.start) else continue
+    message = app.batch.messages[at]
+    if not message.start <= row.start < message.end { continue }
+
+    status = message.status()
+    is_current = app.current() == at
+    if row.start == message.start or y == 0 {
+      mark = "{at + 1}".pad_start(gutter - 3) + " {status.mark}"
+      frame.put(0, y, mark, Style { ..status_style(status), reverse: is_current })
+    }
+
+    frame.put_row(
+      gutter,
+      y,
+      tui.styled_runs(as_drawn(text[row.start..row.end]), colors(message, row), row.start),
+    )
+  }
+}
+
+// A part that's in conflict or unlisted keeps its color, and is drawn in reverse.
+fn colors(message: Message, row: Row) -> List<StyledRange> {
+  message.reading.slip.spans.filter_map(span => {
+    (start, end) = (message.start + span.start, message.start + span.end)
+    if end <= row.start or start >= row.end { return none }
+    StyledRange { start, end, style: Style { ..style_of(span.role), reverse: span.is_disputed } }
+  })
+}
+
+// The questions come first, so that a small screen cuts off the slip and not a conflict.
+fn slip_panel(at: Size, slip: Slip) {
+  status = slip.status()
+  title = "Slip {at + 1}: {status.title}"
+  ui.panel(
+    title,
+    width: :fill,
+    height: :fill,
+    padding: (1, 0),
+    border_style: status_style(status),
+    () => { slip_body(slip) },
+  )
+}
+
+fn slip_body(slip: Slip) {
+  for question in slip.questions {
+    status: Status = if question.topic is :conflict(_) { :conflict } else { :in_doubt }
+    ui.row(() => {
+      ui.label(status.mark, style: status_style(status), width: :fixed(2))
+      ui.text(question.text, style: status_style(status), width: :fill)
+    })
+  }
+
+  for line in slip.lines() {
+    runs =
+      line.pieces.map(piece => Run { text: piece.text, style: piece.role.map(style_of) else muted })
+    ui.row(() => {
+      ui.label(line.heading, style: muted, width: :fixed(heading_width))
+      ui.styled_text(runs, width: :fill)
+    })
+  }
 }

@@ -8,6 +8,8 @@ pub data Row { start: Size, end: Size, ends_line: Bool }
 // `top` is an offset in the first row that's shown.
 pub type Viewport { columns: Size = 80, pub readonly height: Size = 24, top: Size = 0 }
 
+pub fn Viewport.new() -> Viewport { Viewport {} }
+
 // A tab is drawn as one space, so that a row's width doesn't depend on where it starts.
 pub fn as_drawn(text: Str) -> Text { text.replace("\t", " ") }
 

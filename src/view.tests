@@ -1,0 +1,73 @@
+// A Session runs the view with no terminal.
+import ./helpers { sample_atlas }
+
+type Desk { app: App, session: ui.Session }
+
+fn Desk.new(text: Str, size: (Int, Int) = (80, 24)) -> Desk {
+  Desk { app: App.new(sample_atlas(), text), session: ui.Session.new(size) }
+}
+
+fn Desk.press(edit self, keys: Str) -> Frame {
+  @session.send_keys(keys)
+  @session.render((edit provider) => with ui.View = edit provider { show(edit @app) })
+}
+
+fn pasted(text: Str) -> Text { "\x1b[200~{text}\x1b[201~" }
+
+const up = "\x1b[A"
+const down = "\x1b[B"
+const next_doubt = "\x0e"
+const previous_doubt = "\x10"
+const undo = "\x1a"
+const redo = "\x12"
+
+// The color of the first run on the screen that has this text.
+fn color_of(frame: Frame, text: Str) -> tui.Color? {
+  frame.runs().flat_map(row => row).first_where(run => run.text.contains(text))?.style.color
+}
+
+test "a pasted batch is colored, counted and cleaned" {
+  var desk = Desk.new("")
+  expect desk.press("").text().contains("Paste or type")
+  frame = desk.press(pasted("halo\r\rjl melati 5 tebet brt kec tebet 12810"))
+  colors = ["jl melati", "tebet brt", "kec tebet", "12810"].map(text => color_of(frame, text))
+  expect colors == [:green, :cyan, :yellow, :magenta]
+  expect frame.text().contains("! 0 conflict  ? 1 in doubt  ✓ 1 ready")
+  expect frame.text().contains("Kel. Tebet Barat, Kec. Tebet")
+}
+
+test "the slip follows each key, and undo goes back" {
+  var desk = Desk.new("")
+  expect desk.press("jl melati 5").text().contains("Slip 1: IN DOUBT")
+  expect desk.press("\rcikini").text().contains("Slip 1: READY")
+  expect desk.press(undo).text().contains("Slip 1: IN DOUBT")
+  expect desk.press(redo).text().contains("Slip 1: READY")
+}
+
+test "a conflict is shown on a small screen and on a wide one" {
+  for size in [(50, 14), (80, 24), (140, 40)] {
+    var desk = Desk.new("gg 3 no 1 kec tebet 10330", size)
+    frame = desk.press("")
+    expect frame.text().contains("! 1 conflict")
+      and frame.text().contains("Postal code 10330 conflicts with")
+    expect ui.highlighted_text(frame).contains("kec tebet")
+      and ui.highlighted_text(frame).contains("10330")
+  }
+}
+
+test "the next and the previous doubt are found, even off the screen" {
+  var desk = Desk.new("satu\n\n" + "jl kemuning 5\n\n".repeat(30) + "terakhir")
+  screen = desk.press(next_doubt).text()
+  expect screen.contains("32 ? terakhir") and screen.contains("Slip 32")
+  expect desk.press(next_doubt).text().contains("Slip 1:")
+  expect desk.press(previous_doubt).text().contains("Slip 32:")
+
+  var tidy = Desk.new("jl kemuning 5")
+  expect tidy.press(next_doubt).text().contains("No address is in doubt.")
+}
+
+test "Up and Down keep their column across a blank line" {
+  var desk = Desk.new("")
+  _ = desk.press("abc\r\rdefgh{up}{up}{down}{down}!")
+  expect desk.app.batch.text == "abc\n\ndefgh!"
+}
