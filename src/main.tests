@@ -1,4 +1,5 @@
 // These tests run the real main on a fake terminal. Time is simulated, so waiting takes no time.
+// Each runs as it's written, since the program would rightly keep running if a key were lost.
 import sockets { FakeSignals }
 import system { FakeDisk, FakeEnv, FakeLog, FakeStdin, FakeStdout }
 import unix { FakeTerminal }
@@ -10,42 +11,79 @@ fn disk_with_places() -> FakeDisk {
   disk
 }
 
-with Env = FakeEnv { vars: Map(), arguments: ["places.csv"] },
-  Fs, Disk = disk_with_places(),
+with Env = FakeEnv { vars: Map(), arguments: ["places.csv", "batch.txt", "slips.txt"] },
+  Fs, Disk, FileInfo, FileControl = disk_with_places(),
   Log = FakeLog.new(),
   Signals = FakeSignals.new(),
   Stdin = FakeStdin { input: [], stays_open: true },
   Stdout, Console = FakeStdout.new(),
   Terminal = FakeTerminal.new()
 
-test "Ctrl-Q quits, and the terminal is put back" {
-  // If the key were lost, the program would rightly keep running.
+const quit = "\x11"
+
+fn has_logged(text: Str) -> Bool { Log.lines.any(line => line.contains(text)) }
+
+test "Ctrl-Q saves the batch and its slips, and the terminal is put back" {
   run_as_written()
-  Stdin.after(2s, "\x11")
+  Stdin.after(100ms, "jl kemuning 5{quit}")
   expect main() == 0 and Terminal.mode is :normal
   expect Stdout.out.contains("Courier")
+  expect Fs.files["batch.txt"] == "jl kemuning 5"
+  expect Fs.files["slips.txt"].contains("Kel. Pejaten Timur*")
 }
 
-test "Ctrl-C isn't a success" {
+test "Ctrl-C isn't a success, but loses nothing" {
   run_as_written()
-  Stdin.after(1s, "\x03")
-  expect main() == 130
+  Stdin.after(100ms, "halo\x03")
+  expect main() == 130 and Fs.files["batch.txt"] == "halo"
 }
 
-test "the terminal is put back after SIGTERM" {
-  run_as_written()  // If the signal were lost, the program would rightly keep running.
-  Signals.after(1s, :term)
+test "after SIGTERM, the work is saved and the terminal is put back" {
+  run_as_written()
+  Stdin.after(100ms, "halo")
+  Signals.after(200ms, :term)
   _ = main()
   expect Terminal.mode is :normal and Signals.exit_signal == :term
+  expect Fs.files["batch.txt"] == "halo"
+}
+
+test "a batch that isn't edited is left exactly as it was" {
+  run_as_written()
+  original = "\u{feff}jl kemuning 5\r\n\r\nhalo\r\n"
+  Fs.files["batch.txt"] = copy original.bytes
+  Stdin.after(3s, quit)
+  expect main() == 0 and Fs.files["batch.txt"] == original
+  expect Fs.files["slips.txt"].contains("1 ready, 1 in doubt")
+}
+
+test "a batch that can't be saved is printed at the end" {
+  run_as_written()
+  Fs.files["batch.txt"] = []
+  Fs.free_bytes = 0
+  Stdin.after(100ms, "jl kemuning 5")
+  Stdin.after(3s, quit)
+  expect main() == 1 and has_logged("it's printed above")
+  expect Stdout.out.contains("Not saved") and Stdout.out.ends_with("jl kemuning 5\n")
+}
+
+test "arguments in the wrong order overwrite nothing" {
+  run_as_written()
+  Fs.files["slips.txt"] = copy "jl kemuning 5".bytes
+  expect main() == 1
+    and has_logged("holds something else")
+    and Fs.files["slips.txt"] == "jl kemuning 5"
+
+  Env.arguments = ["places.csv", "new.txt", "./new.txt"]
+  expect main() == 1 and has_logged("different files")
 }
 
 test "it says so if there's no terminal" {
   Terminal.attached = false
-  expect main() == 1 and Log.lines.any(line => line.contains("can't use the terminal"))
+  expect main() == 1 and has_logged("can't use the terminal")
 }
 
 test "a damaged place list is reported with its line" {
   run_as_written()
   Fs.files["places.csv"].extend("P,C,D,N,123,\n")
-  expect main() == 1 and Log.lines.any(line => line.contains("on line 45 isn't five digits"))
+  expect main() == 1 and has_logged("on line 45 isn't five digits")
 }

@@ -10,7 +10,8 @@ import ./vocabulary { Role }
 
 const side_by_side_columns = 110
 
-pub fn show(edit app: App) {
+// `warning` is shown for as long as it isn't empty.
+pub fn show(edit app: App, warning: Str = "") {
   ui.intercept_keys(event => app.handle(event))
   if ui.is_pressed(:char('q'), mods: :ctrl) { ui.quit() }
 
@@ -23,7 +24,7 @@ pub fn show(edit app: App) {
     }
   })
 
-  legend()
+  if warning.is_empty() { legend() } else { ui.label(warning, style: status_style(:conflict)) }
   if app.notice.is_empty() {
     ui.label("^N next doubt  ^Z undo  ^Q quit", style: muted)
   } else {

@@ -29,7 +29,8 @@ fn main() {
   }
 
   io.save("places.csv", sample_places)
-  :started(child) = exec.start("{program} places.csv", options) else panic("it didn't start")
+  :started(child) =
+    exec.start("{program} places.csv batch.txt slips.txt", options) else panic("it didn't start")
   terminal = Exec.stream(child, :input) else panic("it has no terminal")
   var screen = tui.Pane.new(80, 24, 0)
   wait_for(terminal, edit screen, "Courier Address Cleaner")

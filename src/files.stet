@@ -1,0 +1,70 @@
+// Keeps the batch and its slips on disk.
+import io
+import ./batch { Batch, slips_title }
+
+pub type Refusal = changed_elsewhere | not_slips | is_slips | same_file
+
+pub Refusal is Shown {
+  fn text(self) -> LogLine {
+    match self {
+      :changed_elsewhere => "another program has changed the batch file"
+      :not_slips => "SLIPS is a file that holds something else, so it won't be overwritten"
+      :is_slips => "BATCH is a file of slips"
+      :same_file => "PLACES, BATCH and SLIPS have to be different files"
+    }
+  }
+}
+
+pub data Paths { places: Path, batch: Path, slips: Path }
+
+pub type Files {
+  // What the batch file may hold, unless someone else has changed it: what was last read or saved,
+  // and whatever a failed save has tried since, as that may have gone through.
+  own_versions: List<Frozen<Text>>,
+  saved_text: Frozen<Text>,
+  has_current_slips: Bool = false,
+}
+
+// Returns the batch's text too. A missing batch is created, so that a bad path is found out before
+// any work has been done.
+pub fn open(paths: Paths) -> (Files, Text) {
+  slips = io.read(paths.slips) catch io.Error { reason: :missing, .. } { [] }
+  if not slips.is_empty() and not slips.starts_with(slips_title) { fail Refusal.not_slips }
+
+  if not io.exists(paths.batch) { io.save_new(paths.batch, "") }
+  if io.is_same_file(paths.batch, paths.slips) or io.is_same_file(paths.batch, paths.places) {
+    fail Refusal.same_file
+  }
+
+  contents = io.read_text(paths.batch)
+  if contents.starts_with(slips_title) { fail Refusal.is_slips }
+  text = contents.trim_prefix("\u{feff}").replace("\r\n", "\n").replace("\r", "\n")
+  (Files { own_versions: [Frozen.of(contents)], saved_text: Frozen.of(text) }, text)
+}
+
+pub fn Files.has_saved(self, batch: Batch) -> Bool {
+  @own_versions.size == 1 and batch.text == @saved_text.value
+}
+
+// Writes whatever has changed since the last call.
+pub fn Files.save(edit self, paths: Paths, batch: Batch) {
+  if not @has_saved(batch) { @save_batch(paths.batch, batch.text) }
+  if not @has_current_slips {
+    io.save(paths.slips, batch.slips_text())
+    @has_current_slips = true
+  }
+}
+
+fn Files.save_batch(edit self, path: Path, text: Str) {
+  version: Frozen<Text> = Frozen.of(text)
+  if @own_versions.size == 1 or @own_versions.last() != version { @own_versions.push(version) }
+  io.update(path, wait: 1s, had => {
+    if had is some(bytes) and not @own_versions.any(own => own.value.bytes == bytes) {
+      fail Refusal.changed_elsewhere
+    }
+
+    copy text.bytes
+  })
+
+  self = Files { own_versions: [version], saved_text: version }
+}

@@ -1,0 +1,48 @@
+import system { FakeDisk }
+import tasks
+import ./helpers { sample_atlas }
+
+with Fs, Disk, FileInfo, FileControl = FakeDisk.new()
+
+fn paths() -> Paths {
+  Paths { places: "places.csv", batch: "batch.txt", slips: "slips.txt" }
+}
+
+fn batch_of(text: Str) -> Batch { Batch.new().with_text(text, sample_atlas()) }
+
+test "the slips follow each change to the batch" {
+  var (files, _) = open(paths())
+  for text in ["jl kemuning 5", "jl kemuning 7"] {
+    files.save(paths(), batch_of(text))
+    expect io.read_text("batch.txt") == text
+      and io.read_text("slips.txt") == batch_of(text).slips_text()
+  }
+}
+
+test "of two dispatchers who save one batch at once, one is told, and the other loses nothing" {
+  simulate(only: [], () => {
+    opened = [open(paths()).0, open(paths()).0]
+    are_saved = tasks.map([0, 1], desk => {
+      var files = copy opened[desk]
+      files.save(paths(), batch_of("desk {desk}")) catch _ {}
+      files.has_saved(batch_of("desk {desk}"))
+    })
+
+    expect are_saved.count(is_saved => is_saved) == 1
+    expect io.read_text("batch.txt") == if are_saved[0] { "desk 0" } else { "desk 1" }
+  })
+}
+
+test "a failing disk never tears the batch, and saving recovers" {
+  var (files, _) = open(paths())
+  simulate(() => {
+    for text in ["satu", "dua"] {
+      files.save(paths(), batch_of(text)) catch _ {}
+    }
+  })
+
+  expect io.read_text("batch.txt") is "" | "satu" | "dua"
+
+  files.save(paths(), batch_of(""))
+  expect io.read_text("batch.txt") == "" and io.read_text("slips.txt") == batch_of("").slips_text()
+}
