@@ -1,8 +1,12 @@
 // The editor's state, and what its commands do.
 import extra/tui
+import ./answers { Choice, answers_for }
 import ./batch { Batch }
 import ./slip { Atlas }
 import ./viewport { Viewport, column_in }
+
+// Edits to choose from. `offset` is where their message starts in the batch.
+pub data Menu { title: Text, prompt: Text, choices: List<Choice>, offset: Size }
 
 // The event loop copies this for each key, so the large fields are shared.
 pub type App {
@@ -12,6 +16,8 @@ pub type App {
   pub readonly viewport: Viewport = Viewport.new(),
   // The column that Up and Down aim for, so that a short row on the way doesn't lose it.
   goal_column: Size? = none,
+  pub readonly menu: Frozen<Menu>? = none,
+  pub selected: Size = 0,
   // What the last key had to say, if anything.
   pub readonly notice: Text = "",
 }
@@ -35,7 +41,7 @@ pub fn App.resize(edit self, columns: Size, height: Size) {
 
 // Returns false if the editor has no use for this event.
 pub fn App.handle(edit self, event: tui.Event) -> Bool {
-  if event is not :key(..) | :paste(_) { return false }
+  if @menu is not none or event is not :key(..) | :paste(_) { return false }
   @notice = ""
   goal = @goal_column.take()
   page = max(@viewport.height - 1, 1)
@@ -48,6 +54,7 @@ pub fn App.handle(edit self, event: tui.Event) -> Bool {
     :key(:end, :ctrl) => @editor.set_cursor(@batch.text.size)
     :key(:char('n'), :ctrl) => @go_to_doubt(1)
     :key(:char('p'), :ctrl) => @go_to_doubt(-1)
+    :key(:char('o'), :ctrl) => @offer_answers()
     :key(:char('z'), :ctrl) => if not @editor.undo() { @notice = "There's nothing to undo." }
     :key(:char('r'), :ctrl) => if not @editor.redo() { @notice = "There's nothing to redo." }
     :key(:enter, :plain) => @replace(@cursor(), @cursor(), "\n")
@@ -90,4 +97,34 @@ fn App.go_to_doubt(edit self, direction: Int) {
   }
 
   @notice = "No address is in doubt."
+}
+
+// Offers the answers to the current message's first question.
+fn App.offer_answers(edit self) {
+  message = @batch.messages.get(@current() else 0) else return
+  question = message.reading.slip.questions.first() else {
+    @notice = "This address is ready."
+    return
+  }
+
+  text = message.reading.text[..]
+  choices = answers_for(@atlas.list, text, @atlas.address_in(text), question.topic)
+  if choices.is_empty() {
+    @notice = "The place list has no answer to offer. Type it into the message."
+  } else {
+    @open_menu(Menu { title: "Answer", prompt: question.text, choices, offset: message.start })
+  }
+}
+
+fn App.open_menu(edit self, take menu: Menu) { (@menu, @selected) = (Frozen.of(menu), 0) }
+
+pub fn App.close_menu(edit self) { @menu = none }
+
+// Does nothing if the menu has no such choice.
+pub fn App.choose(edit self, at: Size) {
+  menu = @menu else return
+  choice = menu.choices.get(at) else return
+  @replace(menu.offset + choice.start, menu.offset + choice.end, choice.text)
+  @read_changes()
+  @close_menu()
 }

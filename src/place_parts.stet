@@ -1,7 +1,7 @@
 // The parts that name a place, which the place list helps to tell from the words around them.
 part of parts
 
-const area_levels: List<Level> = [:neighborhood, :district, :city, :province]
+pub const area_levels: List<Level> = [:neighborhood, :district, :city, :province]
 
 // The furthest that a listed name which starts here could reach.
 fn Message.longest_name_end(self, from: Size) -> Size {

@@ -26,7 +26,7 @@ pub table Status | title: Str | mark: Str {
 
 pub data Slip { fields: List<Field>, spans: List<Span>, questions: List<Question> }
 
-pub fn Atlas.read(self, message: Str) -> Address {
+pub fn Atlas.address_in(self, message: Str) -> Address {
   found = parts.parse(message, @list, @names)
   verdict = judge(@list, found)
   fields = fields_for(@list, found, verdict)
@@ -35,7 +35,7 @@ pub fn Atlas.read(self, message: Str) -> Address {
 
 pub fn Slip.new(message: Str, atlas: Atlas) -> Slip {
   // The harm: a parcel goes out although its district and its postal code are in different places.
-  claim every district in atlas.read(message).parts, code in atlas.read(message).parts {
+  claim every district in atlas.address_in(message).parts, code in atlas.address_in(message).parts {
     if district.role is :place(:district)
         and code.role is :place(:postal_code)
         and never_meet(atlas.list, district, code) {
@@ -44,7 +44,7 @@ pub fn Slip.new(message: Str, atlas: Atlas) -> Slip {
     }
   }
 
-  address = atlas.read(message)
+  address = atlas.address_in(message)
   questions = questions_for(atlas.list, address)
   Slip { fields: address.fields, spans: spans_for(address, questions), questions }
 }

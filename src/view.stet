@@ -1,7 +1,7 @@
 // What the screen shows: the batch, and beside or below it the slip for the message at the cursor.
 import extra/term_ui as ui
 import extra/tui { Frame, Run, Style, StyledRange }
-import ./app { App }
+import ./app { App, Menu }
 import ./batch { Message }
 import ./palette { muted, status_style, style_of }
 import ./slip { Slip, Status, heading_width }
@@ -9,6 +9,9 @@ import ./viewport { Row, as_drawn, column_in }
 import ./vocabulary { Role }
 
 const side_by_side_columns = 110
+
+// One for each digit key.
+const max_menu_rows = 9
 
 // `warning` is shown for as long as it isn't empty.
 pub fn show(edit app: App, warning: Str = "") {
@@ -26,10 +29,31 @@ pub fn show(edit app: App, warning: Str = "") {
 
   if warning.is_empty() { legend() } else { ui.label(warning, style: status_style(:conflict)) }
   if app.notice.is_empty() {
-    ui.label("^N next doubt  ^Z undo  ^Q quit", style: muted)
+    ui.label("^N next doubt  ^O answer  ^Z undo  ^Q quit", style: muted)
   } else {
     ui.label(app.notice, style: Style { bold: true })
   }
+
+  open_menu = copy app.menu
+  if open_menu is some(menu) { menu_dialog(edit app, menu.value) }
+}
+
+fn menu_dialog(edit app: App, menu: Menu) {
+  ui.dialog("menu", menu.title, width: :fixed(72), gap: 1, () => {
+    ui.text(menu.prompt)
+    rows = min(menu.choices.size, max_menu_rows)
+    app.selected = ui.list("choices", menu.choices.size, app.selected, height: :fixed(rows), at => {
+      ui.label("{if at < max_menu_rows { "{at + 1}" } else { " " }} {menu.choices[at].title}")
+    })
+
+    for at, digit in "123456789".char_list() {
+      if ui.is_pressed(:char(digit)) { app.choose(at) }
+    }
+
+    if ui.is_pressed(:enter, help: "choose") { app.choose(app.selected) }
+    if ui.is_pressed(:escape, help: "cancel") { app.close_menu() }
+    ui.key_help()
+  })
 }
 
 fn title_bar(app: App) {

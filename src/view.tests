@@ -18,6 +18,7 @@ const up = "\x1b[A"
 const down = "\x1b[B"
 const next_doubt = "\x0e"
 const previous_doubt = "\x10"
+const answer = "\x0f"
 const undo = "\x1a"
 const redo = "\x12"
 
@@ -70,4 +71,20 @@ test "Up and Down keep their column across a blank line" {
   var desk = Desk.new("")
   _ = desk.press("abc\r\rdefgh{up}{up}{down}{down}!")
   expect desk.app.batch.text == "abc\n\ndefgh!"
+}
+
+test "an answer is chosen by its digit or by Enter, and undone in one step" {
+  var desk = Desk.new("halo\n\njl melati 5")
+  expect desk.press(next_doubt + answer).text().contains("2 Kel. Cikini (Kec. Menteng)")
+  expect desk.press("92").text().contains("Slip 2: READY")
+  expect desk.app.batch.text == "halo\n\njl melati 5, Kel. Cikini"
+
+  _ = desk.press("{undo}{answer}{down}{up}\r")
+  expect desk.app.batch.text == "halo\n\njl melati 5, Kel. Tebet Barat"
+}
+
+test "nothing that's typed at a menu reaches the batch" {
+  var desk = Desk.new("jl melati 5")
+  _ = desk.press("{answer}abc{pasted("def")}\x1b")
+  expect desk.app.menu is none and desk.app.batch.text == "jl melati 5"
 }

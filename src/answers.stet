@@ -1,0 +1,130 @@
+// The answers that the place list can offer to a question. Each is an edit to the message, so the
+// batch's text is all that has to be saved, and undo takes an answer back.
+import ./fitting { places_at }
+import ./parts { Part, checked_mark }
+import ./places { Entry, Level, PlaceId, PlaceList }
+import ./questions { Address, Topic, full_name }
+import ./typos
+import ./verdict { entries_for }
+
+// Puts `text` in place of the message's bytes from `start` to `end`.
+pub data Choice { title: Text, start: Size, end: Size, text: Text }
+
+pub fn answers_for(list: PlaceList, message: Str, address: Address, topic: Topic) -> List<Choice> {
+  match topic {
+    :several_streets => separations(message)
+    :conflict(sides) => sides.flat_map(at => corrections(list, message, address, at))
+    :unlisted(at) => corrections(list, message, address, at)
+    :which(level) => selections(list, message, address, level)
+    :detail => []
+  }
+}
+
+fn separations(message: Str) -> List<Choice> {
+  if not message.has('\n') { return [] }
+  text = message.replace("\n", "\n\n")
+  [Choice { title: "Make each line a message of its own", start: 0, end: message.size, text }]
+}
+
+// The entries that fit all the listed places in the message but one.
+pub fn entries_without(list: PlaceList, address: Address, at: Size) -> List<Entry> {
+  others =
+    (address.parts[..at] + address.parts[at + 1..]).filter(part => not part.places.is_empty())
+  entries_for(list, others, address.verdict.trusts_street)
+}
+
+// What this part could be changed to, so that it fits the rest. The closest spellings come first.
+fn corrections(list: PlaceList, message: Str, address: Address, at: Size) -> List<Choice> {
+  part = address.parts[at]
+  :place(level) = part.role else panic("only a place is unlisted or in conflict")
+  rest = entries_without(list, address, at)
+  has_context = not rest.is_empty()
+  if not has_context and not part.places.is_empty() { return [] }
+
+  // A name with no label may be meant for another level than the one it was taken for.
+  is_bare = part.label.is_empty() and part.places.is_empty() and level is not :postal_code
+  levels = if is_bare { parts.area_levels } else { [level] }
+  fitting = levels.flat_map(each => places_at(if has_context { rest } else { list.entries }, each))
+  is_near = Set.of(fitting.filter(id => typos.is_near(part.value, list.places[id].name)))
+  var offered = fitting.filter(id => is_near.has(id))
+  if has_context and level is not :street { offered += fitting.filter(id => not is_near.has(id)) }
+
+  written = address.fields[at].text()
+  var choices = replacements(list, message, address, at, offered)
+  for edit choice in choices { choice.title = "Change {written} to {choice.title}" }
+  if level is :street {
+    choices.push(addition(message, "Keep {written}: I've checked it", " {checked_mark}"))
+  }
+
+  choices
+}
+
+// One choice for each place at this level that fits.
+fn selections(list: PlaceList, message: Str, address: Address, level: Level) -> List<Choice> {
+  ids = places_at(address.verdict.fitting, level)
+  written = address.fields[..address.parts.size].find_where(field => field.role == :place(level))
+  if written is some(at) { return replacements(list, message, address, at, ids) }
+
+  texts = unambiguous_texts(list, ids)
+  List.filled_by(ids.size, i => addition(message, full_name(list, ids[i]), ", {texts[i]}"))
+}
+
+fn addition(message: Str, title: Str, text: Str) -> Choice {
+  is_after_comma = message.trim_end().ends_with(",")
+  added = if is_after_comma { text.trim_prefix(",") } else { text }
+  Choice { title, start: message.trim_end().size, end: message.size, text: added }
+}
+
+fn replacements(
+  list: PlaceList,
+  message: Str,
+  address: Address,
+  at: Size,
+  ids: [PlaceId],
+) -> List<Choice> {
+  part = address.parts[at]
+
+  // A comma keeps the new name from running into the next word. But a street has to stay next to
+  // its house number.
+  runs_on = address.parts.get(at + 1) is some(next) and next.words[0].gap is not :stop
+  is_street = part.role is :place(:street)
+  ending = if runs_on and not is_street { "," } else { "" }
+  texts = if is_street { ids.map(id => as_written(list, id)) } else { unambiguous_texts(list, ids) }
+  List.filled_by(ids.size, i => Choice {
+    title: full_name(list, ids[i]),
+    start: part.words[0].start,
+    end: part.end,
+    text: separated(message, part, texts[i] + ending),
+  })
+}
+
+// In "rt3tebet" the old name touches its neighbor, and the new one mustn't.
+fn separated(message: Str, part: Part, text: Str) -> Text {
+  touches =
+    message.get(part.words[0].start - 1) is some(byte) and (byte.is_letter() or byte.is_digit())
+  if touches { " {text}" } else { text }
+}
+
+fn as_written(list: PlaceList, id: PlaceId) -> Text {
+  without_stops(questions.labeled_name(list, id))
+}
+
+// A name doesn't run across a bracket or a comma in a message, so they're left out.
+pub fn without_stops(name: Str) -> Text { name.split_in(ascii_set("(),")).join("") }
+
+// Each place's name, and as many of the places above it as it takes to tell it from the others.
+fn unambiguous_texts(list: PlaceList, ids: [PlaceId]) -> List<Text> {
+  var texts = ids.map(id => as_written(list, id)), above = ids.map(id => list.places[id].parent)
+  for _ in parts.area_levels {
+    var uses = Map<Text, Int>()
+    for text in texts { uses.increment(text) }
+    for at, edit text in texts {
+      if uses[text] > 1 and above[at] is some(parent) {
+        text += ", {as_written(list, parent)}"
+        above[at] = list.places[parent].parent
+      }
+    }
+  }
+
+  texts
+}

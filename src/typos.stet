@@ -1,0 +1,35 @@
+// Near misses. These are only ever offered as answers, and never applied without asking.
+
+// Whether one name is a slip or two from the other, or has the other inside it.
+pub fn is_near(written: Str, name: Str) -> Bool {
+  (a, b) = (written.lower_ascii(), name.lower_ascii())
+  shorter = min(a.size, b.size)
+  if shorter >= 4 and (a.contains(b) or b.contains(a)) { return true }
+
+  allowed = if shorter > 5 { 2 } else { 1 }
+  (a.size - b.size).abs() <= allowed and edit_distance(a, b) <= allowed
+}
+
+// The fewest insertions, deletions, changes and swaps of neighbors that turn one into the other.
+fn edit_distance(a: [u8], b: [u8]) -> Int {
+  var two_back = List<Int>(), previous = List.filled_by(b.size + 1, j => Int(j))
+  for i in 0..a.size {
+    var row: List<Int> = [i + 1]
+    for j in 0..b.size {
+      var best =
+        min(previous[j] + if a[i] == b[j] { 0 } else { 1 }, min(previous[j + 1], row[j]) + 1)
+      if i > 0 and j > 0 and a[i] == b[j - 1] and a[i - 1] == b[j] {
+        best = min(best, two_back[j - 1] + 1)
+      }
+
+      row.push(best)
+    }
+
+    two_back = replace(edit previous, row)
+  }
+
+  previous[b.size]
+}
+
+expect ["Tebt", "Tbeet", "tebet", "Tebet Raya"].all(written => is_near(written, "Tebet"))
+expect not is_near("Tegal", "Tebet") and edit_distance("kitten", "sitting") == 3
