@@ -2,6 +2,7 @@
 import extra/tui
 import ./answers { Choice, answers_for }
 import ./batch { Batch }
+import ./completion { completions }
 import ./slip { Atlas }
 import ./viewport { Viewport, column_in }
 
@@ -55,6 +56,7 @@ pub fn App.handle(edit self, event: tui.Event) -> Bool {
     :key(:char('n'), :ctrl) => @go_to_doubt(1)
     :key(:char('p'), :ctrl) => @go_to_doubt(-1)
     :key(:char('o'), :ctrl) => @offer_answers()
+    :key(:tab, :plain) => @complete()
     :key(:char('z'), :ctrl) => if not @editor.undo() { @notice = "There's nothing to undo." }
     :key(:char('r'), :ctrl) => if not @editor.redo() { @notice = "There's nothing to redo." }
     :key(:enter, :plain) => @replace(@cursor(), @cursor(), "\n")
@@ -114,6 +116,28 @@ fn App.offer_answers(edit self) {
   } else {
     @open_menu(Menu { title: "Answer", prompt: question.text, choices, offset: message.start })
   }
+}
+
+// A name that's the only one to fit goes straight in.
+fn App.complete(edit self) {
+  message = @batch.messages.get(@current() else 0) else return
+  if not message.start <= @cursor() <= message.end { return }
+
+  choices = completions(@atlas.value, message.reading.text, @cursor() - message.start)
+  if choices.is_empty() {
+    @notice = "No listed name starts that way and fits the rest of the address."
+    return
+  }
+
+  is_only = choices.size == 1
+  @open_menu(Menu {
+    title: "Complete",
+    prompt: "Which name is it?",
+    choices,
+    offset: message.start,
+  })
+
+  if is_only { @choose(0) }
 }
 
 fn App.open_menu(edit self, take menu: Menu) { (@menu, @selected) = (Frozen.of(menu), 0) }

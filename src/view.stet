@@ -29,7 +29,7 @@ pub fn show(edit app: App, warning: Str = "") {
 
   if warning.is_empty() { legend() } else { ui.label(warning, style: status_style(:conflict)) }
   if app.notice.is_empty() {
-    ui.label("^N next doubt  ^O answer  ^Z undo  ^Q quit", style: muted)
+    ui.label("^N next doubt  ^O answer  Tab complete  ^Z undo  ^Q quit", style: muted)
   } else {
     ui.label(app.notice, style: Style { bold: true })
   }

@@ -88,3 +88,10 @@ test "nothing that's typed at a menu reaches the batch" {
   _ = desk.press("{answer}abc{pasted("def")}\x1b")
   expect desk.app.menu is none and desk.app.batch.text == "jl melati 5"
 }
+
+test "Tab completes a name, and asks if several fit" {
+  var desk = Desk.new("")
+  expect desk.press("jl mel\t").text().contains("1 Jl. Melati (2 places)")
+  expect desk.press("1 5 cik\t").text().contains("Slip 1: READY")
+  expect desk.app.batch.text == "jl Melati 5 Kel. Cikini"
+}

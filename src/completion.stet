@@ -1,0 +1,84 @@
+// Completes the name at the cursor, from the places that fit the rest of the message.
+import ./answers { Choice, without_stops }
+import ./fitting { places_at }
+import ./parts
+import ./places { Level, PlaceId }
+import ./questions { full_name, labeled_name }
+import ./slip { Atlas }
+import ./verdict { entries_for }
+import ./vocabulary { label_for }
+import ./words { Word }
+
+// The start of a name, between two byte offsets. `level` is none if it has no label.
+data Fragment { start: Size, end: Size, level: Level? }
+
+pub fn completions(atlas: Atlas, message: Str, cursor: Size) -> List<Choice> {
+  for fragment in fragments(words.split(message), cursor, atlas.names.max_words) {
+    found = completions_of(atlas, message, fragment)
+    if not found.is_empty() { return found }
+  }
+
+  []
+}
+
+// In run-on text there's no telling where the name began, so these are all the starts that it
+// could have, the earliest first.
+fn fragments(all_words: [Word], cursor: Size, max_words: Size) -> List<Fragment> {
+  typed = all_words[..all_words.count(word => word.start < cursor)]
+  last = typed.last() else return []
+  if cursor > last.end and label_level(last) is some(level) {
+    return [Fragment { start: cursor, end: cursor, level }]
+  }
+
+  var found = List<Fragment>()
+  for at in reverse max(typed.size - max_words, 0)..typed.size {
+    level = if typed.get(at - 1) is some(before) { label_level(before) } else { none }
+    found.push(Fragment { start: typed[at].start, end: max(cursor, last.end), level })
+    if level is not none or typed[at].gap is :stop { break }
+  }
+
+  found.reversed()
+}
+
+// "Kota" and "Kab." aren't counted, since they're the start of a city's name.
+fn label_level(word: Word) -> Level? {
+  :place(level) = (try label_for(word.key)).role else return none
+  if level is :city { none } else { level }
+}
+
+fn completions_of(atlas: Atlas, message: Str, fragment: Fragment) -> List<Choice> {
+  typed = " " + message[fragment.start..fragment.end].lower_ascii()
+  levels: List<Level> = if fragment.level is some(level) { [level] } else { copy Level.all }
+  rest = "{message[..fragment.start]},{message[fragment.end..]}"
+  listed = parts.parse(rest, atlas.list, atlas.names).filter(part => not part.places.is_empty())
+  fitting = entries_for(atlas.list, listed, false)
+  entries = if fitting.is_empty() { atlas.list.entries[..] } else { fitting[..] }
+
+  var places_by_text = Map<Text, List<PlaceId>>()
+  for id in levels.flat_map(level => places_at(entries, level)) {
+    name = atlas.list.places[id].name[..]
+    if not " {name.lower_ascii()}".contains(typed) { continue }
+    text = if fragment.level is none { labeled_name(atlas.list, id) } else { name }
+    places_by_text.get_or_insert(without_stops(text), []).push(id)
+  }
+
+  // Right after "Kel." there's no space yet.
+  space = if fragment.start == fragment.end and not message[..fragment.start].ends_with(" ") {
+    " "
+  } else {
+    ""
+  }
+
+  places_by_text
+    .map((text, ids) => Choice {
+      title: if ids is [only] {
+        full_name(atlas.list, only)
+      } else {
+        "{labeled_name(atlas.list, ids[0])} ({ids.size} places)"
+      },
+      start: fragment.start,
+      end: fragment.end,
+      text: space + text,
+    })
+    .sorted_by(choice => choice.title[..])
+}
