@@ -9,6 +9,8 @@ import ./viewport { Viewport, column_in }
 // Edits to choose from. `offset` is where their message starts in the batch.
 pub data Menu { title: Text, prompt: Text, choices: List<Choice>, offset: Size }
 
+pub type Page = editor | slips | help
+
 // The event loop copies this for each key, so the large fields are shared.
 pub type App {
   atlas: Frozen<Atlas>,
@@ -17,6 +19,7 @@ pub type App {
   pub readonly viewport: Viewport = Viewport.new(),
   // The column that Up and Down aim for, so that a short row on the way doesn't lose it.
   goal_column: Size? = none,
+  pub page: Page = :editor,
   pub readonly menu: Frozen<Menu>? = none,
   pub selected: Size = 0,
   // What the last key had to say, if anything.
@@ -45,12 +48,12 @@ pub fn App.handle(edit self, event: tui.Event) -> Bool {
   if @menu is not none or event is not :key(..) | :paste(_) { return false }
   @notice = ""
   goal = @goal_column.take()
-  page = max(@viewport.height - 1, 1)
+  page_rows = max(@viewport.height - 1, 1)
   match event {
     :key(:up, :plain) => @move_by_rows(-1, goal)
     :key(:down, :plain) => @move_by_rows(1, goal)
-    :key(:page_up, :plain) => @move_by_rows(-page, goal)
-    :key(:page_down, :plain) => @move_by_rows(page, goal)
+    :key(:page_up, :plain) => @move_by_rows(-page_rows, goal)
+    :key(:page_down, :plain) => @move_by_rows(page_rows, goal)
     :key(:home, :ctrl) => @editor.set_cursor(0)
     :key(:end, :ctrl) => @editor.set_cursor(@batch.text.size)
     :key(:char('n'), :ctrl) => @go_to_doubt(1)

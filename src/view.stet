@@ -8,6 +8,8 @@ import ./slip { Slip, Status, heading_width }
 import ./viewport { Row, as_drawn, column_in }
 import ./vocabulary { Role }
 
+part pages
+
 const side_by_side_columns = 110
 
 // One for each digit key.
@@ -15,10 +17,25 @@ const max_menu_rows = 9
 
 // `warning` is shown for as long as it isn't empty.
 pub fn show(edit app: App, warning: Str = "") {
-  ui.intercept_keys(event => app.handle(event))
-  if ui.is_pressed(:char('q'), mods: :ctrl) { ui.quit() }
+  ui.intercept_keys(event => {
+    if event is not :key(:char('q'), :ctrl) { return app.page is :editor and app.handle(event) }
+    ui.quit()
+    true
+  })
 
   title_bar(app)
+  if not warning.is_empty() { ui.label(warning, style: status_style(:conflict)) }
+  match app.page {
+    :editor => editor_page(edit app)
+    :slips => slips_page(edit app)
+    :help => help_page(edit app)
+  }
+}
+
+fn editor_page(edit app: App) {
+  if ui.is_pressed(:function(1)) { app.page = :help }
+  if ui.is_pressed(:function(2)) { app.page = :slips }
+
   ui.with_size((columns, _) => {
     if columns >= side_by_side_columns {
       ui.row(height: :fill, () => panels(edit app))
@@ -27,9 +44,12 @@ pub fn show(edit app: App, warning: Str = "") {
     }
   })
 
-  if warning.is_empty() { legend() } else { ui.label(warning, style: status_style(:conflict)) }
+  legend()
   if app.notice.is_empty() {
-    ui.label("^N next doubt  ^O answer  Tab complete  ^Z undo  ^Q quit", style: muted)
+    ui.label(
+      "^N next doubt  ^O answer  Tab complete  ^Z undo  F2 slips  F1 help  ^Q quit",
+      style: muted,
+    )
   } else {
     ui.label(app.notice, style: Style { bold: true })
   }

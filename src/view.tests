@@ -1,4 +1,5 @@
 // A Session runs the view with no terminal.
+import ./batch
 import ./helpers { sample_atlas }
 
 type Desk { app: App, session: ui.Session }
@@ -94,4 +95,56 @@ test "Tab completes a name, and asks if several fit" {
   expect desk.press("jl mel\t").text().contains("1 Jl. Melati (2 places)")
   expect desk.press("1 5 cik\t").text().contains("Slip 1: READY")
   expect desk.app.batch.text == "jl Melati 5 Kel. Cikini"
+}
+
+test "F2 shows all the slips from the current one, and typing there changes nothing" {
+  text =
+    "jl kemuning 5\n\n".repeat(20) + "gg 3 no 1 kec tebet 10330\n\n" + "jl kemuning 7\n\n".repeat(9)
+  var desk = Desk.new(text)
+  screen = desk.press("{next_doubt}\x1bOQ").text()
+  expect screen.contains("Slip 21: CONFLICT") and screen.contains("Slip 22: READY")
+  expect desk.press("abc\x1b").text().contains("Messages") and desk.app.batch.text == text
+}
+
+test "F1 lists the keys, and Ctrl-Q quits from there or from a menu" {
+  var desk = Desk.new("")
+  expect desk.press("\x1bOP").text().contains("Undo and redo")
+  var at_menu = Desk.new("jl melati 5")
+  _ = desk.press("\x11")
+  _ = at_menu.press("{answer}\x11")
+  expect desk.session.has_quit() and at_menu.session.has_quit()
+}
+
+table Stroke  | keys: Str {
+  street      | "jl mel"
+  rest        | "ati 5 "
+  district    | "kec tebet "
+  postal_code | "10330"
+  odd         | "é🏠\u{301}"
+  enter       | "\r"
+  tab         | "\t"
+  backspace   | "\x7f"
+  left        | "\x1b[D"
+  up          | "\x1b[A"
+  page_down   | "\x1b[6~"
+  cut         | "\x15"
+  undo        | "\x1a"
+  redo        | "\x12"
+  next_doubt  | "\x0e"
+  answer      | "\x0f"
+  first       | "1"
+  slips       | "\x1bOQ"
+  escape      | "\x1b"
+}
+
+type Side = Int where 0 <= it <= 130
+
+test "whatever is pressed, the slips are those of the text" (
+  strokes: List<Stroke>,
+  columns: Side,
+  rows: Side,
+) {
+  var desk = Desk.new("", (columns, rows / 4))
+  for stroke in strokes { _ = desk.press(stroke.keys) }
+  expect desk.app.batch.value == batch.Batch.new().with_text(desk.app.batch.text, sample_atlas())
 }
