@@ -10,7 +10,8 @@ fn slips_page(edit app: App) {
         reverse: true,
       })
 
-      slip_body(slip)
+      for question in slip.questions { question_row(question) }
+      for line in slip.lines() { line_row(line) }
       ui.label("")
     })
   })

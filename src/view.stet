@@ -4,7 +4,8 @@ import extra/tui { Frame, Run, Style, StyledRange }
 import ./app { App, Menu }
 import ./batch { Message }
 import ./palette { muted, status_style, style_of }
-import ./slip { Slip, Status, heading_width }
+import ./questions { Question }
+import ./slip { Line, Slip, Status, heading_width }
 import ./viewport { Row, as_drawn, column_in }
 import ./vocabulary { Role }
 
@@ -157,9 +158,12 @@ fn colors(message: Message, row: Row) -> List<StyledRange> {
   })
 }
 
-// The questions come first, so that a small screen cuts off the slip and not a conflict.
+// The questions come first, so that a small screen cuts off the slip and not a conflict. They're in
+// a list because a column that's short of room would cut each one down to its first row.
 fn slip_panel(at: Size, slip: Slip) {
   status = slip.status()
+  lines = slip.lines()
+  asked = slip.questions.size
   title = "Slip {at + 1}: {status.title}"
   ui.panel(
     title,
@@ -167,25 +171,31 @@ fn slip_panel(at: Size, slip: Slip) {
     height: :fill,
     padding: (1, 0),
     border_style: status_style(status),
-    () => { slip_body(slip) },
+    () => {
+      ui.scroll_list("slip", asked + lines.size, takes_focus: false, item => {
+        if item < asked {
+          question_row(slip.questions[item])
+        } else {
+          line_row(lines[item - asked])
+        }
+      })
+    },
   )
 }
 
-fn slip_body(slip: Slip) {
-  for question in slip.questions {
-    status: Status = if question.topic is :conflict(_) { :conflict } else { :in_doubt }
-    ui.row(() => {
-      ui.label(status.mark, style: status_style(status), width: :fixed(2))
-      ui.text(question.text, style: status_style(status), width: :fill)
-    })
-  }
+fn question_row(question: Question) {
+  status: Status = if question.topic is :conflict(_) { :conflict } else { :in_doubt }
+  ui.row(() => {
+    ui.label(status.mark, style: status_style(status), width: :fixed(2))
+    ui.text(question.text, style: status_style(status), width: :fill)
+  })
+}
 
-  for line in slip.lines() {
-    runs =
-      line.pieces.map(piece => Run { text: piece.text, style: piece.role.map(style_of) else muted })
-    ui.row(() => {
-      ui.label(line.heading, style: muted, width: :fixed(heading_width))
-      ui.styled_text(runs, width: :fill)
-    })
-  }
+fn line_row(line: Line) {
+  runs =
+    line.pieces.map(piece => Run { text: piece.text, style: piece.role.map(style_of) else muted })
+  ui.row(() => {
+    ui.label(line.heading, style: muted, width: :fixed(heading_width))
+    ui.styled_text(runs, width: :fill)
+  })
 }

@@ -57,6 +57,11 @@ test "a conflict is shown on a small screen and on a wide one" {
   }
 }
 
+test "a slip that's too long for its panel is cut off, and its conflict isn't" {
+  var desk = Desk.new("bu siti jl mawar 5 rt 1/2 pagar biru kec tebet jaksel 10330", (60, 14))
+  expect desk.press("").text().contains("right?")
+}
+
 test "the next and the previous doubt are found, even off the screen" {
   var desk = Desk.new("satu\n\n" + "jl kemuning 5\n\n".repeat(30) + "terakhir")
   screen = desk.press(next_doubt).text()
