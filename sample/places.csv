@@ -1,5 +1,5 @@
 province,city,district,neighborhood,postal_code,street
-DKI Jakarta|Jakarta|DKI,Jakarta Selatan,Tebet,Tebet Barat,12810,Melati
+DKI Jakarta|Jakarta|DKI|Daerah Khusus Ibukota Jakarta,Jakarta Selatan,Tebet,Tebet Barat,12810,Melati
 DKI Jakarta|Jakarta|DKI,Jakarta Selatan,Tebet,Tebet Barat,12810,Tebet Barat Dalam
 DKI Jakarta|Jakarta|DKI,Jakarta Selatan,Tebet,Tebet Barat,12810,Tebet Barat Raya
 DKI Jakarta|Jakarta|DKI,Jakarta Selatan,Tebet,Tebet Barat,12810,Prof. Dr. Soepomo|Supomo

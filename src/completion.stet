@@ -49,7 +49,9 @@ fn label_level(word: Word) -> Level? {
 fn completions_of(atlas: Atlas, message: Str, fragment: Fragment) -> List<Choice> {
   typed = " " + message[fragment.start..fragment.end].lower_ascii()
   levels: List<Level> = if fragment.level is some(level) { [level] } else { copy Level.all }
-  rest = "{message[..fragment.start]},{message[fragment.end..]}"
+
+  // A symbol takes the fragment's place, so that its label doesn't claim the name after it.
+  rest = "{message[..fragment.start]} □ {message[fragment.end..]}"
   listed = parts.parse(rest, atlas.list, atlas.names).filter(part => not part.places.is_empty())
   fitting = entries_for(atlas.list, listed, false)
   entries = if fitting.is_empty() { atlas.list.entries[..] } else { fitting[..] }

@@ -17,6 +17,7 @@ test "a label says which kind of name to complete" {
 test "the rest of the message narrows it down" {
   expect completed("jl mel|").size == 2 and completed("jl mel| 5 tebet") == ["jl Melati 5 tebet"]
   expect completed("kec menteng kel.|") == ["kec menteng kel. Cikini", "kec menteng kel. Menteng"]
+  expect completed("kel |, menteng") == ["kel Cikini, menteng", "kel Menteng, menteng"]
   expect completed("cikini 1|") == ["cikini 10330"]
 }
 

@@ -61,6 +61,11 @@ fn Message.phone_end(self, from: Size) -> Size? {
     return none
   }
 
+  // A number that's written in one piece has no further groups.
+  if first.size > min_phone_digits {
+    return if first.size <= max_phone_digits { from + 1 } else { none }
+  }
+
   var to = from + 1, digits = first.size
   while @word_in_phrase(to) is some(group) and group.kind is :digits {
     may_be_postal_code =

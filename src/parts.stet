@@ -132,7 +132,7 @@ fn Message.labeled_at(self, at: Size) -> Reading? {
   // An order form has "Alamat:" before the first label.
   has_heading = @words[at].key is "alamat" | "almt"
   (label, from) = try @label_at(if has_heading { at + 1 } else { at })
-  _ = try @word_in_phrase(from)
+  if @word_in_phrase(from) is none and not @reaches_past_stop(at, label, from) { return none }
   to = try match label.role {
     :place(:postal_code) => {
       if @words[from].kind is not :digits { return none }
@@ -148,6 +148,19 @@ fn Message.labeled_at(self, at: Size) -> Reading? {
   }
 
   Reading { label, from, to }
+}
+
+// "Kec,Cilandak" and a form's "Kec:" with its answer on the next line still name a district, which
+// mustn't slip into the directions unchecked. "Depan kelurahan, Tebet" names only a landmark.
+fn Message.reaches_past_stop(self, at: Size, label: Label, from: Size) -> Bool {
+  is_landmark = @words.get(at - 1) is some(before)
+    and @words[at].gap is not :stop
+    and sense_of(before.key) is some(:relation | :site)
+  label.role is :place(:district | :neighborhood)
+    and not is_landmark
+    and @words.get(from) is some(next)
+    and next.kind is :letters
+    and not is_everyday(next.key)
 }
 
 // Whether a name that has begun can't go on to this word.

@@ -111,3 +111,14 @@ test "a chat's header isn't taken for the address" {
     == ["source: [09/01 08.15] Toko Menteng", "alley: Gg. 3"]
   expect read("12. gg 3") == ["source: 12", "alley: Gg. 3"]
 }
+
+test "a district's label reaches past a stray comma or a line break" {
+  expect read("kec,cilandak") == ["district: Kec. Cilandak"]
+    and read("Kec:\nTebet") == ["district: Kec. Tebet"]
+  expect read("depan kelurahan, tebet") == ["landmark: depan kelurahan", "district: Tebet"]
+  expect read("Kel:\nKec: Tebet") == ["note: Kel", "district: Kec. Tebet"]
+}
+
+test "a whole phone number doesn't take in the number after it" {
+  expect read("081234567890 77") == ["phone: 081234567890", "note: 77"]
+}
