@@ -18,6 +18,16 @@ fn wait_for(terminal: net.Conn, edit screen: tui.Pane, text: Str) {
   }
 }
 
+// The slips are saved while the program runs, with no key for it.
+fn wait_for_slips(text: Str) {
+  for _ in 0..200 {
+    if io.exists("slips.txt") and io.read_text("slips.txt").contains(text) { return }
+    _ = tasks.sleep(100ms)
+  }
+
+  panic("the slips weren't saved")
+}
+
 fn main() {
   program = settings.program("PROGRAM") else panic("PROGRAM isn't set")
   options = exec.Start {
@@ -34,6 +44,11 @@ fn main() {
   terminal = Exec.stream(child, :input) else panic("it has no terminal")
   var screen = tui.Pane.new(80, 24, 0)
   wait_for(terminal, edit screen, "Courier Address Cleaner")
+  terminal.add("\x1b[200~jl melati 5 blkg pagar biru\x1b[201~".bytes)
+  wait_for(terminal, edit screen, "Which neighborhood is it")
+  terminal.add("\x0f2".bytes)
+  wait_for(terminal, edit screen, "Slip 1: READY")
+  wait_for_slips("Kel. Cikini, Kec. Menteng*")
   terminal.add("\x11".bytes)
 
   // Read to the end, since it can't end while the terminal's buffer is full.
