@@ -4,8 +4,12 @@
 - **What is "one entry"?** Here it's one place in the hierarchy. Ten listed streets in one
   neighborhood still mean one district, so that is filled in. Two neighborhoods that share a name
   are two places, so neither is.
+- **Can the list be trusted to be complete?** Here it is. A street that's listed once settles the
+  address, even if a neighborhood with no listed streets might have one of that name too. And a
+  district that isn't listed, written with no "Kec.", can't be told from chatter, so it goes to the
+  directions and raises no conflict.
 - **Where does a message end?** The spec doesn't say. Here a blank line ends it, since chat messages
-  often take several lines.
+  often take several lines. So does a line that starts with a list number or a WhatsApp timestamp.
 - **Which language?** The screen and the questions are in English, like the spec. Addresses keep
   their Indonesian labels.
 
@@ -15,3 +19,25 @@
 3. A district and a postal code that conflict are always shown, and neither is corrected for me.
 4. An address is either ready, or has a specific question that I can ask.
 5. My batch changes only when I change it, and what I typed isn't lost.
+
+## Other rules
+- Labels are tidied ("jln" becomes "Jl.", and "No HP:" becomes the To row). Directions keep their
+  own spelling. A part that's written twice is printed once.
+- A ready address has one neighborhood and one postal code, a street, an alley or a complex, and a
+  house number, a block or a landmark. RT and RW are optional.
+- A street is never filled in. Alleys and complexes aren't looked up in the list.
+- A full name or an alias is preferred to an abbreviation. A word is an abbreviation if it has no
+  vowel after its first letter, has a dot and at most four letters, or is a customary one such as
+  "Jend", "Sel" or "Jaksel". A part of a name counts only after a label.
+- A typo is never corrected unasked. Ctrl-O offers the near spellings.
+- While any place is unlisted or in conflict, nothing is filled in or spelled out.
+- `[street checked]` in a message accepts its street as it's written. Ctrl-O offers to add it.
+- "Jl. Melati 2" is house 2, unless the list has a street called Melati 2 or a "No." follows.
+- A name right after a word such as "dekat" or "stasiun" is a landmark. If it's a district that
+  doesn't fit, and the message names no other district or neighborhood, that raises a question.
+- Five digits are a postal code, unless they're unlisted and are attached to a word in the
+  directions or follow one such as "Rp" or "COD".
+- A message with several streets gets a question, and Ctrl-O offers to make each line a message.
+- The batch is saved within a second of a change and at any exit, with LF line endings. If another
+  program has changed the file, it isn't overwritten. A batch that can't be saved is printed at exit.
+- The slips file is overwritten only if it's empty or already holds slips.
