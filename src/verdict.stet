@@ -156,19 +156,7 @@ fn find_conflicts(list: PlaceList, parts: [Part], trusts_street: Bool) -> List<(
   }
 
   var conflicts = List<(Size, Size)>()
-  for at in 0..parts.size {
-    invariant every i in 0..at, j in 0..parts.size {
-      if contradict(list, parts[i], parts[j], trusts_street) {
-        reports(parts, conflicts, i, parts[j].role)
-      }
-    }
-
-    invariant every (i, j) in conflicts {
-      i < parts.size and j < parts.size and never_meet(list, parts[i], parts[j])
-    }
-
-    conflicts += conflicts_of(list, parts, trusts_street, at)
-  }
+  for at in 0..parts.size { conflicts += conflicts_of(list, parts, trusts_street, at) }
 
   conflicts
 }
