@@ -19,10 +19,9 @@ pub fn fields_for(list: PlaceList, parts: [Part], verdict: Verdict) -> List<Fiel
   claim every at in 0..parts.size { stands_for(list, verdict, result[at], parts[at]) }
 
   // All that's added is a certain place, and it's marked as added. A street is never added.
-  claim every field in result[parts.size..] {
-    field.is_filled and any (level, id) in verdict.certain {
-      level is not :street and field.role == :place(level) and field.name == list.places[id].name
-    }
+  claim every field in result[parts.size..] { field.is_filled }
+  claim every field in result {
+    if field.is_filled { is_certain_area(list, verdict, field) }
   }
 
   written = parts.map(part => field_for(list, part, verdict))
@@ -33,6 +32,14 @@ pub fn fields_for(list: PlaceList, parts: [Part], verdict: Verdict) -> List<Fiel
   })
 
   written + filled
+}
+
+pub spec fn is_certain_area(list: PlaceList, verdict: Verdict, field: Field) -> Bool {
+  any (level, id) in verdict.certain {
+    level is not :street
+      and field.role == :place(level)
+      and list.places.get(Int(id))?.name == field.name
+  }
 }
 
 spec fn stands_for(list: PlaceList, verdict: Verdict, field: Field, part: Part) -> Bool {

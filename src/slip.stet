@@ -1,11 +1,12 @@
 // A message's delivery slip.
-import ./fields { Field, Row, fields_for, in_row }
+import ./fields { Field, Row, fields_for, in_row, is_certain_area }
 import ./names { Names }
 import ./parts
-import ./places { PlaceList }
+import ./places { Level, PlaceId, PlaceList }
 import ./questions { Address, Question, questions_for }
-import ./verdict { judge, never_meet }
+import ./verdict { is_only_fit, judge, never_meet }
 import ./vocabulary { Role }
+import ./words
 
 // The place list, and the index of its names.
 pub data Atlas { list: PlaceList, names: Names }
@@ -27,13 +28,40 @@ pub table Status | title: Str | mark: Str {
 pub data Slip { fields: List<Field>, spans: List<Span>, questions: List<Question> }
 
 pub fn Atlas.address_in(self, message: Str) -> Address {
+  claim result.parts.flat_map(part => part.words) == words.split(message)
+
   found = parts.parse(message, @list, @names)
   verdict = judge(@list, found)
   fields = fields_for(@list, found, verdict)
   Address { parts: found, verdict, fields }
 }
 
+spec fn has_only_fit(list: PlaceList, address: Address, level: Level, id: PlaceId) -> Bool {
+  is_only_fit(list, address.parts, address.verdict.trusts_street, level, id)
+}
+
 pub fn Slip.new(message: Str, atlas: Atlas) -> Slip {
+  // What's filled in on the slip itself is certain, and so is the only place that fits.
+  claim every field in result.fields {
+    if field.is_filled {
+      is_certain_area(atlas.list, atlas.address_in(message).verdict, field)
+    }
+  }
+
+  claim every (level, id) in atlas.address_in(message).verdict.certain {
+    has_only_fit(atlas.list, atlas.address_in(message), level, id)
+  }
+
+  // The harm: a parcel goes out although it could be for either of two neighborhoods or codes.
+  claim if result.status() is :ready {
+    (any id: PlaceId {
+      has_only_fit(atlas.list, atlas.address_in(message), :neighborhood, id)
+    })
+      and any id: PlaceId {
+        has_only_fit(atlas.list, atlas.address_in(message), :postal_code, id)
+      }
+  }
+
   // The harm: a parcel goes out although its district and its postal code are in different places.
   claim every district in atlas.address_in(message).parts, code in atlas.address_in(message).parts {
     if district.role is :place(:district)
