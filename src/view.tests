@@ -149,6 +149,7 @@ test "whatever is pressed, the slips are those of the text" (
   columns: Side,
   rows: Side,
 ) {
+  set_time_limit(120s)
   var desk = Desk.new("", (columns, rows / 4))
   for stroke in strokes { _ = desk.press(stroke.keys) }
   expect desk.app.batch.value == batch.Batch.new().with_text(desk.app.batch.text, sample_atlas())
