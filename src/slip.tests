@@ -75,3 +75,62 @@ test "every word of any text is on the slip, unless it's a label or a listed nam
     }
   }
 }
+
+// The slip's status, and then its lines without their headings.
+fn summary(message: Str) -> List<Text> {
+  found = slip(message)
+  status: Text = found.status().title
+  [status] + found.lines().map(line => line.pieces.map(piece => piece.text).join(""))
+}
+
+test "a name may have a color, an everyday word or a listed area in it" {
+  expect summary("Perum Griya Cilodong Asri Blok C2 No. 15 Sukamaju Cilodong Depok") == [
+    "READY",
+    "Perum. Griya Cilodong Asri Blok C2 No. 15",
+    "Kel. Sukamaju, Kec. Cilodong",
+    "Kota Depok, Jawa Barat*, 16415*",
+  ]
+  for (message, house) in [
+    ("Perum Permata Biru, Blok A no 2 Sukamaju Depok", "Perum. Permata Biru Blok A No. 2"),
+    ("Jl. Kayu Putih no 2 Ragunan", "Jl. Kayu Putih No. 2"),
+    ("jl kayu putih 2 ragunan dpn masjid", "Jl. Kayu Putih No. 2"),
+    ("Jl. Abu Bakar no 3 Ragunan", "Jl. Abu Bakar No. 3"),
+    ("Kp. Pasir Putih RT 02/04 Majasetra, dpn masjid", "Kp. Pasir Putih"),
+  ] {
+    expect summary(message)[..2] == ["READY", house]
+  }
+}
+
+test "a place inside a name doesn't settle the address" {
+  street = slip("Jl. Melati Putih no 2 Tebet")
+  expect street.status() == :in_doubt
+  expect street.questions[0].text.starts_with("Jl. Melati Putih isn't in the place list.")
+
+  estate = "Komp. Puri Dago Mas No. 3, Bandung"
+  expect summary(estate)[..2] == ["IN DOUBT", "Komp. Puri Dago Mas No. 3"]
+  expect slip(estate).questions[0].text.starts_with("Which neighborhood is it")
+
+  expect summary("Apartemen Grand Menteng Residence tower A lt 5 unit 2, Jl. Melati, Tebet") == [
+    "READY",
+    "Apt. Grand Menteng Residence Jl. Melati Tower A Lt. 5 Unit 2",
+    "Kel. Tebet Barat*, Kec. Tebet",
+    "Jakarta Selatan*, DKI Jakarta*, 12810*",
+  ]
+}
+
+test "a district inside a name is asked about if it doesn't fit" {
+  message = "Perum Griya Tebet blok C no 2, 10330"
+  expect summary(message)[..2] == ["IN DOUBT", "Perum. Griya Tebet Blok C No. 2"]
+  expect slip(message).questions[0].text.contains("Kec. Tebet")
+}
+
+test "directions end a name, and so does an area after a listed street or before RT" {
+  in_tebet: List<Text> = ["Kel. Tebet Barat*, Kec. Tebet", "Jakarta Selatan*, DKI Jakarta*, 12810*"]
+  expect summary("jl melati tebet no 3") == ["READY", "Jl. Melati No. 3"] + in_tebet
+  expect summary("jl melati rumah no 3 tebet")
+    == ["READY", "Jl. Melati No. 3"] + in_tebet + ["rumah"]
+  expect summary("jl melati gg 3 pagar biru no 3 tebet")
+    == ["READY", "Jl. Melati Gg. 3 No. 3"] + in_tebet + ["pagar biru"]
+  expect summary("kp sawah majasetra rt 02/04 dpn masjid")[..4]
+    == ["READY", "Kp. Sawah", "RT 002 / RW 004", "Kel. Majasetra, Kec. Majalaya*"]
+}
