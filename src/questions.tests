@@ -69,12 +69,15 @@ test "details that are missing or given twice" {
     == ["Is the street Jl. Satu or Jl. Dua? Or are these separate messages?"]
 }
 
-// This goes by the rows of the file alone, and not by how the program finds or compares places.
+// The tests that use this go by the rows of the file alone, and not by how the program finds or
+// compares places.
+fn sample_rows() -> List<List<Text>> {
+  helpers.sample_places.utf8_lossy().lines()[1..].map(line => line.split(',').map(cell => "{cell}"))
+}
+
 test "every district with every postal code, however they're written" {
   atlas = sample_atlas()
-  rows = helpers.sample_places.utf8_lossy()
-    .lines()[1..]
-    .map(line => line.split(',').map(cell => "{cell}"))
+  rows = sample_rows()
   for district in Set.of(rows.map(row => row[2])) {
     for code in Set.of(rows.map(row => row[4])) {
       agree = rows.any(row => row[2] == district and row[4] == code)
@@ -101,4 +104,27 @@ test "a district that reads as a landmark is still checked against the postal co
     == ["The directions mention Kec. Tebet, but the rest is elsewhere. Is it Kec. Menteng?"]
   expect asked("gg 3 dekat stasiun tebet 12810").is_empty()
   expect asked("gg 3 arah tebet, kec menteng 10330").is_empty()
+}
+
+test "every district with every postal code, wherever it stands in a name" {
+  atlas = sample_atlas()
+  rows = sample_rows()
+  for district in Set.of(rows.map(row => row[2])) {
+    for code in Set.of(rows.map(row => row[4])) {
+      agree = rows.any(row => row[2] == district and row[4] == code)
+      for message in [
+        "perum griya {district} blok c, {code}",
+        "perum {district} indah dpn masjid {code}",
+        "gg kancil {district} baru {code} no 2",
+        "jl lingkar {district} no 2 {code}",
+        "gg 3 no 1 {code} dekat gedung graha {district} lt 2",
+      ] {
+        is_shown = Slip.new(message, atlas).questions.any(question => {
+          question.text.contains("Kec. {district}, but the rest is elsewhere")
+        })
+
+        expect is_shown == not agree
+      }
+    }
+  }
 }

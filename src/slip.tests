@@ -134,3 +134,69 @@ test "directions end a name, and so does an area after a listed street or before
   expect summary("kp sawah majasetra rt 02/04 dpn masjid")[..4]
     == ["READY", "Kp. Sawah", "RT 002 / RW 004", "Kel. Majasetra, Kec. Majalaya*"]
 }
+
+table NameLabel | written: Str | tidy: Str {
+  street        | "jl"         | "Jl."
+  alley         | "gang"       | "Gg."
+  estate        | "perum"      | "Perum."
+  kampung       | "kampung"    | "Kp."
+  building      | "gedung"     | "Gedung"
+}
+
+table NameWord | text: Str      | is_area: Bool {
+  unknown      | "Griya"        | false
+  color        | "Putih"        | false
+  everyday     | "Pintu"        | false
+  site         | "Taman"        | false
+  honorific    | "Mas"          | false
+  neighborhood | "Dago"         | true
+  district     | "Cilodong"     | true
+  two_words    | "Pasar Minggu" | true
+  city         | "Depok"        | true
+}
+
+table Follower | text: Str {
+  house        | "no 12"
+  bare_house   | "12"
+  block        | "blok C"
+  plot         | "kav 3"
+  tower        | "tower A"
+  floor        | "lt 5"
+  unit         | "unit 2"
+  rt           | "rt 3/5"
+  alley        | "gg kancil"
+  street       | "jl anyelir"
+}
+
+// What may stand between a name and the part that follows it.
+table Between | text: Str {
+  space       | " "
+  comma       | ", "
+  near        | " dekat jembatan "
+  house       | " rumah biru "
+  gate        | " pagar hitam "
+  errand      | " titip satpam, "
+  labeled     | " kec pasar minggu "
+  postal_code | " 12550 "
+  phone       | " 0812 3456 7890 "
+}
+
+test "a name is whole in its own part, whatever its words and whichever part follows" (
+  label: NameLabel,
+  start: List<NameWord>,
+  last: NameWord,
+) {
+  set_time_limit(120s)
+  atlas = sample_atlas()
+  name = (start.first_items(3) + [last]).map(word => word.text).join(" ")
+  for follower in Follower.all {
+    for between in Between.all {
+      // An area just before RT is still an area, and a number after other words isn't the house.
+      if follower is :rt and last.is_area and between is :space | :comma | :labeled { continue }
+      if follower is :bare_house and between is not :space | :comma { continue }
+
+      message = "{label.written} {name.lower_ascii()}{between.text}{follower.text}"
+      expect Slip.new(message, atlas).fields[0].text() == "{label.tidy} {name}"
+    }
+  }
+}
