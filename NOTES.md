@@ -19,6 +19,9 @@
 3. A district and a postal code that conflict are always shown, and neither is corrected for me.
 4. An address is either ready, or has a specific question that I can ask.
 5. My batch changes only when I change it, and what I typed isn't lost.
+6. A name that the rule below covers appears whole on the slip, in its own address part.
+7. A district that doesn't fit the postal code is never hidden by being read into a name, when it's
+   the only district or neighborhood in the message.
 
 ## Other rules
 - Labels are tidied ("jln" becomes "Jl.", and "No HP:" becomes the To row). Directions keep their
@@ -33,8 +36,19 @@
 - While any place is unlisted or in conflict, nothing is filled in or spelled out.
 - `[street checked]` in a message accepts its street as it's written. Ctrl-O offers to add it.
 - "Jl. Melati 2" is house 2, unless the list has a street called Melati 2 or a "No." follows.
-- A name right after a word such as "dekat" or "stasiun" is a landmark. If it's a district that
-  doesn't fit, and the message names no other district or neighborhood, that raises a question.
+- The name of a street, alley, estate, kampung or building runs from its label up to the house
+  number (with or without "No."), block, plot, Km, tower, floor, unit, RT, alley or street that
+  follows in the same phrase, or right after one comma. It may have colors, other everyday words and
+  listed areas in it. With no such part, it ends at the first everyday word or listed area.
+  - It still ends at a word that plainly starts directions ("dekat", "rumah", "pagar", "titip", a
+    distance), a labeled area, a postal code, a phone number, an emoji, or the label of a recipient
+    or of another name. "Taman", "masjid", "Mas" and "Bu" don't end it.
+  - Listed areas directly after a listed street, or directly before RT, are still areas.
+  - The part may come after those directions, but not inside a landmark, as in "sebelah no 5".
+- A name right after a word such as "dekat" or "stasiun" is a landmark.
+- An area inside a landmark or inside any name, even a listed street's, doesn't settle the address.
+  If it's a district that doesn't fit, and the message names no other district or neighborhood,
+  that raises a question.
 - Five digits are a postal code, unless they're unlisted and are attached to a word in the
   directions or follow one such as "Rp" or "COD".
 - A message with several streets gets a question, and Ctrl-O offers to make each line a message.

@@ -52,6 +52,8 @@ test "every answer leads to a ready slip within three questions" {
     "jl kemuning 5 jakarta barat",
     "gg 3 no1menteng40135 wkwk",
     "gg 3 paling belakang tebet 10330",
+    "perum griya tebet blok c no 2, 10330",
+    "jl anyelir tebet no 2, 10330",
   ]
   atlas = sample_atlas()
   for _ in 0..3 {

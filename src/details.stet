@@ -40,8 +40,13 @@ fn Message.bare_number_at(self, at: Size, previous: Role?) -> Reading? {
   }
 
   if previous is not some(:place(:street) | :alley | :complex) { return none }
-  if not is_number(word, max_house_digits) or @is_distance(at) { return none }
+  if not @is_bare_house_number(at) { return none }
   Reading { label: Label { role: :number, text: "No." }, from: at, to: try @code_end(at, :number) }
+}
+
+// Whether this word could be a house number with no label.
+fn Message.is_bare_house_number(self, at: Size) -> Bool {
+  is_number(@words[at], max_house_digits) and not @is_distance(at) and @phone_end(at) is none
 }
 
 // As in "50 m dari masjid" and "3 rumah dari ujung".

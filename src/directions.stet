@@ -3,7 +3,7 @@ part of parts
 
 // Takes the words up to the next address part or the end of the line.
 fn Message.directions_at(self, from: Size) -> Reading {
-  var to = from + 1, districts = List<PlaceId>()
+  var to = from + 1, districts = List<PlaceId>(), mentions = List<Clue>()
   while to < @words.size and not @text[@words[to - 1].end..@words[to].start].has('\n') {
     found = @part_at(to, :note) else {
       to += 1
@@ -12,15 +12,17 @@ fn Message.directions_at(self, from: Size) -> Reading {
 
     if not @is_in_landmark(to, found) { break }
     districts += found.places.filter(id => @list.places[id].level is :district)
+    mentions += @districts_in_name(to, found)
     to = found.to
   }
 
+  if not districts.is_empty() { mentions.insert(0, Set.of(districts)) }
   has_landmark = @words[from..to].any(word => sense_of(word.key) is some(:relation | :site))
   Reading {
     label: Label { role: if has_landmark { :landmark } else { :note }, text: "" },
     from,
     to,
-    places: districts,
+    mentions,
   }
 }
 

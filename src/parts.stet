@@ -1,16 +1,18 @@
 // Separates a message into address parts and directions.
 import unicode
+import ./fitting { Clue }
 import ./header { header_size }
 import ./names { Names, has_city_title, is_city_title, is_qualifier, looks_short }
 import ./places { Level, PlaceId, PlaceList, is_postal_code }
-import ./vocabulary { Label, Role, is_everyday, label_for, sense_of }
+import ./vocabulary { Label, Role, is_everyday, label_for, sense_of, starts_directions }
 import ./words { Word }
 
-part details, directions, place_parts
+part details, directions, full_names, place_parts
 
 // `words` includes the label as it was written, and `label` is its tidy form. `value` is the rest,
 // which lies between the byte offsets `start` and `end` of the message. `places` has each
-// listed place that the value could stand for, or for directions, each district that they mention.
+// listed place that the value could stand for. `mentions` has the districts inside a name or a
+// landmark, which are checked but settle nothing.
 pub data Part {
   role: Role,
   words: List<Word>,
@@ -19,10 +21,17 @@ pub data Part {
   start: Size,
   end: Size,
   places: Set<PlaceId>,
+  mentions: List<Clue>,
 }
 
 // A part that has been recognized. Its value is the words at the positions `from..to`.
-data Reading { label: Label, from: Size, to: Size, places: List<PlaceId> = [] }
+data Reading {
+  label: Label,
+  from: Size,
+  to: Size,
+  places: List<PlaceId> = [],
+  mentions: List<Clue> = [],
+}
 
 type Message { text: Str, words: [Word], list: read PlaceList, names: read Names }
 
@@ -69,6 +78,7 @@ fn Message.part_for(self, at: Size, reading: Reading) -> Part {
     start,
     end,
     places: Set.of(reading.places),
+    mentions: reading.mentions + @districts_in_name(at, reading),
   }
 }
 
@@ -100,7 +110,9 @@ fn Message.part_at(self, at: Size, previous: Role?) -> Reading? {
 
   // "Kampung Melayu" and "Kota Bandung" are names, though each begins with a label.
   if label_for(@words[at].key)?.role is some(:complex | :place(:city)) {
-    return @bare_area_at(at) else @labeled_at(at)
+    area = @bare_area_at(at) else return @labeled_at(at)
+    if previous is some(:place(:street)) or not @runs_past_area(area) { return area }
+    return @labeled_at(at) else area
   }
 
   @labeled_at(at)
@@ -176,17 +188,21 @@ fn Message.is_name_boundary(self, at: Size) -> Bool {
 // "Jl. Masjid" is a street, but "jalan terus" is a direction.
 fn Message.shortest_name_end(self, from: Size) -> Size? {
   first = @words[from]
-  if first.kind is :symbols or sense_of(first.key) is some(:relation | :chatter) { return none }
+  if first.kind is :symbols { return none }
+  if sense_of(first.key) is some(:relation | :descriptive | :chatter) { return none }
   if label_for(first.key) is some(label) and label.role is not :complex | :place(:city) {
     return none
   }
 
-  // These are never a whole name, so in "Jl. Raya Bogor" and "Jl. H. Saleh" the next word is taken.
-  is_lead_in = first.key is "raya" | "h" | "haji" | "kh" | "dr" | "jend" | "jenderal"
   has_more = @word_in_phrase(from + 1) is some(next)
     and next.kind is :letters
     and label_for(next.key) is none
-  if is_lead_in and has_more { from + 2 } else { from + 1 }
+  if is_lead_in(first.key) and has_more { from + 2 } else { from + 1 }
+}
+
+// These are never a whole name, so in "Jl. Raya Bogor" and "Jl. H. Saleh" the next word is taken.
+fn is_lead_in(key: Str) -> Bool {
+  key is "raya" | "h" | "haji" | "kh" | "dr" | "jend" | "jenderal"
 }
 
 fn Message.name_end(self, from: Size) -> Size? {
@@ -195,15 +211,8 @@ fn Message.name_end(self, from: Size) -> Size? {
   to
 }
 
-// In "Jl. Melati 2 No. 5" the 2 is part of the name, and in "Jl. Melati 2" it's the house.
-fn Message.numbered_name_end(self, from: Size) -> Size? {
-  to = try @name_end(from)
-  if @is_number_of_name(to) { @code_end(to, :number) } else { to }
-}
-
 fn Message.is_number_of_name(self, at: Size) -> Bool {
-  word = @word_in_phrase(at) else return false
-  if not is_number(word, max_house_digits) { return false }
+  if @word_in_phrase(at) is none or not @is_bare_house_number(at) { return false }
   for later in at + 1..@words.size {
     if @label_at(later) is some((label, after)) and @word_in_phrase(after) is not none {
       if label.role is :number { return @code_end(after, :number) is not none }

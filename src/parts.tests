@@ -122,3 +122,45 @@ test "a district's label reaches past a stray comma or a line break" {
 test "a whole phone number doesn't take in the number after it" {
   expect read("081234567890 77") == ["phone: 081234567890", "note: 77"]
 }
+
+test "a name keeps a number, or a label that has nothing to label" {
+  for (text, name) in [
+    ("perum griya 2 asri blok c no 5", "complex: Perum. Griya 2 Asri"),
+    ("perum taman kota blok a", "complex: Perum. Taman Kota"),
+    ("gedung sinarmas tower lt 5", "complex: Gedung Sinarmas Tower"),
+    ("jl raya kampung sawah no 3", "street: Jl. Raya Kampung Sawah"),
+    ("kampung melayu kecil no 3", "complex: Kp. Melayu Kecil"),
+    ("perum permata biru, jl abu bakar no 3", "complex: Perum. Permata Biru"),
+    ("perum permata biru, melati 5", "complex: Perum. Permata Biru"),
+  ] {
+    expect read(text)[0] == name
+  }
+}
+
+test "a name stops at directions, and at the label of another name" {
+  expect read("jl raya dpn masjid no 3")[..2] == ["street: Jl. Raya", "landmark: dpn masjid"]
+  expect read("jl melati 50 m dari masjid no 3")[0] == "street: Jl. Melati"
+  expect read("jl kayu putih perum griya hijau blok c")[..2]
+    == ["street: Jl. Kayu Putih", "complex: Perum. Griya Hijau"]
+  expect read("jalan kaki 5 menit") == ["note: jalan kaki 5 menit"]
+}
+
+test "a name doesn't run on to a part that's in a landmark or a later phrase" {
+  for rest in [
+    "", " sebelah no 5", " dekat jl mawar", "\nno 5", ", pagar biru no 5", ", gang buntu",
+  ] {
+    expect read("jl anyelir ragunan{rest}")[..2] == ["street: Jl. Anyelir", "neighborhood: Ragunan"]
+  }
+}
+
+test "all the areas before RT or after a listed street are areas" {
+  expect read("kp pasir putih majasetra kec majalaya, rt 2") == [
+    "complex: Kp. Pasir Putih",
+    "neighborhood: Majasetra",
+    "district: Kec. Majalaya",
+    "rt: RT 002",
+  ]
+  expect read("jl swadaya 2 pejaten timur jaksel no 5")
+    == ["street: Jl. Swadaya 2", "neighborhood: Pejaten Timur", "city: Jaksel", "number: No. 5"]
+  expect read("kampung melayu jatinegara rt 3")[0] == "neighborhood: Kampung Melayu"
+}

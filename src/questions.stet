@@ -32,11 +32,15 @@ pub fn questions_for(list: PlaceList, address: Address) -> List<Question> {
     is_certain(address.verdict, :neighborhood) and is_certain(address.verdict, :postal_code)
   }
 
+  claim if result.is_empty() and not names_area(address.fields) {
+    every part in address.parts { mentions_fit(address.verdict, part) }
+  }
+
   var place_questions = conflict_questions(list, address) + unlisted_questions(list, address)
   if place_questions.is_empty() { place_questions = open_place_questions(list, address) }
   several_streets(address)
     + place_questions
-    + landmark_questions(list, address)
+    + mention_questions(list, address)
     + detail_questions(address)
 }
 
@@ -173,24 +177,56 @@ fn which_question(list: PlaceList, entries: [Entry], level: Level) -> Question {
   Question { topic: :which(level), text: which_of(list, level, places_at(entries, level)) }
 }
 
-// In "paling belakang tebet 10330", Tebet reads as a landmark, but it may well be the district. So
-// if it doesn't fit, and the message names no other, that's shown too.
-fn landmark_questions(list: PlaceList, address: Address) -> List<Question> {
-  entries = address.verdict.fitting
-  has_area = address.fields.any(field => {
-    field.role is :place(:district | :neighborhood) and not field.is_filled
-  })
+// In "paling belakang tebet 10330" Tebet reads as a landmark, and in "Perum Griya Tebet Blok C" as
+// part of a name, but it may well be the district. So if it doesn't fit, and the message names no
+// other, that's shown too.
+fn mention_questions(list: PlaceList, address: Address) -> List<Question> {
+  claim if result.is_empty() and not names_area(address.fields) {
+    every part in address.parts { mentions_fit(address.verdict, part) }
+  }
 
-  if has_area or entries.is_empty() { return [] }
+  if names_area(address.fields) { return [] }
+  address.parts.filter_map(part => mention_question(list, address, part))
+}
 
-  address.parts.filter_map(part => {
-    if part.role is not :landmark | :note { return none }
-    district = try part.places.keys().first()
-    if entries.any(entry => fitting.fits(entry, part.places)) { return none }
-    request = which_of(list, :district, places_at(entries, :district))
-    mention = "The directions mention {labeled_name(list, district)}, but the rest is elsewhere."
-    Question { topic: :which(:district), text: "{mention} {request}" }
-  })
+// Whether a district or a neighborhood was written as a part of its own.
+pub fn names_area(fields: [Field]) -> Bool {
+  claim result == any field in fields { is_written_area(field) }
+
+  fields.any(is_written_area)
+}
+
+fn is_written_area(field: Field) -> Bool {
+  field.role is :place(:district | :neighborhood) and not field.is_filled
+}
+
+spec fn mentions_fit(verdict: Verdict, part: Part) -> Bool {
+  verdict.fitting.is_empty() or every clue in part.mentions {
+    any entry in verdict.fitting { fitting.satisfies(entry, clue) }
+  }
+}
+
+fn mention_question(list: PlaceList, address: Address, part: Part) -> Question? {
+  claim if result is none { mentions_fit(address.verdict, part) }
+
+  if part.mentions.is_empty() { return none }
+
+  // A street that takes in a district is seldom listed, and the rest can be checked without it.
+  is_name = part.role is not :landmark | :note
+  entries = if is_name and address.verdict.fitting.is_empty() {
+    entries_for(list, address.parts, true)
+  } else {
+    address.verdict.fitting
+  }
+
+  if entries.is_empty() { return none }
+  misfit =
+    try part.mentions.first_where(clue => not entries.any(entry => fitting.fits(entry, clue)))
+  district = misfit.keys().first() else panic("a mention has a district")
+  subject = if is_name { "{part.label} {part.value} mentions" } else { "The directions mention" }
+  mention = "{subject} {labeled_name(list, district)}, but the rest is elsewhere."
+  request = which_of(list, :district, places_at(entries, :district))
+  Question { topic: :which(:district), text: "{mention} {request}" }
 }
 
 fn detail_questions(address: Address) -> List<Question> {

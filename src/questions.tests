@@ -128,3 +128,10 @@ test "every district with every postal code, wherever it stands in a name" {
     }
   }
 }
+
+test "a district inside a name raises no question if another area is named" {
+  expect asked("perum griya tebet blok c, 10330")
+    == ["Perum. Griya Tebet mentions Kec. Tebet, but the rest is elsewhere. Is it Kec. Menteng?"]
+  expect asked("perum griya tebet blok c, cikini 10330").is_empty()
+  expect asked("perum menteng dalam no 2, 12870").is_empty()
+}

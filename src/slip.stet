@@ -1,10 +1,11 @@
 // A message's delivery slip.
 import ./fields { Field, Row, fields_for, in_row, is_certain_area }
+import ./fitting { Clue, satisfies }
 import ./names { Names }
 import ./parts
 import ./places { Level, PlaceId, PlaceList }
-import ./questions { Address, Question, questions_for }
-import ./verdict { is_only_fit, judge, never_meet }
+import ./questions { Address, Question, names_area, questions_for }
+import ./verdict { fits_message, is_only_fit, judge, never_meet }
 import ./vocabulary { Role }
 import ./words
 
@@ -40,6 +41,13 @@ spec fn has_only_fit(list: PlaceList, address: Address, level: Level, id: PlaceI
   is_only_fit(list, address.parts, address.verdict.trusts_street, level, id)
 }
 
+// Some entry has this place, and fits the postal code and the rest of the message too.
+spec fn can_be_in(list: PlaceList, address: Address, place: Clue) -> Bool {
+  any entry in list.entries {
+    satisfies(entry, place) and fits_message(entry, address.parts, address.verdict.trusts_street)
+  }
+}
+
 pub fn Slip.new(message: Str, atlas: Atlas) -> Slip {
   // What's filled in on the slip itself is certain, and so is the only place that fits.
   claim every field in result.fields {
@@ -72,8 +80,21 @@ pub fn Slip.new(message: Str, atlas: Atlas) -> Slip {
     }
   }
 
+  // The same harm, where the only district is inside a name or a landmark.
+  claim if result.status() is :ready and not names_area(result.fields) {
+    every part in atlas.address_in(message).parts, district in part.mentions {
+      can_be_in(atlas.list, atlas.address_in(message), district)
+    }
+  }
+
   address = atlas.address_in(message)
   questions = questions_for(atlas.list, address)
+  prove if questions.is_empty() and not names_area(address.fields) {
+    every part in address.parts, district in part.mentions {
+      can_be_in(atlas.list, address, district)
+    }
+  }
+
   Slip { fields: address.fields, spans: spans_for(address, questions), questions }
 }
 

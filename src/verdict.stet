@@ -78,6 +78,11 @@ pub fn judge(list: PlaceList, parts: [Part]) -> Verdict {
 
   claim if result.trusts_street { may_trust_street(list, parts) }
 
+  claim if not result.certain.is_empty() { not result.fitting.is_empty() }
+  claim every entry in result.fitting {
+    list.entries.has(entry) and fits_message(entry, parts, result.trusts_street)
+  }
+
   // A part that contradicts a district, a postal code or any other kind of place is reported with
   // one of that kind, and no conflict is made up.
   claim every i in 0..parts.size, j in 0..parts.size {

@@ -57,11 +57,12 @@ pub table label_for(key: Str) -> Label? {
 }
 
 pub type Sense =
-  | relation   // "behind": what follows is a landmark, and not the address itself
-  | site       // "station": a landmark, which may be named after a place or a person
-  | honorific  // "Mrs."
-  | amount     // "Rp": the number that follows isn't a postal code
-  | chatter    // any other common word, which ends a name
+  | relation     // "behind": what follows is a landmark, and not the address itself
+  | site         // "station": a landmark, which may be named after a place or a person
+  | honorific    // "Mrs."
+  | amount       // "Rp": the number that follows isn't a postal code
+  | descriptive  // "white": a common word that names often have too
+  | chatter      // any other common word, which no name has
 
 const words_by_sense: List<(Sense, Text)> = [
   (:relation, "belakang blkg blkng blk dibelakang depan dpn didepan samping smpg smping disamping"),
@@ -80,12 +81,14 @@ const words_by_sense: List<(Sense, Text)> = [
   (:site, "pertigaan perempatan gate mosque church school station market shop"),
   (:honorific, "bu ibu pak bapak bpk mas mbak mba kak bang sdr sdri"),
   (:amount, "rp cod ongkir harga total bayar resi order"),
-  (:chatter, "rumah rmh rumahnya cat warna pintu biru merah hijau kuning putih hitam coklat abu"),
+  (:descriptive, "biru merah hijau kuning putih hitam coklat abu pintu buntu ujung pojok kaki"),
+  (:descriptive, "pertama kedua ketiga dan terima the of house"),
+  (:chatter, "rumah rmh rumahnya cat warna"),
   (:chatter, "tolong tlg mohon kirim antar titip taruh paket paketnya hubungi jangan jgn kalau"),
-  (:chatter, "kalo klo nanti sudah sdh belum blm tidak tdk bisa ada yang yg di ke dan dgn dengan"),
-  (:chatter, "untuk utk buat kepada ya aja saja makasih thx trims terima alamat almt jam sampai"),
-  (:chatter, "masuk msk belok kiri kanan lurus terus trs mentok buntu ujung pojok paling kaki"),
-  (:chatter, "pertama kedua ketiga the next to in front of house please call"),
+  (:chatter, "kalo klo nanti sudah sdh belum blm tidak tdk bisa ada yang yg di ke dgn dengan"),
+  (:chatter, "untuk utk buat kepada ya aja saja makasih thx trims alamat almt jam sampai"),
+  (:chatter, "masuk msk belok kiri kanan lurus terus trs mentok paling"),
+  (:chatter, "next to in front please call"),
 ]
 
 fn index_senses() -> Map<Text, Sense> {
@@ -102,3 +105,8 @@ const senses: Map<Text, Sense> = index_senses()
 pub fn sense_of(key: Str) -> Sense? { senses.get(key) }
 
 pub fn is_everyday(key: Str) -> Bool { senses.has(key) or label_for(key) is not none }
+
+// Most sites don't, since names have them too, as "Perum Bukit Taman Asri" does.
+pub fn starts_directions(key: Str) -> Bool {
+  sense_of(key) is some(:relation | :amount | :chatter) or key is "pagar" | "pager"
+}
