@@ -64,3 +64,9 @@ test "every answer leads to a ready slip within three questions" {
 
   expect open == []
 }
+
+test "part of a listed street's name can be made whole, or kept" {
+  expect outcomes("Jl. Tebet Raya no 4 Tebet")
+    == ["Jl. Tebet Barat Raya no 4 Tebet", "Jl. Tebet Raya no 4 Tebet [street checked]"]
+  expect Slip.new("Jl. Tebet Barat Raya no 4 Tebet", sample_atlas()).status() == :ready
+}

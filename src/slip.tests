@@ -200,3 +200,26 @@ test "a name is whole in its own part, whatever its words and whichever part fol
     }
   }
 }
+
+test "a street that's only part of a listed name is kept as written, and asked about" {
+  for (message, house, question) in [
+    ("Jl. Tebet Raya no 4 Tebet", "Jl. Tebet Raya No. 4", "Is it Jl. Tebet Barat Raya?"),
+    ("Jl. Sunter no 4 Tanjung Priok", "Jl. Sunter No. 4", "Is it Jl. Danau Sunter Utara?"),
+  ] {
+    expect summary(message)[..2] == ["IN DOUBT", house]
+    expect slip(message).questions.map(asked => asked.text) == [question]
+  }
+}
+
+test "an alias, an abbreviation, a title and a final Raya are spelled out unasked" {
+  for (message, house) in [
+    ("Jl. Cikini 73 Menteng", "Jl. Cikini Raya No. 73"),
+    ("Jl. Sudirman 5 Senayan", "Jl. Jenderal Sudirman No. 5"),
+    ("Jl. A Yani 9 bdg", "Jl. Jenderal Ahmad Yani No. 9"),
+    ("Jl. Supomo 9", "Jl. Prof. Dr. Soepomo No. 9"),
+    ("Jl. Jnd Sudirman 5", "Jl. Jenderal Sudirman No. 5"),
+    ("Jl. Asem Brs 5", "Jl. Asem Baris Raya No. 5"),
+  ] {
+    expect summary(message)[..2] == ["READY", house]
+  }
+}
