@@ -135,3 +135,33 @@ test "a district inside a name raises no question if another area is named" {
   expect asked("perum griya tebet blok c, cikini 10330").is_empty()
   expect asked("perum menteng dalam no 2, 12870").is_empty()
 }
+
+// Each way to write some of a name's words, in order.
+fn selections_of(name: Str) -> List<List<Text>> {
+  var found: List<List<Text>> = [[]]
+  for word in name.words() { found += found.map(start => start + ["{word}"]) }
+  found[1..]
+}
+
+const sample_titles: List<Text> = ["Jenderal", "Haji", "H.", "Prof.", "Dr.", "Ir."]
+
+test "a ready slip adds nothing to a street but titles and a final Raya" {
+  set_time_limit(120s)
+  atlas = sample_atlas()
+  for row in sample_rows() {
+    for written in selections_of(row[5].cut('|').0) {
+      for label in ["jl ", ""] {
+        for rest in ["", "kel {row[3]}", "kec {row[2]}", row[4], "kel {row[3]} [street checked]"] {
+          slip = Slip.new("{label}{written.join(" ")} no 4 {rest}", atlas)
+          if slip.status() is not :ready { continue }
+          street = slip.fields.first_where(field => field.role is :place(:street)) else continue
+          shown = street.name.trim_suffix(" Raya").words().map(word => "{word}")
+          added = shown.filter(
+            word => not written.any(own => own.trim_suffix(".") == word.trim_suffix("."))
+          )
+          expect added.filter(word => not sample_titles.has(word)) == []
+        }
+      }
+    }
+  }
+}
