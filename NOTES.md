@@ -22,6 +22,8 @@
 6. A name that the rule below covers appears whole on the slip, in its own address part.
 7. A district that doesn't fit the postal code is never hidden by being read into a name, when it's
    the only district or neighborhood in the message.
+8. A ready slip never shows a street with words that I didn't write, beyond the spelling out that's
+   allowed below.
 
 ## Other rules
 - Labels are tidied ("jln" becomes "Jl.", and "No HP:" becomes the To row). Directions keep their
@@ -32,6 +34,10 @@
 - A full name or an alias is preferred to an abbreviation. A word is an abbreviation if it has no
   vowel after its first letter, has a dot and at most four letters, or is a customary one such as
   "Jend", "Sel" or "Jaksel". A part of a name counts only after a label.
+- A street's alias, its abbreviations, a title left out and a final "Raya" left out are spelled out
+  unasked. A street that's any less than a listed name is kept as written. If the listed street fits
+  the rest, a question asks whether it's that one, and Ctrl-O offers it or keeps mine as checked.
+- The titles are Haji, KH, Jenderal, Letjen, Mayjen, Brigjen, Dr., Prof. and Ir.
 - A typo is never corrected unasked. Ctrl-O offers the near spellings.
 - While any place is unlisted or in conflict, nothing is filled in or spelled out.
 - `[street checked]` in a message accepts its street as it's written. Ctrl-O offers to add it.

@@ -15,6 +15,10 @@ pub fn answers_for(list: PlaceList, message: Str, address: Address, topic: Topic
     :several_streets => separations(message)
     :conflict(sides) => sides.flat_map(at => corrections(list, message, address, at))
     :unlisted(at) => corrections(list, message, address, at)
+    :partial(at) => {
+      listed = replacements(list, message, address, at, places_at(address.verdict.fitting, :street))
+      listed + [keeping(message, address, at)]
+    }
     :which(level) => selections(list, message, address, level)
     :detail => []
   }
@@ -52,11 +56,13 @@ fn corrections(list: PlaceList, message: Str, address: Address, at: Size) -> Lis
   written = address.fields[at].text()
   var choices = replacements(list, message, address, at, offered)
   for edit choice in choices { choice.title = "Change {written} to {choice.title}" }
-  if level is :street {
-    choices.push(addition(message, "Keep {written}: I've checked it", " {checked_mark}"))
-  }
-
+  if level is :street { choices.push(keeping(message, address, at)) }
   choices
+}
+
+// Accepts a street as it's written.
+fn keeping(message: Str, address: Address, at: Size) -> Choice {
+  addition(message, "Keep {address.fields[at].text()}: I've checked it", " {checked_mark}")
 }
 
 // One choice for each place at this level that fits.

@@ -15,6 +15,7 @@ pub fn Field.text(self) -> Text {
 // Returns a field for each part, in order, and then the ones that are filled in.
 pub fn fields_for(list: PlaceList, parts: [Part], verdict: Verdict) -> List<Field> {
   // Each part keeps its own words, or gets the full name of a certain place that they stand for.
+  // It never gets a name that they're only a part of.
   claim result.size >= parts.size
   claim every at in 0..parts.size { stands_for(list, verdict, result[at], parts[at]) }
 
@@ -42,10 +43,13 @@ pub spec fn is_certain_area(list: PlaceList, verdict: Verdict, field: Field) -> 
   }
 }
 
-spec fn stands_for(list: PlaceList, verdict: Verdict, field: Field, part: Part) -> Bool {
+pub spec fn stands_for(list: PlaceList, verdict: Verdict, field: Field, part: Part) -> Bool {
   not field.is_filled
     and (field.name == part.value or any (_, id) in verdict.certain {
-      part.places.has(id) and Int(id) < list.places.size and field.name == list.places[id].name
+      part.places.has(id)
+        and not part.partly_named.has(id)
+        and Int(id) < list.places.size
+        and field.name == list.places[id].name
     })
 }
 
@@ -54,9 +58,9 @@ fn field_for(list: PlaceList, part: Part, verdict: Verdict) -> Field {
 
   :place(guess) = part.role
     else return Field { role: part.role, label: part.label, name: part.value }
-  if verdict.certain.last_where(((_, id)) => part.places.has(id)) is some((level, id)) {
-    return place_field(level, part.label, list.places[id].name)
-  }
+  named =
+    verdict.certain.last_where(((_, id)) => part.places.has(id) and not part.partly_named.has(id))
+  if named is some((level, id)) { return place_field(level, part.label, list.places[id].name) }
 
   place_field(likeliest_level(part, verdict) else guess, part.label, part.value)
 }

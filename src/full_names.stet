@@ -110,11 +110,13 @@ fn Message.labeled_area_at(self, at: Size) -> Reading? {
   if label.role is :place(level) and area_levels.has(level) { @labeled_at(at) } else { none }
 }
 
-// Whether the listed street at `from..to` is only the start of a longer name. It isn't if an area
-// comes next, as in "Jl. Melati Tebet No. 3".
-fn Message.runs_past_street(self, from: Size, to: Size) -> Bool {
+// Whether the words at `from..to`, which could stand for these streets, are only the start of a
+// longer name. They aren't if they name one in full and an area comes next, as in "Jl. Melati
+// Tebet".
+fn Message.runs_past_street(self, from: Size, to: Size, streets: [PlaceId]) -> Bool {
   end = @run_on_end(max(to, @first_words_end(from) else to)) else return false
-  end > to and @bare_area_at(to) is none
+  if end == to { return false }
+  @bare_area_at(to) is none or @names.partly_named(@words[from..to], streets).size == streets.size
 }
 
 // Whether this listed area is only the start of a kampung's name, as in "Kp. Melayu Kecil No. 3".

@@ -159,8 +159,7 @@ fn abbreviates(queries: [Query], name: [Text]) -> Bool {
 // part of it. With no label they may be chatter, so the match has to be closer.
 pub fn Names.find(self, level: Level, written: [Word], has_label: Bool) -> List<PlaceId> {
   queries = written.map(query_for)
-  whole = @by_whole_name.get((level, queries.map(query => query.word).join("")))
-  if whole is some(found) { return found.map(at => @spellings[at].place) }
+  if @written_whole(level, queries) is some(found) { return found.map(at => @spellings[at].place) }
   if not has_label and not is_distinctive(level, queries) { return [] }
 
   nearby = @nearby(level, queries) else return []
@@ -172,6 +171,37 @@ pub fn Names.find(self, level: Level, written: [Word], has_label: Bool) -> List<
     if given == 0 or not (is_complete or may_be_partial) { return none }
     if abbreviates(queries, spelling.words) { spelling.place } else { none }
   })
+}
+
+fn Names.written_whole(self, level: Level, queries: [Query]) -> read List<Size>? {
+  @by_whole_name.get((level, queries.map(query => query.word).join("")))
+}
+
+// Of the streets that were found for these words, the ones whose name they're only a part of.
+pub fn Names.partly_named(self, written: [Word], streets: [PlaceId]) -> List<PlaceId> {
+  queries = written.map(query_for)
+  if streets.is_empty() or @written_whole(:street, queries) is not none { return [] }
+
+  var complete = Set<PlaceId>()
+  for at in @nearby(:street, queries) else panic("the streets were found there") {
+    spelling = @spellings[at]
+    name = spelling.words[..]
+    without_raya = if name.last() == "raya" { name[..name.size - 1] } else { name }
+    if has_every_word(queries, name) or has_every_word(queries, without_raya) {
+      complete.add(spelling.place)
+    }
+  }
+
+  streets.filter(id => not complete.has(id))
+}
+
+// Whether the written words stand for all of a street's words, but for titles. The last word is
+// never a title, as in "Asrama Haji".
+fn has_every_word(queries: [Query], name: [Text]) -> Bool {
+  word = name.first() else return queries.is_empty()
+  is_written = queries.first() is some(query) and query.stands_for(word)
+  (is_written and has_every_word(queries[1..], name[1..]))
+    or (name.size > 1 and is_title(:street, word) and has_every_word(queries, name[1..]))
 }
 
 // Chat is full of words with no vowels, so alone one can only be a city, as "Bdg" is.

@@ -42,3 +42,29 @@ test "a part of a name needs a label, and can't leave out a number" {
 test "a whole word isn't the start of a longer one" {
   expect found(:neighborhood, "mangga").is_empty()
 }
+
+test "only a title or a final Raya can be missing from a street that's named in full" {
+  list = PlaceList.from_csv("""
+    province,city,district,neighborhood,postal_code,street
+    P,C,D,N,11111,Asrama Haji
+    P,C,D,N,11111,Raya Bogor
+    P,C,D,N,11111,Jenderal Ahmad Yani
+    P,C,D,N,11111,Terusan Haji Nawi Raya
+    P,C,D,N,11111,Danau Sunter Utara|Sunter Raya
+    """)
+  names = Names.new(list)
+  for (text, is_partial) in [
+    ("asrama", true),
+    ("bogor", true),
+    ("jnd yani", true),
+    ("danau sunter", true),
+    ("jnd a yani", false),
+    ("terusan nawi", false),
+    ("sunter", false),
+  ] {
+    written = words.split(text)
+    streets = names.find(:street, written, true)
+    expect not streets.is_empty()
+    expect names.partly_named(written, streets) == if is_partial { streets } else { [] }
+  }
+}

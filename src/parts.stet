@@ -11,8 +11,9 @@ part details, directions, full_names, place_parts
 
 // `words` includes the label as it was written, and `label` is its tidy form. `value` is the rest,
 // which lies between the byte offsets `start` and `end` of the message. `places` has each
-// listed place that the value could stand for. `mentions` has the districts inside a name or a
-// landmark, which are checked but settle nothing.
+// listed place that the value could stand for, and `partly_named` has the streets among them whose
+// name it's only a part of. `mentions` has the districts inside a name or a landmark, which are
+// checked but settle nothing.
 pub data Part {
   role: Role,
   words: List<Word>,
@@ -21,6 +22,7 @@ pub data Part {
   start: Size,
   end: Size,
   places: Set<PlaceId>,
+  partly_named: Set<PlaceId>,
   mentions: List<Clue>,
 }
 
@@ -70,6 +72,12 @@ fn Message.part_for(self, at: Size, reading: Reading) -> Part {
     :place(_) | :recipient | :complex | :alley => capitalized(on_one_line(@text[start..end]))
   }
 
+  partly_named = if role is :place(:street) {
+    @names.partly_named(@words[reading.from..reading.to], reading.places)
+  } else {
+    []
+  }
+
   Part {
     role,
     words: @words[at..reading.to],
@@ -78,6 +86,7 @@ fn Message.part_for(self, at: Size, reading: Reading) -> Part {
     start,
     end,
     places: Set.of(reading.places),
+    partly_named: Set.of(partly_named),
     mentions: reading.mentions + @districts_in_name(at, reading),
   }
 }

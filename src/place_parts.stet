@@ -20,7 +20,9 @@ fn Message.labeled_place_at(self, label: Label, level: Level, from: Size) -> Rea
   for to in reverse (shortest else from + 1)..=@longest_name_end(from) {
     places = @names.find(level, @words[from..to], true)
     if places.is_empty() or not @is_name_boundary(to) { continue }
-    if level is :street and (@is_number_of_name(to) or @runs_past_street(from, to)) { continue }
+    if level is :street and (@is_number_of_name(to) or @runs_past_street(from, to, places)) {
+      continue
+    }
 
     // "Kab. Depok" isn't Kota Depok. Had the titles agreed, it would have been found with its
     // title.

@@ -13,8 +13,9 @@ pub type Topic =
   | several_streets
   | conflict(List<Size>)
   | unlisted(Size)
-  | which(Level)  // several listed places fit
-  | detail        // something that the place list can't help with
+  | partial(Size)  // a street that's only part of a listed name
+  | which(Level)   // several listed places fit
+  | detail         // something that the place list can't help with
 
 pub data Question { topic: Topic, text: Text }
 
@@ -134,6 +135,10 @@ fn open_place_questions(list: PlaceList, address: Address) -> List<Question> {
   }
 
   verdict = address.verdict
+  if address.parts.find_where(part => is_partial_street(verdict, part)) is some(at) {
+    return [Question { ..which_question(list, verdict.fitting, :street), topic: :partial(at) }]
+  }
+
   if not is_certain(verdict, :neighborhood) {
     if verdict.fitting.is_empty() { return [nothing_fits(address)] }
     return [which_question(list, verdict.fitting, :neighborhood)]
@@ -144,6 +149,13 @@ fn open_place_questions(list: PlaceList, address: Address) -> List<Question> {
   }
 
   if is_street_open(list, address) { [which_question(list, verdict.fitting, :street)] } else { [] }
+}
+
+// Whether this part is only some of the name of a street that fits, and hasn't been checked.
+fn is_partial_street(verdict: Verdict, part: Part) -> Bool {
+  not part.partly_named.is_empty()
+    and not verdict.trusts_street
+    and verdict.fitting.any(entry => entry.street is some(id) and part.partly_named.has(id))
 }
 
 fn nothing_fits(address: Address) -> Question {

@@ -1,5 +1,5 @@
 // A message's delivery slip.
-import ./fields { Field, Row, fields_for, in_row, is_certain_area }
+import ./fields { Field, Row, fields_for, in_row, is_certain_area, stands_for }
 import ./fitting { Clue, satisfies }
 import ./names { Names }
 import ./parts
@@ -17,7 +17,8 @@ pub fn Atlas.new(take list: PlaceList) -> Atlas {
   Atlas { list, names }
 }
 
-// Where a part is in the message, as byte offsets. It's disputed if it's in conflict or unlisted.
+// Where a part is in the message, as byte offsets. It's disputed if it's in conflict, or isn't
+// a listed name.
 pub data Span { start: Size, end: Size, role: Role, is_disputed: Bool = false }
 
 pub table Status | title: Str | mark: Str {
@@ -41,6 +42,12 @@ spec fn has_only_fit(list: PlaceList, address: Address, level: Level, id: PlaceI
   is_only_fit(list, address.parts, address.verdict.trusts_street, level, id)
 }
 
+spec fn shows_each_part(list: PlaceList, address: Address, fields: [Field]) -> Bool {
+  every at in 0..address.parts.size {
+    at < fields.size and stands_for(list, address.verdict, fields[at], address.parts[at])
+  }
+}
+
 // Some entry has this place, and fits the postal code and the rest of the message too.
 spec fn can_be_in(list: PlaceList, address: Address, place: Clue) -> Bool {
   any entry in list.entries {
@@ -59,6 +66,9 @@ pub fn Slip.new(message: Str, atlas: Atlas) -> Slip {
   claim every (level, id) in atlas.address_in(message).verdict.certain {
     has_only_fit(atlas.list, atlas.address_in(message), level, id)
   }
+
+  // The harm: another street is put in place of the one that was written.
+  claim shows_each_part(atlas.list, atlas.address_in(message), result.fields)
 
   // The harm: a parcel goes out although it could be for either of two neighborhoods or codes.
   claim if result.status() is :ready {
@@ -107,7 +117,7 @@ fn spans_for(address: Address, questions: [Question]) -> List<Span> {
   for question in questions {
     match question.topic {
       :conflict(sides) => for at in sides { spans[at].is_disputed = true }
-      :unlisted(at) => spans[at].is_disputed = true
+      :unlisted(at) | :partial(at) => spans[at].is_disputed = true
       :several_streets | :which(_) | :detail => {}
     }
   }

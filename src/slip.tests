@@ -223,3 +223,12 @@ test "an alias, an abbreviation, a title and a final Raya are spelled out unaske
     expect summary(message)[..2] == ["READY", house]
   }
 }
+
+test "a checked street stays as written, even where its neighborhood has only the longer one" {
+  expect summary("Jl. Sunter no 4 Sunter Agung [street checked]")[..2]
+    == ["READY", "Jl. Sunter No. 4 ([street checked])"]
+}
+
+test "part of a street's name isn't a listed street, so an area after it is in the name" {
+  expect summary("Jl. Danau Ragunan no 3")[..2] == ["IN DOUBT", "Jl. Danau Ragunan No. 3"]
+}
