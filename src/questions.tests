@@ -165,3 +165,20 @@ test "a ready slip adds nothing to a street but titles and a final Raya" {
     }
   }
 }
+
+const is_it_in_senayan = "Is it in Kel. Senayan, Kec. Kebayoran Baru, Jakarta Selatan?"
+
+test "a street alone doesn't settle an address whose directions may name another place" {
+  message = "jl senopati no 4 wonokromo surabaya jawa timur"
+  expect asked(message) == [is_it_in_senayan]
+  expect asked("jl senopati no 4, titip satpam") == [is_it_in_senayan]
+
+  slip = Slip.new(message, sample_atlas())
+  expect slip.status() == :in_doubt and slip.text().contains("Kel. Senayan*, Kec. Kebayoran Baru*")
+}
+
+test "a street settles an address if there's only a landmark, or another listed place too" {
+  expect asked("jl senopati no 4").is_empty()
+  expect asked("jl senopati no 4 dpn masjid").is_empty()
+  expect asked("jl senopati no 4 kby baru, titip satpam").is_empty()
+}

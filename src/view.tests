@@ -154,3 +154,11 @@ test "whatever is pressed, the slips are those of the text" (
   for stroke in strokes { _ = desk.press(stroke.keys) }
   expect desk.app.batch.value == batch.Batch.new().with_text(desk.app.batch.text, sample_atlas())
 }
+
+test "the neighborhood of a street that stands alone is confirmed by an answer" {
+  var desk = Desk.new("jl senopati no 4, titip satpam")
+  expect desk.press("").text().contains("Slip 1: IN DOUBT")
+  expect desk.press(answer).text().contains("1 Kel. Senayan (Kec. Kebayoran Baru)")
+  expect desk.press("1").text().contains("Slip 1: READY")
+  expect desk.app.batch.text == "jl senopati no 4, titip satpam, Kel. Senayan"
+}
