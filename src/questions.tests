@@ -182,3 +182,28 @@ test "a street settles an address if there's only a landmark, or another listed 
   expect asked("jl senopati no 4 dpn masjid").is_empty()
   expect asked("jl senopati no 4 kby baru, titip satpam").is_empty()
 }
+
+table Remark      | text: Str                | is_landmark: Bool {
+  mosque          | "dpn masjid al ikhlas"   | true
+  gate            | "rumah pagar biru"       | true
+  distance        | "persis 50 m dari halte" | true
+  city            | "wonokromo surabaya"     | false
+  city_and_mosque | "surabaya dpn masjid"    | false
+  errand          | "titip satpam"           | false
+}
+
+test "any remark that isn't a landmark puts a street in doubt, until an area is named" (
+  remarks: List<Remark>,
+  is_on_own_line: Bool,
+) {
+  atlas = sample_atlas()
+  separator = if is_on_own_line { "\n" } else { ", " }
+  directions = remarks.map(remark => "{separator}{remark.text}").join("")
+  questions =
+    Slip.new("jl senopati no 4{directions}", atlas).questions.map(question => question.text)
+  expect questions
+    == if remarks.all(remark => remark.is_landmark) { [] } else { [is_it_in_senayan] }
+  for area in ["senayan", "kby baru", "jaksel", "dki", "12190"] {
+    expect Slip.new("jl senopati no 4 {area}{directions}", atlas).status() == :ready
+  }
+}

@@ -97,6 +97,14 @@ pub fn Slip.new(message: Str, atlas: Atlas) -> Slip {
     }
   }
 
+  // The harm: a parcel goes out on its street alone, although a note may name an unlisted place.
+  claim if result.status() is :ready
+      and any part in atlas.address_in(message).parts { part.role is :note } {
+    any part in atlas.address_in(message).parts {
+      part.role is :place(level) and level is not :street
+    }
+  }
+
   address = atlas.address_in(message)
   questions = questions_for(atlas.list, address)
   prove if questions.is_empty() and not names_area(address.fields) {
