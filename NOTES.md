@@ -30,6 +30,11 @@
   own spelling. A part that's written twice is printed once.
 - A ready address has one neighborhood and one postal code, a street, an alley or a complex, and a
   house number, a block or a landmark. RT and RW are optional.
+- When the street is the only listed place in a message, and some stretch of its directions isn't a
+  landmark, an address that would be ready is in doubt. Its question names the neighborhood, the
+  district and the city. The starred places stay, and Ctrl-O offers the neighborhood.
+- A landmark runs from a word such as "dekat" or "masjid" to the next comma, bracket or line break.
+  Everyday words and a distance may lead up to it, as in "rumah pagar biru".
 - A street is never filled in. Alleys and complexes aren't looked up in the list.
 - A full name or an alias is preferred to an abbreviation. A word is an abbreviation if it has no
   vowel after its first letter, has a dot and at most four letters, or is a customary one such as

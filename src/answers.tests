@@ -57,6 +57,7 @@ test "every answer leads to a ready slip within three questions" {
     "jl tebet raya no 4 tebet",
     "jl tebet dalam no 4 jaksel",
     "jl sunter no 4 jakut",
+    "jl a yani 9 wonokromo surabaya,",
   ]
   atlas = sample_atlas()
   for _ in 0..3 {

@@ -47,3 +47,28 @@ fn Message.is_in_landmark(self, at: Size, found: Reading) -> Bool {
     :place(_) => before == "kantor"
   }
 }
+
+// Whether this part has directions that aren't a landmark. One part takes in a whole line, so in
+// "dpn masjid, surabaya" and "surabaya dpn masjid" only a stretch of it is the landmark.
+pub fn Part.has_non_landmark(self) -> Bool {
+  if @role is not :landmark { return @role is :note }
+  var is_in_landmark = false
+  for at, word in @words {
+    if at > 0 and word.gap is :stop {
+      if not is_in_landmark { return true }
+      is_in_landmark = false
+    }
+
+    if sense_of(word.key) is some(:relation | :site) { is_in_landmark = true }
+    if not is_in_landmark and not may_lead_to_landmark(word) { return true }
+  }
+
+  not is_in_landmark
+}
+
+// As in "rumah pagar biru" and "persis 50 m dari masjid".
+fn may_lead_to_landmark(word: Word) -> Bool {
+  word.kind is not :letters
+    or is_everyday(word.key)
+    or word.key is "m" | "meter" | "mtr" | "pas" | "persis" | "tepat"
+}

@@ -37,12 +37,15 @@ pub fn questions_for(list: PlaceList, address: Address) -> List<Question> {
     every part in address.parts { mentions_fit(address.verdict, part) }
   }
 
+  claim if result.is_empty() { not rests_on_street(address.parts) }
+
   var place_questions = conflict_questions(list, address) + unlisted_questions(list, address)
   if place_questions.is_empty() { place_questions = open_place_questions(list, address) }
-  several_streets(address)
+  found = several_streets(address)
     + place_questions
     + mention_questions(list, address)
     + detail_questions(address)
+  if found.is_empty() { lone_street_questions(list, address) } else { found }
 }
 
 pub fn is_certain(verdict: Verdict, level: Level) -> Bool {
@@ -239,6 +242,25 @@ fn mention_question(list: PlaceList, address: Address, part: Part) -> Question? 
   mention = "{subject} {labeled_name(list, district)}, but the rest is elsewhere."
   request = which_of(list, :district, places_at(entries, :district))
   Question { topic: :which(:district), text: "{mention} {request}" }
+}
+
+// Whether no place but a street is named, while the directions may name one that the list lacks.
+fn rests_on_street(parts: [Part]) -> Bool {
+  claim if not result and any part in parts { part.role is :note } {
+    any part in parts { part.role is :place(level) and level is not :street }
+  }
+
+  not parts.any(part => is_clue(part, true)) and parts.any(part => part.has_non_landmark())
+}
+
+// For an address that raises no other question, and so has one neighborhood.
+fn lone_street_questions(list: PlaceList, address: Address) -> List<Question> {
+  claim result.is_empty() == not rests_on_street(address.parts)
+
+  if not rests_on_street(address.parts) { return [] }
+  entry = address.verdict.fitting[0]
+  names = [entry.neighborhood, entry.district, entry.city].map(id => labeled_name(list, id))
+  [Question { topic: :which(:neighborhood), text: "Is it in {names.join(", ")}?" }]
 }
 
 fn detail_questions(address: Address) -> List<Question> {

@@ -207,3 +207,8 @@ test "any remark that isn't a landmark puts a street in doubt, until an area is 
     expect Slip.new("jl senopati no 4 {area}{directions}", atlas).status() == :ready
   }
 }
+
+test "an area inside a name or a landmark doesn't confirm a street" {
+  expect asked("perum griya senayan blok a jl senopati no 4, titip satpam") == [is_it_in_senayan]
+  expect asked("jl senopati no 4 dekat senayan, titip satpam") == [is_it_in_senayan]
+}
