@@ -1,17 +1,14 @@
 # Notes
 
 ## Open questions about the spec
-- **What is "one entry"?** Here it's one place in the hierarchy. Ten listed streets in one
-  neighborhood still mean one district, so that is filled in. Two neighborhoods that share a name
-  are two places, so neither is.
-- **Can the list be trusted to be complete?** Here it is. A street that's listed once settles the
-  address, even if a neighborhood with no listed streets might have one of that name too. And a
-  district that isn't listed, written with no "Kec.", can't be told from chatter, so it goes to the
-  directions and raises no conflict.
-- **Where does a message end?** The spec doesn't say. Here a blank line ends it, since chat messages
-  often take several lines. So does a line that starts with a list number or a WhatsApp timestamp.
-- **Which language?** The screen and the questions are in English, like the spec. Addresses keep
-  their Indonesian labels.
+- **What is a "stretch" of the directions?** Here a comma ends one, and so does the start of a
+  landmark after unknown words. So "dpn masjid, titip satpam" and "surabaya dpn masjid" each have a
+  stretch that isn't a landmark.
+- **Does a house number count for a name when directions come between them?** Here it does, so
+  "jl kayu putih rumah no 3" is Jl. Kayu Putih. The price is that "jl anyelir ragunan dpn masjid
+  no 5" is Jl. Anyelir Ragunan, and in doubt.
+- **Is a district inside a listed street's name checked too?** Here it is, as in any name. A listed
+  street that's named after another district is in doubt until a district or neighborhood is given.
 
 ## Rules that must always hold
 1. Every word that the customer wrote ends up in an address part or the directions.
@@ -19,13 +16,22 @@
 3. A district and a postal code that conflict are always shown, and neither is corrected for me.
 4. An address is either ready, or has a specific question that I can ask.
 5. My batch changes only when I change it, and what I typed isn't lost.
-6. A name that the rule below covers appears whole on the slip, in its own address part.
+6. A name that's followed by a house number or a like part, as set out below, appears whole on the
+   slip, in its own address part.
 7. A district that doesn't fit the postal code is never hidden by being read into a name, when it's
    the only district or neighborhood in the message.
 8. A ready slip never shows a street with words that I didn't write, beyond the spelling out that's
    allowed below.
 
 ## Other rules
+- "One entry" is one place in the hierarchy. Ten listed streets in one neighborhood still mean one
+  district, so that is filled in. Two neighborhoods that share a name are two places, so neither is.
+- The list is trusted to be complete, but for the rule below on a street that's the only listed
+  place. A street that's listed once settles the address. A district that isn't listed, written with
+  no "Kec.", goes to the directions and raises no conflict.
+- A message ends at a blank line, or before a line that starts with a list number or a WhatsApp
+  timestamp.
+- The screen and the questions are in English. Addresses keep their Indonesian labels.
 - Labels are tidied ("jln" becomes "Jl.", and "No HP:" becomes the To row). Directions keep their
   own spelling. A part that's written twice is printed once.
 - A ready address has one neighborhood and one postal code, a street, an alley or a complex, and a
