@@ -17,6 +17,7 @@ fn Message.full_name_end(self, from: Size) -> Size? { @run_on_end(try @first_wor
 
 // The end of the words that a name with a follower has at the least.
 fn Message.first_words_end(self, from: Size) -> Size? {
+  // "Jalan kaki 5 menit" is five minutes on foot.
   first = @words[from].key
   is_on_foot = first == "kaki" and label_for(@words[from - 1].key)?.role is some(:place(:street))
   if is_on_foot { return none }
