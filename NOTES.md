@@ -33,7 +33,8 @@
   timestamp.
 - The screen and the questions are in English. Addresses keep their Indonesian labels.
 - Labels are tidied ("jln" becomes "Jl.", and "No HP:" becomes the To row). Directions keep their
-  own spelling. A part that's written twice is printed once.
+  own spelling and order. An address part that's written twice is printed once, but a direction is
+  printed as often as it's written.
 - A ready address has one neighborhood and one postal code, a street, an alley or a complex, and a
   house number, a block or a landmark. RT and RW are optional.
 - When the street is the only listed place in a message, and some stretch of its directions isn't a

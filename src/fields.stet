@@ -112,7 +112,8 @@ table position(role: Role) -> (Row, Int) {
   :source               => (:source, 0)
 }
 
-// The fields that go in one row of a slip, in order. One that was written twice is there once.
+// The fields that go in one row of a slip, in order. An address part that was written twice is
+// there once, but a direction such as "belok kiri" is to be followed each time.
 pub fn in_row(fields: [Field], row: Row) -> List<Field> {
   claim every field in fields {
     if position(field.role).0 == row { result.has(field) }
@@ -120,6 +121,7 @@ pub fn in_row(fields: [Field], row: Row) -> List<Field> {
 
   claim every field in result { fields.has(field) }
 
-  here = Set.of(fields.filter(field => position(field.role).0 == row)).keys()
-  here.sorted_by(field => position(field.role).1)
+  here = fields.filter(field => position(field.role).0 == row)
+  if row is :directions { return here }
+  Set.of(here).keys().sorted_by(field => position(field.role).1)
 }

@@ -1,3 +1,4 @@
+import random
 import ./places { PlaceList }
 import ./slip { Atlas }
 
@@ -8,3 +9,42 @@ pub fn sample_list() -> PlaceList {
 }
 
 pub fn sample_atlas() -> Atlas { Atlas.new(sample_list()) }
+
+// The rows of the sample, for tests that go by the file alone, and not by how the program finds or
+// compares places.
+pub fn sample_rows() -> List<List<Text>> {
+  sample_places.utf8_lossy().lines()[1..].map(line => line.split(',').map(cell => "{cell}"))
+}
+
+// Pieces of real messages: places that are listed, shortened, misspelled and unlisted, the other
+// parts of an address, directions, and labels with nothing to label.
+const phrase_lines: List<Text> = [
+  "jl melati|Jl. H. Nawi|jln jend a yani|jalan supomo|jl swadaya 2|jl tebet barat|jl mlatie",
+  "Alamat: jl anyelir|kemuning|kel cikini|ds sukamaju|tebet brt|kec tebet|Kec. Kby Baru|kec tebt",
+  "menteng|jaksel|jakarta barat|kab bandung|kota depok|prov jabar|dki|12810|10330|kode pos: 99999",
+  "gg kancil|gang 3|perum griya asri|kp melayu|no 12a|no 3|77|blok C2/15|lt 3|rt 3|rt/rw 3/5",
+  "0812-3456-7890|no hp: +62 812 3456 789|bu siti|Nama: Budi|[street checked]",
+  "belok kiri|dekat|masjid|(pagar biru!)|cod 50000|café|🏠|jalan|kec|no",
+]
+
+pub const phrases: List<Text> = phrase_lines.flat_map(line => line.split('|').map(each => "{each}"))
+
+const glues: List<Text> = [" ", " ", " ", ", ", "\n", ". ", "/", ""]
+
+// Messages of up to ten phrases. The same phrase often comes twice.
+pub fn drawn_messages(seed: u64, count: Size) -> List<Text> {
+  var rng = random.new(seed), messages = List<Text>()
+  for _ in 0..count {
+    var chosen = List<Text>(), message = ""
+    for _ in 0..=rng.below(10) {
+      pool = if not chosen.is_empty() and rng.below(5) == 0 { chosen[..] } else { phrases[..] }
+      phrase = copy pool[rng.below(pool.size)]
+      message += phrase + glues[rng.below(glues.size)]
+      chosen.push(phrase)
+    }
+
+    messages.push(message)
+  }
+
+  messages
+}

@@ -1,4 +1,4 @@
-import ./helpers { sample_atlas }
+import ./helpers { sample_atlas, sample_rows }
 import ./slip { Atlas, Slip }
 
 fn asked(message: Str) -> List<Text> {
@@ -67,12 +67,6 @@ test "details that are missing or given twice" {
   expect asked("jl kemuning no 5 no 7") == ["Is it No. 5 or No. 7?"]
   expect asked("jl satu 5 jl dua ragunan")
     == ["Is the street Jl. Satu or Jl. Dua? Or are these separate messages?"]
-}
-
-// The tests that use this go by the rows of the file alone, and not by how the program finds or
-// compares places.
-fn sample_rows() -> List<List<Text>> {
-  helpers.sample_places.utf8_lossy().lines()[1..].map(line => line.split(',').map(cell => "{cell}"))
 }
 
 test "every district with every postal code, however they're written" {

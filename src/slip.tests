@@ -1,5 +1,4 @@
 import ./helpers { sample_atlas }
-import ./words
 
 fn slip(message: Str) -> Slip { Slip.new(message, sample_atlas()) }
 
@@ -66,14 +65,10 @@ test "what was written is on the slip, in any order and company" (scraps: List<S
   for scrap in scraps { expect text.contains(scrap.kept) }
 }
 
-test "every word of any text is on the slip, unless it's a label or a listed name" (message: Text) {
-  atlas = sample_atlas()
-  shown = words.split(slip(message).text()).map(word => word.key).join(" ")
-  for part in parts.parse(message, atlas.list, atlas.names) {
-    for word in part.words {
-      expect word.end <= part.start or not part.places.is_empty() or shown.contains(word.key)
-    }
-  }
+test "a direction that's given twice is followed twice" {
+  expect slip("belok kiri\nlurus\nbelok kiri").text()
+    == "Directions  belok kiri; lurus; belok kiri\n"
+  expect slip("belok kiri gg 3 belok kiri").text().ends_with("belok kiri; belok kiri\n")
 }
 
 // The slip's status, and then its lines without their headings.

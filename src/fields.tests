@@ -1,0 +1,179 @@
+// Accounts for every word of a message on its printed slip. It takes the message's parts from the
+// program, but has its own idea of what a label is, and of what a listed name can stand for.
+import ./helpers { drawn_messages, phrases, sample_atlas, sample_rows }
+import ./slip { Atlas, Piece, Slip }
+import ./words
+
+fn keys(text: Str) -> List<Text> { words.split(text).map(word => word.key) }
+
+// How each label is printed, and all the ways to write it.
+const label_spellings: List<(Role, Text, Text)> = [
+  (:place(:street), "Jl.", "jl,jln,jalan,jlan"),
+  (:place(:neighborhood), "Kel.", "kel,kelurahan,klrhn,desa kel,kel desa"),
+  (:place(:neighborhood), "Desa", "desa,ds"),
+  (:place(:district), "Kec.", "kec,kecamatan,kcmtn"),
+  (:place(:city), "Kota", "kota,kodya,kotamadya"),
+  (:place(:city), "Kab.", "kab,kabupaten"),
+  (:place(:city), "", "kota kab,kab kota"),
+  (:place(:province), "", "prov,provinsi,propinsi"),
+  (:place(:postal_code), "", "kodepos,kode pos,kd pos"),
+  (:recipient, "", "nama,penerima,nama penerima,a n,atas nama"),
+  (:phone, "", "hp,telp,tlp,telepon,wa,no hp,no telp,no tlp,no wa,nomor hp"),
+  (:complex, "Perum.", "perum,perumahan"),
+  (:complex, "Komp.", "komp,komplek,kompleks"),
+  (:complex, "Apt.", "apt,apartemen"),
+  (:complex, "Gedung", "gedung,gd"),
+  (:complex, "Kp.", "kp,kampung"),
+  (:complex, "Dusun", "dusun,dsn"),
+  (:alley, "Gg.", "gg,gang,gng"),
+  (:alley, "Lorong", "lorong,lr"),
+  (:number, "No.", "no,nomor,nomer,nmr,no rumah"),
+  (:unit, "Blok", "blok,block"),
+  (:unit, "Kav.", "kav,kavling"),
+  (:unit, "Km", "km"),
+  (:unit, "Lt.", "lt,lantai"),
+  (:unit, "Tower", "tower"),
+  (:unit, "Unit", "unit"),
+  (:rt, "RT", "rt,rt rw"),
+  (:rw, "RW", "rw"),
+]
+
+table label_when_unwritten(role: Role) -> Str {
+  :place(:street)       => "Jl."
+  :place(:neighborhood) => "Kel."
+  :place(:district)     => "Kec."
+  :number               => "No."
+  :rw                   => "RW"
+  else                  => ""
+}
+
+// Returns none if these words aren't a label for this role, and so mustn't be left out.
+fn printed_label(role: Role, written: [Text]) -> Text? {
+  if written.is_empty() { return label_when_unwritten(role) }
+  spelling = written[if written[0] is "alamat" | "almt" { 1 } else { 0 }..].join(" ")
+  label_spellings.first_where(((its_role, _, all)) => {
+    its_role == role and all.split(',').has(spelling)
+  })?.1
+}
+
+fn in_digits(key: Str) -> Text { words.roman_value(key).map(number => "{number}") else key }
+
+fn numbers(name: [Text]) -> List<Int> { name.filter_map(key => in_digits(key).to_int()) }
+
+// Whether the name has each written letter, in order, and the very same numbers.
+fn is_short_for(written: [Text], name: [Text]) -> Bool {
+  letters = written.map(key => in_digits(key)).join("")
+  var found = 0
+  for byte in name.map(key => in_digits(key)).join("").bytes {
+    if letters.get(found) == byte { found += 1 }
+  }
+
+  found == letters.size and numbers(written) == numbers(name)
+}
+
+table column_of(level: Level) -> Size {
+  :province     => 0
+  :city         => 1
+  :district     => 2
+  :neighborhood => 3
+  :postal_code  => 4
+  :street       => 5
+}
+
+// The sample, with each cell's name and then its aliases.
+data Sample { atlas: Atlas, spellings: Map<Level, Set<List<List<Text>>>> }
+
+fn Sample.new() -> Sample {
+  rows = sample_rows()
+  spellings = Map.of(Level.all, level => {
+    (level, Set.of(rows.map(row => row[column_of(level)].split('|').map(name => keys(name)))))
+  })
+
+  Sample { atlas: sample_atlas(), spellings }
+}
+
+// Whether this piece of a slip has all of the part's words, and no others.
+fn Sample.shows(self, piece: Piece, part: Part, role: Role) -> Bool {
+  if piece.role != role { return false }
+  written = part.words.map(word => word.key)
+  label_size = part.words.count(word => word.end <= part.start)
+  label = keys(printed_label(role, written[..label_size]) else return false)
+  value = written[label_size..]
+  shown = keys(piece.text)
+  if role is :rt | :rw {
+    return shown == label + value.map(key => key.pad_start(3, '0'))
+  }
+
+  if shown == label + value { return true }
+
+  // A city's title takes the place of its label, and has to say the same.
+  :place(level) = role else return false
+  @spellings[level].any(names => {
+    has_title = level is :city and names[0][0] is "kota" | "kabupaten"
+    shown == (if has_title { names[0] } else { label + names[0] })
+      and names.any(name => is_short_for(if has_title { label + value } else { value }, name))
+  })
+}
+
+// What's wrong with this message's slip, if anything.
+fn Sample.fault(self, message: Str) -> Text? {
+  address = @atlas.address_in(message)
+  slip = Slip.new(message, @atlas)
+  lines = slip.lines()
+  all_words = lines.flat_map(line => keys(line.heading) + line.pieces.flat_map(p => keys(p.text)))
+  if keys(slip.text()) != all_words { return "the text of {message} isn't its pieces" }
+
+  pieces = lines.flat_map(line => line.pieces).filter(piece => piece.role is not none)
+  directions = pieces.filter(piece => piece.role is some(:landmark | :note))
+  written = address.parts.filter(part => part.role is :landmark | :note)
+  if directions.flat_map(piece => keys(piece.text))
+      != written.flat_map(part => part.words.map(word => word.key)) {
+    return "the directions of {message} have changed"
+  }
+
+  var is_accounted_for = pieces.map(piece => piece.text.ends_with("*"))
+  for at, part in address.parts {
+    role = if part.role is :place(_) { address.fields[at].role } else { part.role }
+    var is_shown = false
+    for i, piece in pieces {
+      if @shows(piece, part, role) { (is_shown, is_accounted_for[i]) = (true, true) }
+    }
+
+    if not is_shown { return "{message} has lost a word of {part.value}" }
+  }
+
+  if is_accounted_for.has(false) { return "{message} has gained words with no star" }
+  none
+}
+
+test "every word is on the slip, in any two phrases" {
+  set_time_limit(120s)
+  sample = Sample.new()
+  for first in phrases {
+    for second in phrases { expect sample.fault("{first} {second}") == none }
+  }
+}
+
+test "every word is on the slip, in a run-on message" (seed: u64) {
+  set_time_limit(120s)
+  sample = Sample.new()
+  for message in drawn_messages(seed, 20) { expect sample.fault(message) == none }
+}
+
+test "every word is on the slip, in any text" (text: Text) {
+  sample = Sample.new()
+  expect sample.fault(text) == none
+  expect sample.fault("jl {text} no 3 kec {text}") == none
+}
+
+test "each way to write a label is tidied, and takes no other word with it" {
+  sample = Sample.new()
+  for (role, label, spellings) in label_spellings {
+    value = if role is :phone { "081234567890" } else { "123" }
+    for spelling in spellings.split(',') {
+      message = "wkwk {spelling} {value}"
+      expect sample.fault(message) == none
+      expect Slip.new(message, sample.atlas).fields[1] == Field { role, label, name: value }
+    }
+  }
+}
