@@ -8,7 +8,13 @@ import ./vocabulary { Role }
 // `is_filled` means that it came from the place list, and wasn't in the message.
 pub data Field { role: Role, label: Text, name: Text, is_filled: Bool = false }
 
+pub spec fn label_and_name(field: Field) -> [u8] {
+  if field.label.is_empty() { field.name.bytes } else { field.label.bytes + " " + field.name.bytes }
+}
+
 pub fn Field.text(self) -> Text {
+  claim result.bytes == label_and_name(self)
+
   if @label.is_empty() { @name } else { "{@label} {@name}" }
 }
 
@@ -45,6 +51,11 @@ pub spec fn is_certain_area(list: PlaceList, verdict: Verdict, field: Field) -> 
 
 pub spec fn stands_for(list: PlaceList, verdict: Verdict, field: Field, part: Part) -> Bool {
   not field.is_filled
+    and (if part.role is :place(_) {
+      field.role is :place(_)
+    } else {
+      field.role == part.role and field.label == part.label and field.name == part.value
+    })
     and (field.name == part.value or any (_, id) in verdict.certain {
       part.places.has(id)
         and not part.partly_named.has(id)
@@ -73,7 +84,7 @@ fn likeliest_level(part: Part, verdict: Verdict) -> Level? {
 }
 
 fn place_field(level: Level, written_label: Str, name: Str) -> Field {
-  claim result.name == name and not result.is_filled
+  claim result.role == :place(level) and result.name == name and not result.is_filled
 
   label = if written_label.is_empty() { level.label } else { written_label }
   has_own_label = level is :city and has_city_title(name)
@@ -112,14 +123,21 @@ table position(role: Role) -> (Row, Int) {
   :source               => (:source, 0)
 }
 
+pub spec fn is_in_row(field: Field, row: Row) -> Bool { position(field.role).0 == row }
+
+pub spec fn directions_in(fields: [Field]) -> [Field] {
+  fields.filter(field => field.role is :landmark | :note)
+}
+
 // The fields that go in one row of a slip, in order. An address part that was written twice is
 // there once, but a direction such as "belok kiri" is to be followed each time.
 pub fn in_row(fields: [Field], row: Row) -> List<Field> {
   claim every field in fields {
-    if position(field.role).0 == row { result.has(field) }
+    if is_in_row(field, row) { result.has(field) }
   }
 
   claim every field in result { fields.has(field) }
+  claim if row is :directions { result == directions_in(fields) }
 
   here = fields.filter(field => position(field.role).0 == row)
   if row is :directions { return here }

@@ -1,13 +1,19 @@
 // A message's delivery slip.
-import ./fields { Field, Row, fields_for, in_row, is_certain_area, stands_for }
+import ./fields {
+  Field, Row, directions_in, fields_for, in_row, is_certain_area, is_in_row, label_and_name,
+  stands_for,
+}
 import ./fitting { Clue, satisfies }
 import ./names { Names }
 import ./parts
 import ./places { Level, PlaceId, PlaceList }
 import ./questions { Address, Question, names_area, questions_for }
+import ./substrings { contains_inner, contains_middle, join_contains, stays_inside }
 import ./verdict { fits_message, is_only_fit, judge, never_meet }
 import ./vocabulary { Role }
 import ./words
+
+part printing
 
 // The place list, and the index of its names.
 pub data Atlas { list: PlaceList, names: Names }
@@ -139,46 +145,4 @@ pub fn Slip.status(self) -> Status {
 
   if @questions.any(question => question.topic is :conflict(_)) { return :conflict }
   if @questions.is_empty() { :ready } else { :in_doubt }
-}
-
-// A stretch of a slip's text. It has no role if it's a separator.
-pub data Piece { text: Text, role: Role? }
-pub data Line { heading: Text, pieces: List<Piece> }
-
-pub const heading_width = 12
-pub const filled_mark = "*"
-
-pub fn Slip.lines(self) -> List<Line> {
-  var lines = List<Line>(), has_address_heading = false
-  for row in Row.all {
-    var pieces = List<Piece>()
-    for field in in_row(@fields, row) {
-      if not pieces.is_empty() { pieces.push(Piece { text: row.separator, role: none }) }
-      pieces.push(Piece { text: printed(field), role: field.role })
-    }
-
-    if pieces.is_empty() { continue }
-    is_address = row.heading == Row.house.heading
-    lines.push(Line {
-      heading: if is_address and has_address_heading { "" } else { row.heading },
-      pieces,
-    })
-
-    has_address_heading = has_address_heading or is_address
-  }
-
-  lines
-}
-
-fn printed(field: Field) -> Text {
-  if field.role is :checked { return "({field.text()})" }
-  if field.is_filled { field.text() + filled_mark } else { field.text() }
-}
-
-pub fn Slip.text(self) -> Text {
-  @lines()
-    .map(line => {
-      "{line.heading.pad_end(heading_width)}{line.pieces.map(piece => piece.text).join("")}\n"
-    })
-    .join("")
 }
