@@ -33,19 +33,51 @@ data Reading {
   to: Size,
   places: List<PlaceId> = [],
   mentions: List<Clue> = [],
-}
+} where from < to
 
 type Message { text: Str, words: [Word], list: read PlaceList, names: read Names }
+
+// Whether these words are a label such as "jl" or "no hp", with or without a form's heading.
+spec fn is_label(written: [Word]) -> Bool {
+  is_bare_label(written)
+    or (written.size > 0 and is_heading(written[0]) and is_bare_label(written[1..]))
+}
+
+spec fn is_bare_label(written: [Word]) -> Bool {
+  (written.size == 1 and label_for(written[0].key) is not none)
+    or (written.size == 2 and two_word_label(written[0], written[1]) is not none)
+}
+
+// The value runs from the end of the label, if there is one, to the end of the last word.
+spec fn leaves_out_only_label(part: Part) -> Bool {
+  any label_size in 0..part.words.size {
+    (label_size == 0 or is_label(part.words[..label_size]))
+      and part.start == part.words[label_size].start
+      and part.end == part.words[part.words.size - 1].end
+  }
+}
+
+// Whether all that comes before this reading's value, from `at` on, is a label.
+spec fn skips_only_label(all_words: [Word], at: Int, reading: Reading) -> Bool {
+  reading.from == at
+    or (0 <= at <= reading.from <= all_words.size and is_label(all_words[at..reading.from]))
+}
 
 pub fn parse(text: Str, list: PlaceList, names: Names) -> List<Part> {
   // Every word is in exactly one part, and they stay in order.
   claim result.flat_map(part => part.words) == words.split(text)
+
+  // The harm: a word is in a part, but isn't in what's printed for it.
+  claim every part in result { leaves_out_only_label(part) }
+  claim every part in result { part.value == tidied(text, part.role, part.start, part.end) }
 
   all_words = words.split(text)
   message = Message { text, words: all_words, list, names }
   var parts = List<Part>(), at = 0
   while at < all_words.size {
     invariant 0 <= at <= all_words.size and parts.flat_map(part => part.words) == all_words[..at]
+    invariant every part in parts { leaves_out_only_label(part) }
+    invariant every part in parts { part.value == tidied(text, part.role, part.start, part.end) }
 
     reading = message.part_at(at, parts.last()?.role) else message.directions_at(at)
     parts.push(message.part_for(at, reading))
@@ -60,18 +92,12 @@ const closers = ascii_set(")]\"'!?%")
 
 fn Message.part_for(self, at: Size, reading: Reading) -> Part {
   claim result.words == @words[at..reading.to]
+  claim if skips_only_label(@words, at, reading) { leaves_out_only_label(result) }
+  claim result.value == tidied(@text, result.role, result.start, result.end)
 
   role = reading.label.role
   start = @words[reading.from].start
   end = @words[reading.to - 1].end
-  value = match role {
-    :source | :checked | :landmark | :note => on_one_line(@with_punctuation(start, end))
-    :phone => (if @text.get(start - 1) == '+' { "+" } else { "" }) + on_one_line(@text[start..end])
-    :number | :unit => on_one_line(@text[start..end]).upper_ascii()
-    :rt | :rw => @text[start..end].pad_start(3, '0')
-    :place(_) | :recipient | :complex | :alley => capitalized(on_one_line(@text[start..end]))
-  }
-
   partly_named = if role is :place(:street) {
     @names.partly_named(@words[reading.from..reading.to], reading.places)
   } else {
@@ -82,7 +108,7 @@ fn Message.part_for(self, at: Size, reading: Reading) -> Part {
     role,
     words: @words[at..reading.to],
     label: reading.label.text,
-    value,
+    value: tidied(@text, role, start, end),
     start,
     end,
     places: Set.of(reading.places),
@@ -91,10 +117,21 @@ fn Message.part_for(self, at: Size, reading: Reading) -> Part {
   }
 }
 
+// A part's value, which is the text between two offsets.
+fn tidied(text: Str, role: Role, start: Size, end: Size) -> Text {
+  match role {
+    :source | :checked | :landmark | :note => on_one_line(with_punctuation(text, start, end))
+    :phone => (if text.get(start - 1) == '+' { "+" } else { "" }) + on_one_line(text[start..end])
+    :number | :unit => on_one_line(text[start..end]).upper_ascii()
+    :rt | :rw => text[start..end].pad_start(3, '0')
+    :place(_) | :recipient | :complex | :alley => capitalized(on_one_line(text[start..end]))
+  }
+}
+
 // The text between two offsets, with any brackets and quotes that touch it.
-fn Message.with_punctuation(self, start: Size, end: Size) -> Str {
-  from = @text[..start].trim_end_chars(openers).size
-  @text[from..@text.bytes.skip(end, closers)]
+fn with_punctuation(text: Str, start: Size, end: Size) -> Str {
+  from = text[..start].trim_end_chars(openers).size
+  text[from..text.bytes.skip(end, closers)]
 }
 
 fn on_one_line(text: Str) -> Text {
@@ -115,6 +152,8 @@ fn capitalized(name: Str) -> Text {
 // Recognizes the address part that starts at this word, if one does. `previous` is the role of the
 // part before it.
 fn Message.part_at(self, at: Size, previous: Role?) -> Reading? {
+  claim if result is some(reading) { skips_only_label(@words, at, reading) }
+
   if at == 0 and @header() is some(header) { return header }
 
   // "Kampung Melayu" and "Kota Bandung" are names, though each begins with a label.
@@ -136,12 +175,17 @@ fn Message.part_at(self, at: Size, previous: Role?) -> Reading? {
 // Returns the label that starts at this word, and the position after it.
 fn Message.label_at(self, at: Size) -> (Label, Size)? {
   word = try @words.get(at)
-  if @word_in_phrase(at + 1) is some(next) and label_for("{word.key} {next.key}") is some(label) {
+  if @word_in_phrase(at + 1) is some(next) and two_word_label(word, next) is some(label) {
     return (label, at + 2)
   }
 
   (try label_for(word.key), at + 1)
 }
+
+fn two_word_label(first: Word, second: Word) -> Label? { label_for("{first.key} {second.key}") }
+
+// An order form has "Alamat:" before the first label.
+fn is_heading(word: Word) -> Bool { word.key is "alamat" | "almt" }
 
 // The word at this position, unless a comma or the like comes before it.
 fn Message.word_in_phrase(self, at: Size) -> read Word? {
@@ -150,9 +194,9 @@ fn Message.word_in_phrase(self, at: Size) -> read Word? {
 }
 
 fn Message.labeled_at(self, at: Size) -> Reading? {
-  // An order form has "Alamat:" before the first label.
-  has_heading = @words[at].key is "alamat" | "almt"
-  (label, from) = try @label_at(if has_heading { at + 1 } else { at })
+  claim if result is some(reading) { skips_only_label(@words, at, reading) }
+
+  (label, from) = try @label_at(if is_heading(@words[at]) { at + 1 } else { at })
   if @word_in_phrase(from) is none and not @reaches_past_stop(at, label, from) { return none }
   to = try match label.role {
     :place(:postal_code) => {
