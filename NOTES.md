@@ -68,7 +68,8 @@
   If it's a district that doesn't fit, and the message names no other district or neighborhood,
   that raises a question.
 - Five digits are a postal code, unless they're unlisted and are attached to a word in the
-  directions or follow one such as "Rp" or "COD".
+  directions or follow one such as "Rp" or "COD". They're never a name, even after "gang" or "Bu".
+  They begin a phone number only after a "+", or if they're unlisted and start with 0 or 628.
 - A message with several streets gets a question, and Ctrl-O offers to make each line a message.
 - The batch is saved within a second of a change and at any exit, with LF line endings. If another
   program has changed the file, it isn't overwritten. A batch that can't be saved is printed at exit.

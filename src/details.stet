@@ -66,6 +66,8 @@ fn Message.phone_end(self, from: Size) -> Size? {
     return none
   }
 
+  if @is_surely_postal_code(from) { return none }
+
   // A number that's written in one piece has no further groups.
   if first.size > min_phone_digits {
     return if first.size <= max_phone_digits { from + 1 } else { none }
@@ -81,6 +83,14 @@ fn Message.phone_end(self, from: Size) -> Size? {
   }
 
   if min_phone_digits <= digits <= max_phone_digits { to } else { none }
+}
+
+// Bojonegoro's postal codes begin with 62, as a phone number may, and one often follows them.
+fn Message.is_surely_postal_code(self, at: Size) -> Bool {
+  word = @words[at]
+  if not is_postal_code(word.key) or @text.get(word.start - 1) == '+' { return false }
+  may_be_phone = word.key.starts_with("0") or word.key.starts_with("628")
+  not may_be_phone or not @names.find(:postal_code, @words[at..at + 1], false).is_empty()
 }
 
 fn Message.phone_at(self, at: Size) -> Reading? {

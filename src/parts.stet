@@ -238,10 +238,10 @@ fn Message.is_name_boundary(self, at: Size) -> Bool {
 }
 
 // The first position at which a name that starts here may end, or none if it can't start here.
-// "Jl. Masjid" is a street, but "jalan terus" is a direction.
+// "Jl. Masjid" is a street, but "jalan terus" is a direction, and "gang 10330" has a postal code.
 fn Message.shortest_name_end(self, from: Size) -> Size? {
   first = @words[from]
-  if first.kind is :symbols { return none }
+  if first.kind is :symbols or is_postal_code(first.key) { return none }
   if sense_of(first.key) is some(:relation | :descriptive | :chatter) { return none }
   if label_for(first.key) is some(label) and label.role is not :complex | :place(:city) {
     return none

@@ -1,5 +1,5 @@
-import ./helpers { sample_atlas, sample_rows }
-import ./slip { Atlas, Slip }
+import ./helpers { drawn_messages, phrases, sample_atlas, sample_rows }
+import ./slip { Atlas, Piece, Slip }
 
 fn asked(message: Str) -> List<Text> {
   Slip.new(message, sample_atlas()).questions.map(question => question.text)
@@ -205,4 +205,53 @@ test "any remark that isn't a landmark puts a street in doubt, until an area is 
 test "an area inside a name or a landmark doesn't confirm a street" {
   expect asked("perum griya senayan blok a jl senopati no 4, titip satpam") == [is_it_in_senayan]
   expect asked("jl senopati no 4 dekat senayan, titip satpam") == [is_it_in_senayan]
+}
+
+test "a postal code isn't taken for a name, or for the start of a phone number" {
+  for ending in ["masuk gang 10330", "depan gang 10330", "pinggir jalan 10330", "ke bu 10330"] {
+    expect asked("jl melati 5 kec tebet, {ending}")[0].starts_with("Postal code 10330 conflicts")
+  }
+
+  expect asked("jl melati 5 kec tebet 62115 0812-3456-7890")
+    == ["Postal code 62115 isn't in the place list. Is it 12810?"]
+  for phone in ["62812 3456 7890", "08123 456 7890", "+62215 551234"] {
+    slip = Slip.new("jl melati 5 kec tebet {phone}", sample_atlas())
+    expect slip.status() == :ready and slip.text().starts_with("To          {phone}\n")
+  }
+}
+
+// The sample, with postal codes that begin as phone numbers do.
+fn atlas_with_phone_like_codes() -> Atlas {
+  rows = ["62115", "62812", "08123"].map(code => "P,C,Jauh,Sana {code[..3]},{code},\n")
+  Atlas.new(PlaceList.from_csv(helpers.sample_places.utf8_lossy() + rows.join("")))
+}
+
+fn shows_conflict_with_tebet(slip: Slip, code: Str) -> Bool {
+  pieces = slip.lines().flat_map(line => line.pieces)
+  slip.status() is :conflict
+    and pieces.has(Piece { text: "Kec. Tebet", role: :place(:district) })
+    and pieces.has(Piece { text: code, role: :place(:postal_code) })
+    and not slip.text().contains("*")
+}
+
+test "no phrase before or after a postal code hides its conflict" {
+  atlas = atlas_with_phone_like_codes()
+  for code in ["10330", "62115", "62812", "08123"] {
+    for phrase in phrases + ["gang", "perumahan", "kota", "bu", "nama", "blok", "rt", "hp", "cod"] {
+      for message in ["kec tebet, {phrase} {code}", "kec tebet, {code} {phrase}"] {
+        expect shows_conflict_with_tebet(Slip.new(message, atlas), code)
+      }
+    }
+  }
+}
+
+test "a conflict is shown wherever its two sides stand in a message" (seed: u64) {
+  set_time_limit(120s)
+  atlas = atlas_with_phone_like_codes()
+  [a, b, c] = drawn_messages(seed, 3) else panic("three were drawn")
+  for code in ["10330", "62115"] {
+    for message in ["{a} kec tebet, {b} {code} {c}", "{a} {code} {b} kec tebet, {c}"] {
+      expect shows_conflict_with_tebet(Slip.new(message, atlas), code)
+    }
+  }
 }
