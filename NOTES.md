@@ -64,9 +64,9 @@
   - Listed areas directly after a listed street, or directly before RT, are still areas.
   - The part may come after those directions, but not inside a landmark, as in "sebelah no 5".
 - A name right after a word such as "dekat" or "stasiun" is a landmark.
-- An area inside a landmark or inside any name, even a listed street's, doesn't settle the address.
-  If it's a district that doesn't fit, and the message names no other district or neighborhood,
-  that raises a question.
+- An area inside a landmark or inside any name, even a listed street's, a block's or a person's,
+  doesn't settle the address. If it's a district that doesn't fit, and the message names no other
+  district or neighborhood, that raises a question.
 - Five digits are a postal code, unless they're unlisted and are attached to a word in the
   directions or follow one such as "Rp" or "COD". They're never a name, even after "gang" or "Bu".
   They begin a phone number only after a "+", or if they're unlisted and start with 0 or 628.

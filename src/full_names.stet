@@ -127,14 +127,15 @@ fn Message.runs_past_area(self, area: Reading) -> Bool {
     and end > @areas_end(area.from)
 }
 
-// The districts that are mentioned inside this part, if it's a name. Each comes with any longer
-// neighborhood that begins with it, since Menteng Dalam isn't in Menteng.
+// The districts that begin inside this part, if it's a name. One may run past its end, as in "blok
+// kebayoran baru". Each comes with any longer neighborhood that begins with it, since Menteng Dalam
+// isn't in Menteng.
 fn Message.districts_in_name(self, at: Size, name: Reading) -> List<Clue> {
-  if name.label.role is not :place(:street) | :alley | :complex { return [] }
+  if name.label.role is not :place(:street) | :alley | :complex | :unit | :recipient { return [] }
   var found = List<Clue>()
   for from in at..name.to {
     var ids = List<PlaceId>()
-    for to in from + 1..=min(@longest_name_end(from), name.to) {
+    for to in from + 1..=@longest_name_end(from) {
       if not ids.is_empty() { ids += @names.find(:neighborhood, @words[from..to], false) }
       ids += @names.find(:district, @words[from..to], false)
     }

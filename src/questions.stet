@@ -238,7 +238,8 @@ fn mention_question(list: PlaceList, address: Address, part: Part) -> Question? 
   misfit =
     try part.mentions.first_where(clue => not entries.any(entry => fitting.fits(entry, clue)))
   district = misfit.keys().first() else panic("a mention has a district")
-  subject = if is_name { "{part.label} {part.value} mentions" } else { "The directions mention" }
+  name = "{part.label} {part.value}"
+  subject = if is_name { "{name.trim()} mentions" } else { "The directions mention" }
   mention = "{subject} {labeled_name(list, district)}, but the rest is elsewhere."
   request = which_of(list, :district, places_at(entries, :district))
   Question { topic: :which(:district), text: "{mention} {request}" }

@@ -255,3 +255,27 @@ test "a conflict is shown wherever its two sides stand in a message" (seed: u64)
     }
   }
 }
+
+test "a district isn't hidden in the name of a block or a person" {
+  expect asked("gg 3 blok tebet 10330")
+    == ["Blok TEBET mentions Kec. Tebet, but the rest is elsewhere. Is it Kec. Menteng?"]
+  expect asked("gg 3 no 1 ibu tebet 10330")
+    == ["Ibu Tebet mentions Kec. Tebet, but the rest is elsewhere. Is it Kec. Menteng?"]
+  expect asked("gg 3 blok tebet 12810").is_empty() and asked("gg 3 blok tebet, cikini").is_empty()
+}
+
+test "no phrase beside a district lets it go out with another district's postal code" {
+  set_time_limit(120s)
+  atlas = sample_atlas()
+  var ready = List<Text>()
+  for district in ["tebet", "pasar minggu", "kby baru"] {
+    for phrase in phrases
+        + ["gang", "perum", "bu", "nama", "blok", "tower", "dekat blok", "kantor kec"] {
+      for pair in ["{phrase} {district}", "{district} {phrase}"] {
+        if Slip.new("gg 3 no 1, {pair}, 10330", atlas).status() is :ready { ready.push(pair) }
+      }
+    }
+  }
+
+  expect ready == []
+}
