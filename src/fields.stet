@@ -2,6 +2,7 @@
 import ./names { has_city_title }
 import ./parts { Part }
 import ./places { Level, PlaceId, PlaceList }
+import ./substrings { contains_middle }
 import ./verdict { Verdict }
 import ./vocabulary { Role }
 
@@ -14,7 +15,10 @@ pub spec fn label_and_name(field: Field) -> [u8] {
 
 pub fn Field.text(self) -> Text {
   claim result.bytes == label_and_name(self)
+  claim result.contains(@name)
 
+  proof contains_middle([], @name, [])
+  proof contains_middle(@label.bytes + " ", @name, [])
   if @label.is_empty() { @name } else { "{@label} {@name}" }
 }
 
@@ -24,6 +28,11 @@ pub fn fields_for(list: PlaceList, parts: [Part], verdict: Verdict) -> List<Fiel
   // It never gets a name that they're only a part of.
   claim result.size >= parts.size
   claim every at in 0..parts.size { stands_for(list, verdict, result[at], parts[at]) }
+
+  // When nothing fits, as in a conflict, each part is left just as it was read.
+  claim if verdict.fitting.is_empty() and verdict.certain.is_empty() {
+    result.size == parts.size and every at in 0..parts.size { is_as_written(result[at], parts[at]) }
+  }
 
   // All that's added is a certain place, and it's marked as added. A street is never added.
   claim every field in result[parts.size..] { field.is_filled }
@@ -64,8 +73,13 @@ pub spec fn stands_for(list: PlaceList, verdict: Verdict, field: Field, part: Pa
     })
 }
 
+pub spec fn is_as_written(field: Field, part: Part) -> Bool {
+  field.role == part.role and field.name == part.value and not field.is_filled
+}
+
 fn field_for(list: PlaceList, part: Part, verdict: Verdict) -> Field {
   claim stands_for(list, verdict, result, part)
+  claim if verdict.fitting.is_empty() and verdict.certain.is_empty() { is_as_written(result, part) }
 
   :place(guess) = part.role
     else return Field { role: part.role, label: part.label, name: part.value }

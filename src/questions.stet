@@ -3,6 +3,7 @@ import ./fields { Field }
 import ./fitting { places_at }
 import ./parts { Part }
 import ./places { Entry, Level, PlaceId, PlaceList }
+import ./substrings { contains_inner, contains_middle, join_contains, stays_inside }
 import ./verdict { Verdict, entries_for, is_clue }
 import ./vocabulary { Role }
 
@@ -22,8 +23,26 @@ pub data Question { topic: Topic, text: Text }
 // A message that has been read and judged. `fields` begins with one for each of `parts`.
 pub data Address { parts: List<Part>, verdict: Verdict, fields: List<Field> }
 
+// A question about a conflict, which marks these two parts and has both of their names in its text.
+spec fn names_both(question: Question, fields: [Field], first: Size, second: Size) -> Bool {
+  question.topic is :conflict(sides)
+    and sides.has(first)
+    and sides.has(second)
+    and first < fields.size
+    and second < fields.size
+    and question.text.contains(fields[first].name)
+    and question.text.contains(fields[second].name)
+}
+
+pub spec fn asks_about_each(questions: [Question], address: Address) -> Bool {
+  every (first, second) in address.verdict.conflicts {
+    any question in questions { names_both(question, address.fields, first, second) }
+  }
+}
+
 // The most serious questions come first.
 pub fn questions_for(list: PlaceList, address: Address) -> List<Question> {
+  claim asks_about_each(result, address)
   claim if not address.verdict.conflicts.is_empty() {
     any question in result { question.topic is :conflict(_) }
   }
@@ -69,6 +88,7 @@ fn several_streets(address: Address) -> List<Question> {
 fn conflict_questions(list: PlaceList, address: Address) -> List<Question> {
   claim every question in result { question.topic is :conflict(_) }
   claim result.is_empty() == address.verdict.conflicts.is_empty()
+  claim asks_about_each(result, address)
 
   pairs = address.verdict.conflicts
   var counts = List.filled(address.parts.size, 0)
@@ -77,6 +97,9 @@ fn conflict_questions(list: PlaceList, address: Address) -> List<Question> {
   var others_of = Map<Size, List<Size>>()
   for at, (a, b) in pairs {
     invariant others_of.is_empty() == (at == 0)
+    invariant every (first, second) in pairs[..at] {
+      is_put_to(others_of, first, second) or is_put_to(others_of, second, first)
+    }
 
     (subject, other) = if (counts[a], a) > (counts[b], b) { (a, b) } else { (b, a) }
     others_of.get_or_insert(subject, []).push_unique(other)
@@ -85,17 +108,36 @@ fn conflict_questions(list: PlaceList, address: Address) -> List<Question> {
   others_of.entry_list().map(group => conflict_question(list, address, group.key, group.value))
 }
 
+spec fn is_put_to(others_of: Map<Size, List<Size>>, subject: Size, other: Size) -> Bool {
+  others_of.get(subject) is some(others) and others.has(other)
+}
+
 fn conflict_question(list: PlaceList, address: Address, subject: Size, others: [Size]) -> Question {
   claim result.topic is :conflict(_)
+  claim every other in others { names_both(result, address.fields, subject, other) }
 
-  name = address.mention(subject)
-  rest = others.sorted().map(at => address.mention(at))
+  name = address.mention(subject, starts_sentence: true)
+  in_order = others.sorted()
+  mentions = in_order.map(at => address.mention(at))
+  rest = listing(mentions, "and", all: true)
   home = whereabouts(list, address.parts[subject].places.keys())
   hint = if home.is_empty() { "" } else { " The list has it in {listing(home, "and")}." }
-  Question {
-    topic: :conflict([subject] + others.sorted()),
-    text: "{sentence(name)} conflicts with {listing(rest, "and", all: true)}.{hint} Which is right?",
+  ending = ".{hint} Which is right?"
+  text = "{name} conflicts with {rest}{ending}"
+  proof stays_inside(
+    [],
+    name,
+    " conflicts with " + rest.bytes + ending.bytes,
+    address.fields[subject].name,
+  )
+  prove every i in 0..in_order.size {
+    in_order[i] < address.fields.size and text.contains(address.fields[in_order[i]].name)
+  } by {
+    contains_inner(rest, mentions[i], address.fields[in_order[i]].name)
+    stays_inside(name.bytes + " conflicts with ", rest, ending, address.fields[in_order[i]].name)
   }
+
+  Question { topic: :conflict([subject] + in_order), text }
 }
 
 fn unlisted_questions(list: PlaceList, address: Address) -> List<Question> {
@@ -124,7 +166,7 @@ fn unlisted_questions(list: PlaceList, address: Address) -> List<Question> {
       "Which place is meant?"
     }
 
-    text = "{sentence(address.mention(at))} isn't in the place list. {request}"
+    text = "{address.mention(at, starts_sentence: true)} isn't in the place list. {request}"
     found.push(Question { topic: :unlisted(at), text })
   }
 

@@ -1,19 +1,19 @@
 // A message's delivery slip.
 import ./fields {
-  Field, Row, directions_in, fields_for, in_row, is_certain_area, is_in_row, label_and_name,
-  stands_for,
+  Field, Row, directions_in, fields_for, in_row, is_as_written, is_certain_area, is_in_row,
+  label_and_name, stands_for,
 }
 import ./fitting { Clue, satisfies }
 import ./names { Names }
 import ./parts
 import ./places { Level, PlaceId, PlaceList }
-import ./questions { Address, Question, names_area, questions_for }
+import ./questions { Address, Question, asks_about_each, names_area, questions_for }
 import ./substrings { contains_inner, contains_middle, join_contains, stays_inside }
 import ./verdict { fits_message, is_only_fit, judge, never_meet }
 import ./vocabulary { Role }
 import ./words
 
-part printing
+part conflicts, printing
 
 // The place list, and the index of its names.
 pub data Atlas { list: PlaceList, names: Names }
@@ -37,6 +37,8 @@ pub data Slip { fields: List<Field>, spans: List<Span>, questions: List<Question
 
 pub fn Atlas.address_in(self, message: Str) -> Address {
   claim result.parts.flat_map(part => part.words) == words.split(message)
+  claim keeps_both_sides(@list, result, result.fields)
+  claim pairs_both_sides(@list, result, result.verdict.conflicts)
 
   found = parts.parse(message, @list, @names)
   verdict = judge(@list, found)
@@ -96,7 +98,18 @@ pub fn Slip.new(message: Str, atlas: Atlas) -> Slip {
     }
   }
 
-  // The same harm, where the only district is inside a name or a landmark.
+  // The harm: one side of that conflict is corrected or left out, or a place is filled in from it.
+  claim keeps_both_sides(atlas.list, atlas.address_in(message), result.fields)
+
+  // The harm: the question doesn't say what conflicts with what.
+  claim pairs_both_sides(
+    atlas.list,
+    atlas.address_in(message),
+    atlas.address_in(message).verdict.conflicts,
+  )
+  claim asks_about_each(result.questions, atlas.address_in(message))
+
+  // The harm: a parcel goes out in conflict, with its only district inside a name or a landmark.
   claim if result.status() is :ready and not names_area(result.fields) {
     every part in atlas.address_in(message).parts, district in part.mentions {
       can_be_in(atlas.list, atlas.address_in(message), district)

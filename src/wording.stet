@@ -6,22 +6,42 @@ const max_named = 4
 
 // "A, B or C". A longer list ends in a count, unless `all` is set.
 fn listing(items: [Text], conjunction: Str, all: Bool = false) -> Text {
+  claim if all {
+    every item in items { result.contains(item) }
+  }
+
   if items.size > max_named and not all {
     return "{items[..max_named - 1].join(", ")} {conjunction} {items.size - max_named + 1} others"
   }
 
-  if items.size < 2 { return items.join("") }
-  "{items[..items.size - 1].join(", ")} {conjunction} {items[items.size - 1]}"
+  if items.size < 2 {
+    prove every at in 0..items.size { items.join("").contains(items[at]) } by {
+      join_contains(items, "", at)
+    }
+
+    return items.join("")
+  }
+
+  earlier = items[..items.size - 1]
+  last = items[items.size - 1]
+  text = "{earlier.join(", ")} {conjunction} {last}"
+  proof contains_middle(earlier.join(", ").bytes + " " + conjunction.bytes + " ", last, [])
+  prove every at in 0..earlier.size { text.contains(earlier[at]) } by {
+    join_contains(earlier, ", ", at)
+    stays_inside([], earlier.join(", "), " " + conjunction.bytes + " " + last.bytes, earlier[at])
+  }
+
+  text
 }
 
-fn sentence(text: Str) -> Text {
-  initial = text.first_chars(1)
-  initial.upper_ascii() + text[initial.size..]
-}
+// How a question refers to a part. Only a postal code doesn't begin with a capital of its own.
+fn Address.mention(self, at: Size, starts_sentence: Bool = false) -> Text {
+  claim at < @fields.size and result.contains(@fields[at].name)
 
-fn Address.mention(self, at: Size) -> Text {
   field = @fields[at]
-  if field.role is :place(:postal_code) { "postal code {field.name}" } else { field.text() }
+  noun = if starts_sentence { "Postal code" } else { "postal code" }
+  proof contains_middle(noun.bytes + " ", field.name, [])
+  if field.role is :place(:postal_code) { "{noun} {field.name}" } else { field.text() }
 }
 
 // A place with its label, such as "Kec. Tebet".
