@@ -1,7 +1,8 @@
 // A batch of messages, each with its slip.
 import unicode
 import ./header { header_size }
-import ./slip { Atlas, Slip, Status, filled_mark, heading_width }
+import ./slip { Atlas, Slip, Status, as_printed, filled_mark, heading_width }
+import ./substrings { contains_inner, contains_middle, join_contains, stays_inside }
 
 // `start` and `end` are byte offsets in the batch's text.
 pub data Message { start: Size, end: Size, reading: Frozen<Reading> }
@@ -13,6 +14,19 @@ pub fn Batch.new() -> Batch { Batch {} }
 
 // Reading a message is the slow part, so those that haven't changed keep their slips.
 pub fn Batch.with_text(self, take text: Text, atlas: Atlas) -> Batch {
+  // The harm: a message that has been edited goes out with its old slip.
+  claim every message in result.messages {
+    message.reading.text == result.text[message.start..message.end]
+  }
+
+  claim if every message in @messages {
+    message.reading.slip == Slip.new(message.reading.text, atlas)
+  } {
+    every message in result.messages {
+      message.reading.slip == Slip.new(message.reading.text, atlas)
+    }
+  }
+
   ranges = message_ranges(text)
   var messages = List<Message>()
   for at, (start, end) in ranges {
@@ -75,15 +89,68 @@ pub const slips_title = "DELIVERY SLIPS"
 
 // All the slips as they're printed, each with its questions.
 pub fn Batch.slips_text(self) -> Text {
+  claim every message in @messages { is_printed_in(result, message.reading.slip) }
+
   var text =
     "{slips_title}\n{@summary()}\n{filled_mark} marks what was filled in from the place list.\n"
   for at, message in @messages {
-    text.add("\n{"--- {at + 1}: {message.status().title} ".pad_end(60, '-')}\n")
-    text.add(message.reading.slip.text())
-    for question in message.reading.slip.questions {
-      text.add("{"Question".pad_end(heading_width)}{question.text}\n")
+    invariant every done in @messages[..at] { is_printed_in(text, done.reading.slip) }
+
+    title = "\n{"--- {at + 1}: {message.status().title} ".pad_end(60, '-')}\n"
+    body = with_questions(message.reading.slip)
+    proof stays_printed(text.bytes + title.bytes, body, [], message.reading.slip)
+    prove every done in @messages[..at] {
+      is_printed_in(text.bytes + title.bytes + body.bytes, done.reading.slip)
+    } by {
+      stays_printed([], text, title.bytes + body.bytes, done.reading.slip)
     }
+
+    text.add(title)
+    text.add(body)
   }
 
   text
+}
+
+fn with_questions(slip: Slip) -> Text {
+  claim is_printed_in(result, slip)
+
+  heading = "Question".pad_end(heading_width)
+  lines = slip.questions.map(question => "{heading}{question.text}\n")
+  address = slip.text()
+  asked = lines.join("")
+  prove every field in slip.fields {
+    (address.bytes + asked.bytes).contains(as_printed(field))
+  } by {
+    stays_inside([], address, asked, as_printed(field))
+  }
+
+  prove every at in 0..lines.size {
+    (address.bytes + asked.bytes).contains(slip.questions[at].text)
+  } by {
+    contains_middle(heading, slip.questions[at].text, "\n")
+    join_contains(lines, "", at)
+    contains_inner(asked, lines[at], slip.questions[at].text)
+    stays_inside(address, asked, [], slip.questions[at].text)
+  }
+
+  address + asked
+}
+
+spec fn is_printed_in(text: [u8], slip: Slip) -> Bool {
+  (every field in slip.fields { text.contains(as_printed(field)) })
+    and every question in slip.questions { text.contains(question.text) }
+}
+
+proof fn stays_printed(before: [u8], text: [u8], after: [u8], slip: Slip) {
+  require is_printed_in(text, slip)
+  claim is_printed_in(before + text + after, slip)
+
+  prove every field in slip.fields { (before + text + after).contains(as_printed(field)) } by {
+    stays_inside(before, text, after, as_printed(field))
+  }
+
+  prove every question in slip.questions { (before + text + after).contains(question.text) } by {
+    stays_inside(before, text, after, question.text)
+  }
 }

@@ -9,7 +9,7 @@ pub const heading_width = 12
 pub const filled_mark = "*"
 
 // The field's label and name, with a star if it was filled in.
-spec fn as_printed(field: Field) -> [u8] {
+pub spec fn as_printed(field: Field) -> [u8] {
   if field.role is :checked { return "(" + label_and_name(field) + ")" }
   if field.is_filled { label_and_name(field) + "*" } else { label_and_name(field) }
 }
