@@ -73,12 +73,23 @@ fn blends(level: Level, name: [Text]) -> List<Text> {
   sizes.map(size => "{first.first_bytes(size)}{ending}")
 }
 
-// All the ways to write a name that count as writing it in full. They have no spaces, since people
-// write both "Setiabudi" and "Setia Budi".
+// People write both "Setiabudi" and "Setia Budi", so a name is looked up without its spaces. But
+// two numbers stay apart, since "Swadaya I/2" is house 2 in Swadaya I, and not Swadaya XII.
+fn run_together(name: [Text]) -> Text {
+  var text = ""
+  for word in name {
+    if text.bytes.last() is some('0'..='9') and word.get(0) is some('0'..='9') { text.push(' ') }
+    text.add(word)
+  }
+
+  text
+}
+
+// All the ways to write a name that count as writing it in full.
 fn whole_forms(level: Level, name: [Text]) -> List<Text> {
   title_count = name.find_where(word => not is_title(level, word)) else 0
   var forms = List<Text>()
-  for core in [name[title_count..].join("")] + blends(level, name[title_count..]) {
+  for core in [run_together(name[title_count..])] + blends(level, name[title_count..]) {
     for skipped in 0..=title_count { forms.push(name[skipped..title_count].join("") + core) }
     if title_count > 1 { forms.push(name[0] + core) }
   }
@@ -174,7 +185,7 @@ pub fn Names.find(self, level: Level, written: [Word], has_label: Bool) -> List<
 }
 
 fn Names.written_whole(self, level: Level, queries: [Query]) -> read List<Size>? {
-  @by_whole_name.get((level, queries.map(query => query.word).join("")))
+  @by_whole_name.get((level, run_together(queries.map(query => query.word))))
 }
 
 // Of the streets that were found for these words, the ones whose name they're only a part of.

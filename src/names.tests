@@ -68,3 +68,15 @@ test "only a title or a final Raya can be missing from a street that's named in 
     expect names.partly_named(written, streets) == if is_partial { streets } else { [] }
   }
 }
+
+test "two numbers aren't run together into a third" {
+  list = PlaceList.from_csv("""
+    province,city,district,neighborhood,postal_code,street
+    P,C,D,N,11111,Swadaya XII
+    P,C,D,N,11111,Swadaya 1/2
+    """)
+  for (text, name) in [("swadaya 12", "Swadaya XII"), ("swadaya I/2", "Swadaya 1/2")] {
+    streets = Names.new(list).find(:street, words.split(text), true)
+    expect streets.map(id => list.places[id].name) == [name]
+  }
+}
