@@ -10,13 +10,50 @@ import ./verdict { entries_for }
 // Puts `text` in place of the message's bytes from `start` to `end`.
 pub data Choice { title: Text, start: Size, end: Size, text: Text }
 
+// It replaces nothing but the spaces at the end of the message.
+spec fn only_adds(message: Str, choice: Choice) -> Bool {
+  choice.end == message.size and every at in choice.start..choice.end { message[at].is_space() }
+}
+
+// It starts at a word of the part at this position, and ends where that part does.
+spec fn replaces_part(address: Address, at: Size, choice: Choice) -> Bool {
+  address.parts.get(at) is some(part)
+    and (any word in part.words { choice.start == word.start })
+    and choice.end == part.end
+}
+
+// It changes nothing but line breaks.
+spec fn only_separates(message: Str, choice: Choice) -> Bool {
+  choice.start == 0
+    and choice.end == message.size
+    and utf8_chars(choice.text).filter(is_kept) == utf8_chars(message).filter(is_kept)
+}
+
+spec fn is_kept(char: Int) -> Bool { char != '\n' }
+
+spec fn is_about(topic: Topic, address: Address, at: Size) -> Bool {
+  match topic {
+    :conflict(sides) => sides.has(at)
+    :unlisted(subject) | :partial(subject) => at == subject
+    :which(level) => address.fields.get(at)?.role == :place(level)
+    :several_streets | :detail => false
+  }
+}
+
 pub fn answers_for(list: PlaceList, message: Str, address: Address, topic: Topic) -> List<Choice> {
+  // The harm: an answer takes away something that the question wasn't about.
+  claim every choice in result {
+    only_adds(message, choice) or only_separates(message, choice) or any at: Size {
+      is_about(topic, address, at) and replaces_part(address, at, choice)
+    }
+  }
+
   match topic {
     :several_streets => separations(message)
     :conflict(sides) => sides.flat_map(at => corrections(list, message, address, at))
     :unlisted(at) => corrections(list, message, address, at)
     :partial(at) => {
-      listed = replacements(list, message, address, at, places_at(address.verdict.fitting, :street))
+      listed = replacements(list, address, at, places_at(address.verdict.fitting, :street))
       listed + [keeping(message, address, at)]
     }
     :which(level) => selections(list, message, address, level)
@@ -25,8 +62,11 @@ pub fn answers_for(list: PlaceList, message: Str, address: Address, topic: Topic
 }
 
 fn separations(message: Str) -> List<Choice> {
+  claim every choice in result { only_separates(message, choice) }
+
   if not message.has('\n') { return [] }
   text = message.replace("\n", "\n\n")
+  proof utf8_chars_replaced(message, "\n", "\n\n", is_kept)
   [Choice { title: "Make each line a message of its own", start: 0, end: message.size, text }]
 }
 
@@ -39,6 +79,10 @@ pub fn entries_without(list: PlaceList, address: Address, at: Size) -> List<Entr
 
 // What this part could be changed to, so that it fits the rest. The closest spellings come first.
 fn corrections(list: PlaceList, message: Str, address: Address, at: Size) -> List<Choice> {
+  claim every choice in result {
+    only_adds(message, choice) or replaces_part(address, at, choice)
+  }
+
   part = address.parts[at]
   :place(level) = part.role else panic("only a place is unlisted or in conflict")
   rest = entries_without(list, address, at)
@@ -54,7 +98,7 @@ fn corrections(list: PlaceList, message: Str, address: Address, at: Size) -> Lis
   if has_context and level is not :street { offered += fitting.filter(id => not is_near.has(id)) }
 
   written = address.fields[at].text()
-  var choices = replacements(list, message, address, at, offered)
+  var choices = replacements(list, address, at, offered)
   for edit choice in choices { choice.title = "Change {written} to {choice.title}" }
   if level is :street { choices.push(keeping(message, address, at)) }
   choices
@@ -69,25 +113,23 @@ fn keeping(message: Str, address: Address, at: Size) -> Choice {
 fn selections(list: PlaceList, message: Str, address: Address, level: Level) -> List<Choice> {
   ids = places_at(address.verdict.fitting, level)
   written = address.fields[..address.parts.size].find_where(field => field.role == :place(level))
-  if written is some(at) { return replacements(list, message, address, at, ids) }
+  if written is some(at) { return replacements(list, address, at, ids) }
 
   texts = unambiguous_texts(list, ids)
   List.filled_by(ids.size, i => addition(message, full_name(list, ids[i]), ", {texts[i]}"))
 }
 
 fn addition(message: Str, title: Str, text: Str) -> Choice {
+  claim only_adds(message, result)
+
   is_after_comma = message.trim_end().ends_with(",")
   added = if is_after_comma { text.trim_prefix(",") } else { text }
   Choice { title, start: message.trim_end().size, end: message.size, text: added }
 }
 
-fn replacements(
-  list: PlaceList,
-  message: Str,
-  address: Address,
-  at: Size,
-  ids: [PlaceId],
-) -> List<Choice> {
+fn replacements(list: PlaceList, address: Address, at: Size, ids: [PlaceId]) -> List<Choice> {
+  claim every choice in result { replaces_part(address, at, choice) }
+
   part = address.parts[at]
 
   // A comma keeps the new name from running into the next word. But a street has to stay next to
@@ -98,17 +140,18 @@ fn replacements(
   texts = if is_street { ids.map(id => as_written(list, id)) } else { unambiguous_texts(list, ids) }
   List.filled_by(ids.size, i => Choice {
     title: full_name(list, ids[i]),
-    start: part.words[0].start,
+    start: part.label_start(),
     end: part.end,
-    text: separated(message, part, texts[i] + ending),
+    text: separated(address, at, texts[i] + ending),
   })
 }
 
-// In "rt3tebet" the old name touches its neighbor, and the new one mustn't.
-fn separated(message: Str, part: Part, text: Str) -> Text {
-  touches =
-    message.get(part.words[0].start - 1) is some(byte) and (byte.is_letter() or byte.is_digit())
-  if touches { " {text}" } else { text }
+// In "rt3tebet" and "jl kenari5" the old name touches its neighbor, and the new one mustn't.
+fn separated(address: Address, at: Size, text: Str) -> Text {
+  part = address.parts[at]
+  touches_previous = address.parts.get(at - 1)?.end == part.label_start()
+  touches_next = address.parts.get(at + 1) is some(next) and next.words[0].start == part.end
+  "{if touches_previous { " " } else { "" }}{text}{if touches_next { " " } else { "" }}"
 }
 
 fn as_written(list: PlaceList, id: PlaceId) -> Text {

@@ -1,5 +1,6 @@
-import ./helpers { sample_atlas }
-import ./slip { Slip }
+import ./helpers { drawn_messages, phrases, sample_atlas, sample_places }
+import ./slip { Atlas, Slip }
+import ./words
 
 fn choices_for(message: Str) -> List<Choice> {
   atlas = sample_atlas()
@@ -78,4 +79,90 @@ test "part of a listed street's name can be made whole, or kept" {
   expect outcomes("Jl. Tebet Raya no 4 Tebet")
     == ["Jl. Tebet Barat Raya no 4 Tebet", "Jl. Tebet Raya no 4 Tebet [street checked]"]
   expect Slip.new("Jl. Tebet Barat Raya no 4 Tebet", sample_atlas()).status() == :ready
+}
+
+// The sample, with a street whose name ends in a digit, and a neighborhood with brackets.
+fn wider_atlas() -> Atlas {
+  row = "Jawa Barat,Kota Depok,Cilodong,Kalibaru (Lama),16414,Anyelir 2\n"
+  Atlas.new(PlaceList.from_csv(sample_places.utf8_lossy() + row))
+}
+
+test "an answer leaves a form's heading, and doesn't run into the house number" {
+  expect outcomes("Alamat: jl mlatie 5 cikini")[0] == "Alamat: Jl. Melati 5 cikini"
+
+  atlas = wider_atlas()
+  message = "jl anyelir5 16414"
+  choices = answers_for(atlas.list, message, atlas.address_in(message), :unlisted(0))
+  expect applied(message, choices[0]) == "Jl. Anyelir 2 5 16414"
+}
+
+fn written_words(text: Str) -> List<Text> {
+  words.split(text).map(word => "{text[word.start..word.end]}")
+}
+
+// The stretches of the message's words that an answer may replace: none at its very end, or those
+// of one place that the question is about.
+fn replaceable(slip: Slip, address: Address, topic: Topic) -> List<(Size, Size)> {
+  var stretches = List<(Size, Size)>(), from = 0
+  for at, part in address.parts {
+    is_asked = match topic {
+      :conflict(sides) => sides.has(at)
+      :unlisted(subject) | :partial(subject) => at == subject
+      :which(level) => slip.fields[at].role == :place(level)
+      :several_streets | :detail => false
+    }
+
+    heading_size = if part.words[0].key == "alamat" { 1 } else { 0 }
+    if is_asked and part.role is :place(_) {
+      stretches.push((from + heading_size, from + part.words.size))
+    }
+
+    from += part.words.size
+  }
+
+  stretches + [(from, from)]
+}
+
+// The answers to any of its questions that change another word, or add one that isn't offered.
+fn harmful_outcomes(message: Str, atlas: Atlas) -> List<Text> {
+  slip = Slip.new(message, atlas)
+  address = atlas.address_in(message)
+  before = written_words(message)
+  var harmful = List<Text>()
+  for question in slip.questions {
+    for choice in answers_for(atlas.list, message, address, question.topic) {
+      outcome = applied(message, choice)
+      added = if question.topic is :several_streets { [] } else { written_words(choice.text) }
+      keeps_others = replaceable(slip, address, question.topic)
+        .any(((from, to)) => written_words(outcome) == before[..from] + added + before[to..])
+      is_offered = added == ["street", "checked"]
+        or added.first_items(2).all(word => written_words(choice.title).has(word))
+      if not keeps_others or not is_offered { harmful.push("{message} => {outcome}") }
+    }
+  }
+
+  harmful
+}
+
+test "an answer keeps every other word, whatever touches the place that it changes" {
+  set_time_limit(120s)
+  atlas = wider_atlas()
+  for (doubt, rest) in [
+    ("jl anyelir", "16414"),
+    ("kec tebt", "cikini"),
+    ("10330", "kel dago"),
+    ("sukamaju", "depok"),
+  ] {
+    for phrase in phrases {
+      for glue in ["", " "] {
+        expect harmful_outcomes("{phrase}{glue}{doubt}{glue}{phrase}, {rest}", atlas) == []
+      }
+    }
+  }
+}
+
+test "an answer keeps every other word of a run-on message" (seed: u64) {
+  set_time_limit(120s)
+  atlas = wider_atlas()
+  for message in drawn_messages(seed, 5) { expect harmful_outcomes(message, atlas) == [] }
 }

@@ -187,6 +187,12 @@ fn two_word_label(first: Word, second: Word) -> Label? { label_for("{first.key} 
 // An order form has "Alamat:" before the first label.
 fn is_heading(word: Word) -> Bool { word.key is "alamat" | "almt" }
 
+// Where the part's own label begins, or else its value.
+pub fn Part.label_start(self) -> Size {
+  has_heading = is_heading(@words[0]) and @words[0].start < @start
+  @words[if has_heading { 1 } else { 0 }].start
+}
+
 // The word at this position, unless a comma or the like comes before it.
 fn Message.word_in_phrase(self, at: Size) -> read Word? {
   word = try @words.get(at)
