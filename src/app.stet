@@ -151,7 +151,14 @@ pub fn App.close_menu(edit self) { @menu = none }
 pub fn App.choose(edit self, at: Size) {
   menu = @menu else return
   choice = menu.choices.get(at) else return
-  @replace(menu.offset + choice.start, menu.offset + choice.end, choice.text)
+  (start, end) = (menu.offset + choice.start, menu.offset + choice.end)
+
+  // The editor won't cut between a letter and an invisible character that clings to it, and would
+  // leave that letter behind. So whole lines are replaced.
+  from = (@batch.text[..start].find_last('\n') else -1) + 1
+  to = end + @batch.text[end..].find_or_end('\n')
+  @replace(from, to, "{@batch.text[from..start]}{choice.text}{@batch.text[end..to]}")
+  @editor.set_cursor(start + choice.text.size)
   @read_changes()
   @close_menu()
 }

@@ -1,6 +1,6 @@
 // A Session runs the view with no terminal.
 import ./batch
-import ./helpers { sample_atlas }
+import ./helpers { drawn_messages, sample_atlas }
 
 type Desk { app: App, session: ui.Session }
 
@@ -161,4 +161,43 @@ test "the neighborhood of a street that stands alone is confirmed by an answer" 
   expect desk.press(answer).text().contains("1 Kel. Senayan (Kec. Kebayoran Baru)")
   expect desk.press("1").text().contains("Slip 1: READY")
   expect desk.app.batch.text == "jl senopati no 4, titip satpam, Kel. Senayan"
+}
+
+test "an answer replaces a whole name, even if an invisible character clings to it" {
+  for (message, answered) in [
+    ("gg 3 no 1 kec tebt\u{200c}", "gg 3 no 1 Kec. Tebet\u{200c}"),
+    ("gg 3 no 1 cikini 12810\u{fe0f}", "gg 3 no 1 cikini 10330\u{fe0f}"),
+  ] {
+    var desk = Desk.new(message)
+    _ = desk.press("{answer}1")
+    expect desk.app.batch.text == answered
+  }
+}
+
+test "typing goes on from the end of an answer" {
+  var desk = Desk.new("halo\n\njl mlatie 5 cikini")
+  _ = desk.press("{next_doubt}{answer}1!")
+  expect desk.app.batch.text == "halo\n\nJl. Melati! 5 cikini"
+}
+
+test "an answer changes nothing else in the batch, and undo takes it back" (seed: u64, pick: u8) {
+  set_time_limit(120s)
+  messages = drawn_messages(seed, 3).map(message => message.replace(" ", "\u{200c} "))
+  text = "\té\x01 " + messages.join("\n\n")
+  var desk = Desk.new(text)
+  _ = desk.press(next_doubt + answer)
+  menu = copy desk.app.menu else {
+    expect desk.app.batch.text == text
+    return
+  }
+
+  at = Int(pick) % min(menu.choices.size, max_menu_rows)
+  choice = menu.choices[at]
+  offset = desk.app.batch.messages[desk.app.current() else 0].start
+  _ = desk.press("{at + 1}")
+  expect desk.app.batch.text
+    == "{text[..offset + choice.start]}{choice.text}{text[offset + choice.end..]}"
+
+  _ = desk.press(undo)
+  expect desk.app.batch.text == text
 }
