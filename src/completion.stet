@@ -64,12 +64,12 @@ fn completions_of(atlas: Atlas, message: Str, fragment: Fragment) -> List<Choice
     places_by_text.get_or_insert(without_stops(text), []).push(id)
   }
 
-  // Right after "Kel." there's no space yet.
-  space = if fragment.start == fragment.end and not message[..fragment.start].ends_with(" ") {
-    " "
-  } else {
-    ""
-  }
+  // Right after "Kel." there's no space yet, and a name mustn't run into a word on either side.
+  all_words = words.split(message)
+  is_after_label = fragment.start == fragment.end and not message[..fragment.start].ends_with(" ")
+  touches_previous = all_words.any(word => word.end == fragment.start)
+  before = if is_after_label or touches_previous { " " } else { "" }
+  after = if all_words.any(word => word.start == fragment.end) { " " } else { "" }
 
   places_by_text
     .map((text, ids) => Choice {
@@ -80,7 +80,7 @@ fn completions_of(atlas: Atlas, message: Str, fragment: Fragment) -> List<Choice
       },
       start: fragment.start,
       end: fragment.end,
-      text: space + text,
+      text: "{before}{text}{after}",
     })
     .sorted_by(choice => choice.title[..])
 }
