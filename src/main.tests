@@ -2,6 +2,7 @@
 // Each runs as it's written, since the program would rightly keep running if a key were lost.
 import sockets { FakeSignals }
 import system { FakeDisk, FakeEnv, FakeLog, FakeStdin, FakeStdout }
+import tasks
 import unix { FakeTerminal }
 import ./helpers { sample_places }
 
@@ -30,6 +31,18 @@ test "Ctrl-Q saves the batch and its slips, and the terminal is put back" {
   expect Stdout.out.contains("Courier")
   expect Fs.files["batch.txt"] == "jl kemuning 5"
   expect Fs.files["slips.txt"].contains("Kel. Pejaten Timur*")
+}
+
+test "what's typed is on disk within a second, with no key for it" {
+  run_as_written()
+  Stdin.after(100ms, "jl kemuning 5")
+  Stdin.after(5s, quit)
+  (code, saved) = tasks.all(main, () => {
+    _ = tasks.sleep(1100ms)
+    (io.read_text("batch.txt"), io.read_text("slips.txt"))
+  })
+
+  expect code == 0 and saved.0 == "jl kemuning 5" and saved.1.contains("Jl. Kemuning No. 5")
 }
 
 test "Ctrl-C isn't a success, but loses nothing" {
