@@ -2,7 +2,6 @@
 import unicode
 import ./header { header_size }
 import ./slip { Atlas, Slip, Status, as_printed, filled_mark, heading_width }
-import ./substrings { contains_inner, contains_middle, join_contains, stays_inside }
 
 // `start` and `end` are byte offsets in the batch's text.
 pub data Message { start: Size, end: Size, reading: Frozen<Reading> }
@@ -94,19 +93,8 @@ pub fn Batch.slips_text(self) -> Text {
   var text =
     "{slips_title}\n{@summary()}\n{filled_mark} marks what was filled in from the place list.\n"
   for at, message in @messages {
-    invariant every done in @messages[..at] { is_printed_in(text, done.reading.slip) }
-
-    title = "\n{"--- {at + 1}: {message.status().title} ".pad_end(60, '-')}\n"
-    body = with_questions(message.reading.slip)
-    proof stays_printed(text.bytes + title.bytes, body, [], message.reading.slip)
-    prove every done in @messages[..at] {
-      is_printed_in(text.bytes + title.bytes + body.bytes, done.reading.slip)
-    } by {
-      stays_printed([], text, title.bytes + body.bytes, done.reading.slip)
-    }
-
-    text.add(title)
-    text.add(body)
+    text.add("\n{"--- {at + 1}: {message.status().title} ".pad_end(60, '-')}\n")
+    text.add(with_questions(message.reading.slip))
   }
 
   text
@@ -116,41 +104,10 @@ fn with_questions(slip: Slip) -> Text {
   claim is_printed_in(result, slip)
 
   heading = "Question".pad_end(heading_width)
-  lines = slip.questions.map(question => "{heading}{question.text}\n")
-  address = slip.text()
-  asked = lines.join("")
-  prove every field in slip.fields {
-    (address.bytes + asked.bytes).contains(as_printed(field))
-  } by {
-    stays_inside([], address, asked, as_printed(field))
-  }
-
-  prove every at in 0..lines.size {
-    (address.bytes + asked.bytes).contains(slip.questions[at].text)
-  } by {
-    contains_middle(heading, slip.questions[at].text, "\n")
-    join_contains(lines, "", at)
-    contains_inner(asked, lines[at], slip.questions[at].text)
-    stays_inside(address, asked, [], slip.questions[at].text)
-  }
-
-  address + asked
+  slip.text() + slip.questions.map(question => "{heading}{question.text}\n").join("")
 }
 
 spec fn is_printed_in(text: [u8], slip: Slip) -> Bool {
   (every field in slip.fields { text.contains(as_printed(field)) })
     and every question in slip.questions { text.contains(question.text) }
-}
-
-proof fn stays_printed(before: [u8], text: [u8], after: [u8], slip: Slip) {
-  require is_printed_in(text, slip)
-  claim is_printed_in(before + text + after, slip)
-
-  prove every field in slip.fields { (before + text + after).contains(as_printed(field)) } by {
-    stays_inside(before, text, after, as_printed(field))
-  }
-
-  prove every question in slip.questions { (before + text + after).contains(question.text) } by {
-    stays_inside(before, text, after, question.text)
-  }
 }

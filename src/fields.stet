@@ -2,7 +2,6 @@
 import ./names { has_city_title }
 import ./parts { Part }
 import ./places { Level, PlaceId, PlaceList }
-import ./substrings { contains_middle }
 import ./verdict { Verdict }
 import ./vocabulary { Role }
 
@@ -17,8 +16,6 @@ pub fn Field.text(self) -> Text {
   claim result.bytes == label_and_name(self)
   claim result.contains(@name)
 
-  proof contains_middle([], @name, [])
-  proof contains_middle(@label.bytes + " ", @name, [])
   if @label.is_empty() { @name } else { "{@label} {@name}" }
 }
 

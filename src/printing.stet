@@ -58,7 +58,6 @@ pub fn Slip.lines(self) -> List<Line> {
     invariant not Row.all[..at].has(:directions)
       or directions_in(@fields).is_empty()
       or any line in lines { show_in_order(line.pieces, directions_in(@fields)) }
-    invariant every line in lines { show_only(line.pieces, @fields) }
 
     pieces = pieces_for(in_row(@fields, row), row.separator)
     if pieces.is_empty() { continue }
@@ -79,10 +78,7 @@ fn pieces_for(fields: [Field], separator: Str) -> List<Piece> {
   claim every field in fields { has_piece_for(result, field) }
 
   var pieces = List<Piece>()
-  for at, field in fields {
-    invariant show_in_order(pieces, fields[..at])
-    invariant show_only(pieces, fields)
-
+  for field in fields {
     if not pieces.is_empty() { pieces.push(Piece { text: separator, role: none }) }
     pieces.push(Piece { text: printed(field), role: field.role })
   }
@@ -100,27 +96,11 @@ fn printed(field: Field) -> Text {
 fn Line.text(self) -> Text {
   claim every piece in @pieces { result.contains(piece.text) }
 
-  heading = @heading.pad_end(heading_width)
-  texts = @pieces.map(piece => piece.text)
-  body = texts.join("")
-  prove every at in 0..texts.size { (heading.bytes + body.bytes + "\n").contains(texts[at]) } by {
-    join_contains(texts, "", at)
-    stays_inside(heading, body, "\n", texts[at])
-  }
-
-  "{heading}{body}\n"
+  "{@heading.pad_end(heading_width)}{@pieces.map(piece => piece.text).join("")}\n"
 }
 
 pub fn Slip.text(self) -> Text {
   claim every field in @fields { result.bytes.contains(as_printed(field)) }
 
-  lines = @lines()
-  texts = lines.map(line => line.text())
-  text = texts.join("")
-  prove every at in 0..lines.size, piece in lines[at].pieces { text.contains(piece.text) } by {
-    join_contains(texts, "", at)
-    contains_inner(text, texts[at], piece.text)
-  }
-
-  text
+  @lines().map(line => line.text()).join("")
 }

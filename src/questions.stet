@@ -3,7 +3,6 @@ import ./fields { Field }
 import ./fitting { places_at }
 import ./parts { Part }
 import ./places { Entry, Level, PlaceId, PlaceList }
-import ./substrings { contains_inner, contains_middle, join_contains, stays_inside }
 import ./verdict { Verdict, entries_for, is_clue }
 import ./vocabulary { Role }
 
@@ -117,27 +116,13 @@ fn conflict_question(list: PlaceList, address: Address, subject: Size, others: [
   claim every other in others { names_both(result, address.fields, subject, other) }
 
   name = address.mention(subject, starts_sentence: true)
-  in_order = others.sorted()
-  mentions = in_order.map(at => address.mention(at))
-  rest = listing(mentions, "and", all: true)
+  rest = others.sorted().map(at => address.mention(at))
   home = whereabouts(list, address.parts[subject].places.keys())
   hint = if home.is_empty() { "" } else { " The list has it in {listing(home, "and")}." }
-  ending = ".{hint} Which is right?"
-  text = "{name} conflicts with {rest}{ending}"
-  proof stays_inside(
-    [],
-    name,
-    " conflicts with " + rest.bytes + ending.bytes,
-    address.fields[subject].name,
-  )
-  prove every i in 0..in_order.size {
-    in_order[i] < address.fields.size and text.contains(address.fields[in_order[i]].name)
-  } by {
-    contains_inner(rest, mentions[i], address.fields[in_order[i]].name)
-    stays_inside(name.bytes + " conflicts with ", rest, ending, address.fields[in_order[i]].name)
+  Question {
+    topic: :conflict([subject] + others.sorted()),
+    text: "{name} conflicts with {listing(rest, "and", all: true)}.{hint} Which is right?",
   }
-
-  Question { topic: :conflict([subject] + in_order), text }
 }
 
 fn unlisted_questions(list: PlaceList, address: Address) -> List<Question> {

@@ -8,7 +8,6 @@ import ./names { Names }
 import ./parts
 import ./places { Level, PlaceId, PlaceList }
 import ./questions { Address, Question, asks_about_each, names_area, questions_for }
-import ./substrings { contains_inner, contains_middle, join_contains, stays_inside }
 import ./verdict { fits_message, is_only_fit, judge, never_meet }
 import ./vocabulary { Role }
 import ./words

@@ -14,24 +14,8 @@ fn listing(items: [Text], conjunction: Str, all: Bool = false) -> Text {
     return "{items[..max_named - 1].join(", ")} {conjunction} {items.size - max_named + 1} others"
   }
 
-  if items.size < 2 {
-    prove every at in 0..items.size { items.join("").contains(items[at]) } by {
-      join_contains(items, "", at)
-    }
-
-    return items.join("")
-  }
-
-  earlier = items[..items.size - 1]
-  last = items[items.size - 1]
-  text = "{earlier.join(", ")} {conjunction} {last}"
-  proof contains_middle(earlier.join(", ").bytes + " " + conjunction.bytes + " ", last, [])
-  prove every at in 0..earlier.size { text.contains(earlier[at]) } by {
-    join_contains(earlier, ", ", at)
-    stays_inside([], earlier.join(", "), " " + conjunction.bytes + " " + last.bytes, earlier[at])
-  }
-
-  text
+  if items.size < 2 { return items.join("") }
+  "{items[..items.size - 1].join(", ")} {conjunction} {items[items.size - 1]}"
 }
 
 // How a question refers to a part. Only a postal code doesn't begin with a capital of its own.
@@ -40,7 +24,6 @@ fn Address.mention(self, at: Size, starts_sentence: Bool = false) -> Text {
 
   field = @fields[at]
   noun = if starts_sentence { "Postal code" } else { "postal code" }
-  proof contains_middle(noun.bytes + " ", field.name, [])
   if field.role is :place(:postal_code) { "{noun} {field.name}" } else { field.text() }
 }
 
