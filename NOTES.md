@@ -9,6 +9,10 @@
   no 5" is Jl. Anyelir Ragunan, and in doubt.
 - **Is a district inside a listed street's name checked too?** Here it is, as in any name. A listed
   street that's named after another district is in doubt until a district or neighborhood is given.
+- **Is a district inside a person's or a block's name checked too?** Here it is, since rule 7 says
+  never. So "Ibu Tebet" with a Menteng postal code and no other area is in doubt.
+- **Is a direction that's written twice printed twice?** Here it is, since a second "belok kiri" is
+  a second turn. The price is that a repeated "titip satpam" is printed twice too.
 
 ## Rules that must always hold
 1. Every word that the customer wrote ends up in an address part or the directions.
@@ -54,6 +58,7 @@
 - While any place is unlisted or in conflict, nothing is filled in or spelled out.
 - `[street checked]` in a message accepts its street as it's written. Ctrl-O offers to add it.
 - "Jl. Melati 2" is house 2, unless the list has a street called Melati 2 or a "No." follows.
+  Spaces don't matter in a name, except between numbers, so "Swadaya I/2" is never Swadaya XII.
 - The name of a street, alley, estate, kampung or building runs from its label up to the house
   number (with or without "No."), block, plot, Km, tower, floor, unit, RT, alley or street that
   follows in the same phrase, or right after one comma. It may have colors, other everyday words and
@@ -70,6 +75,8 @@
 - Five digits are a postal code, unless they're unlisted and are attached to a word in the
   directions or follow one such as "Rp" or "COD". They're never a name, even after "gang" or "Bu".
   They begin a phone number only after a "+", or if they're unlisted and start with 0 or 628.
+- A Ctrl-O answer changes only the place that's asked about, with its own label, or adds to the end.
+  A form's "Alamat:" stays. An answer or a completion gets a space where it would touch a word.
 - A message with several streets gets a question, and Ctrl-O offers to make each line a message.
 - The batch is saved within a second of a change and at any exit, with LF line endings. If another
   program has changed the file, it isn't overwritten. A batch that can't be saved is printed at exit.
