@@ -1,7 +1,8 @@
 // Mobile numbers and postal codes, which can both have a group of five digits.
+import random
 import ./answers { answers_for }
 import ./helpers { sample_atlas }
-import ./slip { Slip }
+import ./slip { Atlas, Slip, Status }
 import ./vocabulary { Role }
 
 fn slip(message: Str) -> Slip { Slip.new(message, sample_atlas()) }
@@ -56,8 +57,7 @@ test "five digits before a mobile number, or after a complete one, are a postal 
 }
 
 // The message as each answer to any of its questions would leave it.
-fn outcomes(message: Str) -> List<Text> {
-  atlas = sample_atlas()
+fn outcomes(message: Str, atlas: Atlas) -> List<Text> {
   address = atlas.address_in(message)
   Slip.new(message, atlas).questions
     .flat_map(question => answers_for(atlas.list, message, address, question.topic))
@@ -65,6 +65,75 @@ fn outcomes(message: Str) -> List<Text> {
 }
 
 test "an answer changes the postal code, and not the mobile number beside it" {
-  expect outcomes("jl melati no 3 tebet +62 895-3456-78901 99999")
+  expect outcomes("jl melati no 3 tebet +62 895-3456-78901 99999", sample_atlas())
     == ["jl melati no 3 tebet +62 895-3456-78901 12810"]
+}
+
+// A mobile number of this many digits, in groups of any size. Groups of five are common, and half
+// of them are a listed postal code.
+fn drawn_mobile(edit rng: random.Rng, digits: Size) -> Text {
+  separators: List<Text> = [" ", " ", "-", "-", ".", "\u{a0}", "\u{2011}"]
+  starts: List<Text> = ["0", "0", "62", "+62", "62 ", "+62 ", "+62-"]
+  var number = "{starts[rng.below(starts.size)]}8{rng.below(100).zero_pad(2)}", left = digits - 4
+  while left > 0 {
+    size = min(left, if rng.below(2) == 0 { 5 } else { 1 + rng.below(8) })
+    if left < digits - 4 or rng.below(4) > 0 { number += separators[rng.below(separators.size)] }
+    is_listed = size == 5 and rng.below(2) == 0
+    number += if is_listed { "10330" } else { rng.below(10.pow(size)).zero_pad(size) }
+    left -= size
+  }
+
+  number
+}
+
+// The slip has just these phone numbers and this postal code, which is in conflict unless it's
+// Tebet's, and no answer changes a number. Otherwise this returns the message and its slip.
+fn misreading(message: Str, phones: [Text], code: Str, atlas: Atlas) -> Text? {
+  found = Slip.new(message, atlas)
+  is_right = names_of(found, :phone) == phones.map(phone => phone.replace("\u{a0}", " "))
+    and names_of(found, :place(:postal_code)) == [code]
+    and found.status() == (if code == "12810" { Status.ready } else { :conflict })
+    and outcomes(message, atlas).all(outcome => phones.all(phone => outcome.contains(phone)))
+  if is_right { none } else { "{message} => {found.text()}" }
+}
+
+test "a mobile number is whole, and a postal code beside it is checked" (seed: u64) {
+  set_time_limit(120s)
+  atlas = sample_atlas()
+  var rng = random.new(seed)
+  for digits in 10..=13 {
+    phone = drawn_mobile(edit rng, digits)
+    for written in [phone, "No HP: {phone}"] {
+      expect misreading("Bu Siti {written} jl melati no 3 tebet", [phone], "12810", atlas) == none
+      for glue in [" ", "-", ", ", "\n"] {
+        for pair in ["{written}{glue}10330", "10330{glue}{written}"] {
+          expect misreading("jl melati no 3 tebet {pair}", [phone], "10330", atlas) == none
+        }
+      }
+    }
+  }
+}
+
+test "five digits that don't complete a mobile number are a postal code" {
+  for digits in [
+    "0812 10330",  // 9 digits
+    "+62 812 10330",
+    "0812 3456 7 10330",  // 14 digits
+    "+62 812 3456 7 10330",
+    "0812 10330 34567",
+    "0812 3456\n10330",  // not one space, dash or dot
+    "0812 3456  10330",
+    "0812 3456, 10330",
+    "0812 3456. 10330",
+    "0812 3456/10330",
+    "0812  3456 10330",
+    "08 1234 10330",  // not 08 and two more digits
+    "081 2345 10330",
+    "+62 81 2345 10330",
+    "0274 5551 10330",
+    "+62 274 5551 10330",
+  ] {
+    found = slip("jl melati no 3 tebet {digits}")
+    expect found.status() == :conflict and names_of(found, :place(:postal_code)).has("10330")
+  }
 }
