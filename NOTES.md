@@ -26,6 +26,10 @@
    the only district or neighborhood in the message.
 8. A ready slip never shows a street with words that I didn't write, beyond the spelling out that's
    allowed below.
+9. A mobile number that fits README.md's rule is whole on the To row, and no Ctrl-O answer changes
+   its digits.
+10. A postal code that conflicts with the district is still shown when it's written just before or
+    after a complete mobile number.
 
 ## Other rules
 - "One entry" is one place in the hierarchy. Ten listed streets in one neighborhood still mean one
@@ -72,9 +76,12 @@
 - An area inside a landmark or inside any name, even a listed street's, a block's or a person's,
   doesn't settle the address. If it's a district that doesn't fit, and the message names no other
   district or neighborhood, that raises a question.
-- Five digits are a postal code, unless they're unlisted and are attached to a word in the
-  directions or follow one such as "Rp" or "COD". They're never a name, even after "gang" or "Bu".
-  They begin a phone number only after a "+", or if they're unlisted and start with 0 or 628.
+- Five digits outside a mobile number are a postal code, unless they're unlisted and are attached to
+  a word in the directions or follow one such as "Rp" or "COD". They're never a name, even after
+  "gang" or "Bu". They begin another kind of phone number only after a "+", or if they're unlisted
+  and start with 0 or 628.
+- A non-breaking space or dash between a mobile number's groups counts as a plain one. A number
+  that's complete in one piece ends at the next space.
 - A Ctrl-O answer changes only the place that's asked about, with its own label, or adds to the end.
   A form's "Alamat:" stays. An answer or a completion gets a space where it would touch a word.
 - A message with several streets gets a question, and Ctrl-O offers to make each line a message.

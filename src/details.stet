@@ -59,8 +59,14 @@ fn Message.is_distance(self, at: Size) -> Bool {
 const min_phone_digits = 9
 const max_phone_digits = 14
 
-// The end of a number such as "081234567890", "0812 3456 7890" or "+62 812-3456-7890".
+// The end of a number such as "081234567890", "021 555 1234" or "+62 895-3456-78901".
 fn Message.phone_end(self, from: Size) -> Size? {
+  mobile = @mobile_end(from) else return @any_phone_end(from)
+  max(mobile, @any_phone_end(from) else mobile)
+}
+
+// This allows more digits and looser spacing than a mobile number has, but seldom a group of five.
+fn Message.any_phone_end(self, from: Size) -> Size? {
   first = @words[from].key
   if not first.starts_with("62") and not (first.starts_with("0") and first.size >= 3) {
     return none
@@ -87,10 +93,16 @@ fn Message.phone_end(self, from: Size) -> Size? {
 
 // Bojonegoro's postal codes begin with 62, as a phone number may, and one often follows them.
 fn Message.is_surely_postal_code(self, at: Size) -> Bool {
-  word = @words[at]
-  if not is_postal_code(word.key) or @text.get(word.start - 1) == '+' { return false }
-  may_be_phone = word.key.starts_with("0") or word.key.starts_with("628")
-  not may_be_phone or not @names.find(:postal_code, @words[at..at + 1], false).is_empty()
+  key = @words[at].key
+  if not is_postal_code(key) or @has_plus(at) { return false }
+  may_be_phone = key.starts_with("0") or key.starts_with("628")
+  not may_be_phone or @is_listed_code(at)
+}
+
+fn Message.has_plus(self, at: Size) -> Bool { @text.get(@words[at].start - 1) == '+' }
+
+fn Message.is_listed_code(self, at: Size) -> Bool {
+  at < @words.size and not @names.find(:postal_code, @words[at..at + 1], false).is_empty()
 }
 
 fn Message.phone_at(self, at: Size) -> Reading? {

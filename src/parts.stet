@@ -7,7 +7,7 @@ import ./places { Level, PlaceId, PlaceList, is_postal_code }
 import ./vocabulary { Label, Role, is_everyday, label_for, sense_of, starts_directions }
 import ./words { Word }
 
-part details, directions, full_names, place_parts
+part details, directions, full_names, mobile_numbers, place_parts
 
 // `words` includes the label as it was written, and `label` is its tidy form. `value` is the rest,
 // which lies between the byte offsets `start` and `end` of the message. `places` has each

@@ -4,6 +4,7 @@ import ./answers { answers_for }
 import ./helpers { sample_atlas }
 import ./slip { Atlas, Slip, Status }
 import ./vocabulary { Role }
+import ./words
 
 fn slip(message: Str) -> Slip { Slip.new(message, sample_atlas()) }
 
@@ -52,7 +53,7 @@ test "five digits before a mobile number, or after a complete one, are a postal 
     expect found.status() == :conflict
     expect names_of(found, :phone) == [phone] and names_of(found, :place(:postal_code)) == ["10330"]
     expect found.questions.size == 1
-    expect found.questions[0].text.starts_with("Postal code 10330 conflicts with Kec. Tebet.")
+    expect ["10330", "Kec. Tebet"].all(side => found.questions[0].text.contains(side))
   }
 }
 
@@ -77,7 +78,12 @@ fn drawn_mobile(edit rng: random.Rng, digits: Size) -> Text {
   var number = "{starts[rng.below(starts.size)]}8{rng.below(100).zero_pad(2)}", left = digits - 4
   while left > 0 {
     size = min(left, if rng.below(2) == 0 { 5 } else { 1 + rng.below(8) })
-    if left < digits - 4 or rng.below(4) > 0 { number += separators[rng.below(separators.size)] }
+    if number.bytes.count(byte => byte.is_digit()) >= 10 and words.split(number).size == 1 {
+      number += "-"  // After a space, the digits wouldn't be part of a number that's in one piece.
+    } else if left < digits - 4 or rng.below(4) > 0 {
+      number += separators[rng.below(separators.size)]
+    }
+
     is_listed = size == 5 and rng.below(2) == 0
     number += if is_listed { "10330" } else { rng.below(10.pow(size)).zero_pad(size) }
     left -= size

@@ -226,6 +226,20 @@ fn atlas_with_phone_like_codes() -> Atlas {
   Atlas.new(PlaceList.from_csv(helpers.sample_places.utf8_lossy() + rows.join("")))
 }
 
+test "a listed code may begin a mobile number, but not take the start of the one after it" {
+  atlas = atlas_with_phone_like_codes()
+  for code in ["62812", "08123"] {
+    slip = Slip.new("jl melati 5 kec tebet {code} 3456 789", atlas)
+    expect slip.status() == :ready and slip.text().starts_with("To          {code} 3456 789\n")
+
+    for phone in ["0812 3456 7890", "0812 34567 890", "0895 3456 78901", "62 895 3456 78901"] {
+      before = Slip.new("kec tebet {code} {phone}", atlas)
+      expect shows_conflict_with_tebet(before, code)
+      expect before.text().starts_with("To          {phone}\n")
+    }
+  }
+}
+
 fn shows_conflict_with_tebet(slip: Slip, code: Str) -> Bool {
   pieces = slip.lines().flat_map(line => line.pieces)
   slip.status() is :conflict
@@ -238,8 +252,14 @@ test "no phrase before or after a postal code hides its conflict" {
   atlas = atlas_with_phone_like_codes()
   for code in ["10330", "62115", "62812", "08123"] {
     for phrase in phrases + ["gang", "perumahan", "kota", "bu", "nama", "blok", "rt", "hp", "cod"] {
-      for message in ["kec tebet, {phrase} {code}", "kec tebet, {code} {phrase}"] {
-        expect shows_conflict_with_tebet(Slip.new(message, atlas), code)
+      expect shows_conflict_with_tebet(Slip.new("kec tebet, {phrase} {code}", atlas), code)
+
+      // These ten digits are a mobile number, although both groups are listed.
+      slip = Slip.new("kec tebet, {code} {phrase}", atlas)
+      if code == "08123" and phrase is "12810" | "10330" {
+        expect slip.text().starts_with("To          {code} {phrase}\n")
+      } else {
+        expect shows_conflict_with_tebet(slip, code)
       }
     }
   }

@@ -1,0 +1,66 @@
+// Mobile numbers. Unlike other phone numbers, they may have a group of five digits anywhere.
+part of parts
+
+const min_mobile_digits = 10
+const max_mobile_digits = 13
+
+// The end of the mobile number that starts here. None does in "62812 0812 3456 7890", where a
+// postal code comes before one.
+fn Message.mobile_end(self, from: Size) -> Size? {
+  to = try @longest_mobile_end(from)
+  for at in from + 1..to {
+    follows_code = is_postal_code(@words[at - 1].key) and not @has_plus(at - 1)
+    if follows_code and @outruns(at, to) { return none }
+  }
+
+  to
+}
+
+// Whether a mobile number starts here and takes in digits that one ending at `to` would leave over.
+// A listed postal code or another mobile number isn't left over.
+fn Message.outruns(self, at: Size, to: Size) -> Bool {
+  @longest_mobile_end(at) is some(end)
+    and end > to
+    and not @is_listed_code(to)
+    and @longest_mobile_end(to) is none
+}
+
+// The end of as many groups from here as make a mobile number.
+fn Message.longest_mobile_end(self, from: Size) -> Size? {
+  if not @begins_like_mobile(from) { return none }
+
+  // The 62 stands for a 0, so it counts as one digit.
+  first = @words[from].key
+  var to = from + 1, digits = if first.starts_with("62") { first.size - 1 } else { first.size }
+  while @is_next_group(to) and digits + @words[to].key.size <= max_mobile_digits {
+    // A complete number stops at a space if it's in one piece, and where another one begins.
+    is_one_piece = to == from + 1 and @words[to].gap is :space
+    if digits >= min_mobile_digits and (is_one_piece or @begins_like_mobile(to)) { break }
+    digits += @words[to].key.size
+    to += 1
+  }
+
+  if min_mobile_digits <= digits <= max_mobile_digits { to } else { none }
+}
+
+// As "0812", "62812" and "62 812" do. The 08 of "RW 08 10330" doesn't.
+fn Message.begins_like_mobile(self, at: Size) -> Bool {
+  first = @words.get(at) else return false
+  if first.kind is not :digits { return false }
+  rest = if first.key == "62" and @is_next_group(at + 1) {
+    @words[at + 1].key[..]
+  } else {
+    first.key.strip_prefix("0") else first.key.strip_prefix("62") else return false
+  }
+
+  rest.starts_with("8") and rest.size >= 3
+}
+
+// Whether these are digits that come after just one space, dash or dot. A number that's copied from
+// a chat often has the non-breaking kinds.
+fn Message.is_next_group(self, at: Size) -> Bool {
+  @words.get(at) is some(group)
+    and group.kind is :digits
+    and @text[@words[at - 1].end..group.start].char_list() is [char]
+    and (char == '.' or unicode.category(char) is :space_separator | :dash_punctuation)
+}
