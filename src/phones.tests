@@ -143,3 +143,35 @@ test "five digits that don't complete a mobile number are a postal code" {
     expect found.status() == :conflict and names_of(found, :place(:postal_code)).has("10330")
   }
 }
+
+test "the part before a mobile number doesn't take its first groups" {
+  atlas = sample_atlas()
+  for before in ["RT 003/005 ", "RT 003/012 ", "blok C ", "no ", "lt 2/", "bu ", "kode pos "] {
+    for phone in ["0895 3456 78901", "0812-3456-7890", "6289 5345 67890"] {
+      expect misreading("jl melati no 3 tebet, {before}{phone}", [phone], "12810", atlas) == none
+    }
+  }
+}
+
+test "nor does another phone number" {
+  atlas = sample_atlas()
+  for first in ["021 555 1234", "0812 3456 78", "0812 3456 7890"] {
+    for second in ["0895 3456 78901", "+62 895-3456-78901"] {
+      message = "jl melati no 3 tebet {first} {second}"
+      expect misreading(message, [first, second], "12810", atlas) == none
+    }
+  }
+}
+
+test "digits that only begin like a mobile number stay in their own part" {
+  atlas = sample_atlas()
+  for phone in ["021 6281234", "021-6281-2345", "+62 0812 3456 7890", "+62 0895 3456 78901"] {
+    expect misreading("jl melati no 3 tebet {phone} 10330", [phone], "10330", atlas) == none
+  }
+
+  for rest in ["12810 0812 3456 7890", "0812 3456 7890"] {
+    message = "jl melati tebet, unit 0812 {rest}"
+    expect misreading(message, ["0812 3456 7890"], "12810", atlas) == none
+    expect names_of(slip(message), :unit) == ["0812"]
+  }
+}
