@@ -1,7 +1,7 @@
 // Mobile numbers and postal codes, which can both have a group of five digits.
 import random
 import ./answers { answers_for }
-import ./helpers { sample_atlas }
+import ./helpers { phrases, sample_atlas }
 import ./slip { Atlas, Slip, Status }
 import ./vocabulary { Role }
 import ./words
@@ -173,5 +173,23 @@ test "digits that only begin like a mobile number stay in their own part" {
     message = "jl melati tebet, unit 0812 {rest}"
     expect misreading(message, ["0812 3456 7890"], "12810", atlas) == none
     expect names_of(slip(message), :unit) == ["0812"]
+  }
+}
+
+// Phrases that a number could be mistaken for the rest of.
+const open_phrases: Text = "rt|rw|rt 003/005|rt 12 012|blok|blok c|no|unit|lt 2|jl|jl melati 62|gang|perum|bu|nama:|kel|kode pos|cod|dekat no|021 555 1234|0812 3456 78"
+
+test "a mobile number is whole on the To row, whichever phrase comes before it" (seed: u64) {
+  set_time_limit(120s)
+  atlas = sample_atlas()
+  var rng = random.new(seed)
+  glues: List<Text> = [" ", " ", " ", ", ", "\n", ". ", "/", "-"]
+  for phrase in phrases + open_phrases.split('|').map(each => "{each}") {
+    phone = drawn_mobile(edit rng, 10 + rng.below(4))
+    message = "{phrase}{glues[rng.below(glues.size)]}{phone} kec tebet 10330"
+    found = Slip.new(message, atlas)
+    is_whole = names_of(found, :phone).last() == phone.replace("\u{a0}", " ")
+      and outcomes(message, atlas).all(outcome => outcome.contains(phone))
+    expect (if is_whole { "" } else { "{message} => {found.text()}" }) == ""
   }
 }
