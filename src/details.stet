@@ -18,7 +18,7 @@ fn is_code_piece(word: Word) -> Bool {
 fn Message.code_end(self, from: Size, role: Role) -> Size? {
   first = @words[from]
   is_named = role is :unit and first.kind is :letters and not is_everyday(first.key)
-  if not is_named and not is_code_piece(first) { return none }
+  if (not is_named and not is_code_piece(first)) or @starts_mobile(from) { return none }
 
   var to = from + 1
   while @word_in_phrase(to) is some(word) and is_code_piece(word) and @label_at(to) is none {
@@ -26,6 +26,7 @@ fn Message.code_end(self, from: Size, role: Role) -> Size? {
     is_numbering = to == from + 1 and first.kind is :letters and word.kind is :digits
     is_spaced_piece = word.gap is :space and (is_suffix or is_numbering)
     if word.gap is not :joined | :slash and not is_spaced_piece { break }
+    if @starts_mobile(to) { break }
     to += 1
   }
 
@@ -61,12 +62,30 @@ const max_phone_digits = 14
 
 // The end of a number such as "081234567890", "021 555 1234" or "+62 895-3456-78901".
 fn Message.phone_end(self, from: Size) -> Size? {
-  mobile = @mobile_end(from) else return @any_phone_end(from)
-  max(mobile, @any_phone_end(from) else mobile)
+  other = @phone_end_before_mobile(from)
+  mobile = @mobile_end(from) else return other
+  max(mobile, other else mobile)
+}
+
+// A phone number doesn't run on into a mobile number, so "RT 003/005 0812 3456 7890" has an RW.
+fn Message.phone_end_before_mobile(self, from: Size) -> Size? {
+  to = try @any_phone_end(from, @words.size)
+  has_area_code = @has_plus(from) or @words[from].key.bytes is ['0', '2'..='9', ..]
+  for at in from + 1..to {
+    if not @starts_mobile(at) { continue }
+    shorter = @any_phone_end(from, at)
+
+    // "021 6281234 10330" is a landline and a postal code.
+    may_be_landline = has_area_code and @words[at].key.starts_with("628") and not @has_plus(at)
+    if shorter is not none or not may_be_landline { return shorter }
+  }
+
+  to
 }
 
 // This allows more digits and looser spacing than a mobile number has, but seldom a group of five.
-fn Message.any_phone_end(self, from: Size) -> Size? {
+// It takes no group from `limit` on.
+fn Message.any_phone_end(self, from: Size, limit: Size) -> Size? {
   first = @words[from].key
   if not first.starts_with("62") and not (first.starts_with("0") and first.size >= 3) {
     return none
@@ -80,7 +99,7 @@ fn Message.any_phone_end(self, from: Size) -> Size? {
   }
 
   var to = from + 1, digits = first.size
-  while @word_in_phrase(to) is some(group) and group.kind is :digits {
+  while to < limit and @word_in_phrase(to) is some(group) and group.kind is :digits {
     may_be_postal_code =
       group.key.size == 5 and (group.gap is not :joined or digits >= min_phone_digits)
     if may_be_postal_code or digits + group.key.size > max_phone_digits { break }

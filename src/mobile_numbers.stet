@@ -4,10 +4,21 @@ part of parts
 const min_mobile_digits = 10
 const max_mobile_digits = 13
 
+// Whether a mobile number starts here, which the part before it has to leave alone. In "unit 0812
+// 0857 1111 2222" it starts at the second group.
+fn Message.starts_mobile(self, at: Size) -> Bool {
+  @mobile_end(at) is some(to) and not (to > at + 1 and @outruns(at + 1, to))
+}
+
 // The end of the mobile number that starts here. None does in "62812 0812 3456 7890", where a
 // postal code comes before one.
 fn Message.mobile_end(self, from: Size) -> Size? {
-  to = try @longest_mobile_end(from)
+  // "+62 0812" has both the country's code and the 0 that it stands for.
+  has_both = @words[from].key == "62"
+    and @has_plus(from)
+    and @is_next_group(from + 1)
+    and @words[from + 1].key.starts_with("0")
+  to = try @longest_mobile_end(if has_both { from + 1 } else { from })
   for at in from + 1..to {
     follows_code = is_postal_code(@words[at - 1].key) and not @has_plus(at - 1)
     if follows_code and @outruns(at, to) { return none }
@@ -16,13 +27,17 @@ fn Message.mobile_end(self, from: Size) -> Size? {
   to
 }
 
-// Whether a mobile number starts here and takes in digits that one ending at `to` would leave over.
-// A listed postal code or another mobile number isn't left over.
+// Whether a phone number starts here and takes in digits that one ending at `to` would leave over.
+// A listed postal code or another phone number isn't left over.
 fn Message.outruns(self, at: Size, to: Size) -> Bool {
-  @longest_mobile_end(at) is some(end)
+  @longest_phone_end(at) is some(end)
     and end > to
     and not @is_listed_code(to)
-    and @longest_mobile_end(to) is none
+    and @longest_phone_end(to) is none
+}
+
+fn Message.longest_phone_end(self, from: Size) -> Size? {
+  @longest_mobile_end(from) else @any_phone_end(from, @words.size)
 }
 
 // The end of as many groups from here as make a mobile number.

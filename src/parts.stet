@@ -204,6 +204,7 @@ fn Message.labeled_at(self, at: Size) -> Reading? {
 
   (label, from) = try @label_at(if is_heading(@words[at]) { at + 1 } else { at })
   if @word_in_phrase(from) is none and not @reaches_past_stop(at, label, from) { return none }
+  if label.role is not :phone and @starts_mobile(from) { return none }
   to = try match label.role {
     :place(:postal_code) => {
       if @words[from].kind is not :digits { return none }
@@ -247,7 +248,7 @@ fn Message.is_name_boundary(self, at: Size) -> Bool {
 // "Jl. Masjid" is a street, but "jalan terus" is a direction, and "gang 10330" has a postal code.
 fn Message.shortest_name_end(self, from: Size) -> Size? {
   first = @words[from]
-  if first.kind is :symbols or is_postal_code(first.key) { return none }
+  if first.kind is :symbols or is_postal_code(first.key) or @starts_mobile(from) { return none }
   if sense_of(first.key) is some(:relation | :descriptive | :chatter) { return none }
   if label_for(first.key) is some(label) and label.role is not :complex | :place(:city) {
     return none

@@ -147,7 +147,7 @@ test "five digits that don't complete a mobile number are a postal code" {
 test "the part before a mobile number doesn't take its first groups" {
   atlas = sample_atlas()
   for before in ["RT 003/005 ", "RT 003/012 ", "blok C ", "no ", "lt 2/", "bu ", "kode pos "] {
-    for phone in ["0895 3456 78901", "0812-3456-7890", "6289 5345 67890"] {
+    for phone in ["0895 3456 78901", "0812-3456-7890", "628953 456 78901"] {
       expect misreading("jl melati no 3 tebet, {before}{phone}", [phone], "12810", atlas) == none
     }
   }
@@ -169,11 +169,17 @@ test "digits that only begin like a mobile number stay in their own part" {
     expect misreading("jl melati no 3 tebet {phone} 10330", [phone], "10330", atlas) == none
   }
 
-  for rest in ["12810 0812 3456 7890", "0812 3456 7890"] {
-    message = "jl melati tebet, unit 0812 {rest}"
-    expect misreading(message, ["0812 3456 7890"], "12810", atlas) == none
-    expect names_of(slip(message), :unit) == ["0812"]
+  for rest in ["12810 ", ""] {
+    for phone in ["0812 3456 7890", "0895 3456 78901", "021 555 1234"] {
+      message = "jl melati tebet, unit 0812 {rest}{phone}"
+      expect misreading(message, [phone], "12810", atlas) == none
+      expect names_of(slip(message), :unit) == ["0812"]
+    }
   }
+
+  // Bali's postal codes begin with 8.
+  expect slip("no 62 80361 0361 751234").fields.map(field => field.text())
+    == ["No. 62", "80361", "0361 751234"]
 }
 
 // Phrases that a number could be mistaken for the rest of.
