@@ -227,3 +227,36 @@ test "a checked street stays as written, even where its neighborhood has only th
 test "part of a street's name isn't a listed street, so an area after it is in the name" {
   expect summary("Jl. Danau Ragunan no 3")[..2] == ["IN DOUBT", "Jl. Danau Ragunan No. 3"]
 }
+
+test "a name's house number or block may be on the next line" {
+  expect summary("Bu Rina\nJl. Kayu Putih\nNo. 3 Ragunan") == [
+    "READY",
+    "Bu Rina",
+    "Jl. Kayu Putih No. 3",
+    "Kel. Ragunan, Kec. Pasar Minggu*",
+    "Jakarta Selatan*, DKI Jakarta*, 12550*",
+  ]
+  expect summary("Bu Rina\nPerum Permata Biru\nBlok A no 2 Sukamaju Depok") == [
+    "READY",
+    "Bu Rina",
+    "Perum. Permata Biru Blok A No. 2",
+    "Kel. Sukamaju, Kec. Cilodong*",
+    "Kota Depok, Jawa Barat*, 16415*",
+  ]
+}
+
+test "a phone number on the next line isn't a name's house number" {
+  message = "Jl. Anyelir Ragunan\nNo HP 0812-3456-7890"
+  expect summary(message) == [
+    "IN DOUBT",
+    "0812-3456-7890",
+    "Jl. Anyelir",
+    "Kel. Ragunan, Kec. Pasar Minggu*",
+    "Jakarta Selatan*, DKI Jakarta*, 12550*",
+  ]
+  expect slip(message).questions.map(asked => asked.text)
+    == ["What's the house number, or a landmark beside it?"]
+  for line in ["0812 34567 890", "No. 0895-3456-78901", "+62 895 3456 78901"] {
+    expect summary("Jl. Anyelir Ragunan\n{line}")[2] == "Jl. Anyelir"
+  }
+}
