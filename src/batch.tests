@@ -17,6 +17,13 @@ test "so does a list number or a chat timestamp" {
   expect texts("a\n03/05 kel. cikini - patokan: masjid\n[street checked]").size == 1
 }
 
+test "a name doesn't run on to the next message's house number" {
+  for gap in ["\n\n", ",\n \n", "\n2. ", "\n[09/01 08.15] Siti: "] {
+    messages = batch_of("Jl. Anyelir Ragunan{gap}No. 3").messages
+    expect messages.size == 2 and messages[0].reading.slip.fields[0].text() == "Jl. Anyelir"
+  }
+}
+
 test "the slips are numbered, and carry their questions" {
   expect batch_of("jl kemuning 5\n\ngg 3 no 1 kec tebet 10330").slips_text() == """
     DELIVERY SLIPS

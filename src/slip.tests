@@ -1,4 +1,4 @@
-import ./helpers { sample_atlas }
+import ./helpers { drawn_messages, sample_atlas }
 
 fn slip(message: Str) -> Slip { Slip.new(message, sample_atlas()) }
 
@@ -167,6 +167,8 @@ table Follower | text: Str {
 table Between | text: Str {
   space       | " "
   comma       | ", "
+  line_break  | "\n"
+  both        | ",\n"
   near        | " dekat jembatan "
   house       | " rumah biru "
   gate        | " pagar hitam "
@@ -187,11 +189,37 @@ test "a name is whole in its own part, whatever its words and whichever part fol
   for follower in Follower.all {
     for between in Between.all {
       // An area just before RT is still an area, and a number after other words isn't the house.
-      if follower is :rt and last.is_area and between is :space | :comma | :labeled { continue }
-      if follower is :bare_house and between is not :space | :comma { continue }
+      is_direct = between is :space | :comma | :line_break | :both
+      if follower is :rt and last.is_area and (is_direct or between is :labeled) { continue }
+      if follower is :bare_house and not is_direct { continue }
 
       message = "{label.written} {name.lower_ascii()}{between.text}{follower.text}"
       expect Slip.new(message, atlas).fields[0].text() == "{label.tidy} {name}"
+    }
+  }
+}
+
+// All but the directions, which are printed a line at a time.
+fn address_fields(message: Str, atlas: Atlas) -> List<Field> {
+  Slip.new(message, atlas).fields.filter(field => field.role is not :landmark | :note)
+}
+
+test "an address is the same with a line break after a name as with a comma" (
+  label: NameLabel,
+  start: List<NameWord>,
+  seed: u64,
+) {
+  set_time_limit(120s)
+  atlas = sample_atlas()
+  [before, after] = drawn_messages(seed, 2) else panic("two were drawn")
+  drawn_name = "{label.written} {start.first_items(4).map(word => word.text).join(" ")}"
+  for name in [drawn_name, "jl melati putih", "jl melati tebet", "kp melayu kecil"] {
+    for follower in Follower.all {
+      with_comma = address_fields("{before} {name}, {follower.text} {after}", atlas)
+      for line_end in ["\n", ",\n", "\n, ", " \r\n  ", "\u{a0}\n", ".\n"] {
+        message = "{before} {name}{line_end}{follower.text} {after}"
+        expect address_fields(message, atlas) == with_comma
+      }
     }
   }
 }
