@@ -21,7 +21,7 @@
 4. An address is either ready, or has a specific question that I can ask.
 5. My batch changes only when I change it, and what I typed isn't lost.
 6. A name that's followed by a house number or a like part, as set out below, appears whole on the
-   slip, in its own address part.
+   slip, in its own address part. It's the same whether a comma or a line break comes between them.
 7. A district that doesn't fit the postal code is never hidden by being read into a name, when it's
    the only district or neighborhood in the message.
 8. A ready slip never shows a street with words that I didn't write, beyond the spelling out that's
@@ -65,8 +65,9 @@
   Spaces don't matter in a name, except between numbers, so "Swadaya I/2" is never Swadaya XII.
 - The name of a street, alley, estate, kampung or building runs from its label up to the house
   number (with or without "No."), block, plot, Km, tower, floor, unit, RT, alley or street that
-  follows in the same phrase, or right after one comma. It may have colors, other everyday words and
-  listed areas in it. With no such part, it ends at the first everyday word or listed area.
+  follows in the same phrase, or right after one comma, one line break or both. It may have colors,
+  other everyday words and listed areas in it. With no such part, it ends at the first everyday word
+  or listed area.
   - It still ends at a word that plainly starts directions ("dekat", "rumah", "pagar", "titip", a
     distance), a labeled area, a postal code, a phone number, an emoji, or the label of a recipient
     or of another name. "Taman", "masjid", "Mas" and "Bu" don't end it.

@@ -63,11 +63,11 @@ fn Message.ends_full_name(self, at: Size) -> Bool {
 }
 
 // The position of the follower of a name that ends here. It's in the rest of the phrase, or right
-// after one comma.
+// after one comma or line break.
 fn Message.follower_from(self, from: Size) -> Size? {
   for at in from..@words.size {
     starts_phrase = @words[at].gap is :stop
-    if starts_phrase and not @follows_comma(at) { return none }
+    if starts_phrase and not @follows_comma_or_line_break(at) { return none }
     if at == from and @is_bare_house_number(at) { return at }
     if starts_phrase and @bare_street_at(at) is not none { return at }
 
@@ -92,8 +92,11 @@ fn Message.follower_from(self, from: Size) -> Size? {
   none
 }
 
-fn Message.follows_comma(self, at: Size) -> Bool {
-  @text[@words[at - 1].end..@words[at].start].trim_prefix(".").trim() == ","
+// A comma with a line break counts too. A message has no blank line, so there's only one break.
+fn Message.follows_comma_or_line_break(self, at: Size) -> Bool {
+  between = @text[@words[at - 1].end..@words[at].start].trim_start_chars(" ").trim_prefix(".")
+  marks = unicode.trim(between)
+  marks == "," or (marks.is_empty() and between.has('\n'))
 }
 
 // The end of the areas that come one after another from here, with or without their labels.

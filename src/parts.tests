@@ -147,7 +147,8 @@ test "a name stops at directions, and at the label of another name" {
 
 test "a name doesn't run on to a part that's in a landmark or a later phrase" {
   for rest in [
-    "", " sebelah no 5", " dekat jl mawar", "\nno 5", ", pagar biru no 5", ", gang buntu",
+    "", " sebelah no 5", " dekat jl mawar", "\npagar biru no 5", ", pagar biru no 5",
+    ", gang buntu",
   ] {
     expect read("jl anyelir ragunan{rest}")[..2] == ["street: Jl. Anyelir", "neighborhood: Ragunan"]
   }

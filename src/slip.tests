@@ -271,6 +271,7 @@ test "a name's house number or block may be on the next line" {
     "Kel. Sukamaju, Kec. Cilodong*",
     "Kota Depok, Jawa Barat*, 16415*",
   ]
+  expect summary("Jl. Kayu Putih .\nNo. 3 Ragunan")[..2] == ["READY", "Jl. Kayu Putih No. 3"]
 }
 
 test "a phone number on the next line isn't a name's house number" {
