@@ -1,18 +1,9 @@
 # Notes
 
 ## Open questions about the spec
-- **What is a "stretch" of the directions?** Here a comma ends one, and so does the start of a
-  landmark after unknown words. So "dpn masjid, titip satpam" and "surabaya dpn masjid" each have a
-  stretch that isn't a landmark.
-- **Does a house number count for a name when directions come between them?** Here it does, so
-  "jl kayu putih rumah no 3" is Jl. Kayu Putih. The price is that "jl anyelir ragunan dpn masjid
-  no 5" is Jl. Anyelir Ragunan, and in doubt.
-- **Is a district inside a listed street's name checked too?** Here it is, as in any name. A listed
-  street that's named after another district is in doubt until a district or neighborhood is given.
-- **Is a district inside a person's or a block's name checked too?** Here it is, since rule 7 says
-  never. So "Ibu Tebet" with a Menteng postal code and no other area is in doubt.
-- **Is a direction that's written twice printed twice?** Here it is, since a second "belok kiri" is
-  a second turn. The price is that a repeated "titip satpam" is printed twice too.
+- **Do "08 and two more digits" have to be in a mobile number's first group?** Here they do, so
+  "rt 03/08 10330 0812 3456 7890" keeps its postal code. The price is that "081 2345 67890" and
+  "6281 2345 67890" are outside the rule, and their last five digits are still a postal code.
 
 ## Rules that must always hold
 1. Every word that the customer wrote ends up in an address part or the directions.
@@ -42,12 +33,14 @@
 - The screen and the questions are in English. Addresses keep their Indonesian labels.
 - Labels are tidied ("jln" becomes "Jl.", and "No HP:" becomes the To row). Directions keep their
   own spelling and order. An address part that's written twice is printed once, but a direction is
-  printed as often as it's written.
+  printed as often as it's written, even "titip satpam".
 - A ready address has one neighborhood and one postal code, a street, an alley or a complex, and a
   house number, a block or a landmark. RT and RW are optional.
 - When the street is the only listed place in a message, and some stretch of its directions isn't a
   landmark, an address that would be ready is in doubt. Its question names the neighborhood, the
   district and the city. The starred places stay, and Ctrl-O offers the neighborhood.
+- A comma ends a stretch of the directions, and so does the start of a landmark after unknown words.
+  So "dpn masjid, titip satpam" and "surabaya dpn masjid" each have a stretch that isn't a landmark.
 - A landmark runs from a word such as "dekat" or "masjid" to the next comma, bracket or line break.
   Everyday words and a distance may lead up to it, as in "rumah pagar biru".
 - A street is never filled in. Alleys and complexes aren't looked up in the list.
@@ -72,11 +65,14 @@
     distance), a labeled area, a postal code, a phone number, an emoji, or the label of a recipient
     or of another name. "Taman", "masjid", "Mas" and "Bu" don't end it.
   - Listed areas directly after a listed street, or directly before RT, are still areas.
-  - The part may come after those directions, but not inside a landmark, as in "sebelah no 5".
+  - The part may come after those directions, but not inside a landmark, as in "sebelah no 5". So
+    "jl kayu putih rumah no 3" is Jl. Kayu Putih, and "jl anyelir ragunan dpn masjid no 5" is Jl.
+    Anyelir Ragunan.
 - A name right after a word such as "dekat" or "stasiun" is a landmark.
 - An area inside a landmark or inside any name, even a listed street's, a block's or a person's,
   doesn't settle the address. If it's a district that doesn't fit, and the message names no other
-  district or neighborhood, that raises a question.
+  district or neighborhood, that raises a question. So "Ibu Tebet" with a Menteng postal code is in
+  doubt, and so is a listed street that's named after another district, until an area is given.
 - Five digits outside a mobile number are a postal code, unless they're unlisted and are attached to
   a word in the directions or follow one such as "Rp" or "COD". They're never a name, even after
   "gang" or "Bu". They begin another kind of phone number only after a "+", or if they're unlisted

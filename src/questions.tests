@@ -130,6 +130,16 @@ test "a district inside a name raises no question if another area is named" {
   expect asked("perum menteng dalam no 2, 12870").is_empty()
 }
 
+test "a listed street that's named after another district is in doubt until an area is named" {
+  row = "DKI Jakarta,Jakarta Pusat,Menteng,Cikini,10330,Jatinegara Lama\n"
+  atlas = Atlas.new(PlaceList.from_csv(helpers.sample_places.utf8_lossy() + row))
+  expect Slip.new("jl jatinegara lama no 3 10330", atlas).questions.map(question => question.text)
+    == [
+      "Jl. Jatinegara Lama mentions Kec. Jatinegara, but the rest is elsewhere. Is it Kec. Menteng?",
+    ]
+  expect Slip.new("jl jatinegara lama no 3 cikini 10330", atlas).status() == :ready
+}
+
 // Each way to write some of a name's words, in order.
 fn selections_of(name: Str) -> List<List<Text>> {
   var found: List<List<Text>> = [[]]
