@@ -81,7 +81,8 @@
   that's complete in one piece ends at the next space.
 - A mobile number isn't read into the part before it, even after "No.", "Blok C" or an RW. But its
   first groups are a house number, a unit or a postal code if a phone number after them would
-  otherwise be cut, as in "Unit 0812 0857 1111 2222", and "021 6281234" is a landline.
+  otherwise be cut, as in "Unit 0812 0857 1111 2222". "021 6281234" and "(021) 6281234" are
+  landlines, and "Rp 62.800" is a price, so five digits after them are a postal code.
 - A Ctrl-O answer changes only the place that's asked about, with its own label, or adds to the end.
   A form's "Alamat:" stays. An answer or a completion gets a space where it would touch a word.
 - A message with several streets gets a question, and Ctrl-O offers to make each line a message.

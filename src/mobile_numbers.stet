@@ -61,7 +61,7 @@ fn Message.longest_mobile_end(self, from: Size) -> Size? {
 // As "0812", "62812" and "62 812" do. The 08 of "RW 08 10330" doesn't.
 fn Message.begins_like_mobile(self, at: Size) -> Bool {
   first = @words.get(at) else return false
-  if first.kind is not :digits { return false }
+  if first.kind is not :digits or @is_price_or_landline(at) { return false }
   rest = if first.key == "62" and @is_next_group(at + 1) {
     @words[at + 1].key[..]
   } else {
@@ -69,6 +69,20 @@ fn Message.begins_like_mobile(self, at: Size) -> Bool {
   }
 
   rest.starts_with("8") and rest.size >= 3
+}
+
+// As the 62 is in "Rp 62.800" and "(021) 6281234".
+fn Message.is_price_or_landline(self, at: Size) -> Bool {
+  word = @words[at]
+  before = @words.get(at - 1) else return false
+  if not word.key.starts_with("62") or @has_plus(at) { return false }
+  if word.key == "62" {
+    return word.has_dot and sense_of(before.key) is some(:amount)
+  }
+
+  before.key.starts_with("0")
+    and before.key.size <= 4
+    and @text[before.end..word.start].trim() == ")"
 }
 
 // Whether these are digits that come after just one space, dash or dot. A number that's copied from

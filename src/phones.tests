@@ -182,6 +182,13 @@ test "digits that only begin like a mobile number stay in their own part" {
     == ["No. 62", "80361", "0361 751234"]
 }
 
+test "a price or a landline that begins with 62 doesn't take in a postal code" {
+  for rest in ["(021) 6281234 10330", "Rp 62.800 10330 50 m dari masjid", "cod 62.800.000 10330"] {
+    found = slip("jl melati no 3 tebet {rest}")
+    expect found.status() == :conflict and names_of(found, :place(:postal_code)) == ["10330"]
+  }
+}
+
 // Phrases that a number could be mistaken for the rest of.
 const open_phrases: Text = "rt|rw|rt 003/005|rt 12 012|blok|blok c|no|unit|lt 2|jl|jl melati 62|gang|perum|bu|nama:|kel|kode pos|cod|dekat no|021 555 1234|0812 3456 78"
 
