@@ -18,7 +18,7 @@
 8. A ready slip never shows a street with words that I didn't write, beyond the spelling out that's
    allowed below.
 9. A mobile number that fits README.md's rule is whole on the To row, and no Ctrl-O answer changes
-   its digits.
+   its digits. One that's the sender in a chat's timestamp line is whole on the From row.
 10. A postal code that conflicts with the district is still shown when it's written just before or
     after a complete mobile number.
 
