@@ -289,3 +289,19 @@ test "a phone number on the next line isn't a name's house number" {
     expect summary("Jl. Anyelir Ragunan\n{line}")[2] == "Jl. Anyelir"
   }
 }
+
+test "a Kota isn't taken for the Kabupaten of the same name, or the other way round" {
+  expect slip("kp sawah no 1 sukamaju majalaya kodya bandung").status() == :conflict
+  expect slip("kp sawah no 1 sukamaju 40121\nKota: Kab. Bandung").status() == :conflict
+}
+
+test "a form's heading may come before a city's own title" {
+  for city in ["Kota: Kota Depok", "Kabupaten/Kota: Depok"] {
+    expect summary("kp sawah no 1 sukamaju\n{city}") == [
+      "READY",
+      "Kp. Sawah No. 1",
+      "Kel. Sukamaju, Kec. Cilodong*",
+      "Kota Depok, Jawa Barat*, 16415*",
+    ]
+  }
+}
