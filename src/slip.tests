@@ -305,3 +305,20 @@ test "a form's heading may come before a city's own title" {
     ]
   }
 }
+
+test "a city is of the kind that its own title says, under any heading" {
+  atlas = sample_atlas()
+  for heading in "|Kota: |Kab: |Kota/Kab: |Kab/Kota: |Kabupaten/Kota: |Kota/Kabupaten: ".split(
+    '|'
+  ) {
+    for title in ["kota", "kodya", "kotamadya", "kab", "kab.", "kabupaten"] {
+      for (code, city) in [("40121", "Kota Bandung"), ("40392", "Kabupaten Bandung")] {
+        message = "kp sawah no 1 sukamaju {code}\n{heading}{title} bandung"
+        found = Slip.new(message, atlas)
+        agrees = title.starts_with("ko") == city.starts_with("Ko")
+        expect (message, found.status()) == (message, if agrees { Status.ready } else { :conflict })
+        expect not agrees or found.text().contains("{city}, Jawa Barat*")
+      }
+    }
+  }
+}
