@@ -14,7 +14,7 @@ const label_spellings: List<(Role, Text, Text)> = [
   (:place(:district), "Kec.", "kec,kecamatan,kcmtn"),
   (:place(:city), "Kota", "kota,kodya,kotamadya"),
   (:place(:city), "Kab.", "kab,kabupaten"),
-  (:place(:city), "", "kota kab,kab kota"),
+  (:place(:city), "", "kota kab,kab kota,kota kabupaten,kabupaten kota"),
   (:place(:province), "", "prov,provinsi,propinsi"),
   (:place(:postal_code), "", "kodepos,kode pos,kd pos"),
   (:recipient, "", "nama,penerima,nama penerima,a n,atas nama"),

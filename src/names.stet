@@ -22,6 +22,7 @@ table usual_form(key: Str) -> Str? {
   "profesor"                   => "prof"
   "insinyur"                   => "ir"
   "kab"                        => "kabupaten"
+  "kodya" or "kotamadya"       => "kota"
   "adm"                        => "administrasi"
   "kp" or "kamp"               => "kampung"
   "sel"                        => "selatan"
@@ -48,7 +49,10 @@ fn is_title(level: Level, word: Str) -> Bool {
   }
 }
 
-pub fn is_city_title(key: Str) -> Bool { is_title(:city, standard_word(key)) }
+fn city_title(key: Str) -> Text? {
+  word = standard_word(key)
+  if is_title(:city, word) { word } else { none }
+}
 
 table compass_syllable(word: Str) -> Str? {
   "selatan" => "sel"
@@ -232,6 +236,11 @@ fn Names.nearby(self, level: Level, queries: [Query]) -> read List<Size>? {
 }
 
 // Whether the city's name says that it's a Kota or a Kabupaten.
-pub fn has_city_title(name: Str) -> Bool {
-  words.split(name).first() is some(first) and is_city_title(first.key)
+pub fn has_city_title(name: Str) -> Bool { title_in(name) is not none }
+
+fn title_in(city: Str) -> Text? { city_title((try words.split(city).first()).key) }
+
+// Whether one of these says Kota and the other Kabupaten.
+pub fn titles_differ(written: Str, city: Str) -> Bool {
+  title_in(written) is some(title) and title_in(city) is some(listed) and title != listed
 }

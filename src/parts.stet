@@ -2,7 +2,7 @@
 import unicode
 import ./fitting { Clue }
 import ./header { header_size }
-import ./names { Names, has_city_title, is_city_title, is_qualifier, looks_short }
+import ./names { Names, has_city_title, is_qualifier, looks_short, titles_differ }
 import ./places { Level, PlaceId, PlaceList, is_postal_code }
 import ./vocabulary { Label, Role, is_everyday, label_for, sense_of, starts_directions }
 import ./words { Word }
@@ -182,7 +182,12 @@ fn Message.label_at(self, at: Size) -> (Label, Size)? {
   (try label_for(word.key), at + 1)
 }
 
-fn two_word_label(first: Word, second: Word) -> Label? { label_for("{first.key} {second.key}") }
+fn two_word_label(first: Word, second: Word) -> Label? {
+  label = try label_for("{first.key} {second.key}")
+
+  // In "Kota: Kab. Bandung" the second word is part of the answer.
+  if second.gap is :colon and label.role is :place(:city) { none } else { label }
+}
 
 // An order form has "Alamat:" before the first label.
 fn is_heading(word: Word) -> Bool { word.key is "alamat" | "almt" }

@@ -24,10 +24,10 @@ fn Message.labeled_place_at(self, label: Label, level: Level, from: Size) -> Rea
       continue
     }
 
-    // "Kab. Depok" isn't Kota Depok. Had the titles agreed, it would have been found with its
-    // title.
-    has_title = level is :city and is_city_title(@words[from - 1].key) and label.text != ""
-    agreeing = places.filter(id => not (has_title and has_city_title(@list.places[id].name)))
+    // "Kab. Depok" isn't Kota Depok. But in "Kota: Kab. Bandung" the label is only a heading.
+    is_title = level is :city and not has_city_title(@words[from].key)
+    agreeing =
+      places.filter(id => not (is_title and titles_differ(label.text, @list.places[id].name)))
     return Reading { label, from, to, places: agreeing }
   }
 

@@ -30,7 +30,7 @@ pub table label_for(key: Str) -> Label? {
   "kec" or "kecamatan" or "kcmtn"              => label(:place(:district), "Kec.")
   "kota" or "kodya" or "kotamadya"             => label(:place(:city), "Kota")
   "kab" or "kabupaten"                         => label(:place(:city), "Kab.")
-  "kota kab" or "kab kota"                     => label(:place(:city), "")
+  "kota kab" or "kab kota" or "kota kabupaten" or "kabupaten kota" => label(:place(:city), "")
   "prov" or "provinsi" or "propinsi"           => label(:place(:province), "")
   "kodepos" or "kode pos" or "kd pos"          => label(:place(:postal_code), "")
   "nama" or "penerima" or "nama penerima" or "a n" or "atas nama" => label(:recipient, "")
