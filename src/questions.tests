@@ -309,3 +309,17 @@ test "no phrase beside a district lets it go out with another district's postal 
 
   expect ready == []
 }
+
+test "an unlisted area with a label is asked about, even if it starts with an everyday word" {
+  expect asked("jl juanda no 5 kec ujung berung 40135")
+    == ["Kec. Ujung Berung isn't in the place list. Is it Kec. Coblong?"]
+  expect asked("jl melati 5 kel ujung menteng")
+    == ["Kel. Ujung isn't in the place list. Is it Kel. Cikini?"]
+}
+
+test "so is one on the line after its heading in a form" {
+  expect asked("jl melati 5 10330\nKecamatan:\nPasar Rebo")
+    == ["Kec. Pasar Rebo isn't in the place list. Is it Kec. Menteng?"]
+  expect asked("jl melati 5 10330\nKota:\nSurabaya")
+    == ["Kota Surabaya isn't in the place list. Is it Jakarta Pusat?"]
+}
