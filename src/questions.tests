@@ -323,3 +323,35 @@ test "so is one on the line after its heading in a form" {
   expect asked("jl melati 5 10330\nKota:\nSurabaya")
     == ["Kota Surabaya isn't in the place list. Is it Jakarta Pusat?"]
 }
+
+test "no area that's written with its label goes out as a direction" {
+  set_time_limit(120s)
+  atlas = sample_atlas()
+  for label in ["kel", "desa", "kecamatan", "kota", "kab", "provinsi"] {
+    for glue in [" ", ". ", ": ", ":\n", " :\n  "] {
+      for first in "antah ujung pintu merah abu pojok kaki pasar taman pagar mas".words() {
+        for before in [" ", "\n", " dpn masjid ", " paling belakang "] {
+          message = "jl melati 5 10330{before}{label}{glue}{first} berantah"
+          is_asked = Slip.new(message, atlas).questions.any(question => {
+            question.text.lower_ascii().contains("{first} berantah isn't in the place list")
+          })
+
+          expect (if is_asked { "" } else { message }) == ""
+        }
+      }
+    }
+  }
+}
+
+test "a label that's an ordinary word, or a heading with no answer, names no area" {
+  for rest in [
+    "sampai kelurahan belok kiri",
+    "sampai kelurahan, masjid di kiri",
+    "luar kota, wkwk",
+    "Kota:\nCatatan: wkwk",
+    "Kec:\nKota: Jakarta Pusat",
+    "Kecamatan dan Kota: Jakarta Pusat",
+  ] {
+    expect (rest, asked("jl melati 5 10330\n{rest}")) == (rest, [])
+  }
+}
