@@ -227,9 +227,13 @@ fn Message.labeled_at(self, at: Size) -> Reading? {
   Reading { label, from, to }
 }
 
-// "Kec,Cilandak" and a form's "Kec:" with its answer on the next line still name a district, which
+// "Kec,Cilandak" and a form's "Kota:" with its answer on the next line still name an area, which
 // mustn't slip into the directions unchecked. "Depan kelurahan, Tebet" names only a landmark.
 fn Message.reaches_past_stop(self, at: Size, label: Label, from: Size) -> Bool {
+  if label.role is :place(level) and area_levels.has(level) and @answers_heading(from) {
+    return true
+  }
+
   is_landmark = @words.get(at - 1) is some(before)
     and @words[at].gap is not :stop
     and sense_of(before.key) is some(:relation | :site)
@@ -238,6 +242,15 @@ fn Message.reaches_past_stop(self, at: Size, label: Label, from: Size) -> Bool {
     and @words.get(from) is some(next)
     and next.kind is :letters
     and not is_everyday(next.key)
+}
+
+// Whether this word comes after a colon, and isn't the form's next heading.
+fn Message.answers_heading(self, at: Size) -> Bool {
+  @words.get(at) is some(word)
+    and word.kind is :letters
+    and unicode.trim(@text[@words[at - 1].end..word.start]) == ":"
+    and label_for(word.key) is none
+    and not @text[word.start..].cut('\n').0.has(':')
 }
 
 // Whether a name that has begun can't go on to this word.
@@ -270,8 +283,10 @@ fn is_lead_in(key: Str) -> Bool {
   key is "raya" | "h" | "haji" | "kh" | "dr" | "jend" | "jenderal"
 }
 
-fn Message.name_end(self, from: Size) -> Size? {
-  var to = try @shortest_name_end(from)
+fn Message.name_end(self, from: Size) -> Size? { @next_boundary(try @shortest_name_end(from)) }
+
+fn Message.next_boundary(self, from: Size) -> Size {
+  var to = from
   while not @is_name_boundary(to) { to += 1 }
   to
 }

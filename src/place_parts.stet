@@ -15,7 +15,7 @@ fn Message.longest_name_end(self, from: Size) -> Size {
 // Reads the name after a label such as "Jl." or "Kec.". A listed name has to account for all of
 // it, so "Jl. Melati Indah" is an unlisted street, and not Jl. Melati with a note.
 fn Message.labeled_place_at(self, label: Label, level: Level, from: Size) -> Reading? {
-  shortest = @shortest_name_end(from)
+  shortest = if level is :street { @shortest_name_end(from) } else { @shortest_area_end(from) }
   if shortest is none and looks_short(@words[from]) { return none }
   for to in reverse (shortest else from + 1)..=@longest_name_end(from) {
     places = @names.find(level, @words[from..to], true)
@@ -31,8 +31,15 @@ fn Message.labeled_place_at(self, label: Label, level: Level, from: Size) -> Rea
     return Reading { label, from, to, places: agreeing }
   }
 
-  to = try if level is :street { @numbered_name_end(from) } else { @name_end(from) }
+  to = if level is :street { try @numbered_name_end(from) } else { @next_boundary(try shortest) }
   Reading { label, from, to }
+}
+
+// "Gang buntu" is a dead end, but "Kec. Ujung Berung" is a district, whether or not it's listed.
+fn Message.shortest_area_end(self, from: Size) -> Size? {
+  first = @words[from].key
+  if sense_of(first) is some(:descriptive) and first != "dan" { return from + 1 }
+  @shortest_name_end(from)
 }
 
 // Reads the longest listed name of an area that starts here. It may be at several levels, as
