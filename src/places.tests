@@ -33,3 +33,9 @@ test "a damaged list is refused" {
   expect PlaceList.from_csv("{header}P,C,D,N,1111,\n") fails ListError.bad_postal_code(2)
   expect PlaceList.from_csv(header) fails ListError.no_places
 }
+
+test "a label in a cell isn't part of the name, and another level's label is" {
+  list = PlaceList.from_csv("{header}Provinsi Bengkulu,C,Kec Gading,Jalan Gedang,38225,Jl.Melati\n")
+  expect list.places.map(place => place.name)
+    == ["Bengkulu", "C", "Gading", "Jalan Gedang", "Melati", "38225"]
+}
