@@ -39,3 +39,32 @@ test "a label in a cell isn't part of the name, and another level's label is" {
   expect list.places.map(place => place.name)
     == ["Bengkulu", "C", "Gading", "Jalan Gedang", "Melati", "38225"]
 }
+
+const label_spellings: List<(Level, Text)> = [
+  (:street, "Jl Jln Jalan JLAN"),
+  (:neighborhood, "Kel Kelurahan KLRHN"),
+  (:district, "Kec Kecamatan KCMTN"),
+  (:province, "Prov Provinsi PROPINSI"),
+]
+
+test "a list reads the same with any label of a cell's own level, and keeps any other" {
+  for (level, spellings) in label_spellings {
+    for label in spellings.words() {
+      for glue in [" ", ".", ". ", "  "] {
+        cell = "{label}{glue}Satu Dua"
+        list = PlaceList.from_csv("{header}{cell},{cell},{cell},{cell},11111,{cell}\n")
+        for place in list.places.filter(place => place.level is not :postal_code) {
+          expect place.name
+            == if place.level == level { "Satu Dua" } else { cell.replace("  ", " ") }
+        }
+      }
+    }
+  }
+}
+
+test "a name that only begins like a label is whole" {
+  list = PlaceList.from_csv("{header}P,C,Kecapi,Desa Baru,11111,Jalan\nP,C,D,Kel-Ok,11111,Jalan2\n")
+  expect names_at(list, :district) == ["Kecapi", "D"]
+  expect names_at(list, :neighborhood) == ["Desa Baru", "Kel-Ok"]
+  expect names_at(list, :street) == ["Jalan", "Jalan2"]
+}
