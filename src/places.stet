@@ -1,6 +1,7 @@
 // The supplied hierarchy of places, and how it's read from CSV.
 import csv
 import unicode
+import ./vocabulary { Label, label_for }
 
 // `column` is the heading in the CSV file, `noun` is for questions and `label` is for slips. The
 // levels of the hierarchy are in order, from narrow to broad.
@@ -168,7 +169,8 @@ fn PlaceList.place_in_cell(
   parent: PlaceId?,
 ) -> PlaceId? {
   cell = try row.get(level.column)
-  names = cell.split('|').map(name => without_label(name)).filter(name => not name.is_empty())
+  names =
+    cell.split('|').map(name => without_label(level, name)).filter(name => not name.is_empty())
   name = try names.first()
   id = seen.get_or_insert_by((level, parent, unicode.lower(name)), () => {
     @places.push(Place { level, name, aliases: [], parent })
@@ -179,11 +181,15 @@ fn PlaceList.place_in_cell(
   id
 }
 
-const labels: List<Text> = ["jl.", "jl", "jln.", "jalan", "kel.", "kelurahan", "kec.", "kecamatan"]
+const letters = ascii_set_where(byte => byte.is_letter())
 
-// Slips add their own labels, so "Jl.  Melati" is stored as "Melati".
-fn without_label(name: Str) -> Text {
-  words = unicode.words(name)
-  has_label = words.size > 1 and labels.has(words[0].lower_ascii())
-  words[if has_label { 1 } else { 0 }..].join(" ")
+// Slips add their own labels, so the street "Jl.  Melati" is stored as "Melati". A city keeps its
+// title, and a village may be called Desa Baru.
+fn without_label(level: Level, name: Str) -> Text {
+  tidy = unicode.words(name).join(" ")
+  first = tidy[..tidy.bytes.skip(0, letters)]
+  rest = tidy[first.size..].trim_start_chars(ascii_set(". "))
+  is_own_label = label_for(first.lower_ascii()) == Label { role: :place(level), text: level.label }
+  is_apart = first.size + rest.size < tidy.size
+  if is_own_label and is_apart and not rest.is_empty() { rest } else { tidy }
 }
