@@ -80,3 +80,13 @@ test "two numbers aren't run together into a third" {
     expect streets.map(id => list.places[id].name) == [name]
   }
 }
+
+fn list_of_streets(streets: [Text]) -> PlaceList {
+  rows = List.filled_by(streets.size, at => "P,C,D,N{at},11111,{streets[at]}\n")
+  PlaceList.from_csv("province,city,district,neighborhood,postal_code,street\n" + rows.join(""))
+}
+
+test "a title is the same with dots in it" {
+  names = Names.new(list_of_streets(["KH Wahid Hasyim", "K.H. Wahid Hasyim"]))
+  expect names.find(:street, words.split("kh wahid hasyim"), true).size == 2
+}
