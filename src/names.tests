@@ -90,3 +90,27 @@ test "a title is the same with dots in it" {
   names = Names.new(list_of_streets(["KH Wahid Hasyim", "K.H. Wahid Hasyim"]))
   expect names.find(:street, words.split("kh wahid hasyim"), true).size == 2
 }
+
+const title_spellings: List<Text> = [
+  "Haji|H.|H|Hj.",
+  "KH|KH.|K.H.|K.H|K. H.|K H",
+  "Jenderal|Jend.|Jendral",
+  "Letjen|Letjen.|Letjend|Letjend.",
+  "Mayjen|Mayjend.",
+  "Brigjen|Brigjend.",
+  "Dr.|dr|Dokter",
+  "Prof.|Profesor",
+  "Ir.|Insinyur",
+]
+
+test "a street is found under each spelling of its title, however the list spells it" {
+  for line in title_spellings {
+    streets = line.split('|').map(title => "{title} Wahid Hasyim")
+    names = Names.new(list_of_streets(streets))
+    for text in streets + ["wahid hasyim"] {
+      written = words.split(text)
+      ids = Set.of(names.find(:street, written, true)).keys()
+      expect (text, ids.size, names.partly_named(written, ids)) == (text, streets.size, [])
+    }
+  }
+}
