@@ -18,6 +18,9 @@ pub type Names {
 table usual_form(key: Str) -> Str? {
   "h" or "hj" or "hajjah"      => "haji"
   "jend" or "jendral" or "jen" => "jenderal"
+  "letjend"                    => "letjen"
+  "mayjend"                    => "mayjen"
+  "brigjend"                   => "brigjen"
   "dokter" or "doktor"         => "dr"
   "profesor"                   => "prof"
   "insinyur"                   => "ir"
@@ -112,7 +115,7 @@ pub fn Names.new(list: PlaceList) -> Names {
 }
 
 fn Names.add(edit self, place: PlaceId, level: Level, name: Str) {
-  standard = words.split(name).map(word => standard_word(word.key))
+  standard = standard_words(name)
   at = @spellings.size
   for form in whole_forms(level, standard) {
     @by_whole_name.get_or_insert((level, form), []).push(at)
@@ -139,9 +142,23 @@ pub fn looks_short(word: Word) -> Bool {
   key[1..].find_in(vowels) is none or (word.has_dot and key.size <= 4)
 }
 
-fn query_for(word: Word) -> Query {
-  standard = standard_word(word.key)
-  Query { word: standard, is_short: standard == word.key and looks_short(word) }
+// One for each word, except that "K.H." is the one word "KH".
+fn queries_for(written: [Word]) -> List<Query> {
+  var queries = List<Query>()
+  for word in written {
+    if word.key == "h" and edit queries.last() is some(last) and last.word == "k" {
+      last.word = "kh"
+    } else {
+      standard = standard_word(word.key)
+      queries.push(Query { word: standard, is_short: standard == word.key and looks_short(word) })
+    }
+  }
+
+  queries
+}
+
+fn standard_words(name: Str) -> List<Text> {
+  queries_for(words.split(name)).map(query => query.word)
 }
 
 fn Query.stands_for(self, full: Str) -> Bool {
@@ -173,7 +190,7 @@ fn abbreviates(queries: [Query], name: [Text]) -> Bool {
 // After a label such as "Jl." or "Kel." the words are known to be a name, so they may be just a
 // part of it. With no label they may be chatter, so the match has to be closer.
 pub fn Names.find(self, level: Level, written: [Word], has_label: Bool) -> List<PlaceId> {
-  queries = written.map(query_for)
+  queries = queries_for(written)
   if @written_whole(level, queries) is some(found) { return found.map(at => @spellings[at].place) }
   if not has_label and not is_distinctive(level, queries) { return [] }
 
@@ -194,7 +211,7 @@ fn Names.written_whole(self, level: Level, queries: [Query]) -> read List<Size>?
 
 // Of the streets that were found for these words, the ones whose name they're only a part of.
 pub fn Names.partly_named(self, written: [Word], streets: [PlaceId]) -> List<PlaceId> {
-  queries = written.map(query_for)
+  queries = queries_for(written)
   if streets.is_empty() or @written_whole(:street, queries) is not none { return [] }
 
   var complete = Set<PlaceId>()

@@ -258,7 +258,8 @@ fn Message.is_name_boundary(self, at: Size) -> Bool {
   word = @word_in_phrase(at) else return true
   before = @words[at - 1]
   if word.kind is not :letters or word.gap is :slash | :colon { return true }
-  if word.gap is :period and before.key.size > 4 and not before.key.ends_with("jen") { return true }
+  is_rank = before.key.trim_suffix("d").ends_with("jen")
+  if word.gap is :period and before.key.size > 4 and not is_rank { return true }
   is_everyday(word.key) or @label_at(at) is not none or @bare_area_at(at) is not none
 }
 
