@@ -15,3 +15,37 @@ test "a distance isn't read into the part before it" {
   expect written("0812 3456 7890 50 m dari masjid") == ["0812 3456 7890", "50 m dari masjid"]
   expect written("jl melati 100 m sebelum halte") == ["Jl. Melati", "100 m sebelum halte"]
 }
+
+const ends_of_parts: List<Text> = [
+  "jl melati|gg kancil|perum griya|no 5|no 5 a|blok c|blok c2|tower a|lt 2|rt 3|rt 3/5|rw 5|12810",
+  "0812 3456 78|0812-3456-789|0812 3456 7890|+62 895 3456 78901|081234567890|021 555 1234",
+].flat_map(line => line.split('|').map(each => "{each}"))
+
+test "every part is the same before a distance as it is alone" {
+  atlas = sample_atlas()
+  for part in ends_of_parts {
+    for distance in [
+      "5 m dari halte",
+      "50m dr halte",
+      "100 m sebelum halte",
+      "200 meter lagi",
+      "20 mtr dari halte",
+      "2 km setelah halte",
+      "2 km dr halte",
+      "1,5 km sesudah halte",
+      "1.5 km dari halte",
+      "3 rumah dari ujung",
+    ] {
+      expect written_in("{part} {distance}", atlas) == written_in(part, atlas) + [distance]
+    }
+  }
+}
+
+test "a part keeps its last number before directions that only look like a distance" {
+  atlas = sample_atlas()
+  for part in ends_of_parts + ["rt 3 5", "blok c 5", "0812 345 678 901", "0895 3456 7890 1"] {
+    for directions in ["rumah setelah halte", "rumah sebelum halte", "rmh depan halte"] {
+      expect written_in("{part} {directions}", atlas) == written_in(part, atlas) + [directions]
+    }
+  }
+}
