@@ -26,7 +26,7 @@ fn Message.code_end(self, from: Size, role: Role) -> Size? {
     is_numbering = to == from + 1 and first.kind is :letters and word.kind is :digits
     is_spaced_piece = word.gap is :space and (is_suffix or is_numbering)
     if word.gap is not :joined | :slash and not is_spaced_piece { break }
-    if @starts_mobile(to) { break }
+    if @starts_mobile(to) or @starts_distance(to) { break }
     to += 1
   }
 
@@ -36,7 +36,7 @@ fn Message.code_end(self, from: Size, role: Role) -> Size? {
 // A number with no label is the house after a street or an alley, and the RW after an RT.
 fn Message.bare_number_at(self, at: Size, previous: Role?) -> Reading? {
   word = try @word_in_phrase(at)
-  if previous is some(:rt) and is_number(word, max_rt_digits) {
+  if previous is some(:rt) and is_number(word, max_rt_digits) and not @starts_distance(at) {
     return Reading { label: Label { role: :rw, text: "RW" }, from: at, to: at + 1 }
   }
 
@@ -47,14 +47,43 @@ fn Message.bare_number_at(self, at: Size, previous: Role?) -> Reading? {
 
 // Whether this word could be a house number with no label.
 fn Message.is_bare_house_number(self, at: Size) -> Bool {
-  is_number(@words[at], max_house_digits) and not @is_distance(at) and @phone_end(at) is none
+  is_number(@words[at], max_house_digits)
+    and not @is_distance(at)
+    and not @may_count_houses(at)
+    and @phone_end(at) is none
 }
 
-// As in "50 m dari masjid" and "3 rumah dari ujung".
+// Whether a distance starts here, after a space, so that the part before it has to leave it alone.
+fn Message.starts_distance(self, at: Size) -> Bool { @words[at].gap is :space and @is_distance(at) }
+
+// As in "50 m dari masjid", "1,5 km sebelum pasar" and "3 rumah dari ujung".
 fn Message.is_distance(self, at: Size) -> Bool {
-  unit = @word_in_phrase(at + 1) else return false
-  is_counted_from = @word_in_phrase(at + 2) is some(next) and next.key is "dari" | "setelah"
-  unit.key is "meter" | "mtr" or (unit.key is "m" | "rumah" | "rmh" and is_counted_from)
+  if not is_number(@words[at], max_house_digits) { return false }
+  has_decimals =
+    @words[at].key.size == 1 and @is_decimals(at + 1) and @words.get(at + 2)?.key == "km"
+  unit_at = if has_decimals { at + 2 } else { at + 1 }
+  unit = @word_in_phrase(unit_at) else return false
+  next = @word_in_phrase(unit_at + 1)?.key else ""
+  match unit.key {
+    "meter" | "mtr" => true
+    "m" | "km" => next is "dari" | "dr" | "sebelum" | "setelah" | "sesudah"
+    "rumah" | "rmh" => next == "dari" and @words[at].key.size == 1
+    else => false
+  }
+}
+
+// "3 rumah setelah masjid" is three houses on, unless the 3 is the end of another part.
+fn Message.may_count_houses(self, at: Size) -> Bool {
+  @word_in_phrase(at + 1)?.key is some("rumah" | "rmh")
+    and @word_in_phrase(at + 2)?.key is some("dari" | "setelah")
+}
+
+// As the 5 is in "1,5" and "1.5".
+fn Message.is_decimals(self, at: Size) -> Bool {
+  @words.get(at) is some(word)
+    and is_number(word, 2)
+    and @words[at - 1].kind is :digits
+    and @text[@words[at - 1].end..word.start] is "," | "."
 }
 
 const min_phone_digits = 9
@@ -103,6 +132,7 @@ fn Message.any_phone_end(self, from: Size, limit: Size) -> Size? {
     may_be_postal_code =
       group.key.size == 5 and (group.gap is not :joined or digits >= min_phone_digits)
     if may_be_postal_code or digits + group.key.size > max_phone_digits { break }
+    if digits >= min_phone_digits and @starts_distance(to) { break }
     digits += group.key.size
     to += 1
   }

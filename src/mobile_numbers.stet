@@ -48,9 +48,10 @@ fn Message.longest_mobile_end(self, from: Size) -> Size? {
   first = @words[from].key
   var to = from + 1, digits = if first.starts_with("62") { first.size - 1 } else { first.size }
   while @is_next_group(to) and digits + @words[to].key.size <= max_mobile_digits {
-    // A complete number stops at a space if it's in one piece, and where another one begins.
+    // A complete number stops at a space if it's in one piece, and where something else begins.
     is_one_piece = to == from + 1 and @words[to].gap is :space
-    if digits >= min_mobile_digits and (is_one_piece or @begins_like_mobile(to)) { break }
+    is_other = @begins_like_mobile(to) or @starts_distance(to)
+    if digits >= min_mobile_digits and (is_one_piece or is_other) { break }
     digits += @words[to].key.size
     to += 1
   }

@@ -49,3 +49,8 @@ test "a part keeps its last number before directions that only look like a dista
     }
   }
 }
+
+test "a comma with no space doesn't make a part's last number the start of a distance" {
+  expect written("0812 3456 78 90,50 m dari halte") == ["0812 3456 78 90", "50 m dari halte"]
+  expect written("jl melati 5,50 m dari halte") == ["Jl. Melati", "No. 5", "50 m dari halte"]
+}

@@ -210,6 +210,7 @@ fn Message.labeled_at(self, at: Size) -> Reading? {
   (label, from) = try @label_at(if is_heading(@words[at]) { at + 1 } else { at })
   if @word_in_phrase(from) is none and not @reaches_past_stop(at, label, from) { return none }
   if label.role is not :phone and @starts_mobile(from) { return none }
+  if @words[at].key == "km" and at > 0 and @is_distance(at - 1) { return none }
   to = try match label.role {
     :place(:postal_code) => {
       if @words[from].kind is not :digits { return none }
