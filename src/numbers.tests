@@ -54,3 +54,9 @@ test "a comma with no space doesn't make a part's last number the start of a dis
   expect written("0812 3456 78 90,50 m dari halte") == ["0812 3456 78 90", "50 m dari halte"]
   expect written("jl melati 5,50 m dari halte") == ["Jl. Melati", "No. 5", "50 m dari halte"]
 }
+
+test "a phone number takes no digits from its neighbors" {
+  expect written("0812 3456 789 / 021 5551234") == ["0812 3456 789", "021 5551234"]
+  expect written("rt 003/005 021 555 1234") == ["RT 003", "RW 005", "021 555 1234"]
+  expect written("0812 3456 7890 12 paket") == ["0812 3456 7890", "12 paket"]
+}
