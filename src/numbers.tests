@@ -60,3 +60,34 @@ test "a phone number takes no digits from its neighbors" {
   expect written("rt 003/005 021 555 1234") == ["RT 003", "RW 005", "021 555 1234"]
   expect written("0812 3456 7890 12 paket") == ["0812 3456 7890", "12 paket"]
 }
+
+test "every part is the same before a landline as it is alone, and the landline is whole" {
+  atlas = sample_atlas()
+  for part in ends_of_parts + ["rt 003/005", "rt 012/025", "jl melati 620", "0812 345 678"] {
+    for landline in ["021 555 1234", "021-5551234", "0274 555123", "0215551234", "031.555.1234"] {
+      for glue in [" ", " / "] {
+        message = "{part}{glue}{landline}"
+        expect written_in(message, atlas) == written_in(part, atlas) + [landline]
+      }
+    }
+  }
+}
+
+test "a mobile number doesn't take a count that would give it more than 13 digits" {
+  for phone in ["0812 3456 7890", "0812-3456-7890", "+62 812 3456 7890", "0895 345 678 901"] {
+    for count in ["12 paket", "250 gram"] { expect written("{phone} {count}") == [phone, count] }
+  }
+}
+
+test "a phone number that's loosely spaced, or has a group that starts with 0, is whole" {
+  for phone in [
+    "0812 3456 78  90",
+    "0812 3456 7890/91",
+    "0812 034 567 890",
+    "0812  034 567 890",
+    "+62 021 555 1234",
+    "021 555 0234",
+  ] {
+    expect written(phone) == [phone.replace("  ", " ")]
+  }
+}
