@@ -26,7 +26,7 @@ fn Message.code_end(self, from: Size, role: Role) -> Size? {
     is_numbering = to == from + 1 and first.kind is :letters and word.kind is :digits
     is_spaced_piece = word.gap is :space and (is_suffix or is_numbering)
     if word.gap is not :joined | :slash and not is_spaced_piece { break }
-    if @starts_mobile(to) or @starts_distance(to) { break }
+    if @starts_mobile(to) or @starts_landline(to) or @starts_distance(to) { break }
     to += 1
   }
 
@@ -91,25 +91,54 @@ const max_phone_digits = 14
 
 // The end of a number such as "081234567890", "021 555 1234" or "+62 895-3456-78901".
 fn Message.phone_end(self, from: Size) -> Size? {
-  other = @phone_end_before_mobile(from)
+  other = @phone_end_before_another(from)
   mobile = @mobile_end(from) else return other
-  max(mobile, other else mobile)
+  longer = max(mobile, other else mobile)
+
+  // In "0812 3456 7890 12 paket" the 12 would be two digits too many.
+  if longer > mobile
+      and @words[mobile].gap is :space
+      and @digits_in(from, longer) > max_mobile_digits {
+    return mobile
+  }
+
+  longer
 }
 
-// A phone number doesn't run on into a mobile number, so "RT 003/005 0812 3456 7890" has an RW.
-fn Message.phone_end_before_mobile(self, from: Size) -> Size? {
+// A phone number doesn't run on into another, so "RT 003/005 0812 3456 7890" has an RW.
+fn Message.phone_end_before_another(self, from: Size) -> Size? {
   to = try @any_phone_end(from, @words.size)
   has_area_code = @has_plus(from) or @words[from].key.bytes is ['0', '2'..='9', ..]
   for at in from + 1..to {
-    if not @starts_mobile(at) { continue }
-    shorter = @any_phone_end(from, at)
+    // "021 6281234 10330" is a landline and a postal code, and "+62 021 555 1234" is one number.
+    may_be_rest = if @starts_mobile(at) {
+      has_area_code and @words[at].key.starts_with("628") and not @has_plus(at)
+    } else if @starts_landline(at) {
+      @has_plus(from) or @begins_like_mobile(from)
+    } else {
+      continue
+    }
 
-    // "021 6281234 10330" is a landline and a postal code.
-    may_be_landline = has_area_code and @words[at].key.starts_with("628") and not @has_plus(at)
-    if shorter is not none or not may_be_landline { return shorter }
+    shorter = @any_phone_end(from, at)
+    if shorter is not none or not may_be_rest { return shorter }
   }
 
   to
+}
+
+// Whether an area code is here with the rest of its number, which never starts with 0. That has to
+// be complete without a postal code or the start of a mobile number.
+fn Message.starts_landline(self, at: Size) -> Bool {
+  if @words[at].key.bytes is not ['0', '2'..='7' | '9', ..] { return false }
+  to = @any_phone_end(at, @words.size) else return false
+  if to > at + 1 and @words[at + 1].key.starts_with("0") { return false }
+  for next in at + 1..to {
+    if is_postal_code(@words[next].key) or @begins_like_mobile(next) {
+      return @any_phone_end(at, next) is not none
+    }
+  }
+
+  true
 }
 
 // This allows more digits and looser spacing than a mobile number has, but seldom a group of five.

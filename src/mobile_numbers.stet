@@ -44,19 +44,23 @@ fn Message.longest_phone_end(self, from: Size) -> Size? {
 fn Message.longest_mobile_end(self, from: Size) -> Size? {
   if not @begins_like_mobile(from) { return none }
 
-  // The 62 stands for a 0, so it counts as one digit.
-  first = @words[from].key
-  var to = from + 1, digits = if first.starts_with("62") { first.size - 1 } else { first.size }
+  var to = from + 1, digits = @digits_in(from, from + 1)
   while @is_next_group(to) and digits + @words[to].key.size <= max_mobile_digits {
     // A complete number stops at a space if it's in one piece, and where something else begins.
     is_one_piece = to == from + 1 and @words[to].gap is :space
-    is_other = @begins_like_mobile(to) or @starts_distance(to)
+    is_other = @begins_like_mobile(to) or @starts_landline(to) or @starts_distance(to)
     if digits >= min_mobile_digits and (is_one_piece or is_other) { break }
     digits += @words[to].key.size
     to += 1
   }
 
   if min_mobile_digits <= digits <= max_mobile_digits { to } else { none }
+}
+
+// A 62 at the start stands for a 0, so it counts as one digit.
+fn Message.digits_in(self, from: Size, to: Size) -> Int {
+  @words[from..to].sum(group => group.key.size)
+    - if @words[from].key.starts_with("62") { 1 } else { 0 }
 }
 
 // As "0812", "62812" and "62 812" do. The 08 of "RW 08 10330" doesn't.
