@@ -91,3 +91,9 @@ test "a phone number that's loosely spaced, or has a group that starts with 0, i
     expect written(phone) == [phone.replace("  ", " ")]
   }
 }
+
+test "\"No.\" before a phone number isn't a house number" {
+  expect written("no 021 5551234") == ["021 5551234"]
+  expect written("no sy 0812 3456 7890") == ["no sy", "0812 3456 7890"]
+  expect written("No. 0895-3456-78901") == ["0895-3456-78901"]
+}
