@@ -97,3 +97,25 @@ test "\"No.\" before a phone number isn't a house number" {
   expect written("no sy 0812 3456 7890") == ["no sy", "0812 3456 7890"]
   expect written("No. 0895-3456-78901") == ["0895-3456-78901"]
 }
+
+test "giving a phone number changes nothing about the address" {
+  atlas = sample_atlas()
+  for address in ["jl kemuning 5 12510", "jl kemuning 12510", "jl anyelir ragunan", "gg 3 no 1"] {
+    alone = Slip.new(address, atlas)
+    for lead in "no|No.|nomor:|nmr|no hp|no sy|no ku:|nomer sy".split('|') {
+      for phone in ["0812 3456 7890", "+62 895-3456-78901", "021 5551234", "0274-555123"] {
+        message = "{address}, {lead} {phone}"
+        found = Slip.new(message, atlas)
+        expect (message, found.fields.filter(field => field.role is not :phone | :note))
+          == (message, alone.fields)
+        expect found.questions == alone.questions and written_in(message, atlas).last() == phone
+      }
+    }
+  }
+}
+
+test "a house number may be a letter or a Roman numeral, or start with 0" {
+  for number in ["B", "IV", "AB 12", "AB12", "021", "021 A", "62"] {
+    expect written("no {number} 12810") == ["No. {number}", "12810"]
+  }
+}
