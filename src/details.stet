@@ -30,7 +30,9 @@ fn Message.code_end(self, from: Size, role: Role) -> Size? {
     to += 1
   }
 
-  to
+  // "No sy" and "no ku" mean "my number".
+  is_word = first.kind is :letters and first.key.size > 1 and words.roman_value(first.key) is none
+  if role is :number and to == from + 1 and is_word { none } else { to }
 }
 
 // A number with no label is the house after a street or an alley, and the RW after an RT.

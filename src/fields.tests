@@ -19,6 +19,7 @@ const label_spellings: List<(Role, Text, Text)> = [
   (:place(:postal_code), "", "kodepos,kode pos,kd pos"),
   (:recipient, "", "nama,penerima,nama penerima,a n,atas nama"),
   (:phone, "", "hp,telp,tlp,telepon,wa,no hp,no telp,no tlp,no wa,nomor hp"),
+  (:phone, "", "no,nomor,nomer,nmr,no rumah"),
   (:complex, "Perum.", "perum,perumahan"),
   (:complex, "Komp.", "komp,komplek,kompleks"),
   (:complex, "Apt.", "apt,apartemen"),

@@ -176,10 +176,18 @@ fn Message.part_at(self, at: Size, previous: Role?) -> Reading? {
 fn Message.label_at(self, at: Size) -> (Label, Size)? {
   word = try @words.get(at)
   if @word_in_phrase(at + 1) is some(next) and two_word_label(word, next) is some(label) {
-    return (label, at + 2)
+    return (@label_before(at + 2, label), at + 2)
   }
 
-  (try label_for(word.key), at + 1)
+  (@label_before(at + 1, try label_for(word.key)), at + 1)
+}
+
+// "No." is a phone number's label if one comes next.
+fn Message.label_before(self, value: Size, take label: Label) -> Label {
+  is_phone = label.role is :number
+    and @word_in_phrase(value) is not none
+    and (@starts_mobile(value) or @starts_landline(value))
+  if is_phone { Label { role: :phone, text: "" } } else { label }
 }
 
 fn two_word_label(first: Word, second: Word) -> Label? {
