@@ -119,3 +119,10 @@ test "a house number may be a letter or a Roman numeral, or start with 0" {
     expect written("no {number} 12810") == ["No. {number}", "12810"]
   }
 }
+
+test "a neighbor's house number isn't the address's" {
+  expect written("jl melati 5 tebet, sebelah no 7")
+    == ["Jl. Melati", "No. 5", "Kec. Tebet", "sebelah no 7"]
+  expect written("jl melati tebet, sebelah rumah no 7")
+    == ["Jl. Melati", "Kec. Tebet", "sebelah rumah no 7"]
+}
