@@ -126,3 +126,27 @@ test "a neighbor's house number isn't the address's" {
   expect written("jl melati tebet, sebelah rumah no 7")
     == ["Jl. Melati", "Kec. Tebet", "sebelah rumah no 7"]
 }
+
+test "pointing at a neighbor's house changes nothing but the directions" {
+  atlas = sample_atlas()
+  for address in [
+    "jl melati 5 tebet",
+    "jl melati no 5 tebet",
+    "melati 5 tebet",
+    "jl melati tebet",
+    "jl swadaya 2 no 5",
+    "gg kancil 5 ragunan",
+    "jl anyelir ragunan",
+    "perum griya 2 ragunan",
+  ] {
+    for glue in [" ", ", ", "\n"] {
+      for relation in ["sebelah", "dpn", "seberang", "blkg"] {
+        for house in ["no 7", "nomor 7a", "rumah no 7", "rmh no.7", "no rumah 7"] {
+          landmark = "{relation} {house}"
+          expect written_in("{address}{glue}{landmark}", atlas)
+            == written_in(address, atlas) + [landmark]
+        }
+      }
+    }
+  }
+}
