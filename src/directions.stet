@@ -43,9 +43,18 @@ fn Message.is_in_landmark(self, at: Size, found: Reading) -> Bool {
       | :landmark
       | :note => false
     :place(_) if is_bare => sense_of(before) is some(:relation | :site | :honorific)
-    :place(:street) | :alley | :complex | :number | :unit => sense_of(before) is some(:relation)
+    :place(:street) | :alley | :complex | :number | :unit => @is_pointed_at(at)
     :place(_) => before == "kantor"
   }
+}
+
+// Whether a label here is a landmark's, as in "dekat Jl. Mawar" and "sebelah rumah no 5".
+fn Message.is_pointed_at(self, at: Size) -> Bool {
+  is_house = label_for(@words[at].key)?.role is some(:number)
+    and @words[at].gap is not :stop
+    and @words[at - 1].key is "rumah" | "rmh"
+  from = if is_house { at - 1 } else { at }
+  @words[from].gap is not :stop and sense_of(@words[from - 1].key) is some(:relation)
 }
 
 // Whether this part has directions that aren't a landmark. One part takes in a whole line, so in

@@ -70,9 +70,7 @@ fn Message.follower_from(self, from: Size) -> Size? {
     if starts_phrase and not @follows_comma_or_line_break(at) { return none }
     if at == from and @is_bare_house_number(at) { return at }
     if starts_phrase and @bare_street_at(at) is not none { return at }
-
-    // In "sebelah no 5" the number is a landmark's.
-    if not starts_phrase and sense_of(@words[at - 1].key) is some(:relation) { continue }
+    if @is_pointed_at(at) { continue }
     if @label_at(at) is some((label, value)) and @word_in_phrase(value) is not none {
       match label.role {
         :number | :unit | :rt => if @labeled_at(at) is not none { return at }
