@@ -150,3 +150,11 @@ test "pointing at a neighbor's house changes nothing but the directions" {
     }
   }
 }
+
+test "a Km may have a decimal comma" {
+  expect written("jl raya bogor km 12,5") == ["Jl. Raya Bogor", "Km 12,5"]
+}
+
+test "a form may have the RW before the RT" {
+  expect written("RW/RT: 05/03") == ["RW 005", "RT 003"]
+}
