@@ -158,3 +158,27 @@ test "a Km may have a decimal comma" {
 test "a form may have the RW before the RT" {
   expect written("RW/RT: 05/03") == ["RW 005", "RT 003"]
 }
+
+test "an RT and an RW keep their own numbers, however they're written" {
+  atlas = sample_atlas()
+  for form in [
+    "rt 3 rw 5", "rw 5 rt 3", "rt.03/rw.05", "rw05/rt03", "rt 3/5", "rt/rw 3/5", "RT/RW: 003 / 005",
+    "rt rw 3 5", "rw/rt 5/3", "RW/RT: 005 / 003", "rw rt 5 3", "RT: 3, RW: 5",
+  ] {
+    expect (form, written_in(form, atlas).sorted()) == (form, ["RT 003", "RW 005"])
+  }
+
+  expect written("RW: RT: 3") == ["RW", "RT 003"] and written("rw 5 3") == ["RW 005", "3"]
+}
+
+test "a Km is whole with either decimal mark, and takes nothing else after a comma" {
+  atlas = sample_atlas()
+  for number in ["7", "12,5", "12.5", "7,25", "7.25"] {
+    for rest in ["no 3", "12810", "50 m dari halte", "0812 3456 7890"] {
+      for glue in [" ", ",", ", "] {
+        expect written_in("km {number}{glue}{rest}", atlas)
+          == ["Km {number}"] + written_in(rest, atlas)
+      }
+    }
+  }
+}
