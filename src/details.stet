@@ -20,7 +20,10 @@ fn Message.code_end(self, from: Size, role: Role) -> Size? {
   is_named = role is :unit and first.kind is :letters and not is_everyday(first.key)
   if (not is_named and not is_code_piece(first)) or @starts_mobile(from) { return none }
 
-  var to = from + 1
+  // The comma in "Km 12,5" ends no phrase.
+  has_decimals =
+    @words.get(from - 1)?.key == "km" and @is_decimals(from + 1) and not @is_distance(from + 1) and not @starts_mobile(from + 1)
+  var to = if has_decimals { from + 2 } else { from + 1 }
   while @word_in_phrase(to) is some(word) and is_code_piece(word) and @label_at(to) is none {
     is_suffix = word.kind is :letters and word.key.size == 1 and @is_name_boundary(to + 1)
     is_numbering = to == from + 1 and first.kind is :letters and word.kind is :digits
@@ -35,11 +38,20 @@ fn Message.code_end(self, from: Size, role: Role) -> Size? {
   if role is :number and to == from + 1 and is_word { none } else { to }
 }
 
-// A number with no label is the house after a street or an alley, and the RW after an RT.
+// A number with no label is the house after a street or an alley, the RW after an RT, and the RT
+// after "RW/RT" and its RW.
 fn Message.bare_number_at(self, at: Size, previous: Role?) -> Reading? {
   word = try @word_in_phrase(at)
-  if previous is some(:rt) and is_number(word, max_rt_digits) and not @starts_distance(at) {
-    return Reading { label: Label { role: :rw, text: "RW" }, from: at, to: at + 1 }
+  if is_number(word, max_rt_digits) and not @starts_distance(at) {
+    if previous is some(:rt) {
+      return Reading { label: Label { role: :rw, text: "RW" }, from: at, to: at + 1 }
+    }
+
+    if previous is some(:rw)
+        and @words.get(at - 2)?.key == "rt"
+        and @words.get(at - 3)?.key == "rw" {
+      return Reading { label: Label { role: :rt, text: "RT" }, from: at, to: at + 1 }
+    }
   }
 
   if previous is not some(:place(:street) | :alley | :complex) { return none }

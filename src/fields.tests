@@ -36,7 +36,7 @@ const label_spellings: List<(Role, Text, Text)> = [
   (:unit, "Tower", "tower"),
   (:unit, "Unit", "unit"),
   (:rt, "RT", "rt,rt rw"),
-  (:rw, "RW", "rw"),
+  (:rw, "RW", "rw,rw rt"),
 ]
 
 table label_when_unwritten(role: Role) -> Str {
@@ -44,6 +44,7 @@ table label_when_unwritten(role: Role) -> Str {
   :place(:neighborhood) => "Kel."
   :place(:district)     => "Kec."
   :number               => "No."
+  :rt                   => "RT"
   :rw                   => "RW"
   else                  => ""
 }

@@ -174,7 +174,7 @@ test "an RT and an RW keep their own numbers, however they're written" {
 test "a Km is whole with either decimal mark, and takes nothing else after a comma" {
   atlas = sample_atlas()
   for number in ["7", "12,5", "12.5", "7,25", "7.25"] {
-    for rest in ["no 3", "12810", "50 m dari halte", "0812 3456 7890"] {
+    for rest in ["no 3", "12810", "50 m dari halte", "0812 3456 7890", "62 812 3456 7890"] {
       for glue in [" ", ",", ", "] {
         expect written_in("km {number}{glue}{rest}", atlas)
           == ["Km {number}"] + written_in(rest, atlas)

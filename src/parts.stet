@@ -193,8 +193,8 @@ fn Message.label_before(self, value: Size, take label: Label) -> Label {
 fn two_word_label(first: Word, second: Word) -> Label? {
   label = try label_for("{first.key} {second.key}")
 
-  // In "Kota: Kab. Bandung" the second word is part of the answer.
-  if second.gap is :colon and label.role is :place(:city) { none } else { label }
+  // "Kota: Kab. Bandung" and "RW: RT: 3" have two labels each.
+  if second.gap is :colon and label.role is :place(:city) | :rw { none } else { label }
 }
 
 // An order form has "Alamat:" before the first label.

@@ -52,7 +52,7 @@ pub table label_for(key: Str) -> Label? {
   "tower"                                      => label(:unit, "Tower")
   "unit"                                       => label(:unit, "Unit")
   "rt" or "rt rw"                              => label(:rt, "RT")
-  "rw"                                         => label(:rw, "RW")
+  "rw" or "rw rt"                              => label(:rw, "RW")
   else                                         => none
 }
 
