@@ -62,3 +62,12 @@ test "every word of a batch is in one message" (lines: List<Text>) {
   text = lines.join("\n")
   expect unicode.words(texts(text).join("\n")) == unicode.words(text)
 }
+
+test "messages end where they seem to, whatever can't be seen" {
+  expect texts("jl kemuning 5\n\u{200b}\ngg 3 dpn masjid").size == 2
+  expect texts("1.\tjl kemuning 5\n2.\tgg 3 dpn masjid").size == 2
+}
+
+test "an RT with a house number isn't a timestamp" {
+  expect texts("jl melati 10330 dpn masjid rt\n03/05 no.12 - kec: tebet").size == 1
+}
