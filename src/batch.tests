@@ -71,3 +71,45 @@ test "messages end where they seem to, whatever can't be seen" {
 test "an RT with a house number isn't a timestamp" {
   expect texts("jl melati 10330 dpn masjid rt\n03/05 no.12 - kec: tebet").size == 1
 }
+
+test "any space or invisible character does what a plain space does between messages" {
+  for blank in [
+    " ",
+    "\t",
+    "\u{a0}",
+    "\u{202f}",
+    "\u{200b}",
+    "\u{200e}",
+    "\u{feff}",
+    "\u{2060} \u{2060}",
+  ] {
+    for between in ["\n_\n", "\n2._", "\n2)_", "\n_2. ", "\n_[09/01/27 08.15.00] Siti: "] {
+      text = "jl anyelir ragunan{between.replace("_", blank)}gg 3 no 1"
+      slips = batch_of(text).messages.map(message => message.reading.slip)
+      plain = batch_of(text.replace(blank, " ")).messages.map(message => message.reading.slip)
+      expect (text, slips.size) == (text, 2)
+      expect slips.map(slip => slip.text()) == plain.map(slip => slip.text())
+    }
+  }
+}
+
+test "only a date with a time is a timestamp" {
+  for date in ["03/05", "9/1/27,"] {
+    for (rest, is_time) in [
+      ("08.15", true),
+      ("8:15 PM", true),
+      ("8:15\u{202f}a.m.", true),
+      ("08.15.00", true),
+      ("no.12", false),
+      ("no: 12", false),
+      ("12.a", false),
+      ("lt.2", false),
+      ("no 1.2", false),
+      (".", false),
+    ] {
+      for line in ["{date} {rest} - kec: tebet", "[{date} {rest}] kec: tebet"] {
+        expect (line, texts("jl melati\n{line}").size) == (line, if is_time { 2 } else { 1 })
+      }
+    }
+  }
+}
