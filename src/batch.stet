@@ -1,7 +1,7 @@
 // A batch of messages, each with its slip.
-import unicode
 import ./header { header_size }
 import ./slip { Atlas, Slip, Status, as_printed, filled_mark, heading_width }
+import ./words { is_unseen }
 
 // `start` and `end` are byte offsets in the batch's text.
 pub data Message { start: Size, end: Size, reading: Frozen<Reading> }
@@ -53,7 +53,7 @@ fn message_ranges(text: Str) -> List<(Size, Size)> {
   var ranges = List<(Size, Size)>(), start = 0, is_open = false
   for line in text.split('\n') {
     end = start + line.size
-    if unicode.trim(line).is_empty() {
+    if line.chars.all(is_unseen) {
       is_open = false
     } else if is_open and header_size(line) is none {
       ranges[ranges.size - 1].1 = end

@@ -1,3 +1,4 @@
+import unicode
 import ./helpers { sample_atlas }
 
 fn batch_of(text: Str) -> Batch { Batch {}.with_text(text, sample_atlas()) }
@@ -58,9 +59,15 @@ test "an edited batch reads as a fresh one would" (before: List<Line>, after: Li
     == batch_of(joined(after))
 }
 
+fn visible_words(text: Str) -> List<Text> {
+  unicode.words(text)
+    .filter(word => not word.chars.all(unicode.is_default_ignorable))
+    .map(word => "{word}")
+}
+
 test "every word of a batch is in one message" (lines: List<Text>) {
   text = lines.join("\n")
-  expect unicode.words(texts(text).join("\n")) == unicode.words(text)
+  expect visible_words(texts(text).join("\n")) == visible_words(text)
 }
 
 test "messages end where they seem to, whatever can't be seen" {

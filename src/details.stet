@@ -21,8 +21,10 @@ fn Message.code_end(self, from: Size, role: Role) -> Size? {
   if (not is_named and not is_code_piece(first)) or @starts_mobile(from) { return none }
 
   // The comma in "Km 12,5" ends no phrase.
-  has_decimals =
-    @words.get(from - 1)?.key == "km" and @is_decimals(from + 1) and not @is_distance(from + 1) and not @starts_mobile(from + 1)
+  has_decimals = @words.get(from - 1)?.key == "km"
+    and @is_decimals(from + 1)
+    and not @is_distance(from + 1)
+    and not @starts_mobile(from + 1)
   var to = if has_decimals { from + 2 } else { from + 1 }
   while @word_in_phrase(to) is some(word) and is_code_piece(word) and @label_at(to) is none {
     is_suffix = word.kind is :letters and word.key.size == 1 and @is_name_boundary(to + 1)

@@ -1,22 +1,41 @@
 // The list number or chat timestamp that a pasted message may begin with.
+import unicode
+import ./words { is_unseen }
 
 const digits = ascii_set("0123456789")
 
 // The size in bytes of a header such as "12." or "12)", or WhatsApp's "[09/01 08.15] Siti:" or
 // "09/01/27 08.15 - Siti:".
 pub fn header_size(line: Str) -> Size? {
-  trimmed = line.trim_start()
+  trimmed = unicode.split_prefix_where(line, is_unseen).1
   unbracketed = trimmed.trim_prefix("[")
   number_size = unbracketed.bytes.skip(0, digits)
   if not 1 <= number_size <= 4 { return none }
   rest = unbracketed[number_size..]
-  if rest.starts_with(". ") or rest.starts_with(") ") { return line.size - rest.size + 1 }
+  if rest.first_chars(2).char_list() is ['.' | ')', next] and is_unseen(next) {
+    return line.size - rest.size + 1
+  }
 
-  (stamp, after) = if trimmed.starts_with("[") { rest.cut(']') } else { rest.cut_text(" - ") }
-  is_time = stamp.has('/') and (stamp.has('.') or stamp.has(':'))
-  if not is_time or stamp.bytes.count(byte => byte.is_letter()) > "PM".size { return none }
+  (stamp, after) = if trimmed.starts_with("[") {
+    unbracketed.cut(']')
+  } else {
+    unbracketed.cut_text(" - ")
+  }
+
+  if not is_date_and_time(stamp) { return none }
   (_, body) = (try after).cut(':')
   line.size - (try body).size
+}
+
+// "03/05 no.12" isn't one.
+fn is_date_and_time(stamp: Str) -> Bool {
+  bytes = stamp.bytes
+  has_time = any at in 1..bytes.size - 1 {
+    bytes[at] is '.' | ':' and bytes[at - 1].is_digit() and bytes[at + 1].is_digit()
+  }
+
+  letters = bytes.filter(byte => byte.is_letter()).lower_ascii()
+  stamp.has('/') and has_time and (letters.is_empty() or letters == "am" or letters == "pm")
 }
 
 expect header_size(" 12. Jl. Melati") == 4 and header_size("[09/01 08.15] Siti: Jl. Melati") == 19

@@ -60,6 +60,11 @@ fn kind_of(char: Char) -> Kind? {
   }
 }
 
+// A space of any kind, or one of the invisible marks that come with text from a chat.
+pub fn is_unseen(char: Char) -> Bool {
+  char.is_space() or (unicode.is_default_ignorable(char) and kind_of(char) is none)
+}
+
 // Accents, and the joiner inside an emoji, belong to the character before them.
 fn is_attached(char: Char) -> Bool { char == '\u{200d}' or unicode.category(char).label[0] == 'M' }
 
