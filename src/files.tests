@@ -46,3 +46,18 @@ test "a failing disk never tears the batch, and saving recovers" {
   files.save(paths(), batch_of(""))
   expect io.read_text("batch.txt") == "" and io.read_text("slips.txt") == batch_of("").slips_text()
 }
+
+test "a file that takes the place of the slips while the editor is open isn't overwritten" {
+  var (files, _) = open(paths())
+  files.save(paths(), batch_of("satu"))
+  io.save("slips.txt", "my own notes")
+  expect files.save(paths(), batch_of("dua")) fails Refusal.not_slips
+  expect io.read_text("slips.txt") == "my own notes" and io.read_text("batch.txt") == "dua"
+}
+
+test "a batch that's headed like the slips opens again" {
+  text = "DELIVERY SLIPS for Monday\n\njl kemuning 5"
+  var (files, _) = open(paths())
+  files.save(paths(), batch_of(text))
+  expect open(paths()).1 == text
+}
