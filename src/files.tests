@@ -61,3 +61,30 @@ test "a batch that's headed like the slips opens again" {
   files.save(paths(), batch_of(text))
   expect open(paths()).1 == text
 }
+
+test "a text that isn't slips is never overwritten, and is always a batch" (rest: Text) {
+  for start in ["x", "DELIVERY SLIPS", "DELIVERY SLIPS\n", "DELIVERY SLIPS\n1 ready\n"] {
+    text = start + rest
+    io.save("batch.txt", "")
+    io.save("slips.txt", batch_of("satu").slips_text())
+    var (files, _) = open(paths())
+
+    io.save("slips.txt", text)
+    expect open(paths()) fails Refusal.not_slips
+    expect files.save(paths(), batch_of("dua")) fails Refusal.not_slips
+    expect io.read_text("slips.txt") == text
+
+    io.remove("slips.txt")
+    io.save("batch.txt", text)
+    _ = open(paths())
+  }
+}
+
+test "the slips of any batch are known for slips, with either line ending" (text: Text) {
+  for ending in ["\n", "\r\n"] {
+    slips = batch_of(text).slips_text().replace("\n", ending)
+    io.save("slips.txt", slips)
+    io.save("batch.txt", slips)
+    expect open(paths()) fails Refusal.is_slips
+  }
+}
