@@ -84,14 +84,20 @@ pub fn Batch.summary(self) -> Text {
   "{@count(:ready)} ready, {@count(:in_doubt)} in doubt, {@count(:conflict)} in conflict"
 }
 
-pub const slips_title = "DELIVERY SLIPS"
+const slips_title = "DELIVERY SLIPS"
+const slips_legend = "{filled_mark} marks what was filled in from the place list."
+
+// Whether these bytes begin as `slips_text` does.
+pub fn are_slips(contents: [u8]) -> Bool {
+  lines = contents.split('\n')
+  lines.get(0)?.trim_end() == slips_title.bytes and lines.get(2)?.trim_end() == slips_legend.bytes
+}
 
 // All the slips as they're printed, each with its questions.
 pub fn Batch.slips_text(self) -> Text {
   claim every message in @messages { is_printed_in(result, message.reading.slip) }
 
-  var text =
-    "{slips_title}\n{@summary()}\n{filled_mark} marks what was filled in from the place list.\n"
+  var text = "{slips_title}\n{@summary()}\n{slips_legend}\n"
   for at, message in @messages {
     text.add("\n{"--- {at + 1}: {message.status().title} ".pad_end(60, '-')}\n")
     text.add(with_questions(message.reading.slip))

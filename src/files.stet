@@ -1,6 +1,6 @@
 // Keeps the batch and its slips on disk.
 import io
-import ./batch { Batch, slips_title }
+import ./batch { Batch, are_slips }
 
 pub type Refusal = changed_elsewhere | not_slips | is_slips | same_file
 
@@ -28,8 +28,7 @@ pub type Files {
 // Returns the batch's text too. A missing batch is created, so that a bad path is found out before
 // any work has been done.
 pub fn open(paths: Paths) -> (Files, Text) {
-  slips = io.read(paths.slips) catch io.Error { reason: :missing, .. } { [] }
-  if not slips.is_empty() and not slips.starts_with(slips_title) { fail Refusal.not_slips }
+  check_replaceable(io.read(paths.slips) catch io.Error { reason: :missing, .. } { [] })
 
   if not io.exists(paths.batch) { io.save_new(paths.batch, "") }
   if io.is_same_file(paths.batch, paths.slips) or io.is_same_file(paths.batch, paths.places) {
@@ -37,9 +36,14 @@ pub fn open(paths: Paths) -> (Files, Text) {
   }
 
   contents = io.read_text(paths.batch)
-  if contents.starts_with(slips_title) { fail Refusal.is_slips }
+  if are_slips(contents) { fail Refusal.is_slips }
   text = contents.trim_prefix("\u{feff}").replace("\r\n", "\n").replace("\r", "\n")
   (Files { own_versions: [Frozen.of(contents)], saved_text: Frozen.of(text) }, text)
+}
+
+// `held` is what the slips file has in it now.
+fn check_replaceable(held: [u8]) {
+  if not held.is_empty() and not are_slips(held) { fail Refusal.not_slips }
 }
 
 pub fn Files.has_saved(self, batch: Batch) -> Bool {
@@ -50,7 +54,12 @@ pub fn Files.has_saved(self, batch: Batch) -> Bool {
 pub fn Files.save(edit self, paths: Paths, batch: Batch) {
   if not @has_saved(batch) { @save_batch(paths.batch, batch.text) }
   if not @has_current_slips {
-    io.save(paths.slips, batch.slips_text())
+    slips = batch.slips_text()
+    io.update(paths.slips, wait: 1s, had => {
+      check_replaceable(had else [])
+      copy slips.bytes
+    })
+
     @has_current_slips = true
   }
 }
