@@ -47,3 +47,12 @@ test "a completion keeps what was typed of the name, and every other word" (seed
     }
   }
 }
+
+test "a name that was begun with an abbreviation is completed, and not written twice" {
+  expect completed("jl jend sudi|") == ["jl jend Sudirman"]
+  expect completed("kec kby ba|") == ["kec kby Baru"]
+}
+
+test "a house number isn't the start of a postal code" {
+  expect completed("jl kemuning no 1|").is_empty()
+}
