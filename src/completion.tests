@@ -1,5 +1,6 @@
 import unicode
 import ./helpers { drawn_messages, sample_atlas }
+import ./slip
 
 // The message as each completion would leave it. A bar marks the cursor.
 fn completed(marked: Str) -> List<Text> {
@@ -55,4 +56,38 @@ test "a name that was begun with an abbreviation is completed, and not written t
 
 test "a house number isn't the start of a postal code" {
   expect completed("jl kemuning no 1|").is_empty()
+}
+
+test "completing a name's last word gives the slip that its full name would" {
+  atlas = sample_atlas()
+  for (begun, last, in_full) in [
+    ("jl jend ", "sudirman", "jl jenderal sudirman"),
+    ("jl jend a ", "yani", "jl jenderal ahmad yani"),
+    ("jl a. ", "yani", "jl jenderal ahmad yani"),
+    ("jl h ", "nawi", "jl haji nawi"),
+    ("Jl.H.", "nawi", "jl haji nawi"),
+    ("jl dr ", "saharjo", "jl dr. saharjo"),
+    ("jl prof ", "soepomo", "jl prof. dr. soepomo"),
+    ("jl tbt brt ", "dalam", "jl tebet barat dalam"),
+    ("jl tebet ", "timur", "jl tebet timur dalam"),
+    ("kec kby ", "lama", "kec kebayoran lama"),
+    ("tj ", "priok", "kec tanjung priok"),
+    ("kel pd ", "pinang", "kel pondok pinang"),
+    ("kp ", "melayu", "kel kampung melayu"),
+    ("kab ", "bandung", "kabupaten bandung"),
+  ] {
+    for size in 2..=last.size {
+      slips =
+        completed("{begun}{last[..size]}|, no 5").map(text => slip.Slip.new(text, atlas).text())
+      expect (begun, size, slips) == (begun, size, [slip.Slip.new("{in_full}, no 5", atlas).text()])
+    }
+  }
+}
+
+test "what follows the label of a part that isn't a place is never replaced by one" {
+  for label in ["no", "No.", "rt", "rw", "blok", "lt", "unit", "km", "gg", "perum", "nama:", "hp"] {
+    for typed in ["1", "12", "p", "kem", "pej"] {
+      expect (label, completed("jl kemuning {label} {typed}|")) == (label, [])
+    }
+  }
 }
