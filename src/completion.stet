@@ -1,6 +1,7 @@
 // Completes the name at the cursor, from the places that fit the rest of the message.
 import ./answers { Choice, without_stops }
 import ./fitting { places_at }
+import ./names { is_written_in_full }
 import ./parts
 import ./places { Level, PlaceId }
 import ./questions { full_name, labeled_name }
@@ -33,7 +34,11 @@ fn fragments(all_words: [Word], cursor: Size, max_words: Size) -> List<Fragment>
   var found = List<Fragment>()
   for at in reverse max(typed.size - max_words, 0)..typed.size {
     level = if typed.get(at - 1) is some(before) { label_level(before) } else { none }
-    found.push(Fragment { start: typed[at].start, end: max(cursor, last.end), level })
+    is_other_part = typed[at].gap is not :stop and is_detail_label(typed[at - 1])
+    if not is_other_part {
+      found.push(Fragment { start: typed[at].start, end: max(cursor, last.end), level })
+    }
+
     if level is not none or typed[at].gap is :stop { break }
   }
 
@@ -46,6 +51,24 @@ fn label_level(word: Word) -> Level? {
   if level is :city { none } else { level }
 }
 
+// What follows "No.", "RT" or "Gg." is no place in the list.
+fn is_detail_label(word: Word) -> Bool {
+  label_for(word.key) is some(label) and label.role is not :place(_)
+}
+
+// The rest of this name, from a word that starts as `last` does. The words before that have to be
+// the ones that were begun with, in full or for short, as in "jend a ya".
+fn rest_of(name: Str, begun: [Word], last: Str) -> Str? {
+  if begun.is_empty() or not name.lower_ascii().contains(last) { return none }
+  own_words = words.split(name)
+  for at, word in own_words {
+    is_next = name[word.start..].lower_ascii().starts_with(last)
+    if is_next and is_written_in_full(begun + own_words[at..], name) { return name[word.start..] }
+  }
+
+  none
+}
+
 fn completions_of(atlas: Atlas, message: Str, fragment: Fragment) -> List<Choice> {
   typed = " " + message[fragment.start..fragment.end].lower_ascii()
   levels: List<Level> = if fragment.level is some(level) { [level] } else { copy Level.all }
@@ -56,31 +79,41 @@ fn completions_of(atlas: Atlas, message: Str, fragment: Fragment) -> List<Choice
   fitting = entries_for(atlas.list, listed, false)
   entries = if fitting.is_empty() { atlas.list.entries[..] } else { fitting[..] }
 
-  var places_by_text = Map<Text, List<PlaceId>>()
+  // Abbreviations stay as they were typed, and only the word after them is replaced.
+  all_words = words.split(message)
+  own_words = all_words.filter(word => fragment.start <= word.start < fragment.end)
+  begun = own_words.first_items(max(own_words.size - 1, 0))
+  last_start = own_words.last()?.start else fragment.start
+  last = message[last_start..fragment.end].lower_ascii()
+
+  var places_by_edit = Map<(Size, Text), List<PlaceId>>()
   for id in levels.flat_map(level => places_at(entries, level)) {
     name = atlas.list.places[id].name[..]
-    if not " {name.lower_ascii()}".contains(typed) { continue }
-    text = if fragment.level is none { labeled_name(atlas.list, id) } else { name }
-    places_by_text.get_or_insert(without_stops(text), []).push(id)
+    if " {name.lower_ascii()}".contains(typed) {
+      text = if fragment.level is none { labeled_name(atlas.list, id) } else { name }
+      places_by_edit.get_or_insert((fragment.start, without_stops(text)), []).push(id)
+    } else if rest_of(name, begun, last) is some(text) {
+      places_by_edit.get_or_insert((last_start, without_stops(text)), []).push(id)
+    }
   }
 
   // Right after "Kel." there's no space yet, and a name mustn't run into a word on either side.
-  all_words = words.split(message)
   is_after_label = fragment.start == fragment.end and not message[..fragment.start].ends_with(" ")
-  touches_previous = all_words.any(word => word.end == fragment.start)
-  before = if is_after_label or touches_previous { " " } else { "" }
   after = if all_words.any(word => word.start == fragment.end) { " " } else { "" }
 
-  places_by_text
-    .map((text, ids) => Choice {
-      title: if ids is [only] {
-        full_name(atlas.list, only)
-      } else {
-        "{labeled_name(atlas.list, ids[0])} ({ids.size} places)"
-      },
-      start: fragment.start,
-      end: fragment.end,
-      text: "{before}{text}{after}",
+  places_by_edit
+    .map(((start, text), ids) => {
+      touches_previous = all_words.any(word => word.end == start)
+      Choice {
+        title: if ids is [only] {
+          full_name(atlas.list, only)
+        } else {
+          "{labeled_name(atlas.list, ids[0])} ({ids.size} places)"
+        },
+        start,
+        end: fragment.end,
+        text: "{if is_after_label or touches_previous { " " } else { "" }}{text}{after}",
+      }
     })
     .sorted_by(choice => choice.title[..])
 }

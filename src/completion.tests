@@ -66,7 +66,7 @@ test "completing a name's last word gives the slip that its full name would" {
     ("jl a. ", "yani", "jl jenderal ahmad yani"),
     ("jl h ", "nawi", "jl haji nawi"),
     ("Jl.H.", "nawi", "jl haji nawi"),
-    ("jl dr ", "saharjo", "jl dr. saharjo"),
+    ("jl dr ", "saharjo", "jl dr saharjo"),
     ("jl prof ", "soepomo", "jl prof. dr. soepomo"),
     ("jl tbt brt ", "dalam", "jl tebet barat dalam"),
     ("jl tebet ", "timur", "jl tebet timur dalam"),

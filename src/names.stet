@@ -227,6 +227,11 @@ pub fn Names.partly_named(self, written: [Word], streets: [PlaceId]) -> List<Pla
   streets.filter(id => not complete.has(id))
 }
 
+// Whether these words are all of this name, but for titles. They may be abbreviations.
+pub fn is_written_in_full(written: [Word], name: Str) -> Bool {
+  has_every_word(queries_for(written), standard_words(name))
+}
+
 // Whether the written words stand for all of a street's words, but for titles. The last word is
 // never a title, as in "Asrama Haji".
 fn has_every_word(queries: [Query], name: [Text]) -> Bool {
