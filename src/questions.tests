@@ -355,3 +355,8 @@ test "a label that's an ordinary word, or a heading with no answer, names no are
     expect (rest, asked("jl melati 5 10330\n{rest}")) == (rest, [])
   }
 }
+
+test "a district in a landmark is checked even before a word such as \"baru\"" {
+  expect asked("gg 3 no 1 paling belakang tebet baru pindah 10330")
+    == ["The directions mention Kec. Tebet, but the rest is elsewhere. Is it Kec. Menteng?"]
+}
