@@ -360,3 +360,20 @@ test "a district in a landmark is checked even before a word such as \"baru\"" {
   expect asked("gg 3 no 1 paling belakang tebet baru pindah 10330")
     == ["The directions mention Kec. Tebet, but the rest is elsewhere. Is it Kec. Menteng?"]
 }
+
+test "no word after a district in a landmark lets it go out with another's postal code" {
+  atlas = sample_atlas()
+  var ready = List<Text>()
+  for landmark in ["belakang", "dekat stasiun", "dpn kantor kec", "kantor kel", "titip bu"] {
+    for district in ["tebet", "pasar minggu", "kby baru", "coblong"] {
+      for next in ["", "baru", "lama", "utara", "sel", "raya", "wkwk", "hijau", "2"] {
+        directions = "{landmark} {district} {next}"
+        if Slip.new("gg 3 no 1 10330, {directions}", atlas).status() is :ready {
+          ready.push(directions)
+        }
+      }
+    }
+  }
+
+  expect ready == []
+}
