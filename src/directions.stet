@@ -12,7 +12,11 @@ fn Message.directions_at(self, from: Size) -> Reading {
 
     if not @is_in_landmark(to, found) { break }
     districts += found.places.filter(id => @list.places[id].level is :district)
-    mentions += @districts_in_name(to, found)
+
+    // In "belakang tebet baru" the district is inside another area's name.
+    may_hide_district =
+      found.places.is_empty() or found.label.role is :place(:street | :neighborhood)
+    if may_hide_district { mentions += @districts_between(to, found.to) }
     to = found.to
   }
 

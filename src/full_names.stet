@@ -128,13 +128,17 @@ fn Message.runs_past_area(self, area: Reading) -> Bool {
     and end > @areas_end(area.from)
 }
 
-// The districts that begin inside this part, if it's a name. One may run past its end, as in "blok
-// kebayoran baru". Each comes with any longer neighborhood that begins with it, since Menteng Dalam
-// isn't in Menteng.
+// The districts that begin inside this part, if it's a name.
 fn Message.districts_in_name(self, at: Size, name: Reading) -> List<Clue> {
   if name.label.role is not :place(:street) | :alley | :complex | :unit | :recipient { return [] }
+  @districts_between(at, name.to)
+}
+
+// One may run past `end`, as in "blok kebayoran baru". Each comes with any longer neighborhood that
+// begins with it, since Menteng Dalam isn't in Menteng.
+fn Message.districts_between(self, start: Size, end: Size) -> List<Clue> {
   var found = List<Clue>()
-  for from in at..name.to {
+  for from in start..end {
     var ids = List<PlaceId>()
     for to in from + 1..=@longest_name_end(from) {
       if not ids.is_empty() { ids += @names.find(:neighborhood, @words[from..to], false) }
