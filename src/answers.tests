@@ -166,3 +166,7 @@ test "an answer keeps every other word of a run-on message" (seed: u64) {
   atlas = wider_atlas()
   for message in drawn_messages(seed, 5) { expect harmful_outcomes(message, atlas) == [] }
 }
+
+test "a street can be kept in a form that ends with an empty heading" {
+  expect Slip.new(outcomes("jl anyelir 5 cikini\nKec:")[0], sample_atlas()).status() == :ready
+}
