@@ -1,5 +1,6 @@
 import ./helpers { drawn_messages, phrases, sample_atlas, sample_places }
 import ./slip { Atlas, Slip }
+import ./vocabulary { Role }
 import ./words
 
 fn choices_for(message: Str) -> List<Choice> {
@@ -169,4 +170,16 @@ test "an answer keeps every other word of a run-on message" (seed: u64) {
 
 test "a street can be kept in a form that ends with an empty heading" {
   expect Slip.new(outcomes("jl anyelir 5 cikini\nKec:")[0], sample_atlas()).status() == :ready
+}
+
+test "keeping a street adds the mark to a message's parts, and changes no other" (seed: u64) {
+  set_time_limit(120s)
+  atlas = sample_atlas()
+  for ending in phrases + drawn_messages(seed, 5) + ["Kel:", "desa", "Kota:", "Nama:", "blok"] {
+    message = "jl anyelir 5 cikini, {ending}"
+    address = atlas.address_in(message)
+    marked = atlas.address_in(applied(message, keeping(message, address, 0)))
+    expect marked.parts.map(part => (part.role, part.value))
+      == address.parts.map(part => (part.role, part.value)) + [(Role.checked, Text(checked_mark))]
+  }
 }
