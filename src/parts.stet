@@ -251,6 +251,7 @@ fn Message.reaches_past_stop(self, at: Size, label: Label, from: Size) -> Bool {
     and @words.get(from) is some(next)
     and next.kind is :letters
     and not is_everyday(next.key)
+    and @checked_mark_at(from) is none
 }
 
 // Whether this word comes after a colon, and isn't the form's next heading.
