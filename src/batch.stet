@@ -13,6 +13,9 @@ pub fn Batch.new() -> Batch { Batch {} }
 
 // Reading a message is the slow part, so those that haven't changed keep their slips.
 pub fn Batch.with_text(self, take text: Text, atlas: Atlas) -> Batch {
+  // The harm: what's saved isn't what was typed.
+  claim result.text == old text
+
   // The harm: a message that has been edited goes out with its old slip.
   claim every message in result.messages {
     message.reading.text == result.text[message.start..message.end]
