@@ -37,6 +37,11 @@ pub fn fields_for(list: PlaceList, parts: [Part], verdict: Verdict) -> List<Fiel
     if field.is_filled { is_certain_area(list, verdict, field) }
   }
 
+  // No certain place is left off, but for a street.
+  claim every (level, _) in verdict.certain {
+    level is :street or any field in result { field.role == :place(level) }
+  }
+
   written = parts.map(part => field_for(list, part, verdict))
   filled = verdict.certain.filter_map(((level, id)) => {
     role = Role.place(level)

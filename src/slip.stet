@@ -87,6 +87,12 @@ pub fn Slip.new(message: Str, atlas: Atlas) -> Slip {
       }
   }
 
+  // The harm: a parcel goes out with no neighborhood or no postal code on its slip.
+  claim if result.status() is :ready {
+    (any field in result.fields { field.role == :place(:neighborhood) })
+      and any field in result.fields { field.role == :place(:postal_code) }
+  }
+
   // The harm: a parcel goes out although its district and its postal code are in different places.
   claim every district in atlas.address_in(message).parts, code in atlas.address_in(message).parts {
     if district.role is :place(:district)
