@@ -163,12 +163,13 @@ test "an RT and an RW keep their own numbers, however they're written" {
   atlas = sample_atlas()
   for form in [
     "rt 3 rw 5", "rw 5 rt 3", "rt.03/rw.05", "rw05/rt03", "rt 3/5", "rt/rw 3/5", "RT/RW: 003 / 005",
-    "rt rw 3 5", "rw/rt 5/3", "RW/RT: 005 / 003", "rw rt 5 3", "RT: 3, RW: 5",
+    "rt rw 3 5", "rw/rt 5/3", "RW/RT: 005 / 003", "RT: 3, RW: 5",
   ] {
     expect (form, written_in(form, atlas).sorted()) == (form, ["RT 003", "RW 005"])
   }
 
   expect written("RW: RT: 3") == ["RW", "RT 003"] and written("rw 5 3") == ["RW 005", "3"]
+  expect written("rumah pak rw rt 03/05") == ["rumah pak rw", "RT 003", "RW 005"]
 }
 
 test "a Km is whole with either decimal mark, and takes nothing else after a comma" {

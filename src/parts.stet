@@ -193,8 +193,12 @@ fn Message.label_before(self, value: Size, take label: Label) -> Label {
 fn two_word_label(first: Word, second: Word) -> Label? {
   label = try label_for("{first.key} {second.key}")
 
-  // "Kota: Kab. Bandung" and "RW: RT: 3" have two labels each.
-  if second.gap is :colon and label.role is :place(:city) | :rw { none } else { label }
+  // "Kota: Kab. Bandung" has two labels, and "rumah pak RW RT 03/05" has the RT first.
+  match label.role {
+    :place(:city) if second.gap is :colon => none
+    :rw if second.gap is not :slash => none
+    else => label
+  }
 }
 
 // An order form has "Alamat:" before the first label.
@@ -260,6 +264,7 @@ fn Message.answers_heading(self, at: Size) -> Bool {
     and word.kind is :letters
     and unicode.trim(@text[@words[at - 1].end..word.start]) == ":"
     and label_for(word.key) is none
+    and sense_of(word.key) is not some(:amount)
     and not @text[word.start..].cut('\n').0.has(':')
 }
 

@@ -349,6 +349,7 @@ test "a label that's an ordinary word, or a heading with no answer, names no are
     "sampai kelurahan, masjid di kiri",
     "luar kota, wkwk",
     "Kota:\nCatatan: wkwk",
+    "Kota:\nCOD 50000",
     "Kec:\nKota: Jakarta Pusat",
     "Kecamatan dan Kota: Jakarta Pusat",
   ] {
