@@ -114,3 +114,7 @@ test "a street is found under each spelling of its title, however the list spell
     }
   }
 }
+
+test "an abbreviation of a title isn't the name after it" {
+  expect found(:city, "kpn", false).is_empty()
+}
