@@ -118,3 +118,22 @@ test "a street is found under each spelling of its title, however the list spell
 test "an abbreviation of a title isn't the name after it" {
   expect found(:city, "kpn", false).is_empty()
 }
+
+test "a city is found by three letters only if its name, without its title, has them in order" {
+  list = sample_list()
+  names = Names.new(list)
+  consonants = "bdgjklmnprst".char_list()
+  for first in consonants {
+    for second in consonants {
+      for third in consonants {
+        written = words.split("{first}{second}{third}")
+        for id in names.find(:city, written, false) + names.find(:city, written, true) {
+          city = list.places[id].name.lower_ascii()
+          name = city.trim_prefix("kota ").trim_prefix("kabupaten ")
+          rest = name.strip_prefix("{first}")?.cut_text("{second}").1
+          expect (written[0].key, city, rest?.contains("{third}")) == (written[0].key, city, true)
+        }
+      }
+    }
+  }
+}
