@@ -3,7 +3,7 @@ import ./answers { Choice, without_stops }
 import ./fitting { places_at }
 import ./names { is_written_in_full }
 import ./parts
-import ./places { Level, PlaceId }
+import ./places { Level, Place, PlaceId }
 import ./questions { full_name, labeled_name }
 import ./slip { Atlas }
 import ./verdict { entries_for }
@@ -58,12 +58,15 @@ fn is_detail_label(word: Word) -> Bool {
 
 // The rest of this name, from a word that starts as `last` does. The words before that have to be
 // the ones that were begun with, in full or for short, as in "jend a ya".
-fn rest_of(name: Str, begun: [Word], last: Str) -> Str? {
+fn rest_of(place: Place, begun: [Word], last: Str) -> Str? {
+  name = place.name[..]
   if begun.is_empty() or not name.lower_ascii().contains(last) { return none }
   own_words = words.split(name)
   for at, word in own_words {
     is_next = name[word.start..].lower_ascii().starts_with(last)
-    if is_next and is_written_in_full(begun + own_words[at..], name) { return name[word.start..] }
+    if is_next and is_written_in_full(place.level, begun + own_words[at..], name) {
+      return name[word.start..]
+    }
   }
 
   none
@@ -92,7 +95,7 @@ fn completions_of(atlas: Atlas, message: Str, fragment: Fragment) -> List<Choice
     if " {name.lower_ascii()}".contains(typed) {
       text = if fragment.level is none { labeled_name(atlas.list, id) } else { name }
       places_by_edit.get_or_insert((fragment.start, without_stops(text)), []).push(id)
-    } else if rest_of(name, begun, last) is some(text) {
+    } else if rest_of(atlas.list.places[id], begun, last) is some(text) {
       places_by_edit.get_or_insert((last_start, without_stops(text)), []).push(id)
     }
   }

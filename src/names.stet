@@ -199,6 +199,7 @@ pub fn Names.find(self, level: Level, written: [Word], has_label: Bool) -> List<
     spelling = @spellings[at]
     given = queries.count(query => not is_title(level, query.word))
     is_complete = given == spelling.words.count(word => not is_title(level, word))
+      and has_every_word(level, queries, spelling.words)
     may_be_partial = has_label and queries.any(query => not query.is_short)
     if given == 0 or not (is_complete or may_be_partial) { return none }
     if abbreviates(queries, spelling.words) { spelling.place } else { none }
@@ -219,7 +220,7 @@ pub fn Names.partly_named(self, written: [Word], streets: [PlaceId]) -> List<Pla
     spelling = @spellings[at]
     name = spelling.words[..]
     without_raya = if name.last() == "raya" { name[..name.size - 1] } else { name }
-    if has_every_word(queries, name) or has_every_word(queries, without_raya) {
+    if has_every_word(:street, queries, name) or has_every_word(:street, queries, without_raya) {
       complete.add(spelling.place)
     }
   }
@@ -228,17 +229,17 @@ pub fn Names.partly_named(self, written: [Word], streets: [PlaceId]) -> List<Pla
 }
 
 // Whether these words are all of this name, but for titles. They may be abbreviations.
-pub fn is_written_in_full(written: [Word], name: Str) -> Bool {
-  has_every_word(queries_for(written), standard_words(name))
+pub fn is_written_in_full(level: Level, written: [Word], name: Str) -> Bool {
+  has_every_word(level, queries_for(written), standard_words(name))
 }
 
-// Whether the written words stand for all of a street's words, but for titles. The last word is
+// Whether the written words stand for all of a name's words, but for titles. The last word is
 // never a title, as in "Asrama Haji".
-fn has_every_word(queries: [Query], name: [Text]) -> Bool {
+fn has_every_word(level: Level, queries: [Query], name: [Text]) -> Bool {
   word = name.first() else return queries.is_empty()
   is_written = queries.first() is some(query) and query.stands_for(word)
-  (is_written and has_every_word(queries[1..], name[1..]))
-    or (name.size > 1 and is_title(:street, word) and has_every_word(queries, name[1..]))
+  (is_written and has_every_word(level, queries[1..], name[1..]))
+    or (name.size > 1 and is_title(level, word) and has_every_word(level, queries, name[1..]))
 }
 
 // Chat is full of words with no vowels, so alone one can only be a city, as "Bdg" is.
