@@ -310,9 +310,11 @@ fn Message.next_boundary(self, from: Size) -> Size {
 fn Message.is_number_of_name(self, at: Size) -> Bool {
   if @word_in_phrase(at) is none or not @is_bare_house_number(at) { return false }
   for later in at + 1..@words.size {
-    if @is_pointed_at(later) and label_for(@words[later].key)?.role is some(:number) { continue }
     if @label_at(later) is some((label, after)) and @word_in_phrase(after) is not none {
-      if label.role is :number { return @code_end(after, :number) is not none }
+      if label.role is :number and not @is_pointed_at(later) {
+        return @code_end(after, :number) is not none
+      }
+
       if label.role is :place(:street) { return false }
     }
   }
