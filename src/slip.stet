@@ -42,6 +42,16 @@ pub fn Atlas.address_in(self, message: Str) -> Address {
   found = parts.parse(message, @list, @names)
   verdict = judge(@list, found)
   fields = fields_for(@list, found, verdict)
+
+  // No entry fits a message with such a pair, so nothing in it is certain.
+  prove every district in found, code in found {
+    if district.role is :place(:district)
+        and code.role is :place(:postal_code)
+        and never_meet(@list, district, code) {
+      verdict.fitting.is_empty()
+    }
+  }
+
   Address { parts: found, verdict, fields }
 }
 
