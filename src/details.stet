@@ -31,7 +31,7 @@ fn Message.code_end(self, from: Size, role: Role) -> Size? {
     is_numbering = to == from + 1 and first.kind is :letters and word.kind is :digits
     is_spaced_piece = word.gap is :space and (is_suffix or is_numbering)
     if word.gap is not :joined | :slash and not is_spaced_piece { break }
-    if @starts_mobile(to) or @starts_landline(to) or @starts_distance(to) { break }
+    if @starts_phone(to) or @starts_distance(to) { break }
     to += 1
   }
 
@@ -140,6 +140,11 @@ fn Message.phone_end_before_another(self, from: Size) -> Size? {
   }
 
   to
+}
+
+// Whether what starts here is surely a phone number, and not a house number such as 021 or 62.
+fn Message.starts_phone(self, at: Size) -> Bool {
+  @starts_mobile(at) or @starts_landline(at) or (@has_plus(at) and @phone_end(at) is not none)
 }
 
 // Whether an area code is here with the rest of its number, which never starts with 0. That has to

@@ -103,7 +103,9 @@ test "giving a phone number changes nothing about the address" {
   for address in ["jl kemuning 5 12510", "jl kemuning 12510", "jl anyelir ragunan", "gg 3 no 1"] {
     alone = Slip.new(address, atlas)
     for lead in "no|No.|nomor:|nmr|no hp|no sy|no ku:|nomer sy".split('|') {
-      for phone in ["0812 3456 7890", "+62 895-3456-78901", "021 5551234", "0274-555123"] {
+      for phone in [
+        "0812 3456 7890", "+62 895-3456-78901", "021 5551234", "0274-555123", "+62 21 555 1234",
+      ] {
         message = "{address}, {lead} {phone}"
         found = Slip.new(message, atlas)
         expect (message, found.fields.filter(field => field.role is not :phone | :note))

@@ -184,9 +184,7 @@ fn Message.label_at(self, at: Size) -> (Label, Size)? {
 
 // "No." is a phone number's label if one comes next.
 fn Message.label_before(self, value: Size, take label: Label) -> Label {
-  is_phone = label.role is :number
-    and @word_in_phrase(value) is not none
-    and (@starts_mobile(value) or @starts_landline(value))
+  is_phone = label.role is :number and @word_in_phrase(value) is not none and @starts_phone(value)
   if is_phone { Label { role: :phone, text: "" } } else { label }
 }
 
