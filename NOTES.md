@@ -4,6 +4,20 @@
 - **Do "08 and two more digits" have to be in a mobile number's first group?** Here they do, so
   "rt 03/08 10330 0812 3456 7890" keeps its postal code. The price is that "081 2345 67890" and
   "6281 2345 67890" are outside the rule, and their last five digits are still a postal code.
+  Ctrl-O then offers to change those digits. Allowing a first group such as "081" would avoid that.
+- **Is a number after a landmark's street, or a labeled area after "dekat", the address's own?**
+  Here both are. So "jl melati tebet, seberang jl mawar no 7" is ready as Jl. Melati No. 7, and
+  "dekat kelurahan cikini" settles the neighborhood. They could stay in the directions, but then
+  "jl melati samping gg 3 no 7" would have no house number on its Address row.
+- **Can one letter be an abbreviation?** Here it can, so "jl k no 5 tebet" is ready as Jl. Kenanga,
+  even if the customer lives on an unlisted Jl. K. It could be asked about, as part of a name is.
+- **Does a name after "Nama:" run to the end of its line?** Here it stops at a listed area, so
+  "Nama: Dewi Cikini" is Dewi in Kel. Cikini. With a full list, many surnames are also
+  neighborhoods.
+- **Should a price that equals a listed postal code settle an address?** Here it does, so "jl melati
+  5 cod 12810" is ready for Tebet Barat. It could be checked and fill in nothing.
+- **Is "2.Jl. Mawar", with no space, a list number?** Here it isn't, since a line may also start
+  with a house number such as "12.A". So such a list is read as one message.
 
 ## Rules that must always hold
 1. Every word that the customer wrote ends up in an address part or the directions.
@@ -29,11 +43,21 @@
   place. A street that's listed once settles the address. A district that isn't listed, written with
   no "Kec.", goes to the directions and raises no conflict.
 - A message ends at a blank line, or before a line that starts with a list number or a WhatsApp
-  timestamp.
+  timestamp. A tab or an invisible character counts as a space there. A timestamp has a date and a
+  time, and no letters but AM or PM.
 - The screen and the questions are in English. Addresses keep their Indonesian labels.
-- Labels are tidied ("jln" becomes "Jl.", and "No HP:" becomes the To row). Directions keep their
-  own spelling and order. An address part that's written twice is printed once, but a direction is
-  printed as often as it's written, even "titip satpam".
+- Labels are tidied ("jln" becomes "Jl.", and "No HP:" becomes the To row, as does "No." before a
+  phone number). Directions keep their own spelling and order. An address part that's written twice
+  is printed once, but a direction is printed as often as it's written, even "titip satpam".
+- An area that has a label and isn't listed raises a question, even if it starts with a color or the
+  like, as "Kec. Ujung Berung" does, or is on the line below a form's heading such as "Kota:".
+- "Kodya" and "Kotamadya" mean Kota. A Kota is never taken for a Kabupaten, or the other way round.
+  In "Kota: Kab. Bandung" the second title counts, and "Kota/Kab:" alone allows either.
+- "RW/RT 05/03" has the RW first. "Km 12,5" keeps its decimals. Two letters with no digit aren't a
+  house number ("no sy"), unless they're a Roman numeral.
+- A distance after a space goes to the directions, and not into the part before it. It's a number
+  with "meter", with "m" or "km" and then "dari", "dr", "sebelum", "setelah" or "sesudah", or one
+  digit with "rumah dari".
 - A ready address has one neighborhood and one postal code, a street, an alley or a complex, and a
   house number, a block or a landmark. RT and RW are optional.
 - When the street is the only listed place in a message, and some stretch of its directions isn't a
@@ -50,7 +74,8 @@
 - A street's alias, its abbreviations, a title left out and a final "Raya" left out are spelled out
   unasked. A street that's any less than a listed name is kept as written. If the listed street fits
   the rest, a question asks whether it's that one, and Ctrl-O offers it or keeps mine as checked.
-- The titles are Haji, KH, Jenderal, Letjen, Mayjen, Brigjen, Dr., Prof. and Ir.
+- The titles are Haji, KH, Jenderal, Letjen, Mayjen, Brigjen, Dr., Prof. and Ir. "K.H." is KH, and
+  "Letjend" is Letjen, in a message and in the list.
 - A typo is never corrected unasked. Ctrl-O offers the near spellings.
 - While any place is unlisted or in conflict, nothing is filled in or spelled out.
 - `[street checked]` in a message accepts its street as it's written. Ctrl-O offers to add it.
@@ -65,10 +90,12 @@
     distance), a labeled area, a postal code, a phone number, an emoji, or the label of a recipient
     or of another name. "Taman", "masjid", "Mas" and "Bu" don't end it.
   - Listed areas directly after a listed street, or directly before RT, are still areas.
-  - The part may come after those directions, but not inside a landmark, as in "sebelah no 5". So
-    "jl kayu putih rumah no 3" is Jl. Kayu Putih, and "jl anyelir ragunan dpn masjid no 5" is Jl.
-    Anyelir Ragunan.
-- A name right after a word such as "dekat" or "stasiun" is a landmark.
+  - The part may come after those directions, but not inside a landmark, as in "sebelah no 5" and
+    "sebelah rumah no 5". So "jl kayu putih rumah no 3" is Jl. Kayu Putih, and "jl anyelir ragunan
+    dpn masjid no 5" is Jl. Anyelir Ragunan.
+- A name right after a word such as "dekat" or "stasiun" is a landmark, but an area with a label is
+  one only after "kantor". An area that comes later, as in "blkg pagar biru tebet", is the
+  address's.
 - An area inside a landmark or inside any name, even a listed street's, a block's or a person's,
   doesn't settle the address. If it's a district that doesn't fit, and the message names no other
   district or neighborhood, that raises a question. So "Ibu Tebet" with a Menteng postal code is in
@@ -78,14 +105,19 @@
   "gang" or "Bu". They begin another kind of phone number only after a "+", or if they're unlisted
   and start with 0 or 628.
 - A non-breaking space or dash between a mobile number's groups counts as a plain one. A number
-  that's complete in one piece ends at the next space.
+  that's complete in one piece ends at the next space. Any complete one ends before a distance or a
+  landline, and at a space if what follows would give it more than 13 digits.
 - A mobile number isn't read into the part before it, even after "No.", "Blok C" or an RW. But its
   first groups are a house number, a unit or a postal code if a phone number after them would
   otherwise be cut, as in "Unit 0812 0857 1111 2222". "021 6281234" and "(021) 6281234" are
   landlines, and "Rp 62.800" is a price, so five digits after them are a postal code.
 - A Ctrl-O answer changes only the place that's asked about, with its own label, or adds to the end.
   A form's "Alamat:" stays. An answer or a completion gets a space where it would touch a word.
+- Tab keeps the abbreviations that a name was begun with, so "jl jend sudi" becomes "jl jend
+  Sudirman". It offers no place right after a label such as "No.", "RT" or "Gg.".
 - A message with several streets gets a question, and Ctrl-O offers to make each line a message.
 - The batch is saved within a second of a change and at any exit, with LF line endings. If another
-  program has changed the file, it isn't overwritten. A batch that can't be saved is printed at exit.
-- The slips file is overwritten only if it's empty or already holds slips.
+  program has changed the file, it isn't overwritten. A batch that can't be saved is printed at
+  exit.
+- The slips file is overwritten only if it's empty or already holds slips, which is checked at each
+  save. Slips are known by their heading, and a batch that starts with that heading isn't opened.
