@@ -1,6 +1,6 @@
 import random
 import ./places { PlaceList }
-import ./slip { Atlas }
+import ./slip { Atlas, Slip }
 
 pub const sample_places: [u8] = embed "../sample/places.csv"
 
@@ -9,6 +9,19 @@ pub fn sample_list() -> PlaceList {
 }
 
 pub fn sample_atlas() -> Atlas { Atlas.new(sample_list()) }
+
+// The slip's status, and then its lines without their headings.
+pub fn summary(message: Str) -> List<Text> { summary_in(message, sample_atlas()) }
+
+pub fn summary_in(message: Str, atlas: Atlas) -> List<Text> {
+  found = Slip.new(message, atlas)
+  status: Text = found.status().title
+  [status] + found.lines().map(line => line.pieces.map(piece => piece.text).join(""))
+}
+
+pub fn asked(message: Str) -> List<Text> {
+  Slip.new(message, sample_atlas()).questions.map(question => question.text)
+}
 
 // The rows of the sample, for tests that go by the file alone, and not by how the program finds or
 // compares places.

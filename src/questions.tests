@@ -1,9 +1,5 @@
-import ./helpers { drawn_messages, phrases, sample_atlas, sample_rows }
+import ./helpers { asked, drawn_messages, phrases, sample_atlas, sample_rows }
 import ./slip { Atlas, Piece, Slip }
-
-fn asked(message: Str) -> List<Text> {
-  Slip.new(message, sample_atlas()).questions.map(question => question.text)
-}
 
 test "a complete address raises no question" {
   expect asked("jl melati 5 tebet").is_empty()

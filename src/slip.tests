@@ -1,4 +1,4 @@
-import ./helpers { drawn_messages, sample_atlas }
+import ./helpers { drawn_messages, sample_atlas, summary }
 
 fn slip(message: Str) -> Slip { Slip.new(message, sample_atlas()) }
 
@@ -69,13 +69,6 @@ test "a direction that's given twice is followed twice" {
   expect slip("belok kiri\nlurus\nbelok kiri").text()
     == "Directions  belok kiri; lurus; belok kiri\n"
   expect slip("belok kiri gg 3 belok kiri").text().ends_with("belok kiri; belok kiri\n")
-}
-
-// The slip's status, and then its lines without their headings.
-fn summary(message: Str) -> List<Text> {
-  found = slip(message)
-  status: Text = found.status().title
-  [status] + found.lines().map(line => line.pieces.map(piece => piece.text).join(""))
 }
 
 test "a name may have a color, an everyday word or a listed area in it" {
