@@ -1,5 +1,6 @@
 // What a landmark or a remark says, which has to stay in the directions.
-import ./helpers { summary }
+import ./helpers { sample_atlas, summary }
+import ./slip { Atlas, Slip }
 
 const in_tebet: List<Text> = [
   "Kel. Tebet Barat*, Kec. Tebet",
@@ -18,4 +19,66 @@ test "after a comma, or after a landmark's alley, it's the address's" {
     == ["READY", "Jl. Melati No. 7"] + in_tebet + ["seberang jl mawar"]
   expect summary("jl melati samping gg 3 no 7 tebet")
     == ["READY", "Jl. Melati No. 7"] + in_tebet + ["samping gg 3"]
+}
+
+// The address's own parts as they're printed, with those that are filled in, and its directions.
+fn separated(message: Str, atlas: Atlas) -> (List<Text>, List<Text>) {
+  fields = Slip.new(message, atlas).fields
+  (
+    fields.filter(field => field.role is not :landmark | :note).map(field => field.text()),
+    fields.filter(field => field.role is :landmark | :note).map(field => field.text()),
+  )
+}
+
+// With and without a house number, and with names that a later one would make longer.
+const addresses: List<Text> = [
+  "jl melati tebet",
+  "jl melati no 3",
+  "jl melati 5 tebet",
+  "melati 5 tebet",
+  "jl swadaya 2 no 5",
+  "jl anyelir ragunan",
+  "gg kancil 5 ragunan",
+  "perum griya 2 ragunan",
+]
+
+const landmark_streets: List<Text> = [
+  "seberang jl mawar",
+  "dkt Jln. H. Nawi",
+  "blkg jalan kayu putih",
+  "patokan: jl swadaya 2",
+  "dari jl raya bogor",
+  "sebelah mawar",
+]
+
+test "a landmark's street and its house number change nothing but the directions" {
+  atlas = sample_atlas()
+  for address in addresses {
+    for glue in [" ", ", ", "\n"] {
+      for street in landmark_streets {
+        for house in [" no 7", " No.7A", ". nomor 7", " no rumah 7"] {
+          message = "{address}{glue}{street}{house}"
+          expect (message, separated(message, atlas))
+            == (message, (separated(address, atlas).0, [street + house]))
+        }
+      }
+    }
+  }
+}
+
+test "a bracket or a dash doesn't part a house number from a landmark's street" {
+  for landmark in ["seberang jl mawar (no 7)", "seberang jl mawar - no 7"] {
+    expect summary("jl melati tebet, {landmark}") == ["READY", "Jl. Melati"] + in_tebet + [landmark]
+  }
+}
+
+test "a house number that's apart from a landmark's street is the address's" {
+  atlas = sample_atlas()
+  for street in landmark_streets[..5] {
+    for form in ["_, no 3", "_\nno 3", "_; no 3", "(_) no 3", "_ no 7 no 3", "_ rumah biru no 3"] {
+      message = "jl melati tebet " + form.replace("_", street)
+      expect (message, separated(message, atlas).0)
+        == (message, separated("jl melati tebet no 3", atlas).0)
+    }
+  }
 }
