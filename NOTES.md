@@ -5,10 +5,8 @@
   "rt 03/08 10330 0812 3456 7890" keeps its postal code. The price is that "081 2345 67890" and
   "6281 2345 67890" are outside the rule, and their last five digits are still a postal code.
   Ctrl-O then offers to change those digits. Allowing a first group such as "081" would avoid that.
-- **Is a number after a landmark's street, or a labeled area after "dekat", the address's own?**
-  Here both are. So "jl melati tebet, seberang jl mawar no 7" is ready as Jl. Melati No. 7, and
-  "dekat kelurahan cikini" settles the neighborhood. They could stay in the directions, but then
-  "jl melati samping gg 3 no 7" would have no house number on its Address row.
+- **Is a labeled area after "dekat" the address's own?** Here it is, so "dekat kelurahan cikini"
+  settles the neighborhood.
 - **Can one letter be an abbreviation?** Here it can, so "jl k no 5 tebet" is ready as Jl. Kenanga,
   even if the customer lives on an unlisted Jl. K. It could be asked about, as part of a name is.
 - **Does a name after "Nama:" run to the end of its line?** Here it stops at a listed area, so
@@ -35,6 +33,8 @@
    its digits. One that's the sender in a chat's timestamp line is whole on the From row.
 10. A postal code that conflicts with the district is still shown when it's written just before or
     after a complete mobile number.
+11. A landmark's house number, as set out below, never becomes my customer's, and its words stay in
+    the directions.
 
 ## Other rules
 - "One entry" is one place in the hierarchy. Ten listed streets in one neighborhood still mean one
@@ -90,9 +90,12 @@
     distance), a labeled area, a postal code, a phone number, an emoji, or the label of a recipient
     or of another name. "Taman", "masjid", "Mas" and "Bu" don't end it.
   - Listed areas directly after a listed street, or directly before RT, are still areas.
-  - The part may come after those directions, but not inside a landmark, as in "sebelah no 5" and
-    "sebelah rumah no 5". So "jl kayu putih rumah no 3" is Jl. Kayu Putih, and "jl anyelir ragunan
-    dpn masjid no 5" is Jl. Anyelir Ragunan.
+  - The part may come after those directions, but not inside a landmark, as in "sebelah no 5",
+    "sebelah rumah no 5" and "seberang jl mawar no 5". So "jl kayu putih rumah no 3" is Jl. Kayu
+    Putih, and "jl anyelir ragunan dpn masjid no 5" is Jl. Anyelir Ragunan.
+- A house number right after a landmark's street stays in the directions with it, unless a comma, a
+  line break, a semicolon or a closing bracket comes between. After a landmark's alley it's the
+  address's.
 - A name right after a word such as "dekat" or "stasiun" is a landmark, but an area with a label is
   one only after "kantor". An area that comes later, as in "blkg pagar biru tebet", is the
   address's.

@@ -10,7 +10,7 @@ fn Message.directions_at(self, from: Size) -> Reading {
       continue
     }
 
-    if not @is_in_landmark(to, found) { break }
+    if not @is_in_landmark(to, found) and not @numbers_landmark_street(from, to) { break }
     districts += found.places.filter(id => @list.places[id].level is :district)
 
     // In "belakang tebet baru" the district is inside another area's name.
@@ -59,6 +59,20 @@ fn Message.is_pointed_at(self, at: Size) -> Bool {
     and @words[at - 1].key is "rumah" | "rmh"
   from = if is_house { at - 1 } else { at }
   @words[from].gap is not :stop and sense_of(@words[from - 1].key) is some(:relation)
+}
+
+const landmark_ends = ascii_set(",;\n)]")
+
+// Whether the "No." at `at` comes right after a landmark's street, as in "seberang jl mawar no 7".
+// Only a landmark from `from` on counts, so that reading that street doesn't come back to it.
+fn Message.numbers_landmark_street(self, from: Size, at: Size) -> Bool {
+  if @label_at(at)?.0.role is not some(:number) { return false }
+  relation = @words[from..at].find_last_where(word => sense_of(word.key) is some(:relation))
+    else return false
+  start = from + relation + 1
+  @is_pointed_at(start)
+    and @text[@words[at - 1].end..@words[at].start].bytes.find_in(landmark_ends) is none
+    and @street_at(start)?.to == at
 }
 
 // Whether this part has directions that aren't a landmark. One part takes in a whole line, so in

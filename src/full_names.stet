@@ -73,7 +73,9 @@ fn Message.follower_from(self, from: Size) -> Size? {
     if @is_pointed_at(at) { continue }
     if @label_at(at) is some((label, value)) and @word_in_phrase(value) is not none {
       match label.role {
-        :number | :unit | :rt => if @labeled_at(at) is not none { return at }
+        :number | :unit | :rt => {
+          if @labeled_at(at) is not none and not @numbers_landmark_street(from, at) { return at }
+        }
         :place(:street) | :alley => {
           if @shortest_name_end(value) is not none { return at }
 

@@ -82,3 +82,14 @@ test "a house number that's apart from a landmark's street is the address's" {
     }
   }
 }
+
+// Reading a street looks ahead at later landmarks, which mustn't each do the same in their turn.
+test "a long run of landmarks is read in good time" {
+  atlas = sample_atlas()
+  for street in landmark_streets {
+    for house in ["no 7", "no sy", "2 no 7", "2 no sy", "no", "(no 7)"] {
+      message = "jl melati 5 " + "{street} {house} ".repeat(40)
+      expect Slip.new(message, atlas).fields[0].role is :place(:street)
+    }
+  }
+}

@@ -309,7 +309,9 @@ fn Message.is_number_of_name(self, at: Size) -> Bool {
   if @word_in_phrase(at) is none or not @is_bare_house_number(at) { return false }
   for later in at + 1..@words.size {
     if @label_at(later) is some((label, after)) and @word_in_phrase(after) is not none {
-      if label.role is :number and not @is_pointed_at(later) {
+      if label.role is :number
+          and not @is_pointed_at(later)
+          and not @numbers_landmark_street(at, later) {
         return @code_end(after, :number) is not none
       }
 

@@ -85,15 +85,22 @@ fn Message.bare_street_at(self, at: Size) -> Reading? {
   if @words[at].kind is not :letters or is_everyday(@words[at].key) { return none }
   for to in reverse at + 1..=@longest_name_end(at) {
     next = @word_in_phrase(to) else continue
-    has_house = is_number(next, max_house_digits) and not @is_number_of_name(to)
-    if not has_house and label_for(next.key)?.role is not some(:number | :alley) { continue }
+    has_number = is_number(next, max_house_digits)
+    if not has_number and label_for(next.key)?.role is not some(:number | :alley) { continue }
     places = @names.find(:street, @words[at..to], false)
-    if not places.is_empty() {
+    if not places.is_empty() and not @is_number_of_name(to) {
       return Reading { label: Label { role: :place(:street), text: "Jl." }, from: at, to, places }
     }
   }
 
   none
+}
+
+// The street that starts here, with or without its label.
+fn Message.street_at(self, at: Size) -> Reading? {
+  has_label = label_for(@words[at].key)?.role is some(:place(:street))
+  found = try if has_label { @labeled_at(at) } else { @bare_place_at(at) }
+  if found.label.role is :place(:street) { found } else { none }
 }
 
 fn Message.bare_place_at(self, at: Size) -> Reading? {
