@@ -1,5 +1,5 @@
 // What a landmark or a remark says, which has to stay in the directions.
-import ./helpers { sample_atlas, summary }
+import ./helpers { asked, sample_atlas, summary }
 import ./slip { Atlas, Slip }
 
 const in_tebet: List<Text> = [
@@ -92,4 +92,21 @@ test "a long run of landmarks is read in good time" {
       expect Slip.new(message, atlas).fields[0].role is :place(:street)
     }
   }
+}
+
+test "a labeled neighborhood after \"dekat\" is a landmark" {
+  message = "jl melati no 3, dekat kelurahan cikini"
+  expect summary(message)
+    == ["IN DOUBT", "Jl. Melati No. 3", "DKI Jakarta*", "dekat kelurahan cikini"]
+  expect asked(message)
+    == ["Which neighborhood is it: Kel. Tebet Barat (Kec. Tebet) or Kel. Cikini (Kec. Menteng)?"]
+  expect summary("jl melati no 3 tebet, dekat kelurahan cikini")
+    == ["READY", "Jl. Melati No. 3"] + in_tebet + ["dekat kelurahan cikini"]
+}
+
+test "a labeled district or city there is the address's" {
+  message = "jl melati no 3, dekat kec tebet 10330"
+  expect summary(message)[0] == "CONFLICT"
+  expect asked(message)[0].starts_with("Postal code 10330 conflicts with Kec. Tebet.")
+  expect summary("jl melati no 3 tebet, dekat kota depok")[0] == "CONFLICT"
 }
