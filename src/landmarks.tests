@@ -1,5 +1,5 @@
 // What a landmark or a remark says, which has to stay in the directions.
-import ./helpers { asked, sample_atlas, summary }
+import ./helpers { asked, sample_atlas, sample_rows, summary }
 import ./slip { Atlas, Slip }
 
 const in_tebet: List<Text> = [
@@ -109,4 +109,44 @@ test "a labeled district or city there is the address's" {
   expect summary(message)[0] == "CONFLICT"
   expect asked(message)[0].starts_with("Postal code 10330 conflicts with Kec. Tebet.")
   expect summary("jl melati no 3 tebet, dekat kota depok")[0] == "CONFLICT"
+}
+
+test "a landmark's neighborhood changes nothing but the directions, listed or not" {
+  set_time_limit(120s)
+  atlas = sample_atlas()
+  names = Set.of(sample_rows().map(row => row[3])).keys() + ["antah berantah", "ujung berung"]
+  for address in addresses {
+    alone = separated(address, atlas).0
+    for lead in ["dekat kelurahan", "dpn Kel.", "sblh desa", "patokan: ds", "dari kantor kel"] {
+      for name in names {
+        for glue in [" ", ", "] {
+          message = "{address}{glue}{lead} {name}"
+          expect (message, separated(message, atlas)) == (message, (alone, ["{lead} {name}"]))
+        }
+      }
+    }
+  }
+}
+
+test "no landmark lets a district go out with another's postal code" {
+  atlas = sample_atlas()
+  for landmark in [
+    "dekat kelurahan",
+    "dekat kelurahan cikini",
+    "dekat kel antah",
+    "dekat desa raya",
+    "seberang jl anyelir",
+    "seberang jl mawar no 7",
+  ] {
+    for district in ["tebet", "kec tebet", "pasar minggu", "kby baru"] {
+      for rest in ["", " no 7"] {
+        message = "gg 3 10330, {landmark} {district}{rest}"
+        is_named = Slip.new(message, atlas).questions.any(question => {
+          question.text.contains(" conflicts with ") or question.text.contains("is elsewhere")
+        })
+
+        expect (message, is_named) == (message, true)
+      }
+    }
+  }
 }
