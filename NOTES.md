@@ -5,8 +5,6 @@
   "rt 03/08 10330 0812 3456 7890" keeps its postal code. The price is that "081 2345 67890" and
   "6281 2345 67890" are outside the rule, and their last five digits are still a postal code.
   Ctrl-O then offers to change those digits. Allowing a first group such as "081" would avoid that.
-- **Is a labeled area after "dekat" the address's own?** Here it is, so "dekat kelurahan cikini"
-  settles the neighborhood.
 - **Can one letter be an abbreviation?** Here it can, so "jl k no 5 tebet" is ready as Jl. Kenanga,
   even if the customer lives on an unlisted Jl. K. It could be asked about, as part of a name is.
 - **Does a name after "Nama:" run to the end of its line?** Here it stops at a listed area, so
@@ -33,8 +31,8 @@
    its digits. One that's the sender in a chat's timestamp line is whole on the From row.
 10. A postal code that conflicts with the district is still shown when it's written just before or
     after a complete mobile number.
-11. A landmark's house number, as set out below, never becomes my customer's, and its words stay in
-    the directions.
+11. A landmark's house number or neighborhood, as set out below, never becomes my customer's, and
+    its words stay in the directions.
 
 ## Other rules
 - "One entry" is one place in the hierarchy. Ten listed streets in one neighborhood still mean one
@@ -96,9 +94,9 @@
 - A house number right after a landmark's street stays in the directions with it, unless a comma, a
   line break, a semicolon or a closing bracket comes between. After a landmark's alley it's the
   address's.
-- A name right after a word such as "dekat" or "stasiun" is a landmark, but an area with a label is
-  one only after "kantor". An area that comes later, as in "blkg pagar biru tebet", is the
-  address's.
+- A name right after a word such as "dekat" or "stasiun" is a landmark. An area with a label is one
+  only after "kantor", or if it's a neighborhood right after a word such as "dekat". An area that
+  comes later, as in "blkg pagar biru tebet", is the address's.
 - An area inside a landmark or inside any name, even a listed street's, a block's or a person's,
   doesn't settle the address. If it's a district that doesn't fit, and the message names no other
   district or neighborhood, that raises a question. So "Ibu Tebet" with a Menteng postal code is in

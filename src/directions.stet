@@ -31,7 +31,7 @@ fn Message.directions_at(self, from: Size) -> Reading {
 }
 
 // Whether what looks like an address part only describes a landmark, as in "dekat Jl. Mawar",
-// "sebelah no 5", "stasiun Tebet" and "depan kantor kecamatan Menteng".
+// "sebelah no 5", "stasiun Tebet", "dekat kelurahan Cikini" and "depan kantor kecamatan Menteng".
 fn Message.is_in_landmark(self, at: Size, found: Reading) -> Bool {
   if @words[at].gap is :stop { return false }
   before = @words[at - 1].key
@@ -48,6 +48,7 @@ fn Message.is_in_landmark(self, at: Size, found: Reading) -> Bool {
       | :note => false
     :place(_) if is_bare => sense_of(before) is some(:relation | :site | :honorific)
     :place(:street) | :alley | :complex | :number | :unit => @is_pointed_at(at)
+    :place(:neighborhood) => before == "kantor" or @is_pointed_at(at)
     :place(_) => before == "kantor"
   }
 }

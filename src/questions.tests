@@ -327,6 +327,9 @@ test "no area that's written with its label goes out as a direction" {
     for glue in [" ", ". ", ": ", ":\n", " :\n  "] {
       for first in "antah ujung pintu merah abu pojok kaki pasar taman pagar mas".words() {
         for before in [" ", "\n", " dpn masjid ", " paling belakang "] {
+          // That's a landmark, which landmarks.tests covers.
+          if before == " paling belakang " and label is "kel" | "desa" { continue }
+
           message = "jl melati 5 10330{before}{label}{glue}{first} berantah"
           is_asked = Slip.new(message, atlas).questions.any(question => {
             question.text.lower_ascii().contains("{first} berantah isn't in the place list")
