@@ -150,3 +150,18 @@ test "no landmark lets a district go out with another's postal code" {
     }
   }
 }
+
+test "every district and city is the address's after \"dekat\" and its label" {
+  atlas = sample_atlas()
+  for row in sample_rows() {
+    city = if row[1].starts_with("Jakarta") { "kota {row[1]}" } else { row[1] }
+    for area in ["kec {row[2]}", city, city.replace("Kabupaten", "kab.")] {
+      for relation in ["dekat", "blkg"] {
+        expect (area, separated("gg 3 no 1, {relation} {area}", atlas))
+          == (area, (separated("gg 3 no 1, {area}", atlas).0, [relation]))
+      }
+    }
+  }
+
+  expect separated("gg 3, terminal kota depok", atlas) == (["Gg. 3"], ["terminal kota depok"])
+}
