@@ -10,6 +10,11 @@ pub fn sample_list() -> PlaceList {
 
 pub fn sample_atlas() -> Atlas { Atlas.new(sample_list()) }
 
+// The sample, with more rows at its end.
+pub fn atlas_with(rows: Str) -> Atlas {
+  Atlas.new(PlaceList.from_csv(sample_places.utf8_lossy() + rows) catch e { panic("{e}") })
+}
+
 // The slip's status, and then its lines without their headings.
 pub fn summary(message: Str) -> List<Text> { summary_in(message, sample_atlas()) }
 

@@ -1,0 +1,23 @@
+// Streets whose names have single letters or initials.
+import ./answers { answers_for }
+import ./helpers { asked, atlas_with, sample_atlas, summary, summary_in }
+import ./slip { Slip }
+
+test "a street of one letter is kept as written, and asked about" {
+  message = "jl k no 5 tebet"
+  expect summary(message)[..2] == ["IN DOUBT", "Jl. K No. 5"]
+  expect asked(message) == ["Is it Jl. Kenanga?"]
+
+  atlas = sample_atlas()
+  topic = Slip.new(message, atlas).questions[0].topic
+  choices = answers_for(atlas.list, message, atlas.address_in(message), topic)
+  expect choices.map(choice => choice.title)
+    == ["Jl. Kenanga (Kel. Tebet Timur)", "Keep Jl. K: I've checked it"]
+}
+
+test "it's ready if it's listed so, and a letter is still spelled out in a longer name" {
+  atlas = atlas_with("DKI Jakarta,Jakarta Selatan,Tebet,Kebon Baru,12830,K")
+  expect summary_in("jl k no 5 tebet", atlas)[..3]
+    == ["READY", "Jl. K No. 5", "Kel. Kebon Baru*, Kec. Tebet"]
+  expect summary("Jl. T. Umar no 3 Menteng")[..2] == ["READY", "Jl. Teuku Umar No. 3"]
+}
