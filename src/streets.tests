@@ -21,3 +21,19 @@ test "it's ready if it's listed so, and a letter is still spelled out in a longe
     == ["READY", "Jl. K No. 5", "Kel. Kebon Baru*, Kec. Tebet"]
   expect summary("Jl. T. Umar no 3 Menteng")[..2] == ["READY", "Jl. Teuku Umar No. 3"]
 }
+
+test "one letter is printed as that letter, and is ready only if it's a listed street's name" {
+  for letter in "ABCDEFGHIJKLMNOPQRSTUVWXYZ".chars {
+    for name in ["_", "_anga", "_ Raya", "Haji _", "Prof. Dr. _anga", "Kenanga|_", "Haji", "5"] {
+      street = name.replace("_", "{letter}")
+      atlas = atlas_with("Pulau,Bandar,Jauh,Sana,99999,{street}")
+      for form in ["jl _ no 5 jauh", "Jalan _. 5, 99999", "_ no 5 kel sana"] {
+        message = form.replace("_", "{letter.lower_ascii()}")
+        slip = Slip.new(message, atlas)
+        shown = slip.fields.first_where(field => field.role is :place(:street))?.name
+        expect (message, street, shown else "{letter}") == (message, street, "{letter}")
+        expect (message, street, slip.status() is :ready) == (message, street, name == "_")
+      }
+    }
+  }
+}
