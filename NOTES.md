@@ -5,8 +5,6 @@
   "rt 03/08 10330 0812 3456 7890" keeps its postal code. The price is that "081 2345 67890" and
   "6281 2345 67890" are outside the rule, and their last five digits are still a postal code.
   Ctrl-O then offers to change those digits. Allowing a first group such as "081" would avoid that.
-- **Can one letter be an abbreviation?** Here it can, so "jl k no 5 tebet" is ready as Jl. Kenanga,
-  even if the customer lives on an unlisted Jl. K. It could be asked about, as part of a name is.
 - **Does a name after "Nama:" run to the end of its line?** Here it stops at a listed area, so
   "Nama: Dewi Cikini" is Dewi in Kel. Cikini. With a full list, many surnames are also
   neighborhoods.
@@ -72,6 +70,8 @@
 - A street's alias, its abbreviations, a title left out and a final "Raya" left out are spelled out
   unasked. A street that's any less than a listed name is kept as written. If the listed street fits
   the rest, a question asks whether it's that one, and Ctrl-O offers it or keeps mine as checked.
+- A street that's written as just one letter is never spelled out. Unless that's a listed street's
+  own name, it counts as part of a name, even where the list has it as an alias.
 - The titles are Haji, KH, Jenderal, Letjen, Mayjen, Brigjen, Dr., Prof. and Ir. "K.H." is KH, and
   "Letjend" is Letjen, in a message and in the list.
 - A typo is never corrected unasked. Ctrl-O offers the near spellings.

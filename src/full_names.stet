@@ -120,7 +120,7 @@ fn Message.labeled_area_at(self, at: Size) -> Reading? {
 fn Message.runs_past_street(self, from: Size, to: Size, streets: [PlaceId]) -> Bool {
   end = @run_on_end(max(to, @first_words_end(from) else to)) else return false
   if end == to { return false }
-  @bare_area_at(to) is none or @names.partly_named(@words[from..to], streets).size == streets.size
+  @bare_area_at(to) is none or @partly_named(from, to, streets).size == streets.size
 }
 
 // Whether this listed area is only the start of a kampung's name, as in "Kp. Melayu Kecil No. 3".

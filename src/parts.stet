@@ -99,7 +99,7 @@ fn Message.part_for(self, at: Size, reading: Reading) -> Part {
   start = @words[reading.from].start
   end = @words[reading.to - 1].end
   partly_named = if role is :place(:street) {
-    @names.partly_named(@words[reading.from..reading.to], reading.places)
+    @partly_named(reading.from, reading.to, reading.places)
   } else {
     []
   }

@@ -35,6 +35,18 @@ fn Message.labeled_place_at(self, label: Label, level: Level, from: Size) -> Rea
   Reading { label, from, to }
 }
 
+// Of these streets, the ones whose name the words at `from..to` are only a part of. Some streets
+// are named by one letter, so that's never short for another name.
+fn Message.partly_named(self, from: Size, to: Size, streets: [PlaceId]) -> List<PlaceId> {
+  if @words[from..to] is [only] and only.kind is :letters and only.key.char_count() == 1 {
+    return streets.filter(
+      id => words.split(@list.places[id].name).map(word => word.key) != [only.key]
+    )
+  }
+
+  @names.partly_named(@words[from..to], streets)
+}
+
 // "Gang buntu" is a dead end, but "Kec. Ujung Berung" is a district, whether or not it's listed.
 fn Message.shortest_area_end(self, from: Size) -> Size? {
   first = @words[from].key
