@@ -206,3 +206,21 @@ test "a mobile number is whole on the To row, whichever phrase comes before it" 
     expect (if is_whole { "" } else { "{message} => {found.text()}" }) == ""
   }
 }
+
+test "a count of parcels isn't a mobile number's last digit" {
+  for (phone, count) in [("0812-3456-7890", "2 paket"), ("0812 3456 7890", "1 dus")] {
+    found = slip("jl melati no 3 tebet {phone} {count}")
+    expect found.status() == :ready
+    expect names_of(found, :phone) == [phone] and names_of(found, :note) == [count]
+  }
+}
+
+test "a last digit that counts nothing is the number's" {
+  for rest in ["", ", paket kecil", "\npaket kecil", " titip paket"] {
+    expect names_of(slip("jl melati no 3 tebet 0895 3456 7890 1{rest}"), :phone)
+      == ["0895 3456 7890 1"]
+  }
+
+  // Without it, this one would have only nine digits.
+  expect names_of(slip("0812 3456 7 8 paket"), :phone) == ["0812 3456 7 8"]
+}
