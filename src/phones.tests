@@ -224,3 +224,24 @@ test "a last digit that counts nothing is the number's" {
   // Without it, this one would have only nine digits.
   expect names_of(slip("0812 3456 7 8 paket"), :phone) == ["0812 3456 7 8"]
 }
+
+test "a count after a mobile number changes nothing but the directions" (seed: u64) {
+  set_time_limit(120s)
+  atlas = sample_atlas()
+  var rng = random.new(seed)
+  phones = List.filled_by(4, at => drawn_mobile(edit rng, 10 + at)) + ["0812 0345 6789"]
+  for phone in phones {
+    for before in ["tebet", "tebet 10330", "tebet rt 3", "tebet blok c", "tebet no hp:"] {
+      alone = Slip.new("jl melati no 3 {before} {phone}", atlas)
+      for unit in [" paket", " PCS", " dus", " box kecil", " koli", "kg"] {
+        count = "{1 + rng.below(9)}{unit}"
+        message =
+          "jl melati no 3 {before} {phone}{[" ", "  ", ". ", "\u{a0}"][rng.below(4)]}{count}"
+        found = Slip.new(message, atlas)
+        expect (message, found.fields.filter(field => field.role is not :note))
+          == (message, alone.fields)
+        expect names_of(found, :note) == [count] and found.questions == alone.questions
+      }
+    }
+  }
+}
