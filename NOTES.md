@@ -106,8 +106,9 @@
   "gang" or "Bu". They begin another kind of phone number only after a "+", or if they're unlisted
   and start with 0 or 628.
 - A non-breaking space or dash between a mobile number's groups counts as a plain one. A number
-  that's complete in one piece ends at the next space. Any complete one ends before a distance or a
-  landline, and at a space if what follows would give it more than 13 digits.
+  that's complete in one piece ends at the next space. Any complete one ends before a distance, a
+  landline or a count such as "2 paket", and at a space if what follows would give it more than 13
+  digits.
 - A mobile number isn't read into the part before it, even after "No.", "Blok C" or an RW. But its
   first groups are a house number, a unit or a postal code if a phone number after them would
   otherwise be cut, as in "Unit 0812 0857 1111 2222". "021 6281234" and "(021) 6281234" are

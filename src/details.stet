@@ -109,6 +109,7 @@ const max_phone_digits = 14
 fn Message.phone_end(self, from: Size) -> Size? {
   other = @phone_end_before_another(from)
   mobile = @mobile_end(from) else return other
+  if @starts_count(mobile) { return mobile }
   longer = max(mobile, other else mobile)
 
   // In "0812 3456 7890 12 paket" the 12 would be two digits too many.

@@ -28,11 +28,12 @@ fn Message.mobile_end(self, from: Size) -> Size? {
 }
 
 // Whether a phone number starts here and takes in digits that one ending at `to` would leave over.
-// A listed postal code or another phone number isn't left over.
+// A listed postal code, a count or another phone number isn't left over.
 fn Message.outruns(self, at: Size, to: Size) -> Bool {
   @longest_phone_end(at) is some(end)
     and end > to
     and not @is_listed_code(to)
+    and not @starts_count(to)
     and @longest_phone_end(to) is none
 }
 
@@ -48,13 +49,21 @@ fn Message.longest_mobile_end(self, from: Size) -> Size? {
   while @is_next_group(to) and digits + @words[to].key.size <= max_mobile_digits {
     // A complete number stops at a space if it's in one piece, and where something else begins.
     is_one_piece = to == from + 1 and @words[to].gap is :space
-    is_other = @begins_like_mobile(to) or @starts_landline(to) or @starts_distance(to)
+    is_other =
+      @begins_like_mobile(to) or @starts_landline(to) or @starts_distance(to) or @starts_count(to)
     if digits >= min_mobile_digits and (is_one_piece or is_other) { break }
     digits += @words[to].key.size
     to += 1
   }
 
   if min_mobile_digits <= digits <= max_mobile_digits { to } else { none }
+}
+
+// Whether a digit that counts parcels is here, after a space, as in "2 paket".
+fn Message.starts_count(self, at: Size) -> Bool {
+  @word_in_phrase(at + 1)?.key is some("paket" | "pcs" | "dus" | "box" | "koli" | "kg")
+    and is_number(@words[at], 1)
+    and @text[@words[at - 1].end..@words[at].start].chars.any(char => char.is_space())
 }
 
 // A 62 at the start stands for a 0, so it counts as one digit.
