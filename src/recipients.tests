@@ -1,5 +1,6 @@
 // The name after a form's "Nama:", which may be a place's name too.
-import ./helpers { asked, summary }
+import ./helpers { asked, sample_atlas, sample_rows, summary, summary_in }
+import ./slip { Slip }
 
 test "a surname that's also a neighborhood doesn't settle the address" {
   message = "Nama: Dewi Cikini\nAlamat: jl melati no 5"
@@ -17,4 +18,59 @@ test "one that's a district is asked about if it doesn't fit" {
 
 test "the address may follow the name on its line" {
   expect summary("Nama: Dewi jl melati no 5 tebet")[..3] == ["READY", "Dewi", "Jl. Melati No. 5"]
+}
+
+test "every area may be in a recipient's name, where it changes no place on the slip" {
+  set_time_limit(120s)
+  atlas = sample_atlas()
+  cells = sample_rows().flat_map(row => row[..4].map(cell => Text(cell.cut('|').0)))
+  areas = Set.of(cells.map(cell => Text(cell.trim_prefix("Kota ").trim_prefix("Kabupaten "))))
+  for area in areas.keys() + ["Jaksel", "Kby Baru", "Tebet Cikini"] {
+    for heading in ["Nama:", "Penerima :", "Nama penerima:"] {
+      for name in ["Dewi {area}", "Bu Dewi {area} Putri", "{area} Dewi"] {
+        // With a word after it, "Kampung" is the label of a kampung's own name.
+        if name.ends_with("Kampung Melayu Putri") { continue }
+
+        for address in ["\nAlamat: jl melati no 5", " jl melati no 5 tebet"] {
+          message = "{heading} {name}{address}"
+          alone = summary_in(address, atlas)
+          expect (message, summary_in(message, atlas)) == (message, [alone[0], name] + alone[1..])
+        }
+      }
+    }
+  }
+}
+
+test "every district in a recipient's name is checked against every postal code" {
+  atlas = sample_atlas()
+  rows = sample_rows()
+  for district in Set.of(rows.map(row => row[2])) {
+    for code in Set.of(rows.map(row => row[4])) {
+      slip = Slip.new("Penerima: Dewi {district} {code}\ngg 3 no 1", atlas)
+      is_shown = slip.questions.any(question => question.text.contains("mentions Kec. {district}"))
+      expect is_shown == not rows.any(row => row[2] == district and row[4] == code)
+    }
+  }
+}
+
+test "a label, a street or punctuation still ends the name, and so does an area with no colon" {
+  atlas = sample_atlas()
+  for rest in [
+    " kel cikini",
+    " kota depok",
+    " kab bandung",
+    ", cikini",
+    "\ncikini",
+    " / cikini",
+    ". cikini",
+    " cikini raya no 5",
+    " kp melayu kecil no 3",
+    " dekat cikini",
+    " 10330",
+  ] {
+    expect (rest, Slip.new("Nama: Dewi Lestari{rest}", atlas).fields[0].name)
+      == (rest, "Dewi Lestari")
+  }
+
+  expect summary("jl melati no 5 a/n dewi cikini")[..2] == ["READY", "Dewi"]
 }
