@@ -5,9 +5,6 @@
   "rt 03/08 10330 0812 3456 7890" keeps its postal code. The price is that "081 2345 67890" and
   "6281 2345 67890" are outside the rule, and their last five digits are still a postal code.
   Ctrl-O then offers to change those digits. Allowing a first group such as "081" would avoid that.
-- **Does a name after "Nama:" run to the end of its line?** Here it stops at a listed area, so
-  "Nama: Dewi Cikini" is Dewi in Kel. Cikini. With a full list, many surnames are also
-  neighborhoods.
 - **Should a price that equals a listed postal code settle an address?** Here it does, so "jl melati
   5 cod 12810" is ready for Tebet Barat. It could be checked and fill in nothing.
 - **Is "2.Jl. Mawar", with no space, a list number?** Here it isn't, since a line may also start
@@ -97,6 +94,8 @@
 - A name right after a word such as "dekat" or "stasiun" is a landmark. An area with a label is one
   only after "kantor", or if it's a neighborhood right after a word such as "dekat". An area that
   comes later, as in "blkg pagar biru tebet", is the address's.
+- After a recipient's label with a colon, such as "Nama:" or "Penerima:", a listed area with no
+  label doesn't end the name. "Kota" and "Kab." count as labels.
 - An area inside a landmark or inside any name, even a listed street's, a block's or a person's,
   doesn't settle the address. If it's a district that doesn't fit, and the message names no other
   district or neighborhood, that raises a question. So "Ibu Tebet" with a Menteng postal code is in

@@ -132,6 +132,13 @@ fn replacements(list: PlaceList, address: Address, at: Size, ids: [PlaceId]) -> 
 
   part = address.parts[at]
 
+  // A city or a province has no label, so it would join the name after a form's "Nama:".
+  follows_name = address.parts.get(at - 1) is some(previous)
+    and previous.role is :recipient
+    and previous.words.any(word => word.gap is :colon)
+    and part.words[0].gap is not :stop
+  opening = if follows_name and part.role is :place(:city | :province) { ", " } else { "" }
+
   // A comma keeps the new name from running into the next word. But a street has to stay next to
   // its house number.
   runs_on = address.parts.get(at + 1) is some(next) and next.words[0].gap is not :stop
@@ -142,7 +149,7 @@ fn replacements(list: PlaceList, address: Address, at: Size, ids: [PlaceId]) -> 
     title: full_name(list, ids[i]),
     start: part.label_start(),
     end: part.end,
-    text: separated(address, at, texts[i] + ending),
+    text: separated(address, at, opening + texts[i] + ending),
   })
 }
 

@@ -183,3 +183,10 @@ test "keeping a street adds the mark to a message's parts, and changes no other"
       == address.parts.map(part => (part.role, part.value)) + [(Role.checked, Text(checked_mark))]
   }
 }
+
+test "an answer with no label doesn't become part of the recipient's name" {
+  expect outcomes("jl melati 5 12810\nNama: Dewi kota surabaya")
+    == ["jl melati 5 12810\nNama: Dewi , Jakarta Selatan"]
+  expect outcomes("jl melati 5 12810\nNama: Dewi kec tebt")
+    == ["jl melati 5 12810\nNama: Dewi Kec. Tebet"]
+}

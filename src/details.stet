@@ -219,6 +219,17 @@ fn Message.honorific_at(self, at: Size, previous: Role?) -> Reading? {
   Reading { label: Label { role: :recipient, text: "" }, from: at, to: try @name_end(at + 1) }
 }
 
+// The end of the name after a form's "Nama:". Many surnames are also areas, so it runs through
+// them.
+fn Message.form_name_end(self, from: Size) -> Size? {
+  var to = try @name_end(from)
+  while not @is_break_in_name(to) and @unlabeled_area_at(to) is some(area) {
+    to = @next_boundary(area.to)
+  }
+
+  to
+}
+
 fn Message.header(self) -> Reading? {
   size = try header_size(@text.cut('\n').0)
   Reading {

@@ -228,7 +228,7 @@ fn Message.labeled_at(self, at: Size) -> Reading? {
     }
     :place(level) => return @labeled_place_at(label, level, from)
     :alley | :complex => @numbered_name_end(from)
-    :recipient => @name_end(from)
+    :recipient => if @words[from].gap is :colon { @form_name_end(from) } else { @name_end(from) }
     :phone => @phone_end(from)
     :number | :unit => @code_end(from, label.role)
     :rt | :rw => if is_number(@words[from], max_rt_digits) { from + 1 } else { none }
@@ -268,12 +268,19 @@ fn Message.answers_heading(self, at: Size) -> Bool {
 
 // Whether a name that has begun can't go on to this word.
 fn Message.is_name_boundary(self, at: Size) -> Bool {
+  @is_break_in_name(at)
+    or is_everyday(@words[at].key)
+    or @label_at(at) is not none
+    or @bare_area_at(at) is not none
+}
+
+// Whether punctuation, a number or the like ends a name here, whatever the word is.
+fn Message.is_break_in_name(self, at: Size) -> Bool {
   word = @word_in_phrase(at) else return true
   before = @words[at - 1]
   if word.kind is not :letters or word.gap is :slash | :colon { return true }
   is_rank = before.key.trim_suffix("d").ends_with("jen")
-  if word.gap is :period and before.key.size > 4 and not is_rank { return true }
-  is_everyday(word.key) or @label_at(at) is not none or @bare_area_at(at) is not none
+  word.gap is :period and before.key.size > 4 and not is_rank
 }
 
 // The first position at which a name that starts here may end, or none if it can't start here.

@@ -108,6 +108,13 @@ fn Message.bare_street_at(self, at: Size) -> Reading? {
   none
 }
 
+// The area that starts here, unless it has a city's title or only begins a street or a kampung.
+fn Message.unlabeled_area_at(self, at: Size) -> Reading? {
+  area = try @bare_place_at(at)
+  is_other = area.label.role is :place(:street) or @runs_past_area(area)
+  if is_other or has_city_title(@words[at].key) { none } else { area }
+}
+
 // The street that starts here, with or without its label.
 fn Message.street_at(self, at: Size) -> Reading? {
   has_label = label_for(@words[at].key)?.role is some(:place(:street))
