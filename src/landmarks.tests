@@ -165,3 +165,19 @@ test "every district and city is the address's after \"dekat\" and its label" {
 
   expect separated("gg 3, terminal kota depok", atlas) == (["Gg. 3"], ["terminal kota depok"])
 }
+
+test "the state of the road isn't a street, and what a floor is made of isn't a floor" {
+  for remark in ["jalan rusak", "gang sempit"] {
+    found = summary("Gg. Mawar no 3 Ragunan, {remark}")
+    expect found[..2] == ["READY", "Gg. Mawar No. 3"] and found.last() == remark
+  }
+
+  expect summary("jl melati no 3 tebet, lantai keramik")
+    == ["READY", "Jl. Melati No. 3"] + in_tebet + ["lantai keramik"]
+}
+
+test "an alley may still be called Sempit, and the ground floor is a floor" {
+  expect summary("Gg. Sempit no 3 Ragunan")[..2] == ["READY", "Gg. Sempit No. 3"]
+  expect summary("jl melati no 3 tebet, lantai dasar")
+    == ["READY", "Jl. Melati Lt. DASAR No. 3"] + in_tebet
+}
