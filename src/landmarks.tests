@@ -1,5 +1,7 @@
 // What a landmark or a remark says, which has to stay in the directions.
-import ./helpers { asked, sample_atlas, sample_rows, summary }
+import ./helpers {
+  asked, atlas_with, drawn_messages, sample_atlas, sample_rows, summary, summary_in,
+}
 import ./slip { Atlas, Slip }
 
 const in_tebet: List<Text> = [
@@ -180,4 +182,49 @@ test "an alley may still be called Sempit, and the ground floor is a floor" {
   expect summary("Gg. Sempit no 3 Ragunan")[..2] == ["READY", "Gg. Sempit No. 3"]
   expect summary("jl melati no 3 tebet, lantai dasar")
     == ["READY", "Jl. Melati Lt. DASAR No. 3"] + in_tebet
+}
+
+table Description | labels: Str          | words: Str                         | model: Str {
+  road            | "jalan jln. gang gg" | "rusak sempit licin macet ditutup" | "buntu"
+  floor           | "lantai lt."         | "keramik marmer"                   | "putih"
+}
+
+// The slip and its questions, in lower case.
+fn outcome(message: Str, atlas: Atlas) -> Text {
+  slip = Slip.new(message, atlas)
+  (slip.text() + slip.questions.map(question => question.text).join("\n")).lower_ascii()
+}
+
+test "each such word is read as \"buntu\" or \"putih\" is, whatever is around it" (seed: u64) {
+  set_time_limit(120s)
+  atlas = sample_atlas()
+  [a, b] = drawn_messages(seed, 2) else panic("two were drawn")
+  for form in ["{a} _ {b}", "{a} _", "_ no 3 ragunan", "jl senopati no 4, _ dekat masjid"] {
+    for kind in Description.all {
+      for label in kind.labels.words() {
+        modeled = outcome(form.replace("_", "{label} {kind.model}"), atlas)
+        for word in kind.words.words() {
+          message = form.replace("_", "{label} {word}")
+          expect (message, outcome(message, atlas).replace(word, kind.model)) == (message, modeled)
+        }
+      }
+    }
+  }
+}
+
+test "elsewhere, each is a name like any other" {
+  atlas = atlas_with("Jawa Timur,Kabupaten Banyuwangi,Licin,Tamansari,68454,")
+  for (message, house) in [
+    ("jl keramik dpn masjid, licin", "Jl. Keramik"),
+    ("gg marmer dpn masjid, licin", "Gg. Marmer"),
+    ("jl karang sempit, dpn masjid, licin", "Jl. Karang Sempit"),
+    ("perum marmer tower keramik, licin", "Perum. Marmer Tower KERAMIK"),
+  ] {
+    expect summary_in(message, atlas)[1] == house
+  }
+
+  expect summary_in("gg 3 no 1, licin", atlas)[..3]
+    == ["READY", "Gg. 3 No. 1", "Kel. Tamansari*, Kec. Licin"]
+  expect summary_in("gg 3 no 1 ragunan, jalan licin", atlas)
+    == summary_in("gg 3 no 1 ragunan", atlas) + ["jalan licin"]
 }
