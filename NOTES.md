@@ -60,6 +60,8 @@
   So "dpn masjid, titip satpam" and "surabaya dpn masjid" each have a stretch that isn't a landmark.
 - A landmark runs from a word such as "dekat" or "masjid" to the next comma, bracket or line break.
   Everyday words and a distance may lead up to it, as in "rumah pagar biru".
+- The words in README.md that describe a road or a floor do so after any spelling of the label, such
+  as "jln", "gg", "lorong" or "lt". Anywhere else they may be a name, as in Kec. Licin.
 - A street is never filled in. Alleys and complexes aren't looked up in the list.
 - A full name or an alias is preferred to an abbreviation. A word is an abbreviation if it has no
   vowel after its first letter, has a dot and at most four letters, or is a customary one such as

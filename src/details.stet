@@ -17,7 +17,10 @@ fn is_code_piece(word: Word) -> Bool {
 // The end of a code such as "12", "12 A", "C2/15" or, for a block or a tower, "Cendana 3".
 fn Message.code_end(self, from: Size, role: Role) -> Size? {
   first = @words[from]
-  is_named = role is :unit and first.kind is :letters and not is_everyday(first.key)
+  is_named = role is :unit
+    and first.kind is :letters
+    and not is_everyday(first.key)
+    and not is_description(@words, from)
   if (not is_named and not is_code_piece(first)) or @starts_mobile(from) { return none }
 
   // The comma in "Km 12,5" ends no phrase.

@@ -89,7 +89,8 @@ pub fn Part.has_non_landmark(self) -> Bool {
     }
 
     if sense_of(word.key) is some(:relation | :site) { is_in_landmark = true }
-    if not is_in_landmark and not may_lead_to_landmark(word) { return true }
+    may_lead = may_lead_to_landmark(word) or is_description(@words, at)
+    if not is_in_landmark and not may_lead { return true }
   }
 
   not is_in_landmark

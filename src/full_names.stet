@@ -21,7 +21,7 @@ fn Message.first_words_end(self, from: Size) -> Size? {
   first = @words[from].key
   is_on_foot = first == "kaki" and label_for(@words[from - 1].key)?.role is some(:place(:street))
   if is_on_foot { return none }
-  if sense_of(first) is not some(:descriptive) and @shortest_name_end(from) is none { return none }
+  if @sense_at(from) is not some(:descriptive) and @shortest_name_end(from) is none { return none }
   has_more = is_lead_in(first)
     and @word_in_phrase(from + 1) is some(next)
     and next.kind is :letters

@@ -4,7 +4,9 @@ import ./fitting { Clue }
 import ./header { header_size }
 import ./names { Names, has_city_title, is_qualifier, looks_short, titles_differ }
 import ./places { Level, PlaceId, PlaceList, is_postal_code }
-import ./vocabulary { Label, Role, is_everyday, label_for, sense_of, starts_directions }
+import ./vocabulary {
+  Label, Role, Sense, describes, is_everyday, label_for, sense_of, starts_directions,
+}
 import ./words { Word }
 
 part details, directions, full_names, mobile_numbers, place_parts
@@ -214,6 +216,16 @@ fn Message.word_in_phrase(self, at: Size) -> read Word? {
   if word.gap is :stop { none } else { word }
 }
 
+// The sense that a word has where it stands.
+fn Message.sense_at(self, at: Size) -> Sense? {
+  if is_description(@words, at) { :descriptive } else { sense_of(@words[at].key) }
+}
+
+// As the second word is in "jalan rusak" and "lantai keramik".
+fn is_description(written: [Word], at: Size) -> Bool {
+  at > 0 and written[at].gap is not :stop and describes(written[at - 1].key, written[at].key)
+}
+
 fn Message.labeled_at(self, at: Size) -> Reading? {
   claim if result is some(reading) { skips_only_label(@words, at, reading) }
 
@@ -288,7 +300,7 @@ fn Message.is_break_in_name(self, at: Size) -> Bool {
 fn Message.shortest_name_end(self, from: Size) -> Size? {
   first = @words[from]
   if first.kind is :symbols or is_postal_code(first.key) or @starts_mobile(from) { return none }
-  if sense_of(first.key) is some(:relation | :descriptive | :chatter) { return none }
+  if @sense_at(from) is some(:relation | :descriptive | :chatter) { return none }
   if label_for(first.key) is some(label) and label.role is not :complex | :place(:city) {
     return none
   }

@@ -58,7 +58,7 @@ fn Message.shortest_area_end(self, from: Size) -> Size? {
 // Menteng is both a district and a neighborhood.
 fn Message.bare_area_at(self, at: Size) -> Reading? {
   first = @words[at]
-  is_common = is_everyday(first.key)
+  is_common = is_everyday(first.key) or is_description(@words, at)
   if first.kind is not :letters { return none }
   if sense_of(first.key) is not none and looks_short(first) { return none }
   for to in reverse (if is_common { at + 2 } else { at + 1 })..=@longest_name_end(at) {

@@ -104,6 +104,17 @@ const senses: Map<Text, Sense> = index_senses()
 
 pub fn sense_of(key: Str) -> Sense? { senses.get(key) }
 
+// Whether this word is descriptive after this one, as in "jalan rusak". Elsewhere it may well be a
+// name, such as Kec. Licin or Jl. Keramik.
+pub fn describes(before: Str, key: Str) -> Bool {
+  match key {
+    "rusak" | "sempit" | "licin" | "macet" | "ditutup" =>
+      label_for(before)?.role is some(:place(:street) | :alley)
+    "keramik" | "marmer" => label_for(before)?.text == "Lt."
+    else => false
+  }
+}
+
 pub fn is_everyday(key: Str) -> Bool { senses.has(key) or label_for(key) is not none }
 
 // Most sites don't, since names have them too, as "Perum Bukit Taman Asri" does.
