@@ -120,3 +120,16 @@ test "only a date with a time is a timestamp" {
     }
   }
 }
+
+test "a list number needs no space before a word" {
+  batch = batch_of("1.Bu Siti Jl. Mawar no 3 kebon baru\n2)Pak Budi Jl. Melati no 4 tebet")
+  expect batch.messages.size == 2 and batch.count(:ready) == 2
+  for at, name in ["Bu Siti", "Pak Budi"] {
+    text = batch.messages[at].reading.slip.text()
+    expect text.starts_with("To          {name}\n") and not text.contains("Directions")
+  }
+}
+
+test "a house number with its letter or its RT isn't a list number" {
+  for line in ["12.A Tebet", "12.RT 03/05 Tebet"] { expect texts("jl melati\n{line}").size == 1 }
+}
