@@ -1,5 +1,5 @@
 import unicode
-import ./helpers { sample_atlas }
+import ./helpers { phrases, sample_atlas }
 
 fn batch_of(text: Str) -> Batch { Batch {}.with_text(text, sample_atlas()) }
 
@@ -132,4 +132,28 @@ test "a list number needs no space before a word" {
 
 test "a house number with its letter or its RT isn't a list number" {
   for line in ["12.A Tebet", "12.RT 03/05 Tebet"] { expect texts("jl melati\n{line}").size == 1 }
+}
+
+test "a list gives the same slips with no space after its numbers as with one" {
+  atlas = sample_atlas()
+  starts = phrases.filter(phrase => phrase.bytes.first_items(2).all(byte => byte.is_letter()))
+  for start in starts.filter(phrase => not phrase.starts_with("rt")) + ["Éko", "RTX", "Rwanda"] {
+    for number in ["2.", "2)", " 1234."] {
+      [tight, spaced] = ["", " "].map(gap => {
+        Batch.new().with_text("gg 3\n{number}{gap}{start} no 3 tebet", atlas).slips_text()
+      }) else panic("there are two")
+
+      expect (start, tight) == (start, spaced)
+    }
+  }
+}
+
+test "with no space, one letter, a number, RT and RW start no message" {
+  for start in [
+    "A", "a/b", "É", "A1", "B.Tebet", "RT03", "rt/rw", "Rw.5", "500", "-ab", "🏠🏠", "",
+  ] {
+    for number in ["12.", "12)"] {
+      expect (start, texts("jl melati\n{number}{start}").size) == (start, 1)
+    }
+  }
 }
