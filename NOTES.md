@@ -7,8 +7,6 @@
   Ctrl-O then offers to change those digits. Allowing a first group such as "081" would avoid that.
 - **Should a price that equals a listed postal code settle an address?** Here it does, so "jl melati
   5 cod 12810" is ready for Tebet Barat. It could be checked and fill in nothing.
-- **Is "2.Jl. Mawar", with no space, a list number?** Here it isn't, since a line may also start
-  with a house number such as "12.A". So such a list is read as one message.
 
 ## Rules that must always hold
 1. Every word that the customer wrote ends up in an address part or the directions.

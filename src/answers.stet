@@ -1,6 +1,7 @@
 // The answers that the place list can offer to a question. Each is an edit to the message, so the
 // batch's text is all that has to be saved, and undo takes an answer back.
 import ./fitting { places_at }
+import ./header { may_touch_list_number }
 import ./parts { Part, checked_mark }
 import ./places { Entry, Level, PlaceId, PlaceList }
 import ./questions { Address, Topic, full_name }
@@ -153,10 +154,15 @@ fn replacements(list: PlaceList, address: Address, at: Size, ids: [PlaceId]) -> 
   })
 }
 
-// In "rt3tebet" and "jl kenari5" the old name touches its neighbor, and the new one mustn't.
+// In "rt3tebet" and "jl kenari5" the old name touches its neighbor, and the new one mustn't. Nor
+// may a postal code touch a list number, since "2.12810" starts no message.
 fn separated(address: Address, at: Size, text: Str) -> Text {
   part = address.parts[at]
-  touches_previous = address.parts.get(at - 1)?.end == part.label_start()
+  touches_previous = address.parts.get(at - 1) is some(previous)
+    and (previous.end == part.label_start()
+      or (previous.role is :source
+        and previous.end + 1 == part.label_start()
+        and not may_touch_list_number(text)))
   touches_next = address.parts.get(at + 1) is some(next) and next.words[0].start == part.end
   "{if touches_previous { " " } else { "" }}{text}{if touches_next { " " } else { "" }}"
 }

@@ -190,3 +190,8 @@ test "an answer with no label doesn't become part of the recipient's name" {
   expect outcomes("jl melati 5 12810\nNama: Dewi kec tebt")
     == ["jl melati 5 12810\nNama: Dewi Kec. Tebet"]
 }
+
+test "an answer leaves a list number one" {
+  expect outcomes("2.kode pos 99999 jl kemuning 5") == ["2. 12510, jl kemuning 5"]
+  expect outcomes("2.jl mlatie 5 cikini")[0] == "2.Jl. Melati 5 cikini"
+}

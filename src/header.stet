@@ -12,7 +12,8 @@ pub fn header_size(line: Str) -> Size? {
   number_size = unbracketed.bytes.skip(0, digits)
   if not 1 <= number_size <= 4 { return none }
   rest = unbracketed[number_size..]
-  if rest.first_chars(2).char_list() is ['.' | ')', next] and is_unseen(next) {
+  if rest.first_chars(2).char_list() is ['.' | ')', next]
+      and (is_unseen(next) or may_touch_list_number(rest[1..])) {
     return line.size - rest.size + 1
   }
 
@@ -25,6 +26,16 @@ pub fn header_size(line: Str) -> Size? {
   if not is_date_and_time(stamp) { return none }
   (_, body) = (try after).cut(':')
   line.size - (try body).size
+}
+
+// Whether a message that starts like this needs no space after its list number. In "12.A" and
+// "12.RT 03" the 12 is a house.
+pub fn may_touch_list_number(text: Str) -> Bool {
+  words.split(text.first_chars(4)) is [word, ..]
+    and word.start == 0
+    and word.kind is :letters
+    and word.key.char_count() >= 2
+    and word.key is not "rt" | "rw"
 }
 
 // "03/05 no.12" isn't one.
