@@ -37,3 +37,13 @@ test "one letter is printed as that letter, and is ready only if it's a listed s
     }
   }
 }
+
+const cawang = "DKI Jakarta,Jakarta Timur,Kramat Jati,Cawang,13630"
+
+test "Jl. D.I. Panjaitan is found with or without its dots" {
+  atlas = atlas_with("{cawang},D.I. Panjaitan")
+  for initials in ["DI.", "DI", "D.I."] {
+    expect summary_in("Jl. {initials} Panjaitan no 3 Cawang", atlas)[..2]
+      == ["READY", "Jl. D.I. Panjaitan No. 3"]
+  }
+}
