@@ -47,3 +47,46 @@ test "Jl. D.I. Panjaitan is found with or without its dots" {
       == ["READY", "Jl. D.I. Panjaitan No. 3"]
   }
 }
+
+const initials_spellings: List<Text> = ["D.I.", "DI", "DI.", "di", "D. I.", "D I"]
+
+test "an address is the same however the message and the list write DI" {
+  for listed_name in ["_ Panjaitan", "Mayjen _ Panjaitan Raya"] {
+    for listed in initials_spellings {
+      street = listed_name.replace("_", listed)
+      atlas = atlas_with("{cawang},{street}")
+      for (form, house) in [
+        ("jl _ panjaitan no 3", "Jl. {street} No. 3"),
+        ("Jalan _ Pjtn 3 cawang", "Jl. {street} No. 3"),
+        ("jl {listed_name} cawang no 3", "Jl. {street} No. 3"),
+        ("jl _ panjaitan dpn masjid, cawang", "Jl. {street}"),
+        ("{listed_name} no 3 cawang", "Jl. {street} No. 3"),
+        ("perum permata biru, jl _ panjaitan no 3", "Perum. Permata Biru Jl. {street} No. 3"),
+        ("gg 3 cawang, seberang jl _ panjaitan no 7", "Gg. 3"),
+      ] {
+        for written in initials_spellings {
+          message = form.replace("_", written)
+          expect (message, summary_in(message, atlas)[..2]) == (message, ["READY", house])
+        }
+      }
+    }
+  }
+}
+
+test "listing such a street changes nothing where \"di\" means \"at\"" {
+  plain = sample_atlas()
+  for listed in initials_spellings {
+    atlas = atlas_with("{cawang},{listed} Panjaitan")
+    for remark in ["jalan di depan masjid", "jl di. sebelah pasar", "jalan di", "di ujung no 3"] {
+      message = "jl melati no 3 tebet, {remark}"
+      expect summary_in(message, atlas) == summary_in(message, plain)
+    }
+  }
+}
+
+test "DI is no title, so a street without it is asked about" {
+  for listed in initials_spellings {
+    expect summary_in("jl panjaitan no 3 cawang", atlas_with("{cawang},{listed} Panjaitan"))[..2]
+      == ["IN DOUBT", "Jl. Panjaitan No. 3"]
+  }
+}
