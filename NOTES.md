@@ -71,6 +71,8 @@
   own name, it counts as part of a name, even where the list has it as an alias.
 - The titles are Haji, KH, Jenderal, Letjen, Mayjen, Brigjen, Dr., Prof. and Ir. "K.H." is KH, and
   "Letjend" is Letjen, in a message and in the list.
+- "DI", "DI." and "D.I." are the same in a listed name, in a message and in the list. They aren't a
+  title, so "Jl. Panjaitan" is only part of Jl. D.I. Panjaitan.
 - A typo is never corrected unasked. Ctrl-O offers the near spellings.
 - While any place is unlisted or in conflict, nothing is filled in or spelled out.
 - `[street checked]` in a message accepts its street as it's written. Ctrl-O offers to add it.

@@ -142,12 +142,20 @@ pub fn looks_short(word: Word) -> Bool {
   key[1..].find_in(vowels) is none or (word.has_dot and key.size <= 4)
 }
 
-// One for each word, except that "K.H." is the one word "KH".
+// One for each word, except that "K.H." is the one word "KH", and "D.I." is "DI". At the end of a
+// name, "D I" is a letter and a numeral, and "Di." is an abbreviation.
 fn queries_for(written: [Word]) -> List<Query> {
   var queries = List<Query>()
-  for word in written {
+  for at, word in written {
+    has_more = at + 1 < written.size
     if word.key == "h" and edit queries.last() is some(last) and last.word == "k" {
       last.word = "kh"
+    } else if word.key == "i"
+        and (has_more or word.gap is :joined)
+        and queries.last()?.word == "d" {
+      queries[queries.size - 1] = Query { word: "di", is_short: false }
+    } else if word.key == "di" and has_more {
+      queries.push(Query { word: "di", is_short: false })
     } else {
       standard = standard_word(word.key)
       queries.push(Query { word: standard, is_short: standard == word.key and looks_short(word) })
@@ -193,6 +201,10 @@ pub fn Names.find(self, level: Level, written: [Word], has_label: Bool) -> List<
   queries = queries_for(written)
   if @written_whole(level, queries) is some(found) { return found.map(at => @spellings[at].place) }
   if not has_label and not is_distinctive(level, queries) { return [] }
+
+  // In "jalan di depan" and "di PT 3" it's the word for "at", and no part of Jl. DI Panjaitan.
+  may_mean_at = queries.first()?.word == "di" and (queries.size == 1 or not has_label)
+  if level is :street and may_mean_at { return [] }
 
   nearby = @nearby(level, queries) else return []
   nearby.filter_map(at => {

@@ -218,7 +218,8 @@ fn Message.word_in_phrase(self, at: Size) -> read Word? {
 
 // The sense that a word has where it stands.
 fn Message.sense_at(self, at: Size) -> Sense? {
-  if is_description(@words, at) { :descriptive } else { sense_of(@words[at].key) }
+  if is_description(@words, at) { return :descriptive }
+  if @is_street_initials(at) { none } else { sense_of(@words[at].key) }
 }
 
 // As the second word is in "jalan rusak" and "lantai keramik".
@@ -313,7 +314,7 @@ fn Message.shortest_name_end(self, from: Size) -> Size? {
 
 // These are never a whole name, so in "Jl. Raya Bogor" and "Jl. H. Saleh" the next word is taken.
 fn is_lead_in(key: Str) -> Bool {
-  key is "raya" | "h" | "haji" | "kh" | "dr" | "jend" | "jenderal"
+  key is "raya" | "h" | "haji" | "kh" | "di" | "dr" | "jend" | "jenderal"
 }
 
 fn Message.name_end(self, from: Size) -> Size? { @next_boundary(try @shortest_name_end(from)) }

@@ -92,9 +92,17 @@ fn Message.is_repeated(self, from: Size, to: Size, level: Level) -> Bool {
     == @words[from..to].map(word => word.key)
 }
 
+// Whether this is a "DI" that begins a listed street's name, and so isn't the word for "at".
+fn Message.is_street_initials(self, at: Size) -> Bool {
+  @words[at].key == "di" and any to in at + 2..=@longest_name_end(at) {
+    not @names.find(:street, @words[at..to], true).is_empty()
+  }
+}
+
 // A listed street can do without "Jl." if a house number or an alley follows it.
 fn Message.bare_street_at(self, at: Size) -> Reading? {
-  if @words[at].kind is not :letters or is_everyday(@words[at].key) { return none }
+  is_common = is_everyday(@words[at].key) and not @is_street_initials(at)
+  if @words[at].kind is not :letters or is_common { return none }
   for to in reverse at + 1..=@longest_name_end(at) {
     next = @word_in_phrase(to) else continue
     has_number = is_number(next, max_house_digits)

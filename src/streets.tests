@@ -77,7 +77,13 @@ test "listing such a street changes nothing where \"di\" means \"at\"" {
   plain = sample_atlas()
   for listed in initials_spellings {
     atlas = atlas_with("{cawang},{listed} Panjaitan")
-    for remark in ["jalan di depan masjid", "jl di. sebelah pasar", "jalan di", "di ujung no 3"] {
+    for remark in [
+      "jalan di depan masjid",
+      "jl di. sebelah pasar",
+      "jalan di",
+      "di ujung no 3",
+      "di pt 3",
+    ] {
       message = "jl melati no 3 tebet, {remark}"
       expect summary_in(message, atlas) == summary_in(message, plain)
     }
