@@ -100,3 +100,22 @@ test "a damaged place list is reported with its line" {
   Fs.files["places.csv"].extend("P,C,D,N,123,\n")
   expect main() == 1 and has_logged("on line 45 isn't five digits")
 }
+
+test "a batch that's deleted after it was saved is written again at the end" {
+  run_as_written()
+  Fs.files["places.csv"].extend(
+    "DKI Jakarta,Jakarta Timur,Kramat Jati,Cawang,13630,D.I. Panjaitan\n"
+  )
+  text = ["DI.", "DI", "D.I."].map(initials => "Jl. {initials} Panjaitan no 3 Cawang").join("\n\n")
+  Stdin.after(100ms, "\x1b[200~{text}\x1b[201~")
+  Stdin.after(3500ms, quit)
+  (code, saved) = tasks.all(main, () => {
+    _ = tasks.sleep(3400ms)
+    held = io.read_text("batch.txt")
+    io.remove("batch.txt")
+    held
+  })
+
+  expect code == 0 and saved == text and Fs.files["slips.txt"].contains("3 ready")
+  expect Fs.files.get("batch.txt") == text.bytes
+}
