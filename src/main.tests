@@ -119,3 +119,52 @@ test "a batch that's deleted after it was saved is written again at the end" {
   expect code == 0 and saved == text and Fs.files["slips.txt"].contains("3 ready")
   expect Fs.files.get("batch.txt") == text.bytes
 }
+
+type Exit = ctrl_q | ctrl_c | sigterm | hangup
+
+// What happens to the batch file between the last save and the exit.
+table Mishap   | is_in_file: Bool {
+  nothing      | true
+  deleted      | true
+  no_room_left | false
+  replaced     | false
+  emptied      | false
+}
+
+fn befall(mishap: Mishap) {
+  match mishap {
+    :nothing => {}
+    :deleted => io.remove("batch.txt")
+    :no_room_left => {
+      io.remove("batch.txt")
+      Fs.free_bytes = 0
+    }
+    :replaced => io.save("batch.txt", "someone else's")
+    :emptied => io.save("batch.txt", "")
+  }
+}
+
+test "at any exit the batch is in its file or printed, whatever has become of the file" {
+  run_as_written()
+  (exit, mishap, typed) = (each(Exit.all), each(Mishap.all), each("", "halo "))
+  Fs.files["batch.txt"] = copy "jl kemuning 5".bytes
+  if not typed.is_empty() { Stdin.after(100ms, typed) }
+  match exit {
+    :ctrl_q => Stdin.after(5s, quit)
+    :ctrl_c => Stdin.after(5s, "\x03")
+    :sigterm => Signals.after(5s, :term)
+    :hangup => Signals.after(5s, :hup)
+  }
+
+  (code, left) = tasks.all(main, () => {
+    _ = tasks.sleep(2500ms)
+    befall(mishap)
+    Fs.files.get("batch.txt").map(held => held.utf8_lossy())
+  })
+
+  text = "{typed}jl kemuning 5"
+  held = Fs.files.get("batch.txt").map(bytes => bytes.utf8_lossy())
+  expect held == if mishap.is_in_file { text } else { left }
+  expect Stdout.out.ends_with("{text}\n") == not mishap.is_in_file
+  expect (code == 1 and has_logged("it's printed above")) == not mishap.is_in_file
+}
