@@ -13,7 +13,8 @@
 2. A place is filled in for me only when exactly one entry fits the rest of the address.
 3. A district and a postal code that conflict are always shown, and neither is corrected for me.
 4. An address is either ready, or has a specific question that I can ask.
-5. My batch changes only when I change it, and what I typed isn't lost.
+5. My batch changes only when I change it, and what I typed isn't lost. When I quit, it's in its
+   file or printed for me.
 6. A name that's followed by a house number or a like part, as set out below, appears whole on the
    slip, in its own address part. It's the same whether a comma or a line break comes between them.
 7. A district that doesn't fit the postal code is never hidden by being read into a name, when it's
@@ -120,7 +121,8 @@
   Sudirman". It offers no place right after a label such as "No.", "RT" or "Gg.".
 - A message with several streets gets a question, and Ctrl-O offers to make each line a message.
 - The batch is saved within a second of a change and at any exit, with LF line endings. If another
-  program has changed the file, it isn't overwritten. A batch that can't be saved is printed at
-  exit.
+  program has changed the file, it isn't overwritten.
+- At any exit, a missing batch file is written again. If that fails, or another program has changed
+  the file, the batch is printed and the exit code is 1, even if I edited nothing.
 - The slips file is overwritten only if it's empty or already holds slips, which is checked at each
   save. Slips are known by their heading, and a batch that starts with that heading isn't opened.

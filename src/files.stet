@@ -46,7 +46,7 @@ fn check_replaceable(held: [u8]) {
   if not held.is_empty() and not are_slips(held) { fail Refusal.not_slips }
 }
 
-pub fn Files.has_saved(self, batch: Batch) -> Bool {
+fn Files.has_saved(self, batch: Batch) -> Bool {
   @own_versions.size == 1 and batch.text == @saved_text.value
 }
 
@@ -61,6 +61,14 @@ pub fn Files.save(edit self, paths: Paths, batch: Batch) {
     })
 
     @has_current_slips = true
+  }
+}
+
+// Fails unless the batch is then in its file. Unlike `save`, it looks at the file even if nothing
+// has been edited, since another program may have removed or changed it.
+pub fn Files.keep_batch(edit self, path: Path, batch: Batch) {
+  if not (@has_saved(batch) and io.exists(path) and io.read(path) == @own_versions[0].value.bytes) {
+    @save_batch(path, batch.text)
   }
 }
 

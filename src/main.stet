@@ -54,6 +54,10 @@ fn run_on_screen(edit state: State, paths: Paths) -> ui.Ending {
 }
 
 fn main() -> u8 {
+  // The harm: the editor closes, and the batch is neither in its file nor printed.
+  claim after run_on_screen(_, _) returned _ { Files.keep_batch returned _ or Console.print called }
+  claim after run_on_screen(_, _) failed _ { Files.keep_batch returned _ or Console.print called }
+
   options = cli.read<Options>("alamat") catch e { return cli.report(e) }
   paths = Paths {
     places: options.places.path(),
@@ -70,18 +74,23 @@ fn main() -> u8 {
   }
 
   var state = State { app: App.new(Atlas.new(list), text), files: opened }
-  ending = run_on_screen(edit state, paths) catch e {
-    return io.report(1, "alamat: can't use the terminal: {e}")
+  ending: ui.Ending? = run_on_screen(edit state, paths) catch e {
+    _ = io.report(1, "alamat: can't use the terminal: {e}")
+    none
   }
 
   batch = state.app.batch.value
-  state.files.save(paths, batch) catch e {
-    if state.files.has_saved(batch) { return io.report(1, "alamat: can't save the slips: {e}") }
+  state.files.keep_batch(paths.batch, batch) catch e {
     Console.print(batch.text.lines().map(line => printf.replace_control_chars(line)).join("\n"))
     return io.report(1, "alamat: can't save the batch, so it's printed above: {e}")
   }
 
-  match ending {
+  how = ending else return 1
+  state.files.save(paths, batch) catch e {
+    return io.report(1, "alamat: can't save the slips: {e}")
+  }
+
+  match how {
     :quit => 0
     :interrupted => 130  // as a shell reports Ctrl-C
   }

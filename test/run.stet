@@ -49,9 +49,11 @@ fn main() {
   terminal.add("\x0f2".bytes)
   wait_for(terminal, edit screen, "Slip 1: READY")
   wait_for_slips("Kel. Cikini, Kec. Menteng*")
+  io.remove("batch.txt")
   terminal.add("\x11".bytes)
 
   // Read to the end, since it can't end while the terminal's buffer is full.
   while tasks.limit_waits(10s, () => terminal.next()) is not none {}
   if not exec.wait_for_end(child) is :exited(0) { panic("it didn't end cleanly") }
+  if not io.read_text("batch.txt").starts_with("jl melati 5") { panic("the batch was lost") }
 }
