@@ -101,6 +101,8 @@ fn Message.is_street_initials(self, at: Size) -> Bool {
 
 // A listed street can do without "Jl." if a house number or an alley follows it.
 fn Message.bare_street_at(self, at: Size) -> Reading? {
+  claim if result is some(street) { street.from == at }
+
   is_common = is_everyday(@words[at].key) and not @is_street_initials(at)
   if @words[at].kind is not :letters or is_common { return none }
   for to in reverse at + 1..=@longest_name_end(at) {
@@ -131,6 +133,8 @@ fn Message.street_at(self, at: Size) -> Reading? {
 }
 
 fn Message.bare_place_at(self, at: Size) -> Reading? {
+  claim if result is some(place) { place.from == at }
+
   area = @bare_area_at(at)
   street = @bare_street_at(at) else return area
   if area is some(found) and found.to >= street.to and not found.places.is_empty() {
