@@ -1,12 +1,11 @@
 # Notes
 
 ## Open questions about the spec
-- **Do "08 and two more digits" have to be in a mobile number's first group?** Here they do, so
-  "rt 03/08 10330 0812 3456 7890" keeps its postal code. The price is that "081 2345 67890" and
-  "6281 2345 67890" are outside the rule, and their last five digits are still a postal code.
-  Ctrl-O then offers to change those digits. Allowing a first group such as "081" would avoid that.
-- **Should a price that equals a listed postal code settle an address?** Here it does, so "jl melati
-  5 cod 12810" is ready for Tebet Barat. It could be checked and fill in nothing.
+- **Should "Nama:" reach a name on the next line?** Here it doesn't, so "Dewi Cikini" on the line
+  below it still gives Kel. Cikini, as "a/n Dewi Cikini" does with no colon. Reaching down could
+  take the address for the name when "Nama:" is left empty.
+- **Should a landline end before a count too?** Here only a mobile number does, so "021 555 1234 2
+  paket" still puts the 2 on the To row.
 
 ## Rules that must always hold
 1. Every word that the customer wrote ends up in an address part or the directions.
@@ -103,10 +102,11 @@
   doesn't settle the address. If it's a district that doesn't fit, and the message names no other
   district or neighborhood, that raises a question. So "Ibu Tebet" with a Menteng postal code is in
   doubt, and so is a listed street that's named after another district, until an area is given.
+- A mobile number has "08 and two more digits" in its first group.
 - Five digits outside a mobile number are a postal code, unless they're unlisted and are attached to
-  a word in the directions or follow one such as "Rp" or "COD". They're never a name, even after
-  "gang" or "Bu". They begin another kind of phone number only after a "+", or if they're unlisted
-  and start with 0 or 628.
+  a word in the directions or follow one such as "Rp" or "COD". A listed code is one even there.
+  They're never a name, even after "gang" or "Bu". They begin another kind of phone number only
+  after a "+", or if they're unlisted and start with 0 or 628.
 - A non-breaking space or dash between a mobile number's groups counts as a plain one. A number
   that's complete in one piece ends at the next space. Any complete one ends before a distance, a
   landline or a count such as "2 paket", and at a space if what follows would give it more than 13

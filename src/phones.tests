@@ -245,3 +245,10 @@ test "a count after a mobile number changes nothing but the directions" (seed: u
     }
   }
 }
+
+test "a price that equals a listed postal code is one" {
+  for word in ["cod", "COD:", "Rp", "Rp."] {
+    expect slip("jl melati 5 {word} 12810").text().contains("Kel. Tebet Barat*")
+    expect slip("jl melati 5 tebet {word} 10330").status() == :conflict
+  }
+}
