@@ -1,16 +1,16 @@
 # Notes
 
 ## Open questions about the spec
-- **Should "Nama:" reach a name on the next line?** Here it doesn't, so "Dewi Cikini" on the line
-  below it still gives Kel. Cikini, as "a/n Dewi Cikini" does with no colon. Reaching down could
-  take the address for the name when "Nama:" is left empty.
-- **Should a landline end before a count too?** Here only a mobile number does, so "021 555 1234 2
-  paket" still puts the 2 on the To row.
+- **Is "cod 1jt 200" in doubt?** Here it's a ready Rp 1.000.000 with "200" in the directions, since
+  200 is too small to be "another amount". The customer may well mean Rp 1.200.000.
+- **Whose are the sender and the COD when Ctrl-O makes each line a message?** Here a line that has
+  only those stays with the line above, so the other addresses get neither.
 
 ## Rules that must always hold
 1. Every word that the customer wrote ends up in an address part or the directions.
 2. A place is filled in for me only when exactly one entry fits the rest of the address.
-3. A district and a postal code that conflict are always shown, and neither is corrected for me.
+3. My customer's district and postal code are always shown if they conflict, and neither is
+   corrected for me. Rules 6 to 11 are also about what's outside a sender's section.
 4. An address is either ready, or has a specific question that I can ask.
 5. My batch changes only when I change it, and what I typed isn't lost. When I quit, it's in its
    file or printed for me.
@@ -26,6 +26,11 @@
     after a complete mobile number.
 11. A landmark's house number or neighborhood, as set out below, never becomes my customer's, and
     its words stay in the directions.
+12. Nothing in a sender's section gets onto the To or Address rows, settles a place or raises a
+    conflict.
+13. A COD row shows exactly the amount that was written, and the total is exactly the sum of the
+    ready slips' COD rows.
+14. A Ctrl-O answer settles its question, and changes neither the sender nor the COD.
 
 ## Other rules
 - "One entry" is one place in the hierarchy. Ten listed streets in one neighborhood still mean one
@@ -98,6 +103,9 @@
   comes later, as in "blkg pagar biru tebet", is the address's.
 - After a recipient's label with a colon, such as "Nama:" or "Penerima:", a listed area with no
   label doesn't end the name. "Kota" and "Kab." count as labels.
+- A name's heading that's alone on its line, but for a list number or a timestamp, reads the next
+  line as the name, if that has only letters and spaces, and no label. The name still ends at a word
+  that plainly starts directions.
 - An area inside a landmark or inside any name, even a listed street's, a block's or a person's,
   doesn't settle the address. If it's a district that doesn't fit, and the message names no other
   district or neighborhood, that raises a question. So "Ibu Tebet" with a Menteng postal code is in
@@ -110,19 +118,51 @@
 - A non-breaking space or dash between a mobile number's groups counts as a plain one. A number
   that's complete in one piece ends at the next space. Any complete one ends before a distance, a
   landline or a count such as "2 paket", and at a space if what follows would give it more than 13
-  digits.
+  digits. A landline doesn't end before a count.
 - A mobile number isn't read into the part before it, even after "No.", "Blok C" or an RW. But its
   first groups are a house number, a unit or a postal code if a phone number after them would
   otherwise be cut, as in "Unit 0812 0857 1111 2222". "021 6281234" and "(021) 6281234" are
   landlines, and "Rp 62.800" is a price, so five digits after them are a postal code.
-- A Ctrl-O answer changes only the place that's asked about, with its own label, or adds to the end.
-  A form's "Alamat:" stays. An answer or a completion gets a space where it would touch a word.
+- A Ctrl-O answer changes only the place that's asked about, with its own label, or adds to the end,
+  or just before a closing sender's section. A form's "Alamat:" and a recipient's heading stay. An
+  answer or a completion gets a space where it would touch a word.
 - Tab keeps the abbreviations that a name was begun with, so "jl jend sudi" becomes "jl jend
   Sudirman". It offers no place right after a label such as "No.", "RT" or "Gg.".
-- A message with several streets gets a question, and Ctrl-O offers to make each line a message.
+- A message with several streets gets a question, and Ctrl-O offers to make each line a message. A
+  sender's section stays whole. A line with a sender or a COD, and nothing else but directions, stays
+  with the line above, or at the top with the line below.
 - The batch is saved within a second of a change and at any exit, with LF line endings. If another
   program has changed the file, it isn't overwritten.
 - At any exit, a missing batch file is written again. If that fails, or another program has changed
   the file, the batch is printed and the exit code is 1, even if I edited nothing.
 - The slips file is overwritten only if it's empty or already holds slips, which is checked at each
   save. Slips are known by their heading, and a batch that starts with that heading isn't opened.
+
+### The sender
+- A sender's section starts at "Pengirim:", "Dari:", "From:" or a form's heading with "Pengirim"
+  added. It runs to the next recipient's heading, "Catatan:" or the message's end. Plain "Nama:",
+  "Alamat:" and "HP:" don't end it.
+- "Penerima:", "Kepada:", "Kpd:" and "To:" are read as "Nama:" is, and "Tujuan:" as "Alamat:" is. A
+  form's heading with "Penerima" or "Tujuan" added is read as it is without. All are a recipient's
+  headings.
+- These headings need their colon, may stand anywhere in a line, and may have any case or bold stars.
+- Senders' sections are printed as written on one Sender row, after Directions. Their headings are
+  left out, even one with nothing after it. A comma stands for each line break, and for a heading or
+  a COD in the middle. They're never checked against the list, and Tab completes nothing there.
+- A message with a sender, and no street, alley, complex or area outside it, is first asked where the
+  sender ends and who the recipient is. A postal code isn't an area.
+
+### Cash on delivery
+- "COD", an optional colon, an optional "Rp" and an amount, on one line, give a COD row between the
+  address and the directions. That holds inside a sender's section too, which then goes on.
+- An amount is plain digits, or digits grouped in threes by dots or by commas, perhaps ending ",-" or
+  ",00". Or it's a number with at most two decimals and then "rb", "ribu", "k", "jt" or "juta". It's
+  from 1.000 to 99.999.999. A phone number, a listed postal code or a distance is never one.
+- The same amount twice is printed once. Other prices stay directions.
+- If a COD has no amount, or "+" or another amount directly follows its amount, or two CODs differ,
+  the slip isn't ready and has no COD row. Those words stay as written, in the directions or the
+  sender's section, and the last question asks how much to collect, naming any amounts.
+- "COD" right after "non", "bukan", "tidak" or "tanpa", or in "COD: tidak" or "COD: -", is an
+  ordinary word.
+- The screen's top line and the slips' heading show the total of the ready slips, unless it's zero.
+- The sender and the COD each have a color. Neither is a landmark or a stretch of the directions.
