@@ -146,11 +146,15 @@ fn replacements(list: PlaceList, address: Address, at: Size, ids: [PlaceId]) -> 
   is_street = part.role is :place(:street)
   ending = if runs_on and not is_street { "," } else { "" }
   texts = if is_street { ids.map(id => as_written(list, id)) } else { unambiguous_texts(list, ids) }
+
+  // A heading such as "Kec Penerima:" stays, and is label enough.
+  has_heading = part.label_start() == part.start and part.words[0].start < part.start
+  own_label = if has_heading and part.role is :place(level) { "{level.label} " } else { "" }
   List.filled_by(ids.size, i => Choice {
     title: full_name(list, ids[i]),
     start: part.label_start(),
     end: part.end,
-    text: separated(address, at, opening + texts[i] + ending),
+    text: separated(address, at, opening + texts[i].trim_prefix(own_label) + ending),
   })
 }
 

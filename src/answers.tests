@@ -195,3 +195,12 @@ test "an answer leaves a list number one" {
   expect outcomes("2.kode pos 99999 jl kemuning 5") == ["2. 12510, jl kemuning 5"]
   expect outcomes("2.jl mlatie 5 cikini")[0] == "2.Jl. Melati 5 cikini"
 }
+
+test "an answer leaves a recipient's heading" {
+  expect outcomes("Alamat Penerima: jl mlatie 5 cikini")[0]
+    == "Alamat Penerima: Jl. Melati 5 cikini"
+  expect outcomes("Tujuan: jl mlatie 5 cikini")[0] == "Tujuan: Jl. Melati 5 cikini"
+  expect outcomes("gg 3 Kec Penerima: tebt") == ["gg 3 Kec Penerima: Tebet"]
+  expect outcomes("jl kemuning 5 Kode Pos Tujuan: 99999")
+    == ["jl kemuning 5 Kode Pos Tujuan: 12510"]
+}

@@ -1,13 +1,14 @@
 // Completes the name at the cursor, from the places that fit the rest of the message.
 import ./answers { Choice, without_stops }
 import ./fitting { places_at }
+import ./headings { heading_around }
 import ./names { is_written_in_full }
 import ./parts
 import ./places { Level, Place, PlaceId }
 import ./questions { full_name, labeled_name }
 import ./slip { Atlas }
 import ./verdict { entries_for }
-import ./vocabulary { label_for }
+import ./vocabulary { Label, label_for }
 import ./words { Word }
 
 // The start of a name, between two byte offsets. `level` is none if it has no label.
@@ -27,14 +28,15 @@ pub fn completions(atlas: Atlas, message: Str, cursor: Size) -> List<Choice> {
 fn fragments(all_words: [Word], cursor: Size, max_words: Size) -> List<Fragment> {
   typed = all_words[..all_words.count(word => word.start < cursor)]
   last = typed.last() else return []
-  if cursor > last.end and label_level(last) is some(level) {
+  if cursor > last.end and label_level(label_ending_at(all_words, typed.size - 1)) is some(level) {
     return [Fragment { start: cursor, end: cursor, level }]
   }
 
   var found = List<Fragment>()
   for at in reverse max(typed.size - max_words, 0)..typed.size {
-    level = if typed.get(at - 1) is some(before) { label_level(before) } else { none }
-    is_other_part = typed[at].gap is not :stop and is_detail_label(typed[at - 1])
+    label = if at > 0 { label_ending_at(all_words, at - 1) } else { none }
+    level = label_level(label)
+    is_other_part = typed[at].gap is not :stop and is_detail_label(label)
     if not is_other_part {
       found.push(Fragment { start: typed[at].start, end: max(cursor, last.end), level })
     }
@@ -45,16 +47,20 @@ fn fragments(all_words: [Word], cursor: Size, max_words: Size) -> List<Fragment>
   found.reversed()
 }
 
+// The label that this word is, or that the heading which it ends is read as.
+fn label_ending_at(all_words: [Word], at: Size) -> Label? {
+  heading = heading_around(all_words, at) else return label_for(all_words[at].key)
+  if heading.kind is :field(label) and heading.to == at + 1 { label } else { none }
+}
+
 // "Kota" and "Kab." aren't counted, since they're the start of a city's name.
-fn label_level(word: Word) -> Level? {
-  :place(level) = (try label_for(word.key)).role else return none
+fn label_level(label: Label?) -> Level? {
+  :place(level) = (try label).role else return none
   if level is :city { none } else { level }
 }
 
 // What follows "No.", "RT" or "Gg." is no place in the list.
-fn is_detail_label(word: Word) -> Bool {
-  label_for(word.key) is some(label) and label.role is not :place(_)
-}
+fn is_detail_label(label: Label?) -> Bool { label?.role is some(role) and role is not :place(_) }
 
 // The rest of this name, from a word that starts as `last` does. The words before that have to be
 // the ones that were begun with, in full or for short, as in "jend a ya".

@@ -91,3 +91,12 @@ test "what follows the label of a part that isn't a place is never replaced by o
     }
   }
 }
+
+test "a recipient's heading is completed after as its plain form is" {
+  for heading in ["Kepada:", "Kpd:", "To:", "No HP Penerima:"] {
+    expect completed("jl kemuning 5 {heading} pej|") == []
+  }
+
+  expect completed("Alamat Penerima: pej|") == ["Alamat Penerima: Kel. Pejaten Timur"]
+  expect completed("Kec Penerima: teb|") == ["Kec Penerima: Tebet"]
+}

@@ -89,7 +89,8 @@ pub fn Part.has_non_landmark(self) -> Bool {
     }
 
     if sense_of(word.key) is some(:relation | :site) { is_in_landmark = true }
-    may_lead = may_lead_to_landmark(word) or is_description(@words, at)
+    may_lead =
+      may_lead_to_landmark(word) or is_description(@words, at) or is_everyday_heading(@words, at)
     if not is_in_landmark and not may_lead { return true }
   }
 
@@ -101,4 +102,11 @@ fn may_lead_to_landmark(word: Word) -> Bool {
   word.kind is not :letters
     or is_everyday(word.key)
     or word.key is "m" | "meter" | "mtr" | "pas" | "persis" | "tepat"
+}
+
+// "Tujuan:" and "Kpd:" may lead to a landmark, as "Alamat:" and "Nama:" may. "Kode Pos" mustn't
+// become one by its "pos".
+fn is_everyday_heading(written: [Word], at: Size) -> Bool {
+  heading_around(written, at) is some(heading)
+    and not (heading.kind is :field(label) and label.role is :place(:postal_code))
 }

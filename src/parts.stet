@@ -2,12 +2,13 @@
 import unicode
 import ./fitting { Clue }
 import ./header { header_size }
+import ./headings { heading_around, is_alamat, skip_address_heading }
 import ./names { Names, has_city_title, is_qualifier, looks_short, titles_differ }
 import ./places { Level, PlaceId, PlaceList, is_postal_code }
 import ./vocabulary {
   Label, Role, Sense, describes, is_everyday, label_for, sense_of, starts_directions,
 }
-import ./words { Word }
+import ./words { Word, marks_in }
 
 part details, directions, full_names, mobile_numbers, place_parts
 
@@ -41,13 +42,19 @@ type Message { text: Str, words: [Word], list: read PlaceList, names: read Names
 
 // Whether these words are a label such as "jl" or "no hp", with or without a form's heading.
 spec fn is_label(written: [Word]) -> Bool {
-  is_bare_label(written)
-    or (written.size > 0 and is_heading(written[0]) and is_bare_label(written[1..]))
+  is_bare_label(written) or any size in 1..written.size {
+    is_address_heading(written[..size]) and is_bare_label(written[size..])
+  }
+}
+
+spec fn is_address_heading(written: [Word]) -> Bool {
+  (written.size == 1 and is_alamat(written[0])) or headings.kind_of(written) is some(:address)
 }
 
 spec fn is_bare_label(written: [Word]) -> Bool {
   (written.size == 1 and label_for(written[0].key) is not none)
     or (written.size == 2 and two_word_label(written[0], written[1]) is not none)
+    or headings.kind_of(written) is some(:field(_))
 }
 
 // The value runs from the end of the label, if there is one, to the end of the last word.
@@ -157,6 +164,7 @@ fn Message.part_at(self, at: Size, previous: Role?) -> Reading? {
   claim if result is some(reading) { skips_only_label(@words, at, reading) }
 
   if at == 0 and @header() is some(header) { return header }
+  if heading_around(@words, at) is not none { return @labeled_at(at) }
 
   // "Kampung Melayu" and "Kota Bandung" are names, though each begins with a label.
   if label_for(@words[at].key)?.role is some(:complex | :place(:city)) {
@@ -177,6 +185,11 @@ fn Message.part_at(self, at: Size, previous: Role?) -> Reading? {
 // Returns the label that starts at this word, and the position after it.
 fn Message.label_at(self, at: Size) -> (Label, Size)? {
   word = try @words.get(at)
+  if heading_around(@words, at) is some(heading) {
+    :field(label) = heading.kind else return none
+    return if heading.from == at { (@label_before(heading.to, label), heading.to) } else { none }
+  }
+
   if @word_in_phrase(at + 1) is some(next) and two_word_label(word, next) is some(label) {
     return (@label_before(at + 2, label), at + 2)
   }
@@ -201,19 +214,18 @@ fn two_word_label(first: Word, second: Word) -> Label? {
   }
 }
 
-// An order form has "Alamat:" before the first label.
-fn is_heading(word: Word) -> Bool { word.key is "alamat" | "almt" }
-
-// Where the part's own label begins, or else its value.
+// Where the part's own label begins, or else its value. A heading such as "Kota Penerima:" isn't
+// counted as a label, since it may have a sender's section to end.
 pub fn Part.label_start(self) -> Size {
-  has_heading = is_heading(@words[0]) and @words[0].start < @start
-  @words[if has_heading { 1 } else { 0 }].start
+  if @words[0].start == @start { return @words[0].start }
+  at = skip_address_heading(@words, 0)
+  @words[heading_around(@words, at)?.to else at].start
 }
 
-// The word at this position, unless a comma or the like comes before it.
+// The word at this position, unless a comma or the like comes before it, or it starts a heading.
 fn Message.word_in_phrase(self, at: Size) -> read Word? {
   word = try @words.get(at)
-  if word.gap is :stop { none } else { word }
+  if word.gap is :stop or heading_around(@words, at)?.from == at { none } else { word }
 }
 
 // The sense that a word has where it stands.
@@ -230,7 +242,7 @@ fn is_description(written: [Word], at: Size) -> Bool {
 fn Message.labeled_at(self, at: Size) -> Reading? {
   claim if result is some(reading) { skips_only_label(@words, at, reading) }
 
-  (label, from) = try @label_at(if is_heading(@words[at]) { at + 1 } else { at })
+  (label, from) = try @label_at(skip_address_heading(@words, at))
   if @word_in_phrase(from) is none and not @reaches_past_stop(at, label, from) { return none }
   if label.role is not :phone and @starts_mobile(from) { return none }
   if @words[at].key == "km" and at > 0 and @is_distance(at - 1) { return none }
@@ -266,6 +278,7 @@ fn Message.reaches_past_stop(self, at: Size, label: Label, from: Size) -> Bool {
     and @words.get(from) is some(next)
     and next.kind is :letters
     and not is_everyday(next.key)
+    and heading_around(@words, from) is none
     and @checked_mark_at(from) is none
 }
 
@@ -273,7 +286,7 @@ fn Message.reaches_past_stop(self, at: Size, label: Label, from: Size) -> Bool {
 fn Message.answers_heading(self, at: Size) -> Bool {
   @words.get(at) is some(word)
     and word.kind is :letters
-    and unicode.trim(@text[@words[at - 1].end..word.start]) == ":"
+    and marks_in(@text[@words[at - 1].end..word.start]).trim() == ":"
     and label_for(word.key) is none
     and sense_of(word.key) is not some(:amount)
     and not @text[word.start..].cut('\n').0.has(':')

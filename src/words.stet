@@ -14,7 +14,16 @@ pub type Gap =
   | stop  // a comma, a bracket, a line break or the like, which no name runs across
 
 // `start` and `end` are byte offsets. `key` is the word in lower case and without accents.
-pub data Word { start: Size, end: Size, key: Text, kind: Kind, gap: Gap, has_dot: Bool }
+// `has_dot` and `has_colon` say what comes after it.
+pub data Word {
+  start: Size,
+  end: Size,
+  key: Text,
+  kind: Kind,
+  gap: Gap,
+  has_dot: Bool,
+  has_colon: Bool,
+}
 
 pub fn split(text: Str) -> List<Word> {
   var words = List<Word>(), open: (Size, Kind)? = none
@@ -43,7 +52,39 @@ fn word_at(text: Str, start: Size, end: Size, kind: Kind, previous_end: Size?) -
   }
 
   gap = if previous_end is some(from) { gap_of(text[from..start]) } else { Gap.stop }
-  Word { start, end, key, kind, gap, has_dot: text.get(end) == '.' }
+  Word {
+    start,
+    end,
+    key,
+    kind,
+    gap,
+    has_dot: text.get(end) == '.',
+    has_colon: starts_with_colon(text[end..]),
+  }
+}
+
+// A heading may have a dot, spaces or WhatsApp's bold stars before its colon, as in "*Kpd.* :".
+fn starts_with_colon(rest: Str) -> Bool {
+  for char in rest.trim_prefix(".").chars {
+    if not is_padding(char) { return char == ':' }
+  }
+
+  false
+}
+
+// A bold star, or something unseen other than a line break.
+pub fn is_padding(char: Char) -> Bool {
+  if Int(char) < 128 { char is '*' | ' ' | '\t' | '\r' } else { is_unseen(char) }
+}
+
+// The punctuation and the line breaks in the text between two words.
+pub fn marks_in(between: Str) -> Text {
+  var marks = ""
+  for char in between.chars {
+    if not is_padding(char) { marks.push_char(char) }
+  }
+
+  marks
 }
 
 // Returns none for spaces and punctuation. An emoji is a word, since a pin or an arrow may matter.
