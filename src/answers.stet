@@ -2,6 +2,7 @@
 // batch's text is all that has to be saved, and undo takes an answer back.
 import ./fitting { places_at }
 import ./header { may_touch_list_number }
+import ./headings { is_below_name_heading, is_in_name_line }
 import ./parts { Part, checked_mark }
 import ./places { Entry, Level, PlaceId, PlaceList }
 import ./questions { Address, Topic, full_name }
@@ -54,7 +55,7 @@ pub fn answers_for(list: PlaceList, message: Str, address: Address, topic: Topic
     :conflict(sides) => sides.flat_map(at => corrections(list, message, address, at))
     :unlisted(at) => corrections(list, message, address, at)
     :partial(at) => {
-      listed = replacements(list, address, at, places_at(address.verdict.fitting, :street))
+      listed = replacements(list, message, address, at, places_at(address.verdict.fitting, :street))
       listed + [keeping(message, address, at)]
     }
     :which(level) => selections(list, message, address, level)
@@ -99,7 +100,7 @@ fn corrections(list: PlaceList, message: Str, address: Address, at: Size) -> Lis
   if has_context and level is not :street { offered += fitting.filter(id => not is_near.has(id)) }
 
   written = address.fields[at].text()
-  var choices = replacements(list, address, at, offered)
+  var choices = replacements(list, message, address, at, offered)
   for edit choice in choices { choice.title = "Change {written} to {choice.title}" }
   if level is :street { choices.push(keeping(message, address, at)) }
   choices
@@ -114,7 +115,7 @@ fn keeping(message: Str, address: Address, at: Size) -> Choice {
 fn selections(list: PlaceList, message: Str, address: Address, level: Level) -> List<Choice> {
   ids = places_at(address.verdict.fitting, level)
   written = address.fields[..address.parts.size].find_where(field => field.role == :place(level))
-  if written is some(at) { return replacements(list, address, at, ids) }
+  if written is some(at) { return replacements(list, message, address, at, ids) }
 
   texts = unambiguous_texts(list, ids)
   List.filled_by(ids.size, i => addition(message, full_name(list, ids[i]), ", {texts[i]}"))
@@ -123,12 +124,26 @@ fn selections(list: PlaceList, message: Str, address: Address, level: Level) -> 
 fn addition(message: Str, title: Str, text: Str) -> Choice {
   claim only_adds(message, result)
 
-  is_after_comma = message.trim_end().ends_with(",")
-  added = if is_after_comma { text.trim_prefix(",") } else { text }
-  Choice { title, start: message.trim_end().size, end: message.size, text: added }
+  // A name below "Nama:" has to keep its line to itself.
+  start = message.trim_end().size
+  added = if is_in_name_line(message, start) {
+    "\n" + text.trim_prefix(",").trim_start()
+  } else if message[..start].ends_with(",") {
+    text.trim_prefix(",")
+  } else {
+    text
+  }
+
+  Choice { title, start, end: message.size, text: added }
 }
 
-fn replacements(list: PlaceList, address: Address, at: Size, ids: [PlaceId]) -> List<Choice> {
+fn replacements(
+  list: PlaceList,
+  message: Str,
+  address: Address,
+  at: Size,
+  ids: [PlaceId],
+) -> List<Choice> {
   claim every choice in result { replaces_part(address, at, choice) }
 
   part = address.parts[at]
@@ -138,7 +153,8 @@ fn replacements(list: PlaceList, address: Address, at: Size, ids: [PlaceId]) -> 
     and previous.role is :recipient
     and previous.words.any(word => word.gap is :colon)
     and part.words[0].gap is not :stop
-  opening = if follows_name and part.role is :place(:city | :province) { ", " } else { "" }
+  may_join_name = follows_name or is_below_name_heading(message, part.label_start())
+  opening = if may_join_name and part.role is :place(:city | :province) { ", " } else { "" }
 
   // A comma keeps the new name from running into the next word. But a street has to stay next to
   // its house number.

@@ -204,3 +204,13 @@ test "an answer leaves a recipient's heading" {
   expect outcomes("jl kemuning 5 Kode Pos Tujuan: 99999")
     == ["jl kemuning 5 Kode Pos Tujuan: 12510"]
 }
+
+test "an answer neither spoils the name's line below a heading, nor makes one" {
+  atlas = sample_atlas()
+  answered = outcomes("jl melati 5\nNama:\nDewi Cikini")[0]
+  expect answered == "jl melati 5\nNama:\nDewi Cikini\nKel. Tebet Barat"
+  expect Slip.new(answered, atlas).status() == :ready
+
+  corrected = Slip.new(outcomes("jl melati 5 12810\nNama:\nkota surabaya")[0], atlas)
+  expect corrected.status() == :ready and not corrected.text().starts_with("To")
+}

@@ -1,6 +1,7 @@
 // The headings that say whose details come next in an order, such as "Nama Penerima:".
+import ./header { header_size }
 import ./vocabulary { Label, label_for, sense_of }
-import ./words { Word }
+import ./words { Word, is_letter_or_space, marks_in }
 
 pub type Kind =
   | address       // the recipient's, which is read as "Alamat:" is
@@ -87,4 +88,34 @@ pub fn skip_address_heading(all_words: [Word], at: Size) -> Size {
   }
 
   if is_alamat(all_words[at]) { at + 1 } else { at }
+}
+
+// The line of a message that this offset is in.
+fn line_at(message: Str, offset: Size) -> Str {
+  start = (message[..offset].find_last('\n') else -1) + 1
+  message[start..].cut('\n').0
+}
+
+// Whether the line above this offset has a heading such as "Nama:", and nothing else.
+pub fn is_below_name_heading(message: Str, offset: Size) -> Bool {
+  line = line_at(message, message[..offset].find_last('\n') else return false)
+  heading = line[(header_size(line) else 0)..]
+  written = words.split(heading)
+  written.last() is some(last)
+    and marks_in(heading[last.end..]).trim_prefix(".") == ":"
+    and (kind_of(written) else form_field(written)) == name_field
+}
+
+// Whether this offset is in a line that such a heading reads as its own.
+pub fn is_in_name_line(message: Str, offset: Size) -> Bool {
+  line = line_at(message, offset)
+  line.chars.all(is_letter_or_space)
+    and is_below_name_heading(message, offset)
+    and not has_label(words.split(line))
+}
+
+fn has_label(written: [Word]) -> Bool {
+  any from in 0..written.size, size in 1..=2 {
+    form_field(written[from..].first_items(size)) is not none
+  }
 }

@@ -2,7 +2,7 @@
 import unicode
 import ./fitting { Clue }
 import ./header { header_size }
-import ./headings { heading_around, is_alamat, skip_address_heading }
+import ./headings { heading_around, is_alamat, is_in_name_line, skip_address_heading }
 import ./names { Names, has_city_title, is_qualifier, looks_short, titles_differ }
 import ./places { Level, PlaceId, PlaceList, is_postal_code }
 import ./vocabulary {
@@ -243,6 +243,10 @@ fn Message.labeled_at(self, at: Size) -> Reading? {
   claim if result is some(reading) { skips_only_label(@words, at, reading) }
 
   (label, from) = try @label_at(skip_address_heading(@words, at))
+  if label.role is :recipient and @name_line_end(from) is some(to) {
+    return Reading { label, from, to }
+  }
+
   if @word_in_phrase(from) is none and not @reaches_past_stop(at, label, from) { return none }
   if label.role is not :phone and @starts_mobile(from) { return none }
   if @words[at].key == "km" and at > 0 and @is_distance(at - 1) { return none }

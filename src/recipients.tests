@@ -74,3 +74,52 @@ test "a label, a street or punctuation still ends the name, and so does an area 
 
   expect summary("jl melati no 5 a/n dewi cikini")[..2] == ["READY", "Dewi"]
 }
+
+test "a name's heading that's alone on its line reads the next line" {
+  expect summary("Nama:\nDewi Cikini\nJl. Melati no 3")[..3]
+    == ["IN DOUBT", "Dewi Cikini", "Jl. Melati No. 3"]
+
+  atlas = sample_atlas()
+  alone = summary_in("jl melati no 3 tebet", atlas)
+  for heading in ["Nama:", "*Kepada:*", " Nama Penerima : ", "Kpd.:", "a/n:", "To:\u{a0}"] {
+    for name in ["Dewi Cikini", "Bu Siti", "Sri Mas Putih", "Éko Menteng", "Cikini"] {
+      message = "jl melati no 3 tebet\n{heading}\n{name} "
+      expect (message, summary_in(message, atlas)) == (message, [alone[0], name] + alone[1..])
+    }
+  }
+
+  for header in ["1. ", "[09/01 08.15] Siti: "] {
+    expect summary("{header}Nama:\nDewi Cikini\nJl. Melati no 3")[..2]
+      == ["IN DOUBT", "Dewi Cikini"]
+  }
+}
+
+test "it doesn't if that has a digit, punctuation or a label, or if the heading isn't alone" {
+  atlas = sample_atlas()
+  for message in [
+    "Nama:\nMelati 3",
+    "Nama:\nDewi, Cikini",
+    "Nama:\nDewi 🏠",
+    "Nama:\njl melati",
+    "Nama:\nDewi kel cikini",
+    "Nama:\nkode pos",
+    "Nama:\nAlamat: Cikini",
+    "Nama: -\nCikini",
+    "Nama\nDewi Cikini",
+    "no 3 Nama:\nDewi Cikini",
+    "Tujuan:\nCikini",
+  ] {
+    fields = Slip.new(message, atlas).fields
+    expect (message, fields.any(field => field.role is :recipient)) == (message, false)
+  }
+}
+
+test "directions on the name's line are still directions" {
+  expect summary("Nama:\nDewi dekat cikini") == ["IN DOUBT", "Dewi", "dekat cikini"]
+  expect summary("Nama:\ntitip satpam") == ["IN DOUBT", "Nama; titip satpam"]
+}
+
+test "a district on the name's line is asked about if it doesn't fit" {
+  expect asked("Nama:\nDewi Tebet\njl melati no 5, 10330")
+    == ["Dewi Tebet mentions Kec. Tebet, but the rest is elsewhere. Is it Kec. Menteng?"]
+}

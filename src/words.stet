@@ -106,6 +106,10 @@ pub fn is_unseen(char: Char) -> Bool {
   char.is_space() or (unicode.is_default_ignorable(char) and kind_of(char) is none)
 }
 
+pub fn is_letter_or_space(char: Char) -> Bool {
+  kind_of(char) is some(:letters) or is_attached(char) or is_unseen(char)
+}
+
 // Accents, and the joiner inside an emoji, belong to the character before them.
 fn is_attached(char: Char) -> Bool { char == '\u{200d}' or unicode.category(char).label[0] == 'M' }
 
