@@ -1,4 +1,5 @@
 // A batch of messages, each with its slip.
+import ./fields { is_for_printing }
 import ./header { header_size }
 import ./slip { Atlas, Slip, Status, as_printed, filled_mark, heading_width }
 import ./words { is_unseen }
@@ -117,6 +118,7 @@ fn with_questions(slip: Slip) -> Text {
 }
 
 spec fn is_printed_in(text: [u8], slip: Slip) -> Bool {
-  (every field in slip.fields { text.contains(as_printed(field)) })
-    and every question in slip.questions { text.contains(question.text) }
+  (every field in slip.fields {
+    if is_for_printing(field) { text.contains(as_printed(field)) }
+  }) and every question in slip.questions { text.contains(question.text) }
 }

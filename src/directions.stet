@@ -45,7 +45,9 @@ fn Message.is_in_landmark(self, at: Size, found: Reading) -> Bool {
       | :source
       | :checked
       | :landmark
-      | :note => false
+      | :note
+      | :sender
+      | :sender_heading => false
     :place(:city) if has_city_title(@words[at].key) and @is_pointed_at(at) => false
     :place(_) if is_bare => sense_of(before) is some(:relation | :site | :honorific)
     :place(:street) | :alley | :complex | :number | :unit => @is_pointed_at(at)

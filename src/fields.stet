@@ -115,38 +115,46 @@ pub table Row | heading: Str | separator: Str {
   area        | "Address"    | ", "
   region      | "Address"    | ", "
   directions  | "Directions" | "; "
+  sender      | "Sender"     | ", "
   source      | "From"       | ""
 }
 
 // The row that a field goes in, and its order there.
 table position(role: Role) -> (Row, Int) {
-  :recipient            => (:contact, 0)
-  :phone                => (:contact, 1)
-  :complex              => (:house, 0)
-  :place(:street)       => (:house, 1)
-  :alley                => (:house, 2)
-  :unit                 => (:house, 3)
-  :number               => (:house, 4)
-  :checked              => (:house, 5)
-  :rt                   => (:block, 0)
-  :rw                   => (:block, 1)
-  :place(:neighborhood) => (:area, 0)
-  :place(:district)     => (:area, 1)
-  :place(:city)         => (:region, 0)
-  :place(:province)     => (:region, 1)
-  :place(:postal_code)  => (:region, 2)
-  :landmark or :note    => (:directions, 0)
-  :source               => (:source, 0)
+  :recipient                 => (:contact, 0)
+  :phone                     => (:contact, 1)
+  :complex                   => (:house, 0)
+  :place(:street)            => (:house, 1)
+  :alley                     => (:house, 2)
+  :unit                      => (:house, 3)
+  :number                    => (:house, 4)
+  :checked                   => (:house, 5)
+  :rt                        => (:block, 0)
+  :rw                        => (:block, 1)
+  :place(:neighborhood)      => (:area, 0)
+  :place(:district)          => (:area, 1)
+  :place(:city)              => (:region, 0)
+  :place(:province)          => (:region, 1)
+  :place(:postal_code)       => (:region, 2)
+  :landmark or :note         => (:directions, 0)
+  :sender or :sender_heading => (:sender, 0)
+  :source                    => (:source, 0)
 }
 
-pub spec fn is_in_row(field: Field, row: Row) -> Bool { position(field.role).0 == row }
+// The Sender row's own heading stands for those in the message.
+pub spec fn is_for_printing(field: Field) -> Bool { field.role is not :sender_heading }
+
+pub spec fn is_in_row(field: Field, row: Row) -> Bool {
+  is_for_printing(field) and position(field.role).0 == row
+}
 
 pub spec fn directions_in(fields: [Field]) -> [Field] {
   fields.filter(field => field.role is :landmark | :note)
 }
 
 // The fields that go in one row of a slip, in order. An address part that was written twice is
-// there once, but a direction such as "belok kiri" is to be followed each time.
+// there once, but a direction such as "belok kiri" is to be followed each time, and the sender is
+// as it was written.
 pub fn in_row(fields: [Field], row: Row) -> List<Field> {
   claim every field in fields {
     if is_in_row(field, row) { result.has(field) }
@@ -155,7 +163,7 @@ pub fn in_row(fields: [Field], row: Row) -> List<Field> {
   claim every field in result { fields.has(field) }
   claim if row is :directions { result == directions_in(fields) }
 
-  here = fields.filter(field => position(field.role).0 == row)
-  if row is :directions { return here }
+  here = fields.filter(field => field.role is not :sender_heading and position(field.role).0 == row)
+  if row is :directions | :sender { return here }
   Set.of(here).keys().sorted_by(field => position(field.role).1)
 }

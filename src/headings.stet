@@ -4,6 +4,7 @@ import ./vocabulary { Label, label_for, sense_of }
 import ./words { Word, is_letter_or_space, marks_in }
 
 pub type Kind =
+  | sender
   | address       // the recipient's, which is read as "Alamat:" is
   | field(Label)  // the recipient's, which is read as this label is
 
@@ -20,14 +21,13 @@ pub fn kind_of(written: [Word]) -> Kind? {
   last = try written.last()
   if not last.has_colon or written[1..].any(word => word.gap is :stop | :colon) { return none }
   if written.size > 1 {
-    return if last.key is "penerima" | "tujuan" {
-      form_field(written[..written.size - 1])
-    } else {
-      none
-    }
+    if last.key is not "pengirim" | "penerima" | "tujuan" { return none }
+    field = try form_field(written[..written.size - 1])
+    return if last.key == "pengirim" { :sender } else { field }
   }
 
   match last.key {
+    "pengirim" | "dari" | "from" => :sender
     "penerima" | "kepada" | "kpd" | "to" => name_field
     "tujuan" => :address
     else => none

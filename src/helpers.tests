@@ -24,6 +24,12 @@ pub fn summary_in(message: Str, atlas: Atlas) -> List<Text> {
   [status] + found.lines().map(line => line.pieces.map(piece => piece.text).join(""))
 }
 
+// What the slip has beside this heading, if it has such a row.
+pub fn row_of(slip: Slip, heading: Str) -> Text? {
+  line = try slip.lines().first_where(line => line.heading == heading)
+  line.pieces.map(piece => piece.text).join("")
+}
+
 pub fn asked(message: Str) -> List<Text> {
   Slip.new(message, sample_atlas()).questions.map(question => question.text)
 }

@@ -10,7 +10,7 @@ import ./vocabulary {
 }
 import ./words { Word, marks_in }
 
-part details, directions, full_names, mobile_numbers, place_parts
+part details, directions, full_names, mobile_numbers, place_parts, senders
 
 // `words` includes the label as it was written, and `label` is its tidy form. `value` is the rest,
 // which lies between the byte offsets `start` and `end` of the message. `places` has each
@@ -81,14 +81,23 @@ pub fn parse(text: Str, list: PlaceList, names: Names) -> List<Part> {
   claim every part in result { part.value == tidied(text, part.role, part.start, part.end) }
 
   all_words = words.split(text)
-  message = Message { text, words: all_words, list, names }
-  var parts = List<Part>(), at = 0
+  whole = Message { text, words: all_words, list, names }
+  is_senders = senders_words(all_words, whole.header()?.to else 0)
+  var parts = List<Part>(), at = 0, end = 0
   while at < all_words.size {
     invariant 0 <= at <= all_words.size and parts.flat_map(part => part.words) == all_words[..at]
     invariant every part in parts { leaves_out_only_label(part) }
     invariant every part in parts { part.value == tidied(text, part.role, part.start, part.end) }
 
-    reading = message.part_at(at, parts.last()?.role) else message.directions_at(at)
+    // No part can see past the place where a sender's section starts or ends.
+    while end < all_words.size and is_senders[end] == is_senders[at] { end += 1 }
+    message = Message { ..whole, words: all_words[..end] }
+    reading = if is_senders[at] {
+      message.sender_at(at)
+    } else {
+      message.part_at(at, parts.last()?.role) else message.directions_at(at)
+    }
+
     parts.push(message.part_for(at, reading))
     at = reading.to
   }
@@ -129,7 +138,9 @@ fn Message.part_for(self, at: Size, reading: Reading) -> Part {
 // A part's value, which is the text between two offsets.
 fn tidied(text: Str, role: Role, start: Size, end: Size) -> Text {
   match role {
-    :source | :checked | :landmark | :note => on_one_line(with_punctuation(text, start, end))
+    :source | :checked | :landmark | :note | :sender_heading =>
+      on_one_line(with_punctuation(text, start, end))
+    :sender => sender_text(text, start, end)
     :phone => (if text.get(start - 1) == '+' { "+" } else { "" }) + on_one_line(text[start..end])
     :number | :unit => on_one_line(text[start..end]).upper_ascii()
     :rt | :rw => text[start..end].pad_start(3, '0')
@@ -261,7 +272,7 @@ fn Message.labeled_at(self, at: Size) -> Reading? {
     :phone => @phone_end(from)
     :number | :unit => @code_end(from, label.role)
     :rt | :rw => if is_number(@words[from], max_rt_digits) { from + 1 } else { none }
-    :source | :checked | :landmark | :note => none
+    :source | :checked | :landmark | :note | :sender | :sender_heading => none
   }
 
   Reading { label, from, to }

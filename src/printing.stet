@@ -37,7 +37,9 @@ spec fn show_only(pieces: [Piece], fields: [Field]) -> Bool {
 pub fn Slip.lines(self) -> List<Line> {
   // Each field has a piece with its role, label and name, which only an identical field can share.
   claim every field in @fields {
-    any line in result { has_piece_for(line.pieces, field) }
+    if is_for_printing(field) {
+      any line in result { has_piece_for(line.pieces, field) }
+    }
   }
 
   // The harm: a direction is dropped as a repeat, or they're put out of order.
@@ -100,7 +102,9 @@ fn Line.text(self) -> Text {
 }
 
 pub fn Slip.text(self) -> Text {
-  claim every field in @fields { result.bytes.contains(as_printed(field)) }
+  claim every field in @fields {
+    if is_for_printing(field) { result.bytes.contains(as_printed(field)) }
+  }
 
   @lines().map(line => line.text()).join("")
 }

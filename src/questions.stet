@@ -59,7 +59,8 @@ pub fn questions_for(list: PlaceList, address: Address) -> List<Question> {
 
   var place_questions = conflict_questions(list, address) + unlisted_questions(list, address)
   if place_questions.is_empty() { place_questions = open_place_questions(list, address) }
-  found = several_streets(address)
+  found = sender_questions(address)
+    + several_streets(address)
     + place_questions
     + mention_questions(list, address)
     + detail_questions(address)
@@ -73,6 +74,16 @@ pub fn is_certain(verdict: Verdict, level: Level) -> Bool {
 // The different things that the message gives for this role.
 fn Address.texts_for(self, role: Role) -> List<Text> {
   Set.of(@fields.filter(field => field.role == role).map(field => field.text())).keys()
+}
+
+// With plain headings such as "Alamat:", the sender's section takes in the recipient's address too.
+fn sender_questions(address: Address) -> List<Question> {
+  roles = address.parts.map(part => part.role)
+  has_address = roles.any(
+    role => role is :alley | :complex or (role is :place(level) and level is not :postal_code)
+  )
+  if has_address or not roles.has(:sender) { return [] }
+  [Question { topic: :detail, text: "Where does the sender end, and who is the recipient?" }]
 }
 
 fn several_streets(address: Address) -> List<Question> {

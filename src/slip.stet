@@ -1,7 +1,7 @@
 // A message's delivery slip.
 import ./fields {
-  Field, Row, directions_in, fields_for, in_row, is_as_written, is_certain_area, is_in_row,
-  label_and_name, stands_for,
+  Field, Row, directions_in, fields_for, in_row, is_as_written, is_certain_area, is_for_printing,
+  is_in_row, label_and_name, stands_for,
 }
 import ./fitting { Clue, satisfies }
 import ./names { Names }

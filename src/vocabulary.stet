@@ -16,6 +16,8 @@ pub type Role =
   | checked  // the dispatcher's mark on a street that the list doesn't have there
   | landmark
   | note
+  | sender          // some of a sender's section
+  | sender_heading  // such as "Pengirim:", which isn't printed
 
 // A word that introduces an address part. `text` is how a slip writes it.
 pub data Label { role: Role, text: Text }

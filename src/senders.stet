@@ -1,0 +1,47 @@
+// The sender's sections of an order. They're kept as they were written, and never looked up.
+part of parts
+
+// For each word, whether it's in a sender's section, which includes its heading. None starts in a
+// chat's timestamp line, which is the words before `first`.
+fn senders_words(all_words: [Word], first: Size) -> List<Bool> {
+  var marks = List<Bool>(), is_senders = false
+  for at, word in all_words {
+    if at >= first and heading_around(all_words, at) is some(heading) {
+      is_senders = heading.kind is :sender
+    } else if word.key == "catatan" and word.has_colon {
+      is_senders = false
+    }
+
+    marks.push(is_senders)
+  }
+
+  marks
+}
+
+// Reads a sender's heading, or what's written from here to the next one.
+fn Message.sender_at(self, at: Size) -> Reading {
+  if heading_around(@words, at) is some(heading) {
+    return Reading { label: Label { role: :sender_heading, text: "" }, from: at, to: heading.to }
+  }
+
+  var to = at + 1
+  while to < @words.size and heading_around(@words, to) is none { to += 1 }
+  Reading { label: Label { role: :sender, text: "" }, from: at, to }
+}
+
+// The text between two offsets, with a comma for each line break.
+fn sender_text(text: Str, start: Size, end: Size) -> Text {
+  var lines = with_punctuation(text, start, end).split('\n').map(line => on_one_line(line))
+
+  // Bold stars stay in pairs, as in "*HP:* 0822".
+  if text.get(start - 1) == '*' and lines[0].count("*") % 2 == 1 { lines[0].insert(0, "*") }
+  edit last = lines[lines.size - 1]
+  if text.get(end) == '*' and last.count("*") % 2 == 1 { last.push('*') }
+
+  lines
+    .map(line => Text(line.trim_chars(spaces_and_commas)))
+    .filter(line => not line.is_empty())
+    .join(", ")
+}
+
+const spaces_and_commas = ascii_set(" ,")
