@@ -12,9 +12,20 @@ import ./verdict { entries_for }
 // Puts `text` in place of the message's bytes from `start` to `end`.
 pub data Choice { title: Text, start: Size, end: Size, text: Text }
 
-// It replaces nothing but the spaces at the end of the message.
-spec fn only_adds(message: Str, choice: Choice) -> Bool {
-  choice.end == message.size and every at in choice.start..choice.end { message[at].is_space() }
+// It replaces nothing but the spaces at the end of the message, or goes just before a closing
+// sender.
+spec fn only_adds(message: Str, address: Address, choice: Choice) -> Bool {
+  (choice.end == message.size and every at in choice.start..choice.end { message[at].is_space() })
+    or any at in 1..address.parts.size { goes_before_closing_sender(address.parts, at, choice) }
+}
+
+spec fn goes_before_closing_sender(all_parts: [Part], at: Int, choice: Choice) -> Bool {
+  0 < at < all_parts.size
+    and all_parts[at - 1].end <= choice.start
+    and choice.start == choice.end
+    and choice.end <= all_parts[at].start
+    and all_parts[at].role is :sender_heading
+    and every later in at..all_parts.size { all_parts[later].role is :sender | :sender_heading }
 }
 
 // It starts at a word of the part at this position, and ends where that part does.
@@ -28,10 +39,10 @@ spec fn replaces_part(address: Address, at: Size, choice: Choice) -> Bool {
 spec fn only_separates(message: Str, choice: Choice) -> Bool {
   choice.start == 0
     and choice.end == message.size
-    and utf8_chars(choice.text).filter(is_kept) == utf8_chars(message).filter(is_kept)
+    and choice.text.bytes.filter(is_kept) == message.bytes.filter(is_kept)
 }
 
-spec fn is_kept(char: Int) -> Bool { char != '\n' }
+spec fn is_kept(byte: u8) -> Bool { byte != '\n' }
 
 spec fn is_about(topic: Topic, address: Address, at: Size) -> Bool {
   match topic {
@@ -45,13 +56,13 @@ spec fn is_about(topic: Topic, address: Address, at: Size) -> Bool {
 pub fn answers_for(list: PlaceList, message: Str, address: Address, topic: Topic) -> List<Choice> {
   // The harm: an answer takes away something that the question wasn't about.
   claim every choice in result {
-    only_adds(message, choice) or only_separates(message, choice) or any at: Size {
+    only_adds(message, address, choice) or only_separates(message, choice) or any at: Size {
       is_about(topic, address, at) and replaces_part(address, at, choice)
     }
   }
 
   match topic {
-    :several_streets => separations(message)
+    :several_streets => separations(message, address)
     :conflict(sides) => sides.flat_map(at => corrections(list, message, address, at))
     :unlisted(at) => corrections(list, message, address, at)
     :partial(at) => {
@@ -63,13 +74,38 @@ pub fn answers_for(list: PlaceList, message: Str, address: Address, topic: Topic
   }
 }
 
-fn separations(message: Str) -> List<Choice> {
+fn separations(message: Str, address: Address) -> List<Choice> {
   claim every choice in result { only_separates(message, choice) }
 
-  if not message.has('\n') { return [] }
-  text = message.replace("\n", "\n\n")
-  proof utf8_chars_replaced(message, "\n", "\n\n", is_kept)
+  starts = separable_lines(message, address.parts)
+  if starts.is_empty() { return [] }
+  var text = Text(message)
+  for start in starts.reversed() {
+    invariant text.bytes.filter(is_kept) == message.bytes.filter(is_kept)
+
+    text.insert(start, "\n")
+  }
+
   [Choice { title: "Make each line a message of its own", start: 0, end: message.size, text }]
+}
+
+// The offsets of the lines that can start a message. A sender's section stays whole, and a line
+// that has no address beside it stays with the line above, or at the top with the line below.
+fn separable_lines(message: Str, all_parts: [Part]) -> List<Size> {
+  var starts = List<Size>(), start = 0, has_line_above = false
+  for line in message.split('\n') {
+    end = start + line.size
+    from = all_parts.partition_point(part => part.end <= start)
+    here = all_parts[from..all_parts.partition_point(part => part.words[0].start < end)]
+    is_rider = here.any(part => part.is_beside_address())
+      and here.all(part => part.is_beside_address() or part.role is :landmark | :note | :source)
+    is_in_sender = here.first()?.role is some(:sender)
+    if has_line_above and not is_rider and not is_in_sender { starts.push(start) }
+    has_line_above = has_line_above or not is_rider
+    start = end + 1
+  }
+
+  starts
 }
 
 // The entries that fit all the listed places in the message but one.
@@ -82,7 +118,7 @@ pub fn entries_without(list: PlaceList, address: Address, at: Size) -> List<Entr
 // What this part could be changed to, so that it fits the rest. The closest spellings come first.
 fn corrections(list: PlaceList, message: Str, address: Address, at: Size) -> List<Choice> {
   claim every choice in result {
-    only_adds(message, choice) or replaces_part(address, at, choice)
+    only_adds(message, address, choice) or replaces_part(address, at, choice)
   }
 
   part = address.parts[at]
@@ -108,7 +144,7 @@ fn corrections(list: PlaceList, message: Str, address: Address, at: Size) -> Lis
 
 // Accepts a street as it's written.
 fn keeping(message: Str, address: Address, at: Size) -> Choice {
-  addition(message, "Keep {address.fields[at].text()}: I've checked it", " {checked_mark}")
+  addition(message, address, "Keep {address.fields[at].text()}: I've checked it", " {checked_mark}")
 }
 
 // One choice for each place at this level that fits.
@@ -118,23 +154,39 @@ fn selections(list: PlaceList, message: Str, address: Address, level: Level) -> 
   if written is some(at) { return replacements(list, message, address, at, ids) }
 
   texts = unambiguous_texts(list, ids)
-  List.filled_by(ids.size, i => addition(message, full_name(list, ids[i]), ", {texts[i]}"))
+  List.filled_by(ids.size, i => addition(message, address, full_name(list, ids[i]), ", {texts[i]}"))
 }
 
-fn addition(message: Str, title: Str, text: Str) -> Choice {
-  claim only_adds(message, result)
+// Adds to the end of the message, or else just before the sender's section that closes it.
+fn addition(message: Str, address: Address, title: Str, text: Str) -> Choice {
+  claim only_adds(message, address, result)
 
-  // A name below "Nama:" has to keep its line to itself.
-  start = message.trim_end().size
-  added = if is_in_name_line(message, start) {
-    "\n" + text.trim_prefix(",").trim_start()
-  } else if message[..start].ends_with(",") {
-    text.trim_prefix(",")
-  } else {
-    text
+  at = closing_sender(address.parts) else {
+    start = message.trim_end().size
+    return Choice { title, start, end: message.size, text: joined_on(message, start, text) }
   }
 
-  Choice { title, start, end: message.size, text: added }
+  // The heading keeps its own line, or the stars and the bracket that touch it.
+  from = address.parts[at - 1].end
+  (between, next_line) = message[from..address.parts[at].start].cut('\n')
+  kept = if next_line is none { between.trim_end_chars(heading_openers) } else { between }
+  start = from + kept.trim_end().size
+  ending = if next_line is not none { "" } else if message[start] == ' ' { "," } else { ", " }
+  Choice { title, start, end: start, text: joined_on(message, start, text) + ending }
+}
+
+const heading_openers = ascii_set("*_([")
+
+// The position of the heading that starts a sender's section at the message's end.
+fn closing_sender(all_parts: [Part]) -> Size? {
+  from = 1 + try all_parts.find_last_where(part => not part.is_beside_address())
+  from + try all_parts[from..].find_where(part => part.role is :sender_heading)
+}
+
+// How this text is added at this offset. A name below "Nama:" has to keep its line to itself.
+fn joined_on(message: Str, offset: Size, text: Str) -> Text {
+  if is_in_name_line(message, offset) { return "\n" + text.trim_prefix(",").trim_start() }
+  if message[..offset].ends_with(",") { text.trim_prefix(",") } else { text }
 }
 
 fn replacements(

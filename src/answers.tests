@@ -1,4 +1,4 @@
-import ./helpers { drawn_messages, phrases, sample_atlas, sample_places }
+import ./helpers { drawn_messages, phrases, row_of, sample_atlas, sample_places }
 import ./slip { Atlas, Slip }
 import ./vocabulary { Role }
 import ./words
@@ -213,4 +213,63 @@ test "an answer neither spoils the name's line below a heading, nor makes one" {
 
   corrected = Slip.new(outcomes("jl melati 5 12810\nNama:\nkota surabaya")[0], atlas)
   expect corrected.status() == :ready and not corrected.text().starts_with("To")
+}
+
+test "an answer goes just before a sender's section that closes the message" {
+  for (rest, answered) in [
+    (" Pengirim: Rina, Kebon Baru", ", Kel. Tebet Barat, Pengirim: Rina, Kebon Baru"),
+    (",*Dari:* Rina", ", Kel. Tebet Barat, *Dari:* Rina"),
+    (" (pagar biru) (From: Rina)", " (pagar biru), Kel. Tebet Barat, (From: Rina)"),
+    (
+      " \n- Nama Pengirim: Rina\n- HP Pengirim:",
+      ", Kel. Tebet Barat \n- Nama Pengirim: Rina\n- HP Pengirim:",
+    ),
+    ("\nTo:\nDewi\nDari: Rina", "\nTo:\nDewi\nKel. Tebet Barat\nDari: Rina"),
+    ("\nDari: Rina\nCatatan: titip", "\nDari: Rina\nCatatan: titip, Kel. Tebet Barat"),
+  ] {
+    expect outcomes("jl melati 5{rest}")[0] == "jl melati 5{answered}"
+  }
+
+  expect outcomes("jl anyelir 5 cikini\nDari: Rina")
+    == ["jl anyelir 5 cikini [street checked]\nDari: Rina"]
+}
+
+test "lines are separated around a sender's section, and never inside one" {
+  expect outcomes("jl melati 5\nDari: Rina\njl senopati 4\nTujuan: jl mawar 6\nDari: Ani")
+    == ["jl melati 5\nDari: Rina\njl senopati 4\n\nTujuan: jl mawar 6\nDari: Ani"]
+  expect outcomes("Dari: Rina\nTujuan: jl melati 5\njl mawar 6")
+    == ["Dari: Rina\nTujuan: jl melati 5\n\njl mawar 6"]
+  expect outcomes("jl melati 5 jl mawar 6\nDari: Rina\nCikini") == []
+}
+
+// An address with one thing in doubt, which any answer settles.
+const doubts: List<Text> = [
+  "jl mawar no 7 tebet",
+  "jl anyelir 5 cikini",
+  "gg 3 no 1 cikini 12810",
+  "jl senopati 4, wkwk",
+  "jl tebet raya no 4 tebet barat",
+  "gg 3 no 1 10330 Kec Penerima: tebt",
+]
+
+test "an answer settles its question, and leaves the sender as it was" {
+  set_time_limit(120s)
+  atlas = sample_atlas()
+  for doubt in doubts {
+    for glue in [" ", ". ", ",", "\n"] {
+      for section in ["Pengirim: Rina, Kebon Baru", "*No HP Pengirim:* 0822 1111 2222\n12810 "] {
+        for message in ["{doubt}{glue}{section}", "{section}{glue}Tujuan: {doubt}"] {
+          before = Slip.new(message, atlas)
+          choices =
+            answers_for(atlas.list, message, atlas.address_in(message), before.questions[0].topic)
+          expect (message, choices.is_empty()) == (message, false)
+          for choice in choices {
+            after = Slip.new(applied(message, choice), atlas)
+            expect (message, after.questions) == (message, [])
+            expect row_of(after, "Sender") == row_of(before, "Sender")
+          }
+        }
+      }
+    }
+  }
 }

@@ -15,6 +15,7 @@ import ./words { Word }
 data Fragment { start: Size, end: Size, level: Level? }
 
 pub fn completions(atlas: Atlas, message: Str, cursor: Size) -> List<Choice> {
+  if parts.is_in_sender(message, cursor) { return [] }
   for fragment in fragments(words.split(message), cursor, atlas.names.max_words) {
     found = completions_of(atlas, message, fragment)
     if not found.is_empty() { return found }

@@ -100,3 +100,17 @@ test "a recipient's heading is completed after as its plain form is" {
   expect completed("Alamat Penerima: pej|") == ["Alamat Penerima: Kel. Pejaten Timur"]
   expect completed("Kec Penerima: teb|") == ["Kec Penerima: Tebet"]
 }
+
+test "nothing is completed in a sender's section, and its places narrow nothing down" {
+  for marked in [
+    "Pengirim: jl mel|",
+    "Dari: Rina\nkec |\nTujuan: gg 3",
+    "Kec Pengirim: |",
+    "From: 10|",
+  ] {
+    expect completed(marked) == []
+  }
+
+  expect completed("jl mel| 5 Dari: Tebet").size == 2
+  expect completed("Dari: Tebet\nTujuan: jl mel|").size == 2
+}

@@ -243,10 +243,11 @@ fn Message.name_line_end(self, from: Size) -> Size? {
 }
 
 fn Message.header(self) -> Reading? {
-  size = try header_size(@text.cut('\n').0)
-  Reading {
-    label: Label { role: :source, text: "" },
-    from: 0,
-    to: @words.count(word => word.start < size),
-  }
+  Reading { label: Label { role: :source, text: "" }, from: 0, to: try header_end(@text, @words) }
+}
+
+// The position after a message's list number or chat timestamp, if it has one.
+fn header_end(text: Str, all_words: [Word]) -> Size? {
+  size = try header_size(text.cut('\n').0)
+  all_words.count(word => word.start < size)
 }

@@ -82,7 +82,7 @@ pub fn parse(text: Str, list: PlaceList, names: Names) -> List<Part> {
 
   all_words = words.split(text)
   whole = Message { text, words: all_words, list, names }
-  is_senders = senders_words(all_words, whole.header()?.to else 0)
+  is_senders = senders_words(text, all_words)
   var parts = List<Part>(), at = 0, end = 0
   while at < all_words.size {
     invariant 0 <= at <= all_words.size and parts.flat_map(part => part.words) == all_words[..at]

@@ -2,8 +2,9 @@
 part of parts
 
 // For each word, whether it's in a sender's section, which includes its heading. None starts in a
-// chat's timestamp line, which is the words before `first`.
-fn senders_words(all_words: [Word], first: Size) -> List<Bool> {
+// chat's timestamp line.
+fn senders_words(text: Str, all_words: [Word]) -> List<Bool> {
+  first = header_end(text, all_words) else 0
   var marks = List<Bool>(), is_senders = false
   for at, word in all_words {
     if at >= first and heading_around(all_words, at) is some(heading) {
@@ -17,6 +18,16 @@ fn senders_words(all_words: [Word], first: Size) -> List<Bool> {
 
   marks
 }
+
+// Whether what's typed at this offset would be in a sender's section.
+pub fn is_in_sender(text: Str, offset: Size) -> Bool {
+  all_words = words.split(text)
+  typed = all_words.count(word => word.start < offset)
+  typed > 0 and senders_words(text, all_words)[typed - 1]
+}
+
+// Whether this part may stand in a sender's section.
+pub fn Part.is_beside_address(self) -> Bool { @role is :sender | :sender_heading }
 
 // Reads a sender's heading, or what's written from here to the next one.
 fn Message.sender_at(self, at: Size) -> Reading {
