@@ -25,7 +25,9 @@ spec fn goes_before_closing_sender(all_parts: [Part], at: Int, choice: Choice) -
     and choice.start == choice.end
     and choice.end <= all_parts[at].start
     and all_parts[at].role is :sender_heading
-    and every later in at..all_parts.size { all_parts[later].role is :sender | :sender_heading }
+    and every later in at..all_parts.size {
+      all_parts[later].role is :sender | :sender_heading | :cod(_)
+    }
 }
 
 // It starts at a word of the part at this position, and ends where that part does.

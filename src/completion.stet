@@ -85,7 +85,8 @@ fn completions_of(atlas: Atlas, message: Str, fragment: Fragment) -> List<Choice
 
   // A symbol takes the fragment's place, so that its label doesn't claim the name after it.
   rest = "{message[..fragment.start]} □ {message[fragment.end..]}"
-  listed = parts.parse(rest, atlas.list, atlas.names).filter(part => not part.places.is_empty())
+  listed =
+    parts.parse(rest, atlas.list, atlas.names).parts.filter(part => not part.places.is_empty())
   fitting = entries_for(atlas.list, listed, false)
   entries = if fitting.is_empty() { atlas.list.entries[..] } else { fitting[..] }
 

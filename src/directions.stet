@@ -5,7 +5,7 @@ part of parts
 fn Message.directions_at(self, from: Size) -> Reading {
   var to = from + 1, districts = List<PlaceId>(), mentions = List<Clue>()
   while to < @words.size and not @text[@words[to - 1].end..@words[to].start].has('\n') {
-    found = @part_at(to, :note) else {
+    found = @cash_at(to) else @part_at(to, :note) else {
       to += 1
       continue
     }
@@ -44,6 +44,7 @@ fn Message.is_in_landmark(self, at: Size, found: Reading) -> Bool {
       | :rw
       | :source
       | :checked
+      | :cod(_)
       | :landmark
       | :note
       | :sender

@@ -114,6 +114,7 @@ pub table Row | heading: Str | separator: Str {
   block       | "Address"    | " / "
   area        | "Address"    | ", "
   region      | "Address"    | ", "
+  cod         | "COD"        | ""
   directions  | "Directions" | "; "
   sender      | "Sender"     | ", "
   source      | "From"       | ""
@@ -136,6 +137,7 @@ table position(role: Role) -> (Row, Int) {
   :place(:city)              => (:region, 0)
   :place(:province)          => (:region, 1)
   :place(:postal_code)       => (:region, 2)
+  :cod(_)                    => (:cod, 0)
   :landmark or :note         => (:directions, 0)
   :sender or :sender_heading => (:sender, 0)
   :source                    => (:source, 0)

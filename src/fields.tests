@@ -97,6 +97,12 @@ fn Sample.new() -> Sample {
 // Whether this piece of a slip has all of the part's words, and no others.
 fn Sample.shows(self, piece: Piece, part: Part, role: Role) -> Bool {
   if piece.role != role { return false }
+
+  // A COD is printed as its amount, which cods.tests compares with what was written.
+  if role is :cod(amount) {
+    return part.words[0].key == "cod" and keys(piece.text).join("") == "rp{amount}"
+  }
+
   written = part.words.map(word => word.key)
   label_size = part.words.count(word => word.end <= part.start)
   label = keys(printed_label(role, written[..label_size]) else return false)

@@ -1,5 +1,6 @@
 // Separates a message into address parts and directions.
 import unicode
+import ./amounts { Rupiah, in_rupiah, multiplier, scaled_amount, whole_amount }
 import ./fitting { Clue }
 import ./header { header_size }
 import ./headings { heading_around, is_alamat, is_in_name_line, skip_address_heading }
@@ -10,7 +11,7 @@ import ./vocabulary {
 }
 import ./words { Word, marks_in }
 
-part details, directions, full_names, mobile_numbers, place_parts, senders
+part cods, details, directions, full_names, mobile_numbers, place_parts, senders
 
 // `words` includes the label as it was written, and `label` is its tidy form. `value` is the rest,
 // which lies between the byte offsets `start` and `end` of the message. `places` has each
@@ -38,7 +39,18 @@ data Reading {
   mentions: List<Clue> = [],
 } where from < to
 
-type Message { text: Str, words: [Word], list: read PlaceList, names: read Names }
+// `cods` has each COD that was found, even if it's in doubt and so isn't a part.
+pub data Parsed { parts: List<Part>, cods: List<Cod> }
+
+// `cash` is the amount that its CODs agree on.
+type Message {
+  text: Str,
+  words: [Word],
+  list: read PlaceList,
+  names: read Names,
+  cods: [Cod],
+  cash: Rupiah?,
+}
 
 // Whether these words are a label such as "jl" or "no hp", with or without a form's heading.
 spec fn is_label(written: [Word]) -> Bool {
@@ -72,16 +84,18 @@ spec fn skips_only_label(all_words: [Word], at: Int, reading: Reading) -> Bool {
     or (0 <= at <= reading.from <= all_words.size and is_label(all_words[at..reading.from]))
 }
 
-pub fn parse(text: Str, list: PlaceList, names: Names) -> List<Part> {
+pub fn parse(text: Str, list: PlaceList, names: Names) -> Parsed {
   // Every word is in exactly one part, and they stay in order.
-  claim result.flat_map(part => part.words) == words.split(text)
+  claim result.parts.flat_map(part => part.words) == words.split(text)
 
   // The harm: a word is in a part, but isn't in what's printed for it.
-  claim every part in result { leaves_out_only_label(part) }
-  claim every part in result { part.value == tidied(text, part.role, part.start, part.end) }
+  claim every part in result.parts { leaves_out_only_label(part) }
+  claim every part in result.parts { part.value == tidied(text, part.role, part.start, part.end) }
 
   all_words = words.split(text)
-  whole = Message { text, words: all_words, list, names }
+  plain = Message { text, words: all_words, list, names, cods: [], cash: none }
+  cods = plain.find_cods()
+  whole = Message { ..plain, cods, cash: agreed_amount(cods) }
   is_senders = senders_words(text, all_words)
   var parts = List<Part>(), at = 0, end = 0
   while at < all_words.size {
@@ -92,17 +106,18 @@ pub fn parse(text: Str, list: PlaceList, names: Names) -> List<Part> {
     // No part can see past the place where a sender's section starts or ends.
     while end < all_words.size and is_senders[end] == is_senders[at] { end += 1 }
     message = Message { ..whole, words: all_words[..end] }
-    reading = if is_senders[at] {
-      message.sender_at(at)
-    } else {
-      message.part_at(at, parts.last()?.role) else message.directions_at(at)
-    }
+    reading = message.cash_at(at)
+      else if is_senders[at] {
+        message.sender_at(at)
+      } else {
+        message.part_at(at, parts.last()?.role) else message.directions_at(at)
+      }
 
     parts.push(message.part_for(at, reading))
     at = reading.to
   }
 
-  parts
+  Parsed { parts, cods }
 }
 
 const openers = ascii_set("([\"'+#@")
@@ -140,6 +155,7 @@ fn tidied(text: Str, role: Role, start: Size, end: Size) -> Text {
   match role {
     :source | :checked | :landmark | :note | :sender_heading =>
       on_one_line(with_punctuation(text, start, end))
+    :cod(amount) => in_rupiah(amount)
     :sender => sender_text(text, start, end)
     :phone => (if text.get(start - 1) == '+' { "+" } else { "" }) + on_one_line(text[start..end])
     :number | :unit => on_one_line(text[start..end]).upper_ascii()
@@ -175,6 +191,7 @@ fn Message.part_at(self, at: Size, previous: Role?) -> Reading? {
   claim if result is some(reading) { skips_only_label(@words, at, reading) }
 
   if at == 0 and @header() is some(header) { return header }
+  if @cod_around(at) is not none { return none }
   if heading_around(@words, at) is not none { return @labeled_at(at) }
 
   // "Kampung Melayu" and "Kota Bandung" are names, though each begins with a label.
@@ -233,10 +250,16 @@ pub fn Part.label_start(self) -> Size {
   @words[heading_around(@words, at)?.to else at].start
 }
 
-// The word at this position, unless a comma or the like comes before it, or it starts a heading.
+// The word at this position, unless a comma or the like comes before it, or it starts a heading
+// or a COD.
 fn Message.word_in_phrase(self, at: Size) -> read Word? {
   word = try @words.get(at)
-  if word.gap is :stop or heading_around(@words, at)?.from == at { none } else { word }
+  starts_cod = word.key == "cod" and @cod_around(at) is not none
+  if word.gap is :stop or starts_cod or heading_around(@words, at)?.from == at {
+    none
+  } else {
+    word
+  }
 }
 
 // The sense that a word has where it stands.
@@ -272,7 +295,7 @@ fn Message.labeled_at(self, at: Size) -> Reading? {
     :phone => @phone_end(from)
     :number | :unit => @code_end(from, label.role)
     :rt | :rw => if is_number(@words[from], max_rt_digits) { from + 1 } else { none }
-    :source | :checked | :landmark | :note | :sender | :sender_heading => none
+    :source | :checked | :cod(_) | :landmark | :note | :sender | :sender_heading => none
   }
 
   Reading { label, from, to }

@@ -2,7 +2,7 @@ import ./helpers { sample_list }
 
 fn parse_sample(text: Str) -> List<Part> {
   list = sample_list()
-  parse(text, list, Names.new(list))
+  parse(text, list, Names.new(list)).parts
 }
 
 // Each part as "role: tidy text".
@@ -103,7 +103,8 @@ test "five digits are a postal code wherever they stand, unless they're a price"
     expect read("{before}12810").last() == "postal_code: 12810"
   }
 
-  expect read("99999") == ["postal_code: 99999"] and read("COD 50000") == ["note: COD 50000"]
+  expect read("99999") == ["postal_code: 99999"] and read("Rp 50000") == ["note: Rp 50000"]
+  expect read("COD 50000") == ["cod(50000): Rp 50.000"]
 }
 
 test "a chat's header isn't taken for the address" {

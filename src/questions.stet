@@ -1,7 +1,8 @@
 // A specific question for each thing that's still in doubt about an address.
+import ./amounts { in_rupiah }
 import ./fields { Field }
 import ./fitting { places_at }
-import ./parts { Part }
+import ./parts { Cod, Part, agreed_amount }
 import ./places { Entry, Level, PlaceId, PlaceList }
 import ./verdict { Verdict, entries_for, is_clue }
 import ./vocabulary { Role }
@@ -20,7 +21,7 @@ pub type Topic =
 pub data Question { topic: Topic, text: Text }
 
 // A message that has been read and judged. `fields` begins with one for each of `parts`.
-pub data Address { parts: List<Part>, verdict: Verdict, fields: List<Field> }
+pub data Address { parts: List<Part>, cods: List<Cod>, verdict: Verdict, fields: List<Field> }
 
 // A question about a conflict, which marks these two parts and has both of their names in its text.
 spec fn names_both(question: Question, fields: [Field], first: Size, second: Size) -> Bool {
@@ -64,7 +65,8 @@ pub fn questions_for(list: PlaceList, address: Address) -> List<Question> {
     + place_questions
     + mention_questions(list, address)
     + detail_questions(address)
-  if found.is_empty() { lone_street_questions(list, address) } else { found }
+  about_address = if found.is_empty() { lone_street_questions(list, address) } else { found }
+  about_address + cod_questions(address.cods)
 }
 
 pub fn is_certain(verdict: Verdict, level: Level) -> Bool {
@@ -319,4 +321,11 @@ fn detail_questions(address: Address) -> List<Question> {
   }
 
   texts.map(text => Question { topic: :detail, text })
+}
+
+fn cod_questions(cods: [Cod]) -> List<Question> {
+  if cods.is_empty() or agreed_amount(cods) is not none { return [] }
+  named = Set.of(cods.flat_map(cod => cod.amounts)).map(amount => in_rupiah(amount))
+  hint = if named.is_empty() { "" } else { " The message has {listing(named, "and", all: true)}." }
+  [Question { topic: :detail, text: "How much is there to collect for COD?{hint}" }]
 }

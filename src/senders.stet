@@ -27,16 +27,16 @@ pub fn is_in_sender(text: Str, offset: Size) -> Bool {
 }
 
 // Whether this part may stand in a sender's section.
-pub fn Part.is_beside_address(self) -> Bool { @role is :sender | :sender_heading }
+pub fn Part.is_beside_address(self) -> Bool { @role is :sender | :sender_heading | :cod(_) }
 
-// Reads a sender's heading, or what's written from here to the next one.
+// Reads a sender's heading, or what's written from here to the next one or to a COD.
 fn Message.sender_at(self, at: Size) -> Reading {
   if heading_around(@words, at) is some(heading) {
     return Reading { label: Label { role: :sender_heading, text: "" }, from: at, to: heading.to }
   }
 
   var to = at + 1
-  while to < @words.size and heading_around(@words, to) is none { to += 1 }
+  while to < @words.size and heading_around(@words, to) is none and @cash_at(to) is none { to += 1 }
   Reading { label: Label { role: :sender, text: "" }, from: at, to }
 }
 

@@ -39,7 +39,8 @@ pub fn Atlas.address_in(self, message: Str) -> Address {
   claim keeps_both_sides(@list, result, result.fields)
   claim pairs_both_sides(@list, result, result.verdict.conflicts)
 
-  found = parts.parse(message, @list, @names)
+  parsed = parts.parse(message, @list, @names)
+  found = parsed.parts
   verdict = judge(@list, found)
   fields = fields_for(@list, found, verdict)
 
@@ -52,7 +53,7 @@ pub fn Atlas.address_in(self, message: Str) -> Address {
     }
   }
 
-  Address { parts: found, verdict, fields }
+  Address { parts: found, cods: parsed.cods, verdict, fields }
 }
 
 spec fn has_only_fit(list: PlaceList, address: Address, level: Level, id: PlaceId) -> Bool {

@@ -3,13 +3,13 @@ import ./names { Names }
 
 fn certain_names(text: Str) -> List<Text> {
   list = sample_list()
-  judge(list, parts.parse(text, list, Names.new(list))).certain
+  judge(list, parts.parse(text, list, Names.new(list)).parts).certain
     .map(((_, id)) => list.places[id].name)
 }
 
 fn conflicts(text: Str) -> List<(Size, Size)> {
   list = sample_list()
-  judge(list, parts.parse(text, list, Names.new(list))).conflicts
+  judge(list, parts.parse(text, list, Names.new(list)).parts).conflicts
 }
 
 test "one fitting entry settles everything" {

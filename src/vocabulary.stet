@@ -1,4 +1,5 @@
 // The everyday words of a delivery message, with their chat spellings.
+import ./amounts { Rupiah }
 import ./places { Level }
 
 // What a stretch of a message is. Landmarks and notes together are the directions.
@@ -13,7 +14,8 @@ pub type Role =
   | unit  // a block, a plot, a floor or the like
   | rt
   | rw
-  | checked  // the dispatcher's mark on a street that the list doesn't have there
+  | checked      // the dispatcher's mark on a street that the list doesn't have there
+  | cod(Rupiah)  // the cash to collect
   | landmark
   | note
   | sender          // some of a sender's section

@@ -1,0 +1,149 @@
+import ./helpers { asked, phrases, row_of, sample_atlas, summary }
+import ./slip { Slip }
+
+fn slip(message: Str) -> Slip { Slip.new(message, sample_atlas()) }
+
+fn order(rest: Str) -> Slip { slip("Bu Siti jl melati no 3 tebet {rest}") }
+
+// The status, and the COD and Directions rows.
+fn cash_rows(found: Slip) -> List<Text> {
+  [Text(found.status().title), row_of(found, "COD") else "", row_of(found, "Directions") else ""]
+}
+
+const how_much = "How much is there to collect for COD?"
+
+test "a whole order has its COD after the address, even from the sender's section" {
+  found = slip("""
+    Penerima: Dewi Lestari
+    HP: 0857 1111 2222
+    Alamat: Jl. Melati no 3 Tebet
+    Pengirim: Toko Berkah
+    COD: Rp 125.000
+    HP: 0822-1111-2222
+    """)
+  expect found.status() == :ready and found.text() == """
+    To          Dewi Lestari, 0857 1111 2222
+    Address     Jl. Melati No. 3
+                Kel. Tebet Barat*, Kec. Tebet
+                Jakarta Selatan*, DKI Jakarta*, 12810*
+    COD         Rp 125.000
+    Sender      Toko Berkah, HP: 0822-1111-2222
+
+    """
+}
+
+test "each way to write a COD gives its amount" {
+  for (amount, ways) in [
+    ("150.000", "cod 150000|COD Rp150.000,-|cod 150,000|cod 150 ribu|cod 150rb, COD: 150.000"),
+    ("150.000", "*COD:* Rp. 150.000,00|cod150K|(Cod : *rp 0,15 juta*)|cod\u{a0}150000,-"),
+    ("1.250.000", "cod 1,25jt|cod 1250rb"),
+    ("12.500", "cod 12.5k"),
+    ("75.000", "cod 75000"),
+    ("12.810", "cod 12.810"),
+    ("62.800.000", "cod 62.800.000|cod 62800000"),
+  ] {
+    for written in ways.split('|') {
+      expect (written, cash_rows(order(written))) == (written, ["READY", "Rp {amount}", ""])
+    }
+  }
+}
+
+test "other prices, counts and distances stay directions" {
+  for rest in ["ongkir 10rb", "2 paket", "1500 m dari masjid", "🙏"] {
+    expect cash_rows(order("cod 150rb {rest}")) == ["READY", "Rp 150.000", rest]
+  }
+
+  expect cash_rows(order("cod 150rb\n10rb ongkir")) == ["READY", "Rp 150.000", "10rb ongkir"]
+}
+
+test "a COD that's denied is a direction" {
+  for rest in ["non COD", "Non-COD", "bukan cod", "tidak COD", "tanpa cod 150rb", "COD: tidak"] {
+    expect cash_rows(order(rest)) == ["READY", "", rest]
+  }
+
+  expect cash_rows(order("*COD:* -\n150rb lunas")) == ["READY", "", "COD; 150rb lunas"]
+  expect cash_rows(order("COD: -")) == ["READY", "", "COD"]
+  expect cash_rows(order("asuransi: tidak\nCOD 150rb"))
+    == ["READY", "Rp 150.000", "asuransi: tidak"]
+  expect summary("[09/01 08.15] Toko COD: jl melati no 3 tebet")[0] == "READY"
+}
+
+test "a COD in doubt keeps its words, and is asked about with its amounts" {
+  for (amounts, ways) in [
+    ("", "COD|cod 150|cod 1.250rb|cod 150.000,50|cod 100jt|cod 1500rbu|cod 1jt200|COD: - 150rb"),
+    ("", "cod tidak|cod ya 150rb|cod 1500 m dari masjid|cod 150-160rb"),
+    ("Rp 1.000.000 and Rp 200.000", "cod 1jt 200rb|cod 1jt200rb"),
+    ("Rp 150.000", "cod 150rb + ongkir|cod 150rb (+ongkir)|cod 150rb, cod"),
+    ("Rp 150.000 and Rp 160.000", "cod 150rb, cod 160rb|cod 150rb - 160rb|cod 150rb/Rp 160.000"),
+    ("Rp 150.000 and Rp 20.000", "cod 150rb 20000|cod 150rb + 20000|cod 150rb, cod 20000"),
+  ] {
+    question = if amounts.is_empty() { how_much } else { "{how_much} The message has {amounts}." }
+    for written in ways.split('|') {
+      found = order(written)
+      expect (written, cash_rows(found)) == (written, ["IN DOUBT", "", written])
+      expect (written, found.questions.map(each => each.text)) == (written, [question])
+    }
+  }
+
+  expect cash_rows(order("cod\n150rb")) == ["IN DOUBT", "", "cod; 150rb"]
+  expect cash_rows(order("cod 150rb\n+ ongkir")) == ["IN DOUBT", "", "cod 150rb; ongkir"]
+}
+
+test "in a sender's section it stays there, and a postal code raises no conflict" {
+  for written in ["cod 150rb + ongkir", "cod 10330"] {
+    found = order("Dari: Rina {written} Cikini")
+    expect cash_rows(found) == ["IN DOUBT", "", ""]
+    expect row_of(found, "Sender") == "Rina {written} Cikini"
+  }
+}
+
+test "a phone number or a listed postal code is never the amount" {
+  for phone in [
+    "0812-3456-7890", "6281 2345 6789", "+62 812 3456 7890", "021 555 1234", "6221 555 1234",
+  ] {
+    found = order("cod {phone}")
+    expect row_of(found, "To") == "Bu Siti, {phone}" and cash_rows(found) == ["IN DOUBT", "", "cod"]
+    expect found.questions.map(each => each.text) == [how_much]
+  }
+
+  conflict = order("cod 10330")
+  [first, last] = conflict.questions.map(each => each.text) else panic("there are two")
+  expect conflict.status() == :conflict and first.contains("Kec. Tebet") and first.contains("10330")
+  expect last == how_much
+}
+
+test "and neither is lost or taken for a second amount after one" {
+  for (written, amount) in [("150rb", "150.000"), ("150.000", "150.000"), ("628000", "628.000")] {
+    for glue in [" ", ",", ", ", "\n"] {
+      for phone in ["0812-3456-7890", "+62 812 3456 7890", "081234567890"] {
+        found = order("cod {written}{glue}{phone}")
+        expect (written, glue, row_of(found, "To")) == (written, glue, "Bu Siti, {phone}")
+        expect cash_rows(found) == ["READY", "Rp {amount}", ""]
+      }
+
+      // These ten digits are a mobile number.
+      if written == "628000" and glue == " " { continue }
+      expect cash_rows(order("cod {written}{glue}10330")) == ["CONFLICT", "Rp {amount}", ""]
+    }
+  }
+}
+
+test "a COD is neither a landmark nor a stretch of the directions" {
+  expect asked("jl senopati no 4 cod 150rb") == []
+    and asked("jl senopati dpn masjid, cod 150rb") == []
+  expect asked("jl senopati cod 150rb") == ["What's the house number, or a landmark beside it?"]
+  expect summary("jl kayu putih cod 150rb no 3 ragunan")[..2] == ["READY", "Jl. Kayu Putih No. 3"]
+}
+
+test "no phrase takes in a COD, or is read differently for one" {
+  set_time_limit(120s)
+  atlas = sample_atlas()
+  for phrase in phrases.filter(phrase => not phrase.starts_with("cod"))
+      + ["masuk gang", "ya kak", "Nama:", "jl raya", "blok", "Nama:\nDewi", "Kota:\n"] {
+    found = Slip.new("{phrase} cod 85k", atlas)
+    expect (phrase, row_of(found, "COD")) == (phrase, "Rp 85.000")
+    if phrase.has('\n') { continue }
+    expect (phrase, found.fields.filter(field => field.role is not :cod(_)))
+      == (phrase, Slip.new(phrase, atlas).fields)
+  }
+}
