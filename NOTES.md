@@ -163,6 +163,6 @@
   the slip isn't ready and has no COD row. Those words stay as written, in the directions or the
   sender's section, and the last question asks how much to collect, naming any amounts.
 - "COD" right after "non", "bukan", "tidak" or "tanpa", or in "COD: tidak" or "COD: -", is an
-  ordinary word.
+  ordinary word. No name takes in the "non", or a COD.
 - The screen's top line and the slips' heading show the total of the ready slips, unless it's zero.
 - The sender and the COD each have a color. Neither is a landmark or a stretch of the directions.

@@ -91,17 +91,18 @@ fn separations(message: Str, address: Address) -> List<Choice> {
   [Choice { title: "Make each line a message of its own", start: 0, end: message.size, text }]
 }
 
-// The offsets of the lines that can start a message. A sender's section stays whole, and a line
-// that has no address beside it stays with the line above, or at the top with the line below.
+// The offsets of the lines that can start a message. A sender's section stays whole. A line with a
+// sender or a COD and no address stays with the line above, or at the top with the line below.
 fn separable_lines(message: Str, all_parts: [Part]) -> List<Size> {
   var starts = List<Size>(), start = 0, has_line_above = false
   for line in message.split('\n') {
     end = start + line.size
     from = all_parts.partition_point(part => part.end <= start)
     here = all_parts[from..all_parts.partition_point(part => part.words[0].start < end)]
-    is_rider = here.any(part => part.is_beside_address())
+    has_cod = here.any(part => part.words.any(word => word.key == "cod"))
+    is_rider = (has_cod or here.any(part => part.is_beside_address()))
       and here.all(part => part.is_beside_address() or part.role is :landmark | :note | :source)
-    is_in_sender = here.first()?.role is some(:sender)
+    is_in_sender = here.first_where(part => part.role is not :cod(_))?.role is some(:sender)
     if has_line_above and not is_rider and not is_in_sender { starts.push(start) }
     has_line_above = has_line_above or not is_rider
     start = end + 1
@@ -208,7 +209,14 @@ fn replacements(
     and previous.words.any(word => word.gap is :colon)
     and part.words[0].gap is not :stop
   may_join_name = follows_name or is_below_name_heading(message, part.label_start())
-  opening = if may_join_name and part.role is :place(:city | :province) { ", " } else { "" }
+
+  // A postal code loses its label, and "628000 12810" would be a mobile number.
+  may_join_amount = address.parts.get(at - 1)?.role is some(:cod(_))
+    and part.label_start() < part.start
+    and part.words[0].gap is not :stop
+  may_join = (may_join_name and part.role is :place(:city | :province))
+    or (may_join_amount and part.role is :place(:postal_code))
+  opening = if may_join { ", " } else { "" }
 
   // A comma keeps the new name from running into the next word. But a street has to stay next to
   // its house number.

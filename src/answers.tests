@@ -273,3 +273,48 @@ test "an answer settles its question, and leaves the sender as it was" {
     }
   }
 }
+
+test "an answer settles its question, and leaves the COD as it was" {
+  set_time_limit(120s)
+  atlas = sample_atlas()
+  for doubt in doubts {
+    for cod in ["cod 85k.", "COD Rp150.000,-", "cod 150.000,", "COD: -", "cod", "cod 150rb +"] {
+      for rest in [cod, "{cod} Dari: Rina", "\nDari: Rina {cod}", "\nDari: {cod} Rina"] {
+        message = "{doubt} {rest}"
+        before = Slip.new(message, atlas)
+        for choice in answers_for(
+          atlas.list,
+          message,
+          atlas.address_in(message),
+          before.questions[0].topic,
+        ) {
+          after = Slip.new(applied(message, choice), atlas)
+          expect (message, after.questions) == (message, before.questions[1..])
+          expect ["COD", "Sender"].all(heading => row_of(after, heading) == row_of(before, heading))
+        }
+      }
+    }
+  }
+}
+
+test "a correction neither makes a COD nor joins its amount" {
+  expect outcomes("gg 3 kec tebt tanpa cod 150rb") == ["gg 3 Kec. Tebet, tanpa cod 150rb"]
+  answered = outcomes("jl kemuning 5 cod 628000 kode pos 99999")[0]
+  expect row_of(Slip.new(answered, sample_atlas()), "COD") == "Rp 628.000"
+}
+
+test "lines that are separated keep their CODs" {
+  for (message, answered) in [
+    (
+      "jl melati 5\nCOD 50rb\njl mawar 6\nCOD 60rb",
+      "jl melati 5\nCOD 50rb\n\njl mawar 6\nCOD 60rb",
+    ),
+    ("cod 50rb jl melati 5\ncod 50rb jl mawar 6", "cod 50rb jl melati 5\n\ncod 50rb jl mawar 6"),
+    (
+      "gg 3 jl melati\njl mawar Dari: Ani\ncod 5k Cikini Kepada: Dewi",
+      "gg 3 jl melati\n\njl mawar Dari: Ani\ncod 5k Cikini Kepada: Dewi",
+    ),
+  ] {
+    expect outcomes(message) == [answered]
+  }
+}

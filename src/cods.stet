@@ -38,15 +38,24 @@ fn Message.marks_after(self, at: Size) -> Text {
 
 // As the COD is in "non COD", "COD: tidak" and "COD: -".
 fn Message.is_denied(self, at: Size) -> Bool {
-  if @words[at].gap is :space | :joined
-      and @words[at - 1].key is "non" | "bukan" | "tidak" | "tanpa" {
-    return true
-  }
+  if @denies_cod(at - 1) { return true }
 
   // The dash in "COD: - 150rb" may be no more than a dash.
   marks = @marks_after(at)
   (marks == ":" and @words.get(at + 1)?.key == "tidak")
     or (marks.starts_with(":-") and (marks.has('\n') or @amount_at(at + 1) is none))
+}
+
+fn Message.denies_cod(self, at: Int) -> Bool {
+  @words.get(at + 1) is some(next)
+    and next.key == "cod"
+    and next.gap is :space | :joined
+    and @words[at].key is "non" | "bukan" | "tidak" | "tanpa"
+}
+
+// Whether a COD or "non COD" starts here. If a name took in the "non", an answer could replace it.
+fn Message.starts_cod(self, at: Size) -> Bool {
+  (@words[at].key == "cod" and @cod_around(at) is not none) or @denies_cod(at)
 }
 
 fn Message.cod_at(self, at: Size) -> Cod {

@@ -147,3 +147,11 @@ test "no phrase takes in a COD, or is read differently for one" {
       == (phrase, Slip.new(phrase, atlas).fields)
   }
 }
+
+test "no name takes in the word that denies a COD" {
+  for before in ["jl melati no 3 kec tebet", "tebet no 3 jl melati", "jl melati 3 tebet Bu Siti"] {
+    for denial in ["non COD", "tanpa cod 150rb"] {
+      expect cash_rows(slip("{before} {denial}")) == ["READY", "", denial]
+    }
+  }
+}

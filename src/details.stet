@@ -236,7 +236,10 @@ fn Message.form_name_end(self, from: Size) -> Size? {
 // The end of the name on the line below a lone "Nama:", if one starts here.
 fn Message.name_line_end(self, from: Size) -> Size? {
   first = try @words.get(from)
-  if starts_directions(first.key) or not is_in_name_line(@text, first.start) { return none }
+  if starts_directions(first.key) or @starts_cod(from) or not is_in_name_line(@text, first.start) {
+    return none
+  }
+
   var to = from + 1
   while @word_in_phrase(to) is some(word) and not starts_directions(word.key) { to += 1 }
   to

@@ -254,8 +254,7 @@ pub fn Part.label_start(self) -> Size {
 // or a COD.
 fn Message.word_in_phrase(self, at: Size) -> read Word? {
   word = try @words.get(at)
-  starts_cod = word.key == "cod" and @cod_around(at) is not none
-  if word.gap is :stop or starts_cod or heading_around(@words, at)?.from == at {
+  if word.gap is :stop or @starts_cod(at) or heading_around(@words, at)?.from == at {
     none
   } else {
     word
