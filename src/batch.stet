@@ -1,4 +1,5 @@
 // A batch of messages, each with its slip.
+import ./amounts { in_rupiah }
 import ./fields { is_for_printing }
 import ./header { header_size }
 import ./slip { Atlas, Slip, Status, as_printed, filled_mark, heading_width }
@@ -88,6 +89,20 @@ pub fn Batch.summary(self) -> Text {
   "{@count(:ready)} ready, {@count(:in_doubt)} in doubt, {@count(:conflict)} in conflict"
 }
 
+pub fn Batch.cod_total(self) -> Int {
+  @messages.sum(message => if message.status() is :ready {
+    Int(message.reading.slip.cod() else 0)
+  } else {
+    0
+  })
+}
+
+// The total as the screen and the slips show it, or none if it's zero.
+pub fn Batch.cod_summary(self) -> Text? {
+  total = @cod_total()
+  if total == 0 { none } else { "COD on ready slips: {in_rupiah(total)}" }
+}
+
 const slips_title = "DELIVERY SLIPS"
 const slips_legend = "{filled_mark} marks what was filled in from the place list."
 
@@ -102,6 +117,9 @@ pub fn Batch.slips_text(self) -> Text {
   claim every message in @messages { is_printed_in(result, message.reading.slip) }
 
   var text = "{slips_title}\n{@summary()}\n{slips_legend}\n"
+
+  // This comes last, so that `are_slips` knows a file with or without it.
+  if @cod_summary() is some(line) { text.add("{line}\n") }
   for at, message in @messages {
     text.add("\n{"--- {at + 1}: {message.status().title} ".pad_end(60, '-')}\n")
     text.add(with_questions(message.reading.slip))

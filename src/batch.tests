@@ -157,3 +157,48 @@ test "with no space, one letter, a number, RT and RW start no message" {
     }
   }
 }
+
+test "the slips' heading has the total of the ready ones, and they're still known for slips" {
+  slips = batch_of(
+    "jl senopati no 4 cod 150rb\n\njl melati no 3 tebet COD 1,2jt\n\njl mawar no 7 tebet cod 85.000"
+  ).slips_text()
+  expect slips.starts_with("""
+    DELIVERY SLIPS
+    2 ready, 1 in doubt, 0 in conflict
+    * marks what was filled in from the place list.
+    COD on ready slips: Rp 1.350.000
+
+    --- 1: READY
+    """)
+  expect are_slips(slips) and slips.contains("\nCOD         Rp 85.000\n")
+  expect not batch_of("jl mawar no 7 tebet cod 85.000").slips_text().contains("COD on")
+}
+
+table Order | text: Str                            | collected: Int {
+  plain     | "jl senopati 4"                      | 0
+  small     | "jl senopati 4 cod 1k"               | 1_000
+  large     | "jl senopati 4 cod 99.999.999"       | 99_999_999
+  twice     | "cod 12,5rb jl senopati 4 COD 12500" | 12_500
+  senders   | "jl senopati 4 Dari: Ani cod 1,25jt" | 1_250_000
+  differing | "jl senopati 4 cod 5k cod 6k"        | 0
+  in_doubt  | "jl melati 4 cod 7k"                 | 0
+  conflict  | "jl melati 4 tebet 10330 cod 8k"     | 0
+}
+
+test "the total in the slips file is the sum of the COD rows under READY" (orders: List<Order>) {
+  slips = batch_of(orders.map(order => order.text).join("\n\n")).slips_text()
+  var is_ready = false, total = 0, rows = 0
+  for line in slips.lines() {
+    if line.starts_with("--- ") { is_ready = line.contains("READY") }
+    amount = line.cut_text("Rp ").1 else continue
+    if line.starts_with("COD on") {
+      total = amount.replace(".", "").to_int() else panic("{line}")
+    }
+
+    if line.starts_with("COD  ") and is_ready {
+      rows += amount.replace(".", "").to_int() else panic("{line}")
+    }
+  }
+
+  expect total == rows and total == orders.sum(order => order.collected)
+}

@@ -88,3 +88,15 @@ test "the slips of any batch are known for slips, with either line ending" (text
     expect open(paths()) fails Refusal.is_slips
   }
 }
+
+test "slips from before there were totals are overwritten, and so are those with one" {
+  io.save(
+    "slips.txt",
+    "DELIVERY SLIPS\n0 ready, 0 in doubt, 0 in conflict\n* marks what was filled in from the place list.\n",
+  )
+  for text in ["jl senopati 4 cod 150rb", "jl senopati 4"] {
+    var (files, _) = open(paths())
+    files.save(paths(), batch_of(text))
+    expect io.read_text("slips.txt").contains("COD on ready slips") == text.contains("cod")
+  }
+}

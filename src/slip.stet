@@ -1,4 +1,5 @@
 // A message's delivery slip.
+import ./amounts { Rupiah }
 import ./fields {
   Field, Row, directions_in, fields_for, in_row, is_as_written, is_certain_area, is_for_printing,
   is_in_row, label_and_name, stands_for,
@@ -174,4 +175,13 @@ pub fn Slip.status(self) -> Status {
 
   if @questions.any(question => question.topic is :conflict(_)) { return :conflict }
   if @questions.is_empty() { :ready } else { :in_doubt }
+}
+
+// The amount on the slip's COD row, if it has one.
+pub fn Slip.cod(self) -> Rupiah? {
+  for field in @fields {
+    if field.role is :cod(amount) { return amount }
+  }
+
+  none
 }

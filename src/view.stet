@@ -86,7 +86,24 @@ fn title_bar(app: App) {
       ui.label("{status.mark} {count} {status.title.lower_ascii()}", style: style)
     }
 
-    ui.label("Courier Address Cleaner", style: Style { bold: true }, align: :right, width: :fill)
+    ui.with_size(
+      height: :fixed(1),
+      (columns, _) => total_and_title(app.batch.cod_summary(), columns),
+    )
+  })
+}
+
+const program_title = "Courier Address Cleaner"
+
+// The title gives way if there isn't room for both.
+fn total_and_title(total: Text?, columns: Size) {
+  ui.row(width: :fill, () => {
+    if total is some(text) {
+      ui.label(text, style: Style { bold: true })
+      if text.size + program_title.size >= columns { return }
+    }
+
+    ui.label(program_title, style: Style { bold: true }, align: :right, width: :fill)
   })
 }
 
@@ -98,10 +115,13 @@ const legend_entries: List<(Text, Role)> = [
   ("city", :place(:city)),
   ("postal code", :place(:postal_code)),
   ("landmark", :landmark),
+  ("sender", :sender),
+  ("COD", :cod(1_000)),
 ]
 
 fn legend() {
-  runs = legend_entries.map(((name, role)) => Run { text: "{name}  ", style: style_of(role) })
+  // With one space between them, they just fit in 80 columns.
+  runs = legend_entries.map(((name, role)) => Run { text: "{name} ", style: style_of(role) })
   ui.styled_text(runs + [Run { text: "* filled", style: muted }], wraps: false)
 }
 

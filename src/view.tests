@@ -201,3 +201,54 @@ test "an answer changes nothing else in the batch, and undo takes it back" (seed
   _ = desk.press(undo)
   expect desk.app.batch.text == text
 }
+
+fn top_line(frame: Frame) -> Text { frame.text().cut('\n').0 }
+
+test "an answer makes an order ready and adds its COD to the total, and undo takes both back" {
+  text = "Bu Siti jl mawar no 7 tebet cod 85k. Pengirim: Rina, Kebon Baru"
+  var desk = Desk.new(text)
+  expect not top_line(desk.press("")).contains("COD")
+  expect desk.app.batch.messages[0].reading.slip.questions.map(question => question.text)
+    == ["Which neighborhood is it: Kel. Tebet Timur or Kel. Kebon Baru?"]
+
+  frame = desk.press("{answer}1")
+  expect top_line(frame).contains("✓ 1 ready  COD on ready slips: Rp 85.000")
+  for shown in [
+    "Kel. Tebet Timur, Kec. Tebet",
+    "COD         Rp 85.000",
+    "Sender      Rina, Kebon Baru",
+  ] {
+    expect frame.text().contains(shown)
+  }
+
+  expect not top_line(desk.press(undo)).contains("COD") and desk.app.batch.text == text
+}
+
+test "the total has only the ready slips, and leaves the counts and the title their room" {
+  text = """
+    Bu Siti jl senopati no 4 cod 150rb
+
+    Pak Budi jl melati no 3 tebet COD 1,2jt
+
+    Bu Ani jl mawar no 7 tebet cod 85.000
+    """
+  for columns in [50, 80, 120] {
+    var desk = Desk.new(text, (columns, 24))
+    top = top_line(desk.press(""))
+    expect top.starts_with("! 0 conflict  ? 1 in doubt  ✓ 2 ready  COD on")
+    expect top.contains("COD on ready slips: Rp 1.350.000") == (columns >= 80)
+    expect top.contains("Courier") == (columns == 120)
+  }
+
+  var desk = Desk.new(text)
+  expect top_line(desk.press("{next_doubt}{answer}1")).contains("COD on ready slips: Rp 1.435.000")
+  expect desk.app.batch.slips_text().contains("\nCOD on ready slips: Rp 1.435.000\n")
+}
+
+test "the sender and the COD each have a color of their own" {
+  var desk = Desk.new("gg 3 cod 85k Dari: Rina")
+  frame = desk.press("")
+  expect ["cod 85k", "Dari", "Rina"].map(text => color_of(frame, text))
+    == [:red, :numbered(137), :numbered(137)]
+  expect frame.text().contains("landmark sender COD * filled")
+}
