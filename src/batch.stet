@@ -90,6 +90,14 @@ pub fn Batch.summary(self) -> Text {
 }
 
 pub fn Batch.cod_total(self) -> Int {
+  // The harm: the total counts a parcel that isn't going out, or misses one that is.
+  claim result
+    == @messages
+      .map(message => message.reading.slip)
+      .filter(slip => slip.questions.is_empty())
+      .filter_map(slip => slip.cod())
+      .sum()
+
   @messages.sum(message => if message.status() is :ready {
     Int(message.reading.slip.cod() else 0)
   } else {

@@ -4,8 +4,17 @@ part of parts
 // "COD" and the amounts that directly follow it, which are the words at the positions `from..to`.
 pub data Cod { from: Size, to: Size, amounts: List<Rupiah>, has_plus: Bool }
 
+// There's a COD, and each one has this amount, with no other and no "+" after it.
+pub spec fn all_say(cods: [Cod], amount: Int) -> Bool {
+  cods.size > 0 and every cod in cods {
+    cod.amounts.size == 1 and cod.amounts[0] == amount and not cod.has_plus
+  }
+}
+
 // The amount to collect, if there's no doubt about it.
 pub fn agreed_amount(cods: [Cod]) -> Rupiah? {
+  claim every amount: Rupiah { (result == amount) == all_say(cods, amount) }
+
   amount = try (try cods.first()).amounts.first()
   if cods.all(cod => cod.amounts == [amount] and not cod.has_plus) { amount } else { none }
 }

@@ -3,6 +3,8 @@ part of parts
 
 // Takes the words up to the next address part or the end of the line.
 fn Message.directions_at(self, from: Size) -> Reading {
+  claim result.from == from and result.label.role is :landmark | :note
+
   var to = from + 1, districts = List<PlaceId>(), mentions = List<Clue>()
   while to < @words.size and not @text[@words[to - 1].end..@words[to].start].has('\n') {
     found = @cash_at(to) else @part_at(to, :note) else {

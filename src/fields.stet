@@ -162,7 +162,7 @@ pub fn in_row(fields: [Field], row: Row) -> List<Field> {
     if is_in_row(field, row) { result.has(field) }
   }
 
-  claim every field in result { fields.has(field) }
+  claim every field in result { fields.has(field) and is_in_row(field, row) }
   claim if row is :directions { result == directions_in(fields) }
 
   here = fields.filter(field => field.role is not :sender_heading and position(field.role).0 == row)

@@ -50,6 +50,11 @@ fn form_field(written: [Word]) -> Kind? {
 
 // The heading that the word at this position is in.
 pub fn heading_around(all_words: [Word], at: Size) -> Heading? {
+  claim if result is some(heading) {
+    heading.from <= at < heading.to <= all_words.size
+      and kind_of(all_words[heading.from..heading.to]) == heading.kind
+  }
+
   to = at
     + 1
     + try all_words[at..].first_items(max_heading_words).find_where(word => word.has_colon)
@@ -79,10 +84,17 @@ fn has_stray_label(all_words: [Word], from: Size, to: Size) -> Bool {
 }
 
 // An order form has "Alamat:" before the first label.
-pub fn is_alamat(word: Word) -> Bool { word.key is "alamat" | "almt" }
+fn is_alamat(word: Word) -> Bool { word.key is "alamat" | "almt" }
+
+pub spec fn is_address_heading(written: [Word]) -> Bool {
+  (written.size == 1 and is_alamat(written[0])) or kind_of(written) is some(:address)
+}
 
 // The position after "Alamat:" or a heading that's read as it is, or `at` if none starts here.
 pub fn skip_address_heading(all_words: [Word], at: Size) -> Size {
+  claim result == at
+    or (at < result <= all_words.size and is_address_heading(all_words[at..result]))
+
   if heading_around(all_words, at) is some(heading) {
     return if heading.kind is :address and heading.from == at { heading.to } else { at }
   }

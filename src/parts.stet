@@ -3,7 +3,7 @@ import unicode
 import ./amounts { Rupiah, in_rupiah, multiplier, scaled_amount, whole_amount }
 import ./fitting { Clue }
 import ./header { header_size }
-import ./headings { heading_around, is_alamat, is_in_name_line, skip_address_heading }
+import ./headings { heading_around, is_address_heading, is_in_name_line, skip_address_heading }
 import ./names { Names, has_city_title, is_qualifier, looks_short, titles_differ }
 import ./places { Level, PlaceId, PlaceList, is_postal_code }
 import ./vocabulary {
@@ -59,10 +59,6 @@ spec fn is_label(written: [Word]) -> Bool {
   }
 }
 
-spec fn is_address_heading(written: [Word]) -> Bool {
-  (written.size == 1 and is_alamat(written[0])) or headings.kind_of(written) is some(:address)
-}
-
 spec fn is_bare_label(written: [Word]) -> Bool {
   (written.size == 1 and label_for(written[0].key) is not none)
     or (written.size == 2 and two_word_label(written[0], written[1]) is not none)
@@ -92,39 +88,85 @@ pub fn parse(text: Str, list: PlaceList, names: Names) -> Parsed {
   claim every part in result.parts { leaves_out_only_label(part) }
   claim every part in result.parts { part.value == tidied(text, part.role, part.start, part.end) }
 
+  // The harm: a word of the sender's is in the customer's address, or is looked up in the list.
+  claim seals_senders(result.parts, senders_words(text, words.split(text)))
+
+  // The harm: a COD is shown although the message leaves a doubt about it.
+  claim every part in result.parts {
+    if part.role is :cod(amount) { all_say(result.cods, amount) }
+  }
+
   all_words = words.split(text)
   plain = Message { text, words: all_words, list, names, cods: [], cash: none }
   cods = plain.find_cods()
   whole = Message { ..plain, cods, cash: agreed_amount(cods) }
   is_senders = senders_words(text, all_words)
-  var parts = List<Part>(), at = 0, end = 0
+  var parts = List<Part>(), at = 0
   while at < all_words.size {
     invariant 0 <= at <= all_words.size and parts.flat_map(part => part.words) == all_words[..at]
     invariant every part in parts { leaves_out_only_label(part) }
     invariant every part in parts { part.value == tidied(text, part.role, part.start, part.end) }
+    invariant every part in parts {
+      if part.role is :cod(amount) { all_say(cods, amount) }
+    }
+
+    invariant seals_senders(parts, is_senders[..at])
 
     // No part can see past the place where a sender's section starts or ends.
-    while end < all_words.size and is_senders[end] == is_senders[at] { end += 1 }
-    message = Message { ..whole, words: all_words[..end] }
-    reading = message.cash_at(at)
-      else if is_senders[at] {
-        message.sender_at(at)
-      } else {
-        message.part_at(at, parts.last()?.role) else message.directions_at(at)
-      }
-
-    parts.push(message.part_for(at, reading))
-    at = reading.to
+    end = section_end(is_senders, at)
+    section = Message { ..whole, words: all_words[..end] }.parts_from(at, is_senders[at])
+    proof seals_one_more(parts, section, is_senders, at, end)
+    parts += section
+    at = end
   }
 
   Parsed { parts, cods }
+}
+
+// Reads the words from this position on, which are all the sender's or none of them.
+fn Message.parts_from(self, from: Size, is_senders: Bool) -> List<Part> {
+  require from <= @words.size
+  claim result.flat_map(part => part.words) == @words[from..]
+  claim every part in result { leaves_out_only_label(part) }
+  claim every part in result { part.value == tidied(@text, part.role, part.start, part.end) }
+  claim every part in result {
+    if part.role is :cod(amount) { @cash == amount }
+  }
+
+  claim if is_senders {
+    every part in result { is_sealed(part) }
+  }
+
+  var parts = List<Part>(), at = from
+  while at < @words.size {
+    invariant from <= at <= @words.size and parts.flat_map(part => part.words) == @words[from..at]
+    invariant every part in parts { leaves_out_only_label(part) }
+    invariant every part in parts { part.value == tidied(@text, part.role, part.start, part.end) }
+
+    reading = @reading_at(at, parts.last()?.role, is_senders)
+    parts.push(@part_for(at, reading))
+    at = reading.to
+  }
+
+  parts
+}
+
+fn Message.reading_at(self, at: Size, previous: Role?, is_senders: Bool) -> Reading {
+  claim skips_only_label(@words, at, result)
+  claim if result.label.role is :cod(amount) { @cash == amount }
+  claim if is_senders { is_sealed_reading(result) }
+
+  if @cash_at(at) is some(cod) { return cod }
+  if is_senders { @sender_at(at) } else { @part_at(at, previous) else @directions_at(at) }
 }
 
 const openers = ascii_set("([\"'+#@")
 const closers = ascii_set(")]\"'!?%")
 
 fn Message.part_for(self, at: Size, reading: Reading) -> Part {
-  claim result.words == @words[at..reading.to]
+  claim result.words == @words[at..reading.to] and result.role == reading.label.role
+  claim at <= reading.to <= @words.size
+  claim if is_sealed_reading(reading) { is_sealed(result) }
   claim if skips_only_label(@words, at, reading) { leaves_out_only_label(result) }
   claim result.value == tidied(@text, result.role, result.start, result.end)
 
@@ -189,6 +231,7 @@ fn capitalized(name: Str) -> Text {
 // part before it.
 fn Message.part_at(self, at: Size, previous: Role?) -> Reading? {
   claim if result is some(reading) { skips_only_label(@words, at, reading) }
+  claim if result is some(reading) { reading.label.role is not :cod(_) }
 
   if at == 0 and @header() is some(header) { return header }
   if @cod_around(at) is not none { return none }
@@ -212,6 +255,10 @@ fn Message.part_at(self, at: Size, previous: Role?) -> Reading? {
 
 // Returns the label that starts at this word, and the position after it.
 fn Message.label_at(self, at: Size) -> (Label, Size)? {
+  claim if result is some((_, after)) {
+    at < after <= @words.size and is_bare_label(@words[at..after])
+  }
+
   word = try @words.get(at)
   if heading_around(@words, at) is some(heading) {
     :field(label) = heading.kind else return none
@@ -274,8 +321,15 @@ fn is_description(written: [Word], at: Size) -> Bool {
 
 fn Message.labeled_at(self, at: Size) -> Reading? {
   claim if result is some(reading) { skips_only_label(@words, at, reading) }
+  claim if result is some(reading) { reading.label.role is not :cod(_) }
 
-  (label, from) = try @label_at(skip_address_heading(@words, at))
+  label_start = skip_address_heading(@words, at)
+  (label, from) = try @label_at(label_start)
+  prove is_label(@words[at..from]) by {
+    prove @words[at..from][..label_start - at] == @words[at..label_start]
+    prove @words[at..from][label_start - at..] == @words[label_start..from]
+  }
+
   if label.role is :recipient and @name_line_end(from) is some(to) {
     return Reading { label, from, to }
   }

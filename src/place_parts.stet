@@ -15,6 +15,8 @@ fn Message.longest_name_end(self, from: Size) -> Size {
 // Reads the name after a label such as "Jl." or "Kec.". A listed name has to account for all of
 // it, so "Jl. Melati Indah" is an unlisted street, and not Jl. Melati with a note.
 fn Message.labeled_place_at(self, label: Label, level: Level, from: Size) -> Reading? {
+  claim if result is some(place) { place.from == from and place.label == label }
+
   shortest = if level is :street { @shortest_name_end(from) } else { @shortest_area_end(from) }
   if shortest is none and looks_short(@words[from]) { return none }
   for to in reverse (shortest else from + 1)..=@longest_name_end(from) {
@@ -101,7 +103,7 @@ fn Message.is_street_initials(self, at: Size) -> Bool {
 
 // A listed street can do without "Jl." if a house number or an alley follows it.
 fn Message.bare_street_at(self, at: Size) -> Reading? {
-  claim if result is some(street) { street.from == at }
+  claim if result is some(street) { street.from == at and street.label.role is :place(_) }
 
   is_common = is_everyday(@words[at].key) and not @is_street_initials(at)
   if @words[at].kind is not :letters or is_common { return none }
@@ -133,7 +135,7 @@ fn Message.street_at(self, at: Size) -> Reading? {
 }
 
 fn Message.bare_place_at(self, at: Size) -> Reading? {
-  claim if result is some(place) { place.from == at }
+  claim if result is some(place) { place.from == at and place.label.role is :place(_) }
 
   area = @bare_area_at(at)
   street = @bare_street_at(at) else return area

@@ -34,6 +34,11 @@ spec fn show_only(pieces: [Piece], fields: [Field]) -> Bool {
   }
 }
 
+spec fn keeps_sender_apart(line: Line) -> Bool {
+  line.heading == "Sender"
+    or every piece in line.pieces { piece.role is not some(:sender | :sender_heading) }
+}
+
 pub fn Slip.lines(self) -> List<Line> {
   // Each field has a piece with its role, label and name, which only an identical field can share.
   claim every field in @fields {
@@ -48,6 +53,9 @@ pub fn Slip.lines(self) -> List<Line> {
 
   // The harm: the slip has something that's neither written nor starred.
   claim every line in result { show_only(line.pieces, @fields) }
+
+  // The harm: the sender is printed where the courier looks for the customer.
+  claim every line in result { keeps_sender_apart(line) }
 
   var lines = List<Line>(), has_address_heading = false
   for at, row in Row.all {

@@ -1,8 +1,8 @@
 // A specific question for each thing that's still in doubt about an address.
-import ./amounts { in_rupiah }
+import ./amounts { Rupiah, in_rupiah }
 import ./fields { Field }
 import ./fitting { places_at }
-import ./parts { Cod, Part, agreed_amount }
+import ./parts { Cod, Part, agreed_amount, all_say }
 import ./places { Entry, Level, PlaceId, PlaceList }
 import ./verdict { Verdict, entries_for, is_clue }
 import ./vocabulary { Role }
@@ -57,6 +57,11 @@ pub fn questions_for(list: PlaceList, address: Address) -> List<Question> {
   }
 
   claim if result.is_empty() { not rests_on_street(address.parts) }
+  claim if result.is_empty() and any part in address.parts { part.role is :note } {
+    any part in address.parts { part.role is :place(level) and level is not :street }
+  }
+
+  claim if result.is_empty() { is_cod_sure(address.cods) }
 
   var place_questions = conflict_questions(list, address) + unlisted_questions(list, address)
   if place_questions.is_empty() { place_questions = open_place_questions(list, address) }
@@ -323,7 +328,13 @@ fn detail_questions(address: Address) -> List<Question> {
   texts.map(text => Question { topic: :detail, text })
 }
 
+pub spec fn is_cod_sure(cods: [Cod]) -> Bool {
+  cods.is_empty() or any amount: Rupiah { all_say(cods, amount) }
+}
+
 fn cod_questions(cods: [Cod]) -> List<Question> {
+  claim result.is_empty() == is_cod_sure(cods)
+
   if cods.is_empty() or agreed_amount(cods) is not none { return [] }
   named = Set.of(cods.flat_map(cod => cod.amounts)).map(amount => in_rupiah(amount))
   hint = if named.is_empty() { "" } else { " The message has {listing(named, "and", all: true)}." }

@@ -1,9 +1,59 @@
 // The sender's sections of an order. They're kept as they were written, and never looked up.
 part of parts
 
+// It isn't printed on the To or Address rows, and names no place.
+spec fn is_sealed(part: Part) -> Bool {
+  part.role is :sender | :sender_heading | :cod(_)
+    and part.places.is_empty()
+    and part.mentions.is_empty()
+}
+
+spec fn is_sealed_reading(reading: Reading) -> Bool {
+  reading.label.role is :sender | :sender_heading | :cod(_)
+    and reading.places.is_empty()
+    and reading.mentions.is_empty()
+}
+
+spec fn sealed_words(all_parts: [Part]) -> [Bool] {
+  all_parts.flat_map(part => part.words.map(_ => is_sealed(part)))
+}
+
+// Each of the marked words is in such a part.
+spec fn seals_senders(all_parts: [Part], marks: [Bool]) -> Bool {
+  sealed_words(all_parts).size == marks.size and every at in 0..marks.size {
+    if marks[at] { sealed_words(all_parts)[at] }
+  }
+}
+
+proof fn one_for_each_word(all_parts: [Part]) {
+  claim sealed_words(all_parts).size == all_parts.flat_map(part => part.words).size
+
+  if all_parts.size > 0 { one_for_each_word(all_parts[..all_parts.size - 1]) }
+}
+
+proof fn seals_one_more(done: [Part], section: [Part], marks: [Bool], from: Size, to: Size) {
+  require from < to <= marks.size and seals_senders(done, marks[..from])
+  require section.flat_map(part => part.words).size == to - from
+  require every at in from..to { marks[at] == marks[from] }
+  require if marks[from] {
+    every part in section { is_sealed(part) }
+  }
+
+  claim seals_senders(done + section, marks[..to])
+
+  prove sealed_words(done + section) == sealed_words(done) + sealed_words(section)
+
+  one_for_each_word(section)
+  prove if marks[from] {
+    every is_kept in sealed_words(section) { is_kept }
+  }
+}
+
 // For each word, whether it's in a sender's section, which includes its heading. None starts in a
 // chat's timestamp line.
 fn senders_words(text: Str, all_words: [Word]) -> List<Bool> {
+  claim result.size == all_words.size
+
   first = header_end(text, all_words) else 0
   var marks = List<Bool>(), is_senders = false
   for at, word in all_words {
@@ -19,6 +69,17 @@ fn senders_words(text: Str, all_words: [Word]) -> List<Bool> {
   marks
 }
 
+// The position after the words from here on that are all the sender's, or none of them.
+fn section_end(is_senders: [Bool], from: Size) -> Size {
+  require from < is_senders.size
+  claim from < result <= is_senders.size
+  claim every at in from..result { is_senders[at] == is_senders[from] }
+
+  var to = from + 1
+  while to < is_senders.size and is_senders[to] == is_senders[from] { to += 1 }
+  to
+}
+
 // Whether what's typed at this offset would be in a sender's section.
 pub fn is_in_sender(text: Str, offset: Size) -> Bool {
   all_words = words.split(text)
@@ -31,6 +92,8 @@ pub fn Part.is_beside_address(self) -> Bool { @role is :sender | :sender_heading
 
 // Reads a sender's heading, or what's written from here to the next one or to a COD.
 fn Message.sender_at(self, at: Size) -> Reading {
+  claim result.from == at and result.label.role is not :cod(_) and is_sealed_reading(result)
+
   if heading_around(@words, at) is some(heading) {
     return Reading { label: Label { role: :sender_heading, text: "" }, from: at, to: heading.to }
   }

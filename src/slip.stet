@@ -1,14 +1,14 @@
 // A message's delivery slip.
-import ./amounts { Rupiah }
+import ./amounts { Rupiah, in_rupiah }
 import ./fields {
   Field, Row, directions_in, fields_for, in_row, is_as_written, is_certain_area, is_for_printing,
   is_in_row, label_and_name, stands_for,
 }
 import ./fitting { Clue, satisfies }
 import ./names { Names }
-import ./parts
+import ./parts { all_say }
 import ./places { Level, PlaceId, PlaceList }
-import ./questions { Address, Question, asks_about_each, names_area, questions_for }
+import ./questions { Address, Question, asks_about_each, is_cod_sure, names_area, questions_for }
 import ./verdict { fits_message, is_only_fit, judge, never_meet }
 import ./vocabulary { Role }
 import ./words
@@ -37,6 +37,12 @@ pub data Slip { fields: List<Field>, spans: List<Span>, questions: List<Question
 
 pub fn Atlas.address_in(self, message: Str) -> Address {
   claim result.parts.flat_map(part => part.words) == words.split(message)
+  claim every part in result.parts {
+    if part.role is :cod(amount) {
+      all_say(result.cods, amount) and part.value == in_rupiah(amount)
+    }
+  }
+
   claim keeps_both_sides(@list, result, result.fields)
   claim pairs_both_sides(@list, result, result.verdict.conflicts)
 
@@ -141,6 +147,15 @@ pub fn Slip.new(message: Str, atlas: Atlas) -> Slip {
     }
   }
 
+  // The harm: the courier collects one amount, although the message has a COD with another or none.
+  claim every field in result.fields {
+    if field.role is :cod(amount) {
+      all_say(atlas.address_in(message).cods, amount) and field.name == in_rupiah(amount)
+    }
+  }
+
+  claim if result.status() is :ready { is_cod_sure(atlas.address_in(message).cods) }
+
   address = atlas.address_in(message)
   questions = questions_for(atlas.list, address)
   prove if questions.is_empty() and not names_area(address.fields) {
@@ -179,6 +194,11 @@ pub fn Slip.status(self) -> Status {
 
 // The amount on the slip's COD row, if it has one.
 pub fn Slip.cod(self) -> Rupiah? {
+  claim (result is none) == every field in @fields { field.role is not :cod(_) }
+  claim if result is some(amount) {
+    any field in @fields { field.role == :cod(amount) }
+  }
+
   for field in @fields {
     if field.role is :cod(amount) { return amount }
   }
