@@ -1,4 +1,4 @@
-import ./helpers { drawn_messages, phrases, row_of, sample_atlas, sample_places }
+import ./helpers { drawn_messages, drawn_orders, phrases, row_of, sample_atlas, sample_places }
 import ./slip { Atlas, Slip }
 import ./vocabulary { Role }
 import ./words
@@ -316,5 +316,27 @@ test "lines that are separated keep their CODs" {
     ),
   ] {
     expect outcomes(message) == [answered]
+  }
+}
+
+// The Sender and COD rows, and the question about how much to collect.
+fn order_rows(message: Str, atlas: Atlas) -> List<Text?> {
+  slip = Slip.new(message, atlas)
+  asked = slip.questions.first_where(question => question.text.starts_with("How much"))
+  [row_of(slip, "Sender"), row_of(slip, "COD"), asked?.text]
+}
+
+test "no answer changes the sender or the COD of a run-on order" (seed: u64) {
+  set_time_limit(120s)
+  atlas = sample_atlas()
+  for message in drawn_orders(seed, 10) {
+    address = atlas.address_in(message)
+    before = order_rows(message, atlas)
+    for question in Slip.new(message, atlas).questions {
+      for choice in answers_for(atlas.list, message, address, question.topic).first_items(2) {
+        outcome = applied(message, choice)
+        expect (message, outcome, order_rows(outcome, atlas)) == (message, outcome, before)
+      }
+    }
   }
 }

@@ -1,4 +1,4 @@
-import ./helpers { asked, phrases, row_of, sample_atlas, summary }
+import ./helpers { asked, drawn_messages, phrases, row_of, sample_atlas, summary }
 import ./slip { Slip }
 
 fn slip(message: Str) -> Slip { Slip.new(message, sample_atlas()) }
@@ -152,6 +152,31 @@ test "no name takes in the word that denies a COD" {
   for before in ["jl melati no 3 kec tebet", "tebet no 3 jl melati", "jl melati 3 tebet Bu Siti"] {
     for denial in ["non COD", "tanpa cod 150rb"] {
       expect cash_rows(slip("{before} {denial}")) == ["READY", "", denial]
+    }
+  }
+
+  expect cash_rows(order("Kel:\nnon COD")) == ["READY", "", "Kel; non COD"]
+}
+
+test "the COD row has the amount that was written, wherever it stands" (amount: Rupiah, seed: u64) {
+  set_time_limit(120s)
+  atlas = sample_atlas()
+  [before, after] =
+    drawn_messages(seed, 2).map(text => text.replace("cod", "")) else panic("two were drawn")
+  commas = amount.with_commas()
+  dots = commas.replace(",", ".")
+  thousands = amount / 1_000
+  for (written, printed) in [
+    (commas, dots),
+    ("Rp{dots},-", dots),
+    ("{dots},00", dots),
+    ("{thousands} rb", "{thousands.with_commas().replace(",", ".")}.000"),
+  ] {
+    // Five digits before "rb" may be a listed postal code.
+    if atlas.list.places.any(place => written == "{place.name} rb") { continue }
+    for start in [before, "Dari: {before}"] {
+      message = "{start} COD {written}\n{after}"
+      expect (message, row_of(Slip.new(message, atlas), "COD")) == (message, "Rp {printed}")
     }
   }
 }

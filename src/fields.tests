@@ -1,6 +1,6 @@
 // Accounts for every word of a message on its printed slip. It takes the message's parts from the
 // program, but has its own idea of what a label is, and of what a listed name can stand for.
-import ./helpers { drawn_messages, phrases, sample_atlas, sample_rows }
+import ./helpers { drawn_messages, drawn_orders, phrases, sample_atlas, sample_rows }
 import ./slip { Atlas, Piece, Slip }
 import ./words
 
@@ -52,7 +52,19 @@ table label_when_unwritten(role: Role) -> Str {
 // Returns none if these words aren't a label for this role, and so mustn't be left out.
 fn printed_label(role: Role, written: [Text]) -> Text? {
   if written.is_empty() { return label_when_unwritten(role) }
-  spelling = written[if written[0] is "alamat" | "almt" { 1 } else { 0 }..].join(" ")
+  joined = written.join(" ")
+  unheaded = joined
+    .trim_prefix("alamat penerima ")
+    .trim_prefix("alamat tujuan ")
+    .trim_prefix("tujuan ")
+    .trim_prefix("alamat ")
+    .trim_prefix("almt ")
+  spelling = if unheaded == "kpd" {
+    "nama"
+  } else {
+    unheaded.trim_suffix(" penerima").trim_suffix(" tujuan")
+  }
+
   label_spellings.first_where(((its_role, _, all)) => {
     its_role == role and all.split(',').has(spelling)
   })?.1
@@ -141,6 +153,15 @@ fn Sample.fault(self, message: Str) -> Text? {
 
   var is_accounted_for = pieces.map(piece => piece.text.ends_with("*"))
   for at, part in address.parts {
+    if part.role is :sender_heading {
+      heading = part.words.map(word => word.key).join(" ")
+      if heading != "dari" and not heading.ends_with("pengirim") {
+        return "{message} has lost {heading}"
+      }
+
+      continue
+    }
+
     role = if part.role is :place(_) { address.fields[at].role } else { part.role }
     var is_shown = false
     for i, piece in pieces {
@@ -166,6 +187,12 @@ test "every word is on the slip, in a run-on message" (seed: u64) {
   set_time_limit(120s)
   sample = Sample.new()
   for message in drawn_messages(seed, 20) { expect sample.fault(message) == none }
+}
+
+test "every word but a sender's headings is on the slip, in a run-on order" (seed: u64) {
+  set_time_limit(120s)
+  sample = Sample.new()
+  for message in drawn_orders(seed, 20) { expect sample.fault(message) == none }
 }
 
 test "every word is on the slip, in any text" (text: Text) {

@@ -56,12 +56,27 @@ pub const phrases: List<Text> = phrase_lines.flat_map(line => line.split('|').ma
 const glues: List<Text> = [" ", " ", " ", ", ", "\n", ". ", "/", ""]
 
 // Messages of up to ten phrases. The same phrase often comes twice.
-pub fn drawn_messages(seed: u64, count: Size) -> List<Text> {
+pub fn drawn_messages(seed: u64, count: Size) -> List<Text> { drawn_from(phrases, seed, count) }
+
+const order_lines: List<Text> = [
+  "Pengirim:|*Dari:*|No HP Pengirim:|Penerima:|Kpd:|Tujuan:|Alamat Penerima:|Kec Penerima:|Catatan:",
+  "\nNama:\n|Dewi Cikini|cod|COD: Rp 150.000,-|cod 150rb|cod 1,5jt|+|10rb|non cod|COD: -",
+]
+
+const order_phrases: List<Text> =
+  order_lines.flat_map(line => line.split('|').map(each => "{each}"))
+
+// The same, with senders, recipients' headings and CODs as about half of the phrases.
+pub fn drawn_orders(seed: u64, count: Size) -> List<Text> {
+  drawn_from(phrases + order_phrases + order_phrases + order_phrases, seed, count)
+}
+
+fn drawn_from(all_phrases: [Text], seed: u64, count: Size) -> List<Text> {
   var rng = random.new(seed), messages = List<Text>()
   for _ in 0..count {
     var chosen = List<Text>(), message = ""
     for _ in 0..=rng.below(10) {
-      pool = if not chosen.is_empty() and rng.below(5) == 0 { chosen[..] } else { phrases[..] }
+      pool = if not chosen.is_empty() and rng.below(5) == 0 { chosen[..] } else { all_phrases }
       phrase = copy pool[rng.below(pool.size)]
       message += phrase + glues[rng.below(glues.size)]
       chosen.push(phrase)

@@ -357,6 +357,7 @@ fn Message.labeled_at(self, at: Size) -> Reading? {
 // "Kec,Cilandak" and a form's "Kota:" with its answer on the next line still name an area, which
 // mustn't slip into the directions unchecked. "Depan kelurahan, Tebet" names only a landmark.
 fn Message.reaches_past_stop(self, at: Size, label: Label, from: Size) -> Bool {
+  if from < @words.size and @starts_cod(from) { return false }
   if label.role is :place(level) and area_levels.has(level) and @answers_heading(from) {
     return true
   }
