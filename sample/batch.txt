@@ -12,3 +12,12 @@ patokan sebelah indomaret, titip satpam aja
 kp. sawah rt 02/04 ds sukamaju, rumah ketiga setelah jembatan
 
 jl kenagna 15 tebet tmr behind the blue gate
+
+*Pengirim:* Toko Berkah 0822-1111-2222
+Jl. Raden Saleh no 9 Cikini
+*Penerima:*
+Andi Wijaya
+0813-1122-3344
+Jl. Kenanga No. 10, Tebet Timur
+COD: Rp 125.000
+Catatan: titip satpam

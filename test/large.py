@@ -1,6 +1,7 @@
 #!/usr/bin/env python3
 # Runs the built program on a list the size of Indonesia's, with a batch of 5,000 messages. It then
 # does the same with 1,000 messages that were pasted with no blank lines, and so are read as one.
+# Last, it does both again with whole orders.
 import fcntl, os, pty, random, select, struct, subprocess, termios, time
 
 rng = random.Random(1)
@@ -81,3 +82,22 @@ assert slips.count(": READY") >= 4000, slips[:100]
 
 slips = session("\n".join(messages[:1000]))
 assert "0 ready, 1 in doubt, 1 in conflict" in slips
+
+
+def order(number):
+    """The same message as an order, from a shop in another place. Each has its own COD."""
+    _, city, district, _, code, street = rng.choice(rows)
+    shop = f"Pengirim: Toko 0822-1111-2222\njl {street} no 9 kec {district} {city} {code}"
+    return f"Tujuan: {messages[number]}\n{shop}\nCOD: {number + 1}rb"
+
+
+orders = [order(number) for number in range(5000)]
+slips = session("\n\n".join(orders))
+assert slips.count(": CONFLICT") == 500 and slips.count("\nSender ") == 5000, slips[:200]
+ready = [n for n, slip in enumerate(slips.split("\n--- ")[1:5001]) if ": READY" in slip]
+assert len(ready) >= 4000
+total = f"{sum(n + 1 for n in ready) * 1000:,}".replace(",", ".")
+assert f"\nCOD on ready slips: Rp {total}\n" in slips, slips[:200]
+
+slips = session("\n".join(orders[:1000]))
+assert "0 ready, 1 in doubt, 1 in conflict" in slips and "How much" in slips
