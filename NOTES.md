@@ -7,7 +7,8 @@
   only those stays with the line above, so the other addresses get neither.
 
 ## Rules that must always hold
-1. Every word that the customer wrote ends up in an address part or the directions.
+1. Every word that the customer wrote ends up in a part or the directions. The sender, with its
+   headings, and the COD count as parts.
 2. A place is filled in for me only when exactly one entry fits the rest of the address.
 3. My customer's district and postal code are always shown if they conflict, and neither is
    corrected for me. Rules 6 to 11 are also about what's outside a sender's section.
@@ -30,7 +31,8 @@
     conflict.
 13. A COD row shows exactly the amount that was written, and the total is exactly the sum of the
     ready slips' COD rows.
-14. A Ctrl-O answer settles its question, and changes neither the sender nor the COD.
+14. A Ctrl-O answer settles its question, and changes neither the sender nor the COD. One that makes
+    several messages leaves each sender and COD whole in one of them.
 
 ## Other rules
 - "One entry" is one place in the hierarchy. Ten listed streets in one neighborhood still mean one
@@ -112,9 +114,9 @@
   doubt, and so is a listed street that's named after another district, until an area is given.
 - A mobile number has "08 and two more digits" in its first group.
 - Five digits outside a mobile number are a postal code, unless they're unlisted and are attached to
-  a word in the directions or follow one such as "Rp" or "COD". A listed code is one even there.
-  They're never a name, even after "gang" or "Bu". They begin another kind of phone number only
-  after a "+", or if they're unlisted and start with 0 or 628.
+  a word in the directions or follow one such as "Rp" or "COD", or a COD's amount. A listed code is
+  one even there. They're never a name, even after "gang" or "Bu". They begin another kind of phone
+  number only after a "+", or if they're unlisted and start with 0 or 628.
 - A non-breaking space or dash between a mobile number's groups counts as a plain one. A number
   that's complete in one piece ends at the next space. Any complete one ends before a distance, a
   landline or a count such as "2 paket", and at a space if what follows would give it more than 13
@@ -129,8 +131,8 @@
 - Tab keeps the abbreviations that a name was begun with, so "jl jend sudi" becomes "jl jend
   Sudirman". It offers no place right after a label such as "No.", "RT" or "Gg.".
 - A message with several streets gets a question, and Ctrl-O offers to make each line a message. A
-  sender's section stays whole. A line with a sender or a COD, and nothing else but directions, stays
-  with the line above, or at the top with the line below.
+  sender's section stays whole. A line with a sender or a COD, and nothing else but directions,
+  stays with the line above, or at the top with the line below.
 - The batch is saved within a second of a change and at any exit, with LF line endings. If another
   program has changed the file, it isn't overwritten.
 - At any exit, a missing batch file is written again. If that fails, or another program has changed
@@ -145,24 +147,27 @@
 - "Penerima:", "Kepada:", "Kpd:" and "To:" are read as "Nama:" is, and "Tujuan:" as "Alamat:" is. A
   form's heading with "Penerima" or "Tujuan" added is read as it is without. All are a recipient's
   headings.
-- These headings need their colon, may stand anywhere in a line, and may have any case or bold stars.
+- These headings need their colon, may stand anywhere in a line, and may have any case or bold
+  stars.
 - Senders' sections are printed as written on one Sender row, after Directions. Their headings are
   left out, even one with nothing after it. A comma stands for each line break, and for a heading or
   a COD in the middle. They're never checked against the list, and Tab completes nothing there.
-- A message with a sender, and no street, alley, complex or area outside it, is first asked where the
-  sender ends and who the recipient is. A postal code isn't an area.
+- A message with a sender, and no street, alley, complex or area outside it, is first asked where
+  the sender ends and who the recipient is. A postal code isn't an area.
 
 ### Cash on delivery
 - "COD", an optional colon, an optional "Rp" and an amount, on one line, give a COD row between the
   address and the directions. That holds inside a sender's section too, which then goes on.
-- An amount is plain digits, or digits grouped in threes by dots or by commas, perhaps ending ",-" or
-  ",00". Or it's a number with at most two decimals and then "rb", "ribu", "k", "jt" or "juta". It's
-  from 1.000 to 99.999.999. A phone number, a listed postal code or a distance is never one.
+- An amount is plain digits, or digits grouped in threes by dots or by commas, perhaps ending ",-"
+  or ",00". Or it's a number with at most two decimals and then "rb", "ribu", "k", "jt" or "juta".
+  It's from 1.000 to 99.999.999. A phone number, a listed postal code or a distance is never one.
 - The same amount twice is printed once. Other prices stay directions.
 - If a COD has no amount, or "+" or another amount directly follows its amount, or two CODs differ,
   the slip isn't ready and has no COD row. Those words stay as written, in the directions or the
-  sender's section, and the last question asks how much to collect, naming any amounts.
+  sender's section, and the last question asks how much to collect, naming any amounts. In the
+  directions they're a stretch like any other.
 - "COD" right after "non", "bukan", "tidak" or "tanpa", or in "COD: tidak" or "COD: -", is an
   ordinary word. No name takes in the "non", or a COD.
 - The screen's top line and the slips' heading show the total of the ready slips, unless it's zero.
+  The program's name gives way to it where both don't fit.
 - The sender and the COD each have a color. Neither is a landmark or a stretch of the directions.
