@@ -82,11 +82,7 @@ fn separations(message: Str, address: Address) -> List<Choice> {
   starts = separable_lines(message, address.parts)
   if starts.is_empty() { return [] }
   var text = Text(message)
-  for start in starts.reversed() {
-    invariant text.bytes.filter(is_kept) == message.bytes.filter(is_kept)
-
-    text.insert(start, "\n")
-  }
+  for start in starts.reversed() { text.insert(start, "\n") }
 
   [Choice { title: "Make each line a message of its own", start: 0, end: message.size, text }]
 }

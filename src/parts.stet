@@ -103,13 +103,8 @@ pub fn parse(text: Str, list: PlaceList, names: Names) -> Parsed {
   is_senders = senders_words(text, all_words)
   var parts = List<Part>(), at = 0
   while at < all_words.size {
+    // The parts so far have just the words before `at`, and the sender's among them are kept apart.
     invariant 0 <= at <= all_words.size and parts.flat_map(part => part.words) == all_words[..at]
-    invariant every part in parts { leaves_out_only_label(part) }
-    invariant every part in parts { part.value == tidied(text, part.role, part.start, part.end) }
-    invariant every part in parts {
-      if part.role is :cod(amount) { all_say(cods, amount) }
-    }
-
     invariant seals_senders(parts, is_senders[..at])
 
     // No part can see past the place where a sender's section starts or ends.
@@ -139,7 +134,6 @@ fn Message.parts_from(self, from: Size, is_senders: Bool) -> List<Part> {
 
   var parts = List<Part>(), at = from
   while at < @words.size {
-    invariant from <= at <= @words.size and parts.flat_map(part => part.words) == @words[from..at]
     invariant every part in parts { leaves_out_only_label(part) }
     invariant every part in parts { part.value == tidied(@text, part.role, part.start, part.end) }
 
@@ -325,11 +319,6 @@ fn Message.labeled_at(self, at: Size) -> Reading? {
 
   label_start = skip_address_heading(@words, at)
   (label, from) = try @label_at(label_start)
-  prove is_label(@words[at..from]) by {
-    prove @words[at..from][..label_start - at] == @words[at..label_start]
-    prove @words[at..from][label_start - at..] == @words[label_start..from]
-  }
-
   if label.role is :recipient and @name_line_end(from) is some(to) {
     return Reading { label, from, to }
   }

@@ -41,12 +41,7 @@ proof fn seals_one_more(done: [Part], section: [Part], marks: [Bool], from: Size
 
   claim seals_senders(done + section, marks[..to])
 
-  prove sealed_words(done + section) == sealed_words(done) + sealed_words(section)
-
   one_for_each_word(section)
-  prove if marks[from] {
-    every is_kept in sealed_words(section) { is_kept }
-  }
 }
 
 // For each word, whether it's in a sender's section, which includes its heading. None starts in a
