@@ -1,10 +1,11 @@
 # Notes
 
 ## Open questions about the spec
-- **Is "cod 1jt 200" in doubt?** Here it's a ready Rp 1.000.000 with "200" in the directions, since
-  200 is too small to be "another amount". The customer may well mean Rp 1.200.000.
-- **Whose are the sender and the COD when Ctrl-O makes each line a message?** Here a line that has
-  only those stays with the line above, so the other addresses get neither.
+- **May a phone call settle a district that conflicts with the postal code?** The ticket says that a
+  confirmed slip is ready, but SPEC.md and rules 3, 7 and 10 say that this conflict is always shown.
+  Here those rules win, so the slip keeps that question until one side is corrected.
+- **Is a district or a postal code that the list lacks such a conflict?** Here it isn't, so "kec
+  tebet 99999 [confirmed]" is ready. So is "kec tebt 10330 [confirmed]", whose typo hides one.
 
 ## Rules that must always hold
 1. Every word that the customer wrote ends up in a part or the directions. The sender, with its
@@ -33,6 +34,8 @@
     ready slips' COD rows.
 14. A Ctrl-O answer settles its question, and changes neither the sender nor the COD. One that makes
     several messages leaves each sender and COD whole in one of them.
+15. F3 changes no other message, and no word of its own but the mark. The mark stays until I take it
+    off, and the address is printed as it is without it.
 
 ## Other rules
 - "One entry" is one place in the hierarchy. Ten listed streets in one neighborhood still mean one
@@ -56,8 +59,8 @@
 - A distance after a space goes to the directions, and not into the part before it. It's a number
   with "meter", with "m" or "km" and then "dari", "dr", "sebelum", "setelah" or "sesudah", or one
   digit with "rumah dari".
-- A ready address has one neighborhood and one postal code, a street, an alley or a complex, and a
-  house number, a block or a landmark. RT and RW are optional.
+- Unless it's confirmed, a ready address has one neighborhood and one postal code, a street, an
+  alley or a complex, and a house number, a block or a landmark. RT and RW are optional.
 - When the street is the only listed place in a message, and some stretch of its directions isn't a
   landmark, an address that would be ready is in doubt. Its question names the neighborhood, the
   district and the city. The starred places stay, and Ctrl-O offers the neighborhood.
@@ -166,8 +169,28 @@
   the slip isn't ready and has no COD row. Those words stay as written, in the directions or the
   sender's section, and the last question asks how much to collect, naming any amounts. In the
   directions they're a stretch like any other.
+- So it is when two or three digits follow a COD's "jt" or "juta" with only spaces between, as in
+  "cod 1jt 200", unless they start a distance or a phone number. The question doesn't name that
+  amount.
 - "COD" right after "non", "bukan", "tidak" or "tanpa", or in "COD: tidak" or "COD: -", is an
   ordinary word. No name takes in the "non", or a COD.
 - The screen's top line and the slips' heading show the total of the ready slips, unless it's zero.
   The program's name gives way to it where both don't fit.
 - The sender and the COD each have a color. Neither is a landmark or a stretch of the directions.
+
+### Confirming by phone
+- `[confirmed]`, in any case and with its brackets, marks the message that it's in, even from a
+  sender's section. The rest is read as if it were spaces, but its line isn't a blank one.
+- A message with the mark has one row "Confirmed", which says "by phone", after Sender and before
+  From. It has that even while a question is left.
+- A confirmed slip has no questions about its address, and so is ready and counts in the total. That
+  goes for unlisted places, several streets and most conflicts too. But it's still asked:
+  - how much to collect, if its COD is in doubt
+  - all its questions, if it has no street, alley, complex or area
+  - about a listed district and a listed postal code that were both written and conflict. That
+    includes a district inside a name or a landmark, if the message names no other district or
+    neighborhood.
+- F3 adds the mark at the end of the message that the cursor is in, or takes off every mark that it
+  has, in one step for Ctrl-Z. On a blank line it does nothing. A cursor at the message's end stays
+  at its end.
+- Ctrl-O and Tab keep the mark, though it may move to just after what they put in.
