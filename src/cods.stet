@@ -76,7 +76,7 @@ fn Message.cod_at(self, at: Size) -> Cod {
     is_direct = @may_add_amount(to)
   }
 
-  if amounts.size == 1 and @is_glued(to) {
+  if amounts.size == 1 and (@is_glued(to) or @may_be_thousands(to)) {
     return Cod { from: at, to, amounts: [], has_plus: false }
   }
 
@@ -100,6 +100,18 @@ fn Message.is_glued(self, at: Size) -> Bool {
     and not is_everyday(word.key)
     and heading_around(@words, at) is none
     and @part_at(at, :note) is none
+}
+
+// As the 200 may be in "1jt 200".
+fn Message.may_be_thousands(self, at: Size) -> Bool {
+  word = @words.get(at) else return false
+  unit = @words[at - 1]
+  unit.key is "jt" | "juta"
+    and word.kind is :digits
+    and word.key.size is 2 | 3
+    and @text[unit.end..word.start].chars.all(char => char != '\n' and words.is_unseen(char))
+    and not @is_distance(if @is_decimals(at + 1) { at + 1 } else { at })
+    and @phone_end(at) is none
 }
 
 // The amount that starts here, with or without "Rp", and the position after it.

@@ -89,6 +89,43 @@ test "a COD in doubt keeps its words, and is asked about with its amounts" {
   expect cash_rows(order("cod 150rb\n+ ongkir")) == ["IN DOUBT", "", "cod 150rb; ongkir"]
 }
 
+test "two or three digits after the millions put a COD in doubt" {
+  for written in [
+    "cod 1jt 200",
+    "cod 1 juta 50",
+    "COD: Rp 1,5 JT 050",
+    "cod 1jt 12 paket",
+    "cod 1jt 200 m",
+    "cod 1jt, cod 1jt 200",
+  ] {
+    found = order(written)
+    expect (written, cash_rows(found)) == (written, ["IN DOUBT", "", written])
+    expect found.questions is [only] and only.text.starts_with(how_much)
+  }
+
+  for rest in ["cod 1jt \u{a0}200", "cod 1jt 625 0812-3456-7890", "Dari: Rina cod 1jt 200"] {
+    expect order(rest).questions.map(each => each.text) == [how_much]
+  }
+}
+
+test "but not other digits, a distance or a phone number" {
+  for rest in [
+    "2 paket", "200 m dari masjid", "50 meter", "10,5 km dari pasar", "3 rumah dari ujung",
+  ] {
+    expect cash_rows(order("cod 1jt {rest}")) == ["READY", "Rp 1.000.000", rest]
+  }
+
+  for written in ["cod 1jt, 200", "cod 1jt\n200", "cod 1jt. 200", "cod 1000rb 200"] {
+    expect (written, cash_rows(order(written))) == (written, ["READY", "Rp 1.000.000", "200"])
+  }
+
+  for phone in ["021 555 1234", "62 812 3456 7890", "+62 812 3456 7890", "081 234 567 890"] {
+    found = order("cod 1jt {phone}")
+    expect row_of(found, "To") == "Bu Siti, {phone}"
+    expect cash_rows(found) == ["READY", "Rp 1.000.000", ""]
+  }
+}
+
 test "in a sender's section it stays there, and a postal code raises no conflict" {
   for written in ["cod 150rb + ongkir", "cod 10330"] {
     found = order("Dari: Rina {written} Cikini")
