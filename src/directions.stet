@@ -46,6 +46,7 @@ fn Message.is_in_landmark(self, at: Size, found: Reading) -> Bool {
       | :rw
       | :source
       | :checked
+      | :confirmed
       | :cod(_)
       | :landmark
       | :note

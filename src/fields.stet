@@ -117,6 +117,7 @@ pub table Row | heading: Str | separator: Str {
   cod         | "COD"        | ""
   directions  | "Directions" | "; "
   sender      | "Sender"     | ", "
+  confirmed   | "Confirmed"  | ""
   source      | "From"       | ""
 }
 
@@ -140,6 +141,7 @@ table position(role: Role) -> (Row, Int) {
   :cod(_)                    => (:cod, 0)
   :landmark or :note         => (:directions, 0)
   :sender or :sender_heading => (:sender, 0)
+  :confirmed                 => (:confirmed, 0)
   :source                    => (:source, 0)
 }
 

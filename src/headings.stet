@@ -1,7 +1,8 @@
 // The headings that say whose details come next in an order, such as "Nama Penerima:".
+import unicode
 import ./header { header_size }
 import ./vocabulary { Label, label_for, sense_of }
-import ./words { Word, is_letter_or_space, marks_in }
+import ./words { Word, is_letter_or_space, is_unseen, marks_in }
 
 pub type Kind =
   | sender
@@ -108,9 +109,11 @@ fn line_at(message: Str, offset: Size) -> Str {
   message[start..].cut('\n').0
 }
 
-// Whether the line above this offset has a heading such as "Nama:", and nothing else.
+// Whether the line above this offset has a heading such as "Nama:", and nothing else. The blank
+// line that "[confirmed]" may leave doesn't count.
 pub fn is_below_name_heading(message: Str, offset: Size) -> Bool {
-  line = line_at(message, message[..offset].find_last('\n') else return false)
+  above = message[..message[..offset].find_last('\n') else return false]
+  line = line_at(message, unicode.split_suffix_where(above, is_unseen).0.size)
   heading = line[(header_size(line) else 0)..]
   written = words.split(heading)
   written.last() is some(last)

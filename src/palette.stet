@@ -15,7 +15,7 @@ pub table style_of(role: Role) -> Style {
   :sender or :sender_heading         => Style { color: :numbered(137) }
   :landmark                          => Style { italic: true }
   :note                              => Style {}
-  :source or :checked                => muted
+  :source or :checked or :confirmed  => muted
 }
 
 pub table status_style(status: Status) -> Style {

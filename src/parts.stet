@@ -189,7 +189,7 @@ fn Message.part_for(self, at: Size, reading: Reading) -> Part {
 // A part's value, which is the text between two offsets.
 fn tidied(text: Str, role: Role, start: Size, end: Size) -> Text {
   match role {
-    :source | :checked | :landmark | :note | :sender_heading =>
+    :source | :checked | :confirmed | :landmark | :note | :sender_heading =>
       on_one_line(with_punctuation(text, start, end))
     :cod(amount) => in_rupiah(amount)
     :sender => sender_text(text, start, end)
@@ -337,7 +337,8 @@ fn Message.labeled_at(self, at: Size) -> Reading? {
     :phone => @phone_end(from)
     :number | :unit => @code_end(from, label.role)
     :rt | :rw => if is_number(@words[from], max_rt_digits) { from + 1 } else { none }
-    :source | :checked | :cod(_) | :landmark | :note | :sender | :sender_heading => none
+    :source | :checked | :confirmed | :cod(_) | :landmark | :note | :sender | :sender_heading =>
+      none
   }
 
   Reading { label, from, to }

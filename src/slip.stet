@@ -1,5 +1,6 @@
 // A message's delivery slip.
 import ./amounts { Rupiah, in_rupiah }
+import ./confirmation { blanked, find_marks }
 import ./fields {
   Field, Row, directions_in, fields_for, in_row, is_as_written, is_certain_area, is_for_printing,
   is_in_row, label_and_name, stands_for,
@@ -23,8 +24,8 @@ pub fn Atlas.new(take list: PlaceList) -> Atlas {
   Atlas { list, names }
 }
 
-// Where a part is in the message, as byte offsets. It's disputed if it's in conflict, or isn't
-// a listed name.
+// Where a part or a mark is in the message, as byte offsets. It's disputed if it's in conflict, or
+// isn't a listed name.
 pub data Span { start: Size, end: Size, role: Role, is_disputed: Bool = false }
 
 pub table Status | title: Str | mark: Str {
@@ -36,7 +37,7 @@ pub table Status | title: Str | mark: Str {
 pub data Slip { fields: List<Field>, spans: List<Span>, questions: List<Question> }
 
 pub fn Atlas.address_in(self, message: Str) -> Address {
-  claim result.parts.flat_map(part => part.words) == words.split(message)
+  claim result.parts.flat_map(part => part.words) == words.split(blanked(message))
   claim every part in result.parts {
     if part.role is :cod(amount) {
       all_say(result.cods, amount) and part.value == in_rupiah(amount)
@@ -46,7 +47,7 @@ pub fn Atlas.address_in(self, message: Str) -> Address {
   claim keeps_both_sides(@list, result, result.fields)
   claim pairs_both_sides(@list, result, result.verdict.conflicts)
 
-  parsed = parts.parse(message, @list, @names)
+  parsed = parts.parse(blanked(message), @list, @names)
   found = parsed.parts
   verdict = judge(@list, found)
   fields = fields_for(@list, found, verdict)
@@ -79,6 +80,8 @@ spec fn can_be_in(list: PlaceList, address: Address, place: Clue) -> Bool {
     satisfies(entry, place) and fits_message(entry, address.parts, address.verdict.trusts_street)
   }
 }
+
+const by_phone = Field { role: :confirmed, label: "", name: "by phone" }
 
 pub fn Slip.new(message: Str, atlas: Atlas) -> Slip {
   // What's filled in on the slip itself is certain, and so is the only place that fits.
@@ -164,7 +167,12 @@ pub fn Slip.new(message: Str, atlas: Atlas) -> Slip {
     }
   }
 
-  Slip { fields: address.fields, spans: spans_for(address, questions), questions }
+  marks = find_marks(message).map(((start, end)) => Span { start, end, role: :confirmed })
+  Slip {
+    fields: if marks.is_empty() { address.fields } else { address.fields + [by_phone] },
+    spans: spans_for(address, questions) + marks,
+    questions,
+  }
 }
 
 fn spans_for(address: Address, questions: [Question]) -> List<Span> {

@@ -15,6 +15,7 @@ pub type Role =
   | rt
   | rw
   | checked      // the dispatcher's mark on a street that the list doesn't have there
+  | confirmed    // the dispatcher's mark on an address that was confirmed by phone
   | cod(Rupiah)  // the cash to collect
   | landmark
   | note
