@@ -1,13 +1,13 @@
 // A specific question for each thing that's still in doubt about an address.
 import ./amounts { Rupiah, in_rupiah }
 import ./fields { Field }
-import ./fitting { places_at }
+import ./fitting { Clue, places_at }
 import ./parts { Cod, Part, agreed_amount, all_say }
 import ./places { Entry, Level, PlaceId, PlaceList }
 import ./verdict { Verdict, entries_for, is_clue }
 import ./vocabulary { Role }
 
-part wording
+part after_call, wording
 
 // What a question is about. The numbers are positions of parts.
 pub type Topic =
@@ -83,13 +83,16 @@ fn Address.texts_for(self, role: Role) -> List<Text> {
   Set.of(@fields.filter(field => field.role == role).map(field => field.text())).keys()
 }
 
+// Whether there's a street, an alley, a complex or an area.
+fn has_address(parts: [Part]) -> Bool {
+  parts.any(part => {
+    part.role is :alley | :complex or (part.role is :place(level) and level is not :postal_code)
+  })
+}
+
 // With plain headings such as "Alamat:", the sender's section takes in the recipient's address too.
 fn sender_questions(address: Address) -> List<Question> {
-  roles = address.parts.map(part => part.role)
-  has_address = roles.any(
-    role => role is :alley | :complex or (role is :place(level) and level is not :postal_code)
-  )
-  if has_address or not roles.has(:sender) { return [] }
+  if has_address(address.parts) or not address.parts.any(part => part.role is :sender) { return [] }
   [Question { topic: :detail, text: "Where does the sender end, and who is the recipient?" }]
 }
 
@@ -282,8 +285,14 @@ fn mention_question(list: PlaceList, address: Address, part: Part) -> Question? 
   if entries.is_empty() { return none }
   misfit =
     try part.mentions.first_where(clue => not entries.any(entry => fitting.fits(entry, clue)))
+  misfit_question(list, part, misfit, entries)
+}
+
+// For a district inside this part, which is in none of these entries.
+fn misfit_question(list: PlaceList, part: Part, misfit: Clue, entries: [Entry]) -> Question {
   district = misfit.keys().first() else panic("a mention has a district")
   name = "{part.label} {part.value}"
+  is_name = part.role is not :landmark | :note
   subject = if is_name { "{name.trim()} mentions" } else { "The directions mention" }
   mention = "{subject} {labeled_name(list, district)}, but the rest is elsewhere."
   request = which_of(list, :district, places_at(entries, :district))

@@ -1,6 +1,6 @@
 // A message's delivery slip.
 import ./amounts { Rupiah, in_rupiah }
-import ./confirmation { blanked, find_marks }
+import ./confirmation { blanked, find_marks, has_mark }
 import ./fields {
   Field, Row, directions_in, fields_for, in_row, is_as_written, is_certain_area, is_for_printing,
   is_in_row, label_and_name, stands_for,
@@ -9,7 +9,9 @@ import ./fitting { Clue, satisfies }
 import ./names { Names }
 import ./parts { all_say }
 import ./places { Level, PlaceId, PlaceList }
-import ./questions { Address, Question, asks_about_each, is_cod_sure, names_area, questions_for }
+import ./questions {
+  Address, Question, asks_about_each, is_cod_sure, names_area, questions_after_call, questions_for,
+}
 import ./verdict { fits_message, is_only_fit, judge, never_meet }
 import ./vocabulary { Role }
 import ./words
@@ -160,7 +162,13 @@ pub fn Slip.new(message: Str, atlas: Atlas) -> Slip {
   claim if result.status() is :ready { is_cod_sure(atlas.address_in(message).cods) }
 
   address = atlas.address_in(message)
-  questions = questions_for(atlas.list, address)
+  is_confirmed = has_mark(message)
+  questions = if is_confirmed {
+    questions_after_call(atlas.list, address)
+  } else {
+    questions_for(atlas.list, address)
+  }
+
   prove if questions.is_empty() and not names_area(address.fields) {
     every part in address.parts, district in part.mentions {
       can_be_in(atlas.list, address, district)
@@ -169,7 +177,7 @@ pub fn Slip.new(message: Str, atlas: Atlas) -> Slip {
 
   marks = find_marks(message).map(((start, end)) => Span { start, end, role: :confirmed })
   Slip {
-    fields: if marks.is_empty() { address.fields } else { address.fields + [by_phone] },
+    fields: if is_confirmed { address.fields + [by_phone] } else { address.fields },
     spans: spans_for(address, questions) + marks,
     questions,
   }
