@@ -3,6 +3,7 @@ import extra/tui
 import ./answers { Choice, answers_for }
 import ./batch { Batch }
 import ./completion { completions }
+import ./confirmation { has_mark, toggled }
 import ./slip { Atlas }
 import ./viewport { Viewport, column_in }
 
@@ -60,6 +61,7 @@ pub fn App.handle(edit self, event: tui.Event) -> Bool {
     :key(:char('p'), :ctrl) => @go_to_doubt(-1)
     :key(:char('o'), :ctrl) => @offer_answers()
     :key(:tab, :plain) => @complete()
+    :key(:function(3), :plain) => @toggle_mark()
     :key(:char('z'), :ctrl) => if not @editor.undo() { @notice = "There's nothing to undo." }
     :key(:char('r'), :ctrl) => if not @editor.redo() { @notice = "There's nothing to redo." }
     :key(:enter, :plain) => @replace(@cursor(), @cursor(), "\n")
@@ -141,6 +143,22 @@ fn App.complete(edit self) {
   })
 
   if is_only { @choose(0) }
+}
+
+// Confirms the message that the cursor is in, or takes that back.
+fn App.toggle_mark(edit self) {
+  message = @batch.messages.get(@current() else 0) else return
+  cursor = @cursor()
+  if not message.start <= cursor <= message.end { return }
+
+  text = toggled(message.reading.text)
+  end = message.start + text.size
+  @replace(message.start, message.end, text)
+
+  // A cursor at the end goes past the new mark, or Enter would carry that off to the next message.
+  is_past_mark = cursor == message.end or has_mark(@batch.text[message.start..cursor])
+  moved = if is_past_mark { cursor + end - message.end } else { cursor }
+  @editor.set_cursor(moved.clamp(message.start, end))
 }
 
 fn App.open_menu(edit self, take menu: Menu) { (@menu, @selected) = (Frozen.of(menu), 0) }

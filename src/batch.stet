@@ -1,8 +1,7 @@
 // A batch of messages, each with its slip.
 import ./amounts { in_rupiah }
-import ./confirmation { blanked }
+import ./confirmation { has_header }
 import ./fields { is_for_printing }
-import ./header { header_size }
 import ./slip { Atlas, Slip, Status, as_printed, filled_mark, heading_width }
 import ./words { is_unseen }
 
@@ -61,7 +60,7 @@ fn message_ranges(text: Str) -> List<(Size, Size)> {
     end = start + line.size
     if line.chars.all(is_unseen) {
       is_open = false
-    } else if is_open and header_size(blanked(line)) is none {
+    } else if is_open and not has_header(line) {
       ranges[ranges.size - 1].1 = end
     } else {
       ranges.push((start, end))

@@ -1,5 +1,7 @@
 // The dispatcher's mark on a message whose address she has confirmed by phone. It's kept in the
 // message's text, so it's saved and undone as any other edit is.
+import ./header { header_size }
+import ./words { is_unseen }
 
 const confirmed_mark = "[confirmed]"
 
@@ -27,4 +29,38 @@ pub fn blanked(text: Str) -> Text {
   }
 
   bytes.into_text() else panic("a mark is ASCII")
+}
+
+// Whether this line has a list number or a timestamp, and so starts a message.
+pub fn has_header(line: Str) -> Bool { header_size(blanked(line)) is not none }
+
+// The message with a mark at its end, or with none if it had any.
+pub fn toggled(message: Str) -> Text {
+  lines = message.split('\n').list()
+  if has_mark(message) { return lines.filter_map(line => unmarked(line)).join("\n") }
+
+  // A space would make a list number of the house in "no\n12.".
+  last = lines[lines.size - 1]
+  gap = if has_header("{last} ") == has_header(last) { " " } else { "\n" }
+  "{message}{gap}{confirmed_mark}"
+}
+
+// Returns none if nothing is left, since a blank line would split the message.
+fn unmarked(line: Str) -> Text? {
+  var rest = Text(line)
+  while find_marks(rest).last() is some((start, end)) {
+    rest = closed_up(rest[..start], rest[end..])
+  }
+
+  if rest.chars.all(is_unseen) { return none }
+
+  // The list number in "12. [confirmed]" needs its space.
+  if has_header(line) and not has_header(rest) { rest + " " } else { rest }
+}
+
+// Joins what was on either side of a mark, without running two words together.
+fn closed_up(before: Str, after: Str) -> Text {
+  if before.is_empty() { return after.trim_prefix(" ") }
+  gap = if after.is_empty() or after.starts_with(" ") { "" } else { " " }
+  "{before.trim_suffix(" ")}{gap}{after}"
 }

@@ -82,3 +82,65 @@ test "a mark beside a list number confirms that message, and not the one above" 
       == ["", "by phone", ""]
   }
 }
+
+test "the mark goes at the end, and comes off without a trace" {
+  for (message, marked) in [
+    ("gg 3", "gg 3 [confirmed]"),
+    ("gg 3\nDari: Rina ", "gg 3\nDari: Rina  [confirmed]"),
+    ("gg 3 no\n12.", "gg 3 no\n12.\n[confirmed]"),
+    ("12. ", "12.  [confirmed]"),
+  ] {
+    expect toggled(message) == marked and toggled(marked) == message
+  }
+}
+
+test "typed marks all come off, and leave no blank line and no words run together" {
+  for (marked, message) in [
+    ("[Confirmed] gg 3 [CONFIRMED] no 1[confirmed]", "gg 3 no 1"),
+    ("gg 3[confirmed]5 [confirmed][confirmed] tebet", "gg 3 5 tebet"),
+    ("[confirmed]\ngg 3\n\t[confirmed] \nno 1", "gg 3\nno 1"),
+    ("[con[confirmed]firmed]", "[con firmed]"),
+    ("2. [confirmed]\ngg 3", "2. \ngg 3"),
+    ("[confirmed]", ""),
+  ] {
+    expect toggled(marked) == message
+  }
+}
+
+table Scrap  | text: Str {
+  mark       | "[confirmed]"
+  capitals   | "[CONFIRMED]"
+  half_mark  | "[confirmed"
+  bracket    | "]"
+  space      | " "
+  unseen     | "\u{200e}"
+  line_break | "\n"
+  number     | "12."
+  stamp      | "09/01 08.15 -"
+  chat_name  | "Siti:"
+  word       | "tebet"
+  accent     | "é\u{301}"
+}
+
+fn texts_in(batch_text: Str, atlas: Atlas) -> List<Text> {
+  Batch.new().with_text(batch_text, atlas).messages.map(message => message.reading.text)
+}
+
+fn other_words(text: Str) -> List<Text> {
+  words.split(text.lower_ascii().replace("[confirmed]", " ")).map(word => word.key)
+}
+
+test "toggling changes no other message, and no word but the mark" (scraps: List<Scrap>) {
+  set_time_limit(120s)
+  atlas = sample_atlas()
+  text = "gg 1\n{scraps.map(scrap => scrap.text).join("")}\n3. gg 3"
+  before = texts_in(text, atlas)
+  for at, message in Batch.new().with_text(text, atlas).messages {
+    changed = toggled(before[at])
+    expect has_mark(changed) != has_mark(before[at])
+    expect other_words(changed) == other_words(before[at])
+    expect has_mark(before[at]) or toggled(changed) == before[at]
+    expect texts_in("{text[..message.start]}{changed}{text[message.end..]}", atlas)
+      == before[..at] + [changed].filter(left => not left.is_empty()) + before[at + 1..]
+  }
+}

@@ -168,3 +168,23 @@ test "at any exit the batch is in its file or printed, whatever has become of th
   expect Stdout.out.ends_with("{text}\n") == not mishap.is_in_file
   expect (code == 1 and has_logged("it's printed above")) == not mishap.is_in_file
 }
+
+test "a confirmed address is still ready when the batch is opened again" {
+  run_as_written()
+  Fs.files["batch.txt"] = copy """
+    Pak Budi jl senopati no 4 cod 150rb
+
+    Bu Siti jl melati tebet cod 50rb
+
+    Bu Ani jl mawar no 7 tebet
+    """.bytes
+  Stdin.after(100ms, "\x0e\x1bOR{quit}")
+  expect main() == 0
+  slips = io.read_text("slips.txt")
+  expect slips.contains("\n2 ready, 1 in doubt,") and slips.contains("ready slips: Rp 200.000\n")
+  expect slips.contains("COD         Rp 50.000\nConfirmed   by phone\n")
+
+  io.remove("slips.txt")
+  Stdin.after(100ms, quit)
+  expect main() == 0 and io.read_text("slips.txt") == slips
+}

@@ -24,6 +24,7 @@ const key_help: List<(Text, Text)> = [
   ("Ctrl-N, Ctrl-P", "Go to the next or the previous address that's in doubt"),
   ("Ctrl-O", "Answer its first question from the place list"),
   ("Tab", "Complete the name at the cursor"),
+  ("F3", "Mark the address as confirmed by phone, or take the mark off"),
   ("Ctrl-Z, Ctrl-R", "Undo and redo"),
   ("Ctrl-K, Ctrl-U", "Cut to the end or the start of the line"),
   ("Ctrl-W, Ctrl-Y", "Cut a word, and put back the last cut"),

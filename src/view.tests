@@ -20,6 +20,7 @@ const down = "\x1b[B"
 const next_doubt = "\x0e"
 const previous_doubt = "\x10"
 const answer = "\x0f"
+const confirm = "\x1bOR"
 const undo = "\x1a"
 const redo = "\x12"
 
@@ -139,6 +140,7 @@ table Stroke  | keys: Str {
   answer      | "\x0f"
   first       | "1"
   slips       | "\x1bOQ"
+  confirm     | "\x1bOR"
   escape      | "\x1b"
 }
 
@@ -251,4 +253,73 @@ test "the sender and the COD each have a color of their own" {
   expect ["cod 85k", "Dari", "Rina"].map(text => color_of(frame, text))
     == [:red, :numbered(137), :numbered(137)]
   expect frame.text().contains("landmark sender COD * filled")
+}
+
+test "F3 confirms an address, and F3 or Ctrl-Z takes that back" {
+  var desk = Desk.new("")
+  first = desk.press("Bu Siti jl melati tebet").text()
+  expect first.contains("Slip 1: IN DOUBT") and first.contains("What's the house number")
+  for back in [confirm, undo] {
+    screen = desk.press(confirm).text()
+    expect desk.app.batch.text == "Bu Siti jl melati tebet [confirmed]"
+    expect screen.contains("Slip 1: READY") and screen.contains("Confirmed   by phone")
+    expect not screen.contains("Directions") and not screen.contains("What's")
+    expect desk.press(back).text() == first
+  }
+}
+
+test "a confirmed slip counts as ready, and Ctrl-N and Ctrl-P pass it by" {
+  var desk = Desk.new("""
+    Pak Budi jl senopati no 4 cod 150rb
+
+    Bu Siti jl melati tebet cod 50rb
+
+    Bu Ani jl mawar no 7 tebet
+    """)
+  expect top_line(desk.press(next_doubt + confirm))
+    .contains("? 1 in doubt  ✓ 2 ready  COD on ready slips: Rp 200.000")
+  expect desk.press(up + up).text().contains("Slip 1:")
+  expect desk.press(next_doubt).text().contains("Slip 3:")
+  expect desk.press(previous_doubt).text().contains("Slip 3:")
+}
+
+test "F3 does nothing in an empty batch, on a blank line, or away from the editor" {
+  for (text, keys) in [("", ""), ("gg 3\n\ngg 4", down), ("\ngg 3", ""), ("gg 3", "\x1bOQ")] {
+    var desk = Desk.new(text)
+    screen = desk.press(keys).text()
+    expect desk.press(confirm).text() == screen and desk.app.batch.text == text
+  }
+}
+
+test "typing goes on where it was after F3, and the mark stays with its message" {
+  left = "\x1b[D"
+  for (keys, text) in [
+    ("gg 3{confirm}\r\rgg 4", "gg 3 [confirmed]\n\ngg 4"),
+    ("gg 3{left}{confirm}1", "gg 13 [confirmed]"),
+    ("gg 3{confirm}{confirm}1", "gg 31"),
+    ("gg [Confirmed] 3{left}{confirm}1", "gg 13"),
+    ("gg 3\r\r[confirmed]{left}{confirm}x", "gg 3\n\nx"),
+  ] {
+    var desk = Desk.new("")
+    _ = desk.press(keys)
+    expect desk.app.batch.text == text
+  }
+}
+
+test "F3 changes nothing else in the batch, and undo takes it back" (seed: u64) {
+  set_time_limit(120s)
+  messages = drawn_messages(seed, 3).map(message => message.replace(" ", "\u{200c} "))
+  text = "\té\x01 " + messages.join("\u{200c}\n\n")
+  var desk = Desk.new(text)
+  _ = desk.press(next_doubt)
+  end = desk.app.batch.messages[desk.app.current() else 0].end
+  _ = desk.press(confirm)
+  expect desk.app.batch.text == "{text[..end]} [confirmed]{text[end..]}"
+  _ = desk.press(undo)
+  expect desk.app.batch.text == text
+}
+
+test "the help has F3" {
+  var desk = Desk.new("")
+  expect desk.press("\x1bOP").text().contains("F3               Mark the address as confirmed")
 }
