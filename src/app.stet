@@ -3,7 +3,7 @@ import extra/tui
 import ./answers { Choice, answers_for }
 import ./batch { Batch }
 import ./completion { completions }
-import ./confirmation { has_mark, toggled }
+import ./confirmation { blanked, confirmed_mark, has_mark, toggled }
 import ./slip { Atlas }
 import ./viewport { Viewport, column_in }
 
@@ -114,7 +114,7 @@ fn App.offer_answers(edit self) {
     return
   }
 
-  text = message.reading.text[..]
+  text = blanked(message.reading.text)
   choices = answers_for(@atlas.list, text, @atlas.address_in(text), question.topic)
   if choices.is_empty() {
     @notice = "The place list has no answer to offer. Type it into the message."
@@ -171,12 +171,19 @@ pub fn App.choose(edit self, at: Size) {
   choice = menu.choices.get(at) else return
   (start, end) = (menu.offset + choice.start, menu.offset + choice.end)
 
+  // Choices are made for a text with spaces in place of the mark, so one may cover it.
+  text = if has_mark(@batch.text[start..end]) {
+    "{choice.text} {confirmed_mark}"
+  } else {
+    choice.text
+  }
+
   // The editor won't cut between a letter and an invisible character that clings to it, and would
   // leave that letter behind. So whole lines are replaced.
   from = (@batch.text[..start].find_last('\n') else -1) + 1
   to = end + @batch.text[end..].find_or_end('\n')
-  @replace(from, to, "{@batch.text[from..start]}{choice.text}{@batch.text[end..to]}")
-  @editor.set_cursor(start + choice.text.size)
+  @replace(from, to, "{@batch.text[from..start]}{text}{@batch.text[end..to]}")
+  @editor.set_cursor(start + text.size)
   @read_changes()
   @close_menu()
 }

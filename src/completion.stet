@@ -1,5 +1,6 @@
 // Completes the name at the cursor, from the places that fit the rest of the message.
 import ./answers { Choice, without_stops }
+import ./confirmation { blanked, find_marks }
 import ./fitting { places_at }
 import ./headings { heading_around }
 import ./names { is_written_in_full }
@@ -14,7 +15,9 @@ import ./words { Word }
 // The start of a name, between two byte offsets. `level` is none if it has no label.
 data Fragment { start: Size, end: Size, level: Level? }
 
-pub fn completions(atlas: Atlas, message: Str, cursor: Size) -> List<Choice> {
+pub fn completions(atlas: Atlas, written: Str, cursor: Size) -> List<Choice> {
+  if find_marks(written).any(((start, end)) => start < cursor < end) { return [] }
+  message = blanked(written)
   if parts.is_in_sender(message, cursor) { return [] }
   for fragment in fragments(words.split(message), cursor, atlas.names.max_words) {
     found = completions_of(atlas, message, fragment)

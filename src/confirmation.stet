@@ -3,7 +3,7 @@
 import ./header { header_size }
 import ./words { is_unseen }
 
-const confirmed_mark = "[confirmed]"
+pub const confirmed_mark = "[confirmed]"
 
 // The byte offsets at which each mark starts and ends.
 pub fn find_marks(text: Str) -> List<(Size, Size)> {

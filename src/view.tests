@@ -1,6 +1,6 @@
 // A Session runs the view with no terminal.
 import ./batch
-import ./helpers { drawn_messages, sample_atlas }
+import ./helpers { drawn_messages, drawn_orders, row_of, sample_atlas }
 
 type Desk { app: App, session: ui.Session }
 
@@ -322,4 +322,58 @@ test "F3 changes nothing else in the batch, and undo takes it back" (seed: u64) 
 test "the help has F3" {
   var desk = Desk.new("")
   expect desk.press("\x1bOP").text().contains("F3               Mark the address as confirmed")
+}
+
+test "an answer keeps the mark, wherever it stands" {
+  for (text, answered) in [
+    ("10330 kec [confirmed] tebet", "10330 Kec. Menteng [confirmed]"),
+    ("gg 3 stasiun tebet 10330 [Confirmed]", "gg 3 stasiun tebet 10330, Kec. Menteng [confirmed]"),
+    ("40392\nNama:\nDewi Dago [confirmed]", "40392\nNama:\nDewi Dago\nKel. Sukamaju [confirmed]"),
+    (
+      "Bu Tebet, gg 3 10330 Dari: [confirmed]",
+      "Bu Tebet, gg 3 10330, Kec. Menteng, Dari: [confirmed]",
+    ),
+  ] {
+    var desk = Desk.new(text)
+    _ = desk.press(answer)
+    _ = desk.press("1")
+    expect desk.app.batch.text == answered
+  }
+}
+
+test "Tab completes a name before the mark or across it, and nothing inside it" {
+  left = "\x1b[D"
+  for (keys, text) in [
+    ("jl senop [confirmed]{left.repeat(12)}\t", "jl Senopati [confirmed]"),
+    ("jl [confirmed] senop\t", "jl [confirmed] Senopati"),
+    ("jl radio [confirmed] dal\t", "jl radio [confirmed] Dalam"),
+    ("cikini kec [confirmed]{left.repeat(3)}\t", "cikini kec [confirmed]"),
+  ] {
+    var desk = Desk.new("")
+    _ = desk.press(keys)
+    expect desk.app.batch.text == text
+  }
+}
+
+fn Desk.order_rows(self) -> List<Text?> {
+  ["Confirmed", "Sender", "COD"].map(
+    heading => row_of(@app.batch.messages[0].reading.slip, heading)
+  )[..]
+}
+
+test "no answer to a confirmed order changes its mark, its sender or its COD" (
+  seed: u64,
+  pick: u8,
+) {
+  set_time_limit(120s)
+  drawn = drawn_orders(seed, 1)[0].replace("\n", ", ")
+  start = ["kec tebet 10330", "stasiun tebet 10330, gg 3", "40392"][Int(pick) % 3]
+  for text in ["{start} {drawn} [confirmed]", "{start} {drawn} ".replace(" ", " [confirmed] ")] {
+    var desk = Desk.new(text)
+    before = desk.order_rows()
+    _ = desk.press(answer)
+    if desk.app.menu is none { continue }
+    _ = desk.press("1")
+    expect (text, desk.order_rows()) == (text, before)
+  }
 }
