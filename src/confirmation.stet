@@ -5,8 +5,15 @@ import ./words { is_unseen }
 
 pub const confirmed_mark = "[confirmed]"
 
+spec fn is_mark(text: [u8], start: Int, end: Int) -> Bool {
+  0 <= start <= end <= text.size and text[start..end].equals_no_case_ascii("[confirmed]")
+}
+
 // The byte offsets at which each mark starts and ends.
 pub fn find_marks(text: Str) -> List<(Size, Size)> {
+  // The harm: other words are taken for the mark.
+  claim every (start, end) in result { is_mark(text, start, end) }
+
   var found = List<(Size, Size)>()
   for start in 0..=text.size - confirmed_mark.size {
     end = start + confirmed_mark.size
@@ -23,6 +30,13 @@ pub fn has_mark(text: Str) -> Bool { not find_marks(text).is_empty() }
 // The text with spaces in place of each mark. An address is read from this, so a mark ends no name
 // or landmark, and every word keeps its offset.
 pub fn blanked(text: Str) -> Text {
+  // The harm: something that the customer wrote is hidden along with the mark.
+  claim result.size == text.size
+  claim every at in 0..text.size {
+    result[at] == text[at]
+      or (result[at] == ' ' and any (start, end) in find_marks(text) { start <= at < end })
+  }
+
   var bytes = copy text.bytes
   for (start, end) in find_marks(text) {
     for at in start..end { bytes[at] = ' ' }
@@ -36,6 +50,11 @@ pub fn has_header(line: Str) -> Bool { header_size(blanked(line)) is not none }
 
 // The message with a mark at its end, or with none if it had any.
 pub fn toggled(message: Str) -> Text {
+  claim if not has_mark(message) {
+    result.bytes == message.bytes + " [confirmed]"
+      or result.bytes == message.bytes + "\n[confirmed]"
+  }
+
   lines = message.split('\n').list()
   if has_mark(message) { return lines.filter_map(line => unmarked(line)).join("\n") }
 

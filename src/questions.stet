@@ -85,6 +85,8 @@ fn Address.texts_for(self, role: Role) -> List<Text> {
 
 // Whether there's a street, an alley, a complex or an area.
 fn has_address(parts: [Part]) -> Bool {
+  claim result == names_somewhere(parts)
+
   parts.any(part => {
     part.role is :alley | :complex or (part.role is :place(level) and level is not :postal_code)
   })

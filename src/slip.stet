@@ -10,7 +10,8 @@ import ./names { Names }
 import ./parts { all_say }
 import ./places { Level, PlaceId, PlaceList }
 import ./questions {
-  Address, Question, asks_about_each, is_cod_sure, names_area, questions_after_call, questions_for,
+  Address, Question, asks_about_each, is_cod_sure, names_area, asks_about_each_code,
+  hides_no_conflict, names_somewhere, questions_after_call, questions_for,
 }
 import ./verdict { fits_message, is_only_fit, judge, never_meet }
 import ./vocabulary { Role }
@@ -85,7 +86,31 @@ spec fn can_be_in(list: PlaceList, address: Address, place: Clue) -> Bool {
 
 const by_phone = Field { role: :confirmed, label: "", name: "by phone" }
 
+// It has the mark, and an address for the mark to confirm.
+spec fn is_vouched_for(message: Str, address: Address) -> Bool {
+  has_mark(message) and names_somewhere(address.parts)
+}
+
 pub fn Slip.new(message: Str, atlas: Atlas) -> Slip {
+  // The mark adds its row, and no other field.
+  claim result.fields
+    == atlas.address_in(message).fields + if has_mark(message) { [by_phone][..] } else { [] }
+
+  // Only its COD, or its district and postal code, can keep a confirmed address from being ready.
+  claim if is_vouched_for(message, atlas.address_in(message))
+      and is_cod_sure(atlas.address_in(message).cods)
+      and hides_no_conflict(atlas.list, atlas.address_in(message))
+      and every district: Size, code: Size {
+        not are_apart(atlas.list, atlas.address_in(message), district, code)
+      } {
+    result.status() is :ready
+  }
+
+  // The harm: the mark takes away the questions of a message that has no address.
+  claim if not is_vouched_for(message, atlas.address_in(message)) {
+    result.questions == questions_for(atlas.list, atlas.address_in(message))
+  }
+
   // What's filled in on the slip itself is certain, and so is the only place that fits.
   claim every field in result.fields {
     if field.is_filled {
@@ -101,7 +126,7 @@ pub fn Slip.new(message: Str, atlas: Atlas) -> Slip {
   claim shows_each_part(atlas.list, atlas.address_in(message), result.fields)
 
   // The harm: a parcel goes out although it could be for either of two neighborhoods or codes.
-  claim if result.status() is :ready {
+  claim if result.status() is :ready and not is_vouched_for(message, atlas.address_in(message)) {
     (any id: PlaceId {
       has_only_fit(atlas.list, atlas.address_in(message), :neighborhood, id)
     })
@@ -111,7 +136,7 @@ pub fn Slip.new(message: Str, atlas: Atlas) -> Slip {
   }
 
   // The harm: a parcel goes out with no neighborhood or no postal code on its slip.
-  claim if result.status() is :ready {
+  claim if result.status() is :ready and not is_vouched_for(message, atlas.address_in(message)) {
     (any field in result.fields { field.role == :place(:neighborhood) })
       and any field in result.fields { field.role == :place(:postal_code) }
   }
@@ -121,13 +146,13 @@ pub fn Slip.new(message: Str, atlas: Atlas) -> Slip {
     if district.role is :place(:district)
         and code.role is :place(:postal_code)
         and never_meet(atlas.list, district, code) {
-      result.status() is not :ready
+      (result.status() is not :ready or has_mark(message))
         and (result.status() is :conflict or district.places.is_empty() or code.places.is_empty())
     }
   }
 
   // The harm: one side of that conflict is corrected or left out, or a place is filled in from it.
-  claim keeps_both_sides(atlas.list, atlas.address_in(message), result.fields)
+  claim keeps_both_sides(atlas.list, atlas.address_in(message), atlas.address_in(message).fields)
 
   // The harm: the question doesn't say what conflicts with what.
   claim pairs_both_sides(
@@ -135,17 +160,26 @@ pub fn Slip.new(message: Str, atlas: Atlas) -> Slip {
     atlas.address_in(message),
     atlas.address_in(message).verdict.conflicts,
   )
-  claim asks_about_each(result.questions, atlas.address_in(message))
+  claim has_mark(message) or asks_about_each(result.questions, atlas.address_in(message))
+  claim asks_about_each_code(result.questions, atlas.address_in(message))
 
   // The harm: a parcel goes out in conflict, with its only district inside a name or a landmark.
-  claim if result.status() is :ready and not names_area(result.fields) {
+  claim if result.status() is :ready
+      and not is_vouched_for(message, atlas.address_in(message))
+      and not names_area(result.fields) {
     every part in atlas.address_in(message).parts, district in part.mentions {
       can_be_in(atlas.list, atlas.address_in(message), district)
     }
   }
 
+  // The harm: a call is allowed to settle that, although it's the postal code that conflicts.
+  claim if result.status() is :ready and is_vouched_for(message, atlas.address_in(message)) {
+    hides_no_conflict(atlas.list, atlas.address_in(message))
+  }
+
   // The harm: a parcel goes out on its street alone, although a note may name an unlisted place.
   claim if result.status() is :ready
+      and not is_vouched_for(message, atlas.address_in(message))
       and any part in atlas.address_in(message).parts { part.role is :note } {
     any part in atlas.address_in(message).parts {
       part.role is :place(level) and level is not :street
@@ -169,7 +203,9 @@ pub fn Slip.new(message: Str, atlas: Atlas) -> Slip {
     questions_for(atlas.list, address)
   }
 
-  prove if questions.is_empty() and not names_area(address.fields) {
+  prove if questions.is_empty()
+      and not is_vouched_for(message, address)
+      and not names_area(address.fields) {
     every part in address.parts, district in part.mentions {
       can_be_in(atlas.list, address, district)
     }
