@@ -46,7 +46,11 @@ pub fn blanked(text: Str) -> Text {
 }
 
 // Whether this line has a list number or a timestamp, and so starts a message.
-pub fn has_header(line: Str) -> Bool { header_size(blanked(line)) is not none }
+pub fn has_header(line: Str) -> Bool {
+  // Every line of the batch comes here at each key, and few need the copy.
+  size = if line.has('[') { header_size(blanked(line)) } else { header_size(line) }
+  size is not none
+}
 
 // The message with a mark at its end, or with none if it had any.
 pub fn toggled(message: Str) -> Text {

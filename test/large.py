@@ -1,7 +1,7 @@
 #!/usr/bin/env python3
 # Runs the built program on a list the size of Indonesia's, with a batch of 5,000 messages. It then
 # does the same with 1,000 messages that were pasted with no blank lines, and so are read as one.
-# Last, it does both again with whole orders.
+# Last, it does both again with whole orders, which it then confirms.
 import fcntl, os, pty, random, select, struct, subprocess, termios, time
 
 rng = random.Random(1)
@@ -38,7 +38,7 @@ def message(number):
     return f"jl {street} no 5 rt 1/2 blkg pagar biru kel {neighborhood} kec {district} {code}"
 
 
-def session(text):
+def session(text, confirms=False, answered="Answer"):
     """Pastes the text, adds a message by Tab, opens the answers and quits. Returns the slips."""
     open("batch.txt", "w").close()
     master, slave = pty.openpty()
@@ -63,8 +63,10 @@ def session(text):
         step("start", "", "Messages")
         step("paste", f"\x1b[200~{text}\x1b[201~", "Address" if "\n\n" in text else "separate")
         step("type", " ~", "~")
+        if confirms:
+            step("confirm", "\x1bOR", "[confirmed]")
         step("complete", "\r\rkel \t", "Complete")
-        step("answer", "1\x0e\x0f", "Answer")
+        step("answer", "1\x0e\x0f", answered)
         step("quit", "\x11", "\x1b[?1049l")
         assert child.wait(50) == 0
     finally:
@@ -101,3 +103,14 @@ assert f"\nCOD on ready slips: Rp {total}\n" in slips, slips[:200]
 
 slips = session("\n".join(orders[:1000]))
 assert "0 ready, 1 in doubt, 1 in conflict" in slips and "How much" in slips
+
+# All but the last have the mark already. Only the conflicts with a postal code are left.
+slips = session(" [confirmed]\n\n".join(orders), confirms=True)
+assert slips.count("\nConfirmed   by phone\n") == 5000, slips[:200]
+assert slips.count(": CONFLICT") == 500, slips[:200]
+ready = [n for n, slip in enumerate(slips.split("\n--- ")[1:5001]) if ": READY" in slip]
+assert ready == [n for n in range(5000) if n % 10 != 1]
+
+# No one correction fits all the other places in 1,000 orders.
+slips = session("\n".join(orders[:1000]), confirms=True, answered="no answer to offer")
+assert "0 ready, 1 in doubt, 1 in conflict" in slips and "separate" not in slips
