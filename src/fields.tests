@@ -151,7 +151,15 @@ fn Sample.fault(self, message: Str) -> Text? {
     return "the directions of {message} have changed"
   }
 
-  var is_accounted_for = pieces.map(piece => piece.text.ends_with("*"))
+  // Any number of marks are printed as one "by phone".
+  calls = pieces.filter(piece => piece.role is some(:confirmed)).map(piece => piece.text)
+  is_marked = message.lower_ascii().contains("[confirmed]")
+  if calls.join(", ") != if is_marked { "by phone" } else { "" } {
+    return "the Confirmed row of {message} is wrong"
+  }
+
+  var is_accounted_for =
+    pieces.map(piece => piece.text.ends_with("*") or piece.role is some(:confirmed))
   for at, part in address.parts {
     if part.role is :sender_heading {
       heading = part.words.map(word => word.key).join(" ")
@@ -199,6 +207,13 @@ test "every word is on the slip, in any text" (text: Text) {
   sample = Sample.new()
   expect sample.fault(text) == none
   expect sample.fault("jl {text} no 3 kec {text}") == none
+}
+
+test "the mark is on the slip as its row, and takes no word with it" {
+  sample = Sample.new()
+  for message in ["[confirmed]", "jl [Confirmed] no 3 kec [confirmed]", "dpn[confirmed]masjid"] {
+    expect sample.fault(message) == none
+  }
 }
 
 test "each way to write a label is tidied, and takes no other word with it" {
