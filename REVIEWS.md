@@ -98,3 +98,100 @@ Phone numbers and files:
   12810".
 - If the slips file is deleted, or overwritten from another batch, after the last edit, Ctrl-Q exits
   with 0 and no word. The file stays missing, or holds the other batch's slips.
+
+## 2027-01-09, a second look, at 622f3c3
+The program is the same as in the review above, so its bugs stand, and aren't repeated. I ran the
+built program on a terminal, with about 400 more messages. I tried lists with real names that are
+also common words or are shared, house numbers beside other numbers and letters, what each kind of
+Ctrl-O answer leaves behind, and Tab.
+
+These gave no bug: a list with a BOM, semicolons, tabs, repeated rows or a broken row; a slow paste,
+and one of 60,000 messages; undo and redo through several answers; small screens; and Ctrl-C, a
+signal or a closed terminal, also with a menu or the slips open. I saw no panic or lost batch.
+
+The list is sample/places.csv, with any rows that are shown added to it. " / " is a line break.
+
+### Bugs, worst first
+1. **A later "no" replaces the house number, and Ctrl-O then deletes the real one.**
+   - Input: `jl senopati 12 senayan / sepatu no 42` (shoes, size 42), then Ctrl-O and 1.
+   - Right: house 12, as without the second line, or a question between 12 and 42. NOTES.md puts the
+     12 in the street's name if a "No." follows, but this one is past the area and on another line.
+   - Seen: "Jl. Senopati 12 isn't in the place list". The answer makes it READY as "Jl. Senopati No.
+     42", and the 12 is gone from the slip and the saved batch.
+   - Where streets aren't listed it takes no key. `jl anyelir 12 ragunan, kos putri kamar no 4`
+     (room 4) is READY as "Jl. Anyelir 12 No. 4".
+2. **A common word picks the place, and the slip is ready for the wrong city.** Both words should
+   stay in the directions, and fill in nothing (SPEC.md, rule 2).
+   - Add `Jawa Tengah,Kabupaten Tegal,Slawi,Sukamaju,52417,`. Then `kp sawah no 3 ds sukamaju, kirim
+     tgl 10` ("send on the 10th") is READY for "Kabupaten Tegal", with no star on it, and has the
+     directions "kirim; 10". With "tanggal" in full it rightly asks which of four Sukamajus is
+     meant. `jl senopati no 4 senayan, kirim tgl 10` is a CONFLICT.
+   - Add `DKI Jakarta,Jakarta Timur,Pasar Rebo,Baru,13780,`. Then `jl senopati no 4, rumah baru`
+     ("new house") is READY for Kel. Baru, Jakarta Timur, though Jl. Senopati is listed in Senayan.
+3. **Ctrl-O's split turns a COD that's in doubt into a ready one for too little.**
+   - Input: `jl melati no 3 tebet / jl senopati no 4 cod 150rb / + ongkir 10rb`, then Ctrl-O and 1.
+   - Right: it still asks how much to collect, as it did before the answer. A "+" counts even from
+     the next line (README.md), and a split leaves each COD unchanged and whole (rule 14).
+   - Seen: READY with Rp 150.000. "+ ongkir 10rb" is a third message, which is in doubt.
+4. **A COD fee is taken for the amount to collect.**
+   - Input: `Bu Siti jl melati no 3 tebet / Harga: 150.000 / Biaya COD: 3.000 / Total bayar:
+     153.000` (price, COD fee and total to pay).
+   - Right: Rp 153.000, or a question. NOTES.md's wording allows this, but the money is wrong.
+   - Seen: READY with the COD Rp 3.000.
+5. **"Kel/Kec" loses the neighborhood, and another one is filled in.**
+   - Input: `jl melati no 4 kel/kec menteng`, which says that both are called Menteng.
+   - Right: not ready. `jl melati no 4 kel menteng kec menteng` is a CONFLICT.
+   - Seen: READY with "Kel. Cikini*" and 10330, and the directions "kel".
+6. **A house number loses its letter, or gains one, on a ready slip.**
+   - `jl melati no 12 A Siti Aminah, tebet` is house 12 A, as it is with a comma after the A. It's
+     printed as "No. 12", with the directions "A Siti Aminah".
+   - `jl melati no 12 d/a Pak Budi, tebet` ("care of") is house 12, but is printed as "No. 12 D/A".
+     With `u/ Siti` ("for") it's "No. 12 U", and with `y kak` it's "No. 12 Y".
+7. **A question and its choices name two places in the same words.**
+   - Input: add `Jawa Barat,Kabupaten Sumedang,Sukasari,Sukasari,45366,` and `Jawa Barat,Kabupaten
+     Purwakarta,Sukasari,Sukasari,41116,`. Then `kp sawah no 3 desa sukasari`, and Ctrl-O.
+   - Right: Sumedang or Purwakarta, so that there's a specific question to ask (rule 4).
+   - Seen: "Which neighborhood is it: Kel. Sukasari (Kec. Sukasari) or Kel. Sukasari (Kec.
+     Sukasari)?" The two choices read the same too, and picking one blind makes the slip READY.
+8. **A Ctrl-O answer drops the neighborhood that was chosen.**
+   - Input: `jl mawr no 7 tebet`, which asks for the spelling and the neighborhood. Press Ctrl-O and
+     2, "Change Jl. Mawr to Jl. Mawar (Kel. Kebon Baru)".
+   - Right: READY in Kebon Baru, since an answer settles its question (rule 14).
+   - Seen: the same text as from choice 1, which is Tebet Timur. It asks for the neighborhood again.
+9. **"Desa" is printed twice.** Add `Jawa Barat,Kabupaten Bogor,Ciomas,Desa Pagelaran,16610,`, as
+   README.md allows. Then `jl anyelir no 3 desa pagelaran` gives "Desa Desa Pagelaran".
+
+### Gaps for the owner to decide
+README.md or NOTES.md allows each of these, or says nothing against it. Each slip is READY.
+
+Money, after `Bu Siti jl melati no 3 tebet`:
+- `cod 1500 rbu` collects Rp 1.500, though "cod 1500rbu" is asked about. `cod 50rb/pcs 3 pcs` and
+  `cod 150rb ➕ ongkir 10rb` collect only their first amount.
+- `codnya 150rb` and `Transfer: tidak COD: 150rb` have no COD row.
+- A line such as `0812. 3456. 7890` is taken for a list number, so a COD below it leaves the slip.
+
+Ctrl-O and Tab:
+- Splitting orders of several lines leaves ready slips that lack a part. `jl melati no 3 tebet / Bu
+  Siti cod 50rb / jl senopati no 4 / Bu Ani cod 70rb` gives two with no name and no COD. `jl melati
+  no 3 tebet / jl senopati no 4 / kec tebet 10330` sends the second to Senayan. The lines that were
+  cut off become slips that aren't ready.
+- The first review's bug 1 has a twin after a street. The answer to `jl senopati Siti Aminah 0812
+  3456 7890 dpn masjid` deletes her name.
+- The answer to `jl melati no 3 tebet, tagihan 85000` (the bill) changes the amount to 12810.
+- Tab after `jl melati no 3 tebet rt 3/1` makes the RW into the postal code 12810.
+
+The wrong place:
+- Part of an area's name is spelled out unasked and unstarred, though part of a street's isn't. So
+  `gg sawo no 3 kel pinang` goes to Pondok Pinang, even if an unlisted Kel. Pinang was meant.
+- `jl sd no 3`, a street named for a school, goes to Jl. Jenderal Sudirman.
+- A name or the goods can be a street. `Mawar 0812 3456 7890 perum asri blok c ragunan` is on Jl.
+  Mawar, with no name on the To row. `Bu Siti kp sawah blok c menteng, teh melati 2 dus` (jasmine
+  tea) is at Jl. Melati No. 2, Cikini.
+- Any "no" is the house if there's no other, as in `jl melati tebet, sepatu no 42`, `jl melati
+  tebet, sebelahnya no 5` and `No: 1 / Nama: Dewi / Alamat: jl melati tebet`.
+- With Palembang's Seberang Ulu I and II listed, `kec seberang ulu` is a landmark, so it raises no
+  question beside another district's postal code.
+- In `09/01/27 08.15 - Bu Siti cod 150rb alamat: jl melati no 3 tebet`, all that's before the colon
+  is taken for a chat's sender, so there's no To row and no COD.
+- If the list's street column has another heading, such as "jalan", it's left out with no warning.
+  Every street is then believed, so `jl senopati no 4 cikini` is no longer a conflict.
