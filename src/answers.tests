@@ -340,3 +340,46 @@ test "no answer changes the sender or the COD of a run-on order" (seed: u64) {
     }
   }
 }
+
+// The message once the place that's asked about has been changed to this one.
+fn changed_to(message: Str, name: Str, atlas: Atlas) -> Text {
+  topic = Slip.new(message, atlas).questions[0].topic
+  choices = answers_for(atlas.list, message, atlas.address_in(message), topic)
+  choice = choices.first_where(each => "{each.title} (".contains(" to {name} ("))
+    else panic("{name} isn't offered for {message}")
+  applied(message, choice)
+}
+
+fn slip_after(message: Str, name: Str) -> Slip {
+  atlas = sample_atlas()
+  Slip.new(changed_to(message, name, atlas), atlas)
+}
+
+test "an answer leaves the customer's name after a district" {
+  for (written, chosen, areas) in [
+    ("tebet", "Kec. Tebet", "Kel. Tebet Barat*, Kec. Tebet"),
+    ("tebt", "Kec. Tebet", "Kel. Tebet Barat*, Kec. Tebet"),
+    ("tebet", "Kec. Menteng", "Kel. Cikini*, Kec. Menteng"),
+  ] {
+    found = slip_after("jl melati no 3 kec {written} Siti Aminah 0812 3456 7890", chosen)
+    expect row_of(found, "Directions") == "Siti Aminah" and row_of(found, "To") == "0812 3456 7890"
+    expect found.status() == :ready and found.text().contains(areas)
+  }
+}
+
+test "an answer leaves the words after a neighborhood or a street" {
+  warned = slip_after("jl melati no 3 kel tebet barat awas anjing galak", "Kel. Tebet Barat")
+  expect warned.status() == :ready and row_of(warned, "Directions") == "awas anjing galak"
+
+  named = slip_after("jl senopati Siti Aminah 0812 3456 7890 dpn masjid", "Jl. Senopati")
+  expect row_of(named, "Address") == "Jl. Senopati"
+  expect row_of(named, "Directions") == "Siti Aminah; dpn masjid" and named.status() == :in_doubt
+  expect named.questions is [only] and only.text.starts_with("Is it in Kel. Senayan")
+}
+
+test "any other unlisted place is replaced whole" {
+  for written in ["ujung berung", "pasar rebo", "antah tebt"] {
+    found = slip_after("jl melati no 3 kec {written}", "Kec. Tebet")
+    expect found.status() == :ready and row_of(found, "Directions") is none
+  }
+}

@@ -90,6 +90,15 @@ test "an answer is chosen by its digit or by Enter, and undone in one step" {
   expect desk.app.batch.text == "halo\n\njl melati 5, Kel. Tebet Barat"
 }
 
+test "an answer leaves the customer's name in the batch, and undo gives the message back" {
+  message = "jl melati no 3 kec tebet Siti Aminah 0812 3456 7890"
+  var desk = Desk.new(message)
+  expect desk.press("{answer}1").text().contains("Slip 1: READY")
+  expect desk.app.batch.text == "jl melati no 3 Kec. Tebet, Siti Aminah 0812 3456 7890"
+  _ = desk.press(undo)
+  expect desk.app.batch.text == message
+}
+
 test "nothing that's typed at a menu reaches the batch" {
   var desk = Desk.new("jl melati 5")
   _ = desk.press("{answer}abc{pasted("def")}\x1b")
