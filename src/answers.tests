@@ -383,3 +383,59 @@ test "any other unlisted place is replaced whole" {
     expect found.status() == :ready and row_of(found, "Directions") is none
   }
 }
+
+// What a customer may write straight after a place. An initial or a digit is within a slip or two
+// of nothing at all.
+const afterwords: List<Text> = ["Siti Aminah", "awas anjing galak", "A Yusuf", "Q", "Wati-Ningsih"]
+
+// The answers that put a place in, each with its title and the message that it leaves.
+fn changes_to(message: Str, atlas: Atlas) -> List<(Text, Text)> {
+  address = atlas.address_in(message)
+  Slip.new(message, atlas).questions
+    .filter(question => question.topic is :unlisted(0))
+    .flat_map(question => answers_for(atlas.list, message, address, question.topic))
+    .filter(choice => choice.title.starts_with("Change"))
+    .map(choice => (choice.title, applied(message, choice)))
+}
+
+test "whatever follows a listed name stays, after any label and whichever place is chosen" {
+  set_time_limit(120s)
+  atlas = sample_atlas()
+  for row in helpers.sample_rows() {
+    for (label, column) in [
+      ("prov", 0),
+      ("kota:", 1),
+      ("kec", 2),
+      ("kel", 3),
+      ("kec", 3),
+      ("jl", 5),
+    ] {
+      for name in row[column].split('|').filter(name => not name.is_empty()) {
+        for after in afterwords {
+          message = "{label} {name} {after}, {row[4]}"
+          for (_, outcome) in changes_to(message, atlas) {
+            expect (message, outcome.ends_with(", {after}, {row[4]}")) == (message, true)
+          }
+        }
+      }
+    }
+  }
+}
+
+test "so does whatever follows a near spelling of the place that's chosen" {
+  set_time_limit(120s)
+  atlas = sample_atlas()
+  for row in Set.of(helpers.sample_rows().map(row => copy row[..5])) {
+    for (label, tidy, column) in [("kota", "", 1), ("kec", "Kec. ", 2), ("kel", "Kel. ", 3)] {
+      chosen = "{tidy}{row[column]}"
+      name = row[column].trim_prefix("Kota ").trim_prefix("Kabupaten ")
+      for typo in ["{name}x", "X{name[1..]}", "{name[..2]}x{name[2..]}"] {
+        expect changed_to("{label} {typo}, {row[4]}", chosen, atlas) == "{chosen}, {row[4]}"
+        for after in afterwords {
+          expect changed_to("{label} {typo} {after}, {row[4]}", chosen, atlas)
+            == "{chosen}, {after}, {row[4]}"
+        }
+      }
+    }
+  }
+}
