@@ -36,6 +36,8 @@
     several messages leaves each sender and COD whole in one of them.
 15. F3 changes no other message, and no word of its own but the mark. The mark stays until I take it
     off, and the address is printed as it is without it.
+16. No Ctrl-O answer takes a word out of my batch, beyond the place that it replaces as set out
+    below.
 
 ## Other rules
 - "One entry" is one place in the hierarchy. Ten listed streets in one neighborhood still mean one
@@ -131,6 +133,9 @@
 - A Ctrl-O answer changes only the place that's asked about, with its own label, or adds to the end,
   or just before a closing sender's section. A form's "Alamat:" and a recipient's heading stay. An
   answer or a completion gets a space where it would touch a word.
+- If an unlisted place starts with a listed name, or with a near spelling of the one that I choose,
+  an answer replaces only the longest such run of words, and puts a comma before the rest. Any other
+  unlisted place is replaced whole.
 - Tab keeps the abbreviations that a name was begun with, so "jl jend sudi" becomes "jl jend
   Sudirman". It offers no place right after a label such as "No.", "RT" or "Gg.".
 - A message with several streets gets a question, and Ctrl-O offers to make each line a message. A

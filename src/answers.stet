@@ -3,8 +3,9 @@
 import ./fitting { places_at }
 import ./header { may_touch_list_number }
 import ./headings { is_below_name_heading, is_in_name_line }
+import ./names { near_spelling_size }
 import ./parts { Part, checked_mark }
-import ./places { Entry, Level, PlaceId, PlaceList }
+import ./places { Entry, Level, Place, PlaceId, PlaceList }
 import ./questions { Address, Topic, full_name }
 import ./typos
 import ./verdict { entries_for }
@@ -30,11 +31,13 @@ spec fn goes_before_closing_sender(all_parts: [Part], at: Int, choice: Choice) -
     }
 }
 
-// It starts at a word of the part at this position, and ends where that part does.
+// It starts at a word of the part at this position, and ends where that part does. In an unlisted
+// place it may end at another of its words.
 spec fn replaces_part(address: Address, at: Size, choice: Choice) -> Bool {
   address.parts.get(at) is some(part)
     and (any word in part.words { choice.start == word.start })
-    and choice.end == part.end
+    and (choice.end == part.end
+      or (part.places.is_empty() and any word in part.words { choice.end == word.end }))
 }
 
 // It changes nothing but line breaks.
@@ -218,30 +221,43 @@ fn replacements(
   // its house number.
   runs_on = address.parts.get(at + 1) is some(next) and next.words[0].gap is not :stop
   is_street = part.role is :place(:street)
-  ending = if runs_on and not is_street { "," } else { "" }
   texts = if is_street { ids.map(id => as_written(list, id)) } else { unambiguous_texts(list, ids) }
 
   // A heading such as "Kec Penerima:" stays, and is label enough.
   has_heading = part.label_start() == part.start and part.words[0].start < part.start
   own_label = if has_heading and part.role is :place(level) { "{level.label} " } else { "" }
-  List.filled_by(ids.size, i => Choice {
-    title: full_name(list, ids[i]),
-    start: part.label_start(),
-    end: part.end,
-    text: separated(address, at, opening + texts[i].trim_prefix(own_label) + ending),
+  List.filled_by(ids.size, i => {
+    end = replaced_end(part, list.places[ids[i]])
+    ending = if end < part.end or (runs_on and not is_street) { "," } else { "" }
+    Choice {
+      title: full_name(list, ids[i]),
+      start: part.label_start(),
+      end,
+      text: separated(address, at, end, opening + texts[i].trim_prefix(own_label) + ending),
+    }
   })
+}
+
+// How much of this part gives way to the chosen place. An unlisted one may have run on into words
+// that aren't a place's at all, as in "kec tebet Siti Aminah".
+fn replaced_end(part: Part, chosen: Place) -> Size {
+  if not part.places.is_empty() { return part.end }
+  written = part.words.filter(word => word.start >= part.start)
+  size = max(part.listed_size, near_spelling_size(chosen, written))
+  if size == 0 { part.end } else { written[size - 1].end }
 }
 
 // In "rt3tebet" and "jl kenari5" the old name touches its neighbor, and the new one mustn't. Nor
 // may a postal code touch a list number, since "2.12810" starts no message.
-fn separated(address: Address, at: Size, text: Str) -> Text {
+fn separated(address: Address, at: Size, end: Size, text: Str) -> Text {
   part = address.parts[at]
   touches_previous = address.parts.get(at - 1) is some(previous)
     and (previous.end == part.label_start()
       or (previous.role is :source
         and previous.end + 1 == part.label_start()
         and not may_touch_list_number(text)))
-  touches_next = address.parts.get(at + 1) is some(next) and next.words[0].start == part.end
+  touches_next =
+    address.parts[at..].first_items(2).any(each => each.words.any(word => word.start == end))
   "{if touches_previous { " " } else { "" }}{text}{if touches_next { " " } else { "" }}"
 }
 

@@ -102,7 +102,7 @@ fn written_words(text: Str) -> List<Text> {
 }
 
 // The stretches of the message's words that an answer may replace: none at its very end, or those
-// of one place that the question is about.
+// of one place that the question is about, or the first few of an unlisted one's.
 fn replaceable(slip: Slip, address: Address, topic: Topic) -> List<(Size, Size)> {
   var stretches = List<(Size, Size)>(), from = 0
   for at, part in address.parts {
@@ -115,7 +115,9 @@ fn replaceable(slip: Slip, address: Address, topic: Topic) -> List<(Size, Size)>
 
     heading_size = if part.words[0].key == "alamat" { 1 } else { 0 }
     if is_asked and part.role is :place(_) {
-      stretches.push((from + heading_size, from + part.words.size))
+      label_size = part.words.count(word => word.start < part.start)
+      fewest = if part.places.is_empty() { label_size + 1 } else { part.words.size }
+      for size in fewest..=part.words.size { stretches.push((from + heading_size, from + size)) }
     }
 
     from += part.words.size
@@ -377,6 +379,24 @@ test "an answer leaves the words after a neighborhood or a street" {
   expect named.questions is [only] and only.text.starts_with("Is it in Kel. Senayan")
 }
 
+test "a number after a listed street isn't taken for a slip in its name" {
+  atlas = sample_atlas()
+  expect changed_to("jl senopati 4 senayan\nsepatu no 42", "Jl. Senopati", atlas)
+    == "Jl. Senopati, 4 senayan\nsepatu no 42"
+  expect changed_to("jl swadaya 3 no 5 12510", "Jl. Swadaya I", atlas) == "Jl. Swadaya I no 5 12510"
+}
+
+test "an abbreviation is a listed name, and part of the chosen name is a near spelling" {
+  for (written, chosen) in [
+    ("tbt", "Kec. Menteng"),
+    ("kby baru", "Kec. Menteng"),
+    ("kebayoran", "Kec. Kebayoran Baru"),
+  ] {
+    expect changed_to("gg 3 dki kec {written} Siti Aminah", chosen, sample_atlas())
+      == "gg 3 dki {chosen}, Siti Aminah"
+  }
+}
+
 test "any other unlisted place is replaced whole" {
   for written in ["ujung berung", "pasar rebo", "antah tebt"] {
     found = slip_after("jl melati no 3 kec {written}", "Kec. Tebet")
@@ -414,7 +434,10 @@ test "whatever follows a listed name stays, after any label and whichever place 
         for after in afterwords {
           message = "{label} {name} {after}, {row[4]}"
           for (_, outcome) in changes_to(message, atlas) {
-            expect (message, outcome.ends_with(", {after}, {row[4]}")) == (message, true)
+            // In "kota: Kota Depok Siti" only the second "Kota" is asked about, and not Depok.
+            is_apart = name.starts_with("Kota ") or name.starts_with("Kabupaten ")
+            kept = if is_apart { "{name.cut(' ').1 else ""} {after}" } else { after }
+            expect (message, outcome.ends_with(", {kept}, {row[4]}")) == (message, true)
           }
         }
       }

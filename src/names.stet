@@ -1,5 +1,6 @@
 // Finds the places that some written words could stand for. It never chooses among them.
-import ./places { Level, PlaceId, PlaceList }
+import ./places { Level, Place, PlaceId, PlaceList }
+import ./typos
 import ./words { Word }
 
 // A place's name or one of its aliases, as standard words.
@@ -206,13 +207,29 @@ pub fn Names.find(self, level: Level, written: [Word], has_label: Bool) -> List<
   may_mean_at = queries.first()?.word == "di" and (queries.size == 1 or not has_label)
   if level is :street and may_mean_at { return [] }
 
+  @abbreviated(level, queries, has_label and queries.any(query => not query.is_short))
+}
+
+// The places at any level that these words are the whole name of. They may be abbreviations, but
+// one or two letters alone could stand for too much.
+pub fn Names.find_in_full(self, written: [Word]) -> List<PlaceId> {
+  queries = queries_for(written)
+  Level.all.flat_map(level => {
+    if @written_whole(level, queries) is some(found) {
+      return found.map(at => @spellings[at].place)
+    }
+
+    if queries is [only] and only.word.size < 3 { [] } else { @abbreviated(level, queries, false) }
+  })
+}
+
+fn Names.abbreviated(self, level: Level, queries: [Query], may_be_partial: Bool) -> List<PlaceId> {
   nearby = @nearby(level, queries) else return []
   nearby.filter_map(at => {
     spelling = @spellings[at]
     given = queries.count(query => not is_title(level, query.word))
     is_complete = given == spelling.words.count(word => not is_title(level, word))
       and has_every_word(level, queries, spelling.words)
-    may_be_partial = has_label and queries.any(query => not query.is_short)
     if given == 0 or not (is_complete or may_be_partial) { return none }
     if abbreviates(queries, spelling.words) { spelling.place } else { none }
   })
@@ -268,6 +285,28 @@ fn Names.nearby(self, level: Level, queries: [Query]) -> read List<Size>? {
 
   first = try queries.first()
   @by_initial.get((level, try first.word.get(0)))
+}
+
+// How many of these words, from the first on, are a near spelling of this place's name, or 0. It's
+// the longest of the nearest runs, so the house number in "Senopati 4" isn't taken for two slips.
+pub fn near_spelling_size(place: Place, written: [Word]) -> Size {
+  var runs = List<(Int, Size)>()
+  for name in ([place.name] + place.aliases).flat_map(each => spaced_forms(place.level, each)) {
+    for size in 1..=written.size {
+      run = queries_for(written[..size]).map(query => query.word).join(" ")
+      if run.size > name.size + typos.max_slips { break }
+      if typos.distance_if_near(run, name) is some(distance) { runs.push((distance, size)) }
+    }
+  }
+
+  runs.min_by(((distance, size)) => (distance, -size))?.1 else 0
+}
+
+// A name in standard words, with and without each of its titles.
+fn spaced_forms(level: Level, name: Str) -> List<Text> {
+  standard = standard_words(name)
+  title_count = standard.find_where(word => not is_title(level, word)) else 0
+  List.filled_by(title_count + 1, skipped => standard[skipped..].join(" "))
 }
 
 // Whether the city's name says that it's a Kota or a Kabupaten.

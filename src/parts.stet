@@ -17,7 +17,8 @@ part cods, details, directions, full_names, mobile_numbers, place_parts, senders
 // which lies between the byte offsets `start` and `end` of the message. `places` has each
 // listed place that the value could stand for, and `partly_named` has the streets among them whose
 // name it's only a part of. `mentions` has the districts inside a name or a landmark, which are
-// checked but settle nothing.
+// checked but settle nothing. If an unlisted place starts with a listed name, as "Kec. Tebet Siti"
+// does, `listed_size` is how many words the longest one has. Otherwise it's 0.
 pub data Part {
   role: Role,
   words: List<Word>,
@@ -28,6 +29,7 @@ pub data Part {
   places: Set<PlaceId>,
   partly_named: Set<PlaceId>,
   mentions: List<Clue>,
+  listed_size: Size,
 }
 
 // A part that has been recognized. Its value is the words at the positions `from..to`.
@@ -173,6 +175,7 @@ fn Message.part_for(self, at: Size, reading: Reading) -> Part {
     []
   }
 
+  starts = @listed_starts(reading)
   Part {
     role,
     words: @words[at..reading.to],
@@ -183,6 +186,7 @@ fn Message.part_for(self, at: Size, reading: Reading) -> Part {
     places: Set.of(reading.places),
     partly_named: Set.of(partly_named),
     mentions: reading.mentions + @districts_in_name(at, reading),
+    listed_size: starts.last()?.size else 0,
   }
 }
 

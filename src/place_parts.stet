@@ -37,6 +37,21 @@ fn Message.labeled_place_at(self, label: Label, level: Level, from: Size) -> Rea
   Reading { label, from, to }
 }
 
+// A listed name that an unlisted one starts with. `size` counts its words.
+data ListedStart { size: Size, places: List<PlaceId> }
+
+// The listed names that this part starts with, shortest first, if it's an unlisted place.
+fn Message.listed_starts(self, reading: Reading) -> List<ListedStart> {
+  if reading.label.role is not :place(_) or not reading.places.is_empty() { return [] }
+  var starts = List<ListedStart>()
+  for to in reading.from + 1..=min(reading.to, @longest_name_end(reading.from)) {
+    places = @names.find_in_full(@words[reading.from..to])
+    if not places.is_empty() { starts.push(ListedStart { size: to - reading.from, places }) }
+  }
+
+  starts
+}
+
 // Of these streets, the ones whose name the words at `from..to` are only a part of. Some streets
 // are named by one letter, so that's never short for another name.
 fn Message.partly_named(self, from: Size, to: Size, streets: [PlaceId]) -> List<PlaceId> {

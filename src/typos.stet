@@ -3,10 +3,25 @@
 // Whether one name is a slip or two from the other, or has the other inside it.
 pub fn is_near(written: Str, name: Str) -> Bool {
   (a, b) = (written.lower_ascii(), name.lower_ascii())
-  shorter = min(a.size, b.size)
-  if shorter >= 4 and (a.contains(b) or b.contains(a)) { return true }
+  is_inside(a, b) or is_inside(b, a) or is_misspelled(a, b)
+}
 
-  allowed = if shorter > 5 { 2 } else { 1 }
+// How many slips these words are from this name, if they're a near spelling of it or a part of it.
+// Unlike `is_near`, it doesn't allow any amount of other text around the name.
+pub fn distance_if_near(written: Str, name: Str) -> Int? {
+  if is_inside(written, name) or is_misspelled(written, name) {
+    edit_distance(written, name)
+  } else {
+    none
+  }
+}
+
+fn is_inside(piece: Str, whole: Str) -> Bool { piece.size >= 4 and whole.contains(piece) }
+
+pub const max_slips = 2
+
+fn is_misspelled(a: Str, b: Str) -> Bool {
+  allowed = if min(a.size, b.size) > 5 { max_slips } else { 1 }
   (a.size - b.size).abs() <= allowed and edit_distance(a, b) <= allowed
 }
 
