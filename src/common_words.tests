@@ -1,5 +1,6 @@
-import ./helpers { atlas_with, row_of }
-import ./slip { Slip }
+// Common words that a fuller list has as places, in full or for short.
+import ./helpers { atlas_with, row_of, sample_atlas }
+import ./slip { Atlas, Slip }
 
 const tegal = "Jawa Tengah,Kabupaten Tegal,Slawi,Sukamaju,52417,\n"
 const baru = "DKI Jakarta,Jakarta Timur,Pasar Rebo,Baru,13780,\n"
@@ -40,5 +41,51 @@ test "after a label, or inside a longer name, such a word is still a place's" {
     (baru, "gg mawar baru no 3 ragunan", "Gg. Mawar Baru No. 3"),
   ] {
     expect goes_to(Slip.new(message, atlas_with(rows)), place, none)
+  }
+}
+
+table Common | word: Str | name: Str {
+  date       | "tgl"     | "Tegal"
+  month      | "bln"     | "Bulungan"
+  send       | "krm"     | "Karimun"
+  short      | "brg"     | "Brebeg"
+  goods      | "barang"  | "Barang"
+  fresh      | "baru"    | "Baru"
+  former     | "lama"    | "Lama"
+}
+
+// The sample, and a row that has this name in one of its columns.
+fn atlas_naming(name: Str, column: Size) -> Atlas {
+  var cells: List<Text> = ["Nusa", "Antah", "Jauh", "Sana", "77777", "Sunyi"]
+  cells[column] = name
+  atlas_with(cells.join(",") + "\n")
+}
+
+test "a remark reads the same whichever place the list has under its common word" {
+  set_time_limit(120s)
+  sample = sample_atlas()
+  for common in Common.all {
+    for column in [0, 1, 2, 3, 5] {
+      atlas = atlas_naming(common.name, column)
+      for address in ["jl senopati no 4", "gg 3 no 1 ds sukamaju", "jl melati 5 tebet 12810"] {
+        for form in ["_", "kirim _ 10", "rumah _", "_ sampai", "_.", "dpn masjid _", "(_ 2 dus)"] {
+          for word in [Text(common.word), common.word.upper_ascii()] {
+            remark = form.replace("_", word)
+            for message in ["{address}, {remark}", "{remark}\n{address}"] {
+              expect (message, Slip.new(message, atlas)) == (message, Slip.new(message, sample))
+            }
+          }
+        }
+      }
+    }
+  }
+}
+
+test "each is still a place after its label" {
+  for common in Common.all {
+    for (label, column) in [("prov", 0), ("kab", 1), ("kec", 2), ("kel", 3), ("jl", 5)] {
+      found = Slip.new("{label} {common.word}, gg 3 no 1", atlas_naming(common.name, column))
+      expect goes_to(found, common.name, none) and found.text().contains("77777*")
+    }
   }
 }
