@@ -76,6 +76,9 @@
 - A full name or an alias is preferred to an abbreviation. A word is an abbreviation if it has no
   vowel after its first letter, has a dot and at most four letters, or is a customary one such as
   "Jend", "Sel" or "Jaksel". A part of a name counts only after a label.
+- Without a label, "tgl", "bln", "krm", "brg", "barang", "baru" or "lama" is never an area or a
+  street by itself, and stays in the directions. After a label, or inside a longer name, it's read
+  as any other word is.
 - A street's alias, its abbreviations, a title left out and a final "Raya" left out are spelled out
   unasked. A street that's any less than a listed name is kept as written. If the listed street fits
   the rest, a question asks whether it's that one, and Ctrl-O offers it or keeps mine as checked.

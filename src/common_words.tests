@@ -89,3 +89,23 @@ test "each is still a place after its label" {
     }
   }
 }
+
+test "right after a name, a date is still a direction" {
+  atlas = atlas_with(tegal)
+  for message in ["jl senopati no 4 kel senayan tgl 10", "Bu Siti tgl 10 jl senopati 4 senayan"] {
+    expect goes_to(Slip.new(message, atlas), "Kel. Senayan", "tgl 10")
+  }
+}
+
+test "a name that has such a word stays whole" {
+  for (rows, message, name) in [
+    (baru, "gg mawar baru ragunan no 3 12550", "Gg. Mawar Baru Ragunan No. 3"),
+    (baru, "kp sawah baru rt 3 no 1 ragunan", "Kp. Sawah Baru No. 1"),
+    (baru, "no 3 gg mawar baru ragunan", "Gg. Mawar Baru No. 3"),
+    (tegal, "Nama: Dewi Tgl Jaya, jl senopati 4", "Dewi Tgl Jaya"),
+    ("P,C,Jauh,Sana,77777,Baru Raya\n", "baru raya no 3", "Jl. Baru Raya No. 3"),
+    ("P,C,Jauh,Baru Ilir,77777,\n", "gg 3 no 1 baru ilir", "Kel. Baru Ilir"),
+  ] {
+    expect goes_to(Slip.new(message, atlas_with(rows)), name, none)
+  }
+}

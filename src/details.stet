@@ -226,8 +226,10 @@ fn Message.honorific_at(self, at: Size, previous: Role?) -> Reading? {
 // them.
 fn Message.form_name_end(self, from: Size) -> Size? {
   var to = try @name_end(from)
-  while not @is_break_in_name(to) and @unlabeled_area_at(to) is some(area) {
-    to = @next_boundary(area.to)
+  while not @is_break_in_name(to) {
+    area = @unlabeled_area_at(to)
+    if area is none and not @only_looks_like_area(to) { break }
+    to = @next_boundary(area?.to else to + 1)
   }
 
   to

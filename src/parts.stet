@@ -7,7 +7,8 @@ import ./headings { heading_around, is_address_heading, is_in_name_line, skip_ad
 import ./names { Names, has_city_title, is_qualifier, looks_short, titles_differ }
 import ./places { Level, PlaceId, PlaceList, is_postal_code }
 import ./vocabulary {
-  Label, Role, Sense, describes, is_everyday, label_for, sense_of, starts_directions,
+  Label, Role, Sense, describes, is_everyday, is_shipping_word, is_too_common, label_for, sense_of,
+  starts_directions,
 }
 import ./words { Word, marks_in }
 
@@ -384,6 +385,7 @@ fn Message.is_name_boundary(self, at: Size) -> Bool {
     or is_everyday(@words[at].key)
     or @label_at(at) is not none
     or @bare_area_at(at) is not none
+    or @only_looks_like_area(at)
 }
 
 // Whether punctuation, a number or the like ends a name here, whatever the word is.

@@ -75,7 +75,7 @@ fn Message.shortest_area_end(self, from: Size) -> Size? {
 // Menteng is both a district and a neighborhood.
 fn Message.bare_area_at(self, at: Size) -> Reading? {
   first = @words[at]
-  is_common = is_everyday(first.key) or is_description(@words, at)
+  is_common = is_too_common(first.key) or is_description(@words, at)
   if first.kind is not :letters { return none }
   if sense_of(first.key) is not none and looks_short(first) { return none }
   for to in reverse (if is_common { at + 2 } else { at + 1 })..=@longest_name_end(at) {
@@ -95,6 +95,12 @@ fn Message.bare_area_at(self, at: Size) -> Reading? {
   }
 
   none
+}
+
+// As "tgl" does if the list has Tegal. It's no area, but it ends a name as one would.
+fn Message.only_looks_like_area(self, at: Size) -> Bool {
+  is_shipping_word(@words[at].key)
+    and area_levels.any(level => not @names.find(level, @words[at..at + 1], false).is_empty())
 }
 
 // Whether the words at `from..to` come again right after, alone or with this level's label.
@@ -122,7 +128,8 @@ fn Message.bare_street_at(self, at: Size) -> Reading? {
 
   is_common = is_everyday(@words[at].key) and not @is_street_initials(at)
   if @words[at].kind is not :letters or is_common { return none }
-  for to in reverse at + 1..=@longest_name_end(at) {
+  shortest = if is_too_common(@words[at].key) { at + 2 } else { at + 1 }
+  for to in reverse shortest..=@longest_name_end(at) {
     next = @word_in_phrase(to) else continue
     has_number = is_number(next, max_house_digits)
     if not has_number and label_for(next.key)?.role is not some(:number | :alley) { continue }

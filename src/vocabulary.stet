@@ -122,6 +122,14 @@ pub fn describes(before: Str, key: Str) -> Bool {
 
 pub fn is_everyday(key: Str) -> Bool { senses.has(key) or label_for(key) is not none }
 
+// "Date", "month", "send" and "goods".
+pub fn is_shipping_word(key: Str) -> Bool { key is "tgl" | "bln" | "krm" | "brg" | "barang" }
+
+// Alone and with no label, this word is never a place, even if the list has one that it could name.
+pub fn is_too_common(key: Str) -> Bool {
+  is_everyday(key) or is_shipping_word(key) or key is "baru" | "lama"
+}
+
 // Most sites don't, since names have them too, as "Perum Bukit Taman Asri" does.
 pub fn starts_directions(key: Str) -> Bool {
   sense_of(key) is some(:relation | :amount | :chatter) or key is "pagar" | "pager"
