@@ -217,3 +217,22 @@ test "the COD row has the amount that was written, wherever it stands" (amount: 
     }
   }
 }
+
+test "a COD fee isn't collected in place of the bill" {
+  bill = "\nHarga: 150.000\nBiaya COD: 3.000\nTotal bayar: 153.000"
+  for mark in ["", " [confirmed]"] {
+    found = order("{bill}{mark}")
+    expect cash_rows(found)
+      == ["IN DOUBT", "", "Harga: 150.000; Biaya COD: 3.000; Total bayar: 153.000"]
+    expect found.questions.map(each => each.text) == ["{how_much} The message has Rp 3.000."]
+  }
+
+  expect cash_rows(order("\nBiaya admin COD 3rb")) == ["IN DOUBT", "", "Biaya admin COD 3rb"]
+}
+
+test "a fee that isn't the COD's leaves it alone" {
+  expect cash_rows(order("\nBiaya: 3.000\nCOD: 153.000")) == ["READY", "Rp 153.000", "Biaya: 3.000"]
+  for glue in ["\n", ", ", ": "] {
+    expect cash_rows(order("bebas biaya{glue}COD 153rb")) == ["READY", "Rp 153.000", "bebas biaya"]
+  }
+}
