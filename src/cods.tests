@@ -1,4 +1,6 @@
-import ./helpers { asked, drawn_messages, phrases, row_of, sample_atlas, summary }
+import ./answers { answers_for }
+import ./batch { Batch }
+import ./helpers { asked, drawn_messages, drawn_orders, phrases, row_of, sample_atlas, summary }
 import ./slip { Slip }
 
 fn slip(message: Str) -> Slip { Slip.new(message, sample_atlas()) }
@@ -234,5 +236,43 @@ test "a fee that isn't the COD's leaves it alone" {
   expect cash_rows(order("\nBiaya: 3.000\nCOD: 153.000")) == ["READY", "Rp 153.000", "Biaya: 3.000"]
   for glue in ["\n", ", ", ": "] {
     expect cash_rows(order("bebas biaya{glue}COD 153rb")) == ["READY", "Rp 153.000", "bebas biaya"]
+  }
+}
+
+table Fee | heading: Str {
+  cost    | "biaya cod"
+  fare    | "Ongkos  COD:"
+  english | "FEE\tCod Rp"
+  admin   | "*Biaya Admin COD:*"
+  service | "layanan\u{a0}COD"
+}
+
+test "a fee is never collected, in any order, with the mark or after any answer" (
+  fee: Fee,
+  seed: u64,
+) {
+  set_time_limit(120s)
+  atlas = sample_atlas()
+  [before, after] = drawn_orders(seed, 2) else panic("two were drawn")
+  for start in [
+    before,
+    "jl melati no 3 tebet",
+    "jl melati no 3 kec antah",
+    "jl mawar 7\nperum griya",
+  ] {
+    message = "{start} {fee.heading} 7.777\n{after}"
+    address = atlas.address_in(message)
+    answered = Slip.new(message, atlas).questions
+      .flat_map(
+        question => answers_for(atlas.list, message, address, question.topic).first_items(2)
+      )
+      .map(choice => "{message[..choice.start]}{choice.text}{message[choice.end..]}")
+    for text in [message, "{message} [confirmed]"] + answered {
+      batch = Batch.new().with_text(text, atlas)
+      [with_fee] = batch.messages.filter(each => each.reading.text.contains("7.777"))
+        else panic("the fee is in one message")
+      expect (text, row_of(with_fee.reading.slip, "COD")) == (text, none)
+      expect (text, with_fee.status() is :ready) == (text, false)
+    }
   }
 }
