@@ -38,6 +38,7 @@
     off, and the address is printed as it is without it.
 16. No Ctrl-O answer takes a word out of my batch, beyond the place that it replaces as set out
     below.
+17. An amount that's headed as a COD fee is never on a COD row or in the total.
 
 ## Other rules
 - "One entry" is one place in the hierarchy. Ten listed streets in one neighborhood still mean one
@@ -180,6 +181,8 @@
 - So it is when two or three digits follow a COD's "jt" or "juta" with only spaces between, as in
   "cod 1jt 200", unless they start a distance or a phone number. The question doesn't name that
   amount.
+- So it is for a fee, which is a COD right after "biaya", "ongkos", "fee", "admin" or "layanan", in
+  any case and with only spaces between. No name takes in those words.
 - "COD" right after "non", "bukan", "tidak" or "tanpa", or in "COD: tidak" or "COD: -", is an
   ordinary word. No name takes in the "non", or a COD.
 - The screen's top line and the slips' heading show the total of the ready slips, unless it's zero.

@@ -2,12 +2,13 @@
 part of parts
 
 // "COD" and the amounts that directly follow it, which are the words at the positions `from..to`.
-pub data Cod { from: Size, to: Size, amounts: List<Rupiah>, has_plus: Bool }
+// A fee starts at the words that head it, as in "biaya admin COD 3rb".
+pub data Cod { from: Size, to: Size, amounts: List<Rupiah>, has_plus: Bool, is_fee: Bool }
 
-// There's a COD, and each one has this amount, with no other and no "+" after it.
+// There's a COD, and each one has this amount, with no other and no "+" after it. None is a fee.
 pub spec fn all_say(cods: [Cod], amount: Int) -> Bool {
   cods.size > 0 and every cod in cods {
-    cod.amounts.size == 1 and cod.amounts[0] == amount and not cod.has_plus
+    cod.amounts.size == 1 and cod.amounts[0] == amount and not cod.has_plus and not cod.is_fee
   }
 }
 
@@ -16,7 +17,11 @@ pub fn agreed_amount(cods: [Cod]) -> Rupiah? {
   claim every amount: Rupiah { (result == amount) == all_say(cods, amount) }
 
   amount = try (try cods.first()).amounts.first()
-  if cods.all(cod => cod.amounts == [amount] and not cod.has_plus) { amount } else { none }
+  if cods.all(cod => cod.amounts == [amount] and not cod.has_plus and not cod.is_fee) {
+    amount
+  } else {
+    none
+  }
 }
 
 fn Message.find_cods(self) -> List<Cod> {
@@ -62,12 +67,26 @@ fn Message.denies_cod(self, at: Int) -> Bool {
     and @words[at].key is "non" | "bukan" | "tidak" | "tanpa"
 }
 
-// Whether a COD or "non COD" starts here. If a name took in the "non", an answer could replace it.
-fn Message.starts_cod(self, at: Size) -> Bool {
-  (@words[at].key == "cod" and @cod_around(at) is not none) or @denies_cod(at)
+// Whether a COD or "non COD" starts here. If a name took in the "non" or a fee's "biaya", an answer
+// could replace it.
+fn Message.starts_cod(self, at: Size) -> Bool { @cod_around(at)?.from == at or @denies_cod(at) }
+
+// Whether this word comes right after one that means a fee.
+fn Message.follows_fee(self, at: Size) -> Bool {
+  @words.get(at - 1)?.key is some("biaya" | "ongkos" | "fee" | "admin" | "layanan")
+    and @follows_only_spaces(at)
+}
+
+fn Message.follows_only_spaces(self, at: Size) -> Bool {
+  between = @text[@words[at - 1].end..@words[at].start]
+  between.chars.all(char => char != '\n' and words.is_unseen(char))
 }
 
 fn Message.cod_at(self, at: Size) -> Cod {
+  var from = at
+  while @follows_fee(from) { from -= 1 }
+  is_fee = from < at
+
   var amounts = List<Rupiah>(), to = at + 1
   var is_direct = @marks_after(at) is "" | ":"
   while is_direct and @amount_at(to) is some((amount, end)) {
@@ -77,11 +96,11 @@ fn Message.cod_at(self, at: Size) -> Cod {
   }
 
   if amounts.size == 1 and (@is_glued(to) or @may_be_thousands(to)) {
-    return Cod { from: at, to, amounts: [], has_plus: false }
+    return Cod { from, to, amounts: [], has_plus: false, is_fee }
   }
 
   phone_pluses = if to < @words.size and @has_plus(to) and @starts_phone(to) { 1 } else { 0 }
-  Cod { from: at, to, amounts, has_plus: @marks_after(to - 1).count("+") > phone_pluses }
+  Cod { from, to, amounts, has_plus: @marks_after(to - 1).count("+") > phone_pluses, is_fee }
 }
 
 // Whether an amount here would directly follow the one before. Five digits after a comma are more
@@ -105,11 +124,10 @@ fn Message.is_glued(self, at: Size) -> Bool {
 // As the 200 may be in "1jt 200".
 fn Message.may_be_thousands(self, at: Size) -> Bool {
   word = @words.get(at) else return false
-  unit = @words[at - 1]
-  unit.key is "jt" | "juta"
+  @words[at - 1].key is "jt" | "juta"
     and word.kind is :digits
     and word.key.size is 2 | 3
-    and @text[unit.end..word.start].chars.all(char => char != '\n' and words.is_unseen(char))
+    and @follows_only_spaces(at)
     and not @is_distance(if @is_decimals(at + 1) { at + 1 } else { at })
     and @phone_end(at) is none
 }

@@ -232,6 +232,13 @@ test "a COD fee isn't collected in place of the bill" {
   expect cash_rows(order("\nBiaya admin COD 3rb")) == ["IN DOUBT", "", "Biaya admin COD 3rb"]
 }
 
+test "no name takes in the words that head a fee" {
+  for before in ["jl melati no 3 kec tebet", "tebet no 3 jl melati", "jl melati 3 tebet Bu Siti"] {
+    expect cash_rows(slip("{before} biaya admin cod 3rb"))
+      == ["IN DOUBT", "", "biaya admin cod 3rb"]
+  }
+}
+
 test "a fee that isn't the COD's leaves it alone" {
   expect cash_rows(order("\nBiaya: 3.000\nCOD: 153.000")) == ["READY", "Rp 153.000", "Biaya: 3.000"]
   for glue in ["\n", ", ", ": "] {
