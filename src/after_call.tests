@@ -119,3 +119,37 @@ test "the mark never puts a ready slip in doubt, or changes what's asked about t
       == after.filter(text => text.starts_with(how_much))
   }
 }
+
+// Whether one of the slip's questions sets this district against this postal code.
+fn asks_about(found: Slip, district: Str, code: Str) -> Bool {
+  found.questions.any(question => {
+    question.text.contains("Kec. {district}") and question.text.contains("postal code {code}")
+  })
+}
+
+test "one more word after a district doesn't hide its conflict" {
+  for message in [
+    "jl melati no 3 10330 kec tebet indonesia [confirmed]",
+    "jl melati no 3 10330 kec tebet indonesia",
+    "jl melati no 3 kec tebet Siti Aminah 10330 [confirmed]",
+    "jl melati no 3 kel cikini kec tebet indonesia 10330 [confirmed]",
+  ] {
+    found = slip(message)
+    expect (message, found.status()) == (message, Status.conflict)
+    expect asks_about(found, "Tebet", "10330")
+  }
+}
+
+test "any other district or postal code that the list lacks is no such conflict" {
+  for message in [
+    "jl melati no 3 12810 kec tebet indonesia",
+    "jl rasamala raya no 3 kec menteng dalam 12870",
+    "jl rasamala raya no 3 kec menteng dlm indonesia 12870",
+    "jl melati no 3 kec sukasari 10330",
+    "jl melati no 3 kec pasar rebo 10330",
+    "jl melati no 3 kec tebt 10330",
+    "jl melati no 3 kec tebet indonesia 99999",
+  ] {
+    expect (message, slip("{message} [confirmed]").status()) == (message, Status.ready)
+  }
+}
