@@ -153,3 +153,28 @@ test "any other district or postal code that the list lacks is no such conflict"
     expect (message, slip("{message} [confirmed]").status()) == (message, Status.ready)
   }
 }
+
+test "whatever runs on from a district, it's set against the postal code just if no row has both" {
+  set_time_limit(120s)
+  (atlas, rows) = (sample_atlas(), sample_rows())
+  for district in Set.of(rows.map(row => row[2])) {
+    for code in Set.of(rows.map(row => row[4])) {
+      agree = rows.any(row => row[2] == district and row[4] == code)
+      for form in [
+        "kec _ indonesia",
+        "jl senopati no 4 kel cikini Kecamatan: _ Siti Aminah",
+        "jl anyelir, _ tengah",
+        "kec antah, dekat stasiun tebet, kec _ raya",
+      ] {
+        written = form.replace("_", district)
+        for mark in ["", " [confirmed]"] {
+          for message in ["{written} {code}{mark}", "{code} {written}{mark}"] {
+            found = Slip.new(message, atlas)
+            expect (message, asks_about(found, district, code)) == (message, not agree)
+            expect (message, found.status() is :ready) == (message, agree and not mark.is_empty())
+          }
+        }
+      }
+    }
+  }
+}
