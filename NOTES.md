@@ -1,11 +1,7 @@
 # Notes
 
 ## Open questions about the spec
-- **May a phone call settle a district that conflicts with the postal code?** The ticket says that a
-  confirmed slip is ready, but SPEC.md and rules 3, 7 and 10 say that this conflict is always shown.
-  Here those rules win, so the slip keeps that question until one side is corrected.
-- **Is a district or a postal code that the list lacks such a conflict?** Here it isn't, so "kec
-  tebet 99999 [confirmed]" is ready. So is "kec tebt 10330 [confirmed]", whose typo hides one.
+None.
 
 ## Rules that must always hold
 1. Every word that the customer wrote ends up in a part or the directions. The sender, with its
@@ -39,6 +35,9 @@
 16. No Ctrl-O answer takes a word out of my batch, beyond the place that it replaces as set out
     below.
 17. An amount that's headed as a COD fee is never on a COD row or in the total.
+18. A district and a postal code that conflict are always shown, even on a confirmed slip. A phone
+    call never settles a listed district against a listed postal code. A district or a code that the
+    list lacks is no such conflict, apart from the rule below on one that starts with a listed one.
 
 ## Other rules
 - "One entry" is one place in the hierarchy. Ten listed streets in one neighborhood still mean one
@@ -55,6 +54,10 @@
   is printed once, but a direction is printed as often as it's written, even "titip satpam".
 - An area that has a label and isn't listed raises a question, even if it starts with a color or the
   like, as "Kec. Ujung Berung" does, or is on the line below a form's heading such as "Kota:".
+- If an unlisted district starts with a listed one that doesn't fit a listed postal code, the slip
+  is a CONFLICT, and a question names both, whatever else the message names. It's excused only if it
+  starts with a longer listed name that fits the code, as "kec menteng dalam 12870" does. Ctrl-O
+  offers to change either side.
 - "Kodya" and "Kotamadya" mean Kota. A Kota is never taken for a Kabupaten, or the other way round.
   In "Kota: Kab. Bandung" the second title counts, and "Kota/Kab:" alone allows either.
 - "RW/RT 05/03" has the RW first. "Km 12,5" keeps its decimals. Two letters with no digit aren't a
@@ -200,7 +203,7 @@
   - all its questions, if it has no street, alley, complex or area
   - about a listed district and a listed postal code that were both written and conflict. That
     includes a district inside a name or a landmark, if the message names no other district or
-    neighborhood.
+    neighborhood, and one that an unlisted district starts with.
 - F3 adds the mark at the end of the message that the cursor is in, or takes off every mark that it
   has, in one step for Ctrl-Z. On a blank line it does nothing. A cursor at the message's end stays
   at its end.

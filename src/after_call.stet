@@ -43,11 +43,13 @@ pub spec fn asks_about_each_code(questions: [Question], address: Address) -> Boo
 pub fn questions_after_call(list: PlaceList, address: Address) -> List<Question> {
   claim if not names_somewhere(address.parts) { result == questions_for(list, address) }
   claim asks_about_each_code(result, address)
+  claim asks_about_each_start(list, result, address)
   claim if result.is_empty() { is_cod_sure(address.cods) }
   claim if names_somewhere(address.parts) {
     result.is_empty()
       == (is_cod_sure(address.cods)
         and hides_no_conflict(list, address)
+        and none_starts_apart(list, address.parts)
         and every (first, second) in address.verdict.conflicts {
           not is_district_and_code(address.parts, first, second)
             and not is_district_and_code(address.parts, second, first)
@@ -56,6 +58,7 @@ pub fn questions_after_call(list: PlaceList, address: Address) -> List<Question>
 
   if not has_address(address.parts) { return questions_for(list, address) }
   conflict_questions(list, address).filter(question => is_on_district_and_code(address, question))
+    + leading_district_questions(list, address)
     + hidden_district_questions(list, address)
     + cod_questions(address.cods)
 }

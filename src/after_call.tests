@@ -123,7 +123,8 @@ test "the mark never puts a ready slip in doubt, or changes what's asked about t
 // Whether one of the slip's questions sets this district against this postal code.
 fn asks_about(found: Slip, district: Str, code: Str) -> Bool {
   found.questions.any(question => {
-    question.text.contains("Kec. {district}") and question.text.contains("postal code {code}")
+    (sides, _) = question.text.cut_text(" The list has it")
+    sides.contains("Kec. {district}") and sides.contains("postal code {code}")
   })
 }
 
@@ -177,4 +178,14 @@ test "whatever runs on from a district, it's set against the postal code just if
       }
     }
   }
+}
+
+test "the longest district that it starts with is named, with each postal code that conflicts" {
+  expect asked("gg 3 10330 kec tbt indonesia 12810 40135 [confirmed]") == [
+    "Kec. Tbt Indonesia starts with Kec. Tebet, which conflicts with postal code 10330 and postal code 40135. Which is right?",
+  ]
+
+  atlas = helpers.atlas_with("P,C,Tebet Raya,Sana,77777,\n")
+  expect asks_about(Slip.new("gg 3 kec tebet raya indah 12810", atlas), "Tebet Raya,", "12810")
+  expect Slip.new("gg 3 kec tebet raya indah 77777 [confirmed]", atlas).status() == :ready
 }

@@ -68,8 +68,8 @@ pub fn answers_for(list: PlaceList, message: Str, address: Address, topic: Topic
 
   match topic {
     :several_streets => separations(message, address)
-    :conflict(sides) => sides.flat_map(at => corrections(list, message, address, at))
-    :unlisted(at) => corrections(list, message, address, at)
+    :conflict(sides) => sides.flat_map(at => corrections(list, message, address, at, sides))
+    :unlisted(at) => corrections(list, message, address, at, [])
     :partial(at) => {
       listed = replacements(list, message, address, at, places_at(address.verdict.fitting, :street))
       listed + [keeping(message, address, at)]
@@ -110,22 +110,34 @@ fn separable_lines(message: Str, all_parts: [Part]) -> List<Size> {
   starts
 }
 
-// The entries that fit all the listed places in the message but one.
-pub fn entries_without(list: PlaceList, address: Address, at: Size) -> List<Entry> {
-  others =
+// The entries that fit all the listed places in the message but one. An unlisted district that's a
+// side of its conflict counts as the one that it starts with.
+fn entries_without(list: PlaceList, address: Address, at: Size, sides: [Size]) -> List<Entry> {
+  var others =
     (address.parts[..at] + address.parts[at + 1..]).filter(part => not part.places.is_empty())
+  for side in sides {
+    part = address.parts[side]
+    if side != at and part.leading_district is some(places) { others.push(Part { ..part, places }) }
+  }
+
   entries_for(list, others, address.verdict.trusts_street)
 }
 
 // What this part could be changed to, so that it fits the rest. The closest spellings come first.
-fn corrections(list: PlaceList, message: Str, address: Address, at: Size) -> List<Choice> {
+fn corrections(
+  list: PlaceList,
+  message: Str,
+  address: Address,
+  at: Size,
+  sides: [Size],
+) -> List<Choice> {
   claim every choice in result {
     only_adds(message, address, choice) or replaces_part(address, at, choice)
   }
 
   part = address.parts[at]
   :place(level) = part.role else panic("only a place is unlisted or in conflict")
-  rest = entries_without(list, address, at)
+  rest = entries_without(list, address, at, sides)
   has_context = not rest.is_empty()
   if not has_context and not part.places.is_empty() { return [] }
 

@@ -462,3 +462,10 @@ test "so does whatever follows a near spelling of the place that's chosen" {
     }
   }
 }
+
+test "either side gives way when a district's first word conflicts with the postal code" {
+  expect outcomes("jl melati 3 kec tebet indonesia 10330")
+    == ["jl melati 3 Kec. Menteng, indonesia 10330", "jl melati 3 kec tebet indonesia 12810"]
+  expect outcomes("gg 3 kec coblong raya 10330")[1..]
+    == ["gg 3 kec coblong raya 40135", "gg 3 kec coblong raya 40132"]
+}

@@ -10,6 +10,16 @@ spec fn are_apart(list: PlaceList, address: Address, district: Size, code: Size)
     and never_meet(list, address.parts[district], address.parts[code])
 }
 
+// An unlisted district is apart from every postal code, whatever it starts with.
+proof fn start_is_apart(list: PlaceList, address: Address) {
+  claim none_starts_apart(list, address.parts)
+    or any district: Size, code: Size { are_apart(list, address, district, code) }
+
+  prove every at: Size, code: Size {
+    if starts_apart(list, address.parts, at, code) { are_apart(list, address, at, code) }
+  }
+}
+
 // If there's such a pair, every part has a field as it was written, and no field is added.
 spec fn keeps_both_sides(list: PlaceList, address: Address, fields: [Field]) -> Bool {
   every district: Size, code: Size {

@@ -19,7 +19,8 @@ part cods, details, directions, full_names, mobile_numbers, place_parts, senders
 // listed place that the value could stand for, and `partly_named` has the streets among them whose
 // name it's only a part of. `mentions` has the districts inside a name or a landmark, which are
 // checked but settle nothing. If an unlisted place starts with a listed name, as "Kec. Tebet Siti"
-// does, `listed_size` is how many words the longest one has. Otherwise it's 0.
+// does, `listed_size` is how many words the longest one has. Otherwise it's 0. `leading_district`
+// has the longest district among those names, and then the places of any longer name.
 pub data Part {
   role: Role,
   words: List<Word>,
@@ -31,6 +32,7 @@ pub data Part {
   partly_named: Set<PlaceId>,
   mentions: List<Clue>,
   listed_size: Size,
+  leading_district: Clue?,
 }
 
 // A part that has been recognized. Its value is the words at the positions `from..to`.
@@ -188,6 +190,7 @@ fn Message.part_for(self, at: Size, reading: Reading) -> Part {
     partly_named: Set.of(partly_named),
     mentions: reading.mentions + @districts_in_name(at, reading),
     listed_size: starts.last()?.size else 0,
+    leading_district: @leading_district(starts),
   }
 }
 

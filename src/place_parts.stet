@@ -52,6 +52,18 @@ fn Message.listed_starts(self, reading: Reading) -> List<ListedStart> {
   starts
 }
 
+// "Kec. Menteng Dalam" starts with Menteng, but it may as well be the neighborhood in Tebet.
+fn Message.leading_district(self, starts: [ListedStart]) -> Clue? {
+  for at, start in reverse starts {
+    districts = start.places.filter(id => @list.places[id].level is :district)
+    if not districts.is_empty() {
+      return Set.of(districts + starts[at + 1..].flat_map(longer => longer.places))
+    }
+  }
+
+  none
+}
+
 // Of these streets, the ones whose name the words at `from..to` are only a part of. Some streets
 // are named by one letter, so that's never short for another name.
 fn Message.partly_named(self, from: Size, to: Size, streets: [PlaceId]) -> List<PlaceId> {

@@ -7,7 +7,7 @@ import ./places { Entry, Level, PlaceId, PlaceList }
 import ./verdict { Verdict, entries_for, is_clue }
 import ./vocabulary { Role }
 
-part after_call, wording
+part after_call, leading_districts, wording
 
 // What a question is about. The numbers are positions of parts.
 pub type Topic =
@@ -43,6 +43,7 @@ pub spec fn asks_about_each(questions: [Question], address: Address) -> Bool {
 // The most serious questions come first.
 pub fn questions_for(list: PlaceList, address: Address) -> List<Question> {
   claim asks_about_each(result, address)
+  claim asks_about_each_start(list, result, address)
   claim if not address.verdict.conflicts.is_empty() {
     any question in result { question.topic is :conflict(_) }
   }
@@ -63,7 +64,9 @@ pub fn questions_for(list: PlaceList, address: Address) -> List<Question> {
 
   claim if result.is_empty() { is_cod_sure(address.cods) }
 
-  var place_questions = conflict_questions(list, address) + unlisted_questions(list, address)
+  var place_questions = conflict_questions(list, address)
+    + leading_district_questions(list, address)
+    + unlisted_questions(list, address)
   if place_questions.is_empty() { place_questions = open_place_questions(list, address) }
   found = sender_questions(address)
     + several_streets(address)

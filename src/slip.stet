@@ -11,7 +11,8 @@ import ./parts { all_say }
 import ./places { Level, PlaceId, PlaceList }
 import ./questions {
   Address, Question, asks_about_each, is_cod_sure, names_area, asks_about_each_code,
-  hides_no_conflict, names_somewhere, questions_after_call, questions_for,
+  asks_about_each_start, hides_no_conflict, names_somewhere, questions_after_call, questions_for,
+  none_starts_apart, starts_apart,
 }
 import ./verdict { fits_message, is_only_fit, judge, never_meet }
 import ./vocabulary { Role }
@@ -163,6 +164,9 @@ pub fn Slip.new(message: Str, atlas: Atlas) -> Slip {
   claim has_mark(message) or asks_about_each(result.questions, atlas.address_in(message))
   claim asks_about_each_code(result.questions, atlas.address_in(message))
 
+  // The harm: a word after the district hides that conflict, with or without the mark.
+  claim asks_about_each_start(atlas.list, result.questions, atlas.address_in(message))
+
   // The harm: a parcel goes out in conflict, with its only district inside a name or a landmark.
   claim if result.status() is :ready
       and not is_vouched_for(message, atlas.address_in(message))
@@ -211,6 +215,7 @@ pub fn Slip.new(message: Str, atlas: Atlas) -> Slip {
     }
   }
 
+  proof start_is_apart(atlas.list, address)
   marks = find_marks(message).map(((start, end)) => Span { start, end, role: :confirmed })
   Slip {
     fields: if is_confirmed { address.fields + [by_phone] } else { address.fields },
