@@ -1,0 +1,56 @@
+// Two orders that were pasted with no blank line between them, and so are read as one message.
+import ./answers { answers_for }
+import ./batch { Batch }
+import ./helpers { asked, row_of, sample_atlas }
+import ./slip { Slip }
+
+const separate = "Or are these separate messages?"
+
+// The batch that's left once the message's first question has had its only answer.
+fn answered(message: Str) -> Batch {
+  atlas = sample_atlas()
+  topic = Slip.new(message, atlas).questions[0].topic
+  [choice] = answers_for(atlas.list, message, atlas.address_in(message), topic)
+    else panic("there's one answer")
+  expect choice.title == "Make each line a message of its own"
+  Batch.new().with_text(choice.text, atlas)
+}
+
+test "two blocks are asked about, and can be made into two parcels" {
+  message = """
+    Bu Siti perum griya asri blok a1 ragunan cod 50rb
+    Bu Ani perum bukit indah blok c7 ragunan cod 50rb
+    """
+  expect asked(message) == ["Is it Blok A1 or Blok C7? {separate}"]
+  expect asked("{message} [confirmed]") == []
+
+  batch = answered(message)
+  rows = batch.messages.flat_map(each => {
+    ["To", "Address", "COD"].filter_map(heading => row_of(each.reading.slip, heading))
+  })
+
+  expect rows[..3] == ["Bu Siti", "Perum. Griya Asri Blok A1", "Rp 50.000"]
+  expect rows[3..] == ["Bu Ani", "Perum. Bukit Indah Blok C7", "Rp 50.000"]
+  expect batch.count(:ready) == 2 and batch.cod_total() == 100_000
+}
+
+test "so are two blocks on one street, and two towers or units" {
+  expect asked("Bu Siti jl melati blok a1 tebet cod 50rb\nBu Ani jl melati blok c7 tebet cod 50rb")
+    == ["Is it Blok A1 or Blok C7? {separate}"]
+  expect asked(
+    "apartemen kalibata tower a unit 12 ragunan\napartemen kalibata tower b unit 7 ragunan"
+  ) == ["Is it Tower A or Tower B? {separate}", "Is it Unit 12 or Unit 7? {separate}"]
+}
+
+test "one that's repeated, or is a landmark's or the sender's, isn't" {
+  expect asked("apartemen kalibata tower a unit 12 ragunan") == []
+  for rest in [
+    "blok a1 pagar biru",
+    "Blok A-1",
+    "blok a 1",
+    "sebelah blok a2",
+    "Pengirim: Rina blok a2",
+  ] {
+    expect (rest, asked("perum griya asri blok a1 ragunan\n{rest}")) == (rest, [])
+  }
+}
