@@ -254,7 +254,7 @@ fn replacements(
 // that aren't a place's at all, as in "kec tebet Siti Aminah".
 fn replaced_end(part: Part, chosen: Place) -> Size {
   if not part.places.is_empty() { return part.end }
-  written = part.words.filter(word => word.start >= part.start)
+  written = part.value_words()
   size = max(part.listed_size, near_spelling_size(chosen, written))
   if size == 0 { part.end } else { written[size - 1].end }
 }

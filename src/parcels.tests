@@ -54,3 +54,31 @@ test "one that's repeated, or is a landmark's or the sender's, isn't" {
     expect (rest, asked("perum griya asri blok a1 ragunan\n{rest}")) == (rest, [])
   }
 }
+
+test "any two of one kind are named just if they differ, whatever is around them" (seed: u64) {
+  set_time_limit(120s)
+  atlas = sample_atlas()
+  [before, between] = helpers.drawn_messages(seed, 2).map(text => text.replace("blok", "kav"))
+    else panic("two were drawn")
+  for (written, label) in [
+    ("blok", "Blok"),
+    ("Block", "Blok"),
+    ("TOWER", "Tower"),
+    ("unit", "Unit"),
+  ] {
+    for (first, second) in [("a1", "c7"), ("a", "b"), ("12", "7"), ("a1/2", "a12"), ("b2", "B2")] {
+      message = "{before}\n{written} {first}, {between}\n{written} {second}"
+      (one, other) = (first.upper_ascii(), second.upper_ascii())
+      named = Slip.new(message, atlas).questions
+        .map(question => question.text)
+        .filter(text => text.starts_with("Is it {label}"))
+      expected: List<Text> = if one == other {
+        []
+      } else {
+        ["Is it {label} {one} or {label} {other}? {separate}"]
+      }
+
+      expect (message, named) == (message, expected)
+    }
+  }
+}

@@ -299,6 +299,12 @@ pub fn Part.label_start(self) -> Size {
   @words[heading_around(@words, at)?.to else at].start
 }
 
+// The words after the label.
+pub fn Part.value_words(self) -> List<Word> { @words.filter(word => word.start >= @start) }
+
+// These are the same for "Blok A1" and "blok a-1".
+pub fn Part.value_keys(self) -> List<Text> { @value_words().map(word => word.key) }
+
 // The word at this position, unless a comma or the like comes before it, or it starts a heading
 // or a COD.
 fn Message.word_in_phrase(self, at: Size) -> read Word? {

@@ -40,6 +40,15 @@ pub spec fn asks_about_each(questions: [Question], address: Address) -> Bool {
   }
 }
 
+// No two blocks differ, and nor do two towers or two units.
+pub spec fn has_one_door(parts: [Part]) -> Bool {
+  every first in parts, second in parts {
+    if first.label is "Blok" | "Tower" | "Unit" and second.label == first.label {
+      first.value_keys() == second.value_keys()
+    }
+  }
+}
+
 // The most serious questions come first.
 pub fn questions_for(list: PlaceList, address: Address) -> List<Question> {
   claim asks_about_each(result, address)
@@ -63,6 +72,9 @@ pub fn questions_for(list: PlaceList, address: Address) -> List<Question> {
   }
 
   claim if result.is_empty() { is_cod_sure(address.cods) }
+
+  // The harm: two orders go out as one parcel.
+  claim if result.is_empty() { has_one_door(address.parts) }
 
   var place_questions = conflict_questions(list, address)
     + leading_district_questions(list, address)
