@@ -1,7 +1,9 @@
 # Notes
 
 ## Open questions about the spec
-None.
+- **Is the block in "dekat masjid blok a2" in a landmark?** Here it's a landmark's only right after
+  a word such as "dekat", as in "sebelah blok a2". Any other is printed in the address, so beside
+  Blok A1 it's asked about.
 
 ## Rules that must always hold
 1. Every word that the customer wrote ends up in a part or the directions. The sender, with its
@@ -148,6 +150,8 @@ None.
 - A message with several streets gets a question, and Ctrl-O offers to make each line a message. A
   sender's section stays whole. A line with a sender or a COD, and nothing else but directions,
   stays with the line above, or at the top with the line below.
+- So it is with two different blocks, towers or units, and the question names both. One that's
+  repeated, even as "A1" and "A-1", or is in a landmark or a sender's section, raises none.
 - The batch is saved within a second of a change and at any exit, with LF line endings. If another
   program has changed the file, it isn't overwritten.
 - At any exit, a missing batch file is written again. If that fails, or another program has changed
@@ -198,7 +202,7 @@ None.
 - A message with the mark has one row "Confirmed", which says "by phone", after Sender and before
   From. It has that even while a question is left.
 - A confirmed slip has no questions about its address, and so is ready and counts in the total. That
-  goes for unlisted places, several streets and most conflicts too. But it's still asked:
+  goes for unlisted places, several streets or blocks and most conflicts too. But it's still asked:
   - how much to collect, if its COD is in doubt
   - all its questions, if it has no street, alley, complex or area
   - about a listed district and a listed postal code that were both written and conflict. That

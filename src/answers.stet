@@ -54,7 +54,7 @@ spec fn is_about(topic: Topic, address: Address, at: Size) -> Bool {
     :conflict(sides) => sides.has(at)
     :unlisted(subject) | :partial(subject) => at == subject
     :which(level) => address.fields.get(at)?.role == :place(level)
-    :several_streets | :detail => false
+    :several_addresses | :detail => false
   }
 }
 
@@ -67,7 +67,7 @@ pub fn answers_for(list: PlaceList, message: Str, address: Address, topic: Topic
   }
 
   match topic {
-    :several_streets => separations(message, address)
+    :several_addresses => separations(message, address)
     :conflict(sides) => sides.flat_map(at => corrections(list, message, address, at, sides))
     :unlisted(at) => corrections(list, message, address, at, [])
     :partial(at) => {

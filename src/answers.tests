@@ -110,7 +110,7 @@ fn replaceable(slip: Slip, address: Address, topic: Topic) -> List<(Size, Size)>
       :conflict(sides) => sides.has(at)
       :unlisted(subject) | :partial(subject) => at == subject
       :which(level) => slip.fields[at].role == :place(level)
-      :several_streets | :detail => false
+      :several_addresses | :detail => false
     }
 
     heading_size = if part.words[0].key == "alamat" { 1 } else { 0 }
@@ -135,7 +135,7 @@ fn harmful_outcomes(message: Str, atlas: Atlas) -> List<Text> {
   for question in slip.questions {
     for choice in answers_for(atlas.list, message, address, question.topic) {
       outcome = applied(message, choice)
-      added = if question.topic is :several_streets { [] } else { written_words(choice.text) }
+      added = if question.topic is :several_addresses { [] } else { written_words(choice.text) }
       keeps_others = replaceable(slip, address, question.topic)
         .any(((from, to)) => written_words(outcome) == before[..from] + added + before[to..])
       is_offered = added == ["street", "checked"]

@@ -11,7 +11,7 @@ part after_call, leading_districts, wording
 
 // What a question is about. The numbers are positions of parts.
 pub type Topic =
-  | several_streets
+  | several_addresses
   | conflict(List<Size>)
   | unlisted(Size)
   | partial(Size)  // a street that's only part of a listed name
@@ -42,6 +42,7 @@ pub spec fn asks_about_each(questions: [Question], address: Address) -> Bool {
 
 // No two blocks differ, and nor do two towers or two units.
 pub spec fn has_one_door(parts: [Part]) -> Bool {
+  opaque
   every first in parts, second in parts {
     if first.label is "Blok" | "Tower" | "Unit" and second.label == first.label {
       first.value_keys() == second.value_keys()
@@ -76,17 +77,27 @@ pub fn questions_for(list: PlaceList, address: Address) -> List<Question> {
   // The harm: two orders go out as one parcel.
   claim if result.is_empty() { has_one_door(address.parts) }
 
-  var place_questions = conflict_questions(list, address)
-    + leading_district_questions(list, address)
-    + unlisted_questions(list, address)
-  if place_questions.is_empty() { place_questions = open_place_questions(list, address) }
   found = sender_questions(address)
     + several_streets(address)
-    + place_questions
+    + several_doors(address.parts)
+    + place_questions(list, address)
     + mention_questions(list, address)
     + detail_questions(address)
   about_address = if found.is_empty() { lone_street_questions(list, address) } else { found }
   about_address + cod_questions(address.cods)
+}
+
+fn place_questions(list: PlaceList, address: Address) -> List<Question> {
+  claim asks_about_each(result, address)
+  claim asks_about_each_start(list, result, address)
+  claim if result.is_empty() {
+    is_certain(address.verdict, :neighborhood) and is_certain(address.verdict, :postal_code)
+  }
+
+  found = conflict_questions(list, address)
+    + leading_district_questions(list, address)
+    + unlisted_questions(list, address)
+  if found.is_empty() { open_place_questions(list, address) } else { found }
 }
 
 pub fn is_certain(verdict: Verdict, level: Level) -> Bool {
@@ -116,8 +127,29 @@ fn sender_questions(address: Address) -> List<Question> {
 fn several_streets(address: Address) -> List<Question> {
   streets = address.texts_for(:place(:street))
   if streets.size < 2 { return [] }
-  text = "Is the street {listing(streets, "or")}? Or are these separate messages?"
-  [Question { topic: :several_streets, text }]
+  [or_separate("Is the street {listing(streets, "or")}?")]
+}
+
+// One address may well have a block, a tower and a unit, but not two of any.
+fn several_doors(parts: [Part]) -> List<Question> {
+  claim result.is_empty() == has_one_door(parts)
+
+  several_with(parts, "Blok") + several_with(parts, "Tower") + several_with(parts, "Unit")
+}
+
+fn several_with(parts: [Part], label: Str) -> List<Question> {
+  claim result.is_empty() == every first in parts, second in parts {
+    if first.label == label and second.label == label { first.value_keys() == second.value_keys() }
+  }
+
+  given = parts.filter(part => part.label == label)
+  if given.all(part => part.value_keys() == given[0].value_keys()) { return [] }
+  names = given.group_by(part => part.value_keys()).map((_, same) => "{label} {same[0].value}")
+  [or_separate("Is it {listing(names, "or")}?")]
+}
+
+fn or_separate(choice: Str) -> Question {
+  Question { topic: :several_addresses, text: "{choice} Or are these separate messages?" }
 }
 
 // A wrong postal code conflicts with the street, the neighborhood and the district at once. So each

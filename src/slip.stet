@@ -11,8 +11,8 @@ import ./parts { all_say }
 import ./places { Level, PlaceId, PlaceList }
 import ./questions {
   Address, Question, asks_about_each, is_cod_sure, names_area, asks_about_each_code,
-  asks_about_each_start, hides_no_conflict, names_somewhere, questions_after_call, questions_for,
-  none_starts_apart, starts_apart,
+  asks_about_each_start, has_one_door, hides_no_conflict, names_somewhere, questions_after_call,
+  questions_for, none_starts_apart, starts_apart,
 }
 import ./verdict { fits_message, is_only_fit, judge, never_meet }
 import ./vocabulary { Role }
@@ -190,6 +190,11 @@ pub fn Slip.new(message: Str, atlas: Atlas) -> Slip {
     }
   }
 
+  // The harm: two orders go out as one parcel.
+  claim if result.status() is :ready and not is_vouched_for(message, atlas.address_in(message)) {
+    has_one_door(atlas.address_in(message).parts)
+  }
+
   // The harm: the courier collects one amount, although the message has a COD with another or none.
   claim every field in result.fields {
     if field.role is :cod(amount) {
@@ -234,7 +239,7 @@ fn spans_for(address: Address, questions: [Question]) -> List<Span> {
     match question.topic {
       :conflict(sides) => for at in sides { spans[at].is_disputed = true }
       :unlisted(at) | :partial(at) => spans[at].is_disputed = true
-      :several_streets | :which(_) | :detail => {}
+      :several_addresses | :which(_) | :detail => {}
     }
   }
 
