@@ -90,6 +90,10 @@ pub fn questions_for(list: PlaceList, address: Address) -> List<Question> {
 fn place_questions(list: PlaceList, address: Address) -> List<Question> {
   claim asks_about_each(result, address)
   claim asks_about_each_start(list, result, address)
+  claim if not address.verdict.conflicts.is_empty() {
+    any question in result { question.topic is :conflict(_) }
+  }
+
   claim if result.is_empty() {
     is_certain(address.verdict, :neighborhood) and is_certain(address.verdict, :postal_code)
   }
