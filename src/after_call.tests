@@ -182,7 +182,8 @@ test "whatever runs on from a district, it's set against the postal code just if
 
 test "the longest district that it starts with is named, with each postal code that conflicts" {
   expect asked("gg 3 10330 kec tbt indonesia 12810 40135 [confirmed]") == [
-    "Kec. Tbt Indonesia starts with Kec. Tebet, which conflicts with postal code 10330 and postal code 40135. Which is right?",
+    "Kec. Tbt Indonesia starts with Kec. Tebet, which conflicts with postal code 10330. Which is right?",
+    "Kec. Tbt Indonesia starts with Kec. Tebet, which conflicts with postal code 40135. Which is right?",
   ]
 
   atlas = helpers.atlas_with("P,C,Tebet Raya,Sana,77777,\n")

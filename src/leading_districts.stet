@@ -17,6 +17,20 @@ pub spec fn none_starts_apart(list: PlaceList, parts: [Part]) -> Bool {
   every at: Size, code: Size { not starts_apart(list, parts, at, code) }
 }
 
+// Such a pair has a question that names both.
+spec fn asks_about_start(
+  list: PlaceList,
+  questions: [Question],
+  address: Address,
+  at: Size,
+  code: Size,
+) -> Bool {
+  starts_apart(list, address.parts, at, code)
+    and any question in questions { names_both(question, address.fields, at, code) }
+}
+
+// Each side is named with one that it conflicts with. That's the other side itself, unless the
+// message has several such districts and several postal codes.
 pub spec fn asks_about_each_start(
   list: PlaceList,
   questions: [Question],
@@ -25,65 +39,71 @@ pub spec fn asks_about_each_start(
   opaque
   every at: Size, code: Size {
     if starts_apart(list, address.parts, at, code) {
-      any question in questions { names_both(question, address.fields, at, code) }
+      (any other: Size { asks_about_start(list, questions, address, at, other) })
+        and any other: Size { asks_about_start(list, questions, address, other, code) }
     }
   }
 }
 
+// Each side is paired with the first that it conflicts with, so that there are few questions even
+// when a whole batch has been pasted as one.
 fn leading_district_questions(list: PlaceList, address: Address) -> List<Question> {
   claim asks_about_each_start(list, result, address)
   claim result.is_empty() == none_starts_apart(list, address.parts)
 
-  var found = List<Question>()
-  for at in 0..address.parts.size {
-    invariant every done in 0..at, code: Size {
-      if starts_apart(list, address.parts, done, code) {
-        any question in found { names_both(question, address.fields, done, code) }
-      }
-    }
-
-    invariant found.is_empty() or not none_starts_apart(list, address.parts)
-
-    if leading_district_question(list, address, at) is some(question) { found.push(question) }
-  }
-
+  pairs = pairs_starting_apart(list, address.parts)
+  found = pairs.map(((at, code)) => leading_district_question(list, address, at, code))
+  prove every (at, code) in pairs { asks_about_start(list, found, address, at, code) }
   found
 }
 
-fn leading_district_question(list: PlaceList, address: Address, at: Size) -> Question? {
-  require at < address.parts.size
-  claim (result is none) == every code: Size { not starts_apart(list, address.parts, at, code) }
-  claim every code: Size {
-    if starts_apart(list, address.parts, at, code) {
-      result is some(question) and names_both(question, address.fields, at, code)
+fn pairs_starting_apart(list: PlaceList, parts: [Part]) -> List<(Size, Size)> {
+  claim every (at, code) in result { starts_apart(list, parts, at, code) }
+  claim every at: Size, code: Size {
+    if starts_apart(list, parts, at, code) {
+      (any pair in result { pair.0 == at }) and any pair in result { pair.1 == code }
     }
   }
 
-  part = address.parts[at]
-  if part.role is not :place(:district) or not part.places.is_empty() { return none }
-  district = try part.leading_district
-  codes = codes_apart(list, address.parts, district)
-  if codes.is_empty() { return none }
+  var pairs = List<(Size, Size)>()
+  for at, part in parts {
+    invariant every (first, second) in pairs { starts_apart(list, parts, first, second) }
+    invariant every first: Size, second: Size {
+      if starts_apart(list, parts, first, second) {
+        (first >= at or any pair in pairs { pair.0 == first })
+          and (second >= at or any pair in pairs { pair.1 == second })
+      }
+    }
 
-  name = labeled_name(list, district.keys()[0])
-  rest = listing(codes.map(code => address.mention(code)), "and", all: true)
-  Question {
-    topic: :conflict([at] + codes),
-    text: "{address.mention(at)} starts with {name}, which conflicts with {rest}. Which is right?",
+    if part.leading_district is not none
+        and part.role is :place(:district)
+        and parts.find_where(other => is_start_apart(list, part, other)) is some(code) {
+      pairs.push_unique((at, code))
+    } else if part.role is :place(:postal_code)
+        and parts.find_where(other => is_start_apart(list, other, part)) is some(district) {
+      pairs.push_unique((district, at))
+    }
   }
+
+  pairs
 }
 
-// The positions of the listed postal codes that no entry has together with this district.
-fn codes_apart(list: PlaceList, parts: [Part], district: Clue) -> List<Size> {
-  claim every at: Size {
-    result.has(at) == (at < parts.size and not goes_with_code(list, district, parts[at]))
-  }
+fn is_start_apart(list: PlaceList, part: Part, code: Part) -> Bool {
+  part.leading_district is some(district)
+    and part.role is :place(:district)
+    and part.places.is_empty()
+    and code.role is :place(:postal_code)
+    and not code.places.is_empty()
+    and not fitting.can_agree(list, district, code.places)
+}
 
-  var codes = List<Size>()
-  for at, part in parts {
-    is_listed_code = part.role is :place(:postal_code) and not part.places.is_empty()
-    if is_listed_code and not fitting.can_agree(list, district, part.places) { codes.push(at) }
-  }
+fn leading_district_question(list: PlaceList, address: Address, at: Size, code: Size) -> Question {
+  claim names_both(result, address.fields, at, code)
 
-  codes
+  district = address.parts[at].leading_district else panic("it starts with a listed one")
+  opening = "{address.mention(at)} starts with {labeled_name(list, district.keys()[0])}"
+  Question {
+    topic: :conflict([at, code]),
+    text: "{opening}, which conflicts with {address.mention(code)}. Which is right?",
+  }
 }

@@ -1,8 +1,8 @@
 #!/usr/bin/env python3
 # Runs the built program on a list the size of Indonesia's, with a batch of 5,000 messages. It then
 # does the same with 1,000 messages that were pasted with no blank lines, and so are read as one.
-# Last, it does both again with whole orders, which it then confirms.
-import fcntl, os, pty, random, select, struct, subprocess, termios, time
+# It does both again with whole orders, which it then confirms, and with words after each district.
+import fcntl, os, pty, random, re, select, struct, subprocess, termios, time
 
 rng = random.Random(1)
 syllables = "su ka ma ju ci ta ra ngan wa ri ja ya bo lo ke ti sa mu de pon".split()
@@ -114,3 +114,12 @@ assert ready == [n for n in range(5000) if n % 10 != 1]
 # No one correction fits all the other places in 1,000 orders.
 slips = session("\n".join(orders[:1000]), confirms=True, answered="no answer to offer")
 assert "0 ready, 1 in doubt, 1 in conflict" in slips and "separate" not in slips
+
+# A name runs on from each district, which hides no conflict. Then they're pasted as one again.
+run_on = [re.sub(r"(kec \w+)", rf"blok a{n} \1 Siti Aminah", text) for n, text in enumerate(messages)]
+slips = session(" [confirmed]\n\n".join(run_on), confirms=True)
+assert slips.count(": CONFLICT") == 500 == slips.count(" starts with Kec. "), slips[:200]
+
+slips = session("\n".join(run_on[:1000]))
+assert "0 ready, 1 in doubt, 1 in conflict" in slips and "Is it Blok A1, Blok A2" in slips
+assert slips.count(" which conflicts with ") >= 900 and len(slips) < 2_000_000, len(slips)
