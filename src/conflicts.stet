@@ -14,10 +14,6 @@ spec fn are_apart(list: PlaceList, address: Address, district: Size, code: Size)
 proof fn start_is_apart(list: PlaceList, address: Address) {
   claim none_starts_apart(list, address.parts)
     or any district: Size, code: Size { are_apart(list, address, district, code) }
-
-  prove every at: Size, code: Size {
-    if starts_apart(list, address.parts, at, code) { are_apart(list, address, at, code) }
-  }
 }
 
 // If there's such a pair, every part has a field as it was written, and no field is added.

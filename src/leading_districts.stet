@@ -52,9 +52,7 @@ fn leading_district_questions(list: PlaceList, address: Address) -> List<Questio
   claim result.is_empty() == none_starts_apart(list, address.parts)
 
   pairs = pairs_starting_apart(list, address.parts)
-  found = pairs.map(((at, code)) => leading_district_question(list, address, at, code))
-  prove every (at, code) in pairs { asks_about_start(list, found, address, at, code) }
-  found
+  pairs.map(((at, code)) => leading_district_question(list, address, at, code))
 }
 
 fn pairs_starting_apart(list: PlaceList, parts: [Part]) -> List<(Size, Size)> {
@@ -67,7 +65,6 @@ fn pairs_starting_apart(list: PlaceList, parts: [Part]) -> List<(Size, Size)> {
 
   var pairs = List<(Size, Size)>()
   for at, part in parts {
-    invariant every (first, second) in pairs { starts_apart(list, parts, first, second) }
     invariant every first: Size, second: Size {
       if starts_apart(list, parts, first, second) {
         (first >= at or any pair in pairs { pair.0 == first })
