@@ -116,7 +116,9 @@ slips = session("\n".join(orders[:1000]), confirms=True, answered="no answer to 
 assert "0 ready, 1 in doubt, 1 in conflict" in slips and "separate" not in slips
 
 # A name runs on from each district, which hides no conflict. Then they're pasted as one again.
-run_on = [re.sub(r"(kec \w+)", rf"blok a{n} \1 Siti Aminah", text) for n, text in enumerate(messages)]
+run_on = [
+    re.sub(r"(kec \w+)", rf"blok a{n} \1 Siti Aminah", text) for n, text in enumerate(messages)
+]
 slips = session(" [confirmed]\n\n".join(run_on), confirms=True)
 assert slips.count(": CONFLICT") == 500 == slips.count(" starts with Kec. "), slips[:200]
 
