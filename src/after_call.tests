@@ -190,3 +190,15 @@ test "the longest district that it starts with is named, with each postal code t
   expect asks_about(Slip.new("gg 3 kec tebet raya indah 12810", atlas), "Tebet Raya,", "12810")
   expect Slip.new("gg 3 kec tebet raya indah 77777 [confirmed]", atlas).status() == :ready
 }
+
+test "a confirmed slip is asked about its conflict first, and then about its COD" {
+  message = "jl melati no 3 kec tebet indonesia 10330 cod 50rb + ongkir [confirmed]"
+  found = slip(message)
+  expect found.status() == :conflict
+  expect ["COD", "Directions", "Confirmed"].map(heading => row_of(found, heading))
+    == [none, "cod 50rb + ongkir", "by phone"]
+  expect asked(message) == [
+    "Kec. Tebet Indonesia starts with Kec. Tebet, which conflicts with postal code 10330. Which is right?",
+    "{how_much} The message has Rp 50.000.",
+  ]
+}

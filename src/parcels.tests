@@ -1,7 +1,7 @@
 // Two orders that were pasted with no blank line between them, and so are read as one message.
 import ./answers { answers_for }
 import ./batch { Batch }
-import ./helpers { asked, row_of, sample_atlas }
+import ./helpers { asked, row_of, sample_atlas, summary }
 import ./slip { Slip }
 
 const separate = "Or are these separate messages?"
@@ -81,4 +81,22 @@ test "any two of one kind are named just if they differ, whatever is around them
       expect (message, named) == (message, expected)
     }
   }
+}
+
+test "a block later in a landmark is the address's" {
+  message = "perum griya asri blok a1 ragunan, dekat masjid blok a2"
+  expect summary(message)[..2] == ["IN DOUBT", "Perum. Griya Asri Blok A1 Blok A2"]
+  expect row_of(Slip.new(message, sample_atlas()), "Directions") == "dekat masjid"
+  expect asked(message) == ["Is it Blok A1 or Blok A2? {separate}"]
+}
+
+test "a block's number differs from its Roman numeral" {
+  message = "perum griya asri blok 2 ragunan\nblok II"
+  expect summary(message)[0] == "IN DOUBT"
+  expect asked(message) == ["Is it Blok 2 or Blok II? {separate}"]
+}
+
+test "two plots aren't asked about" {
+  expect summary("perum griya asri kav 3 ragunan\nkav 5")[..2]
+    == ["READY", "Perum. Griya Asri Kav. 3 Kav. 5"]
 }

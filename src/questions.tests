@@ -1,4 +1,4 @@
-import ./helpers { asked, drawn_messages, phrases, sample_atlas, sample_rows }
+import ./helpers { asked, drawn_messages, phrases, sample_atlas, sample_rows, summary }
 import ./slip { Atlas, Piece, Slip }
 
 test "a complete address raises no question" {
@@ -376,4 +376,27 @@ test "no word after a district in a landmark lets it go out with another's posta
   }
 
   expect ready == []
+}
+
+test "a question names three of many choices, and counts the others" {
+  expect summary("gg 3 no 1 jaksel")[0] == "IN DOUBT"
+  expect asked("gg 3 no 1 jaksel") == [
+    "Which neighborhood is it: Kel. Tebet Barat (Kec. Tebet), Kel. Tebet Timur (Kec. Tebet), Kel. Kebon Baru (Kec. Tebet) or 9 others?",
+  ]
+}
+
+test "two RTs or two RWs are both printed, and asked about" {
+  for (written, label) in [("rt", "RT"), ("rw", "RW")] {
+    message = "jl kemuning no 5 {written} 3 {written} 4"
+    expect summary(message)[..3] == ["IN DOUBT", "Jl. Kemuning No. 5", "{label} 003 / {label} 004"]
+    expect asked(message) == ["Is it {label} 003 or {label} 004?"]
+  }
+}
+
+test "an unlisted street with only a district is asked for its spelling and its neighborhood" {
+  message = "jl anyelir no 7 tebet"
+  expect summary(message) == ["IN DOUBT", "Jl. Anyelir No. 7", "Kec. Tebet"]
+  expect asked(message) == [
+    "Jl. Anyelir isn't in the place list. Is it spelled right, and which neighborhood is it in?",
+  ]
 }

@@ -386,3 +386,46 @@ test "no answer to a confirmed order changes its mark, its sender or its COD" (
     expect (text, desk.order_rows()) == (text, before)
   }
 }
+
+test "a misspelled street with words run on can only be kept" {
+  var desk = Desk.new("jl senopti Siti Aminah")
+  _ = desk.press(answer)
+  menu = copy desk.app.menu else panic("there's a menu")
+  expect menu.choices.map(choice => choice.title)
+    == ["Keep Jl. Senopti Siti Aminah: I've checked it"]
+  _ = desk.press("1")
+  expect desk.app.batch.text == "jl senopti Siti Aminah [street checked]"
+}
+
+fn bottom_line(frame: Frame) -> Text { frame.text().lines().last()?.trim() else "" }
+
+test "a key that has nothing to do says so, and changes nothing" {
+  end = "\x1b[F"
+  for (text, keys, notice) in [
+    ("jl kemuning 5", Text(answer), "This address is ready."),
+    (
+      "perum griya asri blok a1 blok c7 ragunan",
+      answer,
+      "The place list has no answer to offer. Type it into the message.",
+    ),
+    (
+      "jl kemuning 5 zzz",
+      "{end}\t",
+      "No listed name starts that way and fits the rest of the address.",
+    ),
+    ("jl kemuning 5", undo, "There's nothing to undo."),
+    ("jl kemuning 5", redo, "There's nothing to redo."),
+  ] {
+    var desk = Desk.new(text)
+    expect bottom_line(desk.press(keys)) == notice
+    expect desk.app.menu is none and desk.app.batch.text == text
+  }
+}
+
+test "Ctrl-K cuts a message, and Ctrl-Y puts it back" {
+  (cut, put_back) = ("\x0b", "\x19")
+  var desk = Desk.new("jl kemuning 5")
+  expect top_line(desk.press(cut)).contains("✓ 0 ready") and desk.app.batch.text == ""
+  expect top_line(desk.press(put_back)).contains("✓ 1 ready")
+  expect desk.app.batch.text == "jl kemuning 5"
+}
