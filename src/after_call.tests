@@ -1,7 +1,7 @@
-import ./helpers { asked, drawn_orders, row_of, sample_atlas, sample_rows, summary }
+import ./helpers {
+  asked, atlas_with, drawn_orders, how_much, row_of, sample_atlas, sample_rows, slip_of, summary,
+}
 import ./slip { Slip, Status }
-
-fn slip(message: Str) -> Slip { Slip.new(message, sample_atlas()) }
 
 test "a confirmed address is ready, and is printed as it was" {
   message = "Bu Siti jl melati tebet"
@@ -40,13 +40,11 @@ test "the mark settles each other kind of question about an address" {
     "jl melati tebet Pengirim: Rina, Menteng 10330",
   ] {
     expect (message, asked(message).is_empty()) == (message, false)
-    found = slip("{message} [confirmed]")
+    found = slip_of("{message} [confirmed]")
     expect (message, found.status()) == (message, Status.ready)
     expect found.spans.all(span => not span.is_disputed)
   }
 }
-
-const how_much = "How much is there to collect for COD?"
 
 test "a COD in doubt is still asked about" {
   expect asked("Bu Siti jl melati tebet COD [confirmed]") == [how_much]
@@ -72,7 +70,7 @@ test "a district that conflicts with the postal code is still shown, and nothing
     "jl mawar tebet 10330",
     "10330 jl anyelir kel antah kec tebet",
   ] {
-    found = slip("{message} [confirmed]")
+    found = slip_of("{message} [confirmed]")
     expect found.status() == :conflict and row_of(found, "Confirmed") == "by phone"
     expect asked("{message} [confirmed]") == asked(message).first_items(1)
   }
@@ -135,7 +133,7 @@ test "one more word after a district doesn't hide its conflict" {
     "jl melati no 3 kec tebet Siti Aminah 10330 [confirmed]",
     "jl melati no 3 kel cikini kec tebet indonesia 10330 [confirmed]",
   ] {
-    found = slip(message)
+    found = slip_of(message)
     expect (message, found.status()) == (message, Status.conflict)
     expect asks_about(found, "Tebet", "10330")
   }
@@ -151,7 +149,7 @@ test "any other district or postal code that the list lacks is no such conflict"
     "jl melati no 3 kec tebt 10330",
     "jl melati no 3 kec tebet indonesia 99999",
   ] {
-    expect (message, slip("{message} [confirmed]").status()) == (message, Status.ready)
+    expect (message, slip_of("{message} [confirmed]").status()) == (message, Status.ready)
   }
 }
 
@@ -186,14 +184,14 @@ test "the longest district that it starts with is named, with each postal code t
     "Kec. Tbt Indonesia starts with Kec. Tebet, which conflicts with postal code 40135. Which is right?",
   ]
 
-  atlas = helpers.atlas_with("P,C,Tebet Raya,Sana,77777,\n")
+  atlas = atlas_with("P,C,Tebet Raya,Sana,77777,\n")
   expect asks_about(Slip.new("gg 3 kec tebet raya indah 12810", atlas), "Tebet Raya,", "12810")
   expect Slip.new("gg 3 kec tebet raya indah 77777 [confirmed]", atlas).status() == :ready
 }
 
 test "a confirmed slip is asked about its conflict first, and then about its COD" {
   message = "jl melati no 3 kec tebet indonesia 10330 cod 50rb + ongkir [confirmed]"
-  found = slip(message)
+  found = slip_of(message)
   expect found.status() == :conflict
   expect ["COD", "Directions", "Confirmed"].map(heading => row_of(found, heading))
     == [none, "cod 50rb + ongkir", "by phone"]

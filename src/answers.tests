@@ -1,21 +1,14 @@
-import ./helpers { drawn_messages, drawn_orders, phrases, row_of, sample_atlas, sample_places }
+import ./helpers {
+  applied, atlas_with, choices_for, drawn_messages, drawn_orders, phrases, row_of, sample_atlas,
+  sample_rows, slip_of,
+}
 import ./slip { Atlas, Slip }
 import ./vocabulary { Role }
 import ./words
 
-fn choices_for(message: Str) -> List<Choice> {
-  atlas = sample_atlas()
-  question = Slip.new(message, atlas).questions.first() else return []
-  answers_for(atlas.list, message, atlas.address_in(message), question.topic)
-}
-
-fn applied(message: Str, choice: Choice) -> Text {
-  "{message[..choice.start]}{choice.text}{message[choice.end..]}"
-}
-
 // The message as each answer would leave it.
 fn outcomes(message: Str) -> List<Text> {
-  choices_for(message).map(choice => applied(message, choice))
+  choices_for(message, sample_atlas()).map(choice => applied(message, choice))
 }
 
 test "choosing among streets that share a name" {
@@ -28,7 +21,7 @@ test "neighborhoods that share a name are written with their districts" {
 }
 
 test "either side of a conflict can give way" {
-  expect choices_for("jl melati 5 kec tebet 10330").map(choice => choice.title)
+  expect choices_for("jl melati 5 kec tebet 10330", sample_atlas()).map(choice => choice.title)
     == ["Change 10330 to 12810", "Change Kec. Tebet to Kec. Menteng"]
 }
 
@@ -79,13 +72,12 @@ test "every answer leads to a ready slip within three questions" {
 test "part of a listed street's name can be made whole, or kept" {
   expect outcomes("Jl. Tebet Raya no 4 Tebet")
     == ["Jl. Tebet Barat Raya no 4 Tebet", "Jl. Tebet Raya no 4 Tebet [street checked]"]
-  expect Slip.new("Jl. Tebet Barat Raya no 4 Tebet", sample_atlas()).status() == :ready
+  expect slip_of("Jl. Tebet Barat Raya no 4 Tebet").status() == :ready
 }
 
 // The sample, with a street whose name ends in a digit, and a neighborhood with brackets.
 fn wider_atlas() -> Atlas {
-  row = "Jawa Barat,Kota Depok,Cilodong,Kalibaru (Lama),16414,Anyelir 2\n"
-  Atlas.new(PlaceList.from_csv(sample_places.utf8_lossy() + row))
+  atlas_with("Jawa Barat,Kota Depok,Cilodong,Kalibaru (Lama),16414,Anyelir 2\n")
 }
 
 test "an answer leaves a form's heading, and doesn't run into the house number" {
@@ -171,7 +163,7 @@ test "an answer keeps every other word of a run-on message" (seed: u64) {
 }
 
 test "a street can be kept in a form that ends with an empty heading" {
-  expect Slip.new(outcomes("jl anyelir 5 cikini\nKec:")[0], sample_atlas()).status() == :ready
+  expect slip_of(outcomes("jl anyelir 5 cikini\nKec:")[0]).status() == :ready
 }
 
 test "keeping a street adds the mark to a message's parts, and changes no other" (seed: u64) {
@@ -262,8 +254,7 @@ test "an answer settles its question, and leaves the sender as it was" {
       for section in ["Pengirim: Rina, Kebon Baru", "*No HP Pengirim:* 0822 1111 2222\n12810 "] {
         for message in ["{doubt}{glue}{section}", "{section}{glue}Tujuan: {doubt}"] {
           before = Slip.new(message, atlas)
-          choices =
-            answers_for(atlas.list, message, atlas.address_in(message), before.questions[0].topic)
+          choices = choices_for(message, atlas)
           expect (message, choices.is_empty()) == (message, false)
           for choice in choices {
             after = Slip.new(applied(message, choice), atlas)
@@ -284,12 +275,8 @@ test "an answer settles its question, and leaves the COD as it was" {
       for rest in [cod, "{cod} Dari: Rina", "\nDari: Rina {cod}", "\nDari: {cod} Rina"] {
         message = "{doubt} {rest}"
         before = Slip.new(message, atlas)
-        for choice in answers_for(
-          atlas.list,
-          message,
-          atlas.address_in(message),
-          before.questions[0].topic,
-        ) {
+        expect not before.questions.is_empty()
+        for choice in choices_for(message, atlas) {
           after = Slip.new(applied(message, choice), atlas)
           expect (message, after.questions) == (message, before.questions[1..])
           expect ["COD", "Sender"].all(heading => row_of(after, heading) == row_of(before, heading))
@@ -302,7 +289,7 @@ test "an answer settles its question, and leaves the COD as it was" {
 test "a correction neither makes a COD nor joins its amount" {
   expect outcomes("gg 3 kec tebt tanpa cod 150rb") == ["gg 3 Kec. Tebet, tanpa cod 150rb"]
   answered = outcomes("jl kemuning 5 cod 628000 kode pos 99999")[0]
-  expect row_of(Slip.new(answered, sample_atlas()), "COD") == "Rp 628.000"
+  expect row_of(slip_of(answered), "COD") == "Rp 628.000"
 }
 
 test "lines that are separated keep their CODs" {
@@ -345,9 +332,8 @@ test "no answer changes the sender or the COD of a run-on order" (seed: u64) {
 
 // The message once the place that's asked about has been changed to this one.
 fn changed_to(message: Str, name: Str, atlas: Atlas) -> Text {
-  topic = Slip.new(message, atlas).questions[0].topic
-  choices = answers_for(atlas.list, message, atlas.address_in(message), topic)
-  choice = choices.first_where(each => "{each.title} (".contains(" to {name} ("))
+  choice = choices_for(message, atlas)
+      .first_where(each => "{each.title} (".contains(" to {name} ("))
     else panic("{name} isn't offered for {message}")
   applied(message, choice)
 }
@@ -421,7 +407,7 @@ fn changes_to(message: Str, atlas: Atlas) -> List<(Text, Text)> {
 test "whatever follows a listed name stays, after any label and whichever place is chosen" {
   set_time_limit(120s)
   atlas = sample_atlas()
-  for row in helpers.sample_rows() {
+  for row in sample_rows() {
     for (label, column) in [
       ("prov", 0),
       ("kota:", 1),
@@ -448,7 +434,7 @@ test "whatever follows a listed name stays, after any label and whichever place 
 test "so does whatever follows a near spelling of the place that's chosen" {
   set_time_limit(120s)
   atlas = sample_atlas()
-  for row in Set.of(helpers.sample_rows().map(row => copy row[..5])) {
+  for row in Set.of(sample_rows().map(row => copy row[..5])) {
     for (label, tidy, column) in [("kota", "", 1), ("kec", "Kec. ", 2), ("kel", "Kel. ", 3)] {
       chosen = "{tidy}{row[column]}"
       name = row[column].trim_prefix("Kota ").trim_prefix("Kabupaten ")

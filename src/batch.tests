@@ -1,7 +1,5 @@
 import unicode
-import ./helpers { phrases, sample_atlas }
-
-fn batch_of(text: Str) -> Batch { Batch {}.with_text(text, sample_atlas()) }
+import ./helpers { batch_of, phrases, sample_atlas }
 
 fn texts(text: Str) -> List<Text> { batch_of(text).messages.map(message => message.reading.text) }
 

@@ -1,21 +1,20 @@
 import ./answers { answers_for }
 import ./batch { Batch }
-import ./helpers { asked, drawn_messages, drawn_orders, phrases, row_of, sample_atlas, summary }
+import ./helpers {
+  applied, asked, drawn_messages, drawn_orders, how_much, phrases, row_of, sample_atlas, slip_of,
+  summary,
+}
 import ./slip { Slip }
 
-fn slip(message: Str) -> Slip { Slip.new(message, sample_atlas()) }
-
-fn order(rest: Str) -> Slip { slip("Bu Siti jl melati no 3 tebet {rest}") }
+fn order(rest: Str) -> Slip { slip_of("Bu Siti jl melati no 3 tebet {rest}") }
 
 // The status, and the COD and Directions rows.
 fn cash_rows(found: Slip) -> List<Text> {
   [Text(found.status().title), row_of(found, "COD") else "", row_of(found, "Directions") else ""]
 }
 
-const how_much = "How much is there to collect for COD?"
-
 test "a whole order has its COD after the address, even from the sender's section" {
-  found = slip("""
+  found = slip_of("""
     Penerima: Dewi Lestari
     HP: 0857 1111 2222
     Alamat: Jl. Melati no 3 Tebet
@@ -190,7 +189,7 @@ test "no phrase takes in a COD, or is read differently for one" {
 test "no name takes in the word that denies a COD" {
   for before in ["jl melati no 3 kec tebet", "tebet no 3 jl melati", "jl melati 3 tebet Bu Siti"] {
     for denial in ["non COD", "tanpa cod 150rb"] {
-      expect cash_rows(slip("{before} {denial}")) == ["READY", "", denial]
+      expect cash_rows(slip_of("{before} {denial}")) == ["READY", "", denial]
     }
   }
 
@@ -234,7 +233,7 @@ test "a COD fee isn't collected in place of the bill" {
 
 test "no name takes in the words that head a fee" {
   for before in ["jl melati no 3 kec tebet", "tebet no 3 jl melati", "jl melati 3 tebet Bu Siti"] {
-    expect cash_rows(slip("{before} biaya admin cod 3rb"))
+    expect cash_rows(slip_of("{before} biaya admin cod 3rb"))
       == ["IN DOUBT", "", "biaya admin cod 3rb"]
   }
 }
@@ -273,7 +272,7 @@ test "a fee is never collected, in any order, with the mark or after any answer"
       .flat_map(
         question => answers_for(atlas.list, message, address, question.topic).first_items(2)
       )
-      .map(choice => "{message[..choice.start]}{choice.text}{message[choice.end..]}")
+      .map(choice => applied(message, choice))
     for text in [message, "{message} [confirmed]"] + answered {
       batch = Batch.new().with_text(text, atlas)
       [with_fee] = batch.messages.filter(each => each.reading.text.contains("7.777"))

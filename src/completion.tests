@@ -1,13 +1,12 @@
 import unicode
-import ./helpers { drawn_messages, sample_atlas }
+import ./helpers { applied, drawn_messages, keys, sample_atlas }
 import ./slip
 
 // The message as each completion would leave it. A bar marks the cursor.
 fn completed(marked: Str) -> List<Text> {
   message = marked.replace("|", "")
-  completions(sample_atlas(), message, marked.cut('|').0.size).map(choice => {
-    "{message[..choice.start]}{choice.text}{message[choice.end..]}"
-  })
+  completions(sample_atlas(), message, marked.cut('|').0.size)
+    .map(choice => applied(message, choice))
 }
 
 test "a label says which kind of name to complete" {
@@ -32,8 +31,6 @@ test "a completion doesn't run into the word after it" {
   expect completed("kel |menteng")[0] == "kel Cikini menteng"
   expect completed("jl swadaya |5 12510") == ["jl Swadaya I 5 12510", "jl Swadaya II 5 12510"]
 }
-
-fn keys(text: Str) -> List<Text> { words.split(text).map(word => word.key) }
 
 test "a completion keeps what was typed of the name, and every other word" (seed: u64) {
   set_time_limit(120s)

@@ -1,11 +1,9 @@
 import ./batch { Batch }
-import ./helpers { drawn_orders, row_of, sample_atlas }
+import ./helpers { batch_of, drawn_orders, row_of, sample_atlas, slip_of }
 import ./slip { Atlas, Slip }
 
-fn slip(message: Str) -> Slip { Slip.new(message, sample_atlas()) }
-
 test "the Confirmed row comes after the directions and the sender" {
-  found = slip("1. Bu Siti jl senopati no 4 dpn masjid cod 85k Dari: Rina [Confirmed]")
+  found = slip_of("1. Bu Siti jl senopati no 4 dpn masjid cod 85k Dari: Rina [Confirmed]")
   expect found.text() == """
     To          Bu Siti
     Address     Jl. Senopati No. 4
@@ -23,20 +21,20 @@ test "the Confirmed row comes after the directions and the sender" {
 test "the mark may have any case, and isn't a direction" {
   message = "Bu Siti jl senopati no 4"
   for mark in [" [confirmed]", "[CONFIRMED]", "\n[cOnFiRmEd]", " [confirmed] [Confirmed]"] {
-    found = slip("{message}{mark}")
+    found = slip_of("{message}{mark}")
     expect found.status() == :ready
-    expect found.text() == slip(message).text() + "Confirmed   by phone\n"
+    expect found.text() == slip_of(message).text() + "Confirmed   by phone\n"
   }
 }
 
 test "it needs its brackets" {
   for rest in ["sudah confirmed", "(confirmed)", "[confirmed", "[not confirmed]"] {
-    found = slip("jl melati tebet, {rest}")
+    found = slip_of("jl melati tebet, {rest}")
     expect found.status() == :in_doubt and row_of(found, "Directions") == rest
     expect row_of(found, "Confirmed") is none
   }
 
-  expect slip("[ confirmed ]").text() == "Directions  confirmed\n"
+  expect slip_of("[ confirmed ]").text() == "Directions  confirmed\n"
 }
 
 fn without_row(message: Str, atlas: Atlas) -> Text {
@@ -77,7 +75,7 @@ test "a mark at either end of any line, or on its own, only adds its row" (seed:
 
 test "a mark beside a list number confirms that message, and not the one above" {
   for second in ["[confirmed] 2. gg 4", "2.[confirmed] gg 4", "2. gg 4\n[confirmed]"] {
-    found = Batch.new().with_text("1. gg 3\n{second}\n3. gg 5", sample_atlas())
+    found = batch_of("1. gg 3\n{second}\n3. gg 5")
     expect found.messages.map(message => row_of(message.reading.slip, "Confirmed") else "")
       == ["", "by phone", ""]
   }

@@ -1,10 +1,8 @@
 // Accounts for every word of a message on its printed slip. It takes the message's parts from the
 // program, but has its own idea of what a label is, and of what a listed name can stand for.
-import ./helpers { drawn_messages, drawn_orders, phrases, sample_atlas, sample_rows }
+import ./helpers { drawn_messages, drawn_orders, keys, phrases, sample_atlas, sample_rows }
 import ./slip { Atlas, Piece, Slip }
 import ./words
-
-fn keys(text: Str) -> List<Text> { words.split(text).map(word => word.key) }
 
 // How each label is printed, and all the ways to write it.
 const label_spellings: List<(Role, Text, Text)> = [

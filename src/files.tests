@@ -1,14 +1,12 @@
 import system { FakeDisk }
 import tasks
-import ./helpers { sample_atlas }
+import ./helpers { batch_of }
 
 with Fs, Disk, FileInfo, FileControl = FakeDisk.new()
 
 fn paths() -> Paths {
   Paths { places: "places.csv", batch: "batch.txt", slips: "slips.txt" }
 }
-
-fn batch_of(text: Str) -> Batch { Batch.new().with_text(text, sample_atlas()) }
 
 test "the slips follow each change to the batch" {
   var (files, _) = open(paths())

@@ -1,6 +1,9 @@
 import random
+import ./answers { Choice, answers_for }
+import ./batch { Batch }
 import ./places { PlaceList }
 import ./slip { Atlas, Slip }
+import ./words
 
 pub const sample_places: [u8] = embed "../sample/places.csv"
 
@@ -14,6 +17,13 @@ pub fn sample_atlas() -> Atlas { Atlas.new(sample_list()) }
 pub fn atlas_with(rows: Str) -> Atlas {
   Atlas.new(PlaceList.from_csv(sample_places.utf8_lossy() + rows) catch e { panic("{e}") })
 }
+
+pub fn slip_of(message: Str) -> Slip { Slip.new(message, sample_atlas()) }
+
+pub fn batch_of(text: Str) -> Batch { Batch.new().with_text(text, sample_atlas()) }
+
+// The words of a text, in lower case.
+pub fn keys(text: Str) -> List<Text> { words.split(text).map(word => word.key) }
 
 // The slip's status, and then its lines without their headings.
 pub fn summary(message: Str) -> List<Text> { summary_in(message, sample_atlas()) }
@@ -31,7 +41,21 @@ pub fn row_of(slip: Slip, heading: Str) -> Text? {
 }
 
 pub fn asked(message: Str) -> List<Text> {
-  Slip.new(message, sample_atlas()).questions.map(question => question.text)
+  slip_of(message).questions.map(question => question.text)
+}
+
+pub const how_much = "How much is there to collect for COD?"
+
+// What Ctrl-O offers, which is the answers to the first question.
+pub fn choices_for(message: Str, atlas: Atlas) -> List<Choice> {
+  question = Slip.new(message, atlas).questions.first() else return []
+  answers_for(atlas.list, message, atlas.address_in(message), question.topic)
+}
+
+// The message as this choice would leave it. It's written apart from `App.choose`, which view.tests
+// checks against it.
+pub fn applied(message: Str, choice: Choice) -> Text {
+  "{message[..choice.start]}{choice.text}{message[choice.end..]}"
 }
 
 // The rows of the sample, for tests that go by the file alone, and not by how the program finds or

@@ -1,19 +1,17 @@
 // Two orders that were pasted with no blank line between them, and so are read as one message.
-import ./answers { answers_for }
 import ./batch { Batch }
-import ./helpers { asked, row_of, sample_atlas, summary }
+import ./helpers {
+  applied, asked, batch_of, choices_for, drawn_messages, row_of, sample_atlas, slip_of, summary,
+}
 import ./slip { Slip }
 
 const separate = "Or are these separate messages?"
 
 // The batch that's left once the message's first question has had its only answer.
 fn answered(message: Str) -> Batch {
-  atlas = sample_atlas()
-  topic = Slip.new(message, atlas).questions[0].topic
-  [choice] = answers_for(atlas.list, message, atlas.address_in(message), topic)
-    else panic("there's one answer")
+  [choice] = choices_for(message, sample_atlas()) else panic("there's one answer")
   expect choice.title == "Make each line a message of its own"
-  Batch.new().with_text(choice.text, atlas)
+  batch_of(applied(message, choice))
 }
 
 test "two blocks are asked about, and can be made into two parcels" {
@@ -58,8 +56,8 @@ test "one that's repeated, or is a landmark's or the sender's, isn't" {
 test "any two of one kind are named just if they differ, whatever is around them" (seed: u64) {
   set_time_limit(120s)
   atlas = sample_atlas()
-  [before, between] = helpers.drawn_messages(seed, 2).map(text => text.replace("blok", "kav"))
-    else panic("two were drawn")
+  [before, between] =
+    drawn_messages(seed, 2).map(text => text.replace("blok", "kav")) else panic("two were drawn")
   for (written, label) in [
     ("blok", "Blok"),
     ("Block", "Blok"),
@@ -86,7 +84,7 @@ test "any two of one kind are named just if they differ, whatever is around them
 test "a block later in a landmark is the address's" {
   message = "perum griya asri blok a1 ragunan, dekat masjid blok a2"
   expect summary(message)[..2] == ["IN DOUBT", "Perum. Griya Asri Blok A1 Blok A2"]
-  expect row_of(Slip.new(message, sample_atlas()), "Directions") == "dekat masjid"
+  expect row_of(slip_of(message), "Directions") == "dekat masjid"
   expect asked(message) == ["Is it Blok A1 or Blok A2? {separate}"]
 }
 

@@ -1,19 +1,17 @@
 // Mobile numbers and postal codes, which can both have a group of five digits.
 import random
 import ./answers { answers_for }
-import ./helpers { phrases, sample_atlas }
+import ./helpers { applied, phrases, sample_atlas, slip_of }
 import ./slip { Atlas, Slip, Status }
 import ./vocabulary { Role }
 import ./words
-
-fn slip(message: Str) -> Slip { Slip.new(message, sample_atlas()) }
 
 fn names_of(found: Slip, role: Role) -> List<Text> {
   found.fields.filter(field => field.role == role).map(field => field.name)
 }
 
 test "a mobile number may end in a group of five digits" {
-  run_on = slip("Bu Siti +62 895-3456-78901 jl melati no 3 tebet")
+  run_on = slip_of("Bu Siti +62 895-3456-78901 jl melati no 3 tebet")
   expect run_on.status() == :ready
   expect run_on.text() == """
     To          Bu Siti, +62 895-3456-78901
@@ -23,7 +21,7 @@ test "a mobile number may end in a group of five digits" {
 
     """
 
-  form = slip("Nama: Bu Siti\nNo HP: 0895 3456 78901\nAlamat: jl melati no 3 tebet 12810")
+  form = slip_of("Nama: Bu Siti\nNo HP: 0895 3456 78901\nAlamat: jl melati no 3 tebet 12810")
   expect form.status() == :ready
   expect form.text() == """
     To          Bu Siti, 0895 3456 78901
@@ -36,7 +34,7 @@ test "a mobile number may end in a group of five digits" {
 
 test "the five digits may be in the middle, or equal a listed postal code" {
   for phone in ["0812 34567 890", "+62 895-3456-10330"] {
-    found = slip("Bu Siti {phone} jl melati no 3 tebet")
+    found = slip_of("Bu Siti {phone} jl melati no 3 tebet")
     expect found.status() == :ready
     expect found.text().starts_with("To          Bu Siti, {phone}\n")
     expect found.text().ends_with(", 12810*\n")
@@ -49,7 +47,7 @@ test "five digits before a mobile number, or after a complete one, are a postal 
     ("Bu Siti 0812 3456 789 10330 jl melati no 3 tebet", "0812 3456 789"),
     ("Jl. Melati no 3 Tebet RT 03 RW 08 10330 0812 3456 7890", "0812 3456 7890"),
   ] {
-    found = slip(message)
+    found = slip_of(message)
     expect found.status() == :conflict
     expect names_of(found, :phone) == [phone] and names_of(found, :place(:postal_code)) == ["10330"]
     expect found.questions.size == 1
@@ -62,7 +60,7 @@ fn outcomes(message: Str, atlas: Atlas) -> List<Text> {
   address = atlas.address_in(message)
   Slip.new(message, atlas).questions
     .flat_map(question => answers_for(atlas.list, message, address, question.topic))
-    .map(choice => "{message[..choice.start]}{choice.text}{message[choice.end..]}")
+    .map(choice => applied(message, choice))
 }
 
 test "an answer changes the postal code, and not the mobile number beside it" {
@@ -139,7 +137,7 @@ test "five digits that don't complete a mobile number are a postal code" {
     "0274 5551 10330",
     "+62 274 5551 10330",
   ] {
-    found = slip("jl melati no 3 tebet {digits}")
+    found = slip_of("jl melati no 3 tebet {digits}")
     expect found.status() == :conflict and names_of(found, :place(:postal_code)).has("10330")
   }
 }
@@ -173,18 +171,18 @@ test "digits that only begin like a mobile number stay in their own part" {
     for phone in ["0812 3456 7890", "0895 3456 78901", "021 555 1234"] {
       message = "jl melati tebet, unit 0812 {rest}{phone}"
       expect misreading(message, [phone], "12810", atlas) == none
-      expect names_of(slip(message), :unit) == ["0812"]
+      expect names_of(slip_of(message), :unit) == ["0812"]
     }
   }
 
   // Bali's postal codes begin with 8.
-  expect slip("no 62 80361 0361 751234").fields.map(field => field.text())
+  expect slip_of("no 62 80361 0361 751234").fields.map(field => field.text())
     == ["No. 62", "80361", "0361 751234"]
 }
 
 test "a price or a landline that begins with 62 doesn't take in a postal code" {
   for rest in ["(021) 6281234 10330", "Rp 62.800 10330 50 m dari masjid", "cod 62.800.000 10330"] {
-    found = slip("jl melati no 3 tebet {rest}")
+    found = slip_of("jl melati no 3 tebet {rest}")
     expect found.status() == :conflict and names_of(found, :place(:postal_code)) == ["10330"]
   }
 }
@@ -209,7 +207,7 @@ test "a mobile number is whole on the To row, whichever phrase comes before it" 
 
 test "a count of parcels isn't a mobile number's last digit" {
   for (phone, count) in [("0812-3456-7890", "2 paket"), ("0812 3456 7890", "1 dus")] {
-    found = slip("jl melati no 3 tebet {phone} {count}")
+    found = slip_of("jl melati no 3 tebet {phone} {count}")
     expect found.status() == :ready
     expect names_of(found, :phone) == [phone] and names_of(found, :note) == [count]
   }
@@ -217,12 +215,12 @@ test "a count of parcels isn't a mobile number's last digit" {
 
 test "a last digit that counts nothing is the number's" {
   for rest in ["", ", paket kecil", "\npaket kecil", " titip paket"] {
-    expect names_of(slip("jl melati no 3 tebet 0895 3456 7890 1{rest}"), :phone)
+    expect names_of(slip_of("jl melati no 3 tebet 0895 3456 7890 1{rest}"), :phone)
       == ["0895 3456 7890 1"]
   }
 
   // Without it, this one would have only nine digits.
-  expect names_of(slip("0812 3456 7 8 paket"), :phone) == ["0812 3456 7 8"]
+  expect names_of(slip_of("0812 3456 7 8 paket"), :phone) == ["0812 3456 7 8"]
 }
 
 test "a count after a mobile number changes nothing but the directions" (seed: u64) {
@@ -248,7 +246,7 @@ test "a count after a mobile number changes nothing but the directions" (seed: u
 
 test "a price that equals a listed postal code is one" {
   for word in ["cod", "COD:", "Rp", "Rp."] {
-    expect slip("jl melati 5 {word} 12810").text().contains("Kel. Tebet Barat*")
-    expect slip("jl melati 5 tebet {word} 10330").status() == :conflict
+    expect slip_of("jl melati 5 {word} 12810").text().contains("Kel. Tebet Barat*")
+    expect slip_of("jl melati 5 tebet {word} 10330").status() == :conflict
   }
 }

@@ -1,4 +1,6 @@
-import ./helpers { asked, drawn_messages, phrases, sample_atlas, sample_rows, summary }
+import ./helpers {
+  asked, atlas_with, drawn_messages, phrases, sample_atlas, sample_rows, slip_of, summary,
+}
 import ./slip { Atlas, Piece, Slip }
 
 test "a complete address raises no question" {
@@ -128,7 +130,7 @@ test "a district inside a name raises no question if another area is named" {
 
 test "a listed street that's named after another district is in doubt until an area is named" {
   row = "DKI Jakarta,Jakarta Pusat,Menteng,Cikini,10330,Jatinegara Lama\n"
-  atlas = Atlas.new(PlaceList.from_csv(helpers.sample_places.utf8_lossy() + row))
+  atlas = atlas_with(row)
   expect Slip.new("jl jatinegara lama no 3 10330", atlas).questions.map(question => question.text)
     == [
       "Jl. Jatinegara Lama mentions Kec. Jatinegara, but the rest is elsewhere. Is it Kec. Menteng?",
@@ -173,7 +175,7 @@ test "a street alone doesn't settle an address whose directions may name another
   expect asked(message) == [is_it_in_senayan]
   expect asked("jl senopati no 4, titip satpam") == [is_it_in_senayan]
 
-  slip = Slip.new(message, sample_atlas())
+  slip = slip_of(message)
   expect slip.status() == :in_doubt and slip.text().contains("Kel. Senayan*, Kec. Kebayoran Baru*")
 }
 
@@ -221,7 +223,7 @@ test "a postal code isn't taken for a name, or for the start of a phone number" 
   expect asked("jl melati 5 kec tebet 62115 0812-3456-7890")
     == ["Postal code 62115 isn't in the place list. Is it 12810?"]
   for phone in ["62812 3456 7890", "08123 456 7890", "+62215 551234"] {
-    slip = Slip.new("jl melati 5 kec tebet {phone}", sample_atlas())
+    slip = slip_of("jl melati 5 kec tebet {phone}")
     expect slip.status() == :ready and slip.text().starts_with("To          {phone}\n")
   }
 }
@@ -229,7 +231,7 @@ test "a postal code isn't taken for a name, or for the start of a phone number" 
 // The sample, with postal codes that begin as phone numbers do.
 fn atlas_with_phone_like_codes() -> Atlas {
   rows = ["62115", "62812", "08123"].map(code => "P,C,Jauh,Sana {code[..3]},{code},\n")
-  Atlas.new(PlaceList.from_csv(helpers.sample_places.utf8_lossy() + rows.join("")))
+  atlas_with(rows.join(""))
 }
 
 test "a listed code may begin a mobile number, but not take the start of the one after it" {

@@ -1,9 +1,7 @@
-import ./helpers { asked, drawn_messages, phrases, row_of, sample_atlas, summary }
+import ./helpers { asked, drawn_messages, keys, phrases, row_of, sample_atlas, slip_of, summary }
 import ./slip { Atlas, Slip }
 
-fn slip(message: Str) -> Slip { Slip.new(message, sample_atlas()) }
-
-fn sender(message: Str) -> Text? { row_of(slip(message), "Sender") }
+fn sender(message: Str) -> Text? { row_of(slip_of(message), "Sender") }
 
 test "the shop's phone and area stay out of the customer's address" {
   message = """
@@ -16,8 +14,8 @@ test "the shop's phone and area stay out of the customer's address" {
   expect sender(message) == "Toko Berkah 0822-1111-2222, Jl. Raden Saleh no 9 Cikini"
   expect asked(message)
     == ["Which neighborhood is it: Kel. Tebet Barat (Kec. Tebet) or Kel. Cikini (Kec. Menteng)?"]
-  expect slip("{message} Tebet").status() == :ready
-  expect slip("{message} Tebet 10330").status() == :conflict
+  expect slip_of("{message} Tebet").status() == :ready
+  expect slip_of("{message} Tebet 10330").status() == :conflict
   expect asked("{message} Tebet 10330")
     .any(text => text.contains("Kec. Tebet") and text.contains("10330"))
 }
@@ -31,8 +29,8 @@ test "the Sender row comes after the directions, and Catatan: ends its section" 
     *Dari:* Hijab Store Bandung
     Catatan: titip satpam
     """
-  expect slip(message).status() == :ready
-  expect slip(message).text() == """
+  expect slip_of(message).status() == :ready
+  expect slip_of(message).text() == """
     To          Andi Wijaya, 0813-1122-3344
     Address     Jl. Kenanga No. 10
                 Kel. Tebet Timur, Kec. Tebet*
@@ -53,7 +51,8 @@ test "a form may say whose each field is" {
     """
   for written in [message, message.replace("\n", " ")] {
     expect summary(written)[..2] == ["READY", "Dewi, 0857 1111 2222"]
-    expect sender(written) == "Rina, 0822-1111-2222" and row_of(slip(written), "Directions") is none
+    expect sender(written) == "Rina, 0822-1111-2222"
+      and row_of(slip_of(written), "Directions") is none
   }
 }
 
@@ -80,7 +79,7 @@ test "with no colon, or in a chat's timestamp line, there's no sender" {
     "Jl. Melati no 3 Tebet, tanya pengirim",
     "[09/01 08.15] Budi Pengirim: Jl. Melati no 3 Tebet",
   ] {
-    expect slip(message).status() == :ready and sender(message) is none
+    expect slip_of(message).status() == :ready and sender(message) is none
   }
 }
 
@@ -123,8 +122,6 @@ fn without_sender(message: Str, atlas: Atlas) -> List<Text> {
       .flat_map(line => line.pieces.map(piece => piece.text))
     + found.questions.map(question => question.text)
 }
-
-fn keys(text: Str) -> List<Text> { words.split(text).map(word => word.key) }
 
 test "whatever a sender's section says, it's all on its row and changes no other" (
   seed: u64,

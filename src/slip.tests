@@ -1,10 +1,8 @@
-import ./helpers { drawn_messages, sample_atlas, summary }
-
-fn slip(message: Str) -> Slip { Slip.new(message, sample_atlas()) }
+import ./helpers { drawn_messages, sample_atlas, slip_of, summary }
 
 test "a run-on message becomes a tidy slip" {
   message = "bu siti 081234567890 jl melati gg 3 no12a rt3/5 blkg pagar biru tebet jaksel"
-  expect slip(message).text() == """
+  expect slip_of(message).text() == """
     To          Bu Siti, 081234567890
     Address     Jl. Melati Gg. 3 No. 12A
                 RT 003 / RW 005
@@ -16,7 +14,7 @@ test "a run-on message becomes a tidy slip" {
 }
 
 test "abbreviations are spelled out once the list settles them" {
-  expect slip("Jl. Jend A Yani 9, bdg").text() == """
+  expect slip_of("Jl. Jend A Yani 9, bdg").text() == """
     Address     Jl. Jenderal Ahmad Yani No. 9
                 Kel. Sukamaju*, Kec. Cibeunying Kidul*
                 Kota Bandung, Jawa Barat*, 40121*
@@ -25,14 +23,14 @@ test "abbreviations are spelled out once the list settles them" {
 }
 
 test "both sides of a conflict stay as they were written" {
-  expect slip("kec tebet jaksel 10330").text()
+  expect slip_of("kec tebet jaksel 10330").text()
     == "Address     Kec. Tebet\n            Jaksel, 10330\n"
 }
 
 test "a name with no label is taken for the broadest place that fits" {
-  expect slip("menteng").text().contains("Address     Kec. Menteng\n")
-  expect slip("menteng 10310").text().contains("Kel. Menteng*, Kec. Menteng\n")
-  expect slip("tebet, kec. tebet").text().count("Tebet") == 1
+  expect slip_of("menteng").text().contains("Address     Kec. Menteng\n")
+  expect slip_of("menteng 10310").text().contains("Kel. Menteng*, Kec. Menteng\n")
+  expect slip_of("tebet, kec. tebet").text().count("Tebet") == 1
 }
 
 // Pieces of real messages, and for each, what the slip has to show whatever is around it.
@@ -61,14 +59,14 @@ table Scrap         | written: Str    | kept: Str {
 }
 
 test "what was written is on the slip, in any order and company" (scraps: List<Scrap>) {
-  text = slip(scraps.map(scrap => scrap.written).join(" ")).text().lower_ascii()
+  text = slip_of(scraps.map(scrap => scrap.written).join(" ")).text().lower_ascii()
   for scrap in scraps { expect text.contains(scrap.kept) }
 }
 
 test "a direction that's given twice is followed twice" {
-  expect slip("belok kiri\nlurus\nbelok kiri").text()
+  expect slip_of("belok kiri\nlurus\nbelok kiri").text()
     == "Directions  belok kiri; lurus; belok kiri\n"
-  expect slip("belok kiri gg 3 belok kiri").text().ends_with("belok kiri; belok kiri\n")
+  expect slip_of("belok kiri gg 3 belok kiri").text().ends_with("belok kiri; belok kiri\n")
 }
 
 test "a name may have a color, an everyday word or a listed area in it" {
@@ -90,13 +88,13 @@ test "a name may have a color, an everyday word or a listed area in it" {
 }
 
 test "a place inside a name doesn't settle the address" {
-  street = slip("Jl. Melati Putih no 2 Tebet")
+  street = slip_of("Jl. Melati Putih no 2 Tebet")
   expect street.status() == :in_doubt
   expect street.questions[0].text.starts_with("Jl. Melati Putih isn't in the place list.")
 
   estate = "Komp. Puri Dago Mas No. 3, Bandung"
   expect summary(estate)[..2] == ["IN DOUBT", "Komp. Puri Dago Mas No. 3"]
-  expect slip(estate).questions[0].text.starts_with("Which neighborhood is it")
+  expect slip_of(estate).questions[0].text.starts_with("Which neighborhood is it")
 
   expect summary("Apartemen Grand Menteng Residence tower A lt 5 unit 2, Jl. Melati, Tebet") == [
     "READY",
@@ -109,7 +107,7 @@ test "a place inside a name doesn't settle the address" {
 test "a district inside a name is asked about if it doesn't fit" {
   message = "Perum Griya Tebet blok C no 2, 10330"
   expect summary(message)[..2] == ["IN DOUBT", "Perum. Griya Tebet Blok C No. 2"]
-  expect slip(message).questions[0].text.contains("Kec. Tebet")
+  expect slip_of(message).questions[0].text.contains("Kec. Tebet")
 }
 
 test "directions end a name, and so does an area after a listed street or before RT" {
@@ -223,7 +221,7 @@ test "a street that's only part of a listed name is kept as written, and asked a
     ("Jl. Sunter no 4 Tanjung Priok", "Jl. Sunter No. 4", "Is it Jl. Danau Sunter Utara?"),
   ] {
     expect summary(message)[..2] == ["IN DOUBT", house]
-    expect slip(message).questions.map(asked => asked.text) == [question]
+    expect slip_of(message).questions.map(asked => asked.text) == [question]
   }
 }
 
@@ -276,7 +274,7 @@ test "a phone number on the next line isn't a name's house number" {
     "Kel. Ragunan, Kec. Pasar Minggu*",
     "Jakarta Selatan*, DKI Jakarta*, 12550*",
   ]
-  expect slip(message).questions.map(asked => asked.text)
+  expect slip_of(message).questions.map(asked => asked.text)
     == ["What's the house number, or a landmark beside it?"]
   for line in ["0812 34567 890", "No. 0895-3456-78901", "+62 895 3456 78901"] {
     expect summary("Jl. Anyelir Ragunan\n{line}")[2] == "Jl. Anyelir"
@@ -284,8 +282,8 @@ test "a phone number on the next line isn't a name's house number" {
 }
 
 test "a Kota isn't taken for the Kabupaten of the same name, or the other way round" {
-  expect slip("kp sawah no 1 sukamaju majalaya kodya bandung").status() == :conflict
-  expect slip("kp sawah no 1 sukamaju 40121\nKota: Kab. Bandung").status() == :conflict
+  expect slip_of("kp sawah no 1 sukamaju majalaya kodya bandung").status() == :conflict
+  expect slip_of("kp sawah no 1 sukamaju 40121\nKota: Kab. Bandung").status() == :conflict
 }
 
 test "a form's heading may come before a city's own title" {

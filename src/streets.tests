@@ -1,17 +1,12 @@
 // Streets whose names have single letters or initials.
-import ./answers { answers_for }
-import ./helpers { asked, atlas_with, sample_atlas, summary, summary_in }
+import ./helpers { asked, atlas_with, choices_for, sample_atlas, summary, summary_in }
 import ./slip { Slip }
 
 test "a street of one letter is kept as written, and asked about" {
   message = "jl k no 5 tebet"
   expect summary(message)[..2] == ["IN DOUBT", "Jl. K No. 5"]
   expect asked(message) == ["Is it Jl. Kenanga?"]
-
-  atlas = sample_atlas()
-  topic = Slip.new(message, atlas).questions[0].topic
-  choices = answers_for(atlas.list, message, atlas.address_in(message), topic)
-  expect choices.map(choice => choice.title)
+  expect choices_for(message, sample_atlas()).map(choice => choice.title)
     == ["Jl. Kenanga (Kel. Tebet Timur)", "Keep Jl. K: I've checked it"]
 }
 

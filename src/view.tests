@@ -1,6 +1,5 @@
 // A Session runs the view with no terminal.
-import ./batch
-import ./helpers { drawn_messages, drawn_orders, row_of, sample_atlas }
+import ./helpers { applied, batch_of, drawn_messages, drawn_orders, row_of, sample_atlas }
 
 type Desk { app: App, session: ui.Session }
 
@@ -163,7 +162,7 @@ test "whatever is pressed, the slips are those of the text" (
   set_time_limit(120s)
   var desk = Desk.new("", (columns, rows / 4))
   for stroke in strokes { _ = desk.press(stroke.keys) }
-  expect desk.app.batch.value == batch.Batch.new().with_text(desk.app.batch.text, sample_atlas())
+  expect desk.app.batch.value == batch_of(desk.app.batch.text)
 }
 
 test "the neighborhood of a street that stands alone is confirmed by an answer" {
@@ -206,8 +205,7 @@ test "an answer changes nothing else in the batch, and undo takes it back" (seed
   choice = menu.choices[at]
   offset = desk.app.batch.messages[desk.app.current() else 0].start
   _ = desk.press("{at + 1}")
-  expect desk.app.batch.text
-    == "{text[..offset + choice.start]}{choice.text}{text[offset + choice.end..]}"
+  expect desk.app.batch.text == text[..offset] + applied(text[offset..], choice)
 
   _ = desk.press(undo)
   expect desk.app.batch.text == text

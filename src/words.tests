@@ -1,4 +1,4 @@
-fn keys(text: Str) -> List<Text> { split(text).map(word => word.key) }
+import ./helpers { keys }
 
 expect keys("Jl.Melati no12A, RT03/05") == ["jl", "melati", "no", "12", "a", "rt", "03", "05"]
 expect keys("📍Cafe\u{301}\u{a0}“Biru”") == ["📍", "cafe", "biru"]
