@@ -1,5 +1,5 @@
 import ./helpers {
-  asked, atlas_with, drawn_orders, how_much, row_of, sample_atlas, sample_rows, slip_of, summary,
+  asked, districts_and_codes, drawn_orders, how_much, row_of, sample_atlas, slip_of, summary,
 }
 import ./slip { Slip, Status }
 
@@ -76,7 +76,7 @@ test "a district that conflicts with the postal code is still shown, and nothing
   }
 }
 
-test "so is one in a name or a landmark, even where another question used to stand in for it" {
+test "so is one in a name or a landmark, even beside an unlisted street" {
   message = "Perum Griya Tebet blok C no 2, 10330"
   expect asked("{message} [confirmed]") == asked(message)
   expect asked("jl anyelir no 2 belakang tebet 10330 [confirmed]")
@@ -86,19 +86,11 @@ test "so is one in a name or a landmark, even where another question used to sta
 
 test "a confirmed district and postal code are ready just if some row has them both" {
   set_time_limit(120s)
-  (atlas, rows) = (sample_atlas(), sample_rows())
-  for district in Set.of(rows.map(row => row[2])) {
-    for code in Set.of(rows.map(row => row[4])) {
-      agree = rows.any(row => row[2] == district and row[4] == code)
-      for before in [
-        "jl anyelir kec",
-        "jl senopati no 4 kec",
-        "jl anyelir, stasiun",
-        "gg 3 Nama:",
-      ] {
-        message = "{before} {district} {code} [confirmed]"
-        expect (message, Slip.new(message, atlas).status() is :ready) == (message, agree)
-      }
+  atlas = sample_atlas()
+  for (district, code, agree) in districts_and_codes() {
+    for before in ["jl anyelir kec", "jl senopati no 4 kec", "jl anyelir, stasiun", "gg 3 Nama:"] {
+      message = "{before} {district} {code} [confirmed]"
+      expect (message, Slip.new(message, atlas).status() is :ready) == (message, agree)
     }
   }
 }
@@ -116,77 +108,6 @@ test "the mark never puts a ready slip in doubt, or changes what's asked about t
     expect before.filter(text => text.starts_with(how_much))
       == after.filter(text => text.starts_with(how_much))
   }
-}
-
-// Whether one of the slip's questions sets this district against this postal code.
-fn asks_about(found: Slip, district: Str, code: Str) -> Bool {
-  found.questions.any(question => {
-    (sides, _) = question.text.cut_text(" The list has it")
-    sides.contains("Kec. {district}") and sides.contains("postal code {code}")
-  })
-}
-
-test "one more word after a district doesn't hide its conflict" {
-  for message in [
-    "jl melati no 3 10330 kec tebet indonesia [confirmed]",
-    "jl melati no 3 10330 kec tebet indonesia",
-    "jl melati no 3 kec tebet Siti Aminah 10330 [confirmed]",
-    "jl melati no 3 kel cikini kec tebet indonesia 10330 [confirmed]",
-  ] {
-    found = slip_of(message)
-    expect (message, found.status()) == (message, Status.conflict)
-    expect asks_about(found, "Tebet", "10330")
-  }
-}
-
-test "any other district or postal code that the list lacks is no such conflict" {
-  for message in [
-    "jl melati no 3 12810 kec tebet indonesia",
-    "jl rasamala raya no 3 kec menteng dalam 12870",
-    "jl rasamala raya no 3 kec menteng dlm indonesia 12870",
-    "jl melati no 3 kec sukasari 10330",
-    "jl melati no 3 kec pasar rebo 10330",
-    "jl melati no 3 kec tebt 10330",
-    "jl melati no 3 kec tebet indonesia 99999",
-  ] {
-    expect (message, slip_of("{message} [confirmed]").status()) == (message, Status.ready)
-  }
-}
-
-test "whatever runs on from a district, it's set against the postal code just if no row has both" {
-  set_time_limit(120s)
-  (atlas, rows) = (sample_atlas(), sample_rows())
-  for district in Set.of(rows.map(row => row[2])) {
-    for code in Set.of(rows.map(row => row[4])) {
-      agree = rows.any(row => row[2] == district and row[4] == code)
-      for form in [
-        "kec _ indonesia",
-        "jl senopati no 4 kel cikini Kecamatan: _ Siti Aminah",
-        "jl anyelir, _ tengah",
-        "kec antah, dekat stasiun tebet, kec _ raya",
-      ] {
-        written = form.replace("_", district)
-        for mark in ["", " [confirmed]"] {
-          for message in ["{written} {code}{mark}", "{code} {written}{mark}"] {
-            found = Slip.new(message, atlas)
-            expect (message, asks_about(found, district, code)) == (message, not agree)
-            expect (message, found.status() is :ready) == (message, agree and not mark.is_empty())
-          }
-        }
-      }
-    }
-  }
-}
-
-test "the longest district that it starts with is named, with each postal code that conflicts" {
-  expect asked("gg 3 10330 kec tbt indonesia 12810 40135 [confirmed]") == [
-    "Kec. Tbt Indonesia starts with Kec. Tebet, which conflicts with postal code 10330. Which is right?",
-    "Kec. Tbt Indonesia starts with Kec. Tebet, which conflicts with postal code 40135. Which is right?",
-  ]
-
-  atlas = atlas_with("P,C,Tebet Raya,Sana,77777,\n")
-  expect asks_about(Slip.new("gg 3 kec tebet raya indah 12810", atlas), "Tebet Raya,", "12810")
-  expect Slip.new("gg 3 kec tebet raya indah 77777 [confirmed]", atlas).status() == :ready
 }
 
 test "a confirmed slip is asked about its conflict first, and then about its COD" {

@@ -64,6 +64,19 @@ pub fn sample_rows() -> List<List<Text>> {
   sample_places.utf8_lossy().lines()[1..].map(line => line.split(',').map(cell => "{cell}"))
 }
 
+// Every district in the sample with every postal code, and whether some row has them both.
+pub fn districts_and_codes() -> List<(Text, Text, Bool)> {
+  rows = sample_rows()
+  var pairs = List<(Text, Text, Bool)>()
+  for district in Set.of(rows.map(row => row[2])) {
+    for code in Set.of(rows.map(row => row[4])) {
+      pairs.push((district, code, rows.any(row => row[2] == district and row[4] == code)))
+    }
+  }
+
+  pairs
+}
+
 // Pieces of real messages: places that are listed, shortened, misspelled and unlisted, the other
 // parts of an address, directions, and labels with nothing to label.
 const phrase_lines: List<Text> = [

@@ -101,12 +101,19 @@ test "a damaged place list is reported with its line" {
   expect main() == 1 and has_logged("on line 45 isn't five digits")
 }
 
-test "a batch that's deleted after it was saved is written again at the end" {
+test "the list's Jl. D.I. Panjaitan is found in a pasted batch, with or without its dots" {
   run_as_written()
   Fs.files["places.csv"].extend(
     "DKI Jakarta,Jakarta Timur,Kramat Jati,Cawang,13630,D.I. Panjaitan\n"
   )
   text = ["DI.", "DI", "D.I."].map(initials => "Jl. {initials} Panjaitan no 3 Cawang").join("\n\n")
+  Stdin.after(100ms, "\x1b[200~{text}\x1b[201~{quit}")
+  expect main() == 0 and Fs.files["batch.txt"] == text and Fs.files["slips.txt"].contains("3 ready")
+}
+
+test "a batch that's deleted after it was saved is written again at the end" {
+  run_as_written()
+  text = "jl kemuning 5\n\njl kemuning 7\n\njl senopati 4"
   Stdin.after(100ms, "\x1b[200~{text}\x1b[201~")
   Stdin.after(3500ms, quit)
   (code, saved) = tasks.all(main, () => {

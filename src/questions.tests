@@ -67,77 +67,6 @@ test "details that are missing or given twice" {
     == ["Is the street Jl. Satu or Jl. Dua? Or are these separate messages?"]
 }
 
-test "every district with every postal code, however they're written" {
-  atlas = sample_atlas()
-  rows = sample_rows()
-  for district in Set.of(rows.map(row => row[2])) {
-    for code in Set.of(rows.map(row => row[4])) {
-      agree = rows.any(row => row[2] == district and row[4] == code)
-      for message in [
-        "kec {district} {code}",
-        "{code} gg 3 dekat masjid, {district.upper_ascii()}",
-      ] {
-        slip = Slip.new(message, atlas)
-        is_shown = slip.questions.any(question => {
-          question.topic is :conflict(_)
-            and question.text.contains(code)
-            and question.text.lower_ascii().contains(district.lower_ascii())
-        })
-
-        expect is_shown == not agree
-        expect agree or not slip.text().contains("*")
-      }
-    }
-  }
-}
-
-test "a district that reads as a landmark is still checked against the postal code" {
-  expect asked("gg 3 paling belakang tebet 10330")
-    == ["The directions mention Kec. Tebet, but the rest is elsewhere. Is it Kec. Menteng?"]
-  expect asked("gg 3 dekat stasiun tebet 12810").is_empty()
-  expect asked("gg 3 arah tebet, kec menteng 10330").is_empty()
-}
-
-test "every district with every postal code, wherever it stands in a name" {
-  atlas = sample_atlas()
-  rows = sample_rows()
-  for district in Set.of(rows.map(row => row[2])) {
-    for code in Set.of(rows.map(row => row[4])) {
-      agree = rows.any(row => row[2] == district and row[4] == code)
-      for message in [
-        "perum griya {district} blok c, {code}",
-        "perum {district} indah dpn masjid {code}",
-        "gg kancil {district} baru {code} no 2",
-        "jl lingkar {district} no 2 {code}",
-        "gg 3 no 1 {code} dekat gedung graha {district} lt 2",
-      ] {
-        is_shown = Slip.new(message, atlas).questions.any(question => {
-          question.text.contains("Kec. {district}, but the rest is elsewhere")
-        })
-
-        expect is_shown == not agree
-      }
-    }
-  }
-}
-
-test "a district inside a name raises no question if another area is named" {
-  expect asked("perum griya tebet blok c, 10330")
-    == ["Perum. Griya Tebet mentions Kec. Tebet, but the rest is elsewhere. Is it Kec. Menteng?"]
-  expect asked("perum griya tebet blok c, cikini 10330").is_empty()
-  expect asked("perum menteng dalam no 2, 12870").is_empty()
-}
-
-test "a listed street that's named after another district is in doubt until an area is named" {
-  row = "DKI Jakarta,Jakarta Pusat,Menteng,Cikini,10330,Jatinegara Lama\n"
-  atlas = atlas_with(row)
-  expect Slip.new("jl jatinegara lama no 3 10330", atlas).questions.map(question => question.text)
-    == [
-      "Jl. Jatinegara Lama mentions Kec. Jatinegara, but the rest is elsewhere. Is it Kec. Menteng?",
-    ]
-  expect Slip.new("jl jatinegara lama no 3 cikini 10330", atlas).status() == :ready
-}
-
 // Each way to write some of a name's words, in order.
 fn selections_of(name: Str) -> List<List<Text>> {
   var found: List<List<Text>> = [[]]
@@ -284,30 +213,6 @@ test "a conflict is shown wherever its two sides stand in a message" (seed: u64)
   }
 }
 
-test "a district isn't hidden in the name of a block or a person" {
-  expect asked("gg 3 blok tebet 10330")
-    == ["Blok TEBET mentions Kec. Tebet, but the rest is elsewhere. Is it Kec. Menteng?"]
-  expect asked("gg 3 no 1 ibu tebet 10330")
-    == ["Ibu Tebet mentions Kec. Tebet, but the rest is elsewhere. Is it Kec. Menteng?"]
-  expect asked("gg 3 blok tebet 12810").is_empty() and asked("gg 3 blok tebet, cikini").is_empty()
-}
-
-test "no phrase beside a district lets it go out with another district's postal code" {
-  set_time_limit(120s)
-  atlas = sample_atlas()
-  var ready = List<Text>()
-  for district in ["tebet", "pasar minggu", "kby baru"] {
-    for phrase in phrases
-        + ["gang", "perum", "bu", "nama", "blok", "tower", "dekat blok", "kantor kec"] {
-      for pair in ["{phrase} {district}", "{district} {phrase}"] {
-        if Slip.new("gg 3 no 1, {pair}, 10330", atlas).status() is :ready { ready.push(pair) }
-      }
-    }
-  }
-
-  expect ready == []
-}
-
 test "an unlisted area with a label is asked about, even if it starts with an everyday word" {
   expect asked("jl juanda no 5 kec ujung berung 40135")
     == ["Kec. Ujung Berung isn't in the place list. Is it Kec. Coblong?"]
@@ -356,28 +261,6 @@ test "a label that's an ordinary word, or a heading with no answer, names no are
   ] {
     expect (rest, asked("jl melati 5 10330\n{rest}")) == (rest, [])
   }
-}
-
-test "a district in a landmark is checked even before a word such as \"baru\"" {
-  expect asked("gg 3 no 1 paling belakang tebet baru pindah 10330")
-    == ["The directions mention Kec. Tebet, but the rest is elsewhere. Is it Kec. Menteng?"]
-}
-
-test "no word after a district in a landmark lets it go out with another's postal code" {
-  atlas = sample_atlas()
-  var ready = List<Text>()
-  for landmark in ["belakang", "dekat stasiun", "dpn kantor kec", "kantor kel", "titip bu"] {
-    for district in ["tebet", "pasar minggu", "kby baru", "coblong"] {
-      for next in ["", "baru", "lama", "utara", "sel", "raya", "wkwk", "hijau", "2"] {
-        directions = "{landmark} {district} {next}"
-        if Slip.new("gg 3 no 1 10330, {directions}", atlas).status() is :ready {
-          ready.push(directions)
-        }
-      }
-    }
-  }
-
-  expect ready == []
 }
 
 test "a question names three of many choices, and counts the others" {

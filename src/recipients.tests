@@ -1,5 +1,5 @@
 // The name after a form's "Nama:", which may be a place's name too.
-import ./helpers { asked, sample_atlas, sample_rows, summary, summary_in }
+import ./helpers { asked, districts_and_codes, sample_atlas, sample_rows, summary, summary_in }
 import ./slip { Slip }
 
 test "a surname that's also a neighborhood doesn't settle the address" {
@@ -43,13 +43,10 @@ test "every area may be in a recipient's name, where it changes no place on the 
 
 test "every district in a recipient's name is checked against every postal code" {
   atlas = sample_atlas()
-  rows = sample_rows()
-  for district in Set.of(rows.map(row => row[2])) {
-    for code in Set.of(rows.map(row => row[4])) {
-      slip = Slip.new("Penerima: Dewi {district} {code}\ngg 3 no 1", atlas)
-      is_shown = slip.questions.any(question => question.text.contains("mentions Kec. {district}"))
-      expect is_shown == not rows.any(row => row[2] == district and row[4] == code)
-    }
+  for (district, code, agree) in districts_and_codes() {
+    slip = Slip.new("Penerima: Dewi {district} {code}\ngg 3 no 1", atlas)
+    is_shown = slip.questions.any(question => question.text.contains("mentions Kec. {district}"))
+    expect is_shown == not agree
   }
 }
 
