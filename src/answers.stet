@@ -1,7 +1,7 @@
 // The answers that the place list can offer to a question. Each is an edit to the message, so the
 // batch's text is all that has to be saved, and undo takes an answer back.
 import ./fitting { places_at }
-import ./header { may_touch_list_number }
+import ./sources { may_touch_list_number }
 import ./headings { is_below_name_heading, is_in_name_line }
 import ./names { near_spelling_size }
 import ./parts { Part, checked_mark }

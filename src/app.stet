@@ -109,12 +109,12 @@ fn App.go_to_doubt(edit self, direction: Int) {
 // Offers the answers to the current message's first question.
 fn App.offer_answers(edit self) {
   message = @batch.messages.get(@current() else 0) else return
-  question = message.reading.slip.questions.first() else {
+  question = message.content.slip.questions.first() else {
     @notice = "This address is ready."
     return
   }
 
-  text = blanked(message.reading.text)
+  text = blanked(message.content.text)
   choices = answers_for(@atlas.list, text, @atlas.address_in(text), question.topic)
   if choices.is_empty() {
     @notice = "The place list has no answer to offer. Type it into the message."
@@ -128,7 +128,7 @@ fn App.complete(edit self) {
   message = @batch.messages.get(@current() else 0) else return
   if not message.start <= @cursor() <= message.end { return }
 
-  choices = completions(@atlas.value, message.reading.text, @cursor() - message.start)
+  choices = completions(@atlas.value, message.content.text, @cursor() - message.start)
   if choices.is_empty() {
     @notice = "No listed name starts that way and fits the rest of the address."
     return
@@ -151,7 +151,7 @@ fn App.toggle_mark(edit self) {
   cursor = @cursor()
   if not message.start <= cursor <= message.end { return }
 
-  text = toggled(message.reading.text)
+  text = toggled(message.content.text)
   end = message.start + text.size
   @replace(message.start, message.end, text)
 

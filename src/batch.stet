@@ -1,13 +1,15 @@
 // A batch of messages, each with its slip.
 import ./amounts { in_rupiah }
-import ./confirmation { has_header }
+import ./confirmation { starts_with_source }
 import ./fields { is_for_printing }
 import ./slip { Atlas, Slip, Status, as_printed, filled_mark, heading_width }
 import ./words { is_unseen }
 
 // `start` and `end` are byte offsets in the batch's text.
-pub data Message { start: Size, end: Size, reading: Frozen<Reading> }
-pub data Reading { text: Text, slip: Slip }
+pub data Message { start: Size, end: Size, content: Frozen<Content> }
+
+// What a message keeps for as long as it isn't edited, wherever it moves in the batch.
+pub data Content { text: Text, slip: Slip }
 
 pub type Batch { pub readonly text: Text = "", pub readonly messages: List<Message> = [] }
 
@@ -20,14 +22,14 @@ pub fn Batch.with_text(self, take text: Text, atlas: Atlas) -> Batch {
 
   // The harm: a message that has been edited goes out with its old slip.
   claim every message in result.messages {
-    message.reading.text == result.text[message.start..message.end]
+    message.content.text == result.text[message.start..message.end]
   }
 
   claim if every message in @messages {
-    message.reading.slip == Slip.new(message.reading.text, atlas)
+    message.content.slip == Slip.new(message.content.text, atlas)
   } {
     every message in result.messages {
-      message.reading.slip == Slip.new(message.reading.text, atlas)
+      message.content.slip == Slip.new(message.content.text, atlas)
     }
   }
 
@@ -39,15 +41,15 @@ pub fn Batch.with_text(self, take text: Text, atlas: Atlas) -> Batch {
     // One edit leaves each other message as far from the start, or from the end, as it was.
     candidates = [at, at + @messages.size - ranges.size]
     kept = candidates.first_where(
-      old_at => @messages.get(old_at) is some(old_message) and old_message.reading.text == written
+      old_at => @messages.get(old_at) is some(old_message) and old_message.content.text == written
     )
-    reading = if kept is some(old_at) {
-      @messages[old_at].reading
+    content = if kept is some(old_at) {
+      @messages[old_at].content
     } else {
-      Frozen.of(Reading { text: written, slip: Slip.new(written, atlas) })
+      Frozen.of(Content { text: written, slip: Slip.new(written, atlas) })
     }
 
-    messages.push(Message { start, end, reading })
+    messages.push(Message { start, end, content })
   }
 
   Batch { text, messages }
@@ -60,7 +62,7 @@ fn message_ranges(text: Str) -> List<(Size, Size)> {
     end = start + line.size
     if line.chars.all(is_unseen) {
       is_open = false
-    } else if is_open and not has_header(line) {
+    } else if is_open and not starts_with_source(line) {
       ranges[ranges.size - 1].1 = end
     } else {
       ranges.push((start, end))
@@ -79,7 +81,7 @@ pub fn Batch.message_near(self, offset: Size) -> Size? {
   max(@messages.partition_point(message => message.start <= offset) - 1, 0)
 }
 
-pub fn Message.status(self) -> Status { @reading.slip.status() }
+pub fn Message.status(self) -> Status { @content.slip.status() }
 
 pub fn Batch.count(self, status: Status) -> Size {
   @messages.count(message => message.status() == status)
@@ -93,13 +95,13 @@ pub fn Batch.cod_total(self) -> Int {
   // The harm: the total counts a parcel that isn't going out, or misses one that is.
   claim result
     == @messages
-      .map(message => message.reading.slip)
+      .map(message => message.content.slip)
       .filter(slip => slip.questions.is_empty())
       .filter_map(slip => slip.cod())
       .sum()
 
   @messages.sum(message => if message.status() is :ready {
-    Int(message.reading.slip.cod() else 0)
+    Int(message.content.slip.cod() else 0)
   } else {
     0
   })
@@ -122,7 +124,7 @@ pub fn are_slips(contents: [u8]) -> Bool {
 
 // All the slips as they're printed, each with its questions.
 pub fn Batch.slips_text(self) -> Text {
-  claim every message in @messages { is_printed_in(result, message.reading.slip) }
+  claim every message in @messages { is_printed_in(result, message.content.slip) }
 
   var text = "{slips_title}\n{@summary()}\n{slips_legend}\n"
 
@@ -130,7 +132,7 @@ pub fn Batch.slips_text(self) -> Text {
   if @cod_summary() is some(line) { text.add("{line}\n") }
   for at, message in @messages {
     text.add("\n{"--- {at + 1}: {message.status().title} ".pad_end(60, '-')}\n")
-    text.add(with_questions(message.reading.slip))
+    text.add(with_questions(message.content.slip))
   }
 
   text

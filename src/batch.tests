@@ -1,7 +1,7 @@
 import unicode
 import ./helpers { batch_of, phrases, sample_atlas }
 
-fn texts(text: Str) -> List<Text> { batch_of(text).messages.map(message => message.reading.text) }
+fn texts(text: Str) -> List<Text> { batch_of(text).messages.map(message => message.content.text) }
 
 test "a blank line separates messages" {
   expect texts("\nsatu\ndua\n \u{a0}\n\ntiga\n") == ["satu\ndua", "tiga"]
@@ -19,7 +19,7 @@ test "so does a list number or a chat timestamp" {
 test "a name doesn't run on to the next message's house number" {
   for gap in ["\n\n", ",\n \n", "\n2. ", "\n[09/01 08.15] Siti: "] {
     messages = batch_of("Jl. Anyelir Ragunan{gap}No. 3").messages
-    expect messages.size == 2 and messages[0].reading.slip.fields[0].text() == "Jl. Anyelir"
+    expect messages.size == 2 and messages[0].content.slip.fields[0].text() == "Jl. Anyelir"
   }
 }
 
@@ -90,8 +90,8 @@ test "any space or invisible character does what a plain space does between mess
   ] {
     for between in ["\n_\n", "\n2._", "\n2)_", "\n_2. ", "\n_[09/01/27 08.15.00] Siti: "] {
       text = "jl anyelir ragunan{between.replace("_", blank)}gg 3 no 1"
-      slips = batch_of(text).messages.map(message => message.reading.slip)
-      plain = batch_of(text.replace(blank, " ")).messages.map(message => message.reading.slip)
+      slips = batch_of(text).messages.map(message => message.content.slip)
+      plain = batch_of(text.replace(blank, " ")).messages.map(message => message.content.slip)
       expect (text, slips.size) == (text, 2)
       expect slips.map(slip => slip.text()) == plain.map(slip => slip.text())
     }
@@ -123,7 +123,7 @@ test "a list number needs no space before a word" {
   batch = batch_of("1.Bu Siti Jl. Mawar no 3 kebon baru\n2)Pak Budi Jl. Melati no 4 tebet")
   expect batch.messages.size == 2 and batch.count(:ready) == 2
   for at, name in ["Bu Siti", "Pak Budi"] {
-    text = batch.messages[at].reading.slip.text()
+    text = batch.messages[at].content.slip.text()
     expect text.starts_with("To          {name}\n") and not text.contains("Directions")
   }
 }

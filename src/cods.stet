@@ -24,9 +24,9 @@ pub fn agreed_amount(cods: [Cod]) -> Rupiah? {
   }
 }
 
-fn Message.find_cods(self) -> List<Cod> {
+fn Reader.find_cods(self) -> List<Cod> {
   var cods = List<Cod>()
-  for at in (header_end(@text, @words) else 0)..@words.size {
+  for at in (source_end(@text, @words) else 0)..@words.size {
     if @words[at].key == "cod" and not @is_denied(at) { cods.push(@cod_at(at)) }
   }
 
@@ -34,24 +34,24 @@ fn Message.find_cods(self) -> List<Cod> {
 }
 
 // The COD that the word at this position is in.
-fn Message.cod_around(self, at: Size) -> read Cod? {
+fn Reader.cod_around(self, at: Size) -> read Cod? {
   cod = try @cods.get(@cods.partition_point(cod => cod.to <= at))
   if cod.from <= at { cod } else { none }
 }
 
 // Reads the COD at this word, unless the amount is in doubt. Then its words stay as they are.
-fn Message.cash_at(self, at: Size) -> Reading? {
+fn Reader.cash_at(self, at: Size) -> Reading? {
   amount = try @cash
   Reading { label: Label { role: :cod(amount), text: "" }, from: at, to: (try @cod_around(at)).to }
 }
 
 // The punctuation and the line breaks between this word and the next, or the message's end.
-fn Message.marks_after(self, at: Size) -> Text {
+fn Reader.marks_after(self, at: Size) -> Text {
   marks_in(@text[@words[at].end..(@words.get(at + 1)?.start else @text.size)])
 }
 
 // As the COD is in "non COD", "COD: tidak" and "COD: -".
-fn Message.is_denied(self, at: Size) -> Bool {
+fn Reader.is_denied(self, at: Size) -> Bool {
   if @denies_cod(at - 1) { return true }
 
   // The dash in "COD: - 150rb" may be no more than a dash.
@@ -60,7 +60,7 @@ fn Message.is_denied(self, at: Size) -> Bool {
     or (marks.starts_with(":-") and (marks.has('\n') or @amount_at(at + 1) is none))
 }
 
-fn Message.denies_cod(self, at: Int) -> Bool {
+fn Reader.denies_cod(self, at: Int) -> Bool {
   @words.get(at + 1) is some(next)
     and next.key == "cod"
     and next.gap is :space | :joined
@@ -69,20 +69,20 @@ fn Message.denies_cod(self, at: Int) -> Bool {
 
 // Whether a COD or "non COD" starts here. If a name took in the "non" or a fee's "biaya", an answer
 // could replace it.
-fn Message.starts_cod(self, at: Size) -> Bool { @cod_around(at)?.from == at or @denies_cod(at) }
+fn Reader.starts_cod(self, at: Size) -> Bool { @cod_around(at)?.from == at or @denies_cod(at) }
 
 // Whether this word comes right after one that means a fee.
-fn Message.follows_fee(self, at: Size) -> Bool {
+fn Reader.follows_fee(self, at: Size) -> Bool {
   @words.get(at - 1)?.key is some("biaya" | "ongkos" | "fee" | "admin" | "layanan")
     and @follows_only_spaces(at)
 }
 
-fn Message.follows_only_spaces(self, at: Size) -> Bool {
+fn Reader.follows_only_spaces(self, at: Size) -> Bool {
   between = @text[@words[at - 1].end..@words[at].start]
   between.chars.all(char => char != '\n' and words.is_unseen(char))
 }
 
-fn Message.cod_at(self, at: Size) -> Cod {
+fn Reader.cod_at(self, at: Size) -> Cod {
   var from = at
   while @follows_fee(from) { from -= 1 }
   is_fee = from < at
@@ -105,14 +105,14 @@ fn Message.cod_at(self, at: Size) -> Cod {
 
 // Whether an amount here would directly follow the one before. Five digits after a comma are more
 // likely a postal code.
-fn Message.may_add_amount(self, at: Size) -> Bool {
+fn Reader.may_add_amount(self, at: Size) -> Bool {
   word = @words.get(at) else return false
   marks = @marks_after(at - 1)
   marks.has('+') or not (marks.has('\n') or (word.gap is :stop and is_postal_code(word.key)))
 }
 
 // Whether this word touches an amount and may change it, as in "1500rbu" and "1jt200".
-fn Message.is_glued(self, at: Size) -> Bool {
+fn Reader.is_glued(self, at: Size) -> Bool {
   @words.get(at) is some(word)
     and word.start == @words[at - 1].end
     and word.kind is not :symbols
@@ -122,7 +122,7 @@ fn Message.is_glued(self, at: Size) -> Bool {
 }
 
 // As the 200 may be in "1jt 200".
-fn Message.may_be_thousands(self, at: Size) -> Bool {
+fn Reader.may_be_thousands(self, at: Size) -> Bool {
   word = @words.get(at) else return false
   @words[at - 1].key is "jt" | "juta"
     and word.kind is :digits
@@ -133,7 +133,7 @@ fn Message.may_be_thousands(self, at: Size) -> Bool {
 }
 
 // The amount that starts here, with or without "Rp", and the position after it.
-fn Message.amount_at(self, at: Size) -> (Rupiah, Size)? {
+fn Reader.amount_at(self, at: Size) -> (Rupiah, Size)? {
   from = if (try @words.get(at)).key == "rp" and @marks_after(at) is "" | "." { at + 1 } else { at }
   first = try @words.get(from)
   if first.kind is not :digits or @is_other_number(from) or @is_distance(from) { return none }
@@ -164,4 +164,4 @@ fn Message.amount_at(self, at: Size) -> (Rupiah, Size)? {
   (try whole_amount(number), to)
 }
 
-fn Message.is_other_number(self, at: Size) -> Bool { @is_listed_code(at) or @starts_phone(at) }
+fn Reader.is_other_number(self, at: Size) -> Bool { @is_listed_code(at) or @starts_phone(at) }

@@ -275,9 +275,9 @@ test "a fee is never collected, in any order, with the mark or after any answer"
       .map(choice => applied(message, choice))
     for text in [message, "{message} [confirmed]"] + answered {
       batch = Batch.new().with_text(text, atlas)
-      [with_fee] = batch.messages.filter(each => each.reading.text.contains("7.777"))
+      [with_fee] = batch.messages.filter(each => each.content.text.contains("7.777"))
         else panic("the fee is in one message")
-      expect (text, row_of(with_fee.reading.slip, "COD")) == (text, none)
+      expect (text, row_of(with_fee.content.slip, "COD")) == (text, none)
       expect (text, with_fee.status() is :ready) == (text, false)
     }
   }

@@ -1,6 +1,6 @@
 // The dispatcher's mark on a message whose address she has confirmed by phone. It's kept in the
 // message's text, so it's saved and undone as any other edit is.
-import ./header { header_size }
+import ./sources { source_size }
 import ./words { is_unseen }
 
 pub const confirmed_mark = "[confirmed]"
@@ -46,9 +46,9 @@ pub fn blanked(text: Str) -> Text {
 }
 
 // Whether this line has a list number or a timestamp, and so starts a message.
-pub fn has_header(line: Str) -> Bool {
+pub fn starts_with_source(line: Str) -> Bool {
   // Every line of the batch comes here at each key, and few need the copy.
-  size = if line.has('[') { header_size(blanked(line)) } else { header_size(line) }
+  size = if line.has('[') { source_size(blanked(line)) } else { source_size(line) }
   size is not none
 }
 
@@ -64,7 +64,7 @@ pub fn toggled(message: Str) -> Text {
 
   // A space would make a list number of the house in "no\n12.".
   last = lines[lines.size - 1]
-  gap = if has_header("{last} ") == has_header(last) { " " } else { "\n" }
+  gap = if starts_with_source("{last} ") == starts_with_source(last) { " " } else { "\n" }
   "{message}{gap}{confirmed_mark}"
 }
 
@@ -78,7 +78,7 @@ fn unmarked(line: Str) -> Text? {
   if rest.chars.all(is_unseen) { return none }
 
   // The list number in "12. [confirmed]" needs its space.
-  if has_header(line) and not has_header(rest) { rest + " " } else { rest }
+  if starts_with_source(line) and not starts_with_source(rest) { rest + " " } else { rest }
 }
 
 // Joins what was on either side of a mark, without running two words together.

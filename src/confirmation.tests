@@ -76,7 +76,7 @@ test "a mark at either end of any line, or on its own, only adds its row" (seed:
 test "a mark beside a list number confirms that message, and not the one above" {
   for second in ["[confirmed] 2. gg 4", "2.[confirmed] gg 4", "2. gg 4\n[confirmed]"] {
     found = batch_of("1. gg 3\n{second}\n3. gg 5")
-    expect found.messages.map(message => row_of(message.reading.slip, "Confirmed") else "")
+    expect found.messages.map(message => row_of(message.content.slip, "Confirmed") else "")
       == ["", "by phone", ""]
   }
 }
@@ -121,7 +121,7 @@ table Scrap  | text: Str {
 }
 
 fn texts_in(batch_text: Str, atlas: Atlas) -> List<Text> {
-  Batch.new().with_text(batch_text, atlas).messages.map(message => message.reading.text)
+  Batch.new().with_text(batch_text, atlas).messages.map(message => message.content.text)
 }
 
 fn other_words(text: Str) -> List<Text> {

@@ -15,7 +15,7 @@ fn is_code_piece(word: Word) -> Bool {
 }
 
 // The end of a code such as "12", "12 A", "C2/15" or, for a block or a tower, "Cendana 3".
-fn Message.code_end(self, from: Size, role: Role) -> Size? {
+fn Reader.code_end(self, from: Size, role: Role) -> Size? {
   first = @words[from]
   is_named = role is :unit
     and first.kind is :letters
@@ -45,7 +45,7 @@ fn Message.code_end(self, from: Size, role: Role) -> Size? {
 
 // A number with no label is the house after a street or an alley, the RW after an RT, and the RT
 // after "RW/RT" and its RW.
-fn Message.bare_number_at(self, at: Size, previous: Role?) -> Reading? {
+fn Reader.bare_number_at(self, at: Size, previous: Role?) -> Reading? {
   word = try @word_in_phrase(at)
   if is_number(word, max_rt_digits) and not @starts_distance(at) {
     if previous is some(:rt) {
@@ -65,7 +65,7 @@ fn Message.bare_number_at(self, at: Size, previous: Role?) -> Reading? {
 }
 
 // Whether this word could be a house number with no label.
-fn Message.is_bare_house_number(self, at: Size) -> Bool {
+fn Reader.is_bare_house_number(self, at: Size) -> Bool {
   is_number(@words[at], max_house_digits)
     and not @is_distance(at)
     and not @may_count_houses(at)
@@ -73,10 +73,10 @@ fn Message.is_bare_house_number(self, at: Size) -> Bool {
 }
 
 // Whether a distance starts here, after a space, so that the part before it has to leave it alone.
-fn Message.starts_distance(self, at: Size) -> Bool { @words[at].gap is :space and @is_distance(at) }
+fn Reader.starts_distance(self, at: Size) -> Bool { @words[at].gap is :space and @is_distance(at) }
 
 // As in "50 m dari masjid", "1,5 km sebelum pasar" and "3 rumah dari ujung".
-fn Message.is_distance(self, at: Size) -> Bool {
+fn Reader.is_distance(self, at: Size) -> Bool {
   if not is_number(@words[at], max_house_digits) { return false }
   has_decimals =
     @words[at].key.size == 1 and @is_decimals(at + 1) and @words.get(at + 2)?.key == "km"
@@ -92,13 +92,13 @@ fn Message.is_distance(self, at: Size) -> Bool {
 }
 
 // "3 rumah setelah masjid" is three houses on, unless the 3 is the end of another part.
-fn Message.may_count_houses(self, at: Size) -> Bool {
+fn Reader.may_count_houses(self, at: Size) -> Bool {
   @word_in_phrase(at + 1)?.key is some("rumah" | "rmh")
     and @word_in_phrase(at + 2)?.key is some("dari" | "setelah")
 }
 
 // As the 5 is in "1,5" and "1.5".
-fn Message.is_decimals(self, at: Size) -> Bool {
+fn Reader.is_decimals(self, at: Size) -> Bool {
   @words.get(at) is some(word)
     and is_number(word, 2)
     and @words[at - 1].kind is :digits
@@ -109,7 +109,7 @@ const min_phone_digits = 9
 const max_phone_digits = 14
 
 // The end of a number such as "081234567890", "021 555 1234" or "+62 895-3456-78901".
-fn Message.phone_end(self, from: Size) -> Size? {
+fn Reader.phone_end(self, from: Size) -> Size? {
   other = @phone_end_before_another(from)
   mobile = @mobile_end(from) else return other
   if @starts_count(mobile) { return mobile }
@@ -126,7 +126,7 @@ fn Message.phone_end(self, from: Size) -> Size? {
 }
 
 // A phone number doesn't run on into another, so "RT 003/005 0812 3456 7890" has an RW.
-fn Message.phone_end_before_another(self, from: Size) -> Size? {
+fn Reader.phone_end_before_another(self, from: Size) -> Size? {
   to = try @any_phone_end(from, @words.size)
   has_area_code = @has_plus(from) or @words[from].key.bytes is ['0', '2'..='9', ..]
   for at in from + 1..to {
@@ -147,13 +147,13 @@ fn Message.phone_end_before_another(self, from: Size) -> Size? {
 }
 
 // Whether what starts here is surely a phone number, and not a house number such as 021 or 62.
-fn Message.starts_phone(self, at: Size) -> Bool {
+fn Reader.starts_phone(self, at: Size) -> Bool {
   @starts_mobile(at) or @starts_landline(at) or (@has_plus(at) and @phone_end(at) is not none)
 }
 
 // Whether an area code is here with the rest of its number, which never starts with 0. That has to
 // be complete without a postal code or the start of a mobile number.
-fn Message.starts_landline(self, at: Size) -> Bool {
+fn Reader.starts_landline(self, at: Size) -> Bool {
   if @words[at].key.bytes is not ['0', '2'..='7' | '9', ..] { return false }
   to = @any_phone_end(at, @words.size) else return false
   if to > at + 1 and @words[at + 1].key.starts_with("0") { return false }
@@ -168,7 +168,7 @@ fn Message.starts_landline(self, at: Size) -> Bool {
 
 // This allows more digits and looser spacing than a mobile number has, but seldom a group of five.
 // It takes no group from `limit` on.
-fn Message.any_phone_end(self, from: Size, limit: Size) -> Size? {
+fn Reader.any_phone_end(self, from: Size, limit: Size) -> Size? {
   first = @words[from].key
   if not first.starts_with("62") and not (first.starts_with("0") and first.size >= 3) {
     return none
@@ -195,25 +195,25 @@ fn Message.any_phone_end(self, from: Size, limit: Size) -> Size? {
 }
 
 // Bojonegoro's postal codes begin with 62, as a phone number may, and one often follows them.
-fn Message.is_surely_postal_code(self, at: Size) -> Bool {
+fn Reader.is_surely_postal_code(self, at: Size) -> Bool {
   key = @words[at].key
   if not is_postal_code(key) or @has_plus(at) { return false }
   may_be_phone = key.starts_with("0") or key.starts_with("628")
   not may_be_phone or @is_listed_code(at)
 }
 
-fn Message.has_plus(self, at: Size) -> Bool { @text.get(@words[at].start - 1) == '+' }
+fn Reader.has_plus(self, at: Size) -> Bool { @text.get(@words[at].start - 1) == '+' }
 
-fn Message.is_listed_code(self, at: Size) -> Bool {
+fn Reader.is_listed_code(self, at: Size) -> Bool {
   at < @words.size and not @names.find(:postal_code, @words[at..at + 1], false).is_empty()
 }
 
-fn Message.phone_at(self, at: Size) -> Reading? {
+fn Reader.phone_at(self, at: Size) -> Reading? {
   Reading { label: Label { role: :phone, text: "" }, from: at, to: try @phone_end(at) }
 }
 
 // "Bu Siti" is the recipient, unless she's mentioned in passing, as in "titip bu Siti".
-fn Message.honorific_at(self, at: Size, previous: Role?) -> Reading? {
+fn Reader.honorific_at(self, at: Size, previous: Role?) -> Reading? {
   if sense_of(@words[at].key) is not some(:honorific) { return none }
   is_in_passing = previous is some(:landmark | :note)
     and @words[at].gap is not :stop | :colon
@@ -224,7 +224,7 @@ fn Message.honorific_at(self, at: Size, previous: Role?) -> Reading? {
 
 // The end of the name after a form's "Nama:". Many surnames are also areas, so it runs through
 // them.
-fn Message.form_name_end(self, from: Size) -> Size? {
+fn Reader.form_name_end(self, from: Size) -> Size? {
   var to = try @name_end(from)
   while not @is_break_in_name(to) {
     area = @unlabeled_area_at(to)
@@ -236,7 +236,7 @@ fn Message.form_name_end(self, from: Size) -> Size? {
 }
 
 // The end of the name on the line below a lone "Nama:", if one starts here.
-fn Message.name_line_end(self, from: Size) -> Size? {
+fn Reader.name_line_end(self, from: Size) -> Size? {
   first = try @words.get(from)
   if starts_directions(first.key) or @starts_cod(from) or not is_in_name_line(@text, first.start) {
     return none
@@ -245,14 +245,4 @@ fn Message.name_line_end(self, from: Size) -> Size? {
   var to = from + 1
   while @word_in_phrase(to) is some(word) and not starts_directions(word.key) { to += 1 }
   to
-}
-
-fn Message.header(self) -> Reading? {
-  Reading { label: Label { role: :source, text: "" }, from: 0, to: try header_end(@text, @words) }
-}
-
-// The position after a message's list number or chat timestamp, if it has one.
-fn header_end(text: Str, all_words: [Word]) -> Size? {
-  size = try header_size(text.cut('\n').0)
-  all_words.count(word => word.start < size)
 }

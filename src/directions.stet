@@ -2,7 +2,7 @@
 part of parts
 
 // Takes the words up to the next address part or the end of the line.
-fn Message.directions_at(self, from: Size) -> Reading {
+fn Reader.directions_at(self, from: Size) -> Reading {
   claim result.from == from and result.label.role is :landmark | :note
 
   var to = from + 1, districts = List<PlaceId>(), mentions = List<Clue>()
@@ -34,7 +34,7 @@ fn Message.directions_at(self, from: Size) -> Reading {
 
 // Whether what looks like an address part only describes a landmark, as in "dekat Jl. Mawar",
 // "sebelah no 5", "stasiun Tebet", "dekat kelurahan Cikini" and "depan kantor kecamatan Menteng".
-fn Message.is_in_landmark(self, at: Size, found: Reading) -> Bool {
+fn Reader.is_in_landmark(self, at: Size, found: Reading) -> Bool {
   if @words[at].gap is :stop { return false }
   before = @words[at - 1].key
   is_bare = found.from == at
@@ -61,7 +61,7 @@ fn Message.is_in_landmark(self, at: Size, found: Reading) -> Bool {
 }
 
 // Whether a label here is a landmark's, as in "dekat Jl. Mawar" and "sebelah rumah no 5".
-fn Message.is_pointed_at(self, at: Size) -> Bool {
+fn Reader.is_pointed_at(self, at: Size) -> Bool {
   is_house = label_for(@words[at].key)?.role is some(:number)
     and @words[at].gap is not :stop
     and @words[at - 1].key is "rumah" | "rmh"
@@ -73,7 +73,7 @@ const landmark_ends = ascii_set(",;\n)]")
 
 // Whether the "No." at `at` comes right after a landmark's street, as in "seberang jl mawar no 7".
 // Only a landmark from `from` on counts, so that reading that street doesn't come back to it.
-fn Message.numbers_landmark_street(self, from: Size, at: Size) -> Bool {
+fn Reader.numbers_landmark_street(self, from: Size, at: Size) -> Bool {
   if @label_at(at)?.0.role is not some(:number) { return false }
   relation = @words[from..at].find_last_where(word => sense_of(word.key) is some(:relation))
     else return false

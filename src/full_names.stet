@@ -5,7 +5,7 @@ part of parts
 
 // Where such a name ends, if one can start here. In "Jl. Melati 2 No. 5" the 2 is part of the name,
 // and in "Jl. Melati 2" it's the house.
-fn Message.numbered_name_end(self, from: Size) -> Size? {
+fn Reader.numbered_name_end(self, from: Size) -> Size? {
   to = try (@full_name_end(from) else @name_end(from))
   if not @is_number_of_name(to) { return to }
   after_number = try @code_end(to, :number)
@@ -13,10 +13,10 @@ fn Message.numbered_name_end(self, from: Size) -> Size? {
 }
 
 // Where the name that starts here ends, or none if it has no follower.
-fn Message.full_name_end(self, from: Size) -> Size? { @run_on_end(try @first_words_end(from)) }
+fn Reader.full_name_end(self, from: Size) -> Size? { @run_on_end(try @first_words_end(from)) }
 
 // The end of the words that a name with a follower has at the least.
-fn Message.first_words_end(self, from: Size) -> Size? {
+fn Reader.first_words_end(self, from: Size) -> Size? {
   // "Jalan kaki 5 menit" is five minutes on foot.
   first = @words[from].key
   is_on_foot = first == "kaki" and label_for(@words[from - 1].key)?.role is some(:place(:street))
@@ -31,7 +31,7 @@ fn Message.first_words_end(self, from: Size) -> Size? {
 }
 
 // Where a name that has got as far as `from` ends, or none if it has no follower.
-fn Message.run_on_end(self, from: Size) -> Size? {
+fn Reader.run_on_end(self, from: Size) -> Size? {
   var to = from, last_areas = from
   while not @ends_full_name(to) {
     if @bare_area_at(to) is some(area) and not area.places.is_empty() {
@@ -48,7 +48,7 @@ fn Message.run_on_end(self, from: Size) -> Size? {
 }
 
 // Whether not even a name with a follower can go on to this word.
-fn Message.ends_full_name(self, at: Size) -> Bool {
+fn Reader.ends_full_name(self, at: Size) -> Bool {
   word = @word_in_phrase(at) else return true
   if word.kind is not :letters or starts_directions(word.key) { return true }
   (label, from) = @label_at(at) else return false
@@ -64,7 +64,7 @@ fn Message.ends_full_name(self, at: Size) -> Bool {
 
 // The position of the follower of a name that ends here. It's in the rest of the phrase, or right
 // after one comma or line break.
-fn Message.follower_from(self, from: Size) -> Size? {
+fn Reader.follower_from(self, from: Size) -> Size? {
   for at in from..@words.size {
     starts_phrase = @words[at].gap is :stop
     if starts_phrase and not @follows_comma_or_line_break(at) { return none }
@@ -93,14 +93,14 @@ fn Message.follower_from(self, from: Size) -> Size? {
 }
 
 // A comma with a line break counts too. A message has no blank line, so there's only one break.
-fn Message.follows_comma_or_line_break(self, at: Size) -> Bool {
+fn Reader.follows_comma_or_line_break(self, at: Size) -> Bool {
   between = @text[@words[at - 1].end..@words[at].start].trim_start_chars(" ").trim_prefix(".")
   marks = unicode.trim(between)
   marks == "," or (marks.is_empty() and between.has('\n'))
 }
 
 // The end of the areas that come one after another from here, with or without their labels.
-fn Message.areas_end(self, from: Size) -> Size {
+fn Reader.areas_end(self, from: Size) -> Size {
   var to = from
   while to < @words.size and (@bare_area_at(to) else @labeled_area_at(to)) is some(area) {
     to = area.to
@@ -109,7 +109,7 @@ fn Message.areas_end(self, from: Size) -> Size {
   to
 }
 
-fn Message.labeled_area_at(self, at: Size) -> Reading? {
+fn Reader.labeled_area_at(self, at: Size) -> Reading? {
   (label, _) = try @label_at(at)
   if label.role is :place(level) and area_levels.has(level) { @labeled_at(at) } else { none }
 }
@@ -117,28 +117,28 @@ fn Message.labeled_area_at(self, at: Size) -> Reading? {
 // Whether the words at `from..to`, which could stand for these streets, are only the start of a
 // longer name. They aren't if they name one in full and an area comes next, as in "Jl. Melati
 // Tebet".
-fn Message.runs_past_street(self, from: Size, to: Size, streets: [PlaceId]) -> Bool {
+fn Reader.runs_past_street(self, from: Size, to: Size, streets: [PlaceId]) -> Bool {
   end = @run_on_end(max(to, @first_words_end(from) else to)) else return false
   if end == to { return false }
   @bare_area_at(to) is none or @partly_named(from, to, streets).size == streets.size
 }
 
 // Whether this listed area is only the start of a kampung's name, as in "Kp. Melayu Kecil No. 3".
-fn Message.runs_past_area(self, area: Reading) -> Bool {
+fn Reader.runs_past_area(self, area: Reading) -> Bool {
   label_for(@words[area.from].key)?.role is some(:complex)
     and @run_on_end(area.to) is some(end)
     and end > @areas_end(area.from)
 }
 
 // The districts that begin inside this part, if it's a name.
-fn Message.districts_in_name(self, at: Size, name: Reading) -> List<Clue> {
+fn Reader.districts_in_name(self, at: Size, name: Reading) -> List<Clue> {
   if name.label.role is not :place(:street) | :alley | :complex | :unit | :recipient { return [] }
   @districts_between(at, name.to)
 }
 
 // One may run past `end`, as in "blok kebayoran baru". Each comes with any longer neighborhood that
 // begins with it, since Menteng Dalam isn't in Menteng.
-fn Message.districts_between(self, start: Size, end: Size) -> List<Clue> {
+fn Reader.districts_between(self, start: Size, end: Size) -> List<Clue> {
   var found = List<Clue>()
   for from in start..end {
     var ids = List<PlaceId>()

@@ -1,6 +1,6 @@
 // The headings that say whose details come next in an order, such as "Nama Penerima:".
 import unicode
-import ./header { header_size }
+import ./sources { source_size }
 import ./vocabulary { Label, label_for, sense_of }
 import ./words { Word, is_letter_or_space, is_unseen, marks_in }
 
@@ -114,7 +114,7 @@ fn line_at(message: Str, offset: Size) -> Str {
 pub fn is_below_name_heading(message: Str, offset: Size) -> Bool {
   above = message[..message[..offset].find_last('\n') else return false]
   line = line_at(message, unicode.split_suffix_where(above, is_unseen).0.size)
-  heading = line[(header_size(line) else 0)..]
+  heading = line[(source_size(line) else 0)..]
   written = words.split(heading)
   written.last() is some(last)
     and marks_in(heading[last.end..]).trim_prefix(".") == ":"

@@ -4,7 +4,7 @@ part of view
 fn slips_page(edit app: App) {
   ui.panel("Slips", height: :fill, padding: (1, 0), () => {
     ui.scroll_list("slips", app.batch.messages.size, at => {
-      slip = app.batch.messages[at].reading.slip
+      slip = app.batch.messages[at].content.slip
       ui.label("Slip {at + 1}: {slip.status().title}", style: Style {
         ..status_style(slip.status()),
         reverse: true,

@@ -24,7 +24,7 @@ test "two blocks are asked about, and can be made into two parcels" {
 
   batch = answered(message)
   rows = batch.messages.flat_map(each => {
-    ["To", "Address", "COD"].filter_map(heading => row_of(each.reading.slip, heading))
+    ["To", "Address", "COD"].filter_map(heading => row_of(each.content.slip, heading))
   })
 
   expect rows[..3] == ["Bu Siti", "Perum. Griya Asri Blok A1", "Rp 50.000"]

@@ -2,7 +2,7 @@
 import unicode
 import ./amounts { Rupiah, in_rupiah, multiplier, scaled_amount, whole_amount }
 import ./fitting { Clue }
-import ./header { header_size }
+import ./sources { source_end }
 import ./headings { heading_around, is_address_heading, is_in_name_line, skip_address_heading }
 import ./names { Names, has_city_title, is_qualifier, looks_short, titles_differ }
 import ./places { Level, PlaceId, PlaceList, is_postal_code }
@@ -47,8 +47,8 @@ data Reading {
 // `cods` has each COD that was found, even if it's in doubt and so isn't a part.
 pub data Parsed { parts: List<Part>, cods: List<Cod> }
 
-// `cash` is the amount that its CODs agree on.
-type Message {
+// One message, with all that it takes to read it. `cash` is the amount that its CODs agree on.
+type Reader {
   text: Str,
   words: [Word],
   list: read PlaceList,
@@ -102,9 +102,9 @@ pub fn parse(text: Str, list: PlaceList, names: Names) -> Parsed {
   }
 
   all_words = words.split(text)
-  plain = Message { text, words: all_words, list, names, cods: [], cash: none }
+  plain = Reader { text, words: all_words, list, names, cods: [], cash: none }
   cods = plain.find_cods()
-  whole = Message { ..plain, cods, cash: agreed_amount(cods) }
+  whole = Reader { ..plain, cods, cash: agreed_amount(cods) }
   is_senders = senders_words(text, all_words)
   var parts = List<Part>(), at = 0
   while at < all_words.size {
@@ -114,7 +114,7 @@ pub fn parse(text: Str, list: PlaceList, names: Names) -> Parsed {
 
     // No part can see past the place where a sender's section starts or ends.
     end = section_end(is_senders, at)
-    section = Message { ..whole, words: all_words[..end] }.parts_from(at, is_senders[at])
+    section = Reader { ..whole, words: all_words[..end] }.parts_from(at, is_senders[at])
     proof seals_one_more(parts, section, is_senders, at, end)
     parts += section
     at = end
@@ -124,7 +124,7 @@ pub fn parse(text: Str, list: PlaceList, names: Names) -> Parsed {
 }
 
 // Reads the words from this position on, which are all the sender's or none of them.
-fn Message.parts_from(self, from: Size, is_senders: Bool) -> List<Part> {
+fn Reader.parts_from(self, from: Size, is_senders: Bool) -> List<Part> {
   require from <= @words.size
   claim result.flat_map(part => part.words) == @words[from..]
   claim every part in result { leaves_out_only_label(part) }
@@ -150,7 +150,7 @@ fn Message.parts_from(self, from: Size, is_senders: Bool) -> List<Part> {
   parts
 }
 
-fn Message.reading_at(self, at: Size, previous: Role?, is_senders: Bool) -> Reading {
+fn Reader.reading_at(self, at: Size, previous: Role?, is_senders: Bool) -> Reading {
   claim skips_only_label(@words, at, result)
   claim if result.label.role is :cod(amount) { @cash == amount }
   claim if is_senders { is_sealed_reading(result) }
@@ -162,7 +162,7 @@ fn Message.reading_at(self, at: Size, previous: Role?, is_senders: Bool) -> Read
 const openers = ascii_set("([\"'+#@")
 const closers = ascii_set(")]\"'!?%")
 
-fn Message.part_for(self, at: Size, reading: Reading) -> Part {
+fn Reader.part_for(self, at: Size, reading: Reading) -> Part {
   claim result.words == @words[at..reading.to] and result.role == reading.label.role
   claim at <= reading.to <= @words.size
   claim if is_sealed_reading(reading) { is_sealed(result) }
@@ -231,11 +231,11 @@ fn capitalized(name: Str) -> Text {
 
 // Recognizes the address part that starts at this word, if one does. `previous` is the role of the
 // part before it.
-fn Message.part_at(self, at: Size, previous: Role?) -> Reading? {
+fn Reader.part_at(self, at: Size, previous: Role?) -> Reading? {
   claim if result is some(reading) { skips_only_label(@words, at, reading) }
   claim if result is some(reading) { reading.label.role is not :cod(_) }
 
-  if at == 0 and @header() is some(header) { return header }
+  if at == 0 and @source_at_start() is some(source) { return source }
   if @cod_around(at) is not none { return none }
   if heading_around(@words, at) is not none { return @labeled_at(at) }
 
@@ -255,8 +255,12 @@ fn Message.part_at(self, at: Size, previous: Role?) -> Reading? {
     else @bare_place_at(at)
 }
 
+fn Reader.source_at_start(self) -> Reading? {
+  Reading { label: Label { role: :source, text: "" }, from: 0, to: try source_end(@text, @words) }
+}
+
 // Returns the label that starts at this word, and the position after it.
-fn Message.label_at(self, at: Size) -> (Label, Size)? {
+fn Reader.label_at(self, at: Size) -> (Label, Size)? {
   claim if result is some((_, after)) {
     at < after <= @words.size and is_bare_label(@words[at..after])
   }
@@ -275,7 +279,7 @@ fn Message.label_at(self, at: Size) -> (Label, Size)? {
 }
 
 // "No." is a phone number's label if one comes next.
-fn Message.label_before(self, value: Size, take label: Label) -> Label {
+fn Reader.label_before(self, value: Size, take label: Label) -> Label {
   is_phone = label.role is :number and @word_in_phrase(value) is not none and @starts_phone(value)
   if is_phone { Label { role: :phone, text: "" } } else { label }
 }
@@ -307,7 +311,7 @@ pub fn Part.value_keys(self) -> List<Text> { @value_words().map(word => word.key
 
 // The word at this position, unless a comma or the like comes before it, or it starts a heading
 // or a COD.
-fn Message.word_in_phrase(self, at: Size) -> read Word? {
+fn Reader.word_in_phrase(self, at: Size) -> read Word? {
   word = try @words.get(at)
   if word.gap is :stop or @starts_cod(at) or heading_around(@words, at)?.from == at {
     none
@@ -317,7 +321,7 @@ fn Message.word_in_phrase(self, at: Size) -> read Word? {
 }
 
 // The sense that a word has where it stands.
-fn Message.sense_at(self, at: Size) -> Sense? {
+fn Reader.sense_at(self, at: Size) -> Sense? {
   if is_description(@words, at) { return :descriptive }
   if @is_street_initials(at) { none } else { sense_of(@words[at].key) }
 }
@@ -327,7 +331,7 @@ fn is_description(written: [Word], at: Size) -> Bool {
   at > 0 and written[at].gap is not :stop and describes(written[at - 1].key, written[at].key)
 }
 
-fn Message.labeled_at(self, at: Size) -> Reading? {
+fn Reader.labeled_at(self, at: Size) -> Reading? {
   claim if result is some(reading) { skips_only_label(@words, at, reading) }
   claim if result is some(reading) { reading.label.role is not :cod(_) }
 
@@ -360,7 +364,7 @@ fn Message.labeled_at(self, at: Size) -> Reading? {
 
 // "Kec,Cilandak" and a form's "Kota:" with its answer on the next line still name an area, which
 // mustn't slip into the directions unchecked. "Depan kelurahan, Tebet" names only a landmark.
-fn Message.reaches_past_stop(self, at: Size, label: Label, from: Size) -> Bool {
+fn Reader.reaches_past_stop(self, at: Size, label: Label, from: Size) -> Bool {
   if from < @words.size and @starts_cod(from) { return false }
   if label.role is :place(level) and area_levels.has(level) and @answers_heading(from) {
     return true
@@ -379,7 +383,7 @@ fn Message.reaches_past_stop(self, at: Size, label: Label, from: Size) -> Bool {
 }
 
 // Whether this word comes after a colon, and isn't the form's next heading.
-fn Message.answers_heading(self, at: Size) -> Bool {
+fn Reader.answers_heading(self, at: Size) -> Bool {
   @words.get(at) is some(word)
     and word.kind is :letters
     and marks_in(@text[@words[at - 1].end..word.start]).trim() == ":"
@@ -389,7 +393,7 @@ fn Message.answers_heading(self, at: Size) -> Bool {
 }
 
 // Whether a name that has begun can't go on to this word.
-fn Message.is_name_boundary(self, at: Size) -> Bool {
+fn Reader.is_name_boundary(self, at: Size) -> Bool {
   @is_break_in_name(at)
     or is_everyday(@words[at].key)
     or @label_at(at) is not none
@@ -398,7 +402,7 @@ fn Message.is_name_boundary(self, at: Size) -> Bool {
 }
 
 // Whether punctuation, a number or the like ends a name here, whatever the word is.
-fn Message.is_break_in_name(self, at: Size) -> Bool {
+fn Reader.is_break_in_name(self, at: Size) -> Bool {
   word = @word_in_phrase(at) else return true
   before = @words[at - 1]
   if word.kind is not :letters or word.gap is :slash | :colon { return true }
@@ -408,7 +412,7 @@ fn Message.is_break_in_name(self, at: Size) -> Bool {
 
 // The first position at which a name that starts here may end, or none if it can't start here.
 // "Jl. Masjid" is a street, but "jalan terus" is a direction, and "gang 10330" has a postal code.
-fn Message.shortest_name_end(self, from: Size) -> Size? {
+fn Reader.shortest_name_end(self, from: Size) -> Size? {
   first = @words[from]
   if first.kind is :symbols or is_postal_code(first.key) or @starts_mobile(from) { return none }
   if @sense_at(from) is some(:relation | :descriptive | :chatter) { return none }
@@ -427,15 +431,15 @@ fn is_lead_in(key: Str) -> Bool {
   key is "raya" | "h" | "haji" | "kh" | "di" | "dr" | "jend" | "jenderal"
 }
 
-fn Message.name_end(self, from: Size) -> Size? { @next_boundary(try @shortest_name_end(from)) }
+fn Reader.name_end(self, from: Size) -> Size? { @next_boundary(try @shortest_name_end(from)) }
 
-fn Message.next_boundary(self, from: Size) -> Size {
+fn Reader.next_boundary(self, from: Size) -> Size {
   var to = from
   while not @is_name_boundary(to) { to += 1 }
   to
 }
 
-fn Message.is_number_of_name(self, at: Size) -> Bool {
+fn Reader.is_number_of_name(self, at: Size) -> Bool {
   if @word_in_phrase(at) is none or not @is_bare_house_number(at) { return false }
   for later in at + 1..@words.size {
     if @label_at(later) is some((label, after)) and @word_in_phrase(after) is not none {

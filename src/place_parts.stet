@@ -4,7 +4,7 @@ part of parts
 pub const area_levels: List<Level> = [:neighborhood, :district, :city, :province]
 
 // The furthest that a listed name which starts here could reach.
-fn Message.longest_name_end(self, from: Size) -> Size {
+fn Reader.longest_name_end(self, from: Size) -> Size {
   // One more than the list's longest, for a name that's written with an extra space.
   limit = from + @names.max_words + 1
   var to = from + 1
@@ -14,7 +14,7 @@ fn Message.longest_name_end(self, from: Size) -> Size {
 
 // Reads the name after a label such as "Jl." or "Kec.". A listed name has to account for all of
 // it, so "Jl. Melati Indah" is an unlisted street, and not Jl. Melati with a note.
-fn Message.labeled_place_at(self, label: Label, level: Level, from: Size) -> Reading? {
+fn Reader.labeled_place_at(self, label: Label, level: Level, from: Size) -> Reading? {
   claim if result is some(place) { place.from == from and place.label == label }
 
   shortest = if level is :street { @shortest_name_end(from) } else { @shortest_area_end(from) }
@@ -41,7 +41,7 @@ fn Message.labeled_place_at(self, label: Label, level: Level, from: Size) -> Rea
 data ListedStart { size: Size, places: List<PlaceId> }
 
 // The listed names that this part starts with, shortest first, if it's an unlisted place.
-fn Message.listed_starts(self, reading: Reading) -> List<ListedStart> {
+fn Reader.listed_starts(self, reading: Reading) -> List<ListedStart> {
   if reading.label.role is not :place(_) or not reading.places.is_empty() { return [] }
   var starts = List<ListedStart>()
   for to in reading.from + 1..=min(reading.to, @longest_name_end(reading.from)) {
@@ -53,7 +53,7 @@ fn Message.listed_starts(self, reading: Reading) -> List<ListedStart> {
 }
 
 // "Kec. Menteng Dalam" starts with Menteng, but it may as well be the neighborhood in Tebet.
-fn Message.leading_district(self, starts: [ListedStart]) -> Clue? {
+fn Reader.leading_district(self, starts: [ListedStart]) -> Clue? {
   for at, start in reverse starts {
     districts = start.places.filter(id => @list.places[id].level is :district)
     if not districts.is_empty() {
@@ -66,7 +66,7 @@ fn Message.leading_district(self, starts: [ListedStart]) -> Clue? {
 
 // Of these streets, the ones whose name the words at `from..to` are only a part of. Some streets
 // are named by one letter, so that's never short for another name.
-fn Message.partly_named(self, from: Size, to: Size, streets: [PlaceId]) -> List<PlaceId> {
+fn Reader.partly_named(self, from: Size, to: Size, streets: [PlaceId]) -> List<PlaceId> {
   if @words[from..to] is [only] and only.kind is :letters and only.key.char_count() == 1 {
     return streets.filter(
       id => words.split(@list.places[id].name).map(word => word.key) != [only.key]
@@ -77,7 +77,7 @@ fn Message.partly_named(self, from: Size, to: Size, streets: [PlaceId]) -> List<
 }
 
 // "Gang buntu" is a dead end, but "Kec. Ujung Berung" is a district, whether or not it's listed.
-fn Message.shortest_area_end(self, from: Size) -> Size? {
+fn Reader.shortest_area_end(self, from: Size) -> Size? {
   first = @words[from].key
   if sense_of(first) is some(:descriptive) and first != "dan" { return from + 1 }
   @shortest_name_end(from)
@@ -85,7 +85,7 @@ fn Message.shortest_area_end(self, from: Size) -> Size? {
 
 // Reads the longest listed name of an area that starts here. It may be at several levels, as
 // Menteng is both a district and a neighborhood.
-fn Message.bare_area_at(self, at: Size) -> Reading? {
+fn Reader.bare_area_at(self, at: Size) -> Reading? {
   first = @words[at]
   is_common = is_too_common(first.key) or is_description(@words, at)
   if first.kind is not :letters { return none }
@@ -110,13 +110,13 @@ fn Message.bare_area_at(self, at: Size) -> Reading? {
 }
 
 // As "tgl" does if the list has Tegal. It's no area, but it ends a name as one would.
-fn Message.only_looks_like_area(self, at: Size) -> Bool {
+fn Reader.only_looks_like_area(self, at: Size) -> Bool {
   is_shipping_word(@words[at].key)
     and area_levels.any(level => not @names.find(level, @words[at..at + 1], false).is_empty())
 }
 
 // Whether the words at `from..to` come again right after, alone or with this level's label.
-fn Message.is_repeated(self, from: Size, to: Size, level: Level) -> Bool {
+fn Reader.is_repeated(self, from: Size, to: Size, level: Level) -> Bool {
   next = if @label_at(to) is some((label, after)) and label.role == :place(level) {
     after
   } else {
@@ -128,14 +128,14 @@ fn Message.is_repeated(self, from: Size, to: Size, level: Level) -> Bool {
 }
 
 // Whether this is a "DI" that begins a listed street's name, and so isn't the word for "at".
-fn Message.is_street_initials(self, at: Size) -> Bool {
+fn Reader.is_street_initials(self, at: Size) -> Bool {
   @words[at].key == "di" and any to in at + 2..=@longest_name_end(at) {
     not @names.find(:street, @words[at..to], true).is_empty()
   }
 }
 
 // A listed street can do without "Jl." if a house number or an alley follows it.
-fn Message.bare_street_at(self, at: Size) -> Reading? {
+fn Reader.bare_street_at(self, at: Size) -> Reading? {
   claim if result is some(street) { street.from == at and street.label.role is :place(_) }
 
   is_common = is_everyday(@words[at].key) and not @is_street_initials(at)
@@ -155,20 +155,20 @@ fn Message.bare_street_at(self, at: Size) -> Reading? {
 }
 
 // The area that starts here, unless it has a city's title or only begins a street or a kampung.
-fn Message.unlabeled_area_at(self, at: Size) -> Reading? {
+fn Reader.unlabeled_area_at(self, at: Size) -> Reading? {
   area = try @bare_place_at(at)
   is_other = area.label.role is :place(:street) or @runs_past_area(area)
   if is_other or has_city_title(@words[at].key) { none } else { area }
 }
 
 // The street that starts here, with or without its label.
-fn Message.street_at(self, at: Size) -> Reading? {
+fn Reader.street_at(self, at: Size) -> Reading? {
   has_label = label_for(@words[at].key)?.role is some(:place(:street))
   found = try if has_label { @labeled_at(at) } else { @bare_place_at(at) }
   if found.label.role is :place(:street) { found } else { none }
 }
 
-fn Message.bare_place_at(self, at: Size) -> Reading? {
+fn Reader.bare_place_at(self, at: Size) -> Reading? {
   claim if result is some(place) { place.from == at and place.label.role is :place(_) }
 
   area = @bare_area_at(at)
@@ -181,7 +181,7 @@ fn Message.bare_place_at(self, at: Size) -> Reading? {
 }
 
 // Any five digits are a postal code, unless they're unlisted and look like a price or a reference.
-fn Message.postal_code_at(self, at: Size, previous: Role?) -> Reading? {
+fn Reader.postal_code_at(self, at: Size, previous: Role?) -> Reading? {
   word = @words[at]
   if not is_postal_code(word.key) { return none }
   places = @names.find(:postal_code, @words[at..at + 1], false)
@@ -194,7 +194,7 @@ fn Message.postal_code_at(self, at: Size, previous: Role?) -> Reading? {
 
 pub const checked_mark = "[street checked]"
 
-fn Message.checked_mark_at(self, at: Size) -> Reading? {
+fn Reader.checked_mark_at(self, at: Size) -> Reading? {
   start = @words[at].start
   if start == 0 or not @text.bytes[start - 1..].starts_with(checked_mark) { return none }
   Reading { label: Label { role: :checked, text: "" }, from: at, to: at + 2 }

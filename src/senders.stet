@@ -49,7 +49,7 @@ proof fn seals_one_more(done: [Part], section: [Part], marks: [Bool], from: Size
 fn senders_words(text: Str, all_words: [Word]) -> List<Bool> {
   claim result.size == all_words.size
 
-  first = header_end(text, all_words) else 0
+  first = source_end(text, all_words) else 0
   var marks = List<Bool>(), is_senders = false
   for at, word in all_words {
     if at >= first and heading_around(all_words, at) is some(heading) {
@@ -86,7 +86,7 @@ pub fn is_in_sender(text: Str, offset: Size) -> Bool {
 pub fn Part.is_beside_address(self) -> Bool { @role is :sender | :sender_heading | :cod(_) }
 
 // Reads a sender's heading, or what's written from here to the next one or to a COD.
-fn Message.sender_at(self, at: Size) -> Reading {
+fn Reader.sender_at(self, at: Size) -> Reading {
   claim result.from == at and result.label.role is not :cod(_) and is_sealed_reading(result)
 
   if heading_around(@words, at) is some(heading) {

@@ -135,7 +135,7 @@ fn panels(edit app: App) {
   })
 
   if app.current() is some(at) {
-    slip_panel(at, app.batch.messages[at].reading.slip)
+    slip_panel(at, app.batch.messages[at].content.slip)
   } else {
     ui.panel("Slip", width: :fill, height: :fill, padding: (1, 0), () => {
       ui.text("Paste or type delivery messages, with a blank line between them.", style: muted)
@@ -171,7 +171,7 @@ fn draw_batch(edit frame: Frame, app: App, gutter: Size) {
 
 // A part that's in conflict or unlisted keeps its color, and is drawn in reverse.
 fn colors(message: Message, row: Row) -> List<StyledRange> {
-  message.reading.slip.spans.filter_map(span => {
+  message.content.slip.spans.filter_map(span => {
     (start, end) = (message.start + span.start, message.start + span.end)
     if end <= row.start or start >= row.end { return none }
     StyledRange { start, end, style: Style { ..style_of(span.role), reverse: span.is_disputed } }

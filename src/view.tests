@@ -217,7 +217,7 @@ test "an answer makes an order ready and adds its COD to the total, and undo tak
   text = "Bu Siti jl mawar no 7 tebet cod 85k. Pengirim: Rina, Kebon Baru"
   var desk = Desk.new(text)
   expect not top_line(desk.press("")).contains("COD")
-  expect desk.app.batch.messages[0].reading.slip.questions.map(question => question.text)
+  expect desk.app.batch.messages[0].content.slip.questions.map(question => question.text)
     == ["Which neighborhood is it: Kel. Tebet Timur or Kel. Kebon Baru?"]
 
   frame = desk.press("{answer}1")
@@ -364,7 +364,7 @@ test "Tab completes a name before the mark or across it, and nothing inside it" 
 
 fn Desk.order_rows(self) -> List<Text?> {
   ["Confirmed", "Sender", "COD"].map(
-    heading => row_of(@app.batch.messages[0].reading.slip, heading)
+    heading => row_of(@app.batch.messages[0].content.slip, heading)
   )[..]
 }
 

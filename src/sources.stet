@@ -1,12 +1,13 @@
-// The list number or chat timestamp that a pasted message may begin with.
+// A message's source, which is the list number or chat timestamp that it may begin with. It's
+// printed on the From row.
 import unicode
-import ./words { is_unseen }
+import ./words { Word, is_unseen }
 
 const digits = ascii_set("0123456789")
 
-// The size in bytes of a header such as "12." or "12)", or WhatsApp's "[09/01 08.15] Siti:" or
+// The size in bytes of a source such as "12." or "12)", or WhatsApp's "[09/01 08.15] Siti:" or
 // "09/01/27 08.15 - Siti:".
-pub fn header_size(line: Str) -> Size? {
+pub fn source_size(line: Str) -> Size? {
   trimmed = unicode.split_prefix_where(line, is_unseen).1
   unbracketed = trimmed.trim_prefix("[")
   number_size = unbracketed.bytes.skip(0, digits)
@@ -26,6 +27,12 @@ pub fn header_size(line: Str) -> Size? {
   if not is_date_and_time(stamp) { return none }
   (_, body) = (try after).cut(':')
   line.size - (try body).size
+}
+
+// The position after a message's list number or chat timestamp, if it has one.
+pub fn source_end(text: Str, all_words: [Word]) -> Size? {
+  size = try source_size(text.cut('\n').0)
+  all_words.count(word => word.start < size)
 }
 
 // Whether a message that starts like this needs no space after its list number. In "12.A" and
@@ -49,5 +56,5 @@ fn is_date_and_time(stamp: Str) -> Bool {
   stamp.has('/') and has_time and (letters.is_empty() or letters == "am" or letters == "pm")
 }
 
-expect header_size(" 12. Jl. Melati") == 4 and header_size("[09/01 08.15] Siti: Jl. Melati") == 19
-expect header_size("12810. ok") is none and header_size("03/05 kel. x - patokan: y") is none
+expect source_size(" 12. Jl. Melati") == 4 and source_size("[09/01 08.15] Siti: Jl. Melati") == 19
+expect source_size("12810. ok") is none and source_size("03/05 kel. x - patokan: y") is none
