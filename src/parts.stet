@@ -12,7 +12,7 @@ import ./vocabulary {
 }
 import ./words { Word, marks_in }
 
-part cods, details, directions, full_names, mobile_numbers, place_parts, senders
+part cods, directions, full_names, numbers, phones, place_parts, senders
 
 // `words` includes the label as it was written, and `label` is its tidy form. `value` is the rest,
 // which lies between the byte offsets `start` and `end` of the message. `places` has each

@@ -1,4 +1,4 @@
-// House numbers, RT and RW, phone numbers and recipients.
+// House numbers, the codes of blocks and the like, RT and RW, and recipients.
 part of parts
 
 // Five digits are a postal code, wherever they stand.
@@ -103,113 +103,6 @@ fn Reader.is_decimals(self, at: Size) -> Bool {
     and is_number(word, 2)
     and @words[at - 1].kind is :digits
     and @text[@words[at - 1].end..word.start] is "," | "."
-}
-
-const min_phone_digits = 9
-const max_phone_digits = 14
-
-// The end of a number such as "081234567890", "021 555 1234" or "+62 895-3456-78901".
-fn Reader.phone_end(self, from: Size) -> Size? {
-  other = @phone_end_before_another(from)
-  mobile = @mobile_end(from) else return other
-  if @starts_count(mobile) { return mobile }
-  longer = max(mobile, other else mobile)
-
-  // In "0812 3456 7890 12 paket" the 12 would be two digits too many.
-  if longer > mobile
-      and @words[mobile].gap is :space
-      and @digits_in(from, longer) > max_mobile_digits {
-    return mobile
-  }
-
-  longer
-}
-
-// A phone number doesn't run on into another, so "RT 003/005 0812 3456 7890" has an RW.
-fn Reader.phone_end_before_another(self, from: Size) -> Size? {
-  to = try @any_phone_end(from, @words.size)
-  has_area_code = @has_plus(from) or @words[from].key.bytes is ['0', '2'..='9', ..]
-  for at in from + 1..to {
-    // "021 6281234 10330" is a landline and a postal code, and "+62 021 555 1234" is one number.
-    may_be_rest = if @starts_mobile(at) {
-      has_area_code and @words[at].key.starts_with("628") and not @has_plus(at)
-    } else if @starts_landline(at) {
-      @has_plus(from) or @begins_like_mobile(from)
-    } else {
-      continue
-    }
-
-    shorter = @any_phone_end(from, at)
-    if shorter is not none or not may_be_rest { return shorter }
-  }
-
-  to
-}
-
-// Whether what starts here is surely a phone number, and not a house number such as 021 or 62.
-fn Reader.starts_phone(self, at: Size) -> Bool {
-  @starts_mobile(at) or @starts_landline(at) or (@has_plus(at) and @phone_end(at) is not none)
-}
-
-// Whether an area code is here with the rest of its number, which never starts with 0. That has to
-// be complete without a postal code or the start of a mobile number.
-fn Reader.starts_landline(self, at: Size) -> Bool {
-  if @words[at].key.bytes is not ['0', '2'..='7' | '9', ..] { return false }
-  to = @any_phone_end(at, @words.size) else return false
-  if to > at + 1 and @words[at + 1].key.starts_with("0") { return false }
-  for next in at + 1..to {
-    if is_postal_code(@words[next].key) or @begins_like_mobile(next) {
-      return @any_phone_end(at, next) is not none
-    }
-  }
-
-  true
-}
-
-// This allows more digits and looser spacing than a mobile number has, but seldom a group of five.
-// It takes no group from `limit` on.
-fn Reader.any_phone_end(self, from: Size, limit: Size) -> Size? {
-  first = @words[from].key
-  if not first.starts_with("62") and not (first.starts_with("0") and first.size >= 3) {
-    return none
-  }
-
-  if @is_surely_postal_code(from) { return none }
-
-  // A number that's written in one piece has no further groups.
-  if first.size > min_phone_digits {
-    return if first.size <= max_phone_digits { from + 1 } else { none }
-  }
-
-  var to = from + 1, digits = first.size
-  while to < limit and @word_in_phrase(to) is some(group) and group.kind is :digits {
-    may_be_postal_code =
-      group.key.size == 5 and (group.gap is not :joined or digits >= min_phone_digits)
-    if may_be_postal_code or digits + group.key.size > max_phone_digits { break }
-    if digits >= min_phone_digits and @starts_distance(to) { break }
-    digits += group.key.size
-    to += 1
-  }
-
-  if min_phone_digits <= digits <= max_phone_digits { to } else { none }
-}
-
-// Bojonegoro's postal codes begin with 62, as a phone number may, and one often follows them.
-fn Reader.is_surely_postal_code(self, at: Size) -> Bool {
-  key = @words[at].key
-  if not is_postal_code(key) or @has_plus(at) { return false }
-  may_be_phone = key.starts_with("0") or key.starts_with("628")
-  not may_be_phone or @is_listed_code(at)
-}
-
-fn Reader.has_plus(self, at: Size) -> Bool { @text.get(@words[at].start - 1) == '+' }
-
-fn Reader.is_listed_code(self, at: Size) -> Bool {
-  at < @words.size and not @names.find(:postal_code, @words[at..at + 1], false).is_empty()
-}
-
-fn Reader.phone_at(self, at: Size) -> Reading? {
-  Reading { label: Label { role: :phone, text: "" }, from: at, to: try @phone_end(at) }
 }
 
 // "Bu Siti" is the recipient, unless she's mentioned in passing, as in "titip bu Siti".
