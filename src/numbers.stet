@@ -105,16 +105,6 @@ fn Reader.is_decimals(self, at: Size) -> Bool {
     and @text[@words[at - 1].end..word.start] is "," | "."
 }
 
-// "Bu Siti" is the recipient, unless she's mentioned in passing, as in "titip bu Siti".
-fn Reader.honorific_at(self, at: Size, previous: Role?) -> Reading? {
-  if sense_of(@words[at].key) is not some(:honorific) { return none }
-  is_in_passing = previous is some(:landmark | :note)
-    and @words[at].gap is not :stop | :colon
-    and @words[at - 1].key is not "ke" | "untuk" | "utk" | "buat" | "kepada"
-  if is_in_passing or @word_in_phrase(at + 1) is none { return none }
-  Reading { label: Label { role: :recipient, text: "" }, from: at, to: try @name_end(at + 1) }
-}
-
 // The end of the name after a form's "Nama:". Many surnames are also areas, so it runs through
 // them.
 fn Reader.form_name_end(self, from: Size) -> Size? {

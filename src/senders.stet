@@ -97,20 +97,3 @@ fn Reader.sender_at(self, at: Size) -> Reading {
   while to < @words.size and heading_around(@words, to) is none and @cash_at(to) is none { to += 1 }
   Reading { label: Label { role: :sender, text: "" }, from: at, to }
 }
-
-// The text between two offsets, with a comma for each line break.
-fn sender_text(text: Str, start: Size, end: Size) -> Text {
-  var lines = with_punctuation(text, start, end).split('\n').map(line => on_one_line(line))
-
-  // Bold stars stay in pairs, as in "*HP:* 0822".
-  if text.get(start - 1) == '*' and lines[0].count("*") % 2 == 1 { lines[0].insert(0, "*") }
-  edit last = lines[lines.size - 1]
-  if text.get(end) == '*' and last.count("*") % 2 == 1 { last.push('*') }
-
-  lines
-    .map(line => Text(line.trim_chars(spaces_and_commas)))
-    .filter(line => not line.is_empty())
-    .join(", ")
-}
-
-const spaces_and_commas = ascii_set(" ,")
