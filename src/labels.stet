@@ -39,8 +39,8 @@ fn Reader.labeled_at(self, at: Size) -> Reading? {
       return @postal_code_at(from, none) else Reading { label, from, to: from + 1 }
     }
     :place(level) => return @labeled_place_at(label, level, from)
-    :alley | :complex => @numbered_name_end(from)
-    :recipient => if @words[from].gap is :colon { @form_name_end(from) } else { @name_end(from) }
+    :alley | :complex => @address_name_end(from)
+    :recipient => @recipient_name_end(from)
     :phone => @phone_end(from)
     :number | :unit => @code_end(from, label.role)
     :rt | :rw => if is_number(@words[from], max_rt_digits) { from + 1 } else { none }
@@ -124,7 +124,7 @@ fn Reader.honorific_at(self, at: Size, previous: Role?) -> Reading? {
     and @words[at].gap is not :stop | :colon
     and @words[at - 1].key is not "ke" | "untuk" | "utk" | "buat" | "kepada"
   if is_in_passing or @word_in_phrase(at + 1) is none { return none }
-  Reading { label: Label { role: :recipient, text: "" }, from: at, to: try @name_end(at + 1) }
+  Reading { label: Label { role: :recipient, text: "" }, from: at, to: try @plain_name_end(at + 1) }
 }
 
 // Where the part's own label begins, or else its value. A heading such as "Kota Penerima:" isn't

@@ -1,4 +1,5 @@
-// House numbers, the codes of blocks and the like, RT and RW, and recipients.
+// House numbers, the codes of blocks and the like, RT and RW, and the distances that look like
+// them.
 part of parts
 
 // Five digits are a postal code, wherever they stand.
@@ -30,7 +31,7 @@ fn Reader.code_end(self, from: Size, role: Role) -> Size? {
     and not @starts_mobile(from + 1)
   var to = if has_decimals { from + 2 } else { from + 1 }
   while @word_in_phrase(to) is some(word) and is_code_piece(word) and @label_at(to) is none {
-    is_suffix = word.kind is :letters and word.key.size == 1 and @is_name_boundary(to + 1)
+    is_suffix = word.kind is :letters and word.key.size == 1 and @ends_plain_name(to + 1)
     is_numbering = to == from + 1 and first.kind is :letters and word.kind is :digits
     is_spaced_piece = word.gap is :space and (is_suffix or is_numbering)
     if word.gap is not :joined | :slash and not is_spaced_piece { break }
@@ -103,29 +104,4 @@ fn Reader.is_decimals(self, at: Size) -> Bool {
     and is_number(word, 2)
     and @words[at - 1].kind is :digits
     and @text[@words[at - 1].end..word.start] is "," | "."
-}
-
-// The end of the name after a form's "Nama:". Many surnames are also areas, so it runs through
-// them.
-fn Reader.form_name_end(self, from: Size) -> Size? {
-  var to = try @name_end(from)
-  while not @is_break_in_name(to) {
-    area = @unlabeled_area_at(to)
-    if area is none and not @only_looks_like_area(to) { break }
-    to = @next_boundary(area?.to else to + 1)
-  }
-
-  to
-}
-
-// The end of the name on the line below a lone "Nama:", if one starts here.
-fn Reader.name_line_end(self, from: Size) -> Size? {
-  first = try @words.get(from)
-  if starts_directions(first.key) or @starts_cod(from) or not is_in_name_line(@text, first.start) {
-    return none
-  }
-
-  var to = from + 1
-  while @word_in_phrase(to) is some(word) and not starts_directions(word.key) { to += 1 }
-  to
 }

@@ -1,4 +1,10 @@
-// Separates a message into address parts and directions.
+// The reader, which separates a message into address parts and directions. This file goes through
+// the message, and says which kind of part is tried first. The module's other files hold the rest:
+// - labels.stet reads a part that starts with a label.
+// - place_parts.stet, numbers.stet, phones.stet, cods.stet and senders.stet each read their kind.
+// - directions.stet takes whatever is left.
+// - name_ends.stet says where a name of any kind ends.
+// - tidying.stet writes a part's words as the slip has them.
 import unicode
 import ./amounts { Rupiah, in_rupiah, multiplier, scaled_amount, whole_amount }
 import ./fitting { Clue }
@@ -12,7 +18,7 @@ import ./vocabulary {
 }
 import ./words { Word, marks_in }
 
-part cods, directions, full_names, labels, numbers, phones, place_parts, senders, tidying
+part cods, directions, labels, name_ends, numbers, phones, place_parts, senders, tidying
 
 // `words` includes the label as it was written, and `label` is its tidy form. `value` is the rest,
 // which lies between the byte offsets `start` and `end` of the message. `places` has each
@@ -228,68 +234,4 @@ fn Reader.sense_at(self, at: Size) -> Sense? {
 // As the second word is in "jalan rusak" and "lantai keramik".
 fn is_description(written: [Word], at: Size) -> Bool {
   at > 0 and written[at].gap is not :stop and describes(written[at - 1].key, written[at].key)
-}
-
-// Whether a name that has begun can't go on to this word.
-fn Reader.is_name_boundary(self, at: Size) -> Bool {
-  @is_break_in_name(at)
-    or is_everyday(@words[at].key)
-    or @label_at(at) is not none
-    or @bare_area_at(at) is not none
-    or @only_looks_like_area(at)
-}
-
-// Whether punctuation, a number or the like ends a name here, whatever the word is.
-fn Reader.is_break_in_name(self, at: Size) -> Bool {
-  word = @word_in_phrase(at) else return true
-  before = @words[at - 1]
-  if word.kind is not :letters or word.gap is :slash | :colon { return true }
-  is_rank = before.key.trim_suffix("d").ends_with("jen")
-  word.gap is :period and before.key.size > 4 and not is_rank
-}
-
-// The first position at which a name that starts here may end, or none if it can't start here.
-// "Jl. Masjid" is a street, but "jalan terus" is a direction, and "gang 10330" has a postal code.
-fn Reader.shortest_name_end(self, from: Size) -> Size? {
-  first = @words[from]
-  if first.kind is :symbols or is_postal_code(first.key) or @starts_mobile(from) { return none }
-  if @sense_at(from) is some(:relation | :descriptive | :chatter) { return none }
-  if label_for(first.key) is some(label) and label.role is not :complex | :place(:city) {
-    return none
-  }
-
-  has_more = @word_in_phrase(from + 1) is some(next)
-    and next.kind is :letters
-    and label_for(next.key) is none
-  if is_lead_in(first.key) and has_more { from + 2 } else { from + 1 }
-}
-
-// These are never a whole name, so in "Jl. Raya Bogor" and "Jl. H. Saleh" the next word is taken.
-fn is_lead_in(key: Str) -> Bool {
-  key is "raya" | "h" | "haji" | "kh" | "di" | "dr" | "jend" | "jenderal"
-}
-
-fn Reader.name_end(self, from: Size) -> Size? { @next_boundary(try @shortest_name_end(from)) }
-
-fn Reader.next_boundary(self, from: Size) -> Size {
-  var to = from
-  while not @is_name_boundary(to) { to += 1 }
-  to
-}
-
-fn Reader.is_number_of_name(self, at: Size) -> Bool {
-  if @word_in_phrase(at) is none or not @is_bare_house_number(at) { return false }
-  for later in at + 1..@words.size {
-    if @label_at(later) is some((label, after)) and @word_in_phrase(after) is not none {
-      if label.role is :number
-          and not @is_pointed_at(later)
-          and not @numbers_landmark_street(at, later) {
-        return @code_end(after, :number) is not none
-      }
-
-      if label.role is :place(:street) { return false }
-    }
-  }
-
-  false
 }

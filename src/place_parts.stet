@@ -3,28 +3,16 @@ part of parts
 
 pub const area_levels: List<Level> = [:neighborhood, :district, :city, :province]
 
-// The furthest that a listed name which starts here could reach.
-fn Reader.longest_name_end(self, from: Size) -> Size {
-  // One more than the list's longest, for a name that's written with an extra space.
-  limit = from + @names.max_words + 1
-  var to = from + 1
-  while to < limit and @word_in_phrase(to) is not none { to += 1 }
-  to
-}
-
 // Reads the name after a label such as "Jl." or "Kec.". A listed name has to account for all of
 // it, so "Jl. Melati Indah" is an unlisted street, and not Jl. Melati with a note.
 fn Reader.labeled_place_at(self, label: Label, level: Level, from: Size) -> Reading? {
   claim if result is some(place) { place.from == from and place.label == label }
 
-  shortest = if level is :street { @shortest_name_end(from) } else { @shortest_area_end(from) }
+  shortest = if level is :street { @shortest_plain_end(from) } else { @shortest_area_end(from) }
   if shortest is none and looks_short(@words[from]) { return none }
-  for to in reverse (shortest else from + 1)..=@longest_name_end(from) {
+  for to in reverse (shortest else from + 1)..=@listed_name_limit(from) {
     places = @names.find(level, @words[from..to], true)
-    if places.is_empty() or not @is_name_boundary(to) { continue }
-    if level is :street and (@is_number_of_name(to) or @runs_past_street(from, to, places)) {
-      continue
-    }
+    if places.is_empty() or not @may_end_listed_name(level, from, to, places) { continue }
 
     // "Kab. Depok" isn't Kota Depok. But in "Kota: Kab. Bandung" the label is only a heading.
     is_title = level is :city and not has_city_title(@words[from].key)
@@ -33,8 +21,31 @@ fn Reader.labeled_place_at(self, label: Label, level: Level, from: Size) -> Read
     return Reading { label, from, to, places: agreeing }
   }
 
-  to = if level is :street { try @numbered_name_end(from) } else { @next_boundary(try shortest) }
+  to = if level is :street { try @address_name_end(from) } else { @plain_end_from(try shortest) }
   Reading { label, from, to }
+}
+
+// The districts that begin inside this part, if it's a name.
+fn Reader.districts_in_name(self, at: Size, name: Reading) -> List<Clue> {
+  if name.label.role is not :place(:street) | :alley | :complex | :unit | :recipient { return [] }
+  @districts_between(at, name.to)
+}
+
+// One may run past `end`, as in "blok kebayoran baru". Each comes with any longer neighborhood that
+// begins with it, since Menteng Dalam isn't in Menteng.
+fn Reader.districts_between(self, start: Size, end: Size) -> List<Clue> {
+  var found = List<Clue>()
+  for from in start..end {
+    var ids = List<PlaceId>()
+    for to in from + 1..=@listed_name_limit(from) {
+      if not ids.is_empty() { ids += @names.find(:neighborhood, @words[from..to], false) }
+      ids += @names.find(:district, @words[from..to], false)
+    }
+
+    if not ids.is_empty() { found.push(Set.of(ids)) }
+  }
+
+  found
 }
 
 // A listed name that an unlisted one starts with. `size` counts its words.
@@ -44,7 +55,7 @@ data ListedStart { size: Size, places: List<PlaceId> }
 fn Reader.listed_starts(self, reading: Reading) -> List<ListedStart> {
   if reading.label.role is not :place(_) or not reading.places.is_empty() { return [] }
   var starts = List<ListedStart>()
-  for to in reading.from + 1..=min(reading.to, @longest_name_end(reading.from)) {
+  for to in reading.from + 1..=min(reading.to, @listed_name_limit(reading.from)) {
     places = @names.find_in_full(@words[reading.from..to])
     if not places.is_empty() { starts.push(ListedStart { size: to - reading.from, places }) }
   }
@@ -76,13 +87,6 @@ fn Reader.partly_named(self, from: Size, to: Size, streets: [PlaceId]) -> List<P
   @names.partly_named(@words[from..to], streets)
 }
 
-// "Gang buntu" is a dead end, but "Kec. Ujung Berung" is a district, whether or not it's listed.
-fn Reader.shortest_area_end(self, from: Size) -> Size? {
-  first = @words[from].key
-  if sense_of(first) is some(:descriptive) and first != "dan" { return from + 1 }
-  @shortest_name_end(from)
-}
-
 // Reads the longest listed name of an area that starts here. It may be at several levels, as
 // Menteng is both a district and a neighborhood.
 fn Reader.bare_area_at(self, at: Size) -> Reading? {
@@ -90,7 +94,7 @@ fn Reader.bare_area_at(self, at: Size) -> Reading? {
   is_common = is_too_common(first.key) or is_description(@words, at)
   if first.kind is not :letters { return none }
   if sense_of(first.key) is not none and looks_short(first) { return none }
-  for to in reverse (if is_common { at + 2 } else { at + 1 })..=@longest_name_end(at) {
+  for to in reverse (if is_common { at + 2 } else { at + 1 })..=@listed_name_limit(at) {
     var places = area_levels.flat_map(level => @names.find(level, @words[at..to], false))
     broadest = @list.broadest_level(places) else continue
 
@@ -109,12 +113,6 @@ fn Reader.bare_area_at(self, at: Size) -> Reading? {
   none
 }
 
-// As "tgl" does if the list has Tegal. It's no area, but it ends a name as one would.
-fn Reader.only_looks_like_area(self, at: Size) -> Bool {
-  is_shipping_word(@words[at].key)
-    and area_levels.any(level => not @names.find(level, @words[at..at + 1], false).is_empty())
-}
-
 // Whether the words at `from..to` come again right after, alone or with this level's label.
 fn Reader.is_repeated(self, from: Size, to: Size, level: Level) -> Bool {
   next = if @label_at(to) is some((label, after)) and label.role == :place(level) {
@@ -129,7 +127,7 @@ fn Reader.is_repeated(self, from: Size, to: Size, level: Level) -> Bool {
 
 // Whether this is a "DI" that begins a listed street's name, and so isn't the word for "at".
 fn Reader.is_street_initials(self, at: Size) -> Bool {
-  @words[at].key == "di" and any to in at + 2..=@longest_name_end(at) {
+  @words[at].key == "di" and any to in at + 2..=@listed_name_limit(at) {
     not @names.find(:street, @words[at..to], true).is_empty()
   }
 }
@@ -141,7 +139,7 @@ fn Reader.bare_street_at(self, at: Size) -> Reading? {
   is_common = is_everyday(@words[at].key) and not @is_street_initials(at)
   if @words[at].kind is not :letters or is_common { return none }
   shortest = if is_too_common(@words[at].key) { at + 2 } else { at + 1 }
-  for to in reverse shortest..=@longest_name_end(at) {
+  for to in reverse shortest..=@listed_name_limit(at) {
     next = @word_in_phrase(to) else continue
     has_number = is_number(next, max_house_digits)
     if not has_number and label_for(next.key)?.role is not some(:number | :alley) { continue }
