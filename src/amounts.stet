@@ -2,6 +2,8 @@
 
 pub type Rupiah = Int where 1_000 <= it <= 99_999_999
 
+pub fn is_currency(key: Str) -> Bool { key == "rp" }
+
 pub table multiplier(key: Str) -> Int? {
   "rb" or "ribu" or "k" => 1_000
   "jt" or "juta"        => 1_000_000

@@ -1,14 +1,15 @@
 // The answers that the place list can offer to a question. Each is an edit to the message, so the
 // batch's text is all that has to be saved, and undo takes an answer back.
 import ./fitting { places_at }
-import ./sources { may_touch_list_number }
 import ./headings { is_below_name_heading, is_in_name_line }
 import ./names { near_spelling_size }
 import ./parts { Part, checked_mark }
 import ./places { Entry, Level, Place, PlaceId, PlaceList }
 import ./questions { Address, Topic, full_name }
+import ./sources { may_touch_list_number }
 import ./typos
 import ./verdict { entries_for }
+import ./vocabulary { is_cod_word }
 
 // Puts `text` in place of the message's bytes from `start` to `end`.
 pub data Choice { title: Text, start: Size, end: Size, text: Text }
@@ -98,7 +99,7 @@ fn separable_lines(message: Str, all_parts: [Part]) -> List<Size> {
     end = start + line.size
     from = all_parts.partition_point(part => part.end <= start)
     here = all_parts[from..all_parts.partition_point(part => part.words[0].start < end)]
-    has_cod = here.any(part => part.words.any(word => word.key == "cod"))
+    has_cod = here.any(part => part.words.any(word => is_cod_word(word.key)))
     is_rider = (has_cod or here.any(part => part.is_beside_address()))
       and here.all(part => part.is_beside_address() or part.role is :landmark | :note | :source)
     is_in_sender = here.first_where(part => part.role is not :cod(_))?.role is some(:sender)

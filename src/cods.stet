@@ -27,7 +27,7 @@ pub fn agreed_amount(cods: [Cod]) -> Rupiah? {
 fn Reader.find_cods(self) -> List<Cod> {
   var cods = List<Cod>()
   for at in (source_end(@text, @words) else 0)..@words.size {
-    if @words[at].key == "cod" and not @is_denied(at) { cods.push(@cod_at(at)) }
+    if is_cod_word(@words[at].key) and not @is_denied(at) { cods.push(@cod_at(at)) }
   }
 
   cods
@@ -56,15 +56,15 @@ fn Reader.is_denied(self, at: Size) -> Bool {
 
   // The dash in "COD: - 150rb" may be no more than a dash.
   marks = @marks_after(at)
-  (marks == ":" and @words.get(at + 1)?.key == "tidak")
+  (marks == ":" and @words.get(at + 1) is some(next) and answers_no(next.key))
     or (marks.starts_with(":-") and (marks.has('\n') or @amount_at(at + 1) is none))
 }
 
 fn Reader.denies_cod(self, at: Int) -> Bool {
   @words.get(at + 1) is some(next)
-    and next.key == "cod"
+    and is_cod_word(next.key)
     and next.gap is :space | :joined
-    and @words[at].key is "non" | "bukan" | "tidak" | "tanpa"
+    and denies_next_word(@words[at].key)
 }
 
 // Whether a COD or "non COD" starts here. If a name took in the "non" or a fee's "biaya", an answer
@@ -73,8 +73,7 @@ fn Reader.starts_cod(self, at: Size) -> Bool { @cod_around(at)?.from == at or @d
 
 // Whether this word comes right after one that means a fee.
 fn Reader.follows_fee(self, at: Size) -> Bool {
-  @words.get(at - 1)?.key is some("biaya" | "ongkos" | "fee" | "admin" | "layanan")
-    and @follows_only_spaces(at)
+  @words.get(at - 1) is some(before) and means_fee(before.key) and @follows_only_spaces(at)
 }
 
 fn Reader.follows_only_spaces(self, at: Size) -> Bool {
@@ -124,7 +123,7 @@ fn Reader.is_glued(self, at: Size) -> Bool {
 // As the 200 may be in "1jt 200".
 fn Reader.may_be_thousands(self, at: Size) -> Bool {
   word = @words.get(at) else return false
-  @words[at - 1].key is "jt" | "juta"
+  multiplier(@words[at - 1].key) == 1_000_000
     and word.kind is :digits
     and word.key.size is 2 | 3
     and @follows_only_spaces(at)
@@ -134,7 +133,8 @@ fn Reader.may_be_thousands(self, at: Size) -> Bool {
 
 // The amount that starts here, with or without "Rp", and the position after it.
 fn Reader.amount_at(self, at: Size) -> (Rupiah, Size)? {
-  from = if (try @words.get(at)).key == "rp" and @marks_after(at) is "" | "." { at + 1 } else { at }
+  has_currency = is_currency((try @words.get(at)).key) and @marks_after(at) is "" | "."
+  from = if has_currency { at + 1 } else { at }
   first = try @words.get(from)
   if first.kind is not :digits or @is_other_number(from) or @is_distance(from) { return none }
 

@@ -55,8 +55,8 @@ fn Reader.is_in_landmark(self, at: Size, found: Reading) -> Bool {
     :place(:city) if has_city_title(@words[at].key) and @is_pointed_at(at) => false
     :place(_) if is_bare => sense_of(before) is some(:relation | :site | :honorific)
     :place(:street) | :alley | :complex | :number | :unit => @is_pointed_at(at)
-    :place(:neighborhood) => before == "kantor" or @is_pointed_at(at)
-    :place(_) => before == "kantor"
+    :place(:neighborhood) => means_office(before) or @is_pointed_at(at)
+    :place(_) => means_office(before)
   }
 }
 
@@ -64,7 +64,7 @@ fn Reader.is_in_landmark(self, at: Size, found: Reading) -> Bool {
 fn Reader.is_pointed_at(self, at: Size) -> Bool {
   is_house = label_for(@words[at].key)?.role is some(:number)
     and @words[at].gap is not :stop
-    and @words[at - 1].key is "rumah" | "rmh"
+    and means_house(@words[at - 1].key)
   from = if is_house { at - 1 } else { at }
   @words[from].gap is not :stop and sense_of(@words[from - 1].key) is some(:relation)
 }
@@ -107,7 +107,8 @@ pub fn Part.has_non_landmark(self) -> Bool {
 fn may_lead_to_landmark(word: Word) -> Bool {
   word.kind is not :letters
     or is_everyday(word.key)
-    or word.key is "m" | "meter" | "mtr" | "pas" | "persis" | "tepat"
+    or means_meters(word.key)
+    or means_exactly(word.key)
 }
 
 // "Tujuan:" and "Kpd:" may lead to a landmark, as "Alamat:" and "Nama:" may. "Kode Pos" mustn't

@@ -1,7 +1,7 @@
 // The headings that say whose details come next in an order, such as "Nama Penerima:".
 import unicode
 import ./sources { source_size }
-import ./vocabulary { Label, label_for, sense_of }
+import ./vocabulary { Label, label_for, means_office, sense_of }
 import ./words { Word, is_letter_or_space, is_unseen, marks_in }
 
 pub type Kind =
@@ -79,10 +79,13 @@ fn has_stray_label(all_words: [Word], from: Size, to: Size) -> Bool {
     :phone | :number | :rt | :rw | :place(:postal_code) =>
       all_words.get(to)?.kind is not some(:digits)
     :place(:neighborhood | :district | :city | :province) =>
-      before == "kantor" or sense_of(before) is some(:relation)
+      means_office(before) or sense_of(before) is some(:relation)
     else => true
   }
 }
+
+// "Catatan:" ends a sender's section, but it's no `Heading`, since it stays in the directions.
+pub fn is_notes_heading(word: Word) -> Bool { word.key == "catatan" and word.has_colon }
 
 // An order form has "Alamat:" before the first label.
 fn is_alamat(word: Word) -> Bool { word.key is "alamat" | "almt" }

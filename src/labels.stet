@@ -32,7 +32,7 @@ fn Reader.labeled_at(self, at: Size) -> Reading? {
 
   if @word_in_phrase(from) is none and not @reaches_past_stop(at, label, from) { return none }
   if label.role is not :phone and @starts_mobile(from) { return none }
-  if @words[at].key == "km" and at > 0 and @is_distance(at - 1) { return none }
+  if means_kilometers(@words[at].key) and at > 0 and @is_distance(at - 1) { return none }
   to = try match label.role {
     :place(:postal_code) => {
       if @words[from].kind is not :digits { return none }
@@ -122,7 +122,7 @@ fn Reader.honorific_at(self, at: Size, previous: Role?) -> Reading? {
   if sense_of(@words[at].key) is not some(:honorific) { return none }
   is_in_passing = previous is some(:landmark | :note)
     and @words[at].gap is not :stop | :colon
-    and @words[at - 1].key is not "ke" | "untuk" | "utk" | "buat" | "kepada"
+    and not introduces_recipient(@words[at - 1].key)
   if is_in_passing or @word_in_phrase(at + 1) is none { return none }
   Reading { label: Label { role: :recipient, text: "" }, from: at, to: try @plain_name_end(at + 1) }
 }

@@ -42,13 +42,8 @@ fn Reader.shortest_plain_end(self, from: Size) -> Size? {
 // "Gang buntu" is a dead end, but "Kec. Ujung Berung" is a district, whether or not it's listed.
 fn Reader.shortest_area_end(self, from: Size) -> Size? {
   first = @words[from].key
-  if sense_of(first) is some(:descriptive) and first != "dan" { return from + 1 }
+  if sense_of(first) is some(:descriptive) and not is_conjunction(first) { return from + 1 }
   @shortest_plain_end(from)
-}
-
-// These are never a whole name, so in "Jl. Raya Bogor" and "Jl. H. Saleh" the next word is taken.
-fn is_lead_in(key: Str) -> Bool {
-  key is "raya" | "h" | "haji" | "kh" | "di" | "dr" | "jend" | "jenderal"
 }
 
 fn Reader.plain_end_from(self, from: Size) -> Size {
@@ -63,7 +58,7 @@ fn Reader.ends_plain_name(self, at: Size) -> Bool {
     or is_everyday(@words[at].key)
     or @label_at(at) is not none
     or @bare_area_at(at) is not none
-    or @only_looks_like_area(at)
+    or @is_shipping_word_like_area(at)
 }
 
 // Whether punctuation, a number or the like ends a name here, whatever the word is.
@@ -75,8 +70,8 @@ fn Reader.is_break_in_name(self, at: Size) -> Bool {
   word.gap is :period and before.key.size > 4 and not is_rank
 }
 
-// As "tgl" does if the list has Tegal. It's no area, but it ends a name as one would.
-fn Reader.only_looks_like_area(self, at: Size) -> Bool {
+// As "tgl" is if the list has Tegal. It's never read as that area, but it ends a name as one would.
+fn Reader.is_shipping_word_like_area(self, at: Size) -> Bool {
   is_shipping_word(@words[at].key)
     and area_levels.any(level => not @names.find(level, @words[at..at + 1], false).is_empty())
 }
@@ -89,10 +84,8 @@ fn Reader.followed_name_end(self, from: Size) -> Size? {
 
 // The end of the words that a followed name has at the least.
 fn Reader.shortest_followed_end(self, from: Size) -> Size? {
-  // "Jalan kaki 5 menit" is five minutes on foot.
   first = @words[from].key
-  is_on_foot = first == "kaki" and label_for(@words[from - 1].key)?.role is some(:place(:street))
-  if is_on_foot { return none }
+  if means_on_foot(@words[from - 1].key, first) { return none }
   if @sense_at(from) is not some(:descriptive) and @shortest_plain_end(from) is none { return none }
   has_more = is_lead_in(first)
     and @word_in_phrase(from + 1) is some(next)
@@ -254,7 +247,7 @@ fn Reader.recipient_name_end(self, from: Size) -> Size? {
   if @words[from].gap is not :colon { return to }
   while not @is_break_in_name(to) {
     area = @unlabeled_area_at(to)
-    if area is none and not @only_looks_like_area(to) { break }
+    if area is none and not @is_shipping_word_like_area(to) { break }
     to = @plain_end_from(area?.to else to + 1)
   }
 

@@ -1,6 +1,7 @@
 // Finds the places that some written words could stand for. It never chooses among them.
 import ./places { Level, Place, PlaceId, PlaceList }
 import ./typos
+import ./vocabulary { is_name_suffix }
 import ./words { Word }
 
 // A place's name or one of its aliases, as standard words.
@@ -70,7 +71,7 @@ table compass_syllable(word: Str) -> Str? {
 
 // Whether this word would make the name before it into another place's, as Barat and Baru do.
 pub fn is_qualifier(key: Str) -> Bool {
-  compass_syllable(standard_word(key)) is not none or key is "baru" | "lama"
+  compass_syllable(standard_word(key)) is not none or is_name_suffix(key)
 }
 
 // The customary blends, such as Jaksel and Tangsel for cities, and Jabar and Sumut for provinces.

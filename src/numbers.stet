@@ -25,7 +25,8 @@ fn Reader.code_end(self, from: Size, role: Role) -> Size? {
   if (not is_named and not is_code_piece(first)) or @starts_mobile(from) { return none }
 
   // The comma in "Km 12,5" ends no phrase.
-  has_decimals = @words.get(from - 1)?.key == "km"
+  has_decimals = @words.get(from - 1) is some(before)
+    and means_kilometers(before.key)
     and @is_decimals(from + 1)
     and not @is_distance(from + 1)
     and not @starts_mobile(from + 1)
@@ -69,7 +70,7 @@ fn Reader.bare_number_at(self, at: Size, previous: Role?) -> Reading? {
 fn Reader.is_bare_house_number(self, at: Size) -> Bool {
   is_number(@words[at], max_house_digits)
     and not @is_distance(at)
-    and not @may_count_houses(at)
+    and not @may_start_house_count(at)
     and @phone_end(at) is none
 }
 
@@ -79,23 +80,24 @@ fn Reader.starts_distance(self, at: Size) -> Bool { @words[at].gap is :space and
 // As in "50 m dari masjid", "1,5 km sebelum pasar" and "3 rumah dari ujung".
 fn Reader.is_distance(self, at: Size) -> Bool {
   if not is_number(@words[at], max_house_digits) { return false }
-  has_decimals =
-    @words[at].key.size == 1 and @is_decimals(at + 1) and @words.get(at + 2)?.key == "km"
+  is_one_digit = @words[at].key.size == 1
+  has_decimals = is_one_digit
+    and @is_decimals(at + 1)
+    and @words.get(at + 2) is some(after)
+    and means_kilometers(after.key)
   unit_at = if has_decimals { at + 2 } else { at + 1 }
   unit = @word_in_phrase(unit_at) else return false
   next = @word_in_phrase(unit_at + 1)?.key else ""
-  match unit.key {
-    "meter" | "mtr" => true
-    "m" | "km" => next is "dari" | "dr" | "sebelum" | "setelah" | "sesudah"
-    "rumah" | "rmh" => next == "dari" and @words[at].key.size == 1
-    else => false
-  }
+  measures_distance(unit.key, next)
+    or (is_one_digit and means_house(unit.key) and surely_counts_houses(next))
 }
 
 // "3 rumah setelah masjid" is three houses on, unless the 3 is the end of another part.
-fn Reader.may_count_houses(self, at: Size) -> Bool {
-  @word_in_phrase(at + 1)?.key is some("rumah" | "rmh")
-    and @word_in_phrase(at + 2)?.key is some("dari" | "setelah")
+fn Reader.may_start_house_count(self, at: Size) -> Bool {
+  @word_in_phrase(at + 1) is some(unit)
+    and means_house(unit.key)
+    and @word_in_phrase(at + 2) is some(next)
+    and may_count_houses(next.key)
 }
 
 // As the 5 is in "1,5" and "1.5".

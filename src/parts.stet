@@ -6,15 +6,20 @@
 // - name_ends.stet says where a name of any kind ends.
 // - tidying.stet writes a part's words as the slip has them.
 import unicode
-import ./amounts { Rupiah, in_rupiah, multiplier, scaled_amount, whole_amount }
+import ./amounts { Rupiah, in_rupiah, is_currency, multiplier, scaled_amount, whole_amount }
 import ./fitting { Clue }
-import ./sources { source_end }
-import ./headings { heading_around, is_address_heading, is_in_name_line, skip_address_heading }
+import ./headings {
+  heading_around, is_address_heading, is_in_name_line, is_notes_heading, skip_address_heading,
+}
 import ./names { Names, has_city_title, is_qualifier, looks_short, titles_differ }
 import ./places { Level, PlaceId, PlaceList, is_postal_code }
+import ./sources { source_end }
 import ./vocabulary {
-  Label, Role, Sense, describes, is_everyday, is_shipping_word, is_too_common, label_for, sense_of,
-  starts_directions,
+  Label, Role, Sense, answers_no, counts_parcels, denies_next_word, describes, introduces_recipient,
+  is_cod_word, is_conjunction, is_everyday, is_lead_in, is_shipping_word, label_for,
+  may_count_houses, means_exactly, means_fee, means_house, means_kilometers, means_meters,
+  means_office, means_on_foot, measures_distance, needs_label_to_be_place, sense_of,
+  starts_directions, surely_counts_houses,
 }
 import ./words { Word, marks_in }
 

@@ -170,7 +170,8 @@ fn Reader.longest_mobile_end(self, from: Size) -> Size? {
 
 // Whether a digit that counts parcels is here, after a space, as in "2 paket".
 fn Reader.starts_count(self, at: Size) -> Bool {
-  @word_in_phrase(at + 1)?.key is some("paket" | "pcs" | "dus" | "box" | "koli" | "kg")
+  @word_in_phrase(at + 1) is some(unit)
+    and counts_parcels(unit.key)
     and is_number(@words[at], 1)
     and @text[@words[at - 1].end..@words[at].start].chars.any(char => char.is_space())
 }

@@ -91,7 +91,7 @@ fn Reader.partly_named(self, from: Size, to: Size, streets: [PlaceId]) -> List<P
 // Menteng is both a district and a neighborhood.
 fn Reader.bare_area_at(self, at: Size) -> Reading? {
   first = @words[at]
-  is_common = is_too_common(first.key) or is_description(@words, at)
+  is_common = needs_label_to_be_place(first.key) or is_description(@words, at)
   if first.kind is not :letters { return none }
   if sense_of(first.key) is not none and looks_short(first) { return none }
   for to in reverse (if is_common { at + 2 } else { at + 1 })..=@listed_name_limit(at) {
@@ -138,7 +138,7 @@ fn Reader.bare_street_at(self, at: Size) -> Reading? {
 
   is_common = is_everyday(@words[at].key) and not @is_street_initials(at)
   if @words[at].kind is not :letters or is_common { return none }
-  shortest = if is_too_common(@words[at].key) { at + 2 } else { at + 1 }
+  shortest = if needs_label_to_be_place(@words[at].key) { at + 2 } else { at + 1 }
   for to in reverse shortest..=@listed_name_limit(at) {
     next = @word_in_phrase(to) else continue
     has_number = is_number(next, max_house_digits)

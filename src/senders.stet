@@ -54,7 +54,7 @@ fn senders_words(text: Str, all_words: [Word]) -> List<Bool> {
   for at, word in all_words {
     if at >= first and heading_around(all_words, at) is some(heading) {
       is_senders = heading.kind is :sender
-    } else if word.key == "catatan" and word.has_colon {
+    } else if is_notes_heading(word) {
       is_senders = false
     }
 

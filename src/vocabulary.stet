@@ -1,4 +1,6 @@
-// The everyday words of a delivery message, with their chat spellings.
+// The words that mean something in a delivery message, with their chat spellings. Three kinds are
+// kept with their grammar instead: headings in headings.stet, the words of an amount in
+// amounts.stet, and the titles and short forms in places' names in names.stet.
 import ./amounts { Rupiah }
 import ./places { Level }
 
@@ -120,17 +122,85 @@ pub fn describes(before: Str, key: Str) -> Bool {
   }
 }
 
-pub fn is_everyday(key: Str) -> Bool { senses.has(key) or label_for(key) is not none }
-
-// "Date", "month", "send" and "goods".
-pub fn is_shipping_word(key: Str) -> Bool { key is "tgl" | "bln" | "krm" | "brg" | "barang" }
-
-// Alone and with no label, this word is never a place, even if the list has one that it could name.
-pub fn is_too_common(key: Str) -> Bool {
-  is_everyday(key) or is_shipping_word(key) or key is "baru" | "lama"
-}
-
 // Most sites don't, since names have them too, as "Perum Bukit Taman Asri" does.
 pub fn starts_directions(key: Str) -> Bool {
   sense_of(key) is some(:relation | :amount | :chatter) or key is "pagar" | "pager"
 }
+
+// Common words. There are three kinds, and no word is of two. They differ in which names they end.
+
+// It has a sense or is a label. It ends any plain name (see name_ends.stet).
+pub fn is_everyday(key: Str) -> Bool { senses.has(key) or label_for(key) is not none }
+
+// "Date", "month", "send" and "goods". One ends a plain name only if it looks like a listed area.
+pub fn is_shipping_word(key: Str) -> Bool { key is "tgl" | "bln" | "krm" | "brg" | "barang" }
+
+// "New" and "old", which many names have as their last word. They end none.
+pub fn is_name_suffix(key: Str) -> Bool { key is "baru" | "lama" }
+
+// Alone and with no label, no common word is a place, even if the list has one that it could name.
+pub fn needs_label_to_be_place(key: Str) -> Bool {
+  is_everyday(key) or is_shipping_word(key) or is_name_suffix(key)
+}
+
+// Words in and before names.
+
+// These are never a whole name, so in "Jl. Raya Bogor" and "Jl. H. Saleh" the next word is taken.
+pub fn is_lead_in(key: Str) -> Bool {
+  key is "raya" | "h" | "haji" | "kh" | "di" | "dr" | "jend" | "jenderal"
+}
+
+// "And", which is the one descriptive word that no area's name starts with.
+pub fn is_conjunction(key: Str) -> Bool { key == "dan" }
+
+// "Jalan kaki 5 menit" is five minutes on foot.
+pub fn means_on_foot(before: Str, key: Str) -> Bool {
+  key == "kaki" and label_for(before)?.role is some(:place(:street))
+}
+
+// "To" and "for", as in "kirim ke bu Ani".
+pub fn introduces_recipient(key: Str) -> Bool { key is "ke" | "untuk" | "utk" | "buat" | "kepada" }
+
+// Landmarks and distances.
+
+pub fn means_house(key: Str) -> Bool { key is "rumah" | "rmh" }
+
+pub fn means_office(key: Str) -> Bool { key == "kantor" }
+
+// "Exactly", as in "persis di depan masjid".
+pub fn means_exactly(key: Str) -> Bool { key is "pas" | "persis" | "tepat" }
+
+pub fn means_meters(key: Str) -> Bool { key is "m" | "meter" | "mtr" }
+
+pub fn means_kilometers(key: Str) -> Bool { key == "km" }
+
+// Whether a number is a distance if these two words come after it. "M" and "km" need the second,
+// since they may as well be a house's letter and a label.
+pub fn measures_distance(unit: Str, next: Str) -> Bool {
+  if unit is "m" | "km" {
+    return next is "dari" | "dr" | "sebelum" | "setelah" | "sesudah"
+  }
+
+  means_meters(unit)
+}
+
+// After "3 rumah", this word shows that the 3 counts houses along the road.
+pub fn surely_counts_houses(next: Str) -> Bool { next == "dari" }
+
+pub fn may_count_houses(next: Str) -> Bool { surely_counts_houses(next) or next == "setelah" }
+
+// Orders.
+
+// What a digit counts in "2 paket".
+pub fn counts_parcels(key: Str) -> Bool { key is "paket" | "pcs" | "dus" | "box" | "koli" | "kg" }
+
+pub fn is_cod_word(key: Str) -> Bool { key == "cod" }
+
+// As in "biaya COD".
+pub fn means_fee(key: Str) -> Bool { key is "biaya" | "ongkos" | "fee" | "admin" | "layanan" }
+
+// As in "non COD".
+pub fn denies_next_word(key: Str) -> Bool { key is "non" | "bukan" | "tidak" | "tanpa" }
+
+// As in "COD: tidak".
+pub fn answers_no(key: Str) -> Bool { key == "tidak" }
