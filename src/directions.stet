@@ -54,7 +54,7 @@ fn Reader.is_in_landmark(self, at: Size, found: Reading) -> Bool {
       | :sender_heading => false
     :place(:city) if has_city_title(@words[at].key) and @is_pointed_at(at) => false
     :place(_) if is_bare => sense_of(before) is some(:relation | :site | :honorific)
-    :place(:street) | :alley | :complex | :number | :unit => @is_pointed_at(at)
+    :place(:street) | :alley | :complex | :number | :unit(_) => @is_pointed_at(at)
     :place(:neighborhood) => means_office(before) or @is_pointed_at(at)
     :place(_) => means_office(before)
   }

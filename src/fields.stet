@@ -128,7 +128,7 @@ table position(role: Role) -> (Row, Int) {
   :complex                   => (:house, 0)
   :place(:street)            => (:house, 1)
   :alley                     => (:house, 2)
-  :unit                      => (:house, 3)
+  :unit(_)                   => (:house, 3)
   :number                    => (:house, 4)
   :checked                   => (:house, 5)
   :rt                        => (:block, 0)

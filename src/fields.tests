@@ -27,12 +27,12 @@ const label_spellings: List<(Role, Text, Text)> = [
   (:alley, "Gg.", "gg,gang,gng"),
   (:alley, "Lorong", "lorong,lr"),
   (:number, "No.", "no,nomor,nomer,nmr,no rumah"),
-  (:unit, "Blok", "blok,block"),
-  (:unit, "Kav.", "kav,kavling"),
-  (:unit, "Km", "km"),
-  (:unit, "Lt.", "lt,lantai"),
-  (:unit, "Tower", "tower"),
-  (:unit, "Unit", "unit"),
+  (:unit(:block), "Blok", "blok,block"),
+  (:unit(:plot), "Kav.", "kav,kavling"),
+  (:unit(:kilometer), "Km", "km"),
+  (:unit(:floor), "Lt.", "lt,lantai"),
+  (:unit(:tower), "Tower", "tower"),
+  (:unit(:apartment), "Unit", "unit"),
   (:rt, "RT", "rt,rt rw"),
   (:rw, "RW", "rw,rw rt"),
 ]

@@ -42,7 +42,7 @@ fn Reader.labeled_at(self, at: Size) -> Reading? {
     :alley | :complex => @address_name_end(from)
     :recipient => @recipient_name_end(from)
     :phone => @phone_end(from)
-    :number | :unit => @code_end(from, label.role)
+    :number | :unit(_) => @code_end(from, label.role)
     :rt | :rw => if is_number(@words[from], max_rt_digits) { from + 1 } else { none }
     :source | :checked | :confirmed | :cod(_) | :landmark | :note | :sender | :sender_heading =>
       none

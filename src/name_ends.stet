@@ -121,7 +121,7 @@ fn Reader.ends_followed_name(self, at: Size) -> Bool {
   // With nothing to label, these are just words, as in "Perum Taman Kota Blok A".
   has_more = @word_in_phrase(from) is not none
   match label.role {
-    :place(:neighborhood | :district | :city | :province) | :unit => @labeled_at(at) is not none
+    :place(:neighborhood | :district | :city | :province) | :unit(_) => @labeled_at(at) is not none
     :complex => has_more and @shortest_followed_end(from) is not none and @bare_area_at(at) is none
     else => true
   }
@@ -138,7 +138,7 @@ fn Reader.follower_from(self, from: Size) -> Size? {
     if @is_pointed_at(at) { continue }
     if @label_at(at) is some((label, value)) and @word_in_phrase(value) is not none {
       match label.role {
-        :number | :unit | :rt => {
+        :number | :unit(_) | :rt => {
           if @labeled_at(at) is not none and not @numbers_landmark_street(from, at) { return at }
         }
         :place(:street) | :alley => {

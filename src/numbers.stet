@@ -18,7 +18,7 @@ fn is_code_piece(word: Word) -> Bool {
 // The end of a code such as "12", "12 A", "C2/15" or, for a block or a tower, "Cendana 3".
 fn Reader.code_end(self, from: Size, role: Role) -> Size? {
   first = @words[from]
-  is_named = role is :unit
+  is_named = role is :unit(_)
     and first.kind is :letters
     and not is_everyday(first.key)
     and not is_description(@words, from)

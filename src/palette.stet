@@ -9,7 +9,7 @@ pub table style_of(role: Role) -> Style {
   :place(:district)                  => Style { color: :yellow, bold: true }
   :place(:postal_code)               => Style { color: :magenta, bold: true }
   :place(:city) or :place(:province) => Style { color: :numbered(12) }
-  :complex or :alley or :number or :unit or :rt or :rw => Style { color: :green }
+  :complex or :alley or :number or :unit(_) or :rt or :rw => Style { color: :green }
   :recipient or :phone               => Style { bold: true }
   :cod(_)                            => Style { color: :red, bold: true }
   :sender or :sender_heading         => Style { color: :numbered(137) }

@@ -33,7 +33,7 @@ test "an order form is separated" {
     == [
       "recipient: Budi",
       "complex: Perum. Griya Asri",
-      "unit: Blok C2/15",
+      "unit(block): Blok C2/15",
       "rt: RT 001",
       "rw: RW 002",
       "phone: +62 812 3456 789",

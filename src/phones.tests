@@ -171,7 +171,7 @@ test "digits that only begin like a mobile number stay in their own part" {
     for phone in ["0812 3456 7890", "0895 3456 78901", "021 555 1234"] {
       message = "jl melati tebet, unit 0812 {rest}{phone}"
       expect misreading(message, [phone], "12810", atlas) == none
-      expect names_of(slip_of(message), :unit) == ["0812"]
+      expect names_of(slip_of(message), :unit(:apartment)) == ["0812"]
     }
   }
 

@@ -27,7 +27,10 @@ fn Reader.labeled_place_at(self, label: Label, level: Level, from: Size) -> Read
 
 // The districts that begin inside this part, if it's a name.
 fn Reader.districts_in_name(self, at: Size, name: Reading) -> List<Clue> {
-  if name.label.role is not :place(:street) | :alley | :complex | :unit | :recipient { return [] }
+  if name.label.role is not :place(:street) | :alley | :complex | :unit(_) | :recipient {
+    return []
+  }
+
   @districts_between(at, name.to)
 }
 

@@ -5,7 +5,7 @@ import ./fitting { Clue, places_at }
 import ./parts { Cod, Part, agreed_amount, all_say }
 import ./places { Entry, Level, PlaceId, PlaceList }
 import ./verdict { Verdict, entries_for, is_clue }
-import ./vocabulary { Role }
+import ./vocabulary { Role, UnitKind }
 
 part after_call, leading_districts, wording
 
@@ -44,7 +44,7 @@ pub spec fn asks_about_each(questions: [Question], address: Address) -> Bool {
 pub spec fn has_one_door(parts: [Part]) -> Bool {
   opaque
   every first in parts, second in parts {
-    if first.label is "Blok" | "Tower" | "Unit" and second.label == first.label {
+    if first.role is :unit(:block | :tower | :apartment) and second.role == first.role {
       first.value_keys() == second.value_keys()
     }
   }
@@ -138,17 +138,19 @@ fn several_streets(address: Address) -> List<Question> {
 fn several_doors(parts: [Part]) -> List<Question> {
   claim result.is_empty() == has_one_door(parts)
 
-  several_with(parts, "Blok") + several_with(parts, "Tower") + several_with(parts, "Unit")
+  several_of(parts, :block) + several_of(parts, :tower) + several_of(parts, :apartment)
 }
 
-fn several_with(parts: [Part], label: Str) -> List<Question> {
+fn several_of(parts: [Part], kind: UnitKind) -> List<Question> {
   claim result.is_empty() == every first in parts, second in parts {
-    if first.label == label and second.label == label { first.value_keys() == second.value_keys() }
+    if first.role == :unit(kind) and second.role == :unit(kind) {
+      first.value_keys() == second.value_keys()
+    }
   }
 
-  given = parts.filter(part => part.label == label)
+  given = parts.filter(part => part.role == :unit(kind))
   if given.all(part => part.value_keys() == given[0].value_keys()) { return [] }
-  names = given.group_by(part => part.value_keys()).map((_, same) => "{label} {same[0].value}")
+  names = given.group_by(part => part.value_keys()).map((_, same) => "{kind.label} {same[0].value}")
   [or_separate("Is it {listing(names, "or")}?")]
 }
 
@@ -378,7 +380,7 @@ fn detail_questions(address: Address) -> List<Question> {
     texts.push("Which street or kampung is it on?")
   }
 
-  if not roles.any(role => role is :number | :unit | :landmark) {
+  if not roles.any(role => role is :number | :unit(_) | :landmark) {
     texts.push("What's the house number, or a landmark beside it?")
   }
 

@@ -9,7 +9,7 @@ fn tidied(text: Str, role: Role, start: Size, end: Size) -> Text {
     :cod(amount) => in_rupiah(amount)
     :sender => sender_text(text, start, end)
     :phone => (if text.get(start - 1) == '+' { "+" } else { "" }) + on_one_line(text[start..end])
-    :number | :unit => on_one_line(text[start..end]).upper_ascii()
+    :number | :unit(_) => on_one_line(text[start..end]).upper_ascii()
     :rt | :rw => text[start..end].pad_start(3, '0')
     :place(_) | :recipient | :complex | :alley => capitalized(on_one_line(text[start..end]))
   }

@@ -4,6 +4,16 @@
 import ./amounts { Rupiah }
 import ./places { Level }
 
+// The numbered pieces of an estate, a road or a building.
+pub table UnitKind | label: Str {
+  block            | "Blok"
+  plot             | "Kav."
+  kilometer        | "Km"
+  floor            | "Lt."
+  tower            | "Tower"
+  apartment        | "Unit"
+}
+
 // What a stretch of a message is. Landmarks and notes together are the directions.
 pub type Role =
   | place(Level)
@@ -13,7 +23,7 @@ pub type Role =
   | complex  // a housing estate, a kampung or a building
   | alley
   | number
-  | unit  // a block, a plot, a floor or the like
+  | unit(UnitKind)
   | rt
   | rw
   | checked      // the dispatcher's mark on a street that the list doesn't have there
@@ -28,6 +38,8 @@ pub type Role =
 pub data Label { role: Role, text: Text }
 
 fn label(role: Role, text: Str) -> Label { Label { role, text } }
+
+fn unit_label(kind: UnitKind) -> Label { label(:unit(kind), kind.label) }
 
 // `key` is one word, or two with a space between them.
 pub table label_for(key: Str) -> Label? {
@@ -52,12 +64,12 @@ pub table label_for(key: Str) -> Label? {
   "gg" or "gang" or "gng"                      => label(:alley, "Gg.")
   "lorong" or "lr"                             => label(:alley, "Lorong")
   "no" or "nomor" or "nomer" or "nmr" or "no rumah" => label(:number, "No.")
-  "blok" or "block"                            => label(:unit, "Blok")
-  "kav" or "kavling"                           => label(:unit, "Kav.")
-  "km"                                         => label(:unit, "Km")
-  "lt" or "lantai"                             => label(:unit, "Lt.")
-  "tower"                                      => label(:unit, "Tower")
-  "unit"                                       => label(:unit, "Unit")
+  "blok" or "block"                            => unit_label(:block)
+  "kav" or "kavling"                           => unit_label(:plot)
+  "km"                                         => unit_label(:kilometer)
+  "lt" or "lantai"                             => unit_label(:floor)
+  "tower"                                      => unit_label(:tower)
+  "unit"                                       => unit_label(:apartment)
   "rt" or "rt rw"                              => label(:rt, "RT")
   "rw" or "rw rt"                              => label(:rw, "RW")
   else                                         => none
@@ -117,7 +129,7 @@ pub fn describes(before: Str, key: Str) -> Bool {
   match key {
     "rusak" | "sempit" | "licin" | "macet" | "ditutup" =>
       label_for(before)?.role is some(:place(:street) | :alley)
-    "keramik" | "marmer" => label_for(before)?.text == "Lt."
+    "keramik" | "marmer" => label_for(before)?.role is some(:unit(:floor))
     else => false
   }
 }
