@@ -17,7 +17,7 @@ spec fn goes_with_code(list: PlaceList, district: Clue, code: Part) -> Bool {
 // Each district inside a name or a landmark goes with each postal code, unless an area is named.
 pub spec fn hides_no_conflict(list: PlaceList, address: Address) -> Bool {
   names_area(address.fields)
-    or every part in address.parts, district in part.mentions, code in address.parts {
+    or every part in address.parts, district in part.inner_districts, code in address.parts {
       goes_with_code(list, district, code)
     }
 }
@@ -85,11 +85,11 @@ fn hidden_district_questions(list: PlaceList, address: Address) -> List<Question
 }
 
 fn hidden_district_question(list: PlaceList, part: Part, codes: [Part]) -> Question? {
-  claim (result is none) == every district in part.mentions, code in codes {
+  claim (result is none) == every district in part.inner_districts, code in codes {
     fitting.can_agree(list, district, code.places)
   }
 
-  for district in part.mentions {
+  for district in part.inner_districts {
     if codes.first_where(code => not fitting.can_agree(list, district, code.places)) is some(code) {
       return misfit_question(list, part, district, fitting.entries_fitting(list, [code.places]))
     }

@@ -1,6 +1,6 @@
 // The answers that the place list can offer to a question. Each is an edit to the message, so the
 // batch's text is all that has to be saved, and undo takes an answer back.
-import ./fitting { places_at }
+import ./fitting { entries_fitting, places_at }
 import ./headings { is_below_name_heading, is_in_name_line }
 import ./names { near_spelling_size }
 import ./parts { Part, checked_mark }
@@ -8,7 +8,7 @@ import ./places { Entry, Level, Place, PlaceId, PlaceList }
 import ./questions { Address, Topic, full_name }
 import ./sources { may_touch_list_number }
 import ./typos
-import ./verdict { entries_for }
+import ./verdict { is_clue }
 import ./vocabulary { is_cod_word }
 
 // Puts `text` in place of the message's bytes from `start` to `end`.
@@ -111,17 +111,17 @@ fn separable_lines(message: Str, all_parts: [Part]) -> List<Size> {
   starts
 }
 
-// The entries that fit all the listed places in the message but one. An unlisted district that's a
-// side of its conflict counts as the one that it starts with.
+// The entries that fit all the listed places in the message but the one at `at`. An unlisted place
+// that's another side of its conflict counts as the district that it starts with.
 fn entries_without(list: PlaceList, address: Address, at: Size, sides: [Size]) -> List<Entry> {
-  var others =
-    (address.parts[..at] + address.parts[at + 1..]).filter(part => not part.places.is_empty())
-  for side in sides {
-    part = address.parts[side]
-    if side != at and part.leading_district is some(places) { others.push(Part { ..part, places }) }
-  }
-
-  entries_for(list, others, address.verdict.trusts_street)
+  trusts_street = address.verdict.trusts_street
+  listed = (address.parts[..at] + address.parts[at + 1..])
+    .filter(part => is_clue(part, trusts_street) and not part.places.is_empty())
+    .map(part => part.places)
+  started = sides
+    .filter(side => side != at and is_clue(address.parts[side], trusts_street))
+    .filter_map(side => address.parts[side].listed_start?.district)
+  entries_fitting(list, listed + started)
 }
 
 // What this part could be changed to, so that it fits the rest. The closest spellings come first.
@@ -256,7 +256,7 @@ fn replacements(
 fn replaced_end(part: Part, chosen: Place) -> Size {
   if not part.places.is_empty() { return part.end }
   written = part.value_words()
-  size = max(part.listed_size, near_spelling_size(chosen, written))
+  size = max(part.listed_start?.word_count else 0, near_spelling_size(chosen, written))
   if size == 0 { part.end } else { written[size - 1].end }
 }
 

@@ -5,7 +5,7 @@ part of parts
 fn Reader.directions_at(self, from: Size) -> Reading {
   claim result.from == from and result.label.role is :landmark | :note
 
-  var to = from + 1, districts = List<PlaceId>(), mentions = List<Clue>()
+  var to = from + 1, districts = List<PlaceId>(), inner_districts = List<Clue>()
   while to < @words.size and not @text[@words[to - 1].end..@words[to].start].has('\n') {
     found = @cash_at(to) else @part_at(to, :note) else {
       to += 1
@@ -18,17 +18,17 @@ fn Reader.directions_at(self, from: Size) -> Reading {
     // In "belakang tebet baru" the district is inside another area's name.
     may_hide_district =
       found.places.is_empty() or found.label.role is :place(:street | :neighborhood)
-    if may_hide_district { mentions += @districts_between(to, found.to) }
+    if may_hide_district { inner_districts += @districts_between(to, found.to) }
     to = found.to
   }
 
-  if not districts.is_empty() { mentions.insert(0, Set.of(districts)) }
+  if not districts.is_empty() { inner_districts.insert(0, Set.of(districts)) }
   has_landmark = @words[from..to].any(word => sense_of(word.key) is some(:relation | :site))
   Reading {
     label: Label { role: if has_landmark { :landmark } else { :note }, text: "" },
     from,
     to,
-    mentions,
+    inner_districts,
   }
 }
 

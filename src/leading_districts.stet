@@ -8,7 +8,7 @@ pub spec fn starts_apart(list: PlaceList, parts: [Part], at: Size, code: Size) -
     and code < parts.size
     and parts[at].role is :place(:district)
     and parts[at].places.is_empty()
-    and parts[at].leading_district is some(district)
+    and parts[at].listed_start?.district is some(district)
     and not goes_with_code(list, district, parts[code])
 }
 
@@ -72,7 +72,7 @@ fn pairs_starting_apart(list: PlaceList, parts: [Part]) -> List<(Size, Size)> {
       }
     }
 
-    if part.leading_district is not none
+    if part.listed_start?.district is not none
         and part.role is :place(:district)
         and parts.find_where(other => is_start_apart(list, part, other)) is some(code) {
       pairs.push_unique((at, code))
@@ -86,7 +86,7 @@ fn pairs_starting_apart(list: PlaceList, parts: [Part]) -> List<(Size, Size)> {
 }
 
 fn is_start_apart(list: PlaceList, part: Part, code: Part) -> Bool {
-  part.leading_district is some(district)
+  part.listed_start?.district is some(district)
     and part.role is :place(:district)
     and part.places.is_empty()
     and code.role is :place(:postal_code)
@@ -97,7 +97,7 @@ fn is_start_apart(list: PlaceList, part: Part, code: Part) -> Bool {
 fn leading_district_question(list: PlaceList, address: Address, at: Size, code: Size) -> Question {
   claim names_both(result, address.fields, at, code)
 
-  district = address.parts[at].leading_district else panic("it starts with a listed one")
+  district = address.parts[at].listed_start?.district else panic("it starts with a listed one")
   opening = "{address.mention(at)} starts with {labeled_name(list, district.keys()[0])}"
   Question {
     topic: :conflict([at, code]),

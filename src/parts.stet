@@ -4,6 +4,7 @@
 // - place_parts.stet, numbers.stet, phones.stet, cods.stet and senders.stet each read their kind.
 // - directions.stet takes whatever is left.
 // - name_ends.stet says where a name of any kind ends.
+// - inner_names.stet finds the listed names inside a part, such as a district in an estate's name.
 // - tidying.stet writes a part's words as the slip has them.
 import unicode
 import ./amounts { Rupiah, in_rupiah, is_currency, multiplier, scaled_amount, whole_amount }
@@ -23,27 +24,35 @@ import ./vocabulary {
 }
 import ./words { Word, marks_in }
 
-part cods, directions, labels, name_ends, numbers, phones, place_parts, senders, tidying
+part cods
+part directions
+part inner_names
+part labels
+part name_ends
+part numbers
+part phones
+part place_parts
+part senders
+part tidying
 
-// `words` includes the label as it was written, and `label` is its tidy form. `value` is the rest,
-// which lies between the byte offsets `start` and `end` of the message. `places` has each
-// listed place that the value could stand for, and `partly_named` has the streets among them whose
-// name it's only a part of. `mentions` has the districts inside a name or a landmark, which are
-// checked but settle nothing. If an unlisted place starts with a listed name, as "Kec. Tebet Siti"
-// does, `listed_size` is how many words the longest one has. Otherwise it's 0. `leading_district`
-// has the longest district among those names, and then the places of any longer name.
 pub data Part {
   role: Role,
+  // All its words, with the label as it was written.
   words: List<Word>,
+  // The label's tidy form.
   label: Text,
+  // The rest, which lies between the byte offsets `start` and `end` of the message.
   value: Text,
   start: Size,
   end: Size,
+  // Each listed place that the value could stand for.
   places: Set<PlaceId>,
+  // The streets among them whose name it's only a part of.
   partly_named: Set<PlaceId>,
-  mentions: List<Clue>,
-  listed_size: Size,
-  leading_district: Clue?,
+  // The districts inside a name or a landmark, which are checked but settle nothing.
+  inner_districts: List<Clue>,
+  // Only an unlisted place has one.
+  listed_start: ListedStart?,
 }
 
 // A part that has been recognized. Its value is the words at the positions `from..to`.
@@ -52,7 +61,7 @@ data Reading {
   from: Size,
   to: Size,
   places: List<PlaceId> = [],
-  mentions: List<Clue> = [],
+  inner_districts: List<Clue> = [],
 } where from < to
 
 // `cods` has each COD that was found, even if it's in doubt and so isn't a part.
@@ -167,7 +176,6 @@ fn Reader.part_for(self, at: Size, reading: Reading) -> Part {
     []
   }
 
-  starts = @listed_starts(reading)
   Part {
     role,
     words: @words[at..reading.to],
@@ -177,9 +185,8 @@ fn Reader.part_for(self, at: Size, reading: Reading) -> Part {
     end,
     places: Set.of(reading.places),
     partly_named: Set.of(partly_named),
-    mentions: reading.mentions + @districts_in_name(at, reading),
-    listed_size: starts.last()?.size else 0,
-    leading_district: @leading_district(starts),
+    inner_districts: reading.inner_districts + @districts_in_name(at, reading),
+    listed_start: @listed_start(reading),
   }
 }
 

@@ -25,59 +25,6 @@ fn Reader.labeled_place_at(self, label: Label, level: Level, from: Size) -> Read
   Reading { label, from, to }
 }
 
-// The districts that begin inside this part, if it's a name.
-fn Reader.districts_in_name(self, at: Size, name: Reading) -> List<Clue> {
-  if name.label.role is not :place(:street) | :alley | :complex | :unit(_) | :recipient {
-    return []
-  }
-
-  @districts_between(at, name.to)
-}
-
-// One may run past `end`, as in "blok kebayoran baru". Each comes with any longer neighborhood that
-// begins with it, since Menteng Dalam isn't in Menteng.
-fn Reader.districts_between(self, start: Size, end: Size) -> List<Clue> {
-  var found = List<Clue>()
-  for from in start..end {
-    var ids = List<PlaceId>()
-    for to in from + 1..=@listed_name_limit(from) {
-      if not ids.is_empty() { ids += @names.find(:neighborhood, @words[from..to], false) }
-      ids += @names.find(:district, @words[from..to], false)
-    }
-
-    if not ids.is_empty() { found.push(Set.of(ids)) }
-  }
-
-  found
-}
-
-// A listed name that an unlisted one starts with. `size` counts its words.
-data ListedStart { size: Size, places: List<PlaceId> }
-
-// The listed names that this part starts with, shortest first, if it's an unlisted place.
-fn Reader.listed_starts(self, reading: Reading) -> List<ListedStart> {
-  if reading.label.role is not :place(_) or not reading.places.is_empty() { return [] }
-  var starts = List<ListedStart>()
-  for to in reading.from + 1..=min(reading.to, @listed_name_limit(reading.from)) {
-    places = @names.find_in_full(@words[reading.from..to])
-    if not places.is_empty() { starts.push(ListedStart { size: to - reading.from, places }) }
-  }
-
-  starts
-}
-
-// "Kec. Menteng Dalam" starts with Menteng, but it may as well be the neighborhood in Tebet.
-fn Reader.leading_district(self, starts: [ListedStart]) -> Clue? {
-  for at, start in reverse starts {
-    districts = start.places.filter(id => @list.places[id].level is :district)
-    if not districts.is_empty() {
-      return Set.of(districts + starts[at + 1..].flat_map(longer => longer.places))
-    }
-  }
-
-  none
-}
-
 // Of these streets, the ones whose name the words at `from..to` are only a part of. Some streets
 // are named by one letter, so that's never short for another name.
 fn Reader.partly_named(self, from: Size, to: Size, streets: [PlaceId]) -> List<PlaceId> {

@@ -319,7 +319,7 @@ fn is_written_area(field: Field) -> Bool {
 }
 
 spec fn mentions_fit(verdict: Verdict, part: Part) -> Bool {
-  verdict.fitting.is_empty() or every clue in part.mentions {
+  verdict.fitting.is_empty() or every clue in part.inner_districts {
     any entry in verdict.fitting { fitting.satisfies(entry, clue) }
   }
 }
@@ -327,7 +327,7 @@ spec fn mentions_fit(verdict: Verdict, part: Part) -> Bool {
 fn mention_question(list: PlaceList, address: Address, part: Part) -> Question? {
   claim if result is none { mentions_fit(address.verdict, part) }
 
-  if part.mentions.is_empty() { return none }
+  if part.inner_districts.is_empty() { return none }
 
   // A street that takes in a district is seldom listed, and the rest can be checked without it.
   is_name = part.role is not :landmark | :note
@@ -338,8 +338,9 @@ fn mention_question(list: PlaceList, address: Address, part: Part) -> Question? 
   }
 
   if entries.is_empty() { return none }
-  misfit =
-    try part.mentions.first_where(clue => not entries.any(entry => fitting.fits(entry, clue)))
+  misfit = try part.inner_districts.first_where(
+    clue => not entries.any(entry => fitting.fits(entry, clue))
+  )
   misfit_question(list, part, misfit, entries)
 }
 

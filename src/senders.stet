@@ -5,13 +5,13 @@ part of parts
 spec fn is_sealed(part: Part) -> Bool {
   part.role is :sender | :sender_heading | :cod(_)
     and part.places.is_empty()
-    and part.mentions.is_empty()
+    and part.inner_districts.is_empty()
 }
 
 spec fn is_sealed_reading(reading: Reading) -> Bool {
   reading.label.role is :sender | :sender_heading | :cod(_)
     and reading.places.is_empty()
-    and reading.mentions.is_empty()
+    and reading.inner_districts.is_empty()
 }
 
 spec fn sealed_words(all_parts: [Part]) -> [Bool] {

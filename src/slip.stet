@@ -171,7 +171,7 @@ pub fn Slip.new(message: Str, atlas: Atlas) -> Slip {
   claim if result.status() is :ready
       and not is_vouched_for(message, atlas.address_in(message))
       and not names_area(result.fields) {
-    every part in atlas.address_in(message).parts, district in part.mentions {
+    every part in atlas.address_in(message).parts, district in part.inner_districts {
       can_be_in(atlas.list, atlas.address_in(message), district)
     }
   }
@@ -215,7 +215,7 @@ pub fn Slip.new(message: Str, atlas: Atlas) -> Slip {
   prove if questions.is_empty()
       and not is_vouched_for(message, address)
       and not names_area(address.fields) {
-    every part in address.parts, district in part.mentions {
+    every part in address.parts, district in part.inner_districts {
       can_be_in(atlas.list, address, district)
     }
   }
