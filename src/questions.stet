@@ -1,13 +1,13 @@
 // A specific question for each thing that's still in doubt about an address.
 import ./amounts { Rupiah, in_rupiah }
-import ./fields { Field }
+import ./fields { Field, is_as_written }
 import ./fitting { Clue, places_at }
 import ./parts { Cod, Part, agreed_amount, all_say }
 import ./places { Entry, Level, PlaceId, PlaceList }
-import ./verdict { Verdict, entries_for, is_clue }
+import ./verdict { Verdict, entries_for, is_clue, never_meet }
 import ./vocabulary { Role, UnitKind }
 
-part after_call, leading_districts, wording
+part after_call, districts, wording
 
 // What a question is about. The numbers are positions of parts.
 pub type Topic =
@@ -53,7 +53,7 @@ pub spec fn has_one_door(parts: [Part]) -> Bool {
 // The most serious questions come first.
 pub fn questions_for(list: PlaceList, address: Address) -> List<Question> {
   claim asks_about_each(result, address)
-  claim asks_about_each_start(list, result, address)
+  claim names_each_side(list, result, address, :run_on)
   claim if not address.verdict.conflicts.is_empty() {
     any question in result { question.topic is :conflict(_) }
   }
@@ -64,7 +64,7 @@ pub fn questions_for(list: PlaceList, address: Address) -> List<Question> {
   }
 
   claim if result.is_empty() and not names_area(address.fields) {
-    every part in address.parts { mentions_fit(address.verdict, part) }
+    every part in address.parts { inner_districts_fit(address.verdict, part) }
   }
 
   claim if result.is_empty() { not rests_on_street(address.parts) }
@@ -81,7 +81,7 @@ pub fn questions_for(list: PlaceList, address: Address) -> List<Question> {
     + several_streets(address)
     + several_doors(address.parts)
     + place_questions(list, address)
-    + mention_questions(list, address)
+    + inner_misfit_questions(list, address)
     + detail_questions(address)
   about_address = if found.is_empty() { lone_street_questions(list, address) } else { found }
   about_address + cod_questions(address.cods)
@@ -89,7 +89,7 @@ pub fn questions_for(list: PlaceList, address: Address) -> List<Question> {
 
 fn place_questions(list: PlaceList, address: Address) -> List<Question> {
   claim asks_about_each(result, address)
-  claim asks_about_each_start(list, result, address)
+  claim names_each_side(list, result, address, :run_on)
   claim if not address.verdict.conflicts.is_empty() {
     any question in result { question.topic is :conflict(_) }
   }
@@ -99,7 +99,7 @@ fn place_questions(list: PlaceList, address: Address) -> List<Question> {
   }
 
   found = conflict_questions(list, address)
-    + leading_district_questions(list, address)
+    + run_on_district_questions(list, address)
     + unlisted_questions(list, address)
   if found.is_empty() { open_place_questions(list, address) } else { found }
 }
@@ -293,66 +293,6 @@ fn is_street_open(list: PlaceList, address: Address) -> Bool {
 
 fn which_question(list: PlaceList, entries: [Entry], level: Level) -> Question {
   Question { topic: :which(level), text: which_of(list, level, places_at(entries, level)) }
-}
-
-// In "paling belakang tebet 10330" Tebet reads as a landmark, and in "Perum Griya Tebet Blok C" as
-// part of a name, but it may well be the district. So if it doesn't fit, and the message names no
-// other, that's shown too.
-fn mention_questions(list: PlaceList, address: Address) -> List<Question> {
-  claim if result.is_empty() and not names_area(address.fields) {
-    every part in address.parts { mentions_fit(address.verdict, part) }
-  }
-
-  if names_area(address.fields) { return [] }
-  address.parts.filter_map(part => mention_question(list, address, part))
-}
-
-// Whether a district or a neighborhood was written as a part of its own.
-pub fn names_area(fields: [Field]) -> Bool {
-  claim result == any field in fields { is_written_area(field) }
-
-  fields.any(is_written_area)
-}
-
-fn is_written_area(field: Field) -> Bool {
-  field.role is :place(:district | :neighborhood) and not field.is_filled
-}
-
-spec fn mentions_fit(verdict: Verdict, part: Part) -> Bool {
-  verdict.fitting.is_empty() or every clue in part.inner_districts {
-    any entry in verdict.fitting { fitting.satisfies(entry, clue) }
-  }
-}
-
-fn mention_question(list: PlaceList, address: Address, part: Part) -> Question? {
-  claim if result is none { mentions_fit(address.verdict, part) }
-
-  if part.inner_districts.is_empty() { return none }
-
-  // A street that takes in a district is seldom listed, and the rest can be checked without it.
-  is_name = part.role is not :landmark | :note
-  entries = if is_name and address.verdict.fitting.is_empty() {
-    entries_for(list, address.parts, true)
-  } else {
-    address.verdict.fitting
-  }
-
-  if entries.is_empty() { return none }
-  misfit = try part.inner_districts.first_where(
-    clue => not entries.any(entry => fitting.fits(entry, clue))
-  )
-  misfit_question(list, part, misfit, entries)
-}
-
-// For a district inside this part, which is in none of these entries.
-fn misfit_question(list: PlaceList, part: Part, misfit: Clue, entries: [Entry]) -> Question {
-  district = misfit.keys().first() else panic("a mention has a district")
-  name = "{part.label} {part.value}"
-  is_name = part.role is not :landmark | :note
-  subject = if is_name { "{name.trim()} mentions" } else { "The directions mention" }
-  mention = "{subject} {labeled_name(list, district)}, but the rest is elsewhere."
-  request = which_of(list, :district, places_at(entries, :district))
-  Question { topic: :which(:district), text: "{mention} {request}" }
 }
 
 // Whether no place but a street is named, while the directions may name one that the list lacks.

@@ -10,15 +10,15 @@ import ./names { Names }
 import ./parts { all_say }
 import ./places { Level, PlaceId, PlaceList }
 import ./questions {
-  Address, Question, asks_about_each, is_cod_sure, names_area, asks_about_each_code,
-  asks_about_each_start, has_one_door, hides_no_conflict, names_somewhere, questions_after_call,
-  questions_for, none_starts_apart, starts_apart,
+  Address, Form, Question, asks_about_each, asks_about_each_whole_pair, has_conflict, has_one_door,
+  has_whole_pair, is_cod_sure, keeps_both_sides, names_area, names_each_side, names_somewhere,
+  pairs_both_sides, questions_after_call, questions_for,
 }
 import ./verdict { fits_message, is_only_fit, judge, never_meet }
 import ./vocabulary { Role }
 import ./words
 
-part conflicts, printing
+part printing
 
 // The place list, and the index of its names.
 pub data Atlas { list: PlaceList, names: Names }
@@ -48,8 +48,9 @@ pub fn Atlas.address_in(self, message: Str) -> Address {
     }
   }
 
-  claim keeps_both_sides(@list, result, result.fields)
-  claim pairs_both_sides(@list, result, result.verdict.conflicts)
+  claim keeps_both_sides(@list, result)
+  claim pairs_both_sides(@list, result)
+  claim has_whole_pair(result) == has_conflict(@list, result, :whole)
 
   parsed = parts.parse(blanked(message), @list, @names)
   found = parsed.parts
@@ -100,9 +101,8 @@ pub fn Slip.new(message: Str, atlas: Atlas) -> Slip {
   // Only its COD, or its district and postal code, can keep a confirmed address from being ready.
   claim if is_vouched_for(message, atlas.address_in(message))
       and is_cod_sure(atlas.address_in(message).cods)
-      and hides_no_conflict(atlas.list, atlas.address_in(message))
-      and every district: Size, code: Size {
-        not are_apart(atlas.list, atlas.address_in(message), district, code)
+      and every form: Form {
+        not has_conflict(atlas.list, atlas.address_in(message), form)
       } {
     result.status() is :ready
   }
@@ -153,19 +153,16 @@ pub fn Slip.new(message: Str, atlas: Atlas) -> Slip {
   }
 
   // The harm: one side of that conflict is corrected or left out, or a place is filled in from it.
-  claim keeps_both_sides(atlas.list, atlas.address_in(message), atlas.address_in(message).fields)
+  claim keeps_both_sides(atlas.list, atlas.address_in(message))
 
   // The harm: the question doesn't say what conflicts with what.
-  claim pairs_both_sides(
-    atlas.list,
-    atlas.address_in(message),
-    atlas.address_in(message).verdict.conflicts,
-  )
+  claim pairs_both_sides(atlas.list, atlas.address_in(message))
+  claim names_each_side(atlas.list, result.questions, atlas.address_in(message), :whole)
   claim has_mark(message) or asks_about_each(result.questions, atlas.address_in(message))
-  claim asks_about_each_code(result.questions, atlas.address_in(message))
+  claim asks_about_each_whole_pair(result.questions, atlas.address_in(message))
 
   // The harm: a word after the district hides that conflict, with or without the mark.
-  claim asks_about_each_start(atlas.list, result.questions, atlas.address_in(message))
+  claim names_each_side(atlas.list, result.questions, atlas.address_in(message), :run_on)
 
   // The harm: a parcel goes out in conflict, with its only district inside a name or a landmark.
   claim if result.status() is :ready
@@ -178,7 +175,9 @@ pub fn Slip.new(message: Str, atlas: Atlas) -> Slip {
 
   // The harm: a call is allowed to settle that, although it's the postal code that conflicts.
   claim if result.status() is :ready and is_vouched_for(message, atlas.address_in(message)) {
-    hides_no_conflict(atlas.list, atlas.address_in(message))
+    every form: Form {
+      not has_conflict(atlas.list, atlas.address_in(message), form)
+    }
   }
 
   // The harm: a parcel goes out on its street alone, although a note may name an unlisted place.
@@ -220,7 +219,6 @@ pub fn Slip.new(message: Str, atlas: Atlas) -> Slip {
     }
   }
 
-  proof start_is_apart(atlas.list, address)
   marks = find_marks(message).map(((start, end)) => Span { start, end, role: :confirmed })
   Slip {
     fields: if is_confirmed { address.fields + [by_phone] } else { address.fields },

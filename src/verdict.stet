@@ -92,7 +92,7 @@ pub fn judge(list: PlaceList, parts: [Part]) -> Verdict {
   }
 
   claim every (i, j) in result.conflicts {
-    i < parts.size and j < parts.size and never_meet(list, parts[i], parts[j])
+    i < parts.size and j < parts.size and contradict(list, parts[i], parts[j], result.trusts_street)
   }
 
   // The harm: a contradiction is never settled by guessing which side is right.
@@ -157,7 +157,7 @@ fn find_conflicts(list: PlaceList, parts: [Part], trusts_street: Bool) -> List<(
   }
 
   claim every (i, j) in result {
-    i < parts.size and j < parts.size and never_meet(list, parts[i], parts[j])
+    i < parts.size and j < parts.size and contradict(list, parts[i], parts[j], trusts_street)
   }
 
   var conflicts = List<(Size, Size)>()
@@ -178,7 +178,7 @@ fn conflicts_of(
   }
 
   claim every (i, j) in result {
-    i == at and j < parts.size and never_meet(list, parts[at], parts[j])
+    i == at and j < parts.size and contradict(list, parts[at], parts[j], trusts_street)
   }
 
   Level.all.filter_map(level => {
@@ -194,7 +194,7 @@ fn first_conflict(
   role: Role,
 ) -> Size? {
   claim if result is some(j) {
-    j < parts.size and parts[j].role == role and never_meet(list, part, parts[j])
+    j < parts.size and parts[j].role == role and contradict(list, part, parts[j], trusts_street)
   }
 
   claim if result is none {
