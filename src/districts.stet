@@ -135,7 +135,8 @@ spec fn share_no_entry(list: PlaceList, address: Address, district: Size, code: 
     and never_meet(list, address.parts[district], address.parts[code])
 }
 
-// If there are two such parts, every part has a field as it was written, and no field is added.
+// If there are two such parts, every part has a field as it was written, and no field is added. The
+// harm: one side is corrected or left out, or a place is filled in from it.
 pub spec fn keeps_both_sides(list: PlaceList, address: Address) -> Bool {
   every district: Size, code: Size {
     if share_no_entry(list, address, district, code) {
@@ -287,7 +288,7 @@ fn is_written_area(field: Field) -> Bool {
   field.role is :place(:district | :neighborhood) and not field.is_filled
 }
 
-spec fn inner_districts_fit(verdict: Verdict, part: Part) -> Bool {
+pub spec fn inner_districts_fit(verdict: Verdict, part: Part) -> Bool {
   verdict.fitting.is_empty() or every clue in part.inner_districts {
     any entry in verdict.fitting { fitting.satisfies(entry, clue) }
   }

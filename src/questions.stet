@@ -40,7 +40,8 @@ pub spec fn asks_about_each(questions: [Question], address: Address) -> Bool {
   }
 }
 
-// No two blocks differ, and nor do two towers or two units.
+// No two blocks differ, and nor do two towers or two units. The harm: two orders go out as one
+// parcel.
 pub spec fn has_one_door(parts: [Part]) -> Bool {
   opaque
   every first in parts, second in parts {
@@ -74,7 +75,6 @@ pub fn questions_for(list: PlaceList, address: Address) -> List<Question> {
 
   claim if result.is_empty() { is_cod_sure(address.cods) }
 
-  // The harm: two orders go out as one parcel.
   claim if result.is_empty() { has_one_door(address.parts) }
 
   found = sender_questions(address)
@@ -111,15 +111,6 @@ pub fn is_certain(verdict: Verdict, level: Level) -> Bool {
 // The different things that the message gives for this role.
 fn Address.texts_for(self, role: Role) -> List<Text> {
   Set.of(@fields.filter(field => field.role == role).map(field => field.text())).keys()
-}
-
-// Whether there's a street, an alley, a complex or an area.
-fn has_address(parts: [Part]) -> Bool {
-  claim result == names_somewhere(parts)
-
-  parts.any(part => {
-    part.role is :alley | :complex or (part.role is :place(level) and level is not :postal_code)
-  })
 }
 
 // With plain headings such as "Alamat:", the sender's section takes in the recipient's address too.
