@@ -44,7 +44,6 @@ pub spec fn is_conflict(
 }
 
 pub spec fn has_conflict(list: PlaceList, address: Address, form: Form) -> Bool {
-  opaque
   any at: Size, code: Size { is_conflict(list, address, form, at, code) }
 }
 
@@ -56,7 +55,6 @@ pub spec fn names_each_side(
   address: Address,
   form: Form,
 ) -> Bool {
-  opaque
   every at: Size, code: Size {
     if is_conflict(list, address, form, at, code) {
       (any other: Size { names_conflict(list, questions, address, form, at, other) })
@@ -75,6 +73,18 @@ spec fn names_conflict(
 ) -> Bool {
   is_conflict(list, address, form, at, code)
     and any question in questions { names_both(question, address.fields, at, code) }
+}
+
+proof fn more_questions_name_each_side(
+  list: PlaceList,
+  fewer: [Question],
+  more: [Question],
+  address: Address,
+  form: Form,
+) {
+  require names_each_side(list, fewer, address, form)
+  require every question in fewer { more.has(question) }
+  claim names_each_side(list, more, address, form)
 }
 
 // The questions about every such conflict, and nothing else. They're all that a call leaves of the

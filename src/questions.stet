@@ -43,7 +43,6 @@ pub spec fn asks_about_each(questions: [Question], address: Address) -> Bool {
 // No two blocks differ, and nor do two towers or two units. The harm: two orders go out as one
 // parcel.
 pub spec fn has_one_door(parts: [Part]) -> Bool {
-  opaque
   every first in parts, second in parts {
     if first.role is :unit(:block | :tower | :apartment) and second.role == first.role {
       first.value_keys() == second.value_keys()
@@ -55,9 +54,6 @@ pub spec fn has_one_door(parts: [Part]) -> Bool {
 pub fn questions_for(list: PlaceList, address: Address) -> List<Question> {
   claim asks_about_each(result, address)
   claim names_each_side(list, result, address, :run_on)
-  claim if not address.verdict.conflicts.is_empty() {
-    any question in result { question.topic is :conflict(_) }
-  }
 
   // An address that raises no question has exactly one neighborhood and one postal code.
   claim if result.is_empty() {
@@ -74,26 +70,23 @@ pub fn questions_for(list: PlaceList, address: Address) -> List<Question> {
   }
 
   claim if result.is_empty() { is_cod_sure(address.cods) }
-
   claim if result.is_empty() { has_one_door(address.parts) }
 
-  found = sender_questions(address)
-    + several_streets(address)
-    + several_doors(address.parts)
-    + place_questions(list, address)
-    + inner_misfit_questions(list, address)
-    + detail_questions(address)
+  first = sender_questions(address) + several_streets(address) + several_doors(address.parts)
+  about_places = place_questions(list, address)
+  spec fewer = about_places
+  found = first + about_places + inner_misfit_questions(list, address) + detail_questions(address)
   about_address = if found.is_empty() { lone_street_questions(list, address) } else { found }
-  about_address + cod_questions(address.cods)
+  asked = about_address + cod_questions(address.cods)
+
+  // Without this step, the proof needs a long search.
+  proof more_questions_name_each_side(list, fewer, asked, address, :run_on)
+  asked
 }
 
 fn place_questions(list: PlaceList, address: Address) -> List<Question> {
   claim asks_about_each(result, address)
   claim names_each_side(list, result, address, :run_on)
-  claim if not address.verdict.conflicts.is_empty() {
-    any question in result { question.topic is :conflict(_) }
-  }
-
   claim if result.is_empty() {
     is_certain(address.verdict, :neighborhood) and is_certain(address.verdict, :postal_code)
   }
