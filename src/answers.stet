@@ -11,6 +11,8 @@ import ./typos
 import ./verdict { is_clue }
 import ./vocabulary { is_cod_word }
 
+part separators
+
 // Puts `text` in place of the message's bytes from `start` to `end`.
 pub data Choice { title: Text, start: Size, end: Size, text: Text }
 
@@ -42,7 +44,7 @@ spec fn replaces_part(address: Address, at: Size, choice: Choice) -> Bool {
 }
 
 // It changes nothing but line breaks.
-spec fn only_separates(message: Str, choice: Choice) -> Bool {
+spec fn only_splits(message: Str, choice: Choice) -> Bool {
   choice.start == 0
     and choice.end == message.size
     and choice.text.bytes.filter(is_kept) == message.bytes.filter(is_kept)
@@ -62,13 +64,13 @@ spec fn is_about(topic: Topic, address: Address, at: Size) -> Bool {
 pub fn answers_for(list: PlaceList, message: Str, address: Address, topic: Topic) -> List<Choice> {
   // The harm: an answer takes away something that the question wasn't about.
   claim every choice in result {
-    only_adds(message, address, choice) or only_separates(message, choice) or any at: Size {
+    only_adds(message, address, choice) or only_splits(message, choice) or any at: Size {
       is_about(topic, address, at) and replaces_part(address, at, choice)
     }
   }
 
   match topic {
-    :several_addresses => separations(message, address)
+    :several_addresses => splits(message, address)
     :conflict(sides) => sides.flat_map(at => corrections(list, message, address, at, sides))
     :unlisted(at) => corrections(list, message, address, at, [])
     :partial(at) => {
@@ -80,8 +82,8 @@ pub fn answers_for(list: PlaceList, message: Str, address: Address, topic: Topic
   }
 }
 
-fn separations(message: Str, address: Address) -> List<Choice> {
-  claim every choice in result { only_separates(message, choice) }
+fn splits(message: Str, address: Address) -> List<Choice> {
+  claim every choice in result { only_splits(message, choice) }
 
   starts = separable_lines(message, address.parts)
   if starts.is_empty() { return [] }
@@ -91,17 +93,15 @@ fn separations(message: Str, address: Address) -> List<Choice> {
   [Choice { title: "Make each line a message of its own", start: 0, end: message.size, text }]
 }
 
-// The offsets of the lines that can start a message. A sender's section stays whole. A line with a
-// sender or a COD and no address stays with the line above, or at the top with the line below.
+// The offsets of the lines that can start a message. A sender's section stays whole, and a line
+// that stays with its neighbor goes with the one above, or at the top with the one below.
 fn separable_lines(message: Str, all_parts: [Part]) -> List<Size> {
   var starts = List<Size>(), start = 0, has_line_above = false
   for line in message.split('\n') {
     end = start + line.size
     from = all_parts.partition_point(part => part.end <= start)
     here = all_parts[from..all_parts.partition_point(part => part.words[0].start < end)]
-    has_cod = here.any(part => part.words.any(word => is_cod_word(word.key)))
-    is_rider = (has_cod or here.any(part => part.is_beside_address()))
-      and here.all(part => part.is_beside_address() or part.role is :landmark | :note | :source)
+    is_rider = stays_with_neighbor(here)
     is_in_sender = here.first_where(part => part.role is not :cod(_))?.role is some(:sender)
     if has_line_above and not is_rider and not is_in_sender { starts.push(start) }
     has_line_above = has_line_above or not is_rider
@@ -109,6 +109,14 @@ fn separable_lines(message: Str, all_parts: [Part]) -> List<Size> {
   }
 
   starts
+}
+
+// Whether a line with these parts has a sender or a COD, and no address. It goes by the word "COD",
+// since `Address.cods` leaves out one that's denied, and "non COD" belongs to its order too.
+fn stays_with_neighbor(line: [Part]) -> Bool {
+  has_cod = line.any(part => part.words.any(word => is_cod_word(word.key)))
+  (has_cod or line.any(part => part.is_beside_address()))
+    and line.all(part => part.is_beside_address() or part.role is :landmark | :note | :source)
 }
 
 // The entries that fit all the listed places in the message but the one at `at`. An unlisted place
@@ -146,9 +154,9 @@ fn corrections(
   is_bare = part.label.is_empty() and part.places.is_empty() and level is not :postal_code
   levels = if is_bare { parts.area_levels } else { [level] }
   fitting = levels.flat_map(each => places_at(if has_context { rest } else { list.entries }, each))
-  is_near = Set.of(fitting.filter(id => typos.is_near(part.value, list.places[id].name)))
-  var offered = fitting.filter(id => is_near.has(id))
-  if has_context and level is not :street { offered += fitting.filter(id => not is_near.has(id)) }
+  alike = Set.of(fitting.filter(id => typos.is_worth_offering(part.value, list.places[id].name)))
+  var offered = fitting.filter(id => alike.has(id))
+  if has_context and level is not :street { offered += fitting.filter(id => not alike.has(id)) }
 
   written = address.fields[at].text()
   var choices = replacements(list, message, address, at, offered)
@@ -159,7 +167,8 @@ fn corrections(
 
 // Accepts a street as it's written.
 fn keeping(message: Str, address: Address, at: Size) -> Choice {
-  addition(message, address, "Keep {address.fields[at].text()}: I've checked it", " {checked_mark}")
+  title = "Keep {address.fields[at].text()}: I've checked it"
+  addition(message, address, title, " ", checked_mark)
 }
 
 // One choice for each place at this level that fits.
@@ -169,16 +178,18 @@ fn selections(list: PlaceList, message: Str, address: Address, level: Level) -> 
   if written is some(at) { return replacements(list, message, address, at, ids) }
 
   texts = unambiguous_texts(list, ids)
-  List.filled_by(ids.size, i => addition(message, address, full_name(list, ids[i]), ", {texts[i]}"))
+  List.filled_by(ids.size, i => addition(message, address, full_name(list, ids[i]), ", ", texts[i]))
 }
 
-// Adds to the end of the message, or else just before the sender's section that closes it.
-fn addition(message: Str, address: Address, title: Str, text: Str) -> Choice {
+// Adds to the end of the message, or else just before the sender's section that closes it. `usual`
+// is what goes before the text, unless something there calls for another separator.
+fn addition(message: Str, address: Address, title: Str, usual: Str, text: Str) -> Choice {
   claim only_adds(message, address, result)
 
   at = closing_sender(address.parts) else {
     start = message.trim_end().size
-    return Choice { title, start, end: message.size, text: joined_on(message, start, text) }
+    opening = separator_at(message, start, usual)
+    return Choice { title, start, end: message.size, text: "{opening}{text}" }
   }
 
   // The heading keeps its own line, or the stars and the bracket that touch it.
@@ -186,8 +197,9 @@ fn addition(message: Str, address: Address, title: Str, text: Str) -> Choice {
   (between, next_line) = message[from..address.parts[at].start].cut('\n')
   kept = if next_line is none { between.trim_end_chars(heading_openers) } else { between }
   start = from + kept.trim_end().size
-  ending = if next_line is not none { "" } else if message[start] == ' ' { "," } else { ", " }
-  Choice { title, start, end: start, text: joined_on(message, start, text) + ending }
+  opening = separator_at(message, start, usual)
+  ending = if next_line is none { comma_before_heading(message[start..]) } else { "" }
+  Choice { title, start, end: start, text: "{opening}{text}{ending}" }
 }
 
 const heading_openers = ascii_set("*_([")
@@ -198,12 +210,7 @@ fn closing_sender(all_parts: [Part]) -> Size? {
   from + try all_parts[from..].find_where(part => part.role is :sender_heading)
 }
 
-// How this text is added at this offset. A name below "Nama:" has to keep its line to itself.
-fn joined_on(message: Str, offset: Size, text: Str) -> Text {
-  if is_in_name_line(message, offset) { return "\n" + text.trim_prefix(",").trim_start() }
-  if message[..offset].ends_with(",") { text.trim_prefix(",") } else { text }
-}
-
+// A choice for each of these places, which puts it in place of the part at `at`.
 fn replacements(
   list: PlaceList,
   message: Str,
@@ -214,39 +221,17 @@ fn replacements(
   claim every choice in result { replaces_part(address, at, choice) }
 
   part = address.parts[at]
-
-  // A city or a province has no label, so it would join the name after a form's "Nama:".
-  follows_name = address.parts.get(at - 1) is some(previous)
-    and previous.role is :recipient
-    and previous.words.any(word => word.gap is :colon)
-    and part.words[0].gap is not :stop
-  may_join_name = follows_name or is_below_name_heading(message, part.label_start())
-
-  // A postal code loses its label, and "628000 12810" would be a mobile number.
-  may_join_amount = address.parts.get(at - 1)?.role is some(:cod(_))
-    and part.label_start() < part.start
-    and part.words[0].gap is not :stop
-  may_join = (may_join_name and part.role is :place(:city | :province))
-    or (may_join_amount and part.role is :place(:postal_code))
-  opening = if may_join { ", " } else { "" }
-
-  // A comma keeps the new name from running into the next word. But a street has to stay next to
-  // its house number.
-  runs_on = address.parts.get(at + 1) is some(next) and next.words[0].gap is not :stop
-  is_street = part.role is :place(:street)
-  texts = if is_street { ids.map(id => as_written(list, id)) } else { unambiguous_texts(list, ids) }
-
-  // A heading such as "Kec Penerima:" stays, and is label enough.
-  has_heading = part.label_start() == part.start and part.words[0].start < part.start
-  own_label = if has_heading and part.role is :place(level) { "{level.label} " } else { "" }
+  names = new_names(list, part, ids)
+  comma = comma_before(message, address, at)
   List.filled_by(ids.size, i => {
     end = replaced_end(part, list.places[ids[i]])
-    ending = if end < part.end or (runs_on and not is_street) { "," } else { "" }
+    opening = "{space_before(address, at, names[i])}{comma}"
+    ending = "{comma_after(address, at, end)}{space_after(address, at, end)}"
     Choice {
       title: full_name(list, ids[i]),
       start: part.label_start(),
       end,
-      text: separated(address, at, end, opening + texts[i].trim_prefix(own_label) + ending),
+      text: "{opening}{names[i]}{ending}",
     }
   })
 }
@@ -256,22 +241,25 @@ fn replacements(
 fn replaced_end(part: Part, chosen: Place) -> Size {
   if not part.places.is_empty() { return part.end }
   written = part.value_words()
-  size = max(part.listed_start?.word_count else 0, near_spelling_size(chosen, written))
-  if size == 0 { part.end } else { written[size - 1].end }
+  sizes = [part.listed_start?.word_count, near_spelling_size(chosen, written)]
+  longest = sizes.filter_map(size => size).max() else return part.end
+  written[longest - 1].end
 }
 
-// In "rt3tebet" and "jl kenari5" the old name touches its neighbor, and the new one mustn't. Nor
-// may a postal code touch a list number, since "2.12810" starts no message.
-fn separated(address: Address, at: Size, end: Size, text: Str) -> Text {
-  part = address.parts[at]
-  touches_previous = address.parts.get(at - 1) is some(previous)
-    and (previous.end == part.label_start()
-      or (previous.role is :source
-        and previous.end + 1 == part.label_start()
-        and not may_touch_list_number(text)))
-  touches_next =
-    address.parts[at..].first_items(2).any(each => each.words.any(word => word.start == end))
-  "{if touches_previous { " " } else { "" }}{text}{if touches_next { " " } else { "" }}"
+// How each of these places is written in place of this part.
+fn new_names(list: PlaceList, part: Part, ids: [PlaceId]) -> List<Text> {
+  :place(level) = part.role else panic("only a place is replaced")
+
+  // A street has to stay next to its house number, so no place above it comes between.
+  names = if level is :street {
+    ids.map(id => as_written(list, id))
+  } else {
+    unambiguous_texts(list, ids)
+  }
+
+  // A heading such as "Kec Penerima:" stays, and is label enough.
+  has_heading = part.label_start() == part.start and part.words[0].start < part.start
+  if has_heading { names.map(name => Text(name.trim_prefix("{level.label} "))) } else { names }
 }
 
 fn as_written(list: PlaceList, id: PlaceId) -> Text {

@@ -308,6 +308,12 @@ test "lines that are separated keep their CODs" {
   }
 }
 
+test "a line that denies a COD stays with its order too" {
+  for denial in ["non COD", "COD: tidak"] {
+    expect outcomes("jl melati 5\n{denial}\njl mawar 6") == ["jl melati 5\n{denial}\n\njl mawar 6"]
+  }
+}
+
 // The Sender and COD rows, and the question about how much to collect.
 fn order_rows(message: Str, atlas: Atlas) -> List<Text?> {
   slip = Slip.new(message, atlas)

@@ -288,9 +288,10 @@ fn Names.nearby(self, level: Level, queries: [Query]) -> read List<Size>? {
   @by_initial.get((level, try first.word.get(0)))
 }
 
-// How many of these words, from the first on, are a near spelling of this place's name, or 0. It's
-// the longest of the nearest runs, so the house number in "Senopati 4" isn't taken for two slips.
-pub fn near_spelling_size(place: Place, written: [Word]) -> Size {
+// How many of these words, from the first on, are a near spelling of this place's name. It's the
+// longest of the nearest runs, so the house number in "Senopati 4" isn't taken for two slips.
+// typos.stet says how this differs from `is_worth_offering`.
+pub fn near_spelling_size(place: Place, written: [Word]) -> Size? {
   var runs = List<(Int, Size)>()
   for name in ([place.name] + place.aliases).flat_map(each => spaced_forms(place.level, each)) {
     for size in 1..=written.size {
@@ -300,7 +301,7 @@ pub fn near_spelling_size(place: Place, written: [Word]) -> Size {
     }
   }
 
-  runs.min_by(((distance, size)) => (distance, -size))?.1 else 0
+  runs.min_by(((distance, size)) => (distance, -size))?.1
 }
 
 // A name in standard words, with and without each of its titles.

@@ -1,13 +1,18 @@
 // Near misses. These are only ever offered as answers, and never applied without asking.
+//
+// There are two tests of a near spelling, since a wrong yes costs more in one than in the other:
+// - `is_worth_offering` picks the choices for a menu. It's loose, so "Tebet Siti Aminah" passes for
+//   Tebet. One choice too many does no harm.
+// - `distance_if_near` helps `names.near_spelling_size` pick the words that a choice deletes. It
+//   allows no text around the name, or "Siti Aminah" would go too.
 
 // Whether one name is a slip or two from the other, or has the other inside it.
-pub fn is_near(written: Str, name: Str) -> Bool {
+pub fn is_worth_offering(written: Str, name: Str) -> Bool {
   (a, b) = (written.lower_ascii(), name.lower_ascii())
   is_inside(a, b) or is_inside(b, a) or is_misspelled(a, b)
 }
 
 // How many slips these words are from this name, if they're a near spelling of it or a part of it.
-// Unlike `is_near`, it doesn't allow any amount of other text around the name.
 pub fn distance_if_near(written: Str, name: Str) -> Int? {
   if is_inside(written, name) or is_misspelled(written, name) {
     edit_distance(written, name)
@@ -46,5 +51,6 @@ fn edit_distance(a: [u8], b: [u8]) -> Int {
   previous[b.size]
 }
 
-expect ["Tebt", "Tbeet", "tebet", "Tebet Raya"].all(written => is_near(written, "Tebet"))
-expect not is_near("Tegal", "Tebet") and edit_distance("kitten", "sitting") == 3
+expect ["Tebt", "Tbeet", "tebet", "Tebet Raya"].all(written => is_worth_offering(written, "Tebet"))
+expect not is_worth_offering("Tegal", "Tebet") and edit_distance("kitten", "sitting") == 3
+expect is_worth_offering("tebet siti", "tebet") and distance_if_near("tebet siti", "tebet") is none
