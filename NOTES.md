@@ -164,7 +164,8 @@ These are the rules that neither SPEC.md nor README.md gives.
   amounts but one such as "1jt 200".
 - "COD" right after "non", "bukan", "tidak" or "tanpa", or in "COD: tidak" or "COD: -", is denied,
   and is an ordinary word.
-- No name takes in a COD, the word that denies it, or the words that head a fee, in any case.
+- No name takes in a COD, the word that denies it, or the words that head a fee. Capitals make no
+  difference to any of them.
 - The total isn't shown if it's zero. On the screen, the program's name gives way to it where both
   don't fit.
 
@@ -192,8 +193,8 @@ These are the rules that neither SPEC.md nor README.md gives.
   blank line. A cursor at the message's end stays at its end.
 
 ### Saving
-- The batch is saved within a second of a change and at any exit, with LF line endings. If another
-  program has changed the file, it isn't overwritten.
+- The batch is saved within a second of a change, with LF line endings. It's saved at any exit too,
+  even if its file has gone missing. If another program has changed the file, it isn't overwritten.
 - If the batch can't be saved at an exit, or another program has changed the file, the batch is
   printed and the exit code is 1, even if I edited nothing.
 - The slips file is overwritten only if it's empty or already holds slips, which is checked at each

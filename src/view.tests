@@ -427,3 +427,25 @@ test "Ctrl-K cuts a message, and Ctrl-Y puts it back" {
   expect top_line(desk.press(put_back)).contains("✓ 1 ready")
   expect desk.app.batch.text == "jl kemuning 5"
 }
+
+test "README.md's first batch goes as it says" {
+  var desk = Desk.new("")
+  pasting = pasted("""
+    Bu Siti 0812-3456-7890 jl melati gg 3 no12a rt3/5 blkg pagar biru tebet jaksel
+
+    pak budi jln mawar 7 dpn masjid cod 85rb
+    """)
+  expect top_line(desk.press(pasting)).contains("? 1 in doubt  ✓ 1 ready")
+  expect desk.press(next_doubt).text().contains("is it: Kel. Tebet Timur or Kel. Kebon Baru?")
+  expect desk.press("{answer}2").text().contains("Slip 2: READY")
+  expect desk.app.batch.slips_text().ends_with("""
+    --- 2: READY -----------------------------------------------
+    To          Pak Budi
+    Address     Jl. Mawar No. 7
+                Kel. Kebon Baru, Kec. Tebet*
+                Jakarta Selatan*, DKI Jakarta*, 12830*
+    COD         Rp 85.000
+    Directions  dpn masjid
+
+    """)
+}
