@@ -109,8 +109,10 @@ pub fn parse(text: Str, list: PlaceList, names: Names) -> Parsed {
   is_senders = senders_words(text, all_words)
   var parts = List<Part>(), at = 0
   while at < all_words.size {
-    // The parts so far have just the words before `at`, and the sender's among them are kept apart.
+    // The parts so far have just the words before `at`.
     invariant 0 <= at <= all_words.size and parts.flat_map(part => part.words) == all_words[..at]
+
+    // The sender's among them are kept apart.
     invariant seals_senders(parts, is_senders[..at])
 
     // No part can see past the place where a sender's section starts or ends.

@@ -49,6 +49,7 @@ pub fn Atlas.address_in(self, message: Str) -> Address {
     }
   }
 
+  // `Slip.new` builds its claims on these.
   claim keeps_both_sides(@list, result)
   claim pairs_both_sides(@list, result)
   claim has_whole_pair(result) == has_conflict(@list, result, :whole)
